@@ -1,0 +1,27 @@
+# Notes
+
+## Open questions
+- **Is "back on the ground" anywhere at height 0, or the supply point?** The robot starts and ends
+  on the supply point with empty hands, so it's never left walled into a courtyard.
+- **What is "the proper height"?** The robot works at the level of its feet. It places a block on a
+  neighbor that's as high as the column it stands on, and removes one from a neighbor that's one
+  higher. Neighbors share a side, so there are no diagonals.
+- **Does the plan have to be the shortest?** The spec doesn't say so, and it isn't always. The
+  search prefers little scaffolding, and doesn't count the walking.
+- **How large can a scene be?** The spec gives no size, and bitboards need one. A scene has at most
+  64 rows of 64 columns, each at most 255 blocks high.
+
+## Rules that must always hold
+1. The robot never climbs or drops more than one level in a step, and never leaves the site.
+2. The robot works only on a neighboring column, from the proper height.
+3. The robot carries one block at a time, and blocks come and go only at the supply point.
+4. When the plan ends, every column is exactly as high as I asked, all scaffolding has been
+   returned, and the robot is back on the ground.
+5. I'm never shown a plan that hasn't been checked against those rules.
+6. I'm told that my scene can't be built only if it really can't.
+
+## Other rules
+- Nothing is ever placed on the supply point, even for a while.
+- Scaffolding may go on any other column, and may be taller than the finished structure.
+- The robot may cut itself off from the supply point for a while. Some scenes need that.
+- The same scene always gets the same plan.
