@@ -1,0 +1,57 @@
+// A scene: the site, its supply point, and the finished height of each column.
+
+pub const max_side = 64
+
+pub type Side = Int where 1 <= it <= max_side
+
+// Columns are numbered row by row, so the one at x,y is y * width + x.
+pub type Column = Int where 0 <= it < max_side * max_side
+
+pub data Scene { width: Side, rows: Side, supply: Column, target: List<u8> }
+  where target.size == width * rows and supply < target.size and target[supply] == 0
+
+pub table Problem | message: Str {
+  bad_column      | "expected a height from 0 to 255, a period or S"
+  uneven_row      | "this row isn't as long as the first"
+  too_large       | "a scene can have at most 64 rows of 64 columns"
+  second_supply   | "there's already a supply point"
+  no_supply       | "the scene has no supply point: mark one column with S"
+}
+
+// The line is none if the problem is with the scene as a whole.
+pub data ParseError { line: Int?, problem: Problem }
+
+// Reads a row from each line, and a column from each word. A # begins a comment.
+pub fn Scene.parse(text: Str) -> Scene {
+  var target = List<u8>(), width = 0, rows = 0
+  var supply: Column? = none
+  for index, content in text.lines() {
+    line = index + 1
+    words = content.cut('#').0.words().list()
+    if words.is_empty() { continue }
+    if rows == 0 { width = words.size }
+    if words.size != width { fail ParseError { line, problem: :uneven_row } }
+    if width > max_side or rows == max_side { fail ParseError { line, problem: :too_large } }
+
+    for word in words {
+      if word == "S" {
+        if supply is not none { fail ParseError { line, problem: :second_supply } }
+        supply = target.size
+      }
+
+      target.push(parse_height(word) else fail ParseError { line, problem: :bad_column })
+    }
+
+    rows += 1
+  }
+
+  supply_column = supply else fail ParseError { line: none, problem: :no_supply }
+  Scene { width, rows, supply: supply_column, target }
+}
+
+fn parse_height(word: Str) -> u8? {
+  if word == "." or word == "S" { return 0 }
+  u8.of(try word.parse_digits(10))
+}
+
+pub fn Scene.block_count(self) -> Int { @target.sum(height => Int(height)) }
