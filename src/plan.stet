@@ -1,0 +1,146 @@
+// The robot's rules, and the check that a list of steps has to pass to become a Plan. Nothing here
+// depends on the search or its bitboards.
+import ./scene { Column, Scene }
+
+pub type Step =
+  | walk(Column)
+  | fetch      // takes a block from the supply
+  | give_back  // returns one to it
+  | place(Column)
+  | remove(Column)
+
+pub type Plan { pub readonly scene: Scene, pub readonly steps: List<Step> }
+  claim builds(@scene, @steps)
+
+pub type Fault = not_allowed(at: Int) | unfinished
+
+// Replays the steps on a bare site.
+pub fn Plan.checked(scene: Scene, steps: [Step]) -> Plan {
+  claim succeeds == builds(scene, steps)
+  claim if succeeds { result.scene == scene and result.steps == steps }
+
+  var heights = List.filled(scene.target.size, 0), robot: Column = scene.supply, is_loaded = false
+  for at, step in steps {
+    invariant heights.size == scene.target.size and robot < heights.size
+    invariant every column in 0..heights.size { heights[column] == height(steps[..at], column) }
+    invariant robot == position(scene, steps[..at]) and Int(is_loaded) == load(steps[..at])
+    invariant keeps_rules(scene, steps[..at])
+
+    is_legal = match step {
+      :walk(to) => is_beside(scene, robot, to) and (heights[to] - heights[robot]).abs() <= 1
+      :fetch => robot == scene.supply and not is_loaded
+      :give_back => robot == scene.supply and is_loaded
+      :place(on) => is_loaded
+        and on != scene.supply
+        and is_beside(scene, robot, on)
+        and heights[on] == heights[robot]
+      :remove(from) =>
+        not is_loaded and is_beside(scene, robot, from) and heights[from] == heights[robot] + 1
+    }
+
+    if not is_legal { fail Fault.not_allowed(at) }
+    match step {
+      :walk(to) => robot = to
+      :fetch => is_loaded = true
+      :give_back => is_loaded = false
+      :place(on) => {
+        heights[on] += 1
+        is_loaded = false
+      }
+      :remove(from) => {
+        heights[from] -= 1
+        is_loaded = true
+      }
+    }
+  }
+
+  if robot != scene.supply or is_loaded { fail Fault.unfinished }
+  for column, wanted in scene.target {
+    if heights[column] != wanted { fail Fault.unfinished }
+  }
+
+  Plan { scene, steps: copy steps }
+}
+
+fn is_beside(scene: Scene, robot: Column, other: Column) -> Bool {
+  claim result == (other < scene.target.size and are_neighbors(scene, robot, other))
+
+  across = robot % scene.width - other % scene.width
+  down = robot / scene.width - other / scene.width
+  other < scene.target.size and across.abs() + down.abs() == 1
+}
+
+// The rules, in terms of the steps that have been taken.
+
+spec fn builds(scene: Scene, steps: [Step]) -> Bool {
+  keeps_rules(scene, steps)
+    and position(scene, steps) == scene.supply
+    and load(steps) == 0
+    and every column, wanted in scene.target { height(steps, column) == wanted }
+}
+
+spec fn keeps_rules(scene: Scene, steps: [Step]) -> Bool {
+  every at, step in steps { is_allowed(scene, steps[..at], step) }
+}
+
+spec fn is_allowed(scene: Scene, taken: [Step], step: Step) -> Bool {
+  robot = position(scene, taken)
+  level = height(taken, robot)
+  match step {
+    :walk(to) => can_touch(scene, robot, to) and level - 1 <= height(taken, to) <= level + 1
+    :fetch => robot == scene.supply and load(taken) == 0
+    :give_back => robot == scene.supply and load(taken) == 1
+    :place(on) => can_touch(scene, robot, on)
+      and on != scene.supply
+      and height(taken, on) == level
+      and load(taken) == 1
+    :remove(from) =>
+      can_touch(scene, robot, from) and height(taken, from) == level + 1 and load(taken) == 0
+  }
+}
+
+spec fn can_touch(scene: Scene, robot: Int, other: Int) -> Bool {
+  other < scene.target.size and are_neighbors(scene, robot, other)
+}
+
+spec fn are_neighbors(scene: Scene, a: Int, b: Int) -> Bool {
+  (ax, ay) = (a % scene.width, a / scene.width)
+  (bx, by) = (b % scene.width, b / scene.width)
+  (ay == by and (ax == bx + 1 or bx == ax + 1)) or (ax == bx and (ay == by + 1 or by == ay + 1))
+}
+
+spec fn position(scene: Scene, taken: [Step]) -> Int {
+  last = taken.last() else return scene.supply
+  if last is :walk(to) { to } else { position(scene, taken[..taken.size - 1]) }
+}
+
+spec fn height(taken: [Step], column: Int) -> Int {
+  taken.count(step => step is :place(on) and on == column)
+    - taken.count(step => step is :remove(from) and from == column)
+}
+
+// Returns the number of blocks that the robot is carrying.
+spec fn load(taken: [Step]) -> Int {
+  taken.count(step => step is :fetch | :remove(_))
+    - taken.count(step => step is :give_back | :place(_))
+}
+
+// The harms that the rules are there to prevent.
+
+// No step of any kind moves the robot by more than a level, so it never digs under its own feet.
+pub proof fn never_falls(plan: Plan, at: Size) {
+  require at < plan.steps.size
+  claim (altitude(plan.scene, plan.steps[..at + 1]) - altitude(plan.scene, plan.steps[..at])).abs()
+    <= 1
+}
+
+// The robot never has two blocks, never uses one that it doesn't have, and never digs a hole.
+pub proof fn never_overdraws(plan: Plan, at: Size) {
+  require at <= plan.steps.size
+  claim 0 <= load(plan.steps[..at]) <= 1
+  claim every column: Int { height(plan.steps[..at], column) >= 0 }
+
+  if at > 0 { never_overdraws(plan, at - 1) }
+}
+
+spec fn altitude(scene: Scene, taken: [Step]) -> Int { height(taken, position(scene, taken)) }
