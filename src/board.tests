@@ -1,0 +1,46 @@
+import ./model
+
+fn Board.list<n>(self) -> List<Int> {
+  var columns = List<Int>()
+  @each(column => columns.push(column))
+  columns
+}
+
+test "a board is a set of columns" (changes: List<(u8, Bool)>) {
+  var board = Board<4>.empty(), expected = Set<Int>()
+  for (column, is_in) in changes {
+    board.set(column, is_in)
+    if is_in { expected.add(column) } else { _ = expected.swap_remove(column) }
+    expect board.has(column) == is_in
+  }
+
+  expect board.list() == expected.keys().sorted()
+  expect board.count() == expected.size and board.is_empty() == expected.is_empty()
+  expect board.first() == expected.keys().min()
+}
+
+fn check_neighbors<n>(scene: Scene) {
+  grid = Grid<n>.new(scene)
+  for column in 0..scene.target.size {
+    var visited = List<Int>()
+    grid.each_neighbor(column, other => visited.push(other))
+    expect visited == model.neighbors(scene, column)
+    expect grid.around(Board<n>.only(column)).list() == visited
+  }
+}
+
+test "shifts find exactly the neighbors, at every width and across words" {
+  width = each(1..=64)
+  check_neighbors<1>(model.flat_scene(width, 64 / width))
+  check_neighbors<4>(model.flat_scene(width, min(256 / width, 64)))
+}
+
+test "a flood follows a winding path, and only in the open directions" {
+  // . # .
+  // . # .
+  // . . .
+  grid = Grid<1>.new(model.flat_scene(3, 3))
+  path = Board<1> { words: [0b111_101_101] }
+  expect grid.flood(0, [path; 4]) == path
+  expect grid.flood(0, [Board<1>.empty(), path, path, path]).list() == [0, 3, 6, 7, 8]
+}
