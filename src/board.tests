@@ -1,10 +1,5 @@
+import ./helpers { list }
 import ./model
-
-fn Board.list<n>(self) -> List<Int> {
-  var columns = List<Int>()
-  @each(column => columns.push(column))
-  columns
-}
 
 test "a board is a set of columns" (changes: List<(u8, Bool)>) {
   var board = Board<4>.empty(), expected = Set<Int>()
@@ -14,7 +9,7 @@ test "a board is a set of columns" (changes: List<(u8, Bool)>) {
     expect board.has(column) == is_in
   }
 
-  expect board.list() == expected.keys().sorted()
+  expect list(board) == expected.keys().sorted()
   expect board.count() == expected.size and board.is_empty() == expected.is_empty()
   expect board.first() == expected.keys().min()
 }
@@ -25,7 +20,7 @@ fn check_neighbors<n>(scene: Scene) {
     var visited = List<Int>()
     grid.each_neighbor(column, other => visited.push(other))
     expect visited == model.neighbors(scene, column)
-    expect grid.around(Board<n>.only(column)).list() == visited
+    expect list(grid.around(Board<n>.only(column))) == visited
   }
 }
 
@@ -42,5 +37,5 @@ test "a flood follows a winding path, and only in the open directions" {
   grid = Grid<1>.new(model.flat_scene(3, 3))
   path = Board<1> { words: [0b111_101_101] }
   expect grid.flood(0, [path; 4]) == path
-  expect grid.flood(0, [Board<1>.empty(), path, path, path]).list() == [0, 3, 6, 7, 8]
+  expect list(grid.flood(0, [Board<1>.empty(), path, path, path])) == [0, 3, 6, 7, 8]
 }

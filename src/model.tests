@@ -12,3 +12,18 @@ pub fn neighbors(scene: Scene, column: Int) -> List<Int> {
     .filter(((across, down)) => 0 <= across < scene.width and 0 <= down < scene.rows)
     .map(((across, down)) => down * scene.width + across)
 }
+
+// Returns, in order, the columns that are reached by steps whose rise passes the test.
+pub fn reachable(scene: Scene, heights: [u8], start: Int, can_step: fn(Int) -> Bool) -> List<Int> {
+  var found: List<Int> = [start], done = 0
+  while done < found.size {
+    from = found[done]
+    for to in neighbors(scene, from) {
+      if can_step(Int(heights[to]) - heights[from]) { found.push_unique(to) }
+    }
+
+    done += 1
+  }
+
+  found.sorted()
+}

@@ -1,0 +1,21 @@
+import random
+import ./board { Board }
+import ./scene { Scene }
+
+pub fn list<n>(board: Board<n>) -> List<Int> {
+  var columns = List<Int>()
+  board.each(column => columns.push(column))
+  columns
+}
+
+// About `percent` of the columns get a height from 1 to `tallest`, and the rest are bare.
+pub fn random_scene(seed: u64, width: Int, rows: Int, tallest: Int, percent: Int) -> Scene {
+  var rng = random.new(seed)
+  supply = rng.below(width * rows)
+  var target = List.filled(width * rows, u8(0))
+  for column, edit height in target {
+    if column != supply and rng.below(100) < percent { height = u8(1 + rng.below(tallest)) }
+  }
+
+  Scene { width, rows, supply, target }
+}
