@@ -27,3 +27,44 @@ pub fn reachable(scene: Scene, heights: [u8], start: Int, can_step: fn(Int) -> B
 
   found.sorted()
 }
+
+pub data World { heights: List<u8>, robot: Int, is_loaded: Bool }
+
+// Returns the result of every single step that the robot may take.
+pub fn next_worlds(scene: Scene, world: World) -> List<World> {
+  var results = List<World>()
+  if world.robot == scene.supply {
+    results.push(World { ..world, is_loaded: not world.is_loaded })
+  }
+
+  for other in neighbors(scene, world.robot) {
+    rise = Int(world.heights[other]) - world.heights[world.robot]
+    if -1 <= rise <= 1 { results.push(World { ..world, robot: other }) }
+
+    var worked = World { ..world, is_loaded: not world.is_loaded }
+    if world.is_loaded and rise == 0 and other != scene.supply {
+      worked.heights[other] += 1
+      results.push(worked)
+    } else if not world.is_loaded and rise == 1 {
+      worked.heights[other] -= 1
+      results.push(worked)
+    }
+  }
+
+  results
+}
+
+// Returns every world that the robot can get to, by steps whose results pass the test.
+pub fn explore(scene: Scene, start: World, is_followed: fn(World) -> Bool) -> Set<World> {
+  var found = Set.of([start]), pending: List<World> = [start]
+  while pending.pop() is some(world) {
+    for next in next_worlds(scene, world) {
+      if is_followed(next) and not found.has(next) {
+        found.add(next)
+        pending.push(next)
+      }
+    }
+  }
+
+  found
+}

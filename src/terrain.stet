@@ -22,6 +22,12 @@ pub fn Terrain.new<n>(heights: [u8], plane_count: PlaneCount) -> Terrain<n> {
 // Returns the greatest height that the planes can hold.
 pub inline fn Terrain.ceiling<n>(self) -> Int { (1 << @plane_count) - 1 }
 
+pub inline fn Terrain.at_ceiling<n>(self) -> Board<n> {
+  var columns = @planes[0]
+  for k in 1..@plane_count { columns = columns.within(@planes[k]) }
+  columns
+}
+
 pub inline fn Terrain.height<n>(self, column: Column) -> Int {
   var height = 0
   for k in 0..@plane_count { height |= Int(@planes[k].has(column)) << k }
