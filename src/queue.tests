@@ -1,0 +1,19 @@
+type Cost = Int where 0 <= it < 4
+type Action = push(Cost) | close(u8)
+
+test "the best state is the newest of the cheapest open ones" (actions: List<Action>) {
+  var queue = Queue.new(), costs = List<Int>(), is_closed = List<Bool>()
+  for action in actions {
+    match action {
+      :push(cost) => {
+        queue.push(cost, u32(costs.size))
+        costs.push(cost)
+        is_closed.push(false)
+      }
+      :close(choice) => if costs.size > 0 { is_closed[Int(choice) % costs.size] = true }
+    }
+
+    open = List.filled_by(costs.size, id => id).filter(id => not is_closed[id])
+    expect queue.best(is_closed).map(id => Int(id)) == open.min_by(id => (costs[id], -id))
+  }
+}

@@ -1,0 +1,132 @@
+// Finds an order of placements and removals that builds a scene, by best-first search.
+//
+// Every step can be undone, so the search starts from the finished structure and takes it down, and
+// the plan is that path in reverse. A structure that leaves the robot no room then fails at once.
+import ./board { Board, Grid }
+import ./queue { Queue }
+import ./scene { Column, Scene }
+import ./state { State, Work }
+import ./store { StateId, Store }
+import ./terrain { PlaneCount, Terrain }
+
+// One placement or removal, and the columns that the robot may do it from.
+pub data Job { work: Work, column: Column, stands: List<Column> }
+
+pub type Verdict = found(List<Job>) | impossible | out_of_memory
+
+pub data Outcome { verdict: Verdict, state_count: Int }
+
+// The upper limit keeps the number of states within a StateId.
+pub type Megabytes = Int where 1 <= it <= 65_536
+
+// Each size of board gets its own machine code.
+pub fn find_jobs(scene: Scene, memory: Megabytes) -> Outcome {
+  match scene.target.size.ceil_div(64) {
+    1 => find_with_boards<1>(scene, memory)
+    2 => find_with_boards<2>(scene, memory)
+    3..=4 => find_with_boards<4>(scene, memory)
+    5..=16 => find_with_boards<16>(scene, memory)
+    else => find_with_boards<64>(scene, memory)
+  }
+}
+
+fn find_with_boards<n>(scene: Scene, memory: Megabytes) -> Outcome {
+  var plane_count = 1
+  for height in scene.target { plane_count = max(plane_count, height.bit_width()) }
+
+  loop {
+    var search = Search<n>.new(scene, plane_count)
+    verdict = search.run(memory)
+    if verdict is not :impossible or not search.met_ceiling {
+      return Outcome { verdict, state_count: search.store.size() }
+    }
+
+    // Taller scaffolding than the planes can hold might have helped.
+    plane_count += 1
+  }
+}
+
+type Search<n> {
+  grid: Grid<n>,
+  store: Store<n>,
+  queue: Queue,
+  is_closed: List<Bool> = [],  // whether all of a state's results have been stored
+  met_ceiling: Bool = false,
+}
+
+const finished_structure: StateId = 0
+
+// Outside the store, a state has a flag and a place in the queue.
+const other_bytes_per_state = 1 + 4
+
+fn Search.new<n>(scene: Scene, plane_count: PlaneCount) -> Search<n> {
+  grid = Grid<n>.new(scene)
+  var search = Search {
+    grid,
+    store: Store<n>.new(scene.target.size, plane_count),
+    queue: Queue.new(),
+  }
+
+  search.add(State.at_supply(grid, Terrain<n>.new(scene.target, plane_count)), finished_structure)
+  search
+}
+
+fn Search.run<n>(edit self, memory: Megabytes) -> Verdict {
+  max_states = (memory << 20) / (@store.max_bytes_per_state() + other_bytes_per_state)
+  while @queue.best(@is_closed) is some(id) {
+    state = @store.get(id)
+
+    // On a bare site, the robot can always reach the supply point.
+    if state.terrain.block_count() == 0 { return :found(@jobs_from(id)) }
+    if @store.size() >= max_states { return :out_of_memory }
+    @expand(id, state)
+  }
+
+  :impossible
+}
+
+fn Search.expand<n>(edit self, id: StateId, state: State<n>) {
+  grid = @grid
+  choices = state.choices(grid)
+  if choices.meets_ceiling { @met_ceiling = true }
+  for (work, columns) in [(Work.remove, choices.removals), (Work.place, choices.placements)] {
+    columns.each(
+      column => state.each_result(grid, choices.region, work, column, next => @add(next, id))
+    )
+  }
+
+  @is_closed[id] = true
+}
+
+fn Search.add<n>(edit self, state: State<n>, parent: StateId) {
+  id = @store.add(state, parent) else return
+  @is_closed.push(false)
+  @queue.push(state.terrain.block_count(), id)
+}
+
+fn Search.jobs_from<n>(self, bare_site: StateId) -> List<Job> {
+  var jobs = List<Job>(), id = bare_site
+  while id != finished_structure {
+    parent = @store.parent(id)
+    jobs.push(job_between(@grid, @store.get(id), @store.get(parent)))
+    id = parent
+  }
+
+  jobs
+}
+
+// The store keeps no moves, so this works one out from the states on either side of it.
+fn job_between<n>(grid: Grid<n>, before: State<n>, after: State<n>) -> Job {
+  // Adding or taking one block always changes a height's lowest bit.
+  changed = before.terrain.planes[0].xor(after.terrain.planes[0])
+  column = changed.first() else panic("a state differs from its parent in one column")
+  (from, to) = (before.terrain.height(column), after.terrain.height(column))
+
+  in_both = before.region(grid).within(after.region(grid))
+  var stands = List<Column>()
+  grid.each_neighbor(column, stand => {
+    if in_both.has(stand) and before.terrain.height(stand) == min(from, to) { stands.push(stand) }
+  })
+
+  Job { work: if to > from { :place } else { :remove }, column, stands }
+}

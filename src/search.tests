@@ -1,0 +1,38 @@
+import ./model
+
+fn search(drawing: Str, memory: Megabytes = 16) -> Outcome {
+  find_jobs(Scene.parse(drawing), memory)
+}
+
+test "a tower of two needs one block of scaffolding" {
+  expect search("S . 2").verdict == :found([
+    Job { work: :place, column: 2, stands: [1] },
+    Job { work: :place, column: 1, stands: [0] },
+    Job { work: :place, column: 2, stands: [1] },
+    Job { work: :remove, column: 1, stands: [0] },
+  ])
+}
+
+test "a bare site needs no work" { expect search(each("S", ". S\n. .")).verdict == :found([]) }
+
+test "a structure that hems in the supply point fails at once" {
+  expect search("S 2 .\n2 . .\n. . .") == Outcome { verdict: :impossible, state_count: 1 }
+}
+
+test "the search stops when its memory is used up" {
+  outcome = search("S . . .\n. . . .\n. . . .\n. . . 200", 1)
+  expect outcome.verdict == :out_of_memory and outcome.state_count > 20_000
+}
+
+test "a scene isn't called impossible until scaffolding of every height has been tried" {
+  // The scene's heights fit in two planes, but the bare columns have room for a ramp of five.
+  scene = Scene.parse("3 S . . . . .")
+  worlds = model.explore(
+    scene,
+    model.World { heights: scene.target, robot: 1, is_loaded: false },
+    _ => true,
+  )
+  terrains = Set.of(worlds.keys().map(world => world.heights))
+  outcome = find_jobs(scene, 16)
+  expect outcome.verdict == :impossible and outcome.state_count >= terrains.size >= 720
+}
