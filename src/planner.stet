@@ -1,0 +1,26 @@
+// The search proposes a plan, and the proved check decides.
+import ./plan { Plan }
+import ./route
+import ./scene { Scene }
+import ./search { Megabytes }
+
+pub data Solution { plan: Plan, state_count: Int }
+
+pub type NoPlan = impossible | out_of_memory(state_count: Int)
+
+pub fn solve(scene: Scene, memory: Megabytes) -> Solution {
+  claim if succeeds { result.plan.scene == scene }
+
+  outcome = search.find_jobs(scene, memory)
+  jobs = match outcome.verdict {
+    :found(found) => found
+    :impossible => fail NoPlan.impossible
+    :out_of_memory => fail NoPlan.out_of_memory(outcome.state_count)
+  }
+
+  plan = Plan.checked(scene, route.steps_for(scene, jobs)) catch fault {
+    panic("the planner's own steps broke the rules: {fault}")
+  }
+
+  Solution { plan, state_count: outcome.state_count }
+}

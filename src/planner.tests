@@ -1,0 +1,44 @@
+import ./model { World }
+
+// A plan has passed the check, so what's left to test is that one is found.
+fn can_build(scene: Scene) -> Bool {
+  _ = solve(scene, 64) catch :impossible { return false }
+  true
+}
+
+// Compares the planner with the model on every target up to a height.
+fn compare_with_model(width: Int, rows: Int, supply: Int, tallest: Int) {
+  site = model.flat_scene(width, rows, supply)
+  start = World { heights: site.target, robot: supply, is_loaded: false }
+  worlds = model.explore(site, start, _ => true)
+
+  choices = tallest + 1
+  for number in 0..choices.pow(site.target.size - 1) {
+    var target = List.filled_by(site.target.size - 1, i => u8(number / choices.pow(i) % choices))
+    target.insert(supply, 0)
+    expect can_build(Scene { ..site, target }) == worlds.has(World { ..start, heights: target })
+  }
+}
+
+test "in a corridor, a plan is found exactly when one exists" {
+  compare_with_model(5, 1, each(0, 1, 2), 4)
+}
+
+test "on 2 by 2 columns, a plan is found exactly when one exists" {
+  compare_with_model(2, 2, each(0..4), 4)
+}
+
+test "on 3 by 2 columns, a plan is found exactly when one exists" {
+  compare_with_model(3, 2, each(0, 4), 4)
+}
+
+test "the robot can cut itself off, when that's the only way" {
+  scene = Scene.parse("S . .\n. 3 4")
+  start = World { heights: scene.target, robot: 0, is_loaded: false }
+  connected = model.explore(scene, start, world => {
+    model.reachable(scene, world.heights, world.robot, rise => rise.abs() <= 1).has(0)
+  })
+
+  expect not connected.any(world => world.heights.all(height => height == 0))
+  expect can_build(scene)
+}
