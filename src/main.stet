@@ -1,44 +1,66 @@
-// climb [SCENE]
+// climb [SCENE] [--memory MB]
 //
-// Reads a scene, and says how many blocks it needs.
+// Reads a scene, and prints the steps that build it. A summary goes to standard error.
 import cli
 import io
 import system
+import ./planner
+import ./report
 import ./scene { Scene }
+import ./search { Megabytes }
 
 // Plans how a robot builds a block structure that it has to climb.
 data Options {
-  file: cli.FileOrDash?,  // the scene, which is standard input if it's left out
+  file: cli.FileOrDash?,     // the scene, which is standard input if it's left out
+  memory: Megabytes = 1024,  // give up when the search's states fill this many megabytes
 }
 
-Options is cli.Cli { file as "SCENE" }
+Options is cli.Cli { file as "SCENE", memory as "--memory MB" }
 
-table Outcome | exit_code: u8 {
+table Reason  | exit_code: u8 {
+  impossible  | 1
   bad_input   | 2
+  gave_up     | 3
+  output_lost | 4
 }
 
-data Failure { outcome: Outcome, message: Text }
+data Failure { reason: Reason, message: Text }
 
 fn read_scene(file: cli.FileOrDash?) -> Scene {
-  bytes = io.reader_or_stdin(if file is some(named) { named.path() } else { none })
-      .read_all() catch e {
-    fail Failure { outcome: :bad_input, message: "{e}" }
+  path = if file is some(named) { named.path() } else { none }
+  bytes = io.reader_or_stdin(path).read_all() catch e {
+    fail Failure { reason: :bad_input, message: "{e}" }
   }
 
   Scene.parse(bytes.utf8_lossy()) catch e {
     place = if e.line is some(line) { "line {line}: " } else { "" }
-    fail Failure { outcome: :bad_input, message: "{place}{e.problem.message}" }
+    fail Failure { reason: :bad_input, message: "{place}{e.problem.message}" }
   }
 }
 
 fn run(options: Options) {
-  Console.print(read_scene(options.file).block_count().with_noun("block", "blocks"))
+  scene = read_scene(options.file)
+  solution = planner.solve(scene, options.memory) catch e {
+    fail match e {
+      :impossible => Failure { reason: :impossible, message: "this scene can't be built" }
+      :out_of_memory(state_count) => Failure {
+        reason: :gave_up,
+        message: "gave up after {state_count.with_commas()} states: try more --memory, or more bare ground for ramps",
+      }
+    }
+  }
+
+  io.write_stdout(report.listing(solution.plan)) catch e {
+    fail Failure { reason: :output_lost, message: "the plan is incomplete: {e}" }
+  }
+
+  io.print_error(report.summary(solution.plan, solution.state_count))
 }
 
 fn main() -> u8 {
   options = cli.read<Options>("climb") catch e { return cli.report(e) }
   run(options) catch failure {
-    return io.report(failure.outcome.exit_code, "climb: {system.unquoted_line(failure.message)}")
+    return io.report(failure.reason.exit_code, "climb: {system.unquoted_line(failure.message)}")
   }
 
   0

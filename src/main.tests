@@ -1,5 +1,5 @@
 // These tests run the real main on a simulated machine.
-import server/scenarios { CommandResult, run_command }
+import server/scenarios { CommandResult, run_command, start_command }
 
 fn with_tool(commands: fn()) {
   scenarios.run(main, autostart: false, files: [("step.txt", "S . 2\n")], commands)
@@ -8,7 +8,25 @@ fn with_tool(commands: fn()) {
 test "the scene comes from a file or from standard input" with scenarios {
   with_tool(() => {
     from_file = run_command("step.txt")
-    expect from_file == CommandResult { stdout: "2 blocks\n" }
+    expect from_file == CommandResult {
+      stdout: """
+        fetch
+        walk 1,0
+        place 2,0
+        walk 0,0
+        fetch
+        place 1,0
+        fetch
+        walk 1,0
+        place 2,0
+        walk 0,0
+        remove 1,0
+        return
+
+        """,
+      stderr: "checked: blocks 2, scaffolding 1, steps walked 4, states 6\n",
+    }
+
     expect run_command("", input: "S . 2") == from_file
     expect run_command("-", input: "S . 2") == from_file
   })
@@ -25,5 +43,33 @@ test "bad input exits with 2" with scenarios {
       == refusal(2, "line 2: this row isn't as long as the first")
     expect run_command("", input: "")
       == refusal(2, "the scene has no supply point: mark one column with S")
+  })
+}
+
+test "a scene that can't be built exits with 1" with scenarios {
+  with_tool(() => {
+    expect run_command("", input: "S . 3") == refusal(1, "this scene can't be built")
+  })
+}
+
+test "running out of memory exits with 3, and doesn't call the scene impossible" with scenarios {
+  with_tool(() => {
+    result = run_command("--memory 1", input: "S . . .\n. . . .\n. . . .\n. . . 200")
+    expect result.exit_code == 3 and result.stdout == ""
+    expect result.stderr.starts_with("climb: gave up after ")
+  })
+}
+
+test "the memory has to be in range" with scenarios {
+  with_tool(() => {
+    expect run_command("step.txt --memory {each(0, 65_537)}").exit_code == 2
+  })
+}
+
+test "a plan that can't be written exits with 4" with scenarios {
+  with_tool(() => {
+    process = start_command("step.txt")
+    process.close_output()
+    expect process.wait_for_exit(1m) == 4
   })
 }

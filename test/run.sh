@@ -20,7 +20,8 @@ expect_text() {
 
 echo 'S . 2' > step.txt
 expect_exit 0 "$PROGRAM" step.txt
-expect_text out '2 blocks'
+expect_text out 'remove 1,0'
+expect_text err 'blocks 2, scaffolding 1'
 
 expect_exit 2 "$PROGRAM" missing
 expect_text err 'no such file or folder'
