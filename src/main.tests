@@ -24,7 +24,7 @@ test "the scene comes from a file or from standard input" with scenarios {
         return
 
         """,
-      stderr: "checked: blocks 2, scaffolding 1, steps walked 4, states 6\n",
+      stderr: "checked: blocks 2, scaffolding 1, steps walked 4, states 5\n",
     }
 
     expect run_command("", input: "S . 2") == from_file

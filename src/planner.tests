@@ -42,3 +42,10 @@ test "the robot can cut itself off, when that's the only way" {
   expect not connected.any(world => world.heights.all(height => height == 0))
   expect can_build(scene)
 }
+
+test "a lone tower gets the smallest ramp there is" {
+  height = each(2..=12)
+  var scene = model.flat_scene(8, 8)
+  scene.target[36] = u8(height)
+  expect solve(scene, 1).plan.steps.count(step => step is :remove(_)) == height * (height - 1) / 2
+}

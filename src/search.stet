@@ -4,6 +4,7 @@
 // the plan is that path in reverse. A structure that leaves the robot no room then fails at once.
 import ./board { Board, Grid }
 import ./queue { Queue }
+import ./ramps { Sketch, Sketcher }
 import ./scene { Column, Scene }
 import ./state { State, Work }
 import ./store { StateId, Store }
@@ -49,6 +50,7 @@ fn find_with_boards<n>(scene: Scene, memory: Megabytes) -> Outcome {
 type Search<n> {
   grid: Grid<n>,
   store: Store<n>,
+  sketcher: Sketcher<n>,
   queue: Queue,
   is_closed: List<Bool> = [],  // whether all of a state's results have been stored
   met_ceiling: Bool = false,
@@ -64,10 +66,14 @@ fn Search.new<n>(scene: Scene, plane_count: PlaneCount) -> Search<n> {
   var search = Search {
     grid,
     store: Store<n>.new(scene.target.size, plane_count),
+    sketcher: Sketcher.new(grid),
     queue: Queue.new(),
   }
 
-  search.add(State.at_supply(grid, Terrain<n>.new(scene.target, plane_count)), finished_structure)
+  _ = search.add(
+    State.at_supply(grid, Terrain<n>.new(scene.target, plane_count)),
+    finished_structure,
+  )
   search
 }
 
@@ -85,23 +91,59 @@ fn Search.run<n>(edit self, memory: Megabytes) -> Verdict {
   :impossible
 }
 
+// Tries the likeliest work first, and stops at a result that's cheaper than the state itself. The
+// state then stays open, so the rest are tried if that result leads nowhere.
 fn Search.expand<n>(edit self, id: StateId, state: State<n>) {
   grid = @grid
   choices = state.choices(grid)
   if choices.meets_ceiling { @met_ceiling = true }
-  for (work, columns) in [(Work.remove, choices.removals), (Work.place, choices.placements)] {
-    columns.each(
-      column => state.each_result(grid, choices.region, work, column, next => @add(next, id))
-    )
+
+  sketch = @sketcher.sketch(state.terrain)
+  to_beat = cost(grid, state, sketch)
+  groups = [
+    (Work.place, choices.placements.within(sketch.columns)),
+    (Work.remove, choices.removals),
+    (Work.place, choices.placements.without(sketch.columns)),
+  ]
+
+  for (work, columns) in groups {
+    var untried = columns
+    while not untried.is_empty() {
+      tallest = state.terrain.tallest(untried)
+      untried = untried.without(tallest)
+      has_improved = tallest.any(column => {
+        var is_better = false
+        state.each_result(grid, choices.region, work, column, next => {
+          if @add(next, id) is some(next_cost) and next_cost < to_beat { is_better = true }
+        })
+
+        is_better
+      })
+
+      if has_improved { return }
+    }
   }
 
   @is_closed[id] = true
 }
 
-fn Search.add<n>(edit self, state: State<n>, parent: StateId) {
-  id = @store.add(state, parent) else return
+// Returns the state's cost, or none if it isn't new.
+fn Search.add<n>(edit self, state: State<n>, parent: StateId) -> Int? {
+  id = try @store.add(state, parent)
+  state_cost = cost(@grid, state, @sketcher.sketch(state.terrain))
   @is_closed.push(false)
-  @queue.push(state.terrain.block_count(), id)
+  @queue.push(state_cost, id)
+  state_cost
+}
+
+// Cutting the robot off seldom helps, so those states come after all the others.
+const cut_off_cost = 1 << 60
+
+// Estimates the placements and removals that are left. A ramp's block is both placed and removed.
+fn cost<n>(grid: Grid<n>, state: State<n>, sketch: Sketch<n>) -> Int {
+  state.terrain.block_count()
+    + 2 * sketch.blocks
+    + if state.is_cut_off(grid) { cut_off_cost } else { 0 }
 }
 
 fn Search.jobs_from<n>(self, bare_site: StateId) -> List<Job> {

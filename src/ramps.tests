@@ -1,0 +1,32 @@
+import ./helpers { list }
+import ./scene { Scene }
+
+// Returns the number of blocks in the ramps, and their columns.
+fn sketched(drawing: Str) -> (Int, List<Int>) {
+  scene = Scene.parse(drawing)
+  var sketcher = Sketcher.new(Grid<1>.new(scene))
+  sketch = sketcher.sketch(Terrain<1>.new(scene.target, 3))
+  (sketch.blocks, list(sketch.columns))
+}
+
+test "stairs need no ramp, even beyond a drop" { expect sketched("S 1 2 3 . 1 2") == (0, []) }
+
+test "a tower needs a ramp to one below its top" {
+  expect sketched("S . . . . 4") == (6, [2, 3, 4])
+}
+
+test "a ramp can stand on the structure" { expect sketched("S 1 2 2 4") == (1, [3]) }
+
+test "a ramp counts the blocks that have to be dug out to build it" {
+  expect sketched("S . 1 1 4") == (4, [1, 2, 3])
+  expect sketched("S 1 2 . 4") == (6, [1, 2, 3])
+}
+
+test "a later ramp builds on an earlier one" { expect sketched("S . . 3 3 5") == (4, [1, 2, 4]) }
+
+test "a ramp doesn't wall off its own foot" {
+  // The only ramp that fits would rise toward the supply point.
+  expect sketched("S . . .\n7 3 7 7").1.is_empty()
+}
+
+test "a column with no room for a ramp is still counted" { expect sketched("S . 4 3") == (9, []) }
