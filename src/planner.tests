@@ -1,3 +1,4 @@
+import ./helpers { random_scene }
 import ./model { World }
 
 // A plan has passed the check, so what's left to test is that one is found.
@@ -48,4 +49,8 @@ test "a lone tower gets the smallest ramp there is" {
   var scene = model.flat_scene(8, 8)
   scene.target[36] = u8(height)
   expect solve(scene, 1).plan.steps.count(step => step is :remove(_)) == height * (height - 1) / 2
+}
+
+test "scattered towers, whose ramps get in each other's way, are built in little memory" {
+  _ = solve(random_scene(u64(each(0..8)), 9, 9, 7, 25), 2)
 }

@@ -8,8 +8,10 @@ import ./terrain { Terrain }
 const beam_width = 8
 
 pub data Sketch<n> {
-  blocks: Int,        // in all of the ramps
-  columns: Board<n>,  // where they go
+  blocks: Int,         // in all of the ramps
+  columns: Board<n>,   // where they go
+  first_blocks: Int?,  // in the first ramp, or none if no ramp was sketched
+  out_of_reach: Int,   // the number of columns that can't be climbed without a ramp
 }
 
 // One column of a ramp that's being laid out from the top down. The first piece is the column that
@@ -43,7 +45,8 @@ pub fn Sketcher.new<n>(grid: Grid<n>) -> Sketcher<n> {
 // earlier ones, and the columns that those lead to.
 pub fn Sketcher.sketch<n>(edit self, start: Terrain<n>) -> Sketch<n> {
   var terrain = start, climbable = start.climbable(@grid)
-  var sketch = Sketch { blocks: 0, columns: Board<n>.empty() }
+  out_of_reach = @grid.columns.without(climbable).count()
+  var sketch = Sketch { blocks: 0, columns: Board<n>.empty(), first_blocks: none, out_of_reach }
   while climbable != @grid.columns {
     ramp = @cheapest_ramp(terrain, climbable) else {
       // No room was found, so count a whole ramp for each column that's left.
@@ -55,6 +58,7 @@ pub fn Sketcher.sketch<n>(edit self, start: Terrain<n>) -> Sketch<n> {
       break
     }
 
+    if sketch.first_blocks is none { sketch.first_blocks = ramp.blocks }
     sketch.blocks += ramp.blocks
     sketch.columns = sketch.columns.union(ramp.columns)
     terrain = ramp.terrain

@@ -30,3 +30,10 @@ test "a ramp doesn't wall off its own foot" {
 }
 
 test "a column with no room for a ramp is still counted" { expect sketched("S . 4 3") == (9, []) }
+
+test "a sketch says how far the next column is from being reached" {
+  scene = Scene.parse("S . . 3 3 5")
+  var sketcher = Sketcher.new(Grid<1>.new(scene))
+  sketch = sketcher.sketch(Terrain<1>.new(scene.target, 3))
+  expect sketch.first_blocks == 3 and sketch.out_of_reach == 3
+}

@@ -51,15 +51,15 @@ type Search<n> {
   grid: Grid<n>,
   store: Store<n>,
   sketcher: Sketcher<n>,
-  queue: Queue,
+  queues: [Queue; 2],          // each has every open state, in one Order
   is_closed: List<Bool> = [],  // whether all of a state's results have been stored
   met_ceiling: Bool = false,
 }
 
 const finished_structure: StateId = 0
 
-// Outside the store, a state has a flag and a place in the queue.
-const other_bytes_per_state = 1 + 4
+// Outside the store, a state has a flag and a place in each queue.
+const other_bytes_per_state = 1 + 2 * 4
 
 fn Search.new<n>(scene: Scene, plane_count: PlaneCount) -> Search<n> {
   grid = Grid<n>.new(scene)
@@ -67,7 +67,7 @@ fn Search.new<n>(scene: Scene, plane_count: PlaneCount) -> Search<n> {
     grid,
     store: Store<n>.new(scene.target.size, plane_count),
     sketcher: Sketcher.new(grid),
-    queue: Queue.new(),
+    queues: [Queue.new(), Queue.new()],
   }
 
   _ = search.add(
@@ -79,13 +79,15 @@ fn Search.new<n>(scene: Scene, plane_count: PlaneCount) -> Search<n> {
 
 fn Search.run<n>(edit self, memory: Megabytes) -> Verdict {
   max_states = (memory << 20) / (@store.max_bytes_per_state() + other_bytes_per_state)
-  while @queue.best(@is_closed) is some(id) {
+  var order = Order.least_work
+  while @queues[Int(order)].best(@is_closed) is some(id) {
     state = @store.get(id)
 
     // On a bare site, the robot can always reach the supply point.
     if state.terrain.block_count() == 0 { return :found(@jobs_from(id)) }
     if @store.size() >= max_states { return :out_of_memory }
-    @expand(id, state)
+    @expand(id, state, order)
+    order = if order is :least_work { :most_reach } else { :least_work }
   }
 
   :impossible
@@ -93,13 +95,13 @@ fn Search.run<n>(edit self, memory: Megabytes) -> Verdict {
 
 // Tries the likeliest work first, and stops at a result that's cheaper than the state itself. The
 // state then stays open, so the rest are tried if that result leads nowhere.
-fn Search.expand<n>(edit self, id: StateId, state: State<n>) {
+fn Search.expand<n>(edit self, id: StateId, state: State<n>, order: Order) {
   grid = @grid
   choices = state.choices(grid)
   if choices.meets_ceiling { @met_ceiling = true }
 
   sketch = @sketcher.sketch(state.terrain)
-  to_beat = cost(grid, state, sketch)
+  to_beat = costs(grid, state, sketch)[Int(order)]
   groups = [
     (Work.place, choices.placements.within(sketch.columns)),
     (Work.remove, choices.removals),
@@ -114,7 +116,7 @@ fn Search.expand<n>(edit self, id: StateId, state: State<n>) {
       has_improved = tallest.any(column => {
         var is_better = false
         state.each_result(grid, choices.region, work, column, next => {
-          if @add(next, id) is some(next_cost) and next_cost < to_beat { is_better = true }
+          if @add(next, id) is some(added) and added[Int(order)] < to_beat { is_better = true }
         })
 
         is_better
@@ -127,23 +129,30 @@ fn Search.expand<n>(edit self, id: StateId, state: State<n>) {
   @is_closed[id] = true
 }
 
-// Returns the state's cost, or none if it isn't new.
-fn Search.add<n>(edit self, state: State<n>, parent: StateId) -> Int? {
+// Returns the state's costs, or none if it isn't new.
+fn Search.add<n>(edit self, state: State<n>, parent: StateId) -> [Int; 2]? {
   id = try @store.add(state, parent)
-  state_cost = cost(@grid, state, @sketcher.sketch(state.terrain))
+  state_costs = costs(@grid, state, @sketcher.sketch(state.terrain))
   @is_closed.push(false)
-  @queue.push(state_cost, id)
-  state_cost
+  for i, edit queue in @queues { queue.push(state_costs[i], id) }
+  state_costs
 }
 
-// Cutting the robot off seldom helps, so those states come after all the others.
-const cut_off_cost = 1 << 60
+// The search takes turns between two orders. The first finds short plans, but it can stall where
+// the sketched ramps get in each other's way. The second looks only one ramp ahead, so it wastes
+// blocks, but it keeps moving.
+type Order = least_work | most_reach
 
-// Estimates the placements and removals that are left. A ramp's block is both placed and removed.
-fn cost<n>(grid: Grid<n>, state: State<n>, sketch: Sketch<n>) -> Int {
-  state.terrain.block_count()
-    + 2 * sketch.blocks
-    + if state.is_cut_off(grid) { cut_off_cost } else { 0 }
+// Each of these outweighs all that's below it. Cutting the robot off seldom helps, so it's last.
+const no_room_cost = 1 << 24
+const out_of_reach_cost = 1 << 32
+const cut_off_cost = 1 << 48
+
+// Returns the cost in each Order. A ramp's block counts twice, as it's both placed and removed.
+fn costs<n>(grid: Grid<n>, state: State<n>, sketch: Sketch<n>) -> [Int; 2] {
+  common = state.terrain.block_count() + if state.is_cut_off(grid) { cut_off_cost } else { 0 }
+  next_ramp = if sketch.out_of_reach == 0 { 0 } else { sketch.first_blocks else no_room_cost }
+  [common + 2 * sketch.blocks, common + 2 * next_ramp + sketch.out_of_reach * out_of_reach_cost]
 }
 
 fn Search.jobs_from<n>(self, bare_site: StateId) -> List<Job> {
