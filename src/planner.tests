@@ -54,3 +54,9 @@ test "a lone tower gets the smallest ramp there is" {
 test "scattered towers, whose ramps get in each other's way, are built in little memory" {
   _ = solve(random_scene(u64(each(0..8)), 9, 9, 7, 25), 2)
 }
+
+test "a ramp that's longer than the site is wide winds around it" {
+  var scene = model.flat_scene(8, 8)
+  scene.target[36] = 40
+  _ = solve(scene, 1)
+}

@@ -18,6 +18,7 @@ pub data Sketch<n> {
 // the ramp leads to.
 data Piece {
   column: Column,
+  level: Int,
   above: u32?,  // the index of the piece before this one
   blocks: Int,  // that this piece and those above it need
 
@@ -41,14 +42,13 @@ pub fn Sketcher.new<n>(grid: Grid<n>) -> Sketcher<n> {
   Sketcher { grid, distances }
 }
 
-// Adds one ramp at a time, to the lowest column that's still in the way. Later ramps can use the
-// earlier ones, and the columns that those lead to.
+// Adds one ramp at a time. Later ones can use the earlier ones, and the columns that those lead to.
 pub fn Sketcher.sketch<n>(edit self, start: Terrain<n>) -> Sketch<n> {
   var terrain = start, climbable = start.climbable(@grid)
   out_of_reach = @grid.columns.without(climbable).count()
   var sketch = Sketch { blocks: 0, columns: Board<n>.empty(), first_blocks: none, out_of_reach }
   while climbable != @grid.columns {
-    ramp = @cheapest_ramp(terrain, climbable) else {
+    ramp = @next_ramp(terrain, climbable) else {
       // No room was found, so count a whole ramp for each column that's left.
       @grid.columns.without(climbable).each(column => {
         height = terrain.height(column)
@@ -68,15 +68,34 @@ pub fn Sketcher.sketch<n>(edit self, start: Terrain<n>) -> Sketch<n> {
   sketch
 }
 
+// Returns a ramp to the lowest column in the way that has room for one.
+fn Sketcher.next_ramp<n>(edit self, terrain: Terrain<n>, climbable: Board<n>) -> Ramp<n>? {
+  var in_the_way = @grid.around(climbable).without(climbable)
+  loop {
+    goals = terrain.lowest(in_the_way)
+    top = terrain.height(try goals.first())
+    if @cheapest_ramp(terrain, climbable, goals, top) is some(ramp) { return ramp }
+    in_the_way = in_the_way.without(goals)
+  }
+}
+
 // A beam search, a level at a time. Each level's pieces follow the last level's, cheapest first.
-fn Sketcher.cheapest_ramp<n>(edit self, terrain: Terrain<n>, climbable: Board<n>) -> Ramp<n>? {
+fn Sketcher.cheapest_ramp<n>(
+  edit self,
+  terrain: Terrain<n>,
+  climbable: Board<n>,
+  goals: Board<n>,
+  top: Int,
+) -> Ramp<n>? {
   grid = @grid
-  goals = terrain.lowest(grid.around(climbable).without(climbable))
-  top = terrain.height(
-    goals.first() else panic("a site is connected, so some column is in the way")
-  )
   @pieces.clear()
-  goals.each(column => @pieces.push(Piece { column, above: none, blocks: 0, base: top }))
+  goals.each(column => @pieces.push(Piece {
+    column,
+    level: top,
+    above: none,
+    blocks: 0,
+    base: top,
+  }))
 
   var best: Ramp<n>? = none
   var best_blocks = Int.max_value(), level_start = 0
@@ -95,6 +114,7 @@ fn Sketcher.cheapest_ramp<n>(edit self, terrain: Terrain<n>, climbable: Board<n>
         } else if column != grid.supply {
           @offer(level_end, Piece {
             column,
+            level,
             above: u32(index),
             blocks: piece.blocks + level - base,
             base,
@@ -121,8 +141,7 @@ inline fn Sketcher.passes_through<n>(self, lowest: Int, column: Column) -> Bool 
   true
 }
 
-// Keeps a level's best pieces in order, with at most one on each column. Of two that cost the same,
-// the one nearer the supply point is better, since it's less likely to be walled off.
+// Keeps a level's best pieces in order, with at most one on each column.
 inline fn Sketcher.offer<n>(edit self, level_start: Int, piece: Piece) {
   rank = @rank(piece)
   var at = level_start
@@ -142,8 +161,10 @@ inline fn Sketcher.offer<n>(edit self, level_start: Int, piece: Piece) {
   if at < level_start + beam_width { @pieces.push(moving) }
 }
 
+// Of two pieces that cost the same, the better one is as far from the supply point as its ramp has
+// levels to go. So a ramp heads for the supply point, but a long one uses up the far ground first.
 inline fn Sketcher.rank<n>(self, piece: Piece) -> Int {
-  (piece.blocks << 8) + @distances[piece.column]
+  (piece.blocks << 16) + (@distances[piece.column] - piece.level).abs()
 }
 
 // Returns none if the ramp would wall off its own foot, or anything else that could be climbed.

@@ -37,3 +37,7 @@ test "a sketch says how far the next column is from being reached" {
   sketch = sketcher.sketch(Terrain<1>.new(scene.target, 3))
   expect sketch.first_blocks == 3 and sketch.out_of_reach == 3
 }
+
+test "a column with no room for a ramp is reached over a taller one" {
+  expect sketched("S . . .\n2 3 . .").0 == 3
+}
