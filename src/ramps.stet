@@ -18,9 +18,9 @@ pub data Sketch<n> {
 // the ramp leads to.
 data Piece {
   column: Column,
-  level: Int,
-  above: u32?,  // the index of the piece before this one
-  blocks: Int,  // that this piece and those above it need
+  above: u32? = none,  // the index of the piece before this one
+  blocks: Int = 0,     // that this piece and those above it need
+  rank: Int = 0,       // lower is better
 
   // The height that this column is built up from. The piece above is built from this one, so this
   // one may first have to be dug down to that piece's base.
@@ -48,7 +48,7 @@ pub fn Sketcher.sketch<n>(edit self, start: Terrain<n>) -> Sketch<n> {
   out_of_reach = @grid.columns.without(climbable).count()
   var sketch = Sketch { blocks: 0, columns: Board<n>.empty(), first_blocks: none, out_of_reach }
   while climbable != @grid.columns {
-    ramp = @next_ramp(terrain, climbable) else {
+    ramp = @next_ramp(terrain, climbable, sketch.first_blocks is none) else {
       // No room was found, so count a whole ramp for each column that's left.
       @grid.columns.without(climbable).each(column => {
         height = terrain.height(column)
@@ -68,37 +68,43 @@ pub fn Sketcher.sketch<n>(edit self, start: Terrain<n>) -> Sketch<n> {
   sketch
 }
 
-// Returns a ramp to the lowest column in the way that has room for one.
-fn Sketcher.next_ramp<n>(edit self, terrain: Terrain<n>, climbable: Board<n>) -> Ramp<n>? {
+// Returns a ramp to the lowest column in the way that has room for one. The first ramp is the
+// cheapest to any of them instead, which is slower to find, but it only gets cheaper as it's built.
+fn Sketcher.next_ramp<n>(
+  edit self,
+  terrain: Terrain<n>,
+  climbable: Board<n>,
+  is_first: Bool,
+) -> Ramp<n>? {
   var in_the_way = @grid.around(climbable).without(climbable)
-  loop {
+  var best: Ramp<n>? = none
+  while best is none or is_first {
     goals = terrain.lowest(in_the_way)
-    top = terrain.height(try goals.first())
-    if @cheapest_ramp(terrain, climbable, goals, top) is some(ramp) { return ramp }
+    top = terrain.height(goals.first() else break)
+    to_beat = best?.blocks else Int.max_value()
+    if @cheapest_ramp(terrain, climbable, goals, top, to_beat) is some(ramp) { best = ramp }
     in_the_way = in_the_way.without(goals)
   }
+
+  best
 }
 
-// A beam search, a level at a time. Each level's pieces follow the last level's, cheapest first.
+// A beam search, a level at a time, down from goals that are all `top` high. Each level's pieces
+// follow the last level's, cheapest first.
 fn Sketcher.cheapest_ramp<n>(
   edit self,
   terrain: Terrain<n>,
   climbable: Board<n>,
   goals: Board<n>,
   top: Int,
+  to_beat: Int,
 ) -> Ramp<n>? {
   grid = @grid
   @pieces.clear()
-  goals.each(column => @pieces.push(Piece {
-    column,
-    level: top,
-    above: none,
-    blocks: 0,
-    base: top,
-  }))
+  goals.each(column => @pieces.push(Piece { column, base: top }))
 
   var best: Ramp<n>? = none
-  var best_blocks = Int.max_value(), level_start = 0
+  var best_blocks = to_beat, level_start = 0
   for level in reverse 0..top {
     level_end = @pieces.size
     for index in level_start..level_end {
@@ -109,16 +115,12 @@ fn Sketcher.cheapest_ramp<n>(
       grid.each_neighbor(piece.column, column => {
         if not climbable.has(column) or @passes_through(index, column) { return }
         base = min(piece.base, terrain.height(column))
+        blocks = piece.blocks + level - base
         if base >= level {
           has_footing = true
-        } else if column != grid.supply {
-          @offer(level_end, Piece {
-            column,
-            level,
-            above: u32(index),
-            blocks: piece.blocks + level - base,
-            base,
-          })
+        } else if column != grid.supply and blocks < best_blocks {
+          rank = @rank(column, level, blocks)
+          @offer(level_end, Piece { column, above: u32(index), blocks, rank, base })
         }
       })
 
@@ -141,11 +143,16 @@ inline fn Sketcher.passes_through<n>(self, lowest: Int, column: Column) -> Bool 
   true
 }
 
+// Of two pieces that cost the same, the better one is as far from the supply point as its ramp has
+// levels to go. So a ramp heads for the supply point, but a long one uses up the far ground first.
+inline fn Sketcher.rank<n>(self, column: Column, level: Int, blocks: Int) -> Int {
+  (blocks << 16) + (@distances[column] - level).abs()
+}
+
 // Keeps a level's best pieces in order, with at most one on each column.
 inline fn Sketcher.offer<n>(edit self, level_start: Int, piece: Piece) {
-  rank = @rank(piece)
   var at = level_start
-  while at < @pieces.size and @rank(@pieces[at]) <= rank {
+  while at < @pieces.size and @pieces[at].rank <= piece.rank {
     if @pieces[at].column == piece.column { return }
     at += 1
   }
@@ -161,12 +168,6 @@ inline fn Sketcher.offer<n>(edit self, level_start: Int, piece: Piece) {
   if at < level_start + beam_width { @pieces.push(moving) }
 }
 
-// Of two pieces that cost the same, the better one is as far from the supply point as its ramp has
-// levels to go. So a ramp heads for the supply point, but a long one uses up the far ground first.
-inline fn Sketcher.rank<n>(self, piece: Piece) -> Int {
-  (piece.blocks << 16) + (@distances[piece.column] - piece.level).abs()
-}
-
 // Returns none if the ramp would wall off its own foot, or anything else that could be climbed.
 fn Sketcher.try_ramp<n>(
   self,
@@ -177,7 +178,7 @@ fn Sketcher.try_ramp<n>(
 ) -> Ramp<n>? {
   var terrain = before, columns = Board<n>.empty(), piece = @pieces[lowest], level = lowest_level
   while piece.above is some(above) {
-    terrain.set_height(piece.column, max(terrain.height(piece.column), level))
+    terrain.set_height(piece.column, level)
     columns.set(piece.column, true)
     piece = @pieces[above]
     level += 1

@@ -1,11 +1,15 @@
 import ./helpers { list }
 import ./scene { Scene }
 
-// Returns the number of blocks in the ramps, and their columns.
-fn sketched(drawing: Str) -> (Int, List<Int>) {
+fn sketch_of(drawing: Str) -> Sketch<1> {
   scene = Scene.parse(drawing)
   var sketcher = Sketcher.new(Grid<1>.new(scene))
-  sketch = sketcher.sketch(Terrain<1>.new(scene.target, 3))
+  sketcher.sketch(Terrain<1>.new(scene.target, 3))
+}
+
+// Returns the number of blocks in the ramps, and their columns.
+fn sketched(drawing: Str) -> (Int, List<Int>) {
+  sketch = sketch_of(drawing)
   (sketch.blocks, list(sketch.columns))
 }
 
@@ -32,12 +36,14 @@ test "a ramp doesn't wall off its own foot" {
 test "a column with no room for a ramp is still counted" { expect sketched("S . 4 3") == (9, []) }
 
 test "a sketch says how far the next column is from being reached" {
-  scene = Scene.parse("S . . 3 3 5")
-  var sketcher = Sketcher.new(Grid<1>.new(scene))
-  sketch = sketcher.sketch(Terrain<1>.new(scene.target, 3))
+  sketch = sketch_of("S . . 3 3 5")
   expect sketch.first_blocks == 3 and sketch.out_of_reach == 3
 }
 
 test "a column with no room for a ramp is reached over a taller one" {
   expect sketched("S . . .\n2 3 . .").0 == 3
+}
+
+test "the first ramp is the cheapest, even if it leads to a taller column" {
+  expect sketch_of("3 . . S 1 2 2 4").first_blocks == 1
 }
