@@ -1,3 +1,6 @@
+import ./helpers { random_scene }
+import ./model { World }
+import ./planner
 import ./scene { Scene }
 
 test "a walk is one line, and columns are x,y from the top left" {
@@ -20,3 +23,48 @@ test "a walk is one line, and columns are x,y from the top left" {
 }
 
 test "a bare site has an empty listing" { expect listing(Plan.checked(Scene.parse("S"), [])) == "" }
+
+// Does what a listing says, and expects each step to be one that the model allows.
+fn follow(scene: Scene, start: World, printed: Str) -> World {
+  var world = copy start
+  for line in printed.lines() {
+    (verb, places) = line.cut(' ')
+    for place in (places else "").split(' ') {
+      var next = copy world
+      match verb {
+        "walk" => next.robot = column_at(scene, place)
+        "place" => next.heights[column_at(scene, place)] += 1
+        "remove" => next.heights[column_at(scene, place)] -= 1
+        else => expect line == if world.is_loaded { "return" } else { "fetch" }
+      }
+
+      if verb != "walk" { next.is_loaded = not world.is_loaded }
+      expect model.next_worlds(scene, world).has(next)
+      world = next
+    }
+  }
+
+  world
+}
+
+fn column_at(scene: Scene, place: Str) -> Int {
+  (across, down) = place.cut(',')
+  x = across.parse_digits(10) else panic("no x in {place}")
+  y = down?.parse_digits(10) else panic("no y in {place}")
+  expect x < scene.width and y < scene.rows
+  y * scene.width + x
+}
+
+test "a robot that follows the printed plan builds the scene, on each size of board" {
+  (width, rows, percent) = each((7, 6, 40), (9, 13, 20), (16, 16, 8), (33, 20, 2), (64, 17, 1))
+  var scene = random_scene(u64(each(0..3)), width, rows, 4, percent)
+
+  // No plan exists if the supply point is walled in.
+  for column in model.neighbors(scene, scene.supply) { scene.target[column] = 0 }
+
+  bare = World { heights: List.filled(width * rows, u8(0)), robot: scene.supply, is_loaded: false }
+
+  printed = listing(planner.solve(scene, 16).plan)
+  expect printed.contains("remove")
+  expect follow(scene, bare, printed) == World { ..bare, heights: scene.target }
+}
