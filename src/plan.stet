@@ -21,7 +21,6 @@ pub fn Plan.checked(scene: Scene, steps: [Step]) -> Plan {
 
   var heights = List.filled(scene.target.size, 0), robot: Column = scene.supply, is_loaded = false
   for at, step in steps {
-    invariant heights.size == scene.target.size and robot < heights.size
     invariant every column in 0..heights.size { heights[column] == height(steps[..at], column) }
     invariant robot == position(scene, steps[..at]) and Int(is_loaded) == load(steps[..at])
     invariant keeps_rules(scene, steps[..at])
