@@ -1,5 +1,6 @@
 import ./helpers { random_scene }
 import ./model { World }
+import ./plain
 
 // A plan has passed the check, so what's left to test is that one is found.
 fn can_build(scene: Scene) -> Bool {
@@ -59,4 +60,38 @@ test "a ramp that's longer than the site is wide winds around it" {
   var scene = model.flat_scene(8, 8)
   scene.target[36] = 40
   _ = solve(scene, 1)
+}
+
+// The plain planner is slow, so scenes that take many states are left to the search's own tests.
+const most_plain_states = 1500
+
+fn compare_with_plain(scene: Scene) {
+  expected = plain.solve(scene, most_plain_states)
+  match expected.verdict {
+    :found(steps) => {
+      solution = solve(scene, 64)
+      expect solution.plan.steps == steps and solution.state_count == expected.state_count
+    }
+    :impossible => expect solve(scene, 64) fails :impossible
+    :out_of_memory => {}
+  }
+}
+
+type TestSide = Int where 1 <= it <= 11
+type Tallest = Int where 1 <= it <= 5
+
+test "the plan is the plain planner's, step for step" (
+  seed: u64,
+  width: TestSide,
+  rows: TestSide,
+  tallest: Tallest,
+) {
+  set_time_limit(120s)
+  compare_with_plain(random_scene(seed, width, rows, tallest, 15))
+}
+
+const castle: [u8] = embed "../examples/castle.txt"
+
+test "the castle's plan is the plain planner's" {
+  compare_with_plain(Scene.parse(castle.utf8_lossy()))
 }
