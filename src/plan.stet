@@ -2,12 +2,13 @@
 // depends on the search or its bitboards.
 import ./scene { Column, Scene }
 
+// A step names a column in 16 bits, since a plan can have millions of them.
 pub type Step =
-  | walk(Column)
+  | walk(u16)
   | fetch      // takes a block from the supply
   | give_back  // returns one to it
-  | place(Column)
-  | remove(Column)
+  | place(u16)
+  | remove(u16)
 
 pub type Plan { pub readonly scene: Scene, pub readonly steps: List<Step> }
   claim builds(@scene, @steps)
@@ -16,8 +17,8 @@ pub type Fault = not_allowed(at: Int) | unfinished
 
 // Replays the steps on a bare site.
 pub fn Plan.checked(scene: Scene, steps: [Step]) -> Plan {
-  claim succeeds == builds(scene, steps)
-  claim if succeeds { result.scene == scene and result.steps == steps }
+  tested claim succeeds == builds(scene, steps)
+  tested claim if succeeds { result.scene == scene and result.steps == steps }
 
   var heights = List.filled(scene.target.size, 0), robot: Column = scene.supply, is_loaded = false
   for at, step in steps {
@@ -61,7 +62,7 @@ pub fn Plan.checked(scene: Scene, steps: [Step]) -> Plan {
   Plan { scene, steps: copy steps }
 }
 
-fn is_beside(scene: Scene, robot: Column, other: Column) -> Bool {
+fn is_beside(scene: Scene, robot: Column, other: u16) -> Bool {
   claim result == (other < scene.target.size and are_neighbors(scene, robot, other))
 
   across = robot % scene.width - other % scene.width

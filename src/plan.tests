@@ -34,7 +34,7 @@ test "the robot has to end on the supply point" {
 }
 
 test "the robot can't jump, go diagonally, wrap around a row or leave the site" {
-  expect check(". . S\n. . .", [:walk(each(0, 2, 3, 4, 6))]) fails :not_allowed(0)
+  expect check(". . S\n. . .", [:walk(each(0, 2, 3, 4, 6, 65_535))]) fails :not_allowed(0)
   expect check(". . .\n. . S", [:walk(8)]) fails :not_allowed(0)
 }
 

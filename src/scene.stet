@@ -55,3 +55,24 @@ fn parse_height(word: Str) -> u8? {
 }
 
 pub fn Scene.block_count(self) -> Int { @target.sum(height => Int(height)) }
+
+// The columns to the north, west, east and south of one. Where the site ends, the column itself
+// stands in, so that code which has already visited it needs no other test.
+pub type Neighbors = [u16; 4]
+
+pub fn Scene.neighbors(self) -> List<Neighbors> {
+  var lists = List<Neighbors>()
+  for y in 0..@rows {
+    for x in 0..@width {
+      column = y * @width + x
+      lists.push([
+        u16(if y > 0 { column - @width } else { column }),
+        u16(if x > 0 { column - 1 } else { column }),
+        u16(if x + 1 < @width { column + 1 } else { column }),
+        u16(if y + 1 < @rows { column + @width } else { column }),
+      ])
+    }
+  }
+
+  lists
+}

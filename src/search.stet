@@ -10,8 +10,9 @@ import ./state { State, Work }
 import ./store { StateId, Store }
 import ./terrain { PlaneCount, Terrain }
 
-// One placement or removal, and the columns that the robot may do it from.
-pub data Job { work: Work, column: Column, stands: List<Column> }
+// One placement or removal. The robot may do it from any neighbor of the proper height, since it
+// can walk between those across the column.
+pub data Job { work: Work, column: Column }
 
 pub type Verdict = found(List<Job>) | impossible | out_of_memory
 
@@ -159,7 +160,7 @@ fn Search.jobs_from<n>(self, bare_site: StateId) -> List<Job> {
   var jobs = List<Job>(), id = bare_site
   while id != finished_structure {
     parent = @store.parent(id)
-    jobs.push(job_between(@grid, @store.get(id), @store.get(parent)))
+    jobs.push(job_between(@store.get(id), @store.get(parent)))
     id = parent
   }
 
@@ -167,17 +168,10 @@ fn Search.jobs_from<n>(self, bare_site: StateId) -> List<Job> {
 }
 
 // The store keeps no moves, so this works one out from the states on either side of it.
-fn job_between<n>(grid: Grid<n>, before: State<n>, after: State<n>) -> Job {
+fn job_between<n>(before: State<n>, after: State<n>) -> Job {
   // Adding or taking one block always changes a height's lowest bit.
   changed = before.terrain.planes[0].xor(after.terrain.planes[0])
   column = changed.first() else panic("a state differs from its parent in one column")
-  (from, to) = (before.terrain.height(column), after.terrain.height(column))
-
-  in_both = before.region(grid).within(after.region(grid))
-  var stands = List<Column>()
-  grid.each_neighbor(column, stand => {
-    if in_both.has(stand) and before.terrain.height(stand) == min(from, to) { stands.push(stand) }
-  })
-
-  Job { work: if to > from { :place } else { :remove }, column, stands }
+  is_placement = after.terrain.height(column) > before.terrain.height(column)
+  Job { work: if is_placement { :place } else { :remove }, column }
 }

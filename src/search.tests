@@ -6,10 +6,10 @@ fn search(drawing: Str, memory: Megabytes = 16) -> Outcome {
 
 test "a tower of two needs one block of scaffolding" {
   expect search("S . 2").verdict == :found([
-    Job { work: :place, column: 2, stands: [1] },
-    Job { work: :place, column: 1, stands: [0] },
-    Job { work: :place, column: 2, stands: [1] },
-    Job { work: :remove, column: 1, stands: [0] },
+    Job { work: :place, column: 2 },
+    Job { work: :place, column: 1 },
+    Job { work: :place, column: 2 },
+    Job { work: :remove, column: 1 },
   ])
 }
 
