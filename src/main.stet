@@ -50,7 +50,7 @@ fn run(options: Options) {
     }
   }
 
-  io.write_stdout(report.listing(solution.plan)) catch e {
+  report.write_listing(solution.plan, piece => io.write_stdout(piece)) catch e {
     fail Failure { reason: :output_lost, message: "the plan is incomplete: {e}" }
   }
 

@@ -16,7 +16,7 @@ pub type Plan { pub readonly scene: Scene, pub readonly steps: List<Step> }
 pub type Fault = not_allowed(at: Int) | unfinished
 
 // Replays the steps on a bare site.
-pub fn Plan.checked(scene: Scene, steps: [Step]) -> Plan {
+pub fn Plan.checked(scene: Scene, take steps: List<Step>) -> Plan {
   tested claim succeeds == builds(scene, steps)
   tested claim if succeeds { result.scene == scene and result.steps == steps }
 
@@ -59,15 +59,17 @@ pub fn Plan.checked(scene: Scene, steps: [Step]) -> Plan {
     if heights[column] != wanted { fail Fault.unfinished }
   }
 
-  Plan { scene, steps: copy steps }
+  Plan { scene, steps }
 }
 
 fn is_beside(scene: Scene, robot: Column, other: u16) -> Bool {
-  claim result == (other < scene.target.size and are_neighbors(scene, robot, other))
+  tested claim result == (other < scene.target.size and are_neighbors(scene, robot, other))
 
-  across = robot % scene.width - other % scene.width
-  down = robot / scene.width - other / scene.width
-  other < scene.target.size and across.abs() + down.abs() == 1
+  // Two columns with consecutive numbers are neighbors unless the later one starts a row of the
+  // site.
+  (apart, later) = ((robot - other).abs(), u32(max(robot, other)))
+  other < scene.target.size
+    and (apart == scene.width or (apart == 1 and later % u32(scene.width) != 0))
 }
 
 // The rules, in terms of the steps that have been taken.

@@ -1,7 +1,12 @@
 import ./helpers { random_scene }
 import ./model { World }
 import ./planner
-import ./scene { Scene }
+
+fn listing(plan: Plan) -> Text {
+  var bytes = List<u8>()
+  write_listing(plan, piece => bytes.extend(piece))
+  bytes.utf8_lossy()
+}
 
 test "a walk is one line, and columns are x,y from the top left" {
   steps: List<Step> = [
@@ -23,6 +28,21 @@ test "a walk is one line, and columns are x,y from the top left" {
 }
 
 test "a bare site has an empty listing" { expect listing(Plan.checked(Scene.parse("S"), [])) == "" }
+
+test "a walk that spans several pieces is still one line" {
+  steps: List<Step> = [:walk(1), :walk(0)]
+  plan = Plan.checked(Scene.parse("S ."), steps.repeat(steps_per_piece + 1))
+  expect listing(plan) == "walk{" 1,0 0,0".repeat(steps_per_piece + 1)}\n"
+}
+
+test "the longest lines fit in a piece" {
+  work: List<Step> = [:place(4094), :remove(4094)]
+  plan = Plan.checked(
+    model.flat_scene(64, 64, 4095),
+    [Step.fetch] + work.repeat(steps_per_piece) + [Step.give_back],
+  )
+  expect listing(plan) == "fetch\n{"place 62,63\nremove 62,63\n".repeat(steps_per_piece)}return\n"
+}
 
 // Does what a listing says, and expects each step to be one that the model allows.
 fn follow(scene: Scene, start: World, printed: Str) -> World {
