@@ -1,5 +1,5 @@
 // Bitboards: sets of a site's columns, with one bit for each, in n words.
-import ./scene { Column, Scene, Side }
+import ./scene { Column, Neighbors, Scene, Side }
 
 pub type Board<n> { pub readonly words: [u64; n] }
 
@@ -24,6 +24,14 @@ pub inline fn Board.has<n>(self, column: Column) -> Bool {
 pub inline fn Board.set<n>(edit self, column: Column, is_in: Bool) {
   bit = u64(1) << (column % 64)
   @words[column / 64] = (@words[column / 64] & ~bit) | if is_in { bit } else { 0 }
+}
+
+pub inline fn Board.add<n>(edit self, column: Column) {
+  @words[column / 64] |= u64(1) << (column % 64)
+}
+
+pub inline fn Board.remove<n>(edit self, column: Column) {
+  @words[column / 64] &= ~(u64(1) << (column % 64))
 }
 
 pub inline fn Board.union<n>(self, other: Board<n>) -> Board<n> {
@@ -104,23 +112,34 @@ pub type Grid<n> {
   pub readonly width: Side,
   pub readonly supply: Column,
   pub readonly columns: Board<n>,
-  entered: ByDirection<n>,  // the columns that a step in each direction can end on
+  pub readonly neighbors: List<Neighbors>,
+  pub readonly distances: List<u8>,  // from the supply point, on a bare site
+  entered: ByDirection<n>,           // the columns that a step in each direction can end on
 }
 
 pub fn Grid.new<n>(scene: Scene) -> Grid<n> {
   require scene.target.size <= 64 * n
 
-  var columns = Board<n>.empty(), entered = [Board<n>.empty(); 4]
+  var columns = Board<n>.empty(), entered = [Board<n>.empty(); 4], distances = List<u8>()
+  (supply_x, supply_y) = (scene.supply % scene.width, scene.supply / scene.width)
   for column in 0..scene.target.size {
     (x, y) = (column % scene.width, column / scene.width)
     columns.set(column, true)
+    distances.push(u8((x - supply_x).abs() + (y - supply_y).abs()))
     entered[Int(Direction.north)].set(column, y + 1 < scene.rows)
     entered[Int(Direction.west)].set(column, x + 1 < scene.width)
     entered[Int(Direction.east)].set(column, x > 0)
     entered[Int(Direction.south)].set(column, y > 0)
   }
 
-  Grid { width: scene.width, supply: scene.supply, columns, entered }
+  Grid {
+    width: scene.width,
+    supply: scene.supply,
+    columns,
+    neighbors: scene.neighbors(),
+    distances,
+    entered,
+  }
 }
 
 // Moves each column of a board by one step, and drops those that would leave the site.

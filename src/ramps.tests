@@ -1,4 +1,5 @@
-import ./helpers { list }
+import ./helpers { list, random_scene }
+import ./plain
 import ./scene { Scene }
 
 fn sketch_of(drawing: Str) -> Sketch<1> {
@@ -46,4 +47,31 @@ test "a column with no room for a ramp is reached over a taller one" {
 
 test "the first ramp is the cheapest, even if it leads to a taller column" {
   expect sketch_of("3 . . S 1 2 2 4").first_blocks == 1
+}
+
+test "a column that's as tall as the room there is still gets a ramp" {
+  expect sketched("S . . . 4") == (6, [1, 2, 3])
+  expect sketched("S . . 4") == (6, [])
+}
+
+type TestSide = Int where 1 <= it <= 11
+type Tallest = Int where 1 <= it <= 7
+type Percent = Int where 0 <= it <= 100
+
+test "the sketch is the plain planner's" (
+  seed: u64,
+  width: TestSide,
+  rows: TestSide,
+  tallest: Tallest,
+  percent: Percent,
+) {
+  scene = random_scene(seed, width, rows, tallest, percent)
+  var sketcher = Sketcher.new(Grid<2>.new(scene))
+  sketch = sketcher.sketch(Terrain<2>.new(scene.target, 3))
+  expect plain.sketch(scene, scene.target) == plain.Sketch {
+    blocks: sketch.blocks,
+    columns: list(sketch.columns),
+    first_blocks: sketch.first_blocks,
+    out_of_reach: sketch.out_of_reach,
+  }
 }
