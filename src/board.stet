@@ -7,7 +7,7 @@ pub inline fn Board.empty<n>() -> Board<n> { Board { words: [u64(0); n] } }
 
 pub inline fn Board.only<n>(column: Column) -> Board<n> {
   var board = Board<n>.empty()
-  board.set(column, true)
+  board.add(column)
   board
 }
 
@@ -21,17 +21,16 @@ pub inline fn Board.has<n>(self, column: Column) -> Bool {
   (@words[column / 64] >> (column % 64)) & 1 == 1
 }
 
-pub inline fn Board.set<n>(edit self, column: Column, is_in: Bool) {
-  bit = u64(1) << (column % 64)
-  @words[column / 64] = (@words[column / 64] & ~bit) | if is_in { bit } else { 0 }
-}
-
 pub inline fn Board.add<n>(edit self, column: Column) {
   @words[column / 64] |= u64(1) << (column % 64)
 }
 
 pub inline fn Board.remove<n>(edit self, column: Column) {
   @words[column / 64] &= ~(u64(1) << (column % 64))
+}
+
+pub inline fn Board.flip<n>(edit self, column: Column) {
+  @words[column / 64] ^= u64(1) << (column % 64)
 }
 
 pub inline fn Board.union<n>(self, other: Board<n>) -> Board<n> {
@@ -88,7 +87,7 @@ pub inline fn Board.each<n>(self, visit: fn(Column)) {
 
 // These two move every bit to a higher or lower column. A row can fill a word, and a word can't be
 // shifted by 64 at once, so they shift in two parts.
-inline fn Board.later<n>(self, distance: Side) -> Board<n> {
+pub inline fn Board.later<n>(self, distance: Side) -> Board<n> {
   Board.of_words(i => {
     carried = if i > 0 { @words[i - 1] >> (64 - distance) } else { 0 }
     ((@words[i] <<% (distance - 1)) <<% 1) | carried
@@ -104,9 +103,6 @@ inline fn Board.earlier<n>(self, distance: Side) -> Board<n> {
 
 pub type Direction = north | west | east | south
 
-// A board for each direction, in the order that they're declared.
-pub type ByDirection<n> = [Board<n>; 4]
-
 // The shape of a site.
 pub type Grid<n> {
   pub readonly width: Side,
@@ -114,7 +110,7 @@ pub type Grid<n> {
   pub readonly columns: Board<n>,
   pub readonly neighbors: List<Neighbors>,
   pub readonly distances: List<u8>,  // from the supply point, on a bare site
-  entered: ByDirection<n>,           // the columns that a step in each direction can end on
+  entered: [Board<n>; 4],            // the columns that a step in each direction can end on
 }
 
 pub fn Grid.new<n>(scene: Scene) -> Grid<n> {
@@ -124,12 +120,12 @@ pub fn Grid.new<n>(scene: Scene) -> Grid<n> {
   (supply_x, supply_y) = (scene.supply % scene.width, scene.supply / scene.width)
   for column in 0..scene.target.size {
     (x, y) = (column % scene.width, column / scene.width)
-    columns.set(column, true)
+    columns.add(column)
     distances.push(u8((x - supply_x).abs() + (y - supply_y).abs()))
-    entered[Int(Direction.north)].set(column, y + 1 < scene.rows)
-    entered[Int(Direction.west)].set(column, x + 1 < scene.width)
-    entered[Int(Direction.east)].set(column, x > 0)
-    entered[Int(Direction.south)].set(column, y > 0)
+    if y + 1 < scene.rows { entered[Int(Direction.north)].add(column) }
+    if x + 1 < scene.width { entered[Int(Direction.west)].add(column) }
+    if x > 0 { entered[Int(Direction.east)].add(column) }
+    if y > 0 { entered[Int(Direction.south)].add(column) }
   }
 
   Grid {
@@ -154,30 +150,81 @@ pub inline fn Grid.step<n>(self, board: Board<n>, direction: Direction) -> Board
   moved.within(@entered[Int(direction)])
 }
 
-// Returns where one step from the board leads, given the columns that each direction may enter.
-pub inline fn Grid.spread<n>(self, board: Board<n>, open: ByDirection<n>) -> Board<n> {
+pub inline fn Grid.around<n>(self, board: Board<n>) -> Board<n> {
   @step(board, :north)
-    .within(open[Int(Direction.north)])
-    .union(@step(board, :west).within(open[Int(Direction.west)]))
-    .union(@step(board, :east).within(open[Int(Direction.east)]))
-    .union(@step(board, :south).within(open[Int(Direction.south)]))
+    .union(@step(board, :west))
+    .union(@step(board, :east))
+    .union(@step(board, :south))
 }
 
-pub inline fn Grid.around<n>(self, board: Board<n>) -> Board<n> { @spread(board, @entered) }
+// The steps that may be taken, for one word of a board. A step between two columns has the bit of
+// the earlier one, whichever way it goes.
+pub data Gates { east: u64, west: u64, south: u64, north: u64 }
 
-// Returns where any number of such steps lead.
-pub simd fn Grid.flood<n>(self, start: Column, open: ByDirection<n>) -> Board<n> {
-  var reached = Board<n>.only(start)
-  loop {
-    added = @spread(reached, open).without(reached)
-    if added.is_empty() { return reached }
-    reached = reached.union(added)
+// Some of a board's words, with a bit for each.
+pub type WordSet = u64
+
+pub inline fn word_of(column: Column) -> WordSet { u64(1) << (column / 64) }
+
+pub type Extent = everywhere | until_supply
+
+// Adds to a board wherever any number of steps lead from its columns in the given words. It fills
+// one word at a time, and goes on to the next only if something spills over, so a small flood is
+// quick on any site.
+pub inline fn Grid.flood<n>(
+  self,
+  edit reached: Board<n>,
+  from: WordSet,
+  extent: Extent,
+  gates_at: fn(Int) -> Gates,
+) {
+  home = @supply / 64
+  var pending = from
+  while pending != 0 {
+    i = nearest(pending, home)
+    pending &= ~(u64(1) << i)
+    gates = gates_at(i)
+    word = fill(reached.words[i], gates, @width)
+    reached.words[i] = word
+    if extent is :until_supply and reached.has(@supply) { return }
+
+    if i + 1 < n {
+      spilled = ((word & gates.east) >> 63) | ((word & gates.south) >> (64 - @width))
+      pending |= u64(Int(spilled & ~reached.words[i + 1] != 0)) << (i + 1)
+      reached.words[i + 1] |= spilled
+    }
+
+    if i > 0 {
+      before = gates_at(i - 1)
+      spilled = ((word <<% 63) & before.west) | ((word <<% (64 - @width)) & before.north)
+      pending |= u64(Int(spilled & ~reached.words[i - 1] != 0)) << (i - 1)
+      reached.words[i - 1] |= spilled
+    }
   }
 }
 
-pub inline fn Grid.each_neighbor<n>(self, column: Column, visit: fn(Column)) {
-  if @entered[Int(Direction.south)].has(column) { visit(column - @width) }
-  if @entered[Int(Direction.east)].has(column) { visit(column - 1) }
-  if @entered[Int(Direction.west)].has(column) { visit(column + 1) }
-  if @entered[Int(Direction.north)].has(column) { visit(column + @width) }
+// Returns the nearest of the words that are at or after `home`, or else the nearest before it.
+inline fn nearest(words: WordSet, home: Int) -> Int {
+  later = words >> home
+  if later != 0 { home + later.trailing_zeros() } else { words.bit_width() - 1 }
+}
+
+// Floods within a word.
+inline fn fill(start: u64, gates: Gates, width: Side) -> u64 {
+  // If a row fills the word, a shift of 0 adds nothing, which is right.
+  down = width % 64
+  var word = start
+  loop {
+    // A carry runs east through open gates, and doubling shifts run west.
+    word |= ((word & gates.east) +% gates.east) ^ gates.east
+    var open = gates.west
+    for power in 0..6 {
+      word |= (word >> (1 << power)) & open
+      open &= open >> (1 << power)
+    }
+
+    spread = word | ((word & gates.south) <<% down) | ((word >> down) & gates.north)
+    if spread == word { return word }
+    word = spread
+  }
 }

@@ -4,7 +4,7 @@ import ./model
 test "a board is a set of columns" (changes: List<(u8, Bool)>) {
   var board = Board<4>.empty(), expected = Set<Int>()
   for (column, is_in) in changes {
-    board.set(column, is_in)
+    if is_in { board.add(column) } else { board.remove(column) }
     if is_in { expected.add(column) } else { _ = expected.swap_remove(column) }
     expect board.has(column) == is_in
   }
@@ -17,8 +17,7 @@ test "a board is a set of columns" (changes: List<(u8, Bool)>) {
 fn check_neighbors<n>(scene: Scene) {
   grid = Grid<n>.new(scene)
   for column in 0..scene.target.size {
-    var visited = List<Int>()
-    grid.each_neighbor(column, other => visited.push(other))
+    visited = grid.neighbors[column].map(other => Int(other)).filter(other => other != column)
     expect visited == model.neighbors(scene, column)
     expect list(grid.around(Board<n>.only(column))) == visited
   }
@@ -35,7 +34,15 @@ test "a flood follows a winding path, and only in the open directions" {
   // . # .
   // . . .
   grid = Grid<1>.new(model.flat_scene(3, 3))
-  path = Board<1> { words: [0b111_101_101] }
-  expect grid.flood(0, [path; 4]) == path
-  expect list(grid.flood(0, [Board<1>.empty(), path, path, path])) == [0, 3, 6, 7, 8]
+  (across, down) = (u64(0b011_000_000), u64(0b000_101_101))
+  expect flooded(grid, Gates { east: across, west: across, south: down, north: down })
+    == [0, 2, 3, 5, 6, 7, 8]
+  expect flooded(grid, Gates { east: across, west: across, south: down, north: 0 })
+    == [0, 3, 6, 7, 8]
+}
+
+fn flooded(grid: Grid<1>, gates: Gates) -> List<Int> {
+  var reached = Board<1>.only(0)
+  grid.flood(edit reached, word_of(0), :everywhere, _ => gates)
+  list(reached)
 }

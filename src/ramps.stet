@@ -20,13 +20,9 @@ pub fn Sketcher.new<n>(grid: Grid<n>) -> Sketcher<n> {
 }
 
 // Adds one ramp at a time. Later ones can use the earlier ones, and the columns that those lead to.
-pub fn Sketcher.sketch<n>(edit self, terrain: Terrain<n>) -> Sketch<n> {
-  @ground.heights.fill(0)
-  for k in 0..terrain.plane_count {
-    terrain.planes[k].each(column => { @ground.heights[column] |= u8(1) << k })
-  }
-
-  @ground.climbable = terrain.climbable(@grid)
+pub fn Sketcher.sketch<n>(edit self, terrain: Terrain<n>, climbable: Board<n>) -> Sketch<n> {
+  @ground.heights.copy_from(terrain.heights)
+  @ground.climbable = climbable
   out_of_reach = @grid.columns.without(@ground.climbable).count()
   var sketch = Sketch { blocks: 0, columns: Board<n>.empty(), first_blocks: none, out_of_reach }
   while @next_ramp(terrain, sketch.first_blocks is none) is some(top) {

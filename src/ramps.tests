@@ -1,11 +1,15 @@
 import ./helpers { list, random_scene }
 import ./plain
 import ./scene { Scene }
+import ./site { Site }
 
-fn sketch_of(drawing: Str) -> Sketch<1> {
-  scene = Scene.parse(drawing)
-  var sketcher = Sketcher.new(Grid<1>.new(scene))
-  sketcher.sketch(Terrain<1>.new(scene.target, 3))
+fn sketch_of(drawing: Str) -> Sketch<1> { sketch_scene<1>(Scene.parse(drawing)) }
+
+fn sketch_scene<n>(scene: Scene) -> Sketch<n> {
+  grid = Grid<n>.new(scene)
+  site = Site.new(grid, scene.target, 3)
+  var sketcher = Sketcher.new(grid)
+  sketcher.sketch(site.terrain, site.climbable)
 }
 
 // Returns the number of blocks in the ramps, and their columns.
@@ -66,8 +70,7 @@ test "the sketch is the plain planner's" (
   percent: Percent,
 ) {
   scene = random_scene(seed, width, rows, tallest, percent)
-  var sketcher = Sketcher.new(Grid<2>.new(scene))
-  sketch = sketcher.sketch(Terrain<2>.new(scene.target, 3))
+  sketch = sketch_scene<2>(scene)
   expect plain.sketch(scene, scene.target) == plain.Sketch {
     blocks: sketch.blocks,
     columns: list(sketch.columns),

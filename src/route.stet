@@ -1,7 +1,7 @@
 // Puts back the walking that the search left out.
 import ./plan { Step }
 import ./scene { Column, Neighbors, Scene }
-import ./search { Job }
+import ./terrain { Job }
 
 const unfound = u16.max_value()
 

@@ -6,13 +6,9 @@ import ./board { Board, Grid }
 import ./queue { Queue }
 import ./ramps { Sketch, Sketcher }
 import ./scene { Column, Scene }
-import ./state { State, Work }
-import ./store { StateId, Store }
-import ./terrain { PlaneCount, Terrain }
-
-// One placement or removal. The robot may do it from any neighbor of the proper height, since it
-// can walk between those across the column.
-pub data Job { work: Work, column: Column }
+import ./site { Robot, Site }
+import ./store { State, StateId, Store }
+import ./terrain { Job, PlaneCount, Planes, Work }
 
 pub type Verdict = found(List<Job>) | impossible | out_of_memory
 
@@ -28,6 +24,7 @@ pub fn find_jobs(scene: Scene, memory: Megabytes) -> Outcome {
     2 => find_with_boards<2>(scene, memory)
     3..=4 => find_with_boards<4>(scene, memory)
     5..=16 => find_with_boards<16>(scene, memory)
+    17..=32 => find_with_boards<32>(scene, memory)
     else => find_with_boards<64>(scene, memory)
   }
 }
@@ -52,6 +49,7 @@ type Search<n> {
   grid: Grid<n>,
   store: Store<n>,
   sketcher: Sketcher<n>,
+  sites: [Site<n>; 2],         // the state that was last expanded in each Order
   queues: [Queue; 2],          // each has every open state, in one Order
   is_closed: List<Bool> = [],  // whether all of a state's results have been stored
   met_ceiling: Bool = false,
@@ -64,17 +62,18 @@ const other_bytes_per_state = 1 + 2 * 4
 
 fn Search.new<n>(scene: Scene, plane_count: PlaneCount) -> Search<n> {
   grid = Grid<n>.new(scene)
+  site = Site.new(grid, scene.target, plane_count)
   var search = Search {
     grid,
     store: Store<n>.new(scene.target.size, plane_count),
     sketcher: Sketcher.new(grid),
+    sites: [site, site],
     queues: [Queue.new(), Queue.new()],
   }
 
-  _ = search.add(
-    State.at_supply(grid, Terrain<n>.new(scene.target, plane_count)),
-    finished_structure,
-  )
+  _ = search.store.add(State { planes: site.terrain.planes, robot: site.robot }, finished_structure)
+  sketch = search.sketcher.sketch(site.terrain, site.climbable)
+  search.open(finished_structure, costs(grid, site.terrain.block_count, site.robot, sketch))
   search
 }
 
@@ -82,27 +81,50 @@ fn Search.run<n>(edit self, memory: Megabytes) -> Verdict {
   max_states = (memory << 20) / (@store.max_bytes_per_state() + other_bytes_per_state)
   var order = Order.least_work
   while @queues[Int(order)].best(@is_closed) is some(id) {
-    state = @store.get(id)
+    edit site = @sites[Int(order)]
+    go_to(edit site, @grid, @store.get(id))
 
     // On a bare site, the robot can always reach the supply point.
-    if state.terrain.block_count() == 0 { return :found(@jobs_from(id)) }
+    if site.terrain.block_count == 0 { return :found(@jobs_from(id)) }
     if @store.size() >= max_states { return :out_of_memory }
-    @expand(id, state, order)
+    @expand(id, order)
     order = if order is :least_work { :most_reach } else { :least_work }
   }
 
   :impossible
 }
 
+fn go_to<n>(edit site: Site<n>, grid: Grid<n>, state: State<n>) {
+  var changed = Board<n>.empty()
+  for k in 0..site.terrain.plane_count {
+    changed = changed.union(site.terrain.planes[k].xor(state.planes[k]))
+  }
+
+  changed.each(column => {
+    rise = height_in(state.planes, column) - site.terrain.heights[column]
+    for _ in 0..rise.abs() {
+      site.apply(grid, Job { work: if rise > 0 { :place } else { :remove }, column })
+    }
+  })
+
+  site.settle(grid, state.robot)
+}
+
+fn height_in<n>(planes: Planes<n>, column: Column) -> Int {
+  var height = 0
+  for k, plane in planes { height |= Int(plane.has(column)) << k }
+  height
+}
+
 // Tries the likeliest work first, and stops at a result that's cheaper than the state itself. The
 // state then stays open, so the rest are tried if that result leads nowhere.
-fn Search.expand<n>(edit self, id: StateId, state: State<n>, order: Order) {
-  grid = @grid
-  choices = state.choices(grid)
+fn Search.expand<n>(edit self, id: StateId, order: Order) {
+  site = @sites[Int(order)]
+  choices = site.choices(@grid)
   if choices.meets_ceiling { @met_ceiling = true }
 
-  sketch = @sketcher.sketch(state.terrain)
-  to_beat = costs(grid, state, sketch)[Int(order)]
+  sketch = @sketcher.sketch(site.terrain, site.climbable)
+  to_beat = costs(@grid, site.terrain.block_count, site.robot, sketch)[Int(order)]
   groups = [
     (Work.place, choices.placements.within(sketch.columns)),
     (Work.remove, choices.removals),
@@ -112,15 +134,10 @@ fn Search.expand<n>(edit self, id: StateId, state: State<n>, order: Order) {
   for (work, columns) in groups {
     var untried = columns
     while not untried.is_empty() {
-      tallest = state.terrain.tallest(untried)
+      tallest = @sites[Int(order)].terrain.tallest(untried)
       untried = untried.without(tallest)
       has_improved = tallest.any(column => {
-        var is_better = false
-        state.each_result(grid, choices.region, work, column, next => {
-          if @add(next, id) is some(added) and added[Int(order)] < to_beat { is_better = true }
-        })
-
-        is_better
+        @add(id, order, Job { work, column }) is some(added) and added[Int(order)] < to_beat
       })
 
       if has_improved { return }
@@ -130,13 +147,22 @@ fn Search.expand<n>(edit self, id: StateId, state: State<n>, order: Order) {
   @is_closed[id] = true
 }
 
-// Returns the state's costs, or none if it isn't new.
-fn Search.add<n>(edit self, state: State<n>, parent: StateId) -> [Int; 2]? {
-  id = try @store.add(state, parent)
-  state_costs = costs(@grid, state, @sketcher.sketch(state.terrain))
+// Returns the costs of a job's result, or none if it isn't new.
+fn Search.add<n>(edit self, parent: StateId, order: Order, job: Job) -> [Int; 2]? {
+  edit site = @sites[Int(order)]
+  robot = site.robot_after(@grid, job)
+  (id, state_costs) = try site.preview(@grid, job, robot, (terrain, climbable) => {
+    added = @store.add(State { planes: terrain.planes, robot }, parent) else return none
+    (added, costs(@grid, terrain.block_count, robot, @sketcher.sketch(terrain, climbable)))
+  })
+
+  @open(id, state_costs)
+  state_costs
+}
+
+fn Search.open<n>(edit self, id: StateId, state_costs: [Int; 2]) {
   @is_closed.push(false)
   for i, edit queue in @queues { queue.push(state_costs[i], id) }
-  state_costs
 }
 
 // The search takes turns between two orders. The first finds short plans, but it can stall where
@@ -150,8 +176,8 @@ const out_of_reach_cost = 1 << 32
 const cut_off_cost = 1 << 48
 
 // Returns the cost in each Order. A ramp's block counts twice, as it's both placed and removed.
-fn costs<n>(grid: Grid<n>, state: State<n>, sketch: Sketch<n>) -> [Int; 2] {
-  common = state.terrain.block_count() + if state.is_cut_off(grid) { cut_off_cost } else { 0 }
+fn costs<n>(grid: Grid<n>, block_count: Int, robot: Robot, sketch: Sketch<n>) -> [Int; 2] {
+  common = block_count + if robot.is_cut_off(grid) { cut_off_cost } else { 0 }
   next_ramp = if sketch.out_of_reach == 0 { 0 } else { sketch.first_blocks else no_room_cost }
   [common + 2 * sketch.blocks, common + 2 * next_ramp + sketch.out_of_reach * out_of_reach_cost]
 }
@@ -170,8 +196,8 @@ fn Search.jobs_from<n>(self, bare_site: StateId) -> List<Job> {
 // The store keeps no moves, so this works one out from the states on either side of it.
 fn job_between<n>(before: State<n>, after: State<n>) -> Job {
   // Adding or taking one block always changes a height's lowest bit.
-  changed = before.terrain.planes[0].xor(after.terrain.planes[0])
+  changed = before.planes[0].xor(after.planes[0])
   column = changed.first() else panic("a state differs from its parent in one column")
-  is_placement = after.terrain.height(column) > before.terrain.height(column)
+  is_placement = height_in(after.planes, column) > height_in(before.planes, column)
   Job { work: if is_placement { :place } else { :remove }, column }
 }

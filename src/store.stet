@@ -1,10 +1,12 @@
 // Every state that a search has found, packed into words, with a hash table to find them again.
 import ./board { Board }
-import ./state { State }
-import ./terrain { PlaneCount, Terrain }
+import ./site { Robot }
+import ./terrain { PlaneCount, Planes }
 
 // States are numbered from 0, in the order that they were added.
 pub type StateId = u32
+
+pub data State<n> { planes: Planes<n>, robot: Robot }
 
 const initial_slots = 64
 const robot_bits = 12
@@ -47,7 +49,7 @@ pub fn Store.add<n>(edit self, state: State<n>, parent: StateId) -> StateId? {
   id = StateId(@size())
   start = @keys.size
   @keys.grow_by(@key_size, 0)
-  pack(state, @column_count, edit @keys[start..])
+  pack(state, @column_count, @plane_count, edit @keys[start..])
 
   key = @key(id)
   code = hash(key)
@@ -71,16 +73,16 @@ pub fn Store.add<n>(edit self, state: State<n>, parent: StateId) -> StateId? {
 
 pub fn Store.get<n>(self, id: StateId) -> State<n> {
   key = @key(id)
-  var terrain = Terrain<n>.flat(@plane_count)
+  var planes: Planes<n> = [Board<n>.empty(); 8]
   for k in 0..@plane_count {
-    terrain.planes[k] = Board.of_words(i => {
+    planes[k] = Board.of_words(i => {
       width = min(@column_count - 64 * i, 64)
       if width > 0 { read_bits(key, k * @column_count + 64 * i, width) } else { 0 }
     })
   }
 
   rest = read_bits(key, @plane_count * @column_count, robot_bits + 1)
-  State { terrain, robot: Int(rest >> 1), is_loaded: rest & 1 == 1 }
+  State { planes, robot: Robot { column: Int(rest >> 1), is_loaded: rest & 1 == 1 } }
 }
 
 inline fn Store.key<n>(self, id: StateId) -> [u64] {
@@ -104,16 +106,15 @@ fn Store.grow<n>(edit self) {
 }
 
 // The key has to start out as zeros.
-inline fn pack<n>(state: State<n>, column_count: Int, edit key: [u64]) {
-  terrain = state.terrain
-  for k in 0..terrain.plane_count {
+inline fn pack<n>(state: State<n>, column_count: Int, plane_count: PlaneCount, edit key: [u64]) {
+  for k in 0..plane_count {
     for i in 0..column_count.ceil_div(64) {
-      write_bits(edit key, k * column_count + 64 * i, terrain.planes[k].words[i])
+      write_bits(edit key, k * column_count + 64 * i, state.planes[k].words[i])
     }
   }
 
-  rest = 2 * state.robot + Int(state.is_loaded)
-  write_bits(edit key, terrain.plane_count * column_count, u64(rest))
+  rest = 2 * state.robot.column + Int(state.robot.is_loaded)
+  write_bits(edit key, plane_count * column_count, u64(rest))
 }
 
 inline fn write_bits(edit key: [u64], at: Size, bits: u64) {

@@ -1,5 +1,16 @@
 import ./helpers { random_scene }
 
+fn state_of<n>(heights: [u8], robot: Int, is_loaded: Bool) -> State<n> {
+  var planes: Planes<n> = [Board<n>.empty(); 8]
+  for column, height in heights {
+    for k in 0..8 {
+      if (height >> k) & 1 == 1 { planes[k].add(column) }
+    }
+  }
+
+  State { planes, robot: Robot { column: robot, is_loaded } }
+}
+
 type TestSide = Int where 1 <= it <= 16
 
 // There are few seeds, so that states repeat, and some differ only in the robot or its load.
@@ -14,12 +25,7 @@ test "it holds each state once, and gives it back unchanged" (
   var store = Store<4>.new(width * rows, plane_count), expected = List<State<4>>()
   for (seed, robot, is_loaded) in additions {
     heights = random_scene(u64(seed), width, rows, (1 << plane_count) - 1, 90).target
-    state = State {
-      terrain: Terrain<4>.new(heights, plane_count),
-      robot: Int(robot) % heights.size,
-      is_loaded,
-    }
-
+    state = state_of<4>(heights, Int(robot) % heights.size, is_loaded)
     id = store.add(state, u32(7 * expected.size))
     if expected.has(state) {
       expect id is none
@@ -37,7 +43,7 @@ test "it holds each state once, and gives it back unchanged" (
 
 fn numbered_state(number: Int) -> State<1> {
   heights = List.filled_by(8, digit => u8((number >> (2 * digit)) & 3))
-  State { terrain: Terrain<1>.new(heights, 2), robot: 0, is_loaded: false }
+  state_of<1>(heights, 0, false)
 }
 
 test "no state is lost or stored twice as the table grows" {
@@ -56,12 +62,7 @@ test "two states with the same slot and tag are still told apart" {
 
 test "the largest state fits" {
   var store = Store<64>.new(4096, 8)
-  state = State {
-    terrain: Terrain<64>.new(List.filled(4096, u8(255)), 8),
-    robot: 4095,
-    is_loaded: true,
-  }
-
+  state = state_of<64>(List.filled(4096, u8(255)), 4095, true)
   expect store.add(state, 0) == 0 and store.get(0) == state
 }
 

@@ -1,49 +1,107 @@
-// The height of every column, as a few bitboards. Plane k has bit k of each height, so a handful of
-// word operations compares all of the columns with their neighbors at once.
-import ./board { Board, ByDirection, Direction, Grid }
+// The height of every column, and bitboards of the heights and of the slopes between them. Placing
+// or removing a block flips only a few of their bits.
+import ./board { Board, Extent, Gates, Grid, WordSet }
 import ./scene { Column }
 
 const max_planes = 8
 
 pub type PlaneCount = Int where 1 <= it <= max_planes
 
-pub data Terrain<n> { plane_count: PlaneCount, planes: [Board<n>; max_planes] }
+// Plane k has bit k of each height.
+pub type Planes<n> = [Board<n>; max_planes]
 
-pub inline fn Terrain.flat<n>(plane_count: PlaneCount) -> Terrain<n> {
-  Terrain { plane_count, planes: [Board<n>.empty(); max_planes] }
+pub table Work | change: Int {
+  place        | 1
+  remove       | -1
 }
 
-pub fn Terrain.new<n>(heights: [u8], plane_count: PlaneCount) -> Terrain<n> {
-  var terrain = Terrain<n>.flat(plane_count)
-  for column, height in heights { terrain.set_height(column, height) }
+// One placement or removal. The robot may do it from any neighbor of the proper height, since it
+// can walk between those across the column.
+pub data Job { work: Work, column: Column }
+
+pub inline fn Job.undone(self) -> Job {
+  Job { work: if @work is :place { :remove } else { :place }, column: @column }
+}
+
+// Sorts the pairs of neighbors along one axis by the rise from the earlier to the later, with a bit
+// at the earlier one. As a rise goes from -2 to 2, each block flips the next of these in turn.
+type Slopes<n> = [Board<n>; 5]
+
+const no_cliff_down = 0  // the rise is at least -1
+const not_down = 1       // at least 0
+const up = 2             // at least 1
+const no_cliff_up = 3    // at most 1
+const ignored = 4        // takes the flips that don't matter, which is quicker than a branch
+
+pub type Terrain<n> {
+  pub readonly heights: List<u8>,
+  pub readonly block_count: Int = 0,
+  pub readonly plane_count: PlaneCount,
+  pub readonly planes: Planes<n> = [Board<n>.empty(); max_planes],
+  east: Slopes<n>,
+  south: Slopes<n>,
+}
+
+pub fn Terrain.new<n>(grid: Grid<n>, heights: [u8], plane_count: PlaneCount) -> Terrain<n> {
+  var terrain = Terrain<n> {
+    heights: List.filled(64 * n, 0),
+    plane_count,
+    east: [Board<n>.empty(); 5],
+    south: [Board<n>.empty(); 5],
+  }
+
+  for column, height in heights {
+    terrain.heights[column] = height
+    terrain.block_count += height
+    for k in 0..plane_count {
+      if (height >> k) & 1 == 1 { terrain.planes[k].add(column) }
+    }
+
+    [_, _, east, south] = grid.neighbors[column]
+    if east != column {
+      add_slope(edit terrain.east, column, Int(heights[east]) - height)
+    }
+
+    if south != column {
+      add_slope(edit terrain.south, column, Int(heights[south]) - height)
+    }
+  }
+
   terrain
 }
 
-// Returns the greatest height that the planes can hold.
-pub inline fn Terrain.ceiling<n>(self) -> Int { (1 << @plane_count) - 1 }
+inline fn add_slope<n>(edit slopes: Slopes<n>, earlier: Column, rise: Int) {
+  if rise >= -1 { slopes[no_cliff_down].add(earlier) }
+  if rise >= 0 { slopes[not_down].add(earlier) }
+  if rise >= 1 { slopes[up].add(earlier) }
+  if rise <= 1 { slopes[no_cliff_up].add(earlier) }
+}
+
+pub inline fn Terrain.apply<n>(edit self, grid: Grid<n>, job: Job) {
+  column = job.column
+  (before, after) = (@heights[column], u8(@heights[column] + job.work.change))
+  lower = Int(min(before, after))
+
+  // Each slope is flipped by the greater of its rises before and after.
+  [north, west, east, south] = grid.neighbors[column]
+  flip_slope(edit @south, north, north != column, lower + 1 - @heights[north])
+  flip_slope(edit @east, west, west != column, lower + 1 - @heights[west])
+  flip_slope(edit @east, column, east != column, @heights[east] - lower)
+  flip_slope(edit @south, column, south != column, @heights[south] - lower)
+
+  for k in 0..(before ^ after).bit_width() { @planes[k].flip(column) }
+  @heights[column] = after
+  @block_count += job.work.change
+}
+
+inline fn flip_slope<n>(edit slopes: Slopes<n>, earlier: Column, is_on_site: Bool, rise: Int) {
+  slopes[if is_on_site & (-1 <= rise) & (rise <= 2) { rise + 1 } else { ignored }].flip(earlier)
+}
 
 pub inline fn Terrain.at_ceiling<n>(self) -> Board<n> {
   var columns = @planes[0]
   for k in 1..@plane_count { columns = columns.within(@planes[k]) }
   columns
-}
-
-pub inline fn Terrain.height<n>(self, column: Column) -> Int {
-  var height = 0
-  for k in 0..@plane_count { height |= Int(@planes[k].has(column)) << k }
-  height
-}
-
-pub inline fn Terrain.set_height<n>(edit self, column: Column, height: Int) {
-  require 0 <= height <= @ceiling()
-
-  for k in 0..@plane_count { @planes[k].set(column, (height >> k) & 1 == 1) }
-}
-
-pub inline fn Terrain.block_count<n>(self) -> Int {
-  var count = 0
-  for k in 0..@plane_count { count += @planes[k].count() << k }
-  count
 }
 
 // Returns the tallest of these columns, with all that tie.
@@ -67,58 +125,51 @@ pub inline fn Terrain.lowest<n>(self, columns: Board<n>) -> Board<n> {
   best
 }
 
-// Sorts the columns by how far the robot would rise if it stepped onto them in one direction. A
-// column that can't be entered in that direction is compared with the ground.
-data Rise<n> { zero: Board<n>, one: Board<n>, minus_one: Board<n>, two_or_more: Board<n> }
-
-// Subtracts each column's neighbor from it, a plane at a time.
-inline fn Terrain.rise<n>(self, grid: Grid<n>, direction: Direction) -> Rise<n> {
-  behind = grid.step(@planes[0], direction)
-  odd = @planes[0].xor(behind)
-  var borrow = behind.without(@planes[0]), any_high_bit = Board<n>.empty(), all_bits = odd
-  for k in 1..@plane_count {
-    subtracted = grid.step(@planes[k], direction)
-    differs = @planes[k].xor(subtracted)
-    bit = differs.xor(borrow)
-    any_high_bit = any_high_bit.union(bit)
-    all_bits = all_bits.within(bit)
-    borrow = subtracted.without(@planes[k]).union(borrow.without(differs))
-  }
-
-  Rise {
-    zero: grid.columns.without(odd.union(any_high_bit)),
-    one: odd.without(any_high_bit.union(borrow)),
-    minus_one: all_bits.within(borrow),
-    two_or_more: any_high_bit.without(borrow),
-  }
+// Floods to where the robot can walk.
+pub simd fn Terrain.walk<n>(
+  self,
+  grid: Grid<n>,
+  edit reached: Board<n>,
+  from: WordSet,
+  extent: Extent,
+) {
+  grid.flood(edit reached, from, extent, i => {
+    across = @east[no_cliff_up].words[i] & @east[no_cliff_down].words[i]
+    down = @south[no_cliff_up].words[i] & @south[no_cliff_down].words[i]
+    Gates { east: across, west: across, south: down, north: down }
+  })
 }
 
-inline fn Terrain.select<n>(self, grid: Grid<n>, pick: fn(Rise<n>) -> Board<n>) -> ByDirection<n> {
-  [
-    pick(@rise(grid, :north)),
-    pick(@rise(grid, :west)),
-    pick(@rise(grid, :east)),
-    pick(@rise(grid, :south)),
-  ]
+// Floods to where the robot could get to if it could drop any distance. From the supply point,
+// those columns can be taken down with no scaffolding, since it can cut down what it would drop
+// from.
+pub simd fn Terrain.climb<n>(self, grid: Grid<n>, edit reached: Board<n>, from: WordSet) {
+  grid.flood(edit reached, from, :everywhere, i => Gates {
+    east: @east[no_cliff_up].words[i],
+    west: @east[no_cliff_down].words[i],
+    south: @south[no_cliff_up].words[i],
+    north: @south[no_cliff_down].words[i],
+  })
 }
 
-// Returns where the robot can walk to.
-pub simd fn Terrain.walkable<n>(self, grid: Grid<n>, start: Column) -> Board<n> {
-  grid.flood(start, @select(grid, rise => rise.zero.union(rise.one).union(rise.minus_one)))
+// A region has each column that's level with one of its own, or one higher. So these two need only
+// ask whether a column has such a neighbor at all.
+
+// Returns the region's columns that are level with a neighbor, other than the supply point.
+pub inline fn Terrain.placements<n>(self, grid: Grid<n>, region: Board<n>) -> Board<n> {
+  across = @east[not_down].without(@east[up])
+  down = @south[not_down].without(@south[up])
+  var columns =
+    across.union(down).union(across.later(1)).union(down.later(grid.width)).within(region)
+  columns.remove(grid.supply)
+  columns
 }
 
-// Returns where the robot could get to from the supply point, if it could drop any distance. Those
-// columns can be taken down with no scaffolding, since it can cut down what it would drop from.
-pub simd fn Terrain.climbable<n>(self, grid: Grid<n>) -> Board<n> {
-  grid.flood(grid.supply, @select(grid, rise => grid.columns.without(rise.two_or_more)))
-}
-
-// Returns the columns that are level with a neighbor among the stands, other than the supply point.
-pub fn Terrain.placements<n>(self, grid: Grid<n>, stands: Board<n>) -> Board<n> {
-  grid.spread(stands, @select(grid, rise => rise.zero)).without(Board.only(grid.supply))
-}
-
-// Returns the columns that are one higher than a neighbor among the stands.
-pub fn Terrain.removals<n>(self, grid: Grid<n>, stands: Board<n>) -> Board<n> {
-  grid.spread(stands, @select(grid, rise => rise.one))
+// Returns the region's columns that are one higher than a neighbor.
+pub inline fn Terrain.removals<n>(self, grid: Grid<n>, region: Board<n>) -> Board<n> {
+  @east[no_cliff_down].without(@east[not_down])
+    .union(@south[no_cliff_down].without(@south[not_down]))
+    .union(@east[up].within(@east[no_cliff_up]).later(1))
+    .union(@south[up].within(@south[no_cliff_up]).later(grid.width))
+    .within(region)
 }

@@ -6,14 +6,29 @@ type SmallSide = Int where 1 <= it <= 11
 
 fn compare_with_model(scene: Scene, heights: [u8], plane_count: PlaneCount, start: Int) {
   grid = Grid<2>.new(scene)
-  terrain = Terrain<2>.new(heights, plane_count)
-  for column, height in heights { expect terrain.height(column) == height }
-  expect terrain.block_count() == heights.sum(height => Int(height))
+  check(scene, grid, Terrain.new(grid, heights, plane_count), heights, start)
 
-  stands = terrain.walkable(grid, start)
+  // The same terrain, reached a block at a time from below and from above.
+  for level in [0, 255 >> (8 - plane_count)] {
+    var terrain = Terrain.new(grid, List.filled(heights.size, u8(level)), plane_count)
+    for column, height in heights {
+      job = Job { work: if level == 0 { :place } else { :remove }, column }
+      for _ in 0..(height - level).abs() { terrain.apply(grid, job) }
+    }
+
+    check(scene, grid, terrain, heights, start)
+  }
+}
+
+fn check<n>(scene: Scene, grid: Grid<n>, terrain: Terrain<n>, heights: [u8], start: Int) {
+  expect terrain.heights[..heights.size] == heights
+  expect terrain.block_count == heights.sum(height => Int(height))
+
+  var stands = Board<n>.only(start), climbable = Board<n>.only(scene.supply)
+  terrain.walk(grid, edit stands, board.word_of(start), :everywhere)
+  terrain.climb(grid, edit climbable, board.word_of(scene.supply))
   expect list(stands) == model.reachable(scene, heights, start, rise => -1 <= rise <= 1)
-  expect list(terrain.climbable(grid))
-    == model.reachable(scene, heights, scene.supply, rise => rise <= 1)
+  expect list(climbable) == model.reachable(scene, heights, scene.supply, rise => rise <= 1)
 
   var placements = Set<Int>(), removals = Set<Int>()
   for stand in list(stands) {
@@ -55,4 +70,11 @@ test "every pair of heights is compared correctly, even 0 and the ceiling" {
       compare_with_model(model.flat_scene(1, 2), [u8(a), u8(b)], plane_count, 1)
     }
   }
+}
+
+test "floods cross from word to word, at every width" {
+  width = each(1..=64)
+  scene = random_scene(u64(width), width, min(256 / width, 64), 2, 45)
+  grid = Grid<4>.new(scene)
+  check(scene, grid, Terrain.new(grid, scene.target, 2), scene.target, scene.target.size / 2)
 }

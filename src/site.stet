@@ -1,0 +1,150 @@
+// One state of the search in full, and the placements and removals that lead on from it. It's
+// changed a block at a time, and floods again only if a change opened or closed a way.
+//
+// Any walk can be undone, so a state says only which region the robot is in. If that region has the
+// supply point, the robot can fetch or return a block at will, and so its load is left out too.
+import ./board { Board, Grid, WordSet, word_of }
+import ./scene { Column }
+import ./terrain { Job, PlaneCount, Terrain, Work }
+
+// If the robot can reach the supply point, it's there and unloaded. Otherwise it's cut off, and is
+// on the first column of its region.
+pub data Robot { column: Column, is_loaded: Bool }
+
+pub inline fn Robot.at_supply<n>(grid: Grid<n>) -> Robot {
+  Robot { column: grid.supply, is_loaded: false }
+}
+
+pub inline fn Robot.is_cut_off<n>(self, grid: Grid<n>) -> Bool { @column != grid.supply }
+
+pub type Site<n> {
+  pub readonly terrain: Terrain<n>,
+  pub readonly robot: Robot,
+  pub readonly region: Board<n> = Board<n>.empty(),
+  pub readonly climbable: Board<n> = Board<n>.empty(),  // from the supply point
+
+  // What has happened since those two were flooded.
+  has_closed_way: Bool = true,
+  opened: WordSet = 0,
+}
+
+pub fn Site.new<n>(grid: Grid<n>, heights: [u8], plane_count: PlaneCount) -> Site<n> {
+  robot = Robot.at_supply(grid)
+  var site = Site { terrain: Terrain.new(grid, heights, plane_count), robot }
+  site.settle(grid, robot)
+  site
+}
+
+// Whether a job makes a step into a cliff, or a cliff into a step.
+data Effect { closes_way: Bool, opens_way: Bool }
+
+inline fn Site.effect<n>(self, grid: Grid<n>, job: Job) -> Effect {
+  height = Int(@terrain.heights[job.column])
+  var closes_way = false, opens_way = false
+  for other in grid.neighbors[job.column] {
+    rise = @terrain.heights[other] - height
+    closes_way |= rise == -job.work.change
+    opens_way |= rise == 2 * job.work.change
+  }
+
+  Effect { closes_way, opens_way }
+}
+
+inline fn words_around<n>(grid: Grid<n>, column: Column) -> WordSet {
+  var words = word_of(column)
+  for other in grid.neighbors[column] { words |= word_of(other) }
+  words
+}
+
+// After any number of these, call settle.
+pub inline fn Site.apply<n>(edit self, grid: Grid<n>, job: Job) {
+  effect = @effect(grid, job)
+  @has_closed_way |= effect.closes_way
+  if effect.opens_way { @opened |= words_around(grid, job.column) }
+  @terrain.apply(grid, job)
+}
+
+pub fn Site.settle<n>(edit self, grid: Grid<n>, robot: Robot) {
+  if @has_closed_way or robot.column != @robot.column {
+    @region = Board.only(robot.column)
+    @terrain.walk(grid, edit @region, word_of(robot.column), :everywhere)
+  } else {
+    @terrain.walk(grid, edit @region, @opened, :everywhere)
+  }
+
+  if @has_closed_way {
+    @climbable = Board.only(grid.supply)
+    @terrain.climb(grid, edit @climbable, word_of(grid.supply))
+  } else {
+    @terrain.climb(grid, edit @climbable, @opened)
+  }
+
+  (@robot, @has_closed_way, @opened) = (robot, false, 0)
+}
+
+// What the robot can do next. Placements at the ceiling are left out, since no Terrain could hold
+// their result.
+pub data Choices<n> { placements: Board<n>, removals: Board<n>, meets_ceiling: Bool }
+
+pub inline fn Site.choices<n>(self, grid: Grid<n>) -> Choices<n> {
+  can_place = @robot.is_loaded or not @robot.is_cut_off(grid)
+  placements = if can_place { @terrain.placements(grid, @region) } else { Board<n>.empty() }
+  too_tall = placements.within(@terrain.at_ceiling())
+  Choices {
+    placements: placements.without(too_tall),
+    removals: if @robot.is_loaded { Board<n>.empty() } else { @terrain.removals(grid, @region) },
+    meets_ceiling: not too_tall.is_empty(),
+  }
+}
+
+// Returns where one of the choices would leave the robot. Wherever it stands, it can still step
+// onto the column, so there's only one answer.
+pub inline fn Site.robot_after<n>(edit self, grid: Grid<n>, job: Job) -> Robot {
+  effect = @effect(grid, job)
+  if not effect.closes_way {
+    if not @robot.is_cut_off(grid) { return @robot }
+    if not effect.opens_way {
+      return Robot { column: @robot.column, is_loaded: job.work is :remove }
+    }
+  }
+
+  @flood_for_robot(grid, job)
+}
+
+fn Site.flood_for_robot<n>(edit self, grid: Grid<n>, job: Job) -> Robot {
+  var region = Board<n>.only(job.column)
+  @terrain.apply(grid, job)
+  @terrain.walk(grid, edit region, word_of(job.column), :until_supply)
+  @terrain.apply(grid, job.undone())
+  if region.has(grid.supply) { return Robot.at_supply(grid) }
+  column = region.first() else panic("a region has the column that it was flooded from")
+  Robot { column, is_loaded: job.work is :remove }
+}
+
+// Calls `look` with the terrain and the climbable columns as they'd be after one of the choices,
+// which leaves the robot as given.
+pub inline fn Site.preview<n, R: Owned>(
+  edit self,
+  grid: Grid<n>,
+  job: Job,
+  robot: Robot,
+  look: fn(Terrain<n>, Board<n>) -> R,
+) -> R {
+  effect = @effect(grid, job)
+  @terrain.apply(grid, job)
+  var climbable = copy @climbable
+
+  // A column that's raised can be left in all the ways that it could before, so nothing is lost as
+  // long as it can still be reached.
+  is_still_crossed = job.work is :place and not robot.is_cut_off(grid)
+  if effect.closes_way and climbable.has(job.column) and not is_still_crossed {
+    climbable = Board.only(grid.supply)
+    @terrain.climb(grid, edit climbable, word_of(grid.supply))
+  } else if effect.opens_way {
+    @terrain.climb(grid, edit climbable, words_around(grid, job.column))
+  }
+
+  seen = look(@terrain, climbable)
+  @terrain.apply(grid, job.undone())
+  seen
+}
