@@ -1,6 +1,7 @@
 // Finds a cheap ramp to any of some columns of one height, by a beam search. The ramp is laid out
 // from the top down, a level at a time, and only the best few partial ramps are kept at each.
 import ./board { Board, Grid }
+import ./evidence { any_height }
 import ./trial { Ground, Trial }
 
 pub const beam_width = 8
@@ -81,16 +82,20 @@ inline fn mark(column: u16) -> u64 { u64(1) << Int((column *% 0x9e37) >> 10) }
 const offer_order_bits = 5
 const max_offers = 1 << offer_order_bits
 
-pub data Ramp {
-  blocks: Int = 0,
-  columns: List<u16> = [],  // from the top down
-  gained: List<u16> = [],   // the columns that it makes climbable
+// More blocks than any ramp has.
+const no_limit = u16.max_value()
+
+pub data Finding {
+  blocks: u16?,      // in the cheapest ramp, if there's room for one
+  followed: u8,      // how many of the starts were cheap enough to look at
+  passed_over: u16,  // a start of this many blocks wouldn't have been
 }
 
-// The rest is scratch space, which is kept to save allocating it for each search.
+// What's private is scratch space, which is kept to save allocating it for each search.
 pub type Beam<n> {
-  pub readonly best: Ramp = Ramp {},
-  trial: Trial<n>,
+  pub readonly ramp: List<u16> = [],    // the last one that was found, from the top down
+  pub readonly gained: List<u16> = [],  // the columns that it makes climbable
+  pub readonly trial: Trial<n>,
   pieces: List<Piece> = [],  // each level's follow the last level's, best first
   offers: [Piece; max_offers] = [no_offer; max_offers],
   offer_on: List<u8>,  // for each column, the offer that was last made there
@@ -101,15 +106,17 @@ pub fn Beam.new<n>() -> Beam<n> {
   Beam { trial: Trial<n>.new(), offer_on: List.filled(64 * n, 0) }
 }
 
-// Returns whether there's a ramp of fewer blocks than `to_beat`, and leaves the cheapest in `best`.
+// Leaves its evidence in the trial, apart from how the starts were chosen.
 pub simd fn Beam.search<n>(
   edit self,
   grid: Grid<n>,
   edit ground: Ground<n>,
   starts: Shortlist,
   top: Int,
-  to_beat: Int,
-) -> Bool {
+) -> Finding {
+  @trial.evidence.clear()
+  @ramp.clear()
+  @gained.clear()
   @pieces.clear()
   for start in starts {
     if start == no_entry { break }
@@ -118,7 +125,7 @@ pub simd fn Beam.search<n>(
     @pieces.push(Piece { column, above: no_piece, blocks, base, marks: mark(column) })
   }
 
-  var best_blocks = to_beat, level_start = 0
+  var best_blocks = no_limit, level_start = 0, followed: u8 = 0, passed_over = no_limit
   for level in reverse 0..top - 1 {
     level_end = @pieces.size
     var ranks = [no_entry; max_offers]
@@ -128,6 +135,7 @@ pub simd fn Beam.search<n>(
       first_offer = 4 * (index - level_start)
       has_footing = @offer_below(grid, ground, index, level, best_blocks, edit ranks, first_offer)
       if has_footing and @try_ramp(grid, edit ground, index, top) { best_blocks = blocks }
+      if level_start == 0 { (followed, passed_over) = (followed + 1, best_blocks) }
     }
 
     var kept = [no_entry; beam_width]
@@ -140,7 +148,11 @@ pub simd fn Beam.search<n>(
     level_start = level_end
   }
 
-  best_blocks < to_beat
+  Finding {
+    blocks: if best_blocks == no_limit { none } else { best_blocks },
+    followed,
+    passed_over,
+  }
 }
 
 // Offers the pieces that could follow one, and keeps the better of two on the same column. Returns
@@ -158,9 +170,14 @@ inline fn Beam.offer_below<n>(
   piece = @pieces[index]
   var has_footing = false
   for side, column in grid.neighbors[piece.column] {
+    @trial.evidence.ask(column)
     if not ground.climbable.has(column) { continue }
     if piece.marks & mark(column) != 0 and @passes_through(index, column) { continue }
     base = min(piece.base, ground.heights[column])
+    if piece.base > 0 {
+      @trial.evidence.limit(column, base, if base < piece.base { base } else { any_height })
+    }
+
     blocks = piece.blocks + level - base
     if base >= level {
       has_footing = true
@@ -209,9 +226,8 @@ fn Beam.try_ramp<n>(
 
   @columns.reverse()
   if not @trial.passes(grid, edit ground, @columns, top) { return false }
-  @best.blocks = @pieces[lowest].blocks
-  swap(edit @best.columns, edit @columns)
-  @best.gained.clear()
-  @best.gained.extend(@trial.gained)
+  swap(edit @ramp, edit @columns)
+  @gained.clear()
+  @gained.extend(@trial.gained)
   true
 }

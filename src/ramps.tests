@@ -1,3 +1,4 @@
+import random
 import ./helpers { list, random_scene }
 import ./plain
 import ./scene { Scene }
@@ -62,19 +63,33 @@ type TestSide = Int where 1 <= it <= 11
 type Tallest = Int where 1 <= it <= 7
 type Percent = Int where 0 <= it <= 100
 
-test "the sketch is the plain planner's" (
+fn expect_plain<n>(scene: Scene, heights: [u8], sketch: Sketch<n>) {
+  expect plain.sketch(scene, heights) == plain.Sketch {
+    blocks: sketch.blocks,
+    columns: list(sketch.columns),
+    first_blocks: sketch.first_blocks,
+    out_of_reach: sketch.out_of_reach,
+  }
+}
+
+// The terrains are alike, so the sketcher keeps meeting memos that nearly apply.
+test "the sketch is the plain planner's, whatever was sketched before" (
   seed: u64,
   width: TestSide,
   rows: TestSide,
   tallest: Tallest,
   percent: Percent,
 ) {
+  set_time_limit(120s)
   scene = random_scene(seed, width, rows, tallest, percent)
-  sketch = sketch_scene<2>(scene)
-  expect plain.sketch(scene, scene.target) == plain.Sketch {
-    blocks: sketch.blocks,
-    columns: list(sketch.columns),
-    first_blocks: sketch.first_blocks,
-    out_of_reach: sketch.out_of_reach,
+  grid = Grid<2>.new(scene)
+  var sketcher = Sketcher.new(grid), heights = copy scene.target, rng = random.new(seed)
+  for _ in 0..12 {
+    site = Site.new(grid, heights, 3)
+    expect_plain(scene, heights, sketcher.sketch(site.terrain, site.climbable))
+
+    column = rng.below(heights.size)
+    height = (heights[column] + rng.below(5) - 2).clamp(0, 7)
+    if column != scene.supply { heights[column] = u8(height) }
   }
 }

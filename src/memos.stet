@@ -1,0 +1,174 @@
+// Remembers the results of beam searches, each with its evidence. Most states differ from others in
+// a few columns, so nearly every search has been done before.
+import ./beam { Beam, Shortlist, beam_width, no_entry, start_blocks }
+import ./board { Grid }
+import ./evidence { Bound }
+import ./trial { Ground }
+
+const bucket_bits = 11
+
+// How many memos are checked before it's quicker to search again.
+const max_probes = 12
+
+// Everything is forgotten once it takes about this much.
+const max_bytes = 1 << 20
+
+// A part of one of the lists in Memos.
+data Span { start: u32, end: u32 }
+
+inline fn appended<T: Copy + Owned>(edit list: List<T>, items: [T]) -> Span {
+  start = u32(list.size)
+  list.extend(items)
+  Span { start, end: u32(list.size) }
+}
+
+// Which of the columns that were asked about could be climbed, in one word of the board.
+data Answers { word: Size, asked: u64, climbable: u64 }
+
+pub type MemoId = u32
+
+const no_memo = MemoId.max_value()
+
+pub type Memo {
+  pub readonly top: u8,
+  pub readonly blocks: u16?,  // in the ramp, or none if there's no room for one
+
+  // The search followed only some of its starts, and would pass over any others that cost this
+  // much.
+  starts: Shortlist,
+  pub readonly followed: u8,
+  pub readonly passed_over: u16,
+
+  bounds: Span,
+  answers: Span,
+  columns: Span,
+  gained: Span,
+  next: MemoId,  // in the same bucket, where the last to be used comes first
+}
+
+pub type Memos<n> {
+  beam: Beam<n>,
+  buckets: List<MemoId>,
+  memos: List<Memo> = [],
+  bounds: List<Bound> = [],
+  answers: List<Answers> = [],
+  columns: List<u16> = [],
+}
+
+pub fn Memos.new<n>() -> Memos<n> {
+  Memos { beam: Beam<n>.new(), buckets: List.filled(1 << bucket_bits, no_memo) }
+}
+
+pub inline fn Memos.get<n>(self, id: MemoId) -> read Memo { @memos[id] }
+
+pub inline fn Memos.bounds_of<n>(self, memo: Memo) -> [Bound] {
+  @bounds[memo.bounds.start..memo.bounds.end]
+}
+
+// Returns the ramp's columns, from the top down.
+pub inline fn Memos.ramp_of<n>(self, memo: Memo) -> [u16] {
+  @columns[memo.columns.start..memo.columns.end]
+}
+
+// Returns the columns that the ramp makes climbable.
+pub inline fn Memos.gained_by<n>(self, memo: Memo) -> [u16] {
+  @columns[memo.gained.start..memo.gained.end]
+}
+
+// No MemoId lasts past this call.
+pub fn Memos.make_room<n>(edit self) {
+  if 80 * @memos.size + 4 * @bounds.size + 24 * @answers.size + 2 * @columns.size < max_bytes {
+    return
+  }
+
+  @buckets.fill(no_memo)
+  @memos.clear()
+  @bounds.clear()
+  @answers.clear()
+  @columns.clear()
+}
+
+// Returns a memo of what a beam search would find, and does the search only if there's none.
+pub fn Memos.search<n>(
+  edit self,
+  grid: Grid<n>,
+  edit ground: Ground<n>,
+  starts: Shortlist,
+  top: u8,
+) -> MemoId {
+  bucket = ((starts[0] +% (u32(top) << 24)) *% 0x9e37_79b9) >> (32 - bucket_bits)
+  var id = @buckets[bucket], previous = no_memo
+  for _ in 0..max_probes {
+    if id == no_memo { break }
+    if @applies(@memos[id], ground, starts, top) {
+      if previous != no_memo {
+        @memos[previous].next = @memos[id].next
+        @memos[id].next = replace(edit @buckets[bucket], id)
+      }
+
+      return id
+    }
+
+    (previous, id) = (id, @memos[id].next)
+  }
+
+  id = MemoId(@memos.size)
+  memo = @search_afresh(grid, edit ground, starts, top, @buckets[bucket])
+  @memos.push(memo)
+  @buckets[bucket] = id
+  id
+}
+
+inline fn Memos.applies<n>(
+  self,
+  memo: Memo,
+  ground: Ground<n>,
+  starts: Shortlist,
+  top: u8,
+) -> Bool {
+  var is_same = memo.top == top
+  for k in 0..beam_width {
+    is_same &= if k < memo.followed {
+      starts[k] == memo.starts[k]
+    } else {
+      (starts[k] == no_entry) | (start_blocks(starts[k]) >= memo.passed_over)
+    }
+  }
+
+  is_same
+    and @answers[memo.answers.start..memo.answers.end].all(
+      answers => ground.climbable.words[answers.word] & answers.asked == answers.climbable
+    )
+    and @bounds_of(memo)
+      .all(bound => ground.heights[bound.column] -% bound.low <= bound.high -% bound.low)
+}
+
+fn Memos.search_afresh<n>(
+  edit self,
+  grid: Grid<n>,
+  edit ground: Ground<n>,
+  starts: Shortlist,
+  top: u8,
+  next: MemoId,
+) -> Memo {
+  finding = @beam.search(grid, edit ground, starts, top)
+  evidence = @beam.trial.evidence
+  first_answers = u32(@answers.size)
+  for word, asked in evidence.asked.words {
+    climbable = ground.climbable.words[word] & asked
+    if asked != 0 { @answers.push(Answers { word, asked, climbable }) }
+  }
+
+  Memo {
+    top,
+    blocks: finding.blocks,
+    starts,
+    followed: finding.followed,
+    passed_over: finding.passed_over,
+    bounds: appended(edit @bounds, evidence.bounds),
+    answers: Span { start: first_answers, end: u32(@answers.size) },
+    columns: appended(edit @columns, @beam.ramp),
+    gained: appended(edit @columns, @beam.gained),
+    next,
+  }
+}
