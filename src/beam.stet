@@ -37,12 +37,15 @@ pub inline fn start_column<n>(grid: Grid<n>, start: u32) -> u16 {
 }
 
 // Returns the best ways to start a ramp to goals that are `top` high, with one for each column.
+// It also lists all of the columns that it chose from.
 pub simd fn best_starts<n>(
   grid: Grid<n>,
   ground: Ground<n>,
   goals: Board<n>,
   top: Int,
+  edit candidates: List<u16>,
 ) -> Shortlist {
+  candidates.clear()
   var starts = [no_entry; beam_width], free = ground.climbable
   free.remove(grid.supply)
   goals.each(goal => {
@@ -50,6 +53,7 @@ pub simd fn best_starts<n>(
       blocks = top - 1 - ground.heights[column]
       if free.has(column) {
         free.remove(column)
+        candidates.push(column)
         start = rank(blocks, grid.distances[column], top - 1, 4 * goal + side, start_order_bits)
         starts = with_entry(starts, start)
       }

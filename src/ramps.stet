@@ -1,77 +1,228 @@
 // Sketches the ramps that it would take to climb every column. The sketch only steers the search,
 // so a poor one costs time or scaffolding, but can't make a plan wrong or hide one.
-import ./beam
+//
+// It adds one ramp at a time. Later ones can use the earlier ones, and the columns that those lead
+// to. It stops as soon as the cache has the rest, and then works back to the start, to find the
+// envelope of each stage for later sketches.
+import ./beam { Shortlist, beam_width }
 import ./board { Board, Grid }
+import ./envelopes { Cache, Envelope, Sketch }
+import ./evidence { Bound, any_height }
 import ./memos { MemoId, Memos }
-import ./terrain { Terrain }
+import ./terrain { Job, Terrain }
 import ./trial { Ground }
 
-pub data Sketch<n> {
-  blocks: Int,         // in all of the ramps
-  columns: Board<n>,   // where they go
-  first_blocks: Int?,  // in the first ramp, or none if no ramp was sketched
-  out_of_reach: Int,   // the number of columns that can't be climbed without a ramp
-}
+// One ramp of the sketch, and how much had been relied on before it was chosen.
+data Stage { ramp: MemoId, blocks: Int, board_hash: u64, bound_count: Size, memo_count: Size }
 
-pub type Sketcher<n> { grid: Grid<n>, ground: Ground<n>, memos: Memos<n> }
+pub type Sketcher<n> {
+  grid: Grid<n>,
+  ground: Ground<n>,
+  memos: Memos<n>,
+  cache: Cache<n>,
+  stages: List<Stage> = [],
+  bounds: List<Bound> = [],  // that the choices of starts relied on
+  used_memos: List<MemoId> = [],
+  candidates: List<u16> = [],
+  envelope: Envelope<n>,
+}
 
 pub fn Sketcher.new<n>(grid: Grid<n>) -> Sketcher<n> {
   ground = Ground { heights: List.filled(64 * n, u8(0)), climbable: Board<n>.empty() }
-  Sketcher { grid, ground, memos: Memos<n>.new() }
+  envelope = Envelope<n>.new(grid.neighbors.size.round_up(64))
+  Sketcher { grid, ground, memos: Memos<n>.new(), cache: Cache<n>.new(), envelope }
 }
 
-// Adds one ramp at a time. Later ones can use the earlier ones, and the columns that those lead to.
-pub fn Sketcher.sketch<n>(edit self, terrain: Terrain<n>, climbable: Board<n>) -> Sketch<n> {
+pub fn Sketcher.blank_envelope<n>(self) -> Envelope<n> { Envelope<n>.new(@envelope.low.size) }
+
+// Makes the envelope that of a state that's being expanded. Each of its stages is cached, since the
+// sketches of its results soon rejoin them.
+pub fn Sketcher.update<n>(
+  edit self,
+  edit envelope: Envelope<n>,
+  terrain: Terrain<n>,
+  climbable: Board<n>,
+) {
+  if envelope.covers(terrain.heights, climbable) { return }
+  @sketch(terrain, climbable, none)
+  envelope.copy_from(@envelope)
+}
+
+// Returns the sketch of a job's result. It's cached under that job, for the next state that's
+// alike. That one often differs only in the blocks of its first ramp, so the second stage is cached
+// too.
+pub fn Sketcher.sketch_result<n>(
+  edit self,
+  job: Job,
+  terrain: Terrain<n>,
+  climbable: Board<n>,
+) -> Sketch<n> {
+  key = cache_key(hash(climbable), 0, job)
+  if @cache.find(key, terrain.heights, climbable) is some(index) { return @cache.get(index).sketch }
+  @sketch(terrain, climbable, job)
+  @envelope.sketch
+}
+
+const golden_ratio = u64(0x9e37_79b9_7f4a_7c15)
+
+inline fn hash<n>(board: Board<n>) -> u64 {
+  var sum: u64 = 0
+  for word in board.words { sum = sum.rotate_left(5) +% word }
+  sum
+}
+
+// The first ramp is chosen by a rule of its own, so its stage is cached apart from the others.
+inline fn cache_key(board_hash: u64, stage: Int, job: Job?) -> u64 {
+  label = if job is some(done) { 2 * done.column + Int(done.work) + 1 } else { 0 }
+  (((board_hash *% golden_ratio).rotate_left(32) +% (u64(label) *% golden_ratio)) & ~1)
+    | u64(min(stage, 1))
+}
+
+// Leaves the sketch in @envelope.
+simd fn Sketcher.sketch<n>(edit self, terrain: Terrain<n>, climbable: Board<n>, job: Job?) {
   @memos.make_room()
+  @stages.clear()
+  @bounds.clear()
+  @used_memos.clear()
   @ground.heights.copy_from(terrain.heights)
   @ground.climbable = climbable
-  out_of_reach = @grid.columns.without(@ground.climbable).count()
-  var sketch = Sketch { blocks: 0, columns: Board<n>.empty(), first_blocks: none, out_of_reach }
-  while @next_ramp(terrain, sketch.first_blocks is none) is some((id, blocks)) {
-    memo = @memos.get(id)
-    if sketch.first_blocks is none { sketch.first_blocks = blocks }
-    sketch.blocks += blocks
-    for i, column in @memos.ramp_of(memo) {
-      sketch.columns.add(column)
-      @ground.heights[column] = u8(memo.top - 1 - i)
+
+  loop {
+    board_hash = hash(@ground.climbable)
+    if @find_rest(board_hash, job) is some(index) {
+      @envelope.copy_from(@cache.get(index))
+      break
     }
 
+    (bound_count, memo_count) = (@bounds.size, @used_memos.size)
+    (ramp, blocks) = @next_ramp(terrain) else {
+      @count_the_rest()
+      @narrow_from(bound_count, memo_count)
+      @remember(board_hash, job)
+      break
+    }
+
+    @stages.push(Stage { ramp, blocks, board_hash, bound_count, memo_count })
+    memo = @memos.get(ramp)
+    for i, column in @memos.ramp_of(memo) { @ground.heights[column] = u8(memo.top - 1 - i) }
     for column in @memos.gained_by(memo) { @ground.climbable.add(column) }
   }
 
-  // Where no room was found, count a whole ramp for each column that's left.
-  @grid.columns.without(@ground.climbable).each(column => {
-    height = Int(@ground.heights[column])
-    sketch.blocks += height * (height - 1) / 2
-  })
+  while @stages.pop() is some(stage) {
+    @add_stage(stage)
+    @remember(stage.board_hash, job)
+  }
+}
 
-  sketch
+inline fn Sketcher.find_rest<n>(edit self, board_hash: u64, job: Job?) -> u32? {
+  stage = @stages.size
+  if stage == 1 and job is not none {
+    found = @cache.find(cache_key(board_hash, stage, job), @ground.heights, @ground.climbable)
+    if found is not none { return found }
+  }
+
+  @cache.find(cache_key(board_hash, stage, none), @ground.heights, @ground.climbable)
+}
+
+inline fn Sketcher.remember<n>(edit self, board_hash: u64, job: Job?) {
+  if job is none or @stages.size <= 1 {
+    @cache.put(cache_key(board_hash, @stages.size, job), @envelope)
+  }
+}
+
+// Starts the envelope where no more ramps were found, with a whole ramp for each column that's
+// left.
+inline fn Sketcher.count_the_rest<n>(edit self) {
+  edit envelope = @envelope
+  envelope.sketch = Sketch<n> {}
+  envelope.climbable = @ground.climbable
+  envelope.low.fill(0)
+  envelope.high.fill(any_height)
+  @grid.columns.without(@ground.climbable).each(column => {
+    height = @ground.heights[column]
+    envelope.narrow([Bound { column: u16(column), low: height, high: height }])
+    envelope.sketch.blocks += Int(height) * (Int(height) - 1) / 2
+    envelope.sketch.out_of_reach += 1
+  })
+}
+
+// Takes the envelope back to before a ramp. The later stages saw the ramp's heights, and not what
+// was under it.
+inline fn Sketcher.add_stage<n>(edit self, stage: Stage) {
+  edit envelope = @envelope
+  memo = @memos.get(stage.ramp)
+  for column in @memos.ramp_of(memo) {
+    envelope.free(column)
+    envelope.sketch.columns.add(column)
+  }
+
+  for column in @memos.gained_by(memo) { envelope.climbable.remove(column) }
+  envelope.sketch.out_of_reach += @memos.gained_by(memo).size
+  envelope.sketch.blocks += stage.blocks
+  envelope.sketch.first_blocks = stage.blocks
+  @narrow_from(stage.bound_count, stage.memo_count)
+}
+
+// Moves the latest evidence into the envelope.
+inline fn Sketcher.narrow_from<n>(edit self, bound_count: Size, memo_count: Size) {
+  @envelope.narrow(@bounds[bound_count..])
+  for id in @used_memos[memo_count..] { @envelope.narrow(@memos.bounds_of(@memos.get(id))) }
+  @bounds.truncate(bound_count)
+  @used_memos.truncate(memo_count)
 }
 
 // Returns a ramp to the lowest column in the way that has room for one, and its blocks. The first
 // ramp is the cheapest to any of them instead, which is slower to find, but it only gets cheaper as
 // it's built. No ramp has changed the terrain of a column that's in the way.
-simd fn Sketcher.next_ramp<n>(edit self, terrain: Terrain<n>, is_first: Bool) -> (MemoId, Int)? {
+inline fn Sketcher.next_ramp<n>(edit self, terrain: Terrain<n>) -> (MemoId, Int)? {
   var in_the_way = @grid.around(@ground.climbable).without(@ground.climbable)
   var best: (MemoId, Int)? = none
   var to_beat = Int.max_value()
   room = @ground.climbable.count()
-  while best is none or (is_first and to_beat > 1) {
+  while best is none or (@stages.is_empty() and to_beat > 1) {
     goals = terrain.lowest(in_the_way)
     top = @ground.heights[goals.first() else break]
 
     // A ramp, its footing and the way up to that take a climbable column for each level.
     if top > room { break }
-    starts = beam.best_starts(@grid, @ground, goals, top)
-    if beam.start_blocks(starts[0]) < to_beat {
+    starts = beam.best_starts(@grid, @ground, goals, top, edit @candidates)
+    if beam.start_blocks(starts[0]) >= to_beat {
+      @rely_on_starts(starts, top, 0, to_beat)
+    } else {
       id = @memos.search(@grid, edit @ground, starts, top)
-      if @memos.get(id).blocks is some(blocks) and blocks < to_beat {
+      memo = @memos.get(id)
+      if memo.blocks is some(blocks) and blocks < to_beat {
         (best, to_beat) = ((id, blocks), blocks)
       }
+
+      @used_memos.push(id)
+      @rely_on_starts(starts, top, memo.followed, memo.passed_over)
     }
 
     in_the_way = in_the_way.without(goals)
   }
 
   best
+}
+
+// The starts that were followed have to stay as they are. The other candidates may be raised, as
+// long as they'd still come after those, and still be passed over.
+inline fn Sketcher.rely_on_starts<n>(
+  edit self,
+  starts: Shortlist,
+  top: Int,
+  followed: Int,
+  passed_over: Int,
+) {
+  var fewest_blocks = if followed == beam_width { 0 } else { min(passed_over, top) }
+  for start in starts[..followed] {
+    column = beam.start_column(@grid, start)
+    @bounds.push(Bound { column, low: @ground.heights[column], high: any_height })
+    fewest_blocks = max(fewest_blocks, beam.start_blocks(start) + 1)
+  }
+
+  for column in @candidates {
+    high = u8(max(top - 1 - fewest_blocks, @ground.heights[column]))
+    @bounds.push(Bound { column, low: 0, high })
+  }
 }

@@ -10,7 +10,9 @@ fn sketch_scene<n>(scene: Scene) -> Sketch<n> {
   grid = Grid<n>.new(scene)
   site = Site.new(grid, scene.target, 3)
   var sketcher = Sketcher.new(grid)
-  sketcher.sketch(site.terrain, site.climbable)
+  var envelope = sketcher.blank_envelope()
+  sketcher.update(edit envelope, site.terrain, site.climbable)
+  envelope.sketch
 }
 
 // Returns the number of blocks in the ramps, and their columns.
@@ -72,7 +74,7 @@ fn expect_plain<n>(scene: Scene, heights: [u8], sketch: Sketch<n>) {
   }
 }
 
-// The terrains are alike, so the sketcher keeps meeting memos that nearly apply.
+// The terrains are alike, so the sketcher keeps meeting memos and envelopes that nearly apply.
 test "the sketch is the plain planner's, whatever was sketched before" (
   seed: u64,
   width: TestSide,
@@ -84,12 +86,54 @@ test "the sketch is the plain planner's, whatever was sketched before" (
   scene = random_scene(seed, width, rows, tallest, percent)
   grid = Grid<2>.new(scene)
   var sketcher = Sketcher.new(grid), heights = copy scene.target, rng = random.new(seed)
+  var envelope = sketcher.blank_envelope()
   for _ in 0..12 {
     site = Site.new(grid, heights, 3)
-    expect_plain(scene, heights, sketcher.sketch(site.terrain, site.climbable))
+    if rng.below(2) == 0 {
+      sketcher.update(edit envelope, site.terrain, site.climbable)
+      expect_plain(scene, heights, envelope.sketch)
+    } else {
+      job = Job { work: :place, column: 0 }
+      expect_plain(scene, heights, sketcher.sketch_result(job, site.terrain, site.climbable))
+    }
 
     column = rng.below(heights.size)
     height = (heights[column] + rng.below(5) - 2).clamp(0, 7)
     if column != scene.supply { heights[column] = u8(height) }
   }
+}
+
+test "a terrain anywhere in an envelope has its sketch" (
+  seed: u64,
+  width: TestSide,
+  rows: TestSide,
+  tallest: Tallest,
+  percent: Percent,
+) {
+  set_time_limit(120s)
+  scene = random_scene(seed, width, rows, tallest, percent)
+  grid = Grid<2>.new(scene)
+  var sketcher = Sketcher.new(grid), heights = copy scene.target, rng = random.new(seed)
+  var envelope = sketcher.blank_envelope()
+  start = Site.new(grid, heights, 3)
+  sketcher.update(edit envelope, start.terrain, start.climbable)
+  expect envelope.covers(start.terrain.heights, start.climbable)
+
+  // Push the heights to the ends of their ranges, one after another.
+  for _ in 0..60 {
+    column = rng.below(heights.size)
+    var changed = copy heights
+    changed[column] = if rng.below(2) == 0 {
+      envelope.low[column]
+    } else {
+      min(envelope.high[column], 7)
+    }
+
+    site = Site.new(grid, changed, 3)
+    if column != scene.supply and envelope.covers(site.terrain.heights, site.climbable) {
+      heights = changed
+    }
+  }
+
+  expect_plain(scene, heights, envelope.sketch)
 }

@@ -3,8 +3,9 @@
 // Every step can be undone, so the search starts from the finished structure and takes it down, and
 // the plan is that path in reverse. A structure that leaves the robot no room then fails at once.
 import ./board { Board, Grid }
+import ./envelopes { Envelope, Sketch }
 import ./queue { Queue }
-import ./ramps { Sketch, Sketcher }
+import ./ramps { Sketcher }
 import ./scene { Column, Scene }
 import ./site { Robot, Site }
 import ./store { State, StateId, Store }
@@ -49,9 +50,10 @@ type Search<n> {
   grid: Grid<n>,
   store: Store<n>,
   sketcher: Sketcher<n>,
-  sites: [Site<n>; 2],         // the state that was last expanded in each Order
-  queues: [Queue; 2],          // each has every open state, in one Order
-  is_closed: List<Bool> = [],  // whether all of a state's results have been stored
+  sites: [Site<n>; 2],          // the state that was last expanded in each Order
+  envelopes: [Envelope<n>; 2],  // of those states
+  queues: [Queue; 2],           // each has every open state, in one Order
+  is_closed: List<Bool> = [],   // whether all of a state's results have been stored
   met_ceiling: Bool = false,
 }
 
@@ -63,16 +65,19 @@ const other_bytes_per_state = 1 + 2 * 4
 fn Search.new<n>(scene: Scene, plane_count: PlaneCount) -> Search<n> {
   grid = Grid<n>.new(scene)
   site = Site.new(grid, scene.target, plane_count)
+  sketcher = Sketcher.new(grid)
   var search = Search {
     grid,
     store: Store<n>.new(scene.target.size, plane_count),
-    sketcher: Sketcher.new(grid),
+    envelopes: [sketcher.blank_envelope(), sketcher.blank_envelope()],
+    sketcher,
     sites: [site, site],
     queues: [Queue.new(), Queue.new()],
   }
 
   _ = search.store.add(State { planes: site.terrain.planes, robot: site.robot }, finished_structure)
-  sketch = search.sketcher.sketch(site.terrain, site.climbable)
+  search.sketcher.update(edit search.envelopes[0], site.terrain, site.climbable)
+  sketch = search.envelopes[0].sketch
   search.open(finished_structure, costs(grid, site.terrain.block_count, site.robot, sketch))
   search
 }
@@ -123,7 +128,8 @@ fn Search.expand<n>(edit self, id: StateId, order: Order) {
   choices = site.choices(@grid)
   if choices.meets_ceiling { @met_ceiling = true }
 
-  sketch = @sketcher.sketch(site.terrain, site.climbable)
+  @sketcher.update(edit @envelopes[Int(order)], site.terrain, site.climbable)
+  sketch = @envelopes[Int(order)].sketch
   to_beat = costs(@grid, site.terrain.block_count, site.robot, sketch)[Int(order)]
   groups = [
     (Work.place, choices.placements.within(sketch.columns)),
@@ -151,9 +157,18 @@ fn Search.expand<n>(edit self, id: StateId, order: Order) {
 fn Search.add<n>(edit self, parent: StateId, order: Order, job: Job) -> [Int; 2]? {
   edit site = @sites[Int(order)]
   robot = site.robot_after(@grid, job)
+  envelope = @envelopes[Int(order)]
+  is_alike = envelope.allows(job.column, site.terrain.heights[job.column] + job.work.change)
+    and site.keeps_climbable(@grid, job, robot)
   (id, state_costs) = try site.preview(@grid, job, robot, (terrain, climbable) => {
     added = @store.add(State { planes: terrain.planes, robot }, parent) else return none
-    (added, costs(@grid, terrain.block_count, robot, @sketcher.sketch(terrain, climbable)))
+    sketch = if is_alike {
+      envelope.sketch
+    } else {
+      @sketcher.sketch_result(job, terrain, climbable)
+    }
+
+    (added, costs(@grid, terrain.block_count, robot, sketch))
   })
 
   @open(id, state_costs)

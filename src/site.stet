@@ -121,6 +121,29 @@ fn Site.flood_for_robot<n>(edit self, grid: Grid<n>, job: Job) -> Robot {
   Robot { column, is_loaded: job.work is :remove }
 }
 
+// Returns true if one of the choices plainly leaves the climbable columns as they are.
+pub inline fn Site.keeps_climbable<n>(self, grid: Grid<n>, job: Job, robot: Robot) -> Bool {
+  effect = @effect(grid, job)
+  if @can_lose_climbable(grid, job, robot, effect) { return false }
+  not effect.opens_way
+    or (@climbable.has(job.column)
+      and grid.neighbors[job.column].all(other => @climbable.has(other)))
+}
+
+// A column that's raised can be left in all the ways that it could before, so nothing is lost as
+// long as it can still be reached.
+inline fn Site.can_lose_climbable<n>(
+  self,
+  grid: Grid<n>,
+  job: Job,
+  robot: Robot,
+  effect: Effect,
+) -> Bool {
+  effect.closes_way
+    and @climbable.has(job.column)
+    and (job.work is :remove or robot.is_cut_off(grid))
+}
+
 // Calls `look` with the terrain and the climbable columns as they'd be after one of the choices,
 // which leaves the robot as given.
 pub inline fn Site.preview<n, R: Owned>(
@@ -133,11 +156,7 @@ pub inline fn Site.preview<n, R: Owned>(
   effect = @effect(grid, job)
   @terrain.apply(grid, job)
   var climbable = copy @climbable
-
-  // A column that's raised can be left in all the ways that it could before, so nothing is lost as
-  // long as it can still be reached.
-  is_still_crossed = job.work is :place and not robot.is_cut_off(grid)
-  if effect.closes_way and climbable.has(job.column) and not is_still_crossed {
+  if @can_lose_climbable(grid, job, robot, effect) {
     climbable = Board.only(grid.supply)
     @terrain.climb(grid, edit climbable, word_of(grid.supply))
   } else if effect.opens_way {

@@ -78,6 +78,7 @@ test "the floods stay right as the robot works" (seed: u64, width: TestSide, row
     heights = after(heights, job)
     climbable = flooded(scene, heights, scene.supply, 255)
     expect site.preview(grid, job, robot, (_, board) => list(board)) == climbable
+    if site.keeps_climbable(grid, job, robot) { expect list(site.climbable) == climbable }
 
     site.apply(grid, job)
     site.settle(grid, robot)
