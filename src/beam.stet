@@ -20,6 +20,8 @@ inline fn with_entry(list: Shortlist, entry: u32) -> Shortlist {
   result_list
 }
 
+pub inline fn only(entry: u32) -> Shortlist { with_entry([no_entry; beam_width], entry) }
+
 // Of two pieces that cost the same, the better one is as far from the supply point as its ramp has
 // levels to go. So a ramp heads for the supply point, but a long one uses up the far ground first.
 // Ties go to the first in order, which has `order_bits` bits.
@@ -36,29 +38,41 @@ pub inline fn start_column<n>(grid: Grid<n>, start: u32) -> u16 {
   grid.neighbors[(start >> 2) & 0xfff][start & 3]
 }
 
-// Returns the best ways to start a ramp to goals that are `top` high, with one for each column.
-// It also lists all of the columns that it chose from.
+// Returns the best ways to start a ramp to goals that are `top` high, from the columns beside them.
+// Which are better is hard to predict, so this ranks them all, with no branches.
 pub simd fn best_starts<n>(
   grid: Grid<n>,
-  ground: Ground<n>,
+  heights: [u8],
   goals: Board<n>,
-  top: Int,
-  edit candidates: List<u16>,
+  beside: Board<n>,
+  top: u8,
 ) -> Shortlist {
-  candidates.clear()
-  var starts = [no_entry; beam_width], free = ground.climbable
-  free.remove(grid.supply)
-  goals.each(goal => {
-    for side, column in grid.neighbors[goal] {
-      blocks = top - 1 - ground.heights[column]
-      if free.has(column) {
-        free.remove(column)
-        candidates.push(column)
-        start = rank(blocks, grid.distances[column], top - 1, 4 * goal + side, start_order_bits)
-        starts = with_entry(starts, start)
-      }
+  (south_of, east_of, west_of) =
+    (grid.step(goals, :south), grid.step(goals, :east), grid.step(goals, :west))
+  (level, row) = (Int(top) - 1, 4 * grid.width)
+  var starts = [no_entry; beam_width], words = beside.used_words()
+  while words != 0 {
+    i = words.trailing_zeros()
+    words &= words - 1
+    (word_heights, distances) = (heights[64 * i..64 * i + 64], grid.distances[64 * i..64 * i + 64])
+    (is_south, is_east, is_west) = (south_of.words[i], east_of.words[i], west_of.words[i])
+    var rest = beside.words[i]
+    while rest != 0 {
+      k = rest.trailing_zeros()
+      rest &= rest - 1
+
+      // A column that's beside several goals starts a ramp to the first.
+      var to_goal = row
+      to_goal = if (is_west >> k) & 1 == 1 { 4 + 1 } else { to_goal }
+      to_goal = if (is_east >> k) & 1 == 1 { -4 + 2 } else { to_goal }
+      to_goal = if (is_south >> k) & 1 == 1 { 3 - row } else { to_goal }
+      order = 4 * (64 * i + k) + to_goal
+      starts = with_entry(
+        starts,
+        rank(level - word_heights[k], distances[k], level, order, start_order_bits),
+      )
     }
-  })
+  }
 
   starts
 }
@@ -87,13 +101,7 @@ const offer_order_bits = 5
 const max_offers = 1 << offer_order_bits
 
 // More blocks than any ramp has.
-const no_limit = u16.max_value()
-
-pub data Finding {
-  blocks: u16?,      // in the cheapest ramp, if there's room for one
-  followed: u8,      // how many of the starts were cheap enough to look at
-  passed_over: u16,  // a start of this many blocks wouldn't have been
-}
+pub const no_limit = u16.max_value()
 
 // What's private is scratch space, which is kept to save allocating it for each search.
 pub type Beam<n> {
@@ -110,14 +118,16 @@ pub fn Beam.new<n>() -> Beam<n> {
   Beam { trial: Trial<n>.new(), offer_on: List.filled(64 * n, 0) }
 }
 
-// Leaves its evidence in the trial, apart from how the starts were chosen.
+// Returns the blocks in the cheapest ramp, or `to_beat` if there's none with fewer. It leaves its
+// evidence in the trial, apart from how the starts were chosen.
 pub simd fn Beam.search<n>(
   edit self,
   grid: Grid<n>,
   edit ground: Ground<n>,
   starts: Shortlist,
   top: Int,
-) -> Finding {
+  to_beat: u16,
+) -> u16 {
   @trial.evidence.clear()
   @ramp.clear()
   @gained.clear()
@@ -129,34 +139,35 @@ pub simd fn Beam.search<n>(
     @pieces.push(Piece { column, above: no_piece, blocks, base, marks: mark(column) })
   }
 
-  var best_blocks = no_limit, level_start = 0, followed: u8 = 0, passed_over = no_limit
+  var best_blocks = to_beat, level_start = 0
   for level in reverse 0..top - 1 {
     level_end = @pieces.size
-    var ranks = [no_entry; max_offers]
-    for index in level_start..level_end {
-      blocks = @pieces[index].blocks
-      if blocks >= best_blocks { break }
-      first_offer = 4 * (index - level_start)
-      has_footing = @offer_below(grid, ground, index, level, best_blocks, edit ranks, first_offer)
-      if has_footing and @try_ramp(grid, edit ground, index, top) { best_blocks = blocks }
-      if level_start == 0 { (followed, passed_over) = (followed + 1, best_blocks) }
+    var ranks = [no_entry; max_offers], count = 0, has_passed = false
+    while level_start + count < level_end and @pieces[level_start + count].blocks < best_blocks {
+      index = level_start + count
+      has_footing = @offer_below(grid, ground, index, level, best_blocks, edit ranks, 4 * count)
+      has_passed = has_footing and @try_ramp(grid, edit ground, index, top)
+      if has_passed { best_blocks = @pieces[index].blocks }
+      count += 1
     }
 
     var kept = [no_entry; beam_width]
-    for offer in ranks[..4 * (level_end - level_start)] { kept = with_entry(kept, offer) }
+    for offer in ranks[..4 * count] { kept = with_entry(kept, offer) }
+    last_rank = min(kept[beam_width - 1], rank(best_blocks, 0, 0, 0, offer_order_bits) - 1)
     for offer in kept {
-      if offer != no_entry { @pieces.push(@offers[offer % max_offers]) }
+      if offer <= last_rank { @pieces.push(@offers[offer % max_offers]) }
+    }
+
+    for k in 0..count {
+      piece = @pieces[level_start + k]
+      @note_reads(grid, ground, piece, level, last_rank, 4 * k, has_passed and k == count - 1)
     }
 
     if @pieces.size == level_end { break }
     level_start = level_end
   }
 
-  Finding {
-    blocks: if best_blocks == no_limit { none } else { best_blocks },
-    followed,
-    passed_over,
-  }
+  best_blocks
 }
 
 // Offers the pieces that could follow one, and keeps the better of two on the same column. Returns
@@ -174,14 +185,9 @@ inline fn Beam.offer_below<n>(
   piece = @pieces[index]
   var has_footing = false
   for side, column in grid.neighbors[piece.column] {
-    @trial.evidence.ask(column)
     if not ground.climbable.has(column) { continue }
     if piece.marks & mark(column) != 0 and @passes_through(index, column) { continue }
     base = min(piece.base, ground.heights[column])
-    if piece.base > 0 {
-      @trial.evidence.limit(column, base, if base < piece.base { base } else { any_height })
-    }
-
     blocks = piece.blocks + level - base
     if base >= level {
       has_footing = true
@@ -201,6 +207,40 @@ inline fn Beam.offer_below<n>(
   }
 
   has_footing
+}
+
+// Notes what a piece's neighbors have to stay like. That's done once it's known which offers were
+// kept, since the rest need only stay worse than `last_rank`, and not become a footing. If the
+// piece's ramp passed its trial, only its footing matters.
+inline fn Beam.note_reads<n>(
+  edit self,
+  grid: Grid<n>,
+  ground: Ground<n>,
+  piece: Piece,
+  level: Int,
+  last_rank: u32,
+  first_offer: Int,
+  has_passed: Bool,
+) {
+  edit evidence = @trial.evidence
+  for side, column in grid.neighbors[piece.column] {
+    (distance, offer) = (grid.distances[column], first_offer + side)
+    best_rank = rank(piece.blocks + level - piece.base, distance, level, offer, offer_order_bits)
+    if piece.base < level and best_rank > last_rank { continue }
+
+    base = min(piece.base, ground.heights[column])
+    actual_rank = rank(piece.blocks + level - base, distance, level, offer, offer_order_bits)
+    if not ground.climbable.has(column) {
+      if not has_passed { evidence.ask(column) }
+    } else if base >= level or actual_rank <= last_rank {
+      evidence.ask(column)
+      if piece.base > 0 {
+        evidence.limit(column, base, if base < piece.base { base } else { any_height })
+      }
+    } else if not has_passed {
+      evidence.limit(column, 0, base)
+    }
+  }
 }
 
 inline fn Beam.passes_through<n>(self, lowest: Int, column: u16) -> Bool {

@@ -57,22 +57,37 @@ pub inline fn Board.is_empty<n>(self) -> Bool {
 
 pub inline fn Board.count<n>(self) -> Int { @words.sum(word => word.count_ones()) }
 
-pub inline fn Board.first<n>(self) -> Column? {
-  for i, word in @words {
-    if word != 0 { return 64 * i + word.trailing_zeros() }
+// Some of a board's words, with a bit for each.
+pub type WordSet = u64
+
+pub inline fn word_of(column: Column) -> WordSet { u64(1) << (column / 64) }
+
+pub inline fn Board.used_words<n>(self) -> WordSet {
+  var used: WordSet = 0
+  for i in 0..n {
+    used |= if @words[i] != 0 { u64(1) << i } else { 0 }
   }
 
-  none
+  used
+}
+
+pub inline fn Board.first<n>(self) -> Column? {
+  i = @used_words().trailing_zeros()
+  if i < n { 64 * i + @words[i].trailing_zeros() } else { none }
 }
 
 // Calls test on each column in order, until it returns true.
 pub inline fn Board.any<n, E>(self, test: fn(Column) -> Bool fails E) -> Bool {
-  for i, word in @words {
-    var rest = word
+  var words = @used_words()
+  while words != 0 {
+    i = words.trailing_zeros()
+    var rest = @words[i]
     while rest != 0 {
       if test(64 * i + rest.trailing_zeros()) { return true }
       rest &= rest - 1
     }
+
+    words &= words - 1
   }
 
   false
@@ -116,12 +131,14 @@ pub type Grid<n> {
 pub fn Grid.new<n>(scene: Scene) -> Grid<n> {
   require scene.target.size <= 64 * n
 
-  var columns = Board<n>.empty(), entered = [Board<n>.empty(); 4], distances = List<u8>()
+  var columns = Board<n>.empty()
+  var entered = [Board<n>.empty(); 4]
+  var distances = List.filled(64 * n, u8(0))
   (supply_x, supply_y) = (scene.supply % scene.width, scene.supply / scene.width)
   for column in 0..scene.target.size {
     (x, y) = (column % scene.width, column / scene.width)
     columns.add(column)
-    distances.push(u8((x - supply_x).abs() + (y - supply_y).abs()))
+    distances[column] = u8((x - supply_x).abs() + (y - supply_y).abs())
     if y + 1 < scene.rows { entered[Int(Direction.north)].add(column) }
     if x + 1 < scene.width { entered[Int(Direction.west)].add(column) }
     if x > 0 { entered[Int(Direction.east)].add(column) }
@@ -160,11 +177,6 @@ pub inline fn Grid.around<n>(self, board: Board<n>) -> Board<n> {
 // The steps that may be taken, for one word of a board. A step between two columns has the bit of
 // the earlier one, whichever way it goes.
 pub data Gates { east: u64, west: u64, south: u64, north: u64 }
-
-// Some of a board's words, with a bit for each.
-pub type WordSet = u64
-
-pub inline fn word_of(column: Column) -> WordSet { u64(1) << (column / 64) }
 
 pub type Extent = everywhere | until_supply
 

@@ -46,6 +46,23 @@ pub inline fn Envelope.narrow<n>(edit self, bounds: [Bound]) {
   }
 }
 
+// The same limit for many columns.
+pub data Cap<n> { columns: Board<n>, high: u8 }
+
+pub inline fn Envelope.cap<n>(edit self, cap: Cap<n>) {
+  for i, word in cap.columns.words {
+    if word != 0 { cap_word(edit @high[64 * i..64 * i + 64], word, cap.high) }
+  }
+}
+
+inline fn cap_word(edit highs: [u8], word: u64, high: u8) {
+  require highs.size == 64
+
+  for k in 0..64 {
+    highs[k] = if (word >> k) & 1 == 1 { min(highs[k], high) } else { highs[k] }
+  }
+}
+
 pub inline fn Envelope.free<n>(edit self, column: Column) {
   (@low[column], @high[column]) = (0, any_height)
 }

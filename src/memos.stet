@@ -1,17 +1,22 @@
 // Remembers the results of beam searches, each with its evidence. Most states differ from others in
 // a few columns, so nearly every search has been done before.
-import ./beam { Beam, Shortlist, beam_width, no_entry, start_blocks }
+import ./beam { Beam, Shortlist }
 import ./board { Grid }
 import ./evidence { Bound }
 import ./trial { Ground }
 
-const bucket_bits = 11
+const bucket_bits = 12
 
 // How many memos are checked before it's quicker to search again.
-const max_probes = 12
+const max_probes = 16
 
 // Everything is forgotten once it takes about this much.
-const max_bytes = 1 << 20
+const max_bytes = 1 << 21
+
+const factors: Shortlist = [
+  0x9e37_79b1, 0x85eb_ca77, 0xc2b2_ae3d, 0x27d4_eb2f, 0x1656_67b1, 0xcc9e_2d51, 0x1b87_3593,
+  0x7feb_352d,
+]
 
 // A part of one of the lists in Memos.
 data Span { start: u32, end: u32 }
@@ -29,16 +34,12 @@ pub type MemoId = u32
 
 const no_memo = MemoId.max_value()
 
+// What a beam search is asked.
+pub data Question { starts: Shortlist, top: u8, to_beat: u16 }
+
 pub type Memo {
-  pub readonly top: u8,
-  pub readonly blocks: u16?,  // in the ramp, or none if there's no room for one
-
-  // The search followed only some of its starts, and would pass over any others that cost this
-  // much.
-  starts: Shortlist,
-  pub readonly followed: u8,
-  pub readonly passed_over: u16,
-
+  pub readonly question: Question,
+  pub readonly blocks: u16,  // in the ramp, or the question's `to_beat` if none was found
   bounds: Span,
   answers: Span,
   columns: Span,
@@ -89,18 +90,19 @@ pub fn Memos.make_room<n>(edit self) {
 }
 
 // Returns a memo of what a beam search would find, and does the search only if there's none.
-pub fn Memos.search<n>(
+pub inline fn Memos.search<n>(
   edit self,
   grid: Grid<n>,
   edit ground: Ground<n>,
-  starts: Shortlist,
-  top: u8,
+  question: Question,
 ) -> MemoId {
-  bucket = ((starts[0] +% (u32(top) << 24)) *% 0x9e37_79b9) >> (32 - bucket_bits)
+  var code = u32(question.top)
+  for k, start in question.starts { code +%= start *% factors[k] }
+  bucket = code >> (32 - bucket_bits)
   var id = @buckets[bucket], previous = no_memo
   for _ in 0..max_probes {
     if id == no_memo { break }
-    if @applies(@memos[id], ground, starts, top) {
+    if @applies(@memos[id], ground, question) {
       if previous != no_memo {
         @memos[previous].next = @memos[id].next
         @memos[id].next = replace(edit @buckets[bucket], id)
@@ -113,29 +115,14 @@ pub fn Memos.search<n>(
   }
 
   id = MemoId(@memos.size)
-  memo = @search_afresh(grid, edit ground, starts, top, @buckets[bucket])
+  memo = @search_afresh(grid, edit ground, question, @buckets[bucket])
   @memos.push(memo)
   @buckets[bucket] = id
   id
 }
 
-inline fn Memos.applies<n>(
-  self,
-  memo: Memo,
-  ground: Ground<n>,
-  starts: Shortlist,
-  top: u8,
-) -> Bool {
-  var is_same = memo.top == top
-  for k in 0..beam_width {
-    is_same &= if k < memo.followed {
-      starts[k] == memo.starts[k]
-    } else {
-      (starts[k] == no_entry) | (start_blocks(starts[k]) >= memo.passed_over)
-    }
-  }
-
-  is_same
+inline fn Memos.applies<n>(self, memo: Memo, ground: Ground<n>, question: Question) -> Bool {
+  memo.question == question
     and @answers[memo.answers.start..memo.answers.end].all(
       answers => ground.climbable.words[answers.word] & answers.asked == answers.climbable
     )
@@ -147,11 +134,10 @@ fn Memos.search_afresh<n>(
   edit self,
   grid: Grid<n>,
   edit ground: Ground<n>,
-  starts: Shortlist,
-  top: u8,
+  question: Question,
   next: MemoId,
 ) -> Memo {
-  finding = @beam.search(grid, edit ground, starts, top)
+  blocks = @beam.search(grid, edit ground, question.starts, question.top, question.to_beat)
   evidence = @beam.trial.evidence
   first_answers = u32(@answers.size)
   for word, asked in evidence.asked.words {
@@ -160,11 +146,8 @@ fn Memos.search_afresh<n>(
   }
 
   Memo {
-    top,
-    blocks: finding.blocks,
-    starts,
-    followed: finding.followed,
-    passed_over: finding.passed_over,
+    question,
+    blocks,
     bounds: appended(edit @bounds, evidence.bounds),
     answers: Span { start: first_answers, end: u32(@answers.size) },
     columns: appended(edit @columns, @beam.ramp),

@@ -4,16 +4,19 @@
 // It adds one ramp at a time. Later ones can use the earlier ones, and the columns that those lead
 // to. It stops as soon as the cache has the rest, and then works back to the start, to find the
 // envelope of each stage for later sketches.
-import ./beam { Shortlist, beam_width }
+import ./beam { Shortlist, beam_width, no_entry, no_limit, start_blocks }
 import ./board { Board, Grid }
-import ./envelopes { Cache, Envelope, Sketch }
+import ./envelopes { Cache, Cap, Envelope, Sketch }
 import ./evidence { Bound, any_height }
-import ./memos { MemoId, Memos }
+import ./memos { MemoId, Memos, Question }
 import ./terrain { Job, Terrain }
 import ./trial { Ground }
 
+// The sizes of a Sketcher's lists of evidence.
+data Counts { bounds: Size, caps: Size, memos: Size }
+
 // One ramp of the sketch, and how much had been relied on before it was chosen.
-data Stage { ramp: MemoId, blocks: Int, board_hash: u64, bound_count: Size, memo_count: Size }
+data Stage { ramp: MemoId, blocks: Int, board_hash: u64, relied_on: Counts }
 
 pub type Sketcher<n> {
   grid: Grid<n>,
@@ -22,8 +25,8 @@ pub type Sketcher<n> {
   cache: Cache<n>,
   stages: List<Stage> = [],
   bounds: List<Bound> = [],  // that the choices of starts relied on
+  caps: List<Cap<n>> = [],
   used_memos: List<MemoId> = [],
-  candidates: List<u16> = [],
   envelope: Envelope<n>,
 }
 
@@ -82,8 +85,6 @@ inline fn cache_key(board_hash: u64, stage: Int, job: Job?) -> u64 {
 simd fn Sketcher.sketch<n>(edit self, terrain: Terrain<n>, climbable: Board<n>, job: Job?) {
   @memos.make_room()
   @stages.clear()
-  @bounds.clear()
-  @used_memos.clear()
   @ground.heights.copy_from(terrain.heights)
   @ground.climbable = climbable
 
@@ -94,17 +95,20 @@ simd fn Sketcher.sketch<n>(edit self, terrain: Terrain<n>, climbable: Board<n>, 
       break
     }
 
-    (bound_count, memo_count) = (@bounds.size, @used_memos.size)
+    relied_on = Counts { bounds: @bounds.size, caps: @caps.size, memos: @used_memos.size }
     (ramp, blocks) = @next_ramp(terrain) else {
       @count_the_rest()
-      @narrow_from(bound_count, memo_count)
+      @narrow_from(relied_on)
       @remember(board_hash, job)
       break
     }
 
-    @stages.push(Stage { ramp, blocks, board_hash, bound_count, memo_count })
+    @stages.push(Stage { ramp, blocks, board_hash, relied_on })
     memo = @memos.get(ramp)
-    for i, column in @memos.ramp_of(memo) { @ground.heights[column] = u8(memo.top - 1 - i) }
+    for i, column in @memos.ramp_of(memo) {
+      @ground.heights[column] = u8(memo.question.top - 1 - i)
+    }
+
     for column in @memos.gained_by(memo) { @ground.climbable.add(column) }
   }
 
@@ -160,15 +164,17 @@ inline fn Sketcher.add_stage<n>(edit self, stage: Stage) {
   envelope.sketch.out_of_reach += @memos.gained_by(memo).size
   envelope.sketch.blocks += stage.blocks
   envelope.sketch.first_blocks = stage.blocks
-  @narrow_from(stage.bound_count, stage.memo_count)
+  @narrow_from(stage.relied_on)
 }
 
 // Moves the latest evidence into the envelope.
-inline fn Sketcher.narrow_from<n>(edit self, bound_count: Size, memo_count: Size) {
-  @envelope.narrow(@bounds[bound_count..])
-  for id in @used_memos[memo_count..] { @envelope.narrow(@memos.bounds_of(@memos.get(id))) }
-  @bounds.truncate(bound_count)
-  @used_memos.truncate(memo_count)
+inline fn Sketcher.narrow_from<n>(edit self, counts: Counts) {
+  @envelope.narrow(@bounds[counts.bounds..])
+  for id in @used_memos[counts.memos..] { @envelope.narrow(@memos.bounds_of(@memos.get(id))) }
+  for cap in @caps[counts.caps..] { @envelope.cap(cap) }
+  @caps.truncate(counts.caps)
+  @bounds.truncate(counts.bounds)
+  @used_memos.truncate(counts.memos)
 }
 
 // Returns a ramp to the lowest column in the way that has room for one, and its blocks. The first
@@ -177,7 +183,7 @@ inline fn Sketcher.narrow_from<n>(edit self, bound_count: Size, memo_count: Size
 inline fn Sketcher.next_ramp<n>(edit self, terrain: Terrain<n>) -> (MemoId, Int)? {
   var in_the_way = @grid.around(@ground.climbable).without(@ground.climbable)
   var best: (MemoId, Int)? = none
-  var to_beat = Int.max_value()
+  var to_beat = no_limit
   room = @ground.climbable.count()
   while best is none or (@stages.is_empty() and to_beat > 1) {
     goals = terrain.lowest(in_the_way)
@@ -185,18 +191,9 @@ inline fn Sketcher.next_ramp<n>(edit self, terrain: Terrain<n>) -> (MemoId, Int)
 
     // A ramp, its footing and the way up to that take a climbable column for each level.
     if top > room { break }
-    starts = beam.best_starts(@grid, @ground, goals, top, edit @candidates)
-    if beam.start_blocks(starts[0]) >= to_beat {
-      @rely_on_starts(starts, top, 0, to_beat)
-    } else {
-      id = @memos.search(@grid, edit @ground, starts, top)
-      memo = @memos.get(id)
-      if memo.blocks is some(blocks) and blocks < to_beat {
-        (best, to_beat) = ((id, blocks), blocks)
-      }
-
-      @used_memos.push(id)
-      @rely_on_starts(starts, top, memo.followed, memo.passed_over)
+    if @cheapest_ramp(goals, top, to_beat) is some(id) {
+      to_beat = @memos.get(id).blocks
+      best = (id, to_beat)
     }
 
     in_the_way = in_the_way.without(goals)
@@ -205,24 +202,73 @@ inline fn Sketcher.next_ramp<n>(edit self, terrain: Terrain<n>) -> (MemoId, Int)
   best
 }
 
-// The starts that were followed have to stay as they are. The other candidates may be raised, as
-// long as they'd still come after those, and still be passed over.
+// Returns a ramp of fewer blocks than `to_beat`, to any of some goals that are `top` high.
+inline fn Sketcher.cheapest_ramp<n>(edit self, goals: Board<n>, top: u8, to_beat: u16) -> MemoId? {
+  var beside = @grid.around(goals).within(@ground.climbable)
+  beside.remove(@grid.supply)
+  starts = beam.best_starts(@grid, @ground.heights, goals, beside, top)
+
+  // Nothing beats a ramp of one block, so those are asked about singly, which shares more memos.
+  var followed = 0
+  var found: MemoId? = none
+  while found is none and followed < beam_width and start_blocks(starts[followed]) == 1 {
+    found = @ask(Question { starts: beam.only(starts[followed]), top, to_beat: 2 }, to_beat)
+    followed += 1
+  }
+
+  var passed_over = if found is none { to_beat } else { 1 }
+  if max(start_blocks(starts[0]), 2) < passed_over {
+    found = @ask(Question { starts, top, to_beat: no_limit }, to_beat)
+    followed = starts.count(start => start != no_entry)
+    passed_over = no_limit
+  }
+
+  @rely_on_starts(starts, followed, beside, top, passed_over)
+  found
+}
+
+inline fn Sketcher.ask<n>(edit self, question: Question, to_beat: u16) -> MemoId? {
+  id = @memos.search(@grid, edit @ground, question)
+  @used_memos.push(id)
+  if @memos.get(id).blocks < min(question.to_beat, to_beat) { id } else { none }
+}
+
+// The starts that were followed have to stay as they are. The other columns beside the goals may be
+// raised, as long as they'd still come after those, and cost at least `passed_over` if there's room
+// for them in the beam.
 inline fn Sketcher.rely_on_starts<n>(
   edit self,
   starts: Shortlist,
-  top: Int,
   followed: Int,
+  beside: Board<n>,
+  top: Int,
   passed_over: Int,
 ) {
-  var fewest_blocks = if followed == beam_width { 0 } else { min(passed_over, top) }
-  for start in starts[..followed] {
-    column = beam.start_column(@grid, start)
-    @bounds.push(Bound { column, low: @ground.heights[column], high: any_height })
-    fewest_blocks = max(fewest_blocks, beam.start_blocks(start) + 1)
+  var fewest_blocks = if followed == beam_width { 0 } else { passed_over }
+  if followed > 0 {
+    fewest_blocks = max(fewest_blocks, start_blocks(starts[followed - 1]) + 1)
   }
 
-  for column in @candidates {
-    high = u8(max(top - 1 - fewest_blocks, @ground.heights[column]))
-    @bounds.push(Bound { column, low: 0, high })
+  var cap = Cap { columns: beside, high: u8(max(top - 1 - fewest_blocks, 0)) }
+  for k, start in starts {
+    if start == no_entry or top - 1 - start_blocks(start) <= cap.high and k >= followed { break }
+    column = beam.start_column(@grid, start)
+    height = @ground.heights[column]
+    if height == 0 { break }
+    cap.columns.remove(column)
+    @bounds.push(Bound { column, low: if k < followed { height } else { 0 }, high: height })
+
+    // More may tie with the last start, and would have been left out.
+    if k == beam_width - 1 {
+      others = cap.columns
+      others.each(other => {
+        if @ground.heights[other] == height {
+          cap.columns.remove(other)
+          @bounds.push(Bound { column: u16(other), low: 0, high: height })
+        }
+      })
+    }
   }
+
+  @caps.push(cap)
 }

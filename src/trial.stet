@@ -15,6 +15,7 @@ pub type Trial<n> {
   old_heights: List<u8> = [],  // of the ramp's columns
   pending: List<u16> = [],
   detours: List<u16> = [],
+  drops: List<u16> = [],
   next_on_way: List<u16>,
 }
 
@@ -95,7 +96,8 @@ fn Trial.climb_from<n>(edit self, grid: Grid<n>, ground: Ground<n>, ramp: [u16])
 }
 
 // Searches backward from a column, for a way up from the supply point through the allowed columns.
-// It goes straight for the supply point, and takes detours only when that leads nowhere.
+// It goes straight for the supply point, and takes detours only when that leads nowhere. It goes
+// over higher columns last of all, since those are the likeliest to change.
 fn Trial.has_way_to<n>(
   edit self,
   grid: Grid<n>,
@@ -107,6 +109,7 @@ fn Trial.has_way_to<n>(
   unvisited.remove(end)
   @pending.clear()
   @detours.clear()
+  @drops.clear()
   @pending.push(end)
   while @pending.pop() is some(column) {
     if column == grid.supply {
@@ -118,7 +121,10 @@ fn Trial.has_way_to<n>(
       if not unvisited.has(other) or heights[column] > Int(heights[other]) + 1 { continue }
       unvisited.remove(other)
       @next_on_way[other] = column
-      if grid.distances[other] < grid.distances[column] {
+      if heights[other] > Int(heights[column]) + 1 {
+        @drops.push(other)
+      } else if heights[other] <= heights[column]
+          and grid.distances[other] < grid.distances[column] {
         @pending.push(other)
       } else {
         @detours.push(other)
@@ -126,6 +132,7 @@ fn Trial.has_way_to<n>(
     }
 
     if @pending.is_empty() { swap(edit @pending, edit @detours) }
+    if @pending.is_empty() { swap(edit @pending, edit @drops) }
   }
 
   @rely_on_walls(grid, heights, allowed, allowed.without(unvisited))
@@ -158,8 +165,9 @@ fn Trial.rely_on_walls<n>(
       if not allowed.has(other) {
         @evidence.ask(other)
       } else if not inside.has(other) {
-        @rely_on(u16(column), heights[column], any_height)
-        @rely_on(other, 0, heights[column] - 2)
+        high = min(heights[other] + 1, heights[column] - 2)
+        @rely_on(u16(column), high + 2, any_height)
+        @rely_on(other, 0, high)
       }
     }
   })
