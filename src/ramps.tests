@@ -9,16 +9,16 @@ fn sketch_of(drawing: Str) -> Sketch<1> { sketch_scene<1>(Scene.parse(drawing)) 
 fn sketch_scene<n>(scene: Scene) -> Sketch<n> {
   grid = Grid<n>.new(scene)
   site = Site.new(grid, scene.target, 3)
-  var sketcher = Sketcher.new(grid)
-  var envelope = sketcher.blank_envelope()
-  sketcher.update(edit envelope, site.terrain, site.climbable)
-  envelope.sketch
+  var sketcher = Sketcher<n>.new()
+  var sketch = Sketch.blank(grid)
+  sketcher.update(grid, edit sketch, site.terrain, site.climbable)
+  sketch
 }
 
 // Returns the number of blocks in the ramps, and their columns.
 fn sketched(drawing: Str) -> (Int, List<Int>) {
   sketch = sketch_of(drawing)
-  (sketch.blocks, list(sketch.columns))
+  (sketch.estimate.blocks, list(sketch.columns))
 }
 
 test "stairs need no ramp, even beyond a drop" { expect sketched("S 1 2 3 . 1 2") == (0, []) }
@@ -45,7 +45,7 @@ test "a column with no room for a ramp is still counted" { expect sketched("S . 
 
 test "a sketch says how far the next column is from being reached" {
   sketch = sketch_of("S . . 3 3 5")
-  expect sketch.first_blocks == 3 and sketch.out_of_reach == 3
+  expect sketch.estimate.first_blocks == 3 and sketch.estimate.out_of_reach == 3
 }
 
 test "a column with no room for a ramp is reached over a taller one" {
@@ -53,7 +53,7 @@ test "a column with no room for a ramp is reached over a taller one" {
 }
 
 test "the first ramp is the cheapest, even if it leads to a taller column" {
-  expect sketch_of("3 . . S 1 2 2 4").first_blocks == 1
+  expect sketch_of("3 . . S 1 2 2 4").estimate.first_blocks == 1
 }
 
 test "a column that's as tall as the room there is still gets a ramp" {
@@ -67,10 +67,10 @@ type Percent = Int where 0 <= it <= 100
 
 fn expect_plain<n>(scene: Scene, heights: [u8], sketch: Sketch<n>) {
   expect plain.sketch(scene, heights) == plain.Sketch {
-    blocks: sketch.blocks,
+    blocks: sketch.estimate.blocks,
     columns: list(sketch.columns),
-    first_blocks: sketch.first_blocks,
-    out_of_reach: sketch.out_of_reach,
+    first_blocks: sketch.estimate.first_blocks,
+    out_of_reach: sketch.estimate.out_of_reach,
   }
 }
 
@@ -85,16 +85,18 @@ test "the sketch is the plain planner's, whatever was sketched before" (
   set_time_limit(120s)
   scene = random_scene(seed, width, rows, tallest, percent)
   grid = Grid<2>.new(scene)
-  var sketcher = Sketcher.new(grid), heights = copy scene.target, rng = random.new(seed)
-  var envelope = sketcher.blank_envelope()
+  var sketcher = Sketcher<2>.new(), heights = copy scene.target, rng = random.new(seed)
+  var sketch = Sketch.blank(grid)
   for _ in 0..12 {
     site = Site.new(grid, heights, 3)
     if rng.below(2) == 0 {
-      sketcher.update(edit envelope, site.terrain, site.climbable)
-      expect_plain(scene, heights, envelope.sketch)
+      sketcher.update(grid, edit sketch, site.terrain, site.climbable)
+      expect_plain(scene, heights, sketch)
     } else {
       job = Job { work: :place, column: 0 }
-      expect_plain(scene, heights, sketcher.sketch_result(job, site.terrain, site.climbable))
+      plain.Sketch { blocks, first_blocks, out_of_reach, .. } = plain.sketch(scene, heights)
+      expect sketcher.estimate(grid, job, site.terrain, site.climbable)
+        == Estimate { blocks, first_blocks, out_of_reach }
     }
 
     column = rng.below(heights.size)
@@ -113,27 +115,27 @@ test "a terrain anywhere in an envelope has its sketch" (
   set_time_limit(120s)
   scene = random_scene(seed, width, rows, tallest, percent)
   grid = Grid<2>.new(scene)
-  var sketcher = Sketcher.new(grid), heights = copy scene.target, rng = random.new(seed)
-  var envelope = sketcher.blank_envelope()
+  var sketcher = Sketcher<2>.new(), heights = copy scene.target, rng = random.new(seed)
+  var sketch = Sketch.blank(grid)
   start = Site.new(grid, heights, 3)
-  sketcher.update(edit envelope, start.terrain, start.climbable)
-  expect envelope.covers(start.terrain.heights, start.climbable)
+  sketcher.update(grid, edit sketch, start.terrain, start.climbable)
+  expect sketch.envelope.covers(start.terrain.heights, start.climbable)
 
   // Push the heights to the ends of their ranges, one after another.
   for _ in 0..60 {
     column = rng.below(heights.size)
     var changed = copy heights
     changed[column] = if rng.below(2) == 0 {
-      envelope.low[column]
+      sketch.envelope.low_at(column)
     } else {
-      min(envelope.high[column], 7)
+      min(sketch.envelope.high_at(column), 7)
     }
 
     site = Site.new(grid, changed, 3)
-    if column != scene.supply and envelope.covers(site.terrain.heights, site.climbable) {
+    if column != scene.supply and sketch.envelope.covers(site.terrain.heights, site.climbable) {
       heights = changed
     }
   }
 
-  expect_plain(scene, heights, envelope.sketch)
+  expect_plain(scene, heights, sketch)
 }

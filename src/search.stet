@@ -3,9 +3,8 @@
 // Every step can be undone, so the search starts from the finished structure and takes it down, and
 // the plan is that path in reverse. A structure that leaves the robot no room then fails at once.
 import ./board { Board, Grid }
-import ./envelopes { Envelope, Sketch }
 import ./queue { Queue }
-import ./ramps { Sketcher }
+import ./ramps { Estimate, Sketch, Sketcher }
 import ./scene { Column, Scene }
 import ./site { Robot, Site }
 import ./store { State, StateId, Store }
@@ -50,10 +49,10 @@ type Search<n> {
   grid: Grid<n>,
   store: Store<n>,
   sketcher: Sketcher<n>,
-  sites: [Site<n>; 2],          // the state that was last expanded in each Order
-  envelopes: [Envelope<n>; 2],  // of those states
-  queues: [Queue; 2],           // each has every open state, in one Order
-  is_closed: List<Bool> = [],   // whether all of a state's results have been stored
+  sites: [Site<n>; 2],         // the state that was last expanded in each Order
+  sketches: [Sketch<n>; 2],    // of those states
+  queues: [Queue; 2],          // each has every open state, in one Order
+  is_closed: List<Bool> = [],  // whether all of a state's results have been stored
   met_ceiling: Bool = false,
 }
 
@@ -65,19 +64,18 @@ const other_bytes_per_state = 1 + 2 * 4
 fn Search.new<n>(scene: Scene, plane_count: PlaneCount) -> Search<n> {
   grid = Grid<n>.new(scene)
   site = Site.new(grid, scene.target, plane_count)
-  sketcher = Sketcher.new(grid)
   var search = Search {
     grid,
     store: Store<n>.new(scene.target.size, plane_count),
-    envelopes: [sketcher.blank_envelope(), sketcher.blank_envelope()],
-    sketcher,
+    sketches: [Sketch.blank(grid), Sketch.blank(grid)],
+    sketcher: Sketcher<n>.new(),
     sites: [site, site],
     queues: [Queue.new(), Queue.new()],
   }
 
   _ = search.store.add(State { planes: site.terrain.planes, robot: site.robot }, finished_structure)
-  search.sketcher.update(edit search.envelopes[0], site.terrain, site.climbable)
-  sketch = search.envelopes[0].sketch
+  search.sketcher.update(grid, edit search.sketches[0], site.terrain, site.climbable)
+  sketch = search.sketches[0].estimate
   search.open(finished_structure, costs(grid, site.terrain.block_count, site.robot, sketch))
   search
 }
@@ -128,9 +126,9 @@ fn Search.expand<n>(edit self, id: StateId, order: Order) {
   choices = site.choices(@grid)
   if choices.meets_ceiling { @met_ceiling = true }
 
-  @sketcher.update(edit @envelopes[Int(order)], site.terrain, site.climbable)
-  sketch = @envelopes[Int(order)].sketch
-  to_beat = costs(@grid, site.terrain.block_count, site.robot, sketch)[Int(order)]
+  @sketcher.update(@grid, edit @sketches[Int(order)], site.terrain, site.climbable)
+  sketch = @sketches[Int(order)]
+  to_beat = costs(@grid, site.terrain.block_count, site.robot, sketch.estimate)[Int(order)]
   groups = [
     (Work.place, choices.placements.within(sketch.columns)),
     (Work.remove, choices.removals),
@@ -157,15 +155,15 @@ fn Search.expand<n>(edit self, id: StateId, order: Order) {
 fn Search.add<n>(edit self, parent: StateId, order: Order, job: Job) -> [Int; 2]? {
   edit site = @sites[Int(order)]
   robot = site.robot_after(@grid, job)
-  envelope = @envelopes[Int(order)]
-  is_alike = envelope.allows(job.column, site.terrain.heights[job.column] + job.work.change)
+  own = @sketches[Int(order)]
+  is_alike = own.envelope.allows(job.column, site.terrain.heights[job.column] + job.work.change)
     and site.keeps_climbable(@grid, job, robot)
   (id, state_costs) = try site.preview(@grid, job, robot, (terrain, climbable) => {
     added = @store.add(State { planes: terrain.planes, robot }, parent) else return none
     sketch = if is_alike {
-      envelope.sketch
+      own.estimate
     } else {
-      @sketcher.sketch_result(job, terrain, climbable)
+      @sketcher.estimate(@grid, job, terrain, climbable)
     }
 
     (added, costs(@grid, terrain.block_count, robot, sketch))
@@ -191,7 +189,7 @@ const out_of_reach_cost = 1 << 32
 const cut_off_cost = 1 << 48
 
 // Returns the cost in each Order. A ramp's block counts twice, as it's both placed and removed.
-fn costs<n>(grid: Grid<n>, block_count: Int, robot: Robot, sketch: Sketch<n>) -> [Int; 2] {
+fn costs<n>(grid: Grid<n>, block_count: Int, robot: Robot, sketch: Estimate) -> [Int; 2] {
   common = block_count + if robot.is_cut_off(grid) { cut_off_cost } else { 0 }
   next_ramp = if sketch.out_of_reach == 0 { 0 } else { sketch.first_blocks else no_room_cost }
   [common + 2 * sketch.blocks, common + 2 * next_ramp + sketch.out_of_reach * out_of_reach_cost]
