@@ -14,6 +14,18 @@ test "the best state is the newest of the cheapest open ones" (actions: List<Act
     }
 
     open = List.filled_by(costs.size, id => id).filter(id => not is_closed[id])
-    expect queue.best(is_closed).map(id => Int(id)) == open.min_by(id => (costs[id], -id))
+    expect queue.best(id => is_closed[id]).map(best => Int(best.id))
+      == open.min_by(id => (costs[id], -id))
   }
+}
+
+test "a run of states with one cost takes two entries" {
+  var queue = Queue.new()
+  for id in 0..100 { queue.push(7, u32(id)) }
+  expect queue.stacks[0].ids.size == 2
+  for end in reverse 1..=100 {
+    expect queue.best(id => id >= end) == Best { id: u32(end - 1), cost: 7 }
+  }
+
+  expect queue.best(_ => true) is none
 }

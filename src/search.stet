@@ -3,11 +3,12 @@
 // Every step can be undone, so the search starts from the finished structure and takes it down, and
 // the plan is that path in reverse. A structure that leaves the robot no room then fails at once.
 import ./board { Board, Grid }
-import ./queue { Queue }
-import ./ramps { Estimate, Sketch, Sketcher }
+import ./frontier { Costs, Frontier, Order, Turn, costs }
+import ./queue { StateId }
+import ./ramps { Sketch, Sketcher }
 import ./scene { Column, Scene }
 import ./site { Robot, Site }
-import ./store { State, StateId, Store }
+import ./store { State, Store }
 import ./terrain { Job, PlaneCount, Planes, Work }
 
 pub type Verdict = found(List<Job>) | impossible | out_of_memory
@@ -49,10 +50,9 @@ type Search<n> {
   grid: Grid<n>,
   store: Store<n>,
   sketcher: Sketcher<n>,
-  sites: [Site<n>; 2],         // the state that was last expanded in each Order
-  sketches: [Sketch<n>; 2],    // of those states
-  queues: [Queue; 2],          // each has every open state, in one Order
-  is_closed: List<Bool> = [],  // whether all of a state's results have been stored
+  sites: [Site<n>; 2],       // the state that was last expanded in each Order
+  sketches: [Sketch<n>; 2],  // of those states
+  frontier: Frontier = Frontier.new(),
   met_ceiling: Bool = false,
 }
 
@@ -70,28 +70,26 @@ fn Search.new<n>(scene: Scene, plane_count: PlaneCount) -> Search<n> {
     sketches: [Sketch.blank(grid), Sketch.blank(grid)],
     sketcher: Sketcher<n>.new(),
     sites: [site, site],
-    queues: [Queue.new(), Queue.new()],
   }
 
   _ = search.store.add(State { planes: site.terrain.planes, robot: site.robot }, finished_structure)
   search.sketcher.update(grid, edit search.sketches[0], site.terrain, site.climbable)
   sketch = search.sketches[0].estimate
-  search.open(finished_structure, costs(grid, site.terrain.block_count, site.robot, sketch))
+  search.frontier.open(costs(site.terrain.block_count, false, sketch))
   search
 }
 
 fn Search.run<n>(edit self, memory: Megabytes) -> Verdict {
   max_states = (memory << 20) / (@store.max_bytes_per_state() + other_bytes_per_state)
-  var order = Order.least_work
-  while @queues[Int(order)].best(@is_closed) is some(id) {
+  while @frontier.next_turn() is some(turn) {
+    Turn { id, order, .. } = turn
     edit site = @sites[Int(order)]
     go_to(edit site, @grid, @store.get(id))
 
     // On a bare site, the robot can always reach the supply point.
     if site.terrain.block_count == 0 { return :found(@jobs_from(id)) }
     if @store.size() >= max_states { return :out_of_memory }
-    @expand(id, order)
-    order = if order is :least_work { :most_reach } else { :least_work }
+    @expand(turn)
   }
 
   :impossible
@@ -121,14 +119,14 @@ fn height_in<n>(planes: Planes<n>, column: Column) -> Int {
 
 // Tries the likeliest work first, and stops at a result that's cheaper than the state itself. The
 // state then stays open, so the rest are tried if that result leads nowhere.
-fn Search.expand<n>(edit self, id: StateId, order: Order) {
+fn Search.expand<n>(edit self, turn: Turn) {
+  Turn { id, order, cost: to_beat } = turn
   site = @sites[Int(order)]
   choices = site.choices(@grid)
   if choices.meets_ceiling { @met_ceiling = true }
 
   @sketcher.update(@grid, edit @sketches[Int(order)], site.terrain, site.climbable)
   sketch = @sketches[Int(order)]
-  to_beat = costs(@grid, site.terrain.block_count, site.robot, sketch.estimate)[Int(order)]
   groups = [
     (Work.place, choices.placements.within(sketch.columns)),
     (Work.remove, choices.removals),
@@ -148,51 +146,29 @@ fn Search.expand<n>(edit self, id: StateId, order: Order) {
     }
   }
 
-  @is_closed[id] = true
+  @frontier.close(id)
 }
 
 // Returns the costs of a job's result, or none if it isn't new.
-fn Search.add<n>(edit self, parent: StateId, order: Order, job: Job) -> [Int; 2]? {
+fn Search.add<n>(edit self, parent: StateId, order: Order, job: Job) -> Costs? {
   edit site = @sites[Int(order)]
   robot = site.robot_after(@grid, job)
   own = @sketches[Int(order)]
   is_alike = own.envelope.allows(job.column, site.terrain.heights[job.column] + job.work.change)
     and site.keeps_climbable(@grid, job, robot)
-  (id, state_costs) = try site.preview(@grid, job, robot, (terrain, climbable) => {
-    added = @store.add(State { planes: terrain.planes, robot }, parent) else return none
+  state_costs = try site.preview(@grid, job, robot, (terrain, climbable) => {
+    _ = @store.add(State { planes: terrain.planes, robot }, parent) else return none
     sketch = if is_alike {
       own.estimate
     } else {
       @sketcher.estimate(@grid, job, terrain, climbable)
     }
 
-    (added, costs(@grid, terrain.block_count, robot, sketch))
+    costs(terrain.block_count, robot.is_cut_off(@grid), sketch)
   })
 
-  @open(id, state_costs)
+  @frontier.open(state_costs)
   state_costs
-}
-
-fn Search.open<n>(edit self, id: StateId, state_costs: [Int; 2]) {
-  @is_closed.push(false)
-  for i, edit queue in @queues { queue.push(state_costs[i], id) }
-}
-
-// The search takes turns between two orders. The first finds short plans, but it can stall where
-// the sketched ramps get in each other's way. The second looks only one ramp ahead, so it wastes
-// blocks, but it keeps moving.
-type Order = least_work | most_reach
-
-// Each of these outweighs all that's below it. Cutting the robot off seldom helps, so it's last.
-const no_room_cost = 1 << 24
-const out_of_reach_cost = 1 << 32
-const cut_off_cost = 1 << 48
-
-// Returns the cost in each Order. A ramp's block counts twice, as it's both placed and removed.
-fn costs<n>(grid: Grid<n>, block_count: Int, robot: Robot, sketch: Estimate) -> [Int; 2] {
-  common = block_count + if robot.is_cut_off(grid) { cut_off_cost } else { 0 }
-  next_ramp = if sketch.out_of_reach == 0 { 0 } else { sketch.first_blocks else no_room_cost }
-  [common + 2 * sketch.blocks, common + 2 * next_ramp + sketch.out_of_reach * out_of_reach_cost]
 }
 
 fn Search.jobs_from<n>(self, bare_site: StateId) -> List<Job> {

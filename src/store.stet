@@ -1,10 +1,8 @@
 // Every state that a search has found, packed into words, with a hash table to find them again.
 import ./board { Board }
+import ./queue { StateId }
 import ./site { Robot }
 import ./terrain { PlaneCount, Planes }
-
-// States are numbered from 0, in the order that they were added.
-pub type StateId = u32
 
 pub data State<n> { planes: Planes<n>, robot: Robot }
 

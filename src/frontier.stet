@@ -1,0 +1,54 @@
+// The open states, and which of them to expand next.
+import ./queue { Queue, StateId }
+import ./ramps { Estimate }
+
+// The search takes turns between two orders. The first finds short plans, but it can stall where
+// the sketched ramps get in each other's way. The second looks only one ramp ahead, so it wastes
+// blocks, but it keeps moving.
+pub type Order = least_work | most_reach
+
+// A cost for each Order.
+pub type Costs = [Int; 2]
+
+// Each of these outweighs all that's below it. Cutting the robot off seldom helps, so it's last.
+const no_room_cost = 1 << 24
+const out_of_reach_cost = 1 << 32
+const cut_off_cost = 1 << 48
+
+// A ramp's block counts twice, as it's both placed and removed.
+pub inline fn costs(block_count: Int, is_cut_off: Bool, ramps: Estimate) -> Costs {
+  common = block_count + if is_cut_off { cut_off_cost } else { 0 }
+  next_ramp = if ramps.out_of_reach == 0 { 0 } else { ramps.first_blocks else no_room_cost }
+  [common + 2 * ramps.blocks, common + 2 * next_ramp + ramps.out_of_reach * out_of_reach_cost]
+}
+
+// The state to expand, and its cost in the order whose turn it is.
+pub data Turn { id: StateId, order: Order, cost: Int }
+
+pub type Frontier {
+  pub readonly state_count: Size = 0,
+  queues: [Queue; 2] = [Queue.new(), Queue.new()],  // each has every open state, in one Order
+  closed: List<u64> = [],  // a bit for each state, set once all of its results have been stored
+  order: Order = :least_work,
+}
+
+pub fn Frontier.new() -> Frontier { Frontier {} }
+
+// Adds the state with the next id.
+pub inline fn Frontier.open(edit self, state_costs: Costs) {
+  if @state_count % 64 == 0 { @closed.push(0) }
+  @queues[0].push(state_costs[0], StateId(@state_count))
+  @queues[1].push(state_costs[1], StateId(@state_count))
+  @state_count += 1
+}
+
+pub inline fn Frontier.close(edit self, id: StateId) { @closed[id / 64] |= u64(1) << (id % 64) }
+
+inline fn is_set(bits: [u64], id: StateId) -> Bool { (bits[id / 64] >> (id % 64)) & 1 == 1 }
+
+pub inline fn Frontier.next_turn(edit self) -> Turn? {
+  order = @order
+  best = try @queues[Int(order)].best(id => is_set(@closed, id))
+  @order = if order is :least_work { :most_reach } else { :least_work }
+  Turn { id: best.id, order, cost: best.cost }
+}
