@@ -4,6 +4,7 @@
 // the plan is that path in reverse. A structure that leaves the robot no room then fails at once.
 import ./board { Board, Grid }
 import ./frontier { Costs, Frontier, Order, Turn, costs }
+import ./large_search
 import ./queue { StateId }
 import ./ramps { Sketch, Sketcher }
 import ./scene { Column, Scene }
@@ -18,31 +19,41 @@ pub data Outcome { verdict: Verdict, state_count: Int }
 // The upper limit keeps the number of states within a StateId.
 pub type Megabytes = Int where 1 <= it <= 65_536
 
-// Each size of board gets its own machine code.
-pub fn find_jobs(scene: Scene, memory: Megabytes) -> Outcome {
-  match scene.target.size.ceil_div(64) {
-    1 => find_with_boards<1>(scene, memory)
-    2 => find_with_boards<2>(scene, memory)
-    3..=4 => find_with_boards<4>(scene, memory)
-    5..=16 => find_with_boards<16>(scene, memory)
-    17..=32 => find_with_boards<32>(scene, memory)
-    else => find_with_boards<64>(scene, memory)
-  }
-}
+// A search whose heights have a certain number of bits.
+pub data Attempt { verdict: Verdict, state_count: Int, met_ceiling: Bool }
 
-fn find_with_boards<n>(scene: Scene, memory: Megabytes) -> Outcome {
+pub fn find_jobs(scene: Scene, memory: Megabytes) -> Outcome {
   var plane_count = 1
   for height in scene.target { plane_count = max(plane_count, height.bit_width()) }
 
   loop {
-    var search = Search<n>.new(scene, plane_count)
-    verdict = search.run(memory)
-    if verdict is not :impossible or not search.met_ceiling {
-      return Outcome { verdict, state_count: search.store.size() }
-    }
+    Attempt { verdict, state_count, met_ceiling } =
+      attempt(scene, plane_count, max_states(scene, plane_count, memory))
+    if verdict is not :impossible or not met_ceiling { return Outcome { verdict, state_count } }
 
     // Taller scaffolding than the planes can hold might have helped.
     plane_count += 1
+  }
+}
+
+// A state is charged for its packed heights and robot, and for its share of the table and queues.
+// It really takes less, but this decides when the search gives up.
+fn max_states(scene: Scene, plane_count: PlaneCount, memory: Megabytes) -> Size {
+  (memory << 20) / (8 * (plane_count * scene.target.size + 13).ceil_div(64) + 24)
+}
+
+// Each size of board gets its own machine code.
+fn attempt(scene: Scene, plane_count: PlaneCount, limit: Size) -> Attempt {
+  match scene.target.size.ceil_div(64) {
+    1 => {
+      var search = Search<1>.new(scene, plane_count)
+      verdict = search.run(limit)
+      Attempt { verdict, state_count: search.store.size(), met_ceiling: search.met_ceiling }
+    }
+    2..=4 => large_search.attempt<4>(scene, plane_count, limit)
+    5..=16 => large_search.attempt<16>(scene, plane_count, limit)
+    17..=32 => large_search.attempt<32>(scene, plane_count, limit)
+    else => large_search.attempt<64>(scene, plane_count, limit)
   }
 }
 
@@ -57,9 +68,6 @@ type Search<n> {
 }
 
 const finished_structure: StateId = 0
-
-// Outside the store, a state has a flag and a place in each queue.
-const other_bytes_per_state = 1 + 2 * 4
 
 fn Search.new<n>(scene: Scene, plane_count: PlaneCount) -> Search<n> {
   grid = Grid<n>.new(scene)
@@ -79,8 +87,7 @@ fn Search.new<n>(scene: Scene, plane_count: PlaneCount) -> Search<n> {
   search
 }
 
-fn Search.run<n>(edit self, memory: Megabytes) -> Verdict {
-  max_states = (memory << 20) / (@store.max_bytes_per_state() + other_bytes_per_state)
+fn Search.run<n>(edit self, limit: Size) -> Verdict {
   while @frontier.next_turn() is some(turn) {
     Turn { id, order, .. } = turn
     edit site = @sites[Int(order)]
@@ -88,7 +95,7 @@ fn Search.run<n>(edit self, memory: Megabytes) -> Verdict {
 
     // On a bare site, the robot can always reach the supply point.
     if site.terrain.block_count == 0 { return :found(@jobs_from(id)) }
-    if @store.size() >= max_states { return :out_of_memory }
+    if @store.size() >= limit { return :out_of_memory }
     @expand(turn)
   }
 

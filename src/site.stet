@@ -97,6 +97,15 @@ pub inline fn Site.choices<n>(self, grid: Grid<n>) -> Choices<n> {
   }
 }
 
+// The likeliest work comes first. Within each group, the search tries the tallest columns first.
+pub inline fn Choices.in_order<n>(self, sketched: Board<n>) -> [(Work, Board<n>); 3] {
+  [
+    (:place, @placements.within(sketched)),
+    (:remove, @removals),
+    (:place, @placements.without(sketched)),
+  ]
+}
+
 // Returns where one of the choices would leave the robot. Wherever it stands, it can still step
 // onto the column, so there's only one answer.
 pub inline fn Site.robot_after<n>(edit self, grid: Grid<n>, job: Job) -> Robot {

@@ -37,9 +37,6 @@ pub fn Store.new<n>(column_count: Int, plane_count: PlaneCount) -> Store<n> {
 
 pub inline fn Store.size<n>(self) -> Int { @parents.size }
 
-// A state takes its key, its parent and, just after the table has grown, 8/3 slots.
-pub fn Store.max_bytes_per_state<n>(self) -> Int { 8 * @key_size + 4 + 11 }
-
 pub inline fn Store.parent<n>(self, id: StateId) -> StateId { @parents[id] }
 
 // Returns the state's new id, or none if it's already here.

@@ -1,0 +1,112 @@
+// The search, for a site of more than one word. There a state has many results, and sketching them
+// is most of the work.
+import ./board { Board, Grid }
+import ./frontier { Costs, Frontier, Turn, costs }
+import ./queue { StateId }
+import ./ramps { Sketch, Sketcher }
+import ./scene { Column, Scene, max_side }
+import ./search { Attempt, Verdict }
+import ./site { Site }
+import ./terrain { Job, PlaneCount, Work }
+import ./tree { Parent, Tree, root }
+
+// The state that was last expanded in one order. The next is usually a job or two away.
+data Cursor<n> { id: StateId = root, site: Site<n>, sketch: Sketch<n> }
+
+type Search<n> {
+  grid: Grid<n>,
+  tree: Tree,
+  frontier: Frontier = Frontier.new(),
+  sketcher: Sketcher<n>,
+  met_ceiling: Bool = false,
+}
+
+pub fn attempt<n>(scene: Scene, plane_count: PlaneCount, max_states: Size) -> Attempt {
+  grid = Grid<n>.new(scene)
+  var start = Cursor { site: Site.new(grid, scene.target, plane_count), sketch: Sketch.blank(grid) }
+  var search = Search {
+    grid,
+    tree: Tree.new(scene.target.size, start.site.robot, max_states + 2 * scene.target.size),
+    sketcher: Sketcher<n>.new(),
+  }
+
+  search.sketcher.update(grid, edit start.sketch, start.site.terrain, start.site.climbable)
+  search.frontier.open(costs(start.site.terrain.block_count, false, start.sketch.estimate))
+  var cursors = [start, start]
+  verdict = search.run(edit cursors, max_states)
+  Attempt { verdict, state_count: search.frontier.state_count, met_ceiling: search.met_ceiling }
+}
+
+simd fn Search.run<n>(edit self, edit cursors: [Cursor<n>; 2], max_states: Size) -> Verdict {
+  while @frontier.next_turn() is some(turn) {
+    edit cursor = cursors[Int(turn.order)]
+    @tree.each_job_between(cursor.id, turn.id, job => cursor.site.apply(@grid, job))
+    cursor.id = turn.id
+
+    // On a bare site, the robot can always reach the supply point.
+    if cursor.site.terrain.block_count == 0 {
+      var jobs = List<Job>()
+      @tree.each_job_between(turn.id, root, job => jobs.push(job))
+      return :found(jobs)
+    }
+
+    if @frontier.state_count >= max_states { return :out_of_memory }
+    cursor.site.settle(@grid, @tree.robot(turn.id))
+    @sketcher.update(@grid, edit cursor.sketch, cursor.site.terrain, cursor.site.climbable)
+    if not @expand(edit cursor, turn) { @frontier.close(turn.id) }
+  }
+
+  :impossible
+}
+
+// How many columns ahead to fetch the table's slots.
+const prefetch_distance = 16
+
+// Tries the likeliest work first, and stops at a result that's cheaper than the state itself. The
+// state then stays open, so the rest are tried if that result leads nowhere.
+inline fn Search.expand<n>(edit self, edit cursor: Cursor<n>, turn: Turn) -> Bool {
+  choices = cursor.site.choices(@grid)
+  @met_ceiling |= choices.meets_ceiling
+  parent = @tree.as_parent(turn.id)
+  for (work, columns) in choices.in_order(cursor.sketch.columns) {
+    var untried = columns
+    while not untried.is_empty() {
+      tallest = cursor.site.terrain.tallest(untried)
+      untried = untried.without(tallest)
+      has_improved = tallest.any(column => {
+        ahead = (column + prefetch_distance) % (max_side * max_side)
+        @tree.prefetch(parent, Job { work, column: ahead }, cursor.site.robot)
+        @add(edit cursor, parent, Job { work, column }) is some(added)
+          and added[Int(turn.order)] < turn.cost
+      })
+
+      if has_improved { return true }
+    }
+  }
+
+  false
+}
+
+// Returns the costs of a job's result, or none if it isn't new.
+inline fn Search.add<n>(edit self, edit cursor: Cursor<n>, parent: Parent, job: Job) -> Costs? {
+  edit site = cursor.site
+  robot = site.robot_after(@grid, job)
+  if not @tree.add(parent, job, robot) { return none }
+
+  height = site.terrain.heights[job.column] + job.work.change
+  ramps = if cursor.sketch.envelope.allows(job.column, height)
+      and site.keeps_climbable(@grid, job, robot) {
+    cursor.sketch.estimate
+  } else {
+    site.preview(
+      @grid,
+      job,
+      robot,
+      (terrain, climbable) => @sketcher.estimate(@grid, job, terrain, climbable),
+    )
+  }
+
+  added = costs(site.terrain.block_count + job.work.change, robot.is_cut_off(@grid), ramps)
+  @frontier.open(added)
+  added
+}
