@@ -30,7 +30,7 @@ pub fn attempt<n>(scene: Scene, plane_count: PlaneCount, max_states: Size) -> At
     sketcher: Sketcher<n>.new(),
   }
 
-  search.sketcher.update(grid, edit start.sketch, start.site.terrain, start.site.climbable)
+  search.sketcher.update(grid, edit start.sketch, start.site.terrain.heights, start.site.climbable)
   search.frontier.open(costs(start.site.terrain.block_count, false, start.sketch.estimate))
   var cursors = [start, start]
   verdict = search.run(edit cursors, max_states)
@@ -52,7 +52,7 @@ simd fn Search.run<n>(edit self, edit cursors: [Cursor<n>; 2], max_states: Size)
 
     if @frontier.state_count >= max_states { return :out_of_memory }
     cursor.site.settle(@grid, @tree.robot(turn.id))
-    @sketcher.update(@grid, edit cursor.sketch, cursor.site.terrain, cursor.site.climbable)
+    @sketcher.update(@grid, edit cursor.sketch, cursor.site.terrain.heights, cursor.site.climbable)
     if not @expand(edit cursor, turn) { @frontier.close(turn.id) }
   }
 
@@ -102,7 +102,7 @@ inline fn Search.add<n>(edit self, edit cursor: Cursor<n>, parent: Parent, job: 
       @grid,
       job,
       robot,
-      (terrain, climbable) => @sketcher.estimate(@grid, job, terrain, climbable),
+      (terrain, climbable) => @sketcher.estimate(@grid, job, terrain.heights, climbable),
     )
   }
 

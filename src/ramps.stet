@@ -8,7 +8,7 @@ import ./cache { Cache }
 import ./envelope { Envelope }
 import ./memos { Memos }
 import ./stage { Stage }
-import ./terrain { Job, Terrain }
+import ./terrain { Job }
 import ./trial { Ground }
 
 pub data Estimate {
@@ -48,11 +48,11 @@ pub simd fn Sketcher.update<n>(
   edit self,
   grid: Grid<n>,
   edit sketch: Sketch<n>,
-  terrain: Terrain<n>,
+  heights: [u8],
   climbable: Board<n>,
 ) {
-  if not sketch.envelope.covers(terrain.heights, climbable) {
-    @drafter.draw(grid, edit sketch, none, terrain, climbable)
+  if not sketch.envelope.covers(heights, climbable) {
+    @drafter.draw(grid, edit sketch, none, heights, climbable)
   }
 }
 
@@ -62,19 +62,18 @@ pub simd fn Sketcher.estimate<n>(
   edit self,
   grid: Grid<n>,
   job: Job,
-  terrain: Terrain<n>,
+  heights: [u8],
   climbable: Board<n>,
 ) -> Estimate {
   key = cache_key(hash(climbable), job, true)
-  if @results.find(key, sketch => sketch.envelope.covers(terrain.heights, climbable))
-      is some(index) {
+  if @results.find(key, sketch => sketch.envelope.covers(heights, climbable)) is some(index) {
     return @results.at(index).estimate
   }
 
   index = @results.add(() => Sketch.blank(grid))
   @results.give_key(index, key)
   edit sketch = @results.at(index)
-  @drafter.draw(grid, edit sketch, job, terrain, climbable)
+  @drafter.draw(grid, edit sketch, job, heights, climbable)
   sketch.estimate
 }
 
@@ -98,17 +97,17 @@ simd fn Drafter.draw<n>(
   grid: Grid<n>,
   edit sketch: Sketch<n>,
   job: Job?,
-  terrain: Terrain<n>,
+  heights: [u8],
   climbable: Board<n>,
 ) {
-  @ground.heights.copy_from(terrain.heights)
+  @ground.heights.copy_from(heights)
   @ground.climbable = climbable
   sketch.envelope.reset(climbable)
   sketch.estimate = Estimate { out_of_reach: grid.columns.without(climbable).count() }
   sketch.columns = Board.empty()
   while not grid.columns.without(@ground.climbable).is_empty() {
     is_first = sketch.estimate.first_blocks is none
-    index = @next_stage(grid, job, terrain, is_first)
+    index = @next_stage(grid, job, is_first)
 
     // A stage sees the earlier ramps, and not the heights that were under them.
     stage = @stages.at(index)
@@ -125,13 +124,7 @@ simd fn Drafter.draw<n>(
 
 // Many stages can have the same climbable columns, so each is also kept under the job that needed
 // it.
-inline fn Drafter.next_stage<n>(
-  edit self,
-  grid: Grid<n>,
-  job: Job?,
-  terrain: Terrain<n>,
-  is_first: Bool,
-) -> u32 {
+inline fn Drafter.next_stage<n>(edit self, grid: Grid<n>, job: Job?, is_first: Bool) -> u32 {
   board_hash = hash(@ground.climbable)
   keys = [cache_key(board_hash, job, is_first), cache_key(board_hash, none, is_first)]
   for key in keys {
@@ -140,7 +133,7 @@ inline fn Drafter.next_stage<n>(
   }
 
   index = @stages.add(() => Stage.blank(grid))
-  @stages.at(index).choose(grid, terrain, edit @ground, edit @memos, is_first)
+  @stages.at(index).choose(grid, edit @ground, edit @memos, is_first)
   if job is not none { @stages.give_key(index, keys[0]) }
   @stages.give_key(index, keys[1])
   index

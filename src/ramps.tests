@@ -11,7 +11,7 @@ fn sketch_scene<n>(scene: Scene) -> Sketch<n> {
   site = Site.new(grid, scene.target, 3)
   var sketcher = Sketcher<n>.new()
   var sketch = Sketch.blank(grid)
-  sketcher.update(grid, edit sketch, site.terrain, site.climbable)
+  sketcher.update(grid, edit sketch, site.terrain.heights, site.climbable)
   sketch
 }
 
@@ -90,12 +90,12 @@ test "the sketch is the plain planner's, whatever was sketched before" (
   for _ in 0..12 {
     site = Site.new(grid, heights, 3)
     if rng.below(2) == 0 {
-      sketcher.update(grid, edit sketch, site.terrain, site.climbable)
+      sketcher.update(grid, edit sketch, site.terrain.heights, site.climbable)
       expect_plain(scene, heights, sketch)
     } else {
       job = Job { work: :place, column: 0 }
       plain.Sketch { blocks, first_blocks, out_of_reach, .. } = plain.sketch(scene, heights)
-      expect sketcher.estimate(grid, job, site.terrain, site.climbable)
+      expect sketcher.estimate(grid, job, site.terrain.heights, site.climbable)
         == Estimate { blocks, first_blocks, out_of_reach }
     }
 
@@ -118,7 +118,7 @@ test "a terrain anywhere in an envelope has its sketch" (
   var sketcher = Sketcher<2>.new(), heights = copy scene.target, rng = random.new(seed)
   var sketch = Sketch.blank(grid)
   start = Site.new(grid, heights, 3)
-  sketcher.update(grid, edit sketch, start.terrain, start.climbable)
+  sketcher.update(grid, edit sketch, start.terrain.heights, start.climbable)
   expect sketch.envelope.covers(start.terrain.heights, start.climbable)
 
   // Push the heights to the ends of their ranges, one after another.

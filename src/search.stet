@@ -81,7 +81,7 @@ fn Search.new<n>(scene: Scene, plane_count: PlaneCount) -> Search<n> {
   }
 
   _ = search.store.add(State { planes: site.terrain.planes, robot: site.robot }, finished_structure)
-  search.sketcher.update(grid, edit search.sketches[0], site.terrain, site.climbable)
+  search.sketcher.update(grid, edit search.sketches[0], site.terrain.heights, site.climbable)
   sketch = search.sketches[0].estimate
   search.frontier.open(costs(site.terrain.block_count, false, sketch))
   search
@@ -132,7 +132,7 @@ fn Search.expand<n>(edit self, turn: Turn) {
   choices = site.choices(@grid)
   if choices.meets_ceiling { @met_ceiling = true }
 
-  @sketcher.update(@grid, edit @sketches[Int(order)], site.terrain, site.climbable)
+  @sketcher.update(@grid, edit @sketches[Int(order)], site.terrain.heights, site.climbable)
   sketch = @sketches[Int(order)]
   groups = [
     (Work.place, choices.placements.within(sketch.columns)),
@@ -168,7 +168,7 @@ fn Search.add<n>(edit self, parent: StateId, order: Order, job: Job) -> Costs? {
     sketch = if is_alike {
       own.estimate
     } else {
-      @sketcher.estimate(@grid, job, terrain, climbable)
+      @sketcher.estimate(@grid, job, terrain.heights, climbable)
     }
 
     costs(terrain.block_count, robot.is_cut_off(@grid), sketch)

@@ -1,9 +1,9 @@
 // One stage of a sketch: the choice of its next ramp, and the terrains that would get the same one.
+import masks
 import ./beam { Shortlist, beam_width, no_entry, no_limit, start_blocks }
 import ./board { Board, Grid }
 import ./envelope { Envelope }
 import ./memos { MemoId, Memos, Question }
-import ./terrain { Terrain }
 import ./trial { Ground }
 
 pub type Stage<n> {
@@ -24,11 +24,9 @@ pub fn Stage.blank<n>(grid: Grid<n>) -> Stage<n> {
 
 // Chooses a ramp to the lowest column in the way that has room for one. The first ramp is the
 // cheapest to any of them instead, which is slower to find, but it only gets cheaper as it's built.
-// The terrain is the one before any ramps, which never change a column that's in the way.
 pub simd fn Stage.choose<n>(
   edit self,
   grid: Grid<n>,
-  terrain: Terrain<n>,
   edit ground: Ground<n>,
   edit memos: Memos<n>,
   is_first: Bool,
@@ -39,9 +37,8 @@ pub simd fn Stage.choose<n>(
   var best: MemoId? = none
   var to_beat = no_limit
   room = ground.climbable.count()
-  while best is none or (is_first and to_beat > 1) {
-    goals = terrain.lowest(in_the_way)
-    top = ground.heights[goals.first() else break]
+  while not in_the_way.is_empty() and (best is none or (is_first and to_beat > 1)) {
+    (goals, top) = lowest(in_the_way, ground.heights)
 
     // A ramp, its footing and the way up to that take a climbable column for each level.
     if top > room { break }
@@ -68,6 +65,22 @@ pub simd fn Stage.choose<n>(
   }
 
   @envelope.fix(grid.columns.without(ground.climbable), ground.heights)
+}
+
+// Returns the lowest of some columns, with all that tie, and their height.
+inline fn lowest<n>(columns: Board<n>, heights: [u8]) -> (Board<n>, u8) {
+  require heights.size == 64 * n
+
+  var least = [u8.max_value(); 64], top = u8.max_value()
+  for i, word in columns.words {
+    row = heights[64 * i..64 * i + 64]
+    for k in 0..64 {
+      least[k] = if (word >> k) & 1 == 1 { min(least[k], row[k]) } else { least[k] }
+    }
+  }
+
+  for k in 0..64 { top = min(top, least[k]) }
+  (columns.within(Board.of_words(i => masks.bitmask_x64(k => heights[64 * i + k] == top))), top)
 }
 
 // Returns a ramp of fewer blocks than `to_beat`, to any of some goals that are `top` high.

@@ -115,16 +115,6 @@ pub inline fn Terrain.tallest<n>(self, columns: Board<n>) -> Board<n> {
   best
 }
 
-pub inline fn Terrain.lowest<n>(self, columns: Board<n>) -> Board<n> {
-  var best = columns
-  for k in reverse 0..@plane_count {
-    lower = best.without(@planes[k])
-    if not lower.is_empty() { best = lower }
-  }
-
-  best
-}
-
 // Floods to where the robot can walk.
 pub simd fn Terrain.walk<n>(
   self,

@@ -44,8 +44,6 @@ fn check<n>(scene: Scene, grid: Grid<n>, terrain: Terrain<n>, heights: [u8], sta
   levels = list(stands).map(stand => heights[stand])
   expect list(terrain.tallest(stands))
     == list(stands).filter(stand => heights[stand] == levels.max())
-  expect list(terrain.lowest(stands))
-    == list(stands).filter(stand => heights[stand] == levels.min())
 }
 
 // The heights are close together, so that the robot can get about, and on a base of any height.

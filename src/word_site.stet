@@ -1,0 +1,203 @@
+// A site of up to 64 columns, whose boards are one word each. Such a site has few results for each
+// state, but often millions of states. So nothing is kept from one state to the next: a handful of
+// word operations compares all of the columns with their neighbors at once.
+import ./board { Gates, Grid }
+import ./site { Robot }
+import ./terrain { Job, PlaneCount }
+
+// Plane k has bit k of each height.
+pub data Planes { count: PlaneCount, words: [u64; 8] }
+
+pub inline fn Planes.heights(self) -> [u8; 64] {
+  var heights = [u8(0); 64]
+  for plane, word in @words[..@count] {
+    bit = u8(1) << plane
+    for k in 0..64 {
+      heights[k] = if (word >> k) & 1 == 1 { heights[k] | bit } else { heights[k] }
+    }
+  }
+
+  heights
+}
+
+// Sorts the pairs of neighbors along one axis by the rise from the earlier to the later, with a bit
+// at the earlier one.
+data Rises {
+  down_two: u64,
+  down_one: u64,
+  level: u64,
+  up_one: u64,
+  up_two: u64,
+  forward: u64,
+  backward: u64,
+}
+
+// Subtracts each column from the one that's `distance` after it, a plane at a time.
+inline fn rises(planes: Planes, distance: Int, pairs: u64) -> Rises {
+  var low_bits = [u64(0); 2], borrow: u64 = 0, any_high: u64 = 0, all_high = u64.max_value()
+  for k in 0..2 {
+    low_bits[k] = subtract(planes.words[k], distance, edit borrow)
+  }
+
+  for k in 2..planes.count {
+    bit = subtract(planes.words[k], distance, edit borrow)
+    (any_high, all_high) = (any_high | bit, all_high & bit)
+  }
+
+  (ones, twos) = (low_bits[0], low_bits[1])
+  (small_rise, small_drop) = (pairs & ~borrow & ~any_high, pairs & borrow & all_high)
+  (down_one, gentle_rise) = (small_drop & twos & ones, small_rise & ~twos)
+  Rises {
+    down_two: small_drop & twos & ~ones,
+    down_one,
+    level: gentle_rise & ~ones,
+    up_one: gentle_rise & ones,
+    up_two: small_rise & twos & ~ones,
+    forward: (pairs & borrow) | gentle_rise,
+    backward: (pairs & ~borrow) | down_one,
+  }
+}
+
+inline fn subtract(plane: u64, distance: Int, edit borrow: u64) -> u64 {
+  later = plane >> distance
+  differs = later ^ plane
+  bit = differs ^ borrow
+  borrow = (plane & ~later) | (borrow & ~differs)
+  bit
+}
+
+// Returns the steps that can be climbed forward and backward after one block has made some pairs
+// rise by one more, and some by one less.
+inline fn Rises.climbs_after(self, steeper: u64, shallower: u64) -> (u64, u64) {
+  (
+    @forward ^ (steeper & @up_one) ^ (shallower & @up_two),
+    @backward ^ (steeper & @down_two) ^ (shallower & @down_one),
+  )
+}
+
+// The shape of the site. If it's one row of 64, `down` is 0, and no pair is that far apart.
+pub type Shape { supply: Int, down: Int, across_pairs: u64, down_pairs: u64 }
+  where 0 <= supply < 64 and 0 <= down < 64
+
+pub fn Shape.new(grid: Grid<1>) -> Shape {
+  Shape {
+    supply: grid.supply,
+    down: grid.width % 64,
+    across_pairs: grid.step(grid.columns, :west).words[0],
+    down_pairs: grid.step(grid.columns, :north).words[0],
+  }
+}
+
+inline fn spread(reached: u64, gates: Gates, down: Int) -> u64 {
+  reached
+    | ((reached & gates.east) <<% 1)
+    | ((reached >> 1) & gates.west)
+    | ((reached & gates.south) <<% down)
+    | ((reached >> down) & gates.north)
+}
+
+inline fn flood(start: Int, gates: Gates, down: Int) -> u64 {
+  var reached = u64(1) << start
+  loop {
+    // Several steps at a time leave fewer branches to predict.
+    var before = reached
+    for _ in 0..4 { (before, reached) = (reached, spread(reached, gates, down)) }
+    if reached == before { return reached }
+  }
+}
+
+// The robot can walk between two columns if it can climb both ways.
+inline fn walks(climbs: Gates) -> Gates {
+  (across, down) = (climbs.east & climbs.west, climbs.south & climbs.north)
+  Gates { east: across, west: across, south: down, north: down }
+}
+
+pub type WordSite { shape: Shape, east: Rises, south: Rises }
+
+pub inline fn WordSite.new(shape: Shape, planes: Planes) -> WordSite {
+  WordSite {
+    shape,
+    east: rises(planes, 1, shape.across_pairs),
+    south: rises(planes, shape.down, shape.down_pairs),
+  }
+}
+
+// Returns the steps that can be climbed once the given column is raised or lowered. Either may
+// be 0.
+inline fn WordSite.climbs_after(self, raised: u64, lowered: u64) -> Gates {
+  down = @shape.down
+  (east, west) = @east.climbs_after((raised >> 1) | lowered, (lowered >> 1) | raised)
+  (south, north) = @south.climbs_after((raised >> down) | lowered, (lowered >> down) | raised)
+  Gates { east, west, south, north }
+}
+
+// Returns where the robot could get to from the supply point if it could drop any distance.
+pub inline fn WordSite.climbable(self) -> u64 {
+  flood(@shape.supply, @climbs_after(0, 0), @shape.down)
+}
+
+pub inline fn WordSite.climbable_after(self, job: Job) -> u64 {
+  bit = u64(1) << job.column
+  raised = if job.work is :place { bit } else { 0 }
+  flood(@shape.supply, @climbs_after(raised, bit ^ raised), @shape.down)
+}
+
+// What the robot can do next. Placements at the ceiling are left out, since the planes couldn't
+// hold their result.
+pub data Choices { placements: u64, removals: u64, meets_ceiling: Bool }
+
+pub inline fn WordSite.choices(self, planes: Planes, robot: Robot) -> Choices {
+  (supply, down) = (@shape.supply, @shape.down)
+  region = flood(robot.column, walks(@climbs_after(0, 0)), down)
+  level = @east.level | (@east.level <<% 1) | @south.level | (@south.level <<% down)
+  higher = @east.down_one | (@east.up_one <<% 1) | @south.down_one | (@south.up_one <<% down)
+  can_place = robot.is_loaded or robot.column == supply
+  placements = if can_place { level & region & ~(u64(1) << supply) } else { 0 }
+  var too_tall = placements
+  for word in planes.words[..planes.count] { too_tall &= word }
+  Choices {
+    placements: placements & ~too_tall,
+    removals: if robot.is_loaded { 0 } else { higher & region },
+    meets_ceiling: too_tall != 0,
+  }
+}
+
+pub const lanes = 8
+
+// Floods the robot's region after each of several jobs, side by side. Each lane has the bit of its
+// job's column in one of the two rows, or else in neither.
+pub inline fn WordSite.regions_after(
+  self,
+  raised: [u64; lanes],
+  lowered: [u64; lanes],
+) -> [u64; lanes] {
+  var reached = [u64(0); lanes], across = [u64(0); lanes], down = [u64(0); lanes]
+  for k in 0..lanes {
+    gates = walks(@climbs_after(raised[k], lowered[k]))
+    (reached[k], across[k], down[k]) = (raised[k] | lowered[k], gates.east, gates.south)
+  }
+
+  loop {
+    var before = reached
+    for _ in 0..4 {
+      before = reached
+      for k in 0..lanes {
+        gates = Gates { east: across[k], west: across[k], south: down[k], north: down[k] }
+        reached[k] = spread(reached[k], gates, @shape.down)
+      }
+    }
+
+    var added: u64 = 0
+    for k in 0..lanes { added |= reached[k] ^ before[k] }
+    if added == 0 { return reached }
+  }
+}
+
+// Returns where a job leaves the robot, given its region afterward.
+pub inline fn Shape.robot_in(self, region: u64, job: Job) -> Robot {
+  is_cut_off = (region >> @supply) & 1 == 0
+  Robot {
+    column: if is_cut_off { region.trailing_zeros() } else { @supply },
+    is_loaded: is_cut_off & (job.work is :remove),
+  }
+}
