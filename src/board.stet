@@ -17,6 +17,8 @@ pub inline fn Board.of_words<n>(word_at: fn(Int) -> u64) -> Board<n> {
   Board { words }
 }
 
+pub inline fn of_word(word: u64) -> Board<1> { Board { words: [word] } }
+
 pub inline fn Board.has<n>(self, column: Column) -> Bool {
   (@words[column / 64] >> (column % 64)) & 1 == 1
 }

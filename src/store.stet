@@ -1,144 +1,100 @@
-// Every state that a search has found, packed into words, with a hash table to find them again.
-import ./board { Board }
+// Every state that a search of a small site has found, with a hash table to find them again.
+import ./families { Families }
+import ./keys { Key }
 import ./queue { StateId }
-import ./site { Robot }
-import ./terrain { PlaneCount, Planes }
+import ./table { Table, mix }
 
-pub data State<n> { planes: Planes<n>, robot: Robot }
-
-const initial_slots = 64
-const robot_bits = 12
-
-// A state's key is its planes, with a bit for each column and no gaps, and then the robot's column
-// and its load. The keys are end to end in one list.
-//
-// The table uses linear probing, and is at most three quarters full. An empty slot is 0. Any other
-// has an id plus 1 in as many bits as it takes to number the slots, and some of the key's hash in
-// the rest, so that a probe seldom has to read a key that doesn't match.
-pub type Store<n> {
-  column_count: Int,
-  plane_count: PlaneCount,
-  key_size: Int,
-  keys: List<u64>,
-  parents: List<StateId>,
-  slots: List<u32>,
+// Keys end to end, each cut to the bytes that the longest of them needs.
+type KeyList<k> {
+  bytes: List<u8> = List.filled(8 * k, 0),  // has room at its end to load any key as whole words
+  size: Size = 0,
+  stride: Size = 0,
+  masks: Key<k> = [u64(0); k],  // of the bits that are within the stride
 }
 
-pub fn Store.new<n>(column_count: Int, plane_count: PlaneCount) -> Store<n> {
-  Store {
-    column_count,
-    plane_count,
-    key_size: (plane_count * column_count + robot_bits + 1).ceil_div(64),
-    keys: [],
-    parents: [],
-    slots: List.filled(initial_slots, u32(0)),
+inline fn KeyList.get<k>(self, id: Int) -> Key<k> {
+  stored = @bytes[id * @stride..id * @stride + 8 * k]
+  var key = @masks
+  for i in 0..k { key[i] &= stored.load_le64(8 * i) }
+  key
+}
+
+inline fn KeyList.push<k>(edit self, key: Key<k>) {
+  var excess: u64 = 0
+  for i in 0..k { excess |= key[i] & ~@masks[i] }
+  if excess != 0 { @widen(key) }
+
+  start = @size * @stride
+  @size += 1
+  if @bytes.size < start + 8 * k { @bytes.grow_by(4096, 0) }
+  for i in 0..k { @bytes.store_le64(start + 8 * i, key[i]) }
+}
+
+fn KeyList.widen<k>(edit self, key: Key<k>) {
+  last = key.find_last_where(word => word != 0) else panic("a key that doesn't fit has a bit set")
+  stride = 8 * last + key[last].bit_width().ceil_div(8)
+  @bytes.grow_to(@size * stride + 8 * k, 0)
+  for id in reverse 0..@size {
+    @bytes.copy_items(id * @stride, id * stride, @stride)
+    @bytes[id * stride + @stride..(id + 1) * stride].fill(0)
+  }
+
+  @stride = stride
+  for i in 0..=last {
+    @masks[i] = u64.max_value() >> max(64 * (i + 1) - 8 * stride, 0)
   }
 }
 
-pub inline fn Store.size<n>(self) -> Int { @parents.size }
-
-pub inline fn Store.parent<n>(self, id: StateId) -> StateId { @parents[id] }
-
-// Returns the state's new id, or none if it's already here.
-pub fn Store.add<n>(edit self, state: State<n>, parent: StateId) -> StateId? {
-  id = StateId(@size())
-  start = @keys.size
-  @keys.grow_by(@key_size, 0)
-  pack(state, @column_count, @plane_count, edit @keys[start..])
-
-  key = @key(id)
-  code = hash(key)
-  mask = u32(@slots.size - 1)
-  var slot = home_slot(code, mask)
-  while @slots[slot] != 0 {
-    entry = @slots[slot]
-    if entry & ~mask == tag(code, mask) and @key((entry & mask) - 1) == key {
-      @keys.truncate(start)
-      return none
-    }
-
-    slot = (slot +% 1) & mask
-  }
-
-  @slots[slot] = tag(code, mask) | (id + 1)
-  @parents.push(parent)
-  if 4 * @size() > 3 * @slots.size { @grow() }
-  id
-}
-
-pub fn Store.get<n>(self, id: StateId) -> State<n> {
-  key = @key(id)
-  var planes: Planes<n> = [Board<n>.empty(); 8]
-  for k in 0..@plane_count {
-    planes[k] = Board.of_words(i => {
-      width = min(@column_count - 64 * i, 64)
-      if width > 0 { read_bits(key, k * @column_count + 64 * i, width) } else { 0 }
-    })
-  }
-
-  rest = read_bits(key, @plane_count * @column_count, robot_bits + 1)
-  State { planes, robot: Robot { column: Int(rest >> 1), is_loaded: rest & 1 == 1 } }
-}
-
-inline fn Store.key<n>(self, id: StateId) -> [u64] {
-  start = Int(id) * @key_size
-  @keys[start..start + @key_size]
-}
-
-fn Store.grow<n>(edit self) {
-  // The table is rebuilt from the keys, so the old one can be freed before the new one is made.
-  slot_count = 2 * @slots.size
-  @slots = []
-  @slots = List.filled(slot_count, u32(0))
-
-  mask = u32(slot_count - 1)
-  for id in 0..@size() {
-    code = hash(@key(StateId(id)))
-    var slot = home_slot(code, mask)
-    while @slots[slot] != 0 { slot = (slot +% 1) & mask }
-    @slots[slot] = tag(code, mask) | u32(id + 1)
-  }
-}
-
-// The key has to start out as zeros.
-inline fn pack<n>(state: State<n>, column_count: Int, plane_count: PlaneCount, edit key: [u64]) {
-  for k in 0..plane_count {
-    for i in 0..column_count.ceil_div(64) {
-      write_bits(edit key, k * column_count + 64 * i, state.planes[k].words[i])
-    }
-  }
-
-  rest = 2 * state.robot.column + Int(state.robot.is_loaded)
-  write_bits(edit key, plane_count * column_count, u64(rest))
-}
-
-inline fn write_bits(edit key: [u64], at: Size, bits: u64) {
-  (word, shift) = (at / 64, at % 64)
-  key[word] |= bits <<% shift
-  spilled = (bits >> 1) >> (63 - shift)
-  if spilled != 0 { key[word + 1] |= spilled }
-}
-
-inline fn read_bits(key: [u64], at: Size, width: Int) -> u64 {
-  require 1 <= width <= 64
-
-  (word, shift) = (at / 64, at % 64)
-  var bits = key[word] >> shift
-  if shift + width > 64 { bits |= key[word + 1] <<% (64 - shift) }
-  bits & (u64.max_value() >> (64 - width))
-}
-
-// Folds both halves of a 128-bit product together, so that each bit of the key affects every bit.
-inline fn hash(key: [u64]) -> u64 {
-  factor = u64(0x9e37_79b9_7f4a_7c15)
-  var code = factor
-  for word in key {
-    code = ((code ^ word) *% factor) ^ (code ^ word).mul_high(factor)
-  }
-
+pub inline fn hash<k>(key: Key<k>) -> u64 {
+  var code: u64 = 1
+  for word in key { code = mix(code ^ word) }
   code
 }
 
-inline fn home_slot(code: u64, mask: u32) -> u32 { u32.wrap(code) & mask }
+pub type Store<k> {
+  keys: KeyList<k> = KeyList<k> {},
+  families: Families = Families.new(),
+  ids: Table,
+}
 
-inline fn tag(code: u64, mask: u32) -> u32 { u32(code >> 32) & ~mask }
+pub fn Store.new<k>(expected_size: Size) -> Store<k> { Store { ids: Table.new(expected_size) } }
+
+pub inline fn Store.key<k>(self, id: StateId) -> Key<k> { @keys.get(id) }
+
+pub inline fn Store.parent<k>(self, id: StateId) -> StateId { @families.parent(id) }
+
+inline fn are_equal<k>(a: Key<k>, b: Key<k>) -> Bool {
+  var differences: u64 = 0
+  for i in 0..k { differences |= a[i] ^ b[i] }
+  differences == 0
+}
+
+// Adds a state with the next id, or returns false if it's already here.
+pub inline fn Store.add<k>(edit self, key: Key<k>, parent: StateId) -> Bool {
+  vacancy = @ids.vacancy(hash(key), id => are_equal(@keys.get(id), key)) else return false
+  @keys.push(key)
+  _ = @families.add(parent)
+  @ids.fill(vacancy, id => hash(@keys.get(id)))
+  true
+}
+
+// A lookup waits for memory twice. To overlap those waits, call each of these three for many keys
+// before the next.
+
+pub inline fn Store.prefetch<k>(self, code: u64) { @ids.prefetch(code) }
+
+// Returns the first state that might have this hash, or else any state.
+pub inline fn Store.guess<k>(self, code: u64) -> StateId {
+  var found: StateId = 0
+  _ = @ids.vacancy(code, id => {
+    found = id
+    true
+  })
+
+  @keys.bytes.prefetch(Int(found) * @keys.stride)
+  found
+}
+
+pub inline fn Store.confirms<k>(self, guess: StateId, key: Key<k>) -> Bool {
+  are_equal(@keys.get(guess), key)
+}

@@ -1,71 +1,49 @@
-import ./helpers { random_scene }
+// There are few numbers, so that keys repeat, and they're of many lengths.
+type Digit = Int where 0 <= it < 3
 
-fn state_of<n>(heights: [u8], robot: Int, is_loaded: Bool) -> State<n> {
-  var planes: Planes<n> = [Board<n>.empty(); 8]
-  for column, height in heights {
-    for k in 0..8 {
-      if (height >> k) & 1 == 1 { planes[k].add(column) }
-    }
+test "it holds each state once, and gives it back unchanged" (additions: List<(Digit, u8)>) {
+  var store = Store<4>.new(1000), expected = List<Key<4>>()
+  for (digit, bit) in additions {
+    var key = [u64(digit), 0, 0, 0]
+    key[bit / 64] ^= u64(digit) <<% (bit % 64)
+    expect store.add(key, u32(7 * expected.size)) == not expected.has(key)
+    expected.push_unique(key)
   }
 
-  State { planes, robot: Robot { column: robot, is_loaded } }
-}
-
-type TestSide = Int where 1 <= it <= 16
-
-// There are few seeds, so that states repeat, and some differ only in the robot or its load.
-type Seed = Int where 0 <= it < 4
-
-test "it holds each state once, and gives it back unchanged" (
-  width: TestSide,
-  rows: TestSide,
-  plane_count: PlaneCount,
-  additions: List<(Seed, u8, Bool)>,
-) {
-  var store = Store<4>.new(width * rows, plane_count), expected = List<State<4>>()
-  for (seed, robot, is_loaded) in additions {
-    heights = random_scene(u64(seed), width, rows, (1 << plane_count) - 1, 90).target
-    state = state_of<4>(heights, Int(robot) % heights.size, is_loaded)
-    id = store.add(state, u32(7 * expected.size))
-    if expected.has(state) {
-      expect id is none
-    } else {
-      expect id == u32(expected.size)
-      expected.push(state)
-    }
-  }
-
-  expect store.size() == expected.size
-  for id, state in expected {
-    expect store.get(u32(id)) == state and store.parent(u32(id)) == 7 * id
+  for id, key in expected {
+    expect store.key(u32(id)) == key and store.parent(u32(id)) == 7 * id
   }
 }
 
-fn numbered_state(number: Int) -> State<1> {
-  heights = List.filled_by(8, digit => u8((number >> (2 * digit)) & 3))
-  state_of<1>(heights, 0, false)
-}
+fn numbered_key(number: Int) -> Key<2> { [u64(number) << 7, u64(number / 4000)] }
 
-test "no state is lost or stored twice as the table grows" {
-  var store = Store<1>.new(8, 2)
-  for number in 0..5000 { expect store.add(numbered_state(number), 0) == u32(number) }
-  for number in 0..5000 { expect store.add(numbered_state(number), 0) is none }
+test "no state is lost or stored twice as the table and the keys grow" {
+  var store = Store<2>.new(100_000)
+  for number in 0..5000 { expect store.add(numbered_key(number), 0) }
+  for number in 0..5000 { expect not store.add(numbered_key(number), 0) }
+  for number in 0..6000 {
+    key = numbered_key(number)
+    expect store.confirms(store.guess(hash(key)), key) == (number < 5000)
+  }
 }
 
 test "two states with the same slot and tag are still told apart" {
-  var store = Store<1>.new(8, 2), other = Store<1>.new(8, 2)
-  _ = store.add(numbered_state(1), 0)
-  _ = other.add(numbered_state(2), 0)
-  store.slots = other.slots  // Now state 2's hash leads to state 1's key.
-  expect store.add(numbered_state(2), 0) == 1
+  var store = Store<2>.new(1000), other = Store<2>.new(1000)
+  _ = store.add(numbered_key(1), 0)
+  _ = other.add(numbered_key(2), 0)
+  store.ids = other.ids  // Now state 2's hash leads to state 1's key.
+  expect not store.confirms(store.guess(hash(numbered_key(2))), numbered_key(2))
+  expect store.add(numbered_key(2), 0)
 }
 
 test "the largest state fits" {
-  var store = Store<64>.new(4096, 8)
-  state = state_of<64>(List.filled(4096, u8(255)), 4095, true)
-  expect store.add(state, 0) == 0 and store.get(0) == state
+  var store = Store<9>.new(1000)
+  key = [u64.max_value(); 9]
+  expect store.add(key, 0) and store.key(0) == key
 }
 
-test "a state of 5 by 5 columns up to 3 high is one word" {
-  expect Store<1>.new(25, 2).key_size == 1
+test "a key takes only the bytes that it needs" {
+  var store = Store<2>.new(1000)
+  _ = store.add([u64(1) << 55, 0], 0)
+  expect store.keys.stride == 7
 }

@@ -8,7 +8,7 @@ const max_planes = 8
 pub type PlaneCount = Int where 1 <= it <= max_planes
 
 // Plane k has bit k of each height.
-pub type Planes<n> = [Board<n>; max_planes]
+type Planes<n> = [Board<n>; max_planes]
 
 pub table Work | change: Int {
   place        | 1
@@ -36,8 +36,8 @@ const ignored = 4        // takes the flips that don't matter, which is quicker 
 pub type Terrain<n> {
   pub readonly heights: List<u8>,
   pub readonly block_count: Int = 0,
-  pub readonly plane_count: PlaneCount,
-  pub readonly planes: Planes<n> = [Board<n>.empty(); max_planes],
+  plane_count: PlaneCount,
+  planes: Planes<n> = [Board<n>.empty(); max_planes],
   east: Slopes<n>,
   south: Slopes<n>,
 }

@@ -1,0 +1,88 @@
+// The search, for a site of one word. There a state has few results, but there may be millions of
+// states, and most of the results have been found before.
+import ./board { Board, Grid }
+import ./expander { Expander, Layout }
+import ./frontier { Frontier, Turn, costs }
+import ./keys { Packer }
+import ./queue { StateId }
+import ./ramps { Sketch, Sketcher }
+import ./scene { Scene }
+import ./search { Attempt, Verdict }
+import ./site { Robot, Site }
+import ./store { Store }
+import ./terrain { Job, PlaneCount }
+import ./word_site { Shape }
+
+const finished_structure: StateId = 0
+
+type Search<k> {
+  layout: Layout<k>,
+  states: Store<k>,
+  frontier: Frontier = Frontier.new(),
+  expander: Expander<k>,
+  met_ceiling: Bool = false,
+}
+
+pub fn attempt<k>(scene: Scene, plane_count: PlaneCount, max_states: Size) -> Attempt {
+  grid = Grid<1>.new(scene)
+  var search = Search {
+    layout: Layout {
+      grid,
+      shape: Shape.new(grid),
+      packer: Packer<k>.new(scene.target, plane_count),
+    },
+    states: Store<k>.new(max_states + 2 * scene.target.size),
+    expander: Expander<k>.new(grid),
+  }
+
+  site = Site.new(grid, scene.target, plane_count)
+  var sketcher = Sketcher<1>.new(), sketch = Sketch.blank(grid)
+  sketcher.update(grid, edit sketch, site.terrain.heights, site.climbable)
+  _ = search.states.add(keys.first<k>(site.robot), finished_structure)
+  search.frontier.open(costs(site.terrain.block_count, false, sketch.estimate))
+  verdict = search.run(max_states)
+  Attempt { verdict, state_count: search.frontier.state_count, met_ceiling: search.met_ceiling }
+}
+
+simd fn Search.run<k>(edit self, max_states: Size) -> Verdict {
+  while @frontier.next_turn() is some(turn) {
+    // Only a bare site costs nothing.
+    if turn.cost == 0 { return :found(@jobs_from(turn.id)) }
+    if @frontier.state_count >= max_states { return :out_of_memory }
+    if not @expand(turn) { @frontier.close(turn.id) }
+  }
+
+  :impossible
+}
+
+// Stops at a result that's cheaper than the state itself. The state then stays open, so the rest
+// are tried if that result leads nowhere.
+inline fn Search.expand<k>(edit self, turn: Turn) -> Bool {
+  @expander.start(@layout, @states, [turn.id])
+  @met_ceiling |= @expander.meets_ceiling(0)
+  for rank in 0..@expander.rank_results(@layout, @states, 0) {
+    (key, result_costs) = @expander.result(@layout, 0, rank)
+    if not @states.add(key, turn.id) { continue }
+    @frontier.open(result_costs)
+    if result_costs[Int(turn.order)] < turn.cost { return true }
+  }
+
+  false
+}
+
+// The store keeps no jobs, so this works each one out from the states on either side of it.
+fn Search.jobs_from<k>(self, bare_site: StateId) -> List<Job> {
+  var jobs = List<Job>(), id = bare_site
+  while id != finished_structure {
+    before = @layout.packer.planes(@states.key(id))
+    id = @states.parent(id)
+    after = @layout.packer.planes(@states.key(id))
+
+    // Adding or taking one block always changes a height's lowest bit.
+    column = (before.words[0] ^ after.words[0]).trailing_zeros()
+    is_placement = after.heights()[column] > before.heights()[column]
+    jobs.push(Job { work: if is_placement { :place } else { :remove }, column })
+  }
+
+  jobs
+}
