@@ -4,7 +4,7 @@ import ./evidence { Bound, any_height }
 import ./scene { Column }
 
 // The lists cover whole words of a board, so that vector code needs no remainder.
-pub type Envelope<n> { pub readonly climbable: Board<n>, low: List<[u8; 64]>, high: List<[u8; 64]> }
+pub type Envelope<n> { climbable: Board<n>, low: List<[u8; 64]>, high: List<[u8; 64]> }
 
 // It starts out covering no terrain, since the supply point is always climbable.
 pub fn Envelope.new<n>(column_count: Size) -> Envelope<n> {

@@ -52,3 +52,14 @@ pub inline fn Frontier.next_turn(edit self) -> Turn? {
   @order = if order is :least_work { :most_reach } else { :least_work }
   Turn { id: best.id, order, cost: best.cost }
 }
+
+// Visits the states that would have the next turns if no more were found, up to `depth` in each
+// order. A state may come up in both.
+pub inline fn Frontier.each_upcoming(self, depth: Size, visit: fn(StateId)) {
+  first = @queues[0].upcoming(depth, id => is_set(@closed, id))
+  second = @queues[1].upcoming(depth, id => is_set(@closed, id))
+  for i in 0..max(first.size, second.size) {
+    if first.get(i) is some(id) { visit(id) }
+    if second.get(i) is some(id) { visit(id) }
+  }
+}

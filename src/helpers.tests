@@ -1,6 +1,8 @@
 import random
 import ./board { Board }
 import ./scene { Scene }
+import ./terrain { PlaneCount }
+import ./word_site { Planes }
 
 pub fn list<n>(board: Board<n>) -> List<Int> {
   var columns = List<Int>()
@@ -18,4 +20,13 @@ pub fn random_scene(seed: u64, width: Int, rows: Int, tallest: Int, percent: Int
   }
 
   Scene { width, rows, supply, target }
+}
+
+pub fn planes_of(heights: [u8], count: PlaneCount) -> Planes {
+  var words = [u64(0); 8]
+  for column, height in heights {
+    for k in 0..count { words[k] |= u64((height >> k) & 1) << column }
+  }
+
+  Planes { count, words }
 }

@@ -82,3 +82,21 @@ pub inline fn Queue.best(edit self, is_closed: fn(StateId) -> Bool) -> Best? {
     _ = @in_use.pop(is_cheaper)
   }
 }
+
+// Returns up to `count` of the cheapest states that aren't closed, from the best on.
+pub inline fn Queue.upcoming(self, count: Size, is_closed: fn(StateId) -> Bool) -> List<StateId> {
+  var found = List<StateId>()
+  ids = @stacks[(@in_use.peek() else return found).stack].ids
+  var end = ids.size
+  while end > 0 and found.size < count {
+    first = ids[end - 1]
+    is_run = end >= 2 and first < ids[end - 2]
+    end -= 1 + Int(is_run)
+    for id in reverse first..=ids[end] {
+      if found.size == count { break }
+      if not is_closed(StateId(id)) { found.push(StateId(id)) }
+    }
+  }
+
+  found
+}

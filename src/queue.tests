@@ -16,6 +16,9 @@ test "the best state is the newest of the cheapest open ones" (actions: List<Act
     open = List.filled_by(costs.size, id => id).filter(id => not is_closed[id])
     expect queue.best(id => is_closed[id]).map(best => Int(best.id))
       == open.min_by(id => (costs[id], -id))
+    cheapest = open.filter(id => costs[id] == open.map(other => costs[other]).min())
+    expect queue.upcoming(3, id => is_closed[id]).map(id => Int(id))
+      == cheapest.reversed().first_items(3)
   }
 }
 

@@ -1,4 +1,5 @@
 import ./model
+import ./plain
 
 fn search(drawing: Str, memory: Megabytes = 16) -> Outcome {
   find_jobs(Scene.parse(drawing), memory)
@@ -35,4 +36,18 @@ test "a scene isn't called impossible until scaffolding of every height has been
   terrains = Set.of(worlds.keys().map(world => world.heights))
   outcome = find_jobs(scene, 16)
   expect outcome.verdict == :impossible and outcome.state_count >= terrains.size >= 720
+}
+
+fn compare_with_plain(scene: Scene, plane_count: PlaneCount, limit: Size) {
+  expected = plain.solve(scene, limit)
+  outcome = attempt(scene, plane_count, limit)
+  expect expected.verdict is :out_of_memory and outcome.verdict is :out_of_memory
+  expect outcome.state_count == expected.state_count
+}
+
+// These close state after state, so the results of later ones are worked out ahead.
+test "a long search of a small site finds as many states as the plain one" {
+  set_time_limit(120s)
+  drawing = each("S . . .\n. . . .\n. . 16 .\n. . . .", "17 S . . . . . . . .")
+  compare_with_plain(Scene.parse(drawing), 5, 2500)
 }

@@ -1,9 +1,10 @@
 // The search, for a site of one word. There a state has few results, but there may be millions of
 // states, and most of the results have been found before.
 import ./board { Board, Grid }
-import ./expander { Expander, Layout }
+import ./expander { Expander, Layout, Result }
 import ./frontier { Frontier, Turn, costs }
 import ./keys { Packer }
+import ./lookahead { Lookahead, Ready }
 import ./queue { StateId }
 import ./ramps { Sketch, Sketcher }
 import ./scene { Scene }
@@ -45,11 +46,16 @@ pub fn attempt<k>(scene: Scene, plane_count: PlaneCount, max_states: Size) -> At
 }
 
 simd fn Search.run<k>(edit self, max_states: Size) -> Verdict {
+  var lookahead = Lookahead<k>.new()
   while @frontier.next_turn() is some(turn) {
     // Only a bare site costs nothing.
     if turn.cost == 0 { return :found(@jobs_from(turn.id)) }
     if @frontier.state_count >= max_states { return :out_of_memory }
-    if not @expand(turn) { @frontier.close(turn.id) }
+    ready = lookahead.find(turn.id)
+    was_ready = ready is not none
+    has_improved = if ready is some(found) { @expand_ready(turn, found) } else { @expand(turn) }
+    if not has_improved { @frontier.close(turn.id) }
+    lookahead.note_turn(@layout, @states, @frontier, was_ready, not has_improved)
   }
 
   :impossible
@@ -61,13 +67,30 @@ inline fn Search.expand<k>(edit self, turn: Turn) -> Bool {
   @expander.start(@layout, @states, [turn.id])
   @met_ceiling |= @expander.meets_ceiling(0)
   for rank in 0..@expander.rank_results(@layout, @states, 0) {
-    (key, result_costs) = @expander.result(@layout, 0, rank)
-    if not @states.add(key, turn.id) { continue }
-    @frontier.open(result_costs)
-    if result_costs[Int(turn.order)] < turn.cost { return true }
+    if @improves(turn, @expander.result(@layout, 0, rank)) { return true }
   }
 
   false
+}
+
+// How many results ahead to fetch the table's slots.
+const prefetch_distance = 16
+
+inline fn Search.expand_ready<k>(edit self, turn: Turn, ready: Ready<k>) -> Bool {
+  @met_ceiling |= ready.meets_ceiling
+  for i in 0..ready.count {
+    if ready.results.get(i + prefetch_distance) is some(later) { @states.prefetch(later.hash) }
+    if @improves(turn, ready.results[i]) { return true }
+  }
+
+  false
+}
+
+// Adds a result if it's new, and returns whether it's also cheaper than its parent.
+inline fn Search.improves<k>(edit self, turn: Turn, found: Result<k>) -> Bool {
+  if not @states.add(found.key, turn.id) { return false }
+  @frontier.open(found.costs)
+  found.costs[Int(turn.order)] < turn.cost
 }
 
 // The store keeps no jobs, so this works each one out from the states on either side of it.

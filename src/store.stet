@@ -61,6 +61,10 @@ pub fn Store.new<k>(expected_size: Size) -> Store<k> { Store { ids: Table.new(ex
 
 pub inline fn Store.key<k>(self, id: StateId) -> Key<k> { @keys.get(id) }
 
+pub inline fn Store.prefetch_key<k>(self, id: StateId) {
+  @keys.bytes.prefetch(Int(id) * @keys.stride)
+}
+
 pub inline fn Store.parent<k>(self, id: StateId) -> StateId { @families.parent(id) }
 
 inline fn are_equal<k>(a: Key<k>, b: Key<k>) -> Bool {
@@ -83,15 +87,10 @@ pub inline fn Store.add<k>(edit self, key: Key<k>, parent: StateId) -> Bool {
 
 pub inline fn Store.prefetch<k>(self, code: u64) { @ids.prefetch(code) }
 
-// Returns the first state that might have this hash, or else any state.
+// Returns a state that nearly always has this hash if any does.
 pub inline fn Store.guess<k>(self, code: u64) -> StateId {
-  var found: StateId = 0
-  _ = @ids.vacancy(code, id => {
-    found = id
-    true
-  })
-
-  @keys.bytes.prefetch(Int(found) * @keys.stride)
+  found = @ids.guess(code)
+  @prefetch_key(found)
   found
 }
 

@@ -1,71 +1,104 @@
 // A hash table of states' ids, for a store that keeps the states themselves.
+import masks
 import ./queue { StateId }
 
-const initial_slots = 256
-const prefetch_distance = 32
+// A bucket's slots are tested all at once, and filled in order. A full one overflows into the next.
+//
+// An empty slot is 0. Any other has an id plus 1 in its low bits, and some of the state's hash in
+// the rest, so that a probe seldom has to look at a state that doesn't match.
+const bucket_size = 16
 
-// It uses linear probing, and is at most three quarters full. An empty slot is 0. Any other has an
-// id plus 1 in its low bits, and some of the state's hash in the rest, so that a probe seldom has
-// to look at a state that doesn't match.
+type Bucket = [u32; bucket_size]
+
+const empty_bucket: Bucket = [0; bucket_size]
+const initial_buckets = 16
+
+// The table grows when it has this many states for each bucket.
+const max_load = 13
+
 pub type Table {
-  slots: List<u32> = List.filled(initial_slots, 0),
-  id_mask: u32 = initial_slots - 1,
+  buckets: List<Bucket> = List.filled(initial_buckets, empty_bucket),
+  id_mask: u32 = initial_buckets * bucket_size - 1,
   size: Size = 0,
-  final_slots: Size,  // it stops doubling here, unless it gets more states than were expected
+  final_buckets: Size,  // it stops doubling here, unless it gets more states than were expected
 }
 
-pub fn Table.new(expected_size: Size) -> Table { Table { final_slots: 4 * expected_size / 3 + 1 } }
+pub fn Table.new(expected_size: Size) -> Table {
+  Table { final_buckets: expected_size / max_load + 1 }
+}
 
-inline fn Table.home(self, hash: u64) -> Int { Int(hash.mul_high(u64(@slots.size))) }
+inline fn Table.home(self, hash: u64) -> Int { Int(hash.mul_high(u64(@buckets.size))) }
 
 inline fn Table.tag(self, hash: u64) -> u32 { u32.wrap(hash) & ~@id_mask }
 
-pub inline fn Table.prefetch(self, hash: u64) { @slots.prefetch(@home(hash)) }
+pub inline fn Table.prefetch(self, hash: u64) { @buckets.prefetch(@home(hash)) }
+
+inline fn Table.matches(self, bucket: Bucket, tag: u32) -> u16 {
+  tag_mask = ~@id_mask
+  masks.bitmask_x16(k => bucket[k] & tag_mask == tag)
+}
+
+// Returns the id that a hash most likely belongs to if it's here at all, with no branch to
+// mispredict.
+pub inline fn Table.guess(self, hash: u64) -> StateId {
+  bucket = @buckets[@home(hash)]
+  entry = bucket[@matches(bucket, @tag(hash)).trailing_zeros() % bucket_size]
+  (entry & @id_mask).saturating_sub(1)
+}
 
 // An empty slot, where a state that wasn't found belongs.
-pub type Vacancy { slot: Size, tag: u32 }
+pub type Vacancy { bucket: Size, slot: Size, tag: u32 }
 
 // Returns none if one of the states with this hash is a match.
 pub inline fn Table.vacancy(self, hash: u64, is_match: fn(StateId) -> Bool) -> Vacancy? {
   tag = @tag(hash)
-  var slot = @home(hash)
-  while @slots[slot] != 0 {
-    entry = @slots[slot]
-    if entry & ~@id_mask == tag and is_match((entry & @id_mask) - 1) { return none }
-    slot = if slot + 1 < @slots.size { slot + 1 } else { 0 }
-  }
+  var at = @home(hash)
+  loop {
+    bucket = @buckets[at]
+    empty = masks.bitmask_x16(k => bucket[k] == 0)
+    var candidates = @matches(bucket, tag) & ~empty
+    while candidates != 0 {
+      if is_match((bucket[candidates.trailing_zeros()] & @id_mask) - 1) { return none }
+      candidates &= candidates - 1
+    }
 
-  Vacancy { slot, tag }
+    if empty != 0 {
+      return Vacancy { bucket: at, slot: empty.trailing_zeros(), tag }
+    }
+
+    at = if at + 1 < @buckets.size { at + 1 } else { 0 }
+  }
 }
 
 // Adds the next id. The table is rebuilt from the states' hashes if it then has to grow.
 pub inline fn Table.fill(edit self, vacancy: Vacancy, hash_of: fn(StateId) -> u64) {
   @size += 1
-  @slots[vacancy.slot] = vacancy.tag | u32(@size)
-  if 4 * @size > 3 * @slots.size { @grow(hash_of) }
+  @buckets[vacancy.bucket][vacancy.slot] = vacancy.tag | u32(@size)
+  if @size > max_load * @buckets.size { @grow(hash_of) }
 }
 
-fn Table.grow(edit self, hash_of: fn(StateId) -> u64) {
-  doubled = 2 * @slots.size
-  is_last = @slots.size < @final_slots < 3 * @slots.size
-  slot_count = if is_last { @final_slots } else { doubled }
+const prefetch_distance = 32
+
+simd fn Table.grow(edit self, hash_of: fn(StateId) -> u64) {
+  is_last = @buckets.size < @final_buckets < 3 * @buckets.size
+  count = if is_last { @final_buckets } else { 2 * @buckets.size }
 
   // The old table is freed before the new one is made.
-  @slots = []
-  @slots = List.filled(slot_count, 0)
-  @id_mask = u32((1 << (slot_count - 1).bit_width()) - 1)
+  @buckets = []
+  @buckets = List.filled(count, empty_bucket)
+  @id_mask = u32((1 << (max_load * count + 1).bit_width()) - 1)
 
   var hashes = [u64(0); prefetch_distance]
   for start in 0..@size by prefetch_distance {
-    count = min(@size - start, prefetch_distance)
-    for k in 0..count {
+    batch_size = min(@size - start, prefetch_distance)
+    for k in 0..batch_size {
       hashes[k] = hash_of(StateId(start + k))
       @prefetch(hashes[k])
     }
 
-    for k in 0..count {
+    for k in 0..batch_size {
       vacancy = @vacancy(hashes[k], _ => false) else panic("nothing matches")
-      @slots[vacancy.slot] = vacancy.tag | u32(start + k + 1)
+      @buckets[vacancy.bucket][vacancy.slot] = vacancy.tag | u32(start + k + 1)
     }
   }
 }

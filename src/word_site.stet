@@ -20,6 +20,34 @@ pub inline fn Planes.heights(self) -> [u8; 64] {
   heights
 }
 
+pub inline fn Planes.block_count(self) -> Int {
+  var count = 0
+  for word in reverse @words[..@count] { count = 2 * count + word.count_ones() }
+  count
+}
+
+pub inline fn Planes.after(self, job: Job) -> Planes {
+  var words = @words, carry = u64(1) << job.column
+  stops_at = if job.work is :place { u64.max_value() } else { 0 }
+  for k in 0..8 {
+    words[k] ^= carry
+    carry &= words[k] ^ stops_at
+  }
+
+  Planes { count: @count, words }
+}
+
+// Returns the lowest of some columns, with all that tie, and their height.
+pub inline fn Planes.lowest(self, columns: u64) -> (u64, Int) {
+  var best = columns, height = 0
+  for word in reverse @words[..@count] {
+    is_set = best & ~word == 0
+    (best, height) = (if is_set { best } else { best & ~word }, 2 * height + Int(is_set))
+  }
+
+  (best, height)
+}
+
 // Sorts the pairs of neighbors along one axis by the rise from the earlier to the later, with a bit
 // at the earlier one.
 data Rises {
@@ -96,12 +124,23 @@ inline fn spread(reached: u64, gates: Gates, down: Int) -> u64 {
     | ((reached >> down) & gates.north)
 }
 
+// Returns some columns and their neighbors.
+pub inline fn Shape.around(self, columns: u64) -> u64 {
+  spread(
+    columns,
+    Gates { east: @across_pairs, west: @across_pairs, south: @down_pairs, north: @down_pairs },
+    @down,
+  )
+}
+
+// Several steps at a time leave fewer branches to predict.
+const steps_per_test = 4
+
 inline fn flood(start: Int, gates: Gates, down: Int) -> u64 {
   var reached = u64(1) << start
   loop {
-    // Several steps at a time leave fewer branches to predict.
     var before = reached
-    for _ in 0..4 { (before, reached) = (reached, spread(reached, gates, down)) }
+    for _ in 0..steps_per_test { (before, reached) = (reached, spread(reached, gates, down)) }
     if reached == before { return reached }
   }
 }
@@ -112,7 +151,7 @@ inline fn walks(climbs: Gates) -> Gates {
   Gates { east: across, west: across, south: down, north: down }
 }
 
-pub type WordSite { shape: Shape, east: Rises, south: Rises }
+pub type WordSite { pub readonly shape: Shape, east: Rises, south: Rises }
 
 pub inline fn WordSite.new(shape: Shape, planes: Planes) -> WordSite {
   WordSite {
@@ -131,11 +170,8 @@ inline fn WordSite.climbs_after(self, raised: u64, lowered: u64) -> Gates {
   Gates { east, west, south, north }
 }
 
-// Returns where the robot could get to from the supply point if it could drop any distance.
-pub inline fn WordSite.climbable(self) -> u64 {
-  flood(@shape.supply, @climbs_after(0, 0), @shape.down)
-}
-
+// Returns where the robot could get to from the supply point after a job, if it could drop any
+// distance.
 pub inline fn WordSite.climbable_after(self, job: Job) -> u64 {
   bit = u64(1) << job.column
   raised = if job.work is :place { bit } else { 0 }
@@ -162,34 +198,79 @@ pub inline fn WordSite.choices(self, planes: Planes, robot: Robot) -> Choices {
   }
 }
 
-pub const lanes = 8
+// Returns the climbable columns that are two lower than one of the goals, other than the supply
+// point.
+pub inline fn WordSite.one_block_starts(self, goals: u64, climbable: u64) -> u64 {
+  (east, south, down) = (@east, @south, @shape.down)
+  below_goal = ((goals >> 1) & east.up_two)
+    | ((goals & east.down_two) <<% 1)
+    | ((goals >> down) & south.up_two)
+    | ((goals & south.down_two) <<% down)
+  below_goal & climbable & ~(u64(1) << @shape.supply)
+}
 
-// Floods the robot's region after each of several jobs, side by side. Each lane has the bit of its
-// job's column in one of the two rows, or else in neither.
-pub inline fn WordSite.regions_after(
-  self,
-  raised: [u64; lanes],
-  lowered: [u64; lanes],
-) -> [u64; lanes] {
-  var reached = [u64(0); lanes], across = [u64(0); lanes], down = [u64(0); lanes]
+// Returns the columns that have a climbable neighbor that's no lower than they are.
+pub inline fn WordSite.with_footing(self, climbable: u64) -> u64 {
+  (east, south, down) = (@east, @south, @shape.down)
+  ((climbable >> 1) & east.backward & ~east.down_one)
+    | ((climbable & east.forward & ~east.up_one) <<% 1)
+    | ((climbable >> down) & south.backward & ~south.down_one)
+    | ((climbable & south.forward & ~south.up_one) <<% down)
+}
+
+// A job in one byte, so that a row of them can be worked on at once.
+pub type JobCode = u8
+
+const removal_code = 64
+
+// Stands for the state itself.
+pub const no_job: JobCode = 128
+
+pub inline fn code_of(job: Job) -> JobCode {
+  u8(job.column + if job.work is :remove { removal_code } else { 0 })
+}
+
+pub inline fn job_of(code: JobCode) -> Job {
+  Job { work: if code >= removal_code { :remove } else { :place }, column: code % 64 }
+}
+
+pub type Reach = region | climbable
+
+// Floods the robot's region, or the climbable columns, after each of several jobs side by side.
+pub inline fn WordSite.flood_after<lanes>(self, jobs: [JobCode], reach: Reach) -> [u64; lanes] {
+  require jobs.size == lanes
+
+  var reached = [u64(0); lanes]
+  var east = [u64(0); lanes]
+  var west = [u64(0); lanes]
+  var south = [u64(0); lanes]
+  var north = [u64(0); lanes]
   for k in 0..lanes {
-    gates = walks(@climbs_after(raised[k], lowered[k]))
-    (reached[k], across[k], down[k]) = (raised[k] | lowered[k], gates.east, gates.south)
+    code = u64(jobs[k])
+    bit = if code < no_job { u64(1) << (code % 64) } else { 0 }
+    raised = if code < removal_code { bit } else { 0 }
+    climbs = @climbs_after(raised, bit ^ raised)
+    gates = if reach is :region { walks(climbs) } else { climbs }
+    reached[k] = if reach is :region { bit } else { u64(1) << @shape.supply }
+    (east[k], west[k], south[k], north[k]) = (gates.east, gates.west, gates.south, gates.north)
   }
 
   loop {
     var before = reached
-    for _ in 0..4 {
+    for _ in 0..steps_per_test {
       before = reached
       for k in 0..lanes {
-        gates = Gates { east: across[k], west: across[k], south: down[k], north: down[k] }
+        gates = Gates { east: east[k], west: west[k], south: south[k], north: north[k] }
         reached[k] = spread(reached[k], gates, @shape.down)
       }
     }
 
-    var added: u64 = 0
-    for k in 0..lanes { added |= reached[k] ^ before[k] }
-    if added == 0 { return reached }
+    var growing: u16 = 0
+    for k in 0..lanes {
+      growing |= if reached[k] != before[k] { u16(1) << k } else { 0 }
+    }
+
+    if growing == 0 { return reached }
   }
 }
 

@@ -1,16 +1,7 @@
-import ./helpers { list, random_scene }
+import ./helpers { list, planes_of, random_scene }
 import ./board { Board }
 import ./plain
 import ./site { Site }
-
-fn planes_of(heights: [u8], count: PlaneCount) -> Planes {
-  var words = [u64(0); 8]
-  for column, height in heights {
-    for k in 0..count { words[k] |= u64((height >> k) & 1) << column }
-  }
-
-  Planes { count, words }
-}
 
 fn word_of<n>(board: Board<n>) -> u64 { board.words[0] }
 
@@ -21,7 +12,7 @@ fn compare_with_site(grid: Grid<1>, heights: [u8], count: PlaneCount, robot: Rob
   var full = Site.new(grid, heights, count)
   full.settle(grid, robot)
   expect planes.heights()[..heights.size] == heights
-  expect word_site.climbable() == word_of(full.climbable)
+  expect word_site.flood_after<1>([no_job], :climbable)[0] == word_of(full.climbable)
 
   expected = full.choices(grid)
   expect word_site.choices(planes, robot) == Choices {
@@ -33,13 +24,14 @@ fn compare_with_site(grid: Grid<1>, heights: [u8], count: PlaneCount, robot: Rob
   for (work, columns) in expected.in_order(Board.empty()) {
     for column in list(columns) {
       job = Job { work, column }
-      var raised = [u64(0); lanes], lowered = [u64(0); lanes]
-      edit row = if work is :place { raised } else { lowered }
-      row[column % lanes] = u64(1) << column
+      var jobs = [no_job; 8]
+      jobs[column % 8] = code_of(job)
       after = full.robot_after(grid, job)
-      expect shape.robot_in(word_site.regions_after(raised, lowered)[column % lanes], job) == after
-      expect word_site.climbable_after(job)
-        == full.preview(grid, job, after, (_, climbable) => word_of(climbable))
+      climbable = full.preview(grid, job, after, (_, board) => word_of(board))
+      expect job_of(code_of(job)) == job
+      expect shape.robot_in(word_site.flood_after<8>(jobs, :region)[column % 8], job) == after
+      expect word_site.flood_after<8>(jobs, :climbable)[column % 8] == climbable
+      expect word_site.climbable_after(job) == climbable
     }
   }
 }
