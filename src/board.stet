@@ -5,6 +5,8 @@ pub type Board<n> { pub readonly words: [u64; n] }
 
 pub inline fn Board.empty<n>() -> Board<n> { Board { words: [u64(0); n] } }
 
+pub inline fn Board.full<n>() -> Board<n> { Board { words: [u64.max_value(); n] } }
+
 pub inline fn Board.only<n>(column: Column) -> Board<n> {
   var board = Board<n>.empty()
   board.add(column)
@@ -25,6 +27,10 @@ pub inline fn Board.has<n>(self, column: Column) -> Bool {
 
 pub inline fn Board.add<n>(edit self, column: Column) {
   @words[column / 64] |= u64(1) << (column % 64)
+}
+
+pub inline fn Board.add_if<n>(edit self, column: Column, is_in: Bool) {
+  @words[column / 64] |= u64(Int(is_in)) << (column % 64)
 }
 
 pub inline fn Board.remove<n>(edit self, column: Column) {
@@ -49,6 +55,11 @@ pub inline fn Board.without<n>(self, other: Board<n>) -> Board<n> {
 
 pub inline fn Board.xor<n>(self, other: Board<n>) -> Board<n> {
   Board.of_words(i => @words[i] ^ other.words[i])
+}
+
+// Takes its own columns from one board, and the rest from another.
+pub inline fn Board.choose<n>(self, inside: Board<n>, outside: Board<n>) -> Board<n> {
+  Board.of_words(i => (@words[i] & inside.words[i]) | (~@words[i] & outside.words[i]))
 }
 
 pub inline fn Board.is_empty<n>(self) -> Bool {
@@ -76,6 +87,16 @@ pub inline fn Board.used_words<n>(self) -> WordSet {
 pub inline fn Board.first<n>(self) -> Column? {
   i = @used_words().trailing_zeros()
   if i < n { 64 * i + @words[i].trailing_zeros() } else { none }
+}
+
+// Visits the words that aren't 0.
+pub inline fn Board.each_word<n>(self, visit: fn(Int, u64)) {
+  var words = @used_words()
+  while words != 0 {
+    i = words.trailing_zeros()
+    visit(i, @words[i])
+    words &= words - 1
+  }
 }
 
 // Calls test on each column in order, until it returns true.

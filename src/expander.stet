@@ -8,7 +8,7 @@ import ./queue { StateId }
 import ./quick_sketch { quick_sketch }
 import ./ramps { Estimate, Sketch, Sketcher }
 import ./store { Store }
-import ./terrain { Job, Work }
+import ./terrain { Job, PlaneCount, Work }
 import ./word_site { JobCode, Planes, Shape, WordSite, code_of, job_of, no_job }
 
 // What stays the same for a whole search.
@@ -51,8 +51,8 @@ pub type Expander<k> {
   ranks: [u32; max_jobs] = [0; max_jobs],    // in order, with a place in the low byte of each
 }
 
-pub fn Expander.new<k>(grid: Grid<1>) -> Expander<k> {
-  Expander { sketcher: Sketcher<1>.new(), sketch: Sketch.blank(grid) }
+pub fn Expander.new<k>(plane_count: PlaneCount) -> Expander<k> {
+  Expander { sketcher: Sketcher<1>.new(), sketch: Sketch<1>.blank(plane_count) }
 }
 
 // Lists the results of some states, and looks for them all at once.
@@ -133,7 +133,12 @@ pub inline fn Expander.rank_results<k>(
   quick = quick_sketch(layout.grid, layout.shape, parent.planes, @climbable[0])
   @settled = if quick is some(own) and own.columns == 0 { own.estimate } else { none }
   sketched = quick?.columns else {
-    @sketcher.update(layout.grid, edit @sketch, parent.heights, of_word(@climbable[0]))
+    @sketcher.update(
+      layout.grid,
+      edit @sketch,
+      parent.planes.boards()[..parent.planes.count],
+      of_word(@climbable[0]),
+    )
     @sketch.columns.words[0]
   }
 
@@ -180,5 +185,5 @@ inline fn Expander.estimate_after<k>(
 ) -> Estimate {
   planes = @parents[index].planes.after(job)
   quick_sketch(layout.grid, layout.shape, planes, climbable)?.estimate
-    else @sketcher.estimate(layout.grid, job, planes.heights(), of_word(climbable))
+    else @sketcher.estimate(layout.grid, job, planes.boards()[..planes.count], of_word(climbable))
 }

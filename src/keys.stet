@@ -16,7 +16,7 @@ pub fn words_needed(column_count: Size, plane_count: PlaneCount) -> Int {
 
 pub type Packer<k> {
   column_count: Size,
-  target: Planes,
+  pub readonly target: Planes,
 
   // For each column, the bits that change when a job flips its lowest plane, its lowest two, and so
   // on.

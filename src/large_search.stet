@@ -23,14 +23,18 @@ type Search<n> {
 
 pub fn attempt<n>(scene: Scene, plane_count: PlaneCount, max_states: Size) -> Attempt {
   grid = Grid<n>.new(scene)
-  var start = Cursor { site: Site.new(grid, scene.target, plane_count), sketch: Sketch.blank(grid) }
+  var start = Cursor {
+    site: Site.new(grid, scene.target, plane_count),
+    sketch: Sketch<n>.blank(plane_count),
+  }
+
   var search = Search {
     grid,
     tree: Tree.new(scene.target.size, start.site.robot, max_states + 2 * scene.target.size),
     sketcher: Sketcher<n>.new(),
   }
 
-  search.sketcher.update(grid, edit start.sketch, start.site.terrain.heights, start.site.climbable)
+  search.sketcher.update(grid, edit start.sketch, start.site.terrain.planes(), start.site.climbable)
   search.frontier.open(costs(start.site.terrain.block_count, false, start.sketch.estimate))
   var cursors = [start, start]
   verdict = search.run(edit cursors, max_states)
@@ -52,7 +56,7 @@ simd fn Search.run<n>(edit self, edit cursors: [Cursor<n>; 2], max_states: Size)
 
     if @frontier.state_count >= max_states { return :out_of_memory }
     cursor.site.settle(@grid, @tree.robot(turn.id))
-    @sketcher.update(@grid, edit cursor.sketch, cursor.site.terrain.heights, cursor.site.climbable)
+    @sketcher.update(@grid, edit cursor.sketch, cursor.site.terrain.planes(), cursor.site.climbable)
     if not @expand(edit cursor, turn) { @frontier.close(turn.id) }
   }
 
@@ -68,15 +72,17 @@ inline fn Search.expand<n>(edit self, edit cursor: Cursor<n>, turn: Turn) -> Boo
   choices = cursor.site.choices(@grid)
   @met_ceiling |= choices.meets_ceiling
   parent = @tree.as_parent(turn.id)
+  slack = cursor.sketch.envelope.slack(cursor.site.terrain.planes())
   for (work, columns) in choices.in_order(cursor.sketch.columns) {
     var untried = columns
+    in_envelope = if work is :place { slack.up } else { slack.down }
     while not untried.is_empty() {
       tallest = cursor.site.terrain.tallest(untried)
       untried = untried.without(tallest)
       has_improved = tallest.any(column => {
         ahead = (column + prefetch_distance) % (max_side * max_side)
         @tree.prefetch(parent, Job { work, column: ahead }, cursor.site.robot)
-        @add(edit cursor, parent, Job { work, column }) is some(added)
+        @add(edit cursor, parent, Job { work, column }, in_envelope.has(column)) is some(added)
           and added[Int(turn.order)] < turn.cost
       })
 
@@ -88,21 +94,25 @@ inline fn Search.expand<n>(edit self, edit cursor: Cursor<n>, turn: Turn) -> Boo
 }
 
 // Returns the costs of a job's result, or none if it isn't new.
-inline fn Search.add<n>(edit self, edit cursor: Cursor<n>, parent: Parent, job: Job) -> Costs? {
+inline fn Search.add<n>(
+  edit self,
+  edit cursor: Cursor<n>,
+  parent: Parent,
+  job: Job,
+  is_in_envelope: Bool,
+) -> Costs? {
   edit site = cursor.site
   robot = site.robot_after(@grid, job)
   if not @tree.add(parent, job, robot) { return none }
 
-  height = site.terrain.heights[job.column] + job.work.change
-  ramps = if cursor.sketch.envelope.allows(job.column, height)
-      and site.keeps_climbable(@grid, job, robot) {
+  ramps = if is_in_envelope and site.keeps_climbable(@grid, job, robot) {
     cursor.sketch.estimate
   } else {
     site.preview(
       @grid,
       job,
       robot,
-      (terrain, climbable) => @sketcher.estimate(@grid, job, terrain.heights, climbable),
+      (terrain, climbable) => @sketcher.estimate(@grid, job, terrain.planes(), climbable),
     )
   }
 

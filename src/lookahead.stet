@@ -98,7 +98,7 @@ fn Lookahead.run_batch<k>(
   })
 
   while @workers.size < worker_count {
-    @workers.push(Worker { expander: Expander<k>.new(layout.grid) })
+    @workers.push(Worker { expander: Expander<k>.new(layout.packer.target.count) })
   }
 
   @share = max(@ids.size.ceil_div(worker_count), 4 * group_size)

@@ -8,7 +8,7 @@ import ./cache { Cache }
 import ./envelope { Envelope }
 import ./memos { Memos }
 import ./stage { Stage }
-import ./terrain { Job }
+import ./terrain { Job, PlaneCount }
 import ./trial { Ground }
 
 pub data Estimate {
@@ -23,15 +23,21 @@ pub type Sketch<n> {
   pub readonly envelope: Envelope<n>,
 }
 
-pub fn Sketch.blank<n>(grid: Grid<n>) -> Sketch<n> {
-  Sketch { envelope: Envelope<n>.new(grid.neighbors.size) }
+pub fn Sketch.blank<n>(plane_count: PlaneCount) -> Sketch<n> {
+  Sketch { envelope: Envelope<n>.new(plane_count) }
 }
 
 const stage_capacity = 4096
 const sketch_capacity = 1024
 
-// Everything that's needed to draw a sketch.
-type Drafter<n> { ground: Ground<n>, memos: Memos<n>, stages: Cache<Stage<n>> }
+// The planes have the heights as the sketch has left them so far. The ground gets a copy only when
+// a stage has to be chosen.
+type Drafter<n> {
+  planes: List<Board<n>> = [],
+  ground: Ground<n>,
+  memos: Memos<n>,
+  stages: Cache<Stage<n>>,
+}
 
 pub type Sketcher<n> { drafter: Drafter<n>, results: Cache<Sketch<n>> }
 
@@ -48,11 +54,11 @@ pub simd fn Sketcher.update<n>(
   edit self,
   grid: Grid<n>,
   edit sketch: Sketch<n>,
-  heights: [u8],
+  planes: [Board<n>],
   climbable: Board<n>,
 ) {
-  if not sketch.envelope.covers(heights, climbable) {
-    @drafter.draw(grid, edit sketch, none, heights, climbable)
+  if not sketch.envelope.covers(planes, climbable) {
+    @drafter.draw(grid, edit sketch, none, planes, climbable)
   }
 }
 
@@ -62,18 +68,18 @@ pub simd fn Sketcher.estimate<n>(
   edit self,
   grid: Grid<n>,
   job: Job,
-  heights: [u8],
+  planes: [Board<n>],
   climbable: Board<n>,
 ) -> Estimate {
   key = cache_key(hash(climbable), job, true)
-  if @results.find(key, sketch => sketch.envelope.covers(heights, climbable)) is some(index) {
+  if @results.find(key, sketch => sketch.envelope.covers(planes, climbable)) is some(index) {
     return @results.at(index).estimate
   }
 
-  index = @results.add(() => Sketch.blank(grid))
+  index = @results.add(() => Sketch<n>.blank(planes.size))
   @results.give_key(index, key)
   edit sketch = @results.at(index)
-  @drafter.draw(grid, edit sketch, job, heights, climbable)
+  @drafter.draw(grid, edit sketch, job, planes, climbable)
   sketch.estimate
 }
 
@@ -97,10 +103,11 @@ simd fn Drafter.draw<n>(
   grid: Grid<n>,
   edit sketch: Sketch<n>,
   job: Job?,
-  heights: [u8],
+  planes: [Board<n>],
   climbable: Board<n>,
 ) {
-  @ground.heights.copy_from(heights)
+  @planes.clear()
+  @planes.extend(planes)
   @ground.climbable = climbable
   sketch.envelope.reset(climbable)
   sketch.estimate = Estimate { out_of_reach: grid.columns.without(climbable).count() }
@@ -118,7 +125,10 @@ simd fn Drafter.draw<n>(
     if is_first { sketch.estimate.first_blocks = stage.blocks }
     sketch.columns = sketch.columns.union(stage.columns)
     @ground.climbable = @ground.climbable.union(stage.gained)
-    for i, column in stage.ramp { @ground.heights[column] = u8(stage.top - 1 - i) }
+    for k, edit plane in @planes {
+      plane = plane.without(stage.columns)
+      for i, column in stage.ramp { plane.add_if(column, ((stage.top - 1 - i) >> k) & 1 == 1) }
+    }
   }
 }
 
@@ -128,12 +138,12 @@ inline fn Drafter.next_stage<n>(edit self, grid: Grid<n>, job: Job?, is_first: B
   board_hash = hash(@ground.climbable)
   keys = [cache_key(board_hash, job, is_first), cache_key(board_hash, none, is_first)]
   for key in keys {
-    found = @stages.find(key, stage => stage.envelope.covers(@ground.heights, @ground.climbable))
+    found = @stages.find(key, stage => stage.envelope.covers(@planes, @ground.climbable))
     if found is some(index) { return index }
   }
 
-  index = @stages.add(() => Stage.blank(grid))
-  @stages.at(index).choose(grid, edit @ground, edit @memos, is_first)
+  index = @stages.add(() => Stage<n>.blank(@planes.size))
+  @stages.at(index).choose(grid, @planes, edit @ground, edit @memos, is_first)
   if job is not none { @stages.give_key(index, keys[0]) }
   @stages.give_key(index, keys[1])
   index

@@ -10,8 +10,8 @@ fn sketch_scene<n>(scene: Scene) -> Sketch<n> {
   grid = Grid<n>.new(scene)
   site = Site.new(grid, scene.target, 3)
   var sketcher = Sketcher<n>.new()
-  var sketch = Sketch.blank(grid)
-  sketcher.update(grid, edit sketch, site.terrain.heights, site.climbable)
+  var sketch = Sketch<n>.blank(3)
+  sketcher.update(grid, edit sketch, site.terrain.planes(), site.climbable)
   sketch
 }
 
@@ -86,16 +86,16 @@ test "the sketch is the plain planner's, whatever was sketched before" (
   scene = random_scene(seed, width, rows, tallest, percent)
   grid = Grid<2>.new(scene)
   var sketcher = Sketcher<2>.new(), heights = copy scene.target, rng = random.new(seed)
-  var sketch = Sketch.blank(grid)
+  var sketch = Sketch<2>.blank(3)
   for _ in 0..12 {
     site = Site.new(grid, heights, 3)
     if rng.below(2) == 0 {
-      sketcher.update(grid, edit sketch, site.terrain.heights, site.climbable)
+      sketcher.update(grid, edit sketch, site.terrain.planes(), site.climbable)
       expect_plain(scene, heights, sketch)
     } else {
       job = Job { work: :place, column: 0 }
       plain.Sketch { blocks, first_blocks, out_of_reach, .. } = plain.sketch(scene, heights)
-      expect sketcher.estimate(grid, job, site.terrain.heights, site.climbable)
+      expect sketcher.estimate(grid, job, site.terrain.planes(), site.climbable)
         == Estimate { blocks, first_blocks, out_of_reach }
     }
 
@@ -116,26 +116,30 @@ test "a terrain anywhere in an envelope has its sketch" (
   scene = random_scene(seed, width, rows, tallest, percent)
   grid = Grid<2>.new(scene)
   var sketcher = Sketcher<2>.new(), heights = copy scene.target, rng = random.new(seed)
-  var sketch = Sketch.blank(grid)
+  var sketch = Sketch<2>.blank(3)
   start = Site.new(grid, heights, 3)
-  sketcher.update(grid, edit sketch, start.terrain.heights, start.climbable)
-  expect sketch.envelope.covers(start.terrain.heights, start.climbable)
+  sketcher.update(grid, edit sketch, start.terrain.planes(), start.climbable)
+  expect sketch.envelope.covers(start.terrain.planes(), start.climbable)
 
   // Push the heights to the ends of their ranges, one after another.
+  var site = start
   for _ in 0..60 {
-    column = rng.below(heights.size)
-    var changed = copy heights
-    changed[column] = if rng.below(2) == 0 {
-      sketch.envelope.low_at(column)
-    } else {
-      min(sketch.envelope.high_at(column), 7)
+    job = Job {
+      work: if rng.below(2) == 0 { :place } else { :remove },
+      column: rng.below(heights.size),
     }
 
-    site = Site.new(grid, changed, 3)
-    if column != scene.supply and sketch.envelope.covers(site.terrain.heights, site.climbable) {
-      heights = changed
+    while job.column != scene.supply {
+      slack = sketch.envelope.slack(site.terrain.planes())
+      if not (if job.work is :place { slack.up } else { slack.down }).has(job.column) { break }
+      var changed = site
+      changed.apply(grid, job)
+      changed.settle(grid, site.robot)
+      if changed.climbable != start.climbable { break }
+      site = changed
     }
   }
 
-  expect_plain(scene, heights, sketch)
+  expect sketch.envelope.covers(site.terrain.planes(), site.climbable)
+  expect_plain(scene, site.terrain.heights[..heights.size], sketch)
 }

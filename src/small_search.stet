@@ -33,12 +33,12 @@ pub fn attempt<k>(scene: Scene, plane_count: PlaneCount, max_states: Size) -> At
       packer: Packer<k>.new(scene.target, plane_count),
     },
     states: Store<k>.new(max_states + 2 * scene.target.size),
-    expander: Expander<k>.new(grid),
+    expander: Expander<k>.new(plane_count),
   }
 
   site = Site.new(grid, scene.target, plane_count)
-  var sketcher = Sketcher<1>.new(), sketch = Sketch.blank(grid)
-  sketcher.update(grid, edit sketch, site.terrain.heights, site.climbable)
+  var sketcher = Sketcher<1>.new(), sketch = Sketch<1>.blank(plane_count)
+  sketcher.update(grid, edit sketch, site.terrain.planes(), site.climbable)
   _ = search.states.add(keys.first<k>(site.robot), finished_structure)
   search.frontier.open(costs(site.terrain.block_count, false, sketch.estimate))
   verdict = search.run(max_states)

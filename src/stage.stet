@@ -1,9 +1,10 @@
 // One stage of a sketch: the choice of its next ramp, and the terrains that would get the same one.
-import masks
 import ./beam { Shortlist, beam_width, no_entry, no_limit, start_blocks }
 import ./board { Board, Grid }
 import ./envelope { Envelope }
+import ./limits { Limits }
 import ./memos { MemoId, Memos, Question }
+import ./terrain { PlaneCount }
 import ./trial { Ground }
 
 pub type Stage<n> {
@@ -18,8 +19,8 @@ pub type Stage<n> {
   pub readonly gained: Board<n> = Board<n>.empty(),  // the columns that it makes climbable
 }
 
-pub fn Stage.blank<n>(grid: Grid<n>) -> Stage<n> {
-  Stage { envelope: Envelope<n>.new(grid.neighbors.size) }
+pub fn Stage.blank<n>(plane_count: PlaneCount) -> Stage<n> {
+  Stage { envelope: Envelope<n>.new(plane_count) }
 }
 
 // Chooses a ramp to the lowest column in the way that has room for one. The first ramp is the
@@ -27,22 +28,24 @@ pub fn Stage.blank<n>(grid: Grid<n>) -> Stage<n> {
 pub simd fn Stage.choose<n>(
   edit self,
   grid: Grid<n>,
+  planes: [Board<n>],
   edit ground: Ground<n>,
   edit memos: Memos<n>,
   is_first: Bool,
 ) {
   memos.make_room()
-  @envelope.reset(ground.climbable)
+  unpack(planes, edit ground.heights)
+  var limits = Limits<n>.new()
   var in_the_way = grid.around(ground.climbable).without(ground.climbable)
   var best: MemoId? = none
   var to_beat = no_limit
   room = ground.climbable.count()
   while not in_the_way.is_empty() and (best is none or (is_first and to_beat > 1)) {
-    (goals, top) = lowest(in_the_way, ground.heights)
+    (goals, top) = lowest(in_the_way, planes)
 
     // A ramp, its footing and the way up to that take a climbable column for each level.
     if top > room { break }
-    if @cheapest_ramp(grid, edit ground, edit memos, goals, top, to_beat) is some(id) {
+    if cheapest_ramp(edit limits, grid, edit ground, edit memos, goals, top, to_beat) is some(id) {
       (best, to_beat) = (id, memos.get(id).blocks)
     }
 
@@ -64,28 +67,40 @@ pub simd fn Stage.choose<n>(
     })
   }
 
-  @envelope.fix(grid.columns.without(ground.climbable), ground.heights)
+  @envelope.set(ground.climbable, limits, planes)
+}
+
+inline fn unpack<n>(planes: [Board<n>], edit heights: [u8]) {
+  require heights.size == 64 * n
+
+  for i in 0..n {
+    var row = [u8(0); 64]
+    for plane, board in planes {
+      (word, bit) = (board.words[i], u8(1) << plane)
+      for k in 0..64 {
+        row[k] = if (word >> k) & 1 == 1 { row[k] | bit } else { row[k] }
+      }
+    }
+
+    heights[64 * i..64 * i + 64].copy_from(row)
+  }
 }
 
 // Returns the lowest of some columns, with all that tie, and their height.
-inline fn lowest<n>(columns: Board<n>, heights: [u8]) -> (Board<n>, u8) {
-  require heights.size == 64 * n
-
-  var least = [u8.max_value(); 64], top = u8.max_value()
-  for i, word in columns.words {
-    row = heights[64 * i..64 * i + 64]
-    for k in 0..64 {
-      least[k] = if (word >> k) & 1 == 1 { min(least[k], row[k]) } else { least[k] }
-    }
+inline fn lowest<n>(columns: Board<n>, planes: [Board<n>]) -> (Board<n>, u8) {
+  var best = columns, height = 0
+  for plane in reverse planes {
+    lower = best.without(plane)
+    height = 2 * height + Int(lower.is_empty())
+    if not lower.is_empty() { best = lower }
   }
 
-  for k in 0..64 { top = min(top, least[k]) }
-  (columns.within(Board.of_words(i => masks.bitmask_x64(k => heights[64 * i + k] == top))), top)
+  (best, u8(height))
 }
 
 // Returns a ramp of fewer blocks than `to_beat`, to any of some goals that are `top` high.
-inline fn Stage.cheapest_ramp<n>(
-  edit self,
+inline fn cheapest_ramp<n>(
+  edit limits: Limits<n>,
   grid: Grid<n>,
   edit ground: Ground<n>,
   edit memos: Memos<n>,
@@ -101,7 +116,8 @@ inline fn Stage.cheapest_ramp<n>(
   var followed = 0
   var found: MemoId? = none
   while found is none and followed < beam_width and start_blocks(starts[followed]) == 1 {
-    found = @ask(
+    found = ask(
+      edit limits,
       grid,
       edit ground,
       edit memos,
@@ -113,18 +129,24 @@ inline fn Stage.cheapest_ramp<n>(
 
   var passed_over = if found is none { to_beat } else { 1 }
   if max(start_blocks(starts[0]), 2) < passed_over {
-    found =
-      @ask(grid, edit ground, edit memos, Question { starts, top, to_beat: no_limit }, to_beat)
+    found = ask(
+      edit limits,
+      grid,
+      edit ground,
+      edit memos,
+      Question { starts, top, to_beat: no_limit },
+      to_beat,
+    )
     followed = starts.count(start => start != no_entry)
     passed_over = no_limit
   }
 
-  @rely_on_starts(grid, ground.heights, starts, followed, beside, top, passed_over)
+  rely_on_starts(edit limits, grid, ground.heights, starts, followed, beside, top, passed_over)
   found
 }
 
-inline fn Stage.ask<n>(
-  edit self,
+inline fn ask<n>(
+  edit limits: Limits<n>,
   grid: Grid<n>,
   edit ground: Ground<n>,
   edit memos: Memos<n>,
@@ -132,15 +154,15 @@ inline fn Stage.ask<n>(
   to_beat: u16,
 ) -> MemoId? {
   id = memos.search(grid, edit ground, question)
-  @envelope.limit_all(memos.bounds_of(memos.get(id)))
+  limits.limit_all(memos.bounds_of(memos.get(id)))
   if memos.get(id).blocks < min(question.to_beat, to_beat) { id } else { none }
 }
 
 // The starts that were followed have to stay as they are. The other columns beside the goals may be
 // raised, as long as they'd still come after those, and cost at least `passed_over` if there's room
 // for them in the beam.
-inline fn Stage.rely_on_starts<n>(
-  edit self,
+inline fn rely_on_starts<n>(
+  edit limits: Limits<n>,
   grid: Grid<n>,
   heights: [u8],
   starts: Shortlist,
@@ -161,7 +183,7 @@ inline fn Stage.rely_on_starts<n>(
     if height <= cap { break }
     column = beam.start_column(grid, start)
     capped.remove(column)
-    @envelope.limit(column, if k < followed { u8(height) } else { 0 }, u8(height))
+    limits.limit(column, if k < followed { u8(height) } else { 0 }, u8(height))
 
     // More may tie with the last start, and have been left out.
     if k == beam_width - 1 {
@@ -169,11 +191,11 @@ inline fn Stage.rely_on_starts<n>(
       others.each(other => {
         if heights[other] == height {
           capped.remove(other)
-          @envelope.limit(other, 0, u8(height))
+          limits.limit(other, 0, u8(height))
         }
       })
     }
   }
 
-  @envelope.cap(capped, cap)
+  limits.cap(capped, cap)
 }

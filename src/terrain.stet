@@ -37,7 +37,7 @@ pub type Terrain<n> {
   pub readonly heights: List<u8>,
   pub readonly block_count: Int = 0,
   plane_count: PlaneCount,
-  planes: Planes<n> = [Board<n>.empty(); max_planes],
+  boards: Planes<n> = [Board<n>.empty(); max_planes],
   east: Slopes<n>,
   south: Slopes<n>,
 }
@@ -54,7 +54,7 @@ pub fn Terrain.new<n>(grid: Grid<n>, heights: [u8], plane_count: PlaneCount) -> 
     terrain.heights[column] = height
     terrain.block_count += height
     for k in 0..plane_count {
-      if (height >> k) & 1 == 1 { terrain.planes[k].add(column) }
+      if (height >> k) & 1 == 1 { terrain.boards[k].add(column) }
     }
 
     [_, _, east, south] = grid.neighbors[column]
@@ -89,7 +89,7 @@ pub inline fn Terrain.apply<n>(edit self, grid: Grid<n>, job: Job) {
   flip_slope(edit @east, column, east != column, @heights[east] - lower)
   flip_slope(edit @south, column, south != column, @heights[south] - lower)
 
-  for k in 0..(before ^ after).bit_width() { @planes[k].flip(column) }
+  for k in 0..(before ^ after).bit_width() { @boards[k].flip(column) }
   @heights[column] = after
   @block_count += job.work.change
 }
@@ -98,9 +98,11 @@ inline fn flip_slope<n>(edit slopes: Slopes<n>, earlier: Column, is_on_site: Boo
   slopes[if is_on_site & (-1 <= rise) & (rise <= 2) { rise + 1 } else { ignored }].flip(earlier)
 }
 
+pub inline fn Terrain.planes<n>(self) -> [Board<n>] { @boards[..@plane_count] }
+
 pub inline fn Terrain.at_ceiling<n>(self) -> Board<n> {
-  var columns = @planes[0]
-  for k in 1..@plane_count { columns = columns.within(@planes[k]) }
+  var columns = @boards[0]
+  for k in 1..@plane_count { columns = columns.within(@boards[k]) }
   columns
 }
 
@@ -108,7 +110,7 @@ pub inline fn Terrain.at_ceiling<n>(self) -> Board<n> {
 pub inline fn Terrain.tallest<n>(self, columns: Board<n>) -> Board<n> {
   var best = columns
   for k in reverse 0..@plane_count {
-    taller = best.within(@planes[k])
+    taller = best.within(@boards[k])
     if not taller.is_empty() { best = taller }
   }
 
