@@ -70,6 +70,15 @@ pub inline fn Board.is_empty<n>(self) -> Bool {
 
 pub inline fn Board.count<n>(self) -> Int { @words.sum(word => word.count_ones()) }
 
+pub inline fn Board.hash<n>(self) -> u64 {
+  var sum: u64 = 0
+  for i in 0..n {
+    sum +%= @words[i] *% (0x9e37_79b9_7f4a_7c15 *% u64(2 * i + 1))
+  }
+
+  sum ^ (sum >> 32)
+}
+
 // Some of a board's words, with a bit for each.
 pub type WordSet = u64
 
@@ -252,10 +261,12 @@ inline fn fill(start: u64, gates: Gates, width: Side) -> u64 {
   loop {
     // A carry runs east through open gates, and doubling shifts run west.
     word |= ((word & gates.east) +% gates.east) ^ gates.east
-    var open = gates.west
-    for power in 0..6 {
-      word |= (word >> (1 << power)) & open
-      open &= open >> (1 << power)
+    if (word >> 1) & gates.west & ~word != 0 {
+      var open = gates.west
+      for power in 0..6 {
+        word |= (word >> (1 << power)) & open
+        open &= open >> (1 << power)
+      }
     }
 
     spread = word | ((word & gates.south) <<% down) | ((word >> down) & gates.north)

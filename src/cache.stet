@@ -5,27 +5,29 @@ const way_count = 4
 const initial_size = 32
 
 // Points to an entry, unless that has been overwritten since it had this version.
-data Hint { key: u64 = 0, index: u32 = 0, version: u32 = 0 }
+data Hint { key: u32 = 0, index: u16 = 0, version: u16 = 0 }
 
 pub type Cache<T> {
   max_size: Size,
   wanted_size: Size = initial_size,
   entries: List<T> = [],
-  versions: List<u32> = [],  // from 1, so that a blank hint points to nothing
+  versions: List<u16> = [],  // from 1, so that a blank hint points to nothing
   oldest: Size = 0,
   sets: List<[Hint; way_count]>,  // in each, the last to be used is first
 }
 
 pub fn Cache.new<T>(max_size: Size) -> Cache<T> {
+  require 1 <= max_size <= u16.max_value()
+
   Cache { max_size, sets: List.filled(max_size, [Hint {}; way_count]) }
 }
 
-inline fn Cache.set_of<T>(self, key: u64) -> Int { Int(key.mul_high(u64(@max_size))) }
+inline fn Cache.set_of<T>(self, key: u32) -> Int { (Int(key) * @max_size) >> 32 }
 
-pub inline fn Cache.at<T>(self, index: u32) -> edit T { @entries[index] }
+pub inline fn Cache.at<T>(self, index: u16) -> edit T { @entries[index] }
 
-// Returns the index of an entry that has the key, and that passes the test.
-pub inline fn Cache.find<T>(edit self, key: u64, test: fn(T) -> Bool) -> u32? {
+// Returns the index of an entry that passes the test, if one with the key does.
+pub inline fn Cache.find<T>(edit self, key: u32, test: fn(T) -> Bool) -> u16? {
   edit set = @sets[@set_of(key)]
   var has_missed = false
   for way in 0..way_count {
@@ -46,21 +48,21 @@ pub inline fn Cache.find<T>(edit self, key: u64, test: fn(T) -> Bool) -> u32? {
 }
 
 // Returns the index of an entry with no key, for the caller to fill in. It's an old one or a blank.
-pub inline fn Cache.add<T>(edit self, blank: fn() -> T) -> u32 {
+pub inline fn Cache.add<T>(edit self, blank: fn() -> T) -> u16 {
   if @entries.size < min(@wanted_size, @max_size) {
     @entries.push(blank())
     @versions.push(1)
-    return u32(@entries.size - 1)
+    return u16(@entries.size - 1)
   }
 
   index = @oldest
   @oldest = if index + 1 < @entries.size { index + 1 } else { 0 }
-  @versions[index] += 1
-  u32(index)
+  @versions[index] = @versions[index] % u16.max_value() + 1
+  u16(index)
 }
 
 // An entry may have several keys.
-pub inline fn Cache.give_key<T>(edit self, index: u32, key: u64) {
+pub inline fn Cache.give_key<T>(edit self, index: u16, key: u32) {
   edit set = @sets[@set_of(key)]
   for k in reverse 0..way_count - 1 { set[k + 1] = set[k] }
   set[0] = Hint { key, index, version: @versions[index] }

@@ -4,12 +4,12 @@ test "an entry is found only by its own key, and the newest is always found" (ke
   var cache = Cache<(Int, Int)>.new(3)
   for count, key in keys {
     index = cache.add(() => (-1, -1))
-    cache.give_key(index, u64(key))
+    cache.give_key(index, u32(key))
     edit entry = cache.at(index)
     entry = (key, count)
-    expect cache.find(u64(key), found => found.1 == count) == index
+    expect cache.find(u32(key), found => found.1 == count) == index
     for other in 0..4 {
-      expect cache.find(u64(other), found => found.0 != other) is none
+      expect cache.find(u32(other), found => found.0 != other) is none
     }
   }
 
@@ -20,7 +20,7 @@ test "an entry is found only by its own key, and the newest is always found" (ke
 fn look_up(edit cache: Cache<Int>, first: Int, end: Int) -> Int {
   var misses = 0
   for number in first..end {
-    key = u64(number) *% 0x9e37_79b9_7f4a_7c15
+    key = u32(number) *% 0x9e37_79b9
     if cache.find(key, _ => true) is none {
       cache.give_key(cache.add(() => 0), key)
       misses += 1

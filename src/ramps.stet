@@ -71,7 +71,7 @@ pub simd fn Sketcher.estimate<n>(
   planes: [Board<n>],
   climbable: Board<n>,
 ) -> Estimate {
-  key = cache_key(hash(climbable), job, true)
+  key = cache_key(climbable.hash(), job, true)
   if @results.find(key, sketch => sketch.envelope.covers(planes, climbable)) is some(index) {
     return @results.at(index).estimate
   }
@@ -83,19 +83,10 @@ pub simd fn Sketcher.estimate<n>(
   sketch.estimate
 }
 
-inline fn hash<n>(board: Board<n>) -> u64 {
-  var sum: u64 = 0
-  for i in 0..n { sum +%= board.words[i].rotate_left(7 * i % 64) }
-  (sum *% golden_ratio).rotate_left(32)
-}
-
-// For one board, no two labels have the same key. So a first stage is never taken for a later one.
-inline fn cache_key(board_hash: u64, job: Job?, is_first: Bool) -> u64 {
+inline fn cache_key(climbable_hash: u64, job: Job?, is_first: Bool) -> u32 {
   label = if job is some(done) { 2 * done.column + Int(done.work) + 1 } else { 0 }
-  (board_hash +% u64(2 * label + Int(is_first))) *% golden_ratio
+  u32(((climbable_hash +% u64(2 * label + Int(is_first))) *% 0x9e37_79b9_7f4a_7c15) >> 32)
 }
-
-const golden_ratio = u64(0x9e37_79b9_7f4a_7c15)
 
 // Adds one ramp at a time. Later ones can use the earlier ones, and the columns that those lead to.
 simd fn Drafter.draw<n>(
@@ -112,33 +103,39 @@ simd fn Drafter.draw<n>(
   sketch.envelope.reset(climbable)
   sketch.estimate = Estimate { out_of_reach: grid.columns.without(climbable).count() }
   sketch.columns = Board.empty()
+  var climbable_hash = climbable.hash()
   while not grid.columns.without(@ground.climbable).is_empty() {
     is_first = sketch.estimate.first_blocks is none
-    index = @next_stage(grid, job, is_first)
+    index = @next_stage(grid, job, climbable_hash, is_first)
 
     // A stage sees the earlier ramps, and not the heights that were under them.
     stage = @stages.at(index)
     sketch.envelope.narrow(stage.envelope, except: sketch.columns)
     sketch.estimate.blocks += stage.blocks
-    if stage.ramp.is_empty() { break }
+    if not stage.has_ramp { break }
 
     if is_first { sketch.estimate.first_blocks = stage.blocks }
     sketch.columns = sketch.columns.union(stage.columns)
-    @ground.climbable = @ground.climbable.union(stage.gained)
-    for k, edit plane in @planes {
-      plane = plane.without(stage.columns)
-      for i, column in stage.ramp { plane.add_if(column, ((stage.top - 1 - i) >> k) & 1 == 1) }
-    }
+    (@ground.climbable, climbable_hash) = (stage.climbable, stage.climbable_hash)
+    for k, edit plane in @planes { plane = stage.columns.choose(stage.heights[k], plane) }
   }
 }
 
 // Many stages can have the same climbable columns, so each is also kept under the job that needed
 // it.
-inline fn Drafter.next_stage<n>(edit self, grid: Grid<n>, job: Job?, is_first: Bool) -> u32 {
-  board_hash = hash(@ground.climbable)
-  keys = [cache_key(board_hash, job, is_first), cache_key(board_hash, none, is_first)]
+inline fn Drafter.next_stage<n>(
+  edit self,
+  grid: Grid<n>,
+  job: Job?,
+  climbable_hash: u64,
+  is_first: Bool,
+) -> u16 {
+  keys = [cache_key(climbable_hash, job, is_first), cache_key(climbable_hash, none, is_first)]
   for key in keys {
-    found = @stages.find(key, stage => stage.envelope.covers(@planes, @ground.climbable))
+    found = @stages.find(
+      key,
+      stage => stage.is_first == is_first and stage.envelope.covers(@planes, @ground.climbable),
+    )
     if found is some(index) { return index }
   }
 

@@ -13,14 +13,19 @@ pub type Stage<n> {
   // If there's no room for any ramp, this has a whole one for each column that's left.
   pub readonly blocks: Int = 0,
 
-  pub readonly ramp: List<u16> = [],  // from the top down
-  pub readonly top: u8 = 0,           // the height of the column that it leads to
+  pub readonly is_first: Bool = false,
+  pub readonly has_ramp: Bool = false,
   pub readonly columns: Board<n> = Board<n>.empty(),
-  pub readonly gained: Board<n> = Board<n>.empty(),  // the columns that it makes climbable
+  pub readonly heights: List<Board<n>>,                 // of those columns, as planes
+  pub readonly climbable: Board<n> = Board<n>.empty(),  // once the ramp is there
+  pub readonly climbable_hash: u64 = 0,
 }
 
 pub fn Stage.blank<n>(plane_count: PlaneCount) -> Stage<n> {
-  Stage { envelope: Envelope<n>.new(plane_count) }
+  Stage {
+    envelope: Envelope<n>.new(plane_count),
+    heights: List.filled(plane_count, Board<n>.empty()),
+  }
 }
 
 // Chooses a ramp to the lowest column in the way that has room for one. The first ramp is the
@@ -52,14 +57,20 @@ pub simd fn Stage.choose<n>(
     in_the_way = in_the_way.without(goals)
   }
 
-  @ramp.clear()
-  (@blocks, @columns, @gained) = (0, Board.empty(), Board.empty())
+  (@is_first, @has_ramp, @blocks) = (is_first, best is not none, 0)
   if best is some(id) {
     memo = memos.get(id)
-    (@blocks, @top) = (memo.blocks, memo.question.top)
-    @ramp.extend(memos.ramp_of(memo))
-    for column in @ramp { @columns.add(column) }
-    for column in memos.gained_by(memo) { @gained.add(column) }
+    (@blocks, @columns, @climbable) = (memo.blocks, Board.empty(), ground.climbable)
+    @heights.fill(Board.empty())
+    for i, column in memos.ramp_of(memo) {
+      @columns.add(column)
+      for k, edit plane in @heights {
+        plane.add_if(column, ((memo.question.top - 1 - i) >> k) & 1 == 1)
+      }
+    }
+
+    for column in memos.gained_by(memo) { @climbable.add(column) }
+    @climbable_hash = @climbable.hash()
   } else {
     grid.columns.without(ground.climbable).each(column => {
       height = Int(ground.heights[column])
