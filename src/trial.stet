@@ -17,10 +17,17 @@ pub type Trial<n> {
   detours: List<u16> = [],
   drops: List<u16> = [],
   next_on_way: List<u16>,
+
+  // For each column on a way that was found before, the one before it. Any other has itself.
+  previous_on_way: List<u16>,
 }
 
 pub fn Trial.new<n>() -> Trial<n> {
-  Trial { evidence: Evidence<n>.new(), next_on_way: List.filled(64 * n, 0) }
+  Trial {
+    evidence: Evidence<n>.new(),
+    next_on_way: List.filled(64 * n, 0),
+    previous_on_way: List.filled_by(64 * n, column => u16(column)),
+  }
 }
 
 // The ramp's columns are given from the top down, and lead to a column that's `top` high. The
@@ -112,8 +119,8 @@ fn Trial.has_way_to<n>(
   @drops.clear()
   @pending.push(end)
   while @pending.pop() is some(column) {
-    if column == grid.supply {
-      @rely_on_way(heights, column, end)
+    if @has_known_way(grid, heights, column) {
+      @rely_on_way(grid, heights, column, end)
       return true
     }
 
@@ -139,17 +146,42 @@ fn Trial.has_way_to<n>(
   false
 }
 
-// A way stays open as long as none of its steps rises by more than one.
-fn Trial.rely_on_way<n>(edit self, heights: [u8], start: u16, end: u16) {
-  var column = start, high = any_height
-  while column != end {
-    next = @next_on_way[column]
-    low = min(heights[column], heights[next])
-    @rely_on(column, low, high)
-    (column, high) = (next, low.saturating_add(1))
+// Returns whether the way that was last found to a column is still open, and forgets it if not.
+inline fn Trial.has_known_way<n>(edit self, grid: Grid<n>, heights: [u8], end: u16) -> Bool {
+  var column = end
+  while column != grid.supply {
+    previous = @previous_on_way[column]
+    if previous == column or heights[column] > Int(heights[previous]) + 1 {
+      var stale = end
+      while @previous_on_way[stale] != stale and stale != previous {
+        stale = replace(edit @previous_on_way[stale], stale)
+      }
+
+      return false
+    }
+
+    column = previous
   }
 
-  @rely_on(end, 0, high)
+  true
+}
+
+// Extends the known way to `joint` as far as `end`. It stays open as long as none of its steps
+// rises by more than one.
+fn Trial.rely_on_way<n>(edit self, grid: Grid<n>, heights: [u8], joint: u16, end: u16) {
+  var column = joint
+  while column != end {
+    @previous_on_way[@next_on_way[column]] = column
+    column = @next_on_way[column]
+  }
+
+  var low: u8 = 0
+  while column != grid.supply {
+    previous = @previous_on_way[column]
+    level = min(heights[previous], heights[column])
+    @rely_on(column, low, level.saturating_add(1))
+    (column, low) = (previous, level)
+  }
 }
 
 // Some columns stay walled off as long as each of their neighbors is too low, or can't be climbed.
