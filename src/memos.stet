@@ -10,8 +10,8 @@ const bucket_bits = 12
 // How many memos are checked before it's quicker to search again.
 const max_probes = 16
 
-// Everything is forgotten once it takes about this much.
-const max_bytes = 1 << 21
+// Everything is forgotten once it takes about this much for each word of a board, up to 16 words.
+const max_bytes_per_word = 1 << 17
 
 const factors: Shortlist = [
   0x9e37_79b1, 0x85eb_ca77, 0xc2b2_ae3d, 0x27d4_eb2f, 0x1656_67b1, 0xcc9e_2d51, 0x1b87_3593,
@@ -78,7 +78,8 @@ pub inline fn Memos.gained_by<n>(self, memo: Memo) -> [u16] {
 
 // No MemoId lasts past this call.
 pub fn Memos.make_room<n>(edit self) {
-  if 80 * @memos.size + 4 * @bounds.size + 24 * @answers.size + 2 * @columns.size < max_bytes {
+  if 80 * @memos.size + 4 * @bounds.size + 24 * @answers.size + 2 * @columns.size
+      < max_bytes_per_word * min(n, 16) {
     return
   }
 

@@ -1,35 +1,35 @@
-// A priority queue of states. Many states share each cost, so it keeps a stack for each. A state
-// takes at most its id's four bytes, and a run of consecutive ones takes eight.
+// A priority queue of states. Many states share each cost, so it keeps a stack for each. The ids in
+// a stack are usually close together, so most take one byte.
 
 // States are numbered from 0, in the order that they were found.
 pub type StateId = u32
 
-// The ids only rise, except that a run is written as its last id and then its first.
-data Stack { cost: Int, ids: List<StateId> = [] }
+// Each id is kept as its gap from the one below it, or from 0. A wide gap is written as four bytes,
+// and then `wide_gap`.
+data Stack { cost: Int, top: StateId = 0, gaps: List<u8> = [] }
 
-inline fn Stack.ends_in_run(self) -> Bool {
-  @ids.size >= 2 and @ids[@ids.size - 1] < @ids[@ids.size - 2]
-}
-
-inline fn Stack.top(self) -> StateId { @ids[@ids.size - 1 - Int(@ends_in_run())] }
+const wide_gap = u8.max_value()
 
 inline fn Stack.push(edit self, id: StateId) {
-  if @ids.is_empty() or @top() + 1 != id {
-    @ids.push(id)
-  } else if @ends_in_run() {
-    @ids[@ids.size - 2] = id
+  gap = id - @top
+  if gap >= wide_gap { @gaps.put_le32(gap) }
+  @gaps.push(u8(min(gap, wide_gap)))
+  @top = id
+}
+
+// Returns the gap that ends at a place, and where it starts.
+inline fn Stack.gap_before(self, end: Size) -> (u32, Size) {
+  if @gaps[end - 1] == wide_gap {
+    (@gaps.load_le32(end - 5), end - 5)
   } else {
-    @ids.push(replace(edit @ids[@ids.size - 1], id))
+    (@gaps[end - 1], end - 1)
   }
 }
 
 inline fn Stack.pop(edit self) {
-  if @ends_in_run() {
-    @ids[@ids.size - 2] -= 1
-    if @ends_in_run() { return }
-  }
-
-  _ = @ids.pop()
+  (gap, start) = @gap_before(@gaps.size)
+  @gaps.truncate(start)
+  @top -= gap
 }
 
 // A cost, and the index of its stack.
@@ -56,7 +56,7 @@ pub inline fn Queue.push(edit self, cost: Int, id: StateId) {
   if @recent[slot].cost != cost { @recent[slot] = @look_up(cost) }
   entry = @recent[slot]
   edit stack = @stacks[entry.stack]
-  if stack.ids.is_empty() { @in_use.push(entry, is_cheaper) }
+  if stack.gaps.is_empty() { @in_use.push(entry, is_cheaper) }
   stack.push(id)
 }
 
@@ -72,13 +72,13 @@ pub data Best { id: StateId, cost: Int }
 pub inline fn Queue.best(edit self, is_closed: fn(StateId) -> Bool) -> Best? {
   loop {
     edit stack = @stacks[(try @in_use.peek()).stack]
-    while not stack.ids.is_empty() {
-      id = stack.top()
+    while not stack.gaps.is_empty() {
+      id = stack.top
       if not is_closed(id) { return Best { id, cost: stack.cost } }
       stack.pop()
     }
 
-    stack.ids = []
+    stack.gaps = []
     _ = @in_use.pop(is_cheaper)
   }
 }
@@ -86,16 +86,12 @@ pub inline fn Queue.best(edit self, is_closed: fn(StateId) -> Bool) -> Best? {
 // Returns up to `count` of the cheapest states that aren't closed, from the best on.
 pub inline fn Queue.upcoming(self, count: Size, is_closed: fn(StateId) -> Bool) -> List<StateId> {
   var found = List<StateId>()
-  ids = @stacks[(@in_use.peek() else return found).stack].ids
-  var end = ids.size
+  stack = @stacks[(@in_use.peek() else return found).stack]
+  var id = stack.top, end = stack.gaps.size
   while end > 0 and found.size < count {
-    first = ids[end - 1]
-    is_run = end >= 2 and first < ids[end - 2]
-    end -= 1 + Int(is_run)
-    for id in reverse first..=ids[end] {
-      if found.size == count { break }
-      if not is_closed(StateId(id)) { found.push(StateId(id)) }
-    }
+    if not is_closed(id) { found.push(id) }
+    (gap, start) = stack.gap_before(end)
+    (id, end) = (id - gap, start)
   }
 
   found

@@ -22,12 +22,14 @@ test "the best state is the newest of the cheapest open ones" (actions: List<Act
   }
 }
 
-test "a run of states with one cost takes two entries" {
+test "ids come back whatever the gaps between them, and a narrow gap takes one byte" {
+  ids: List<StateId> = [0, 1, 255, 510, 766, 100_000, StateId.max_value()]
   var queue = Queue.new()
-  for id in 0..100 { queue.push(7, u32(id)) }
-  expect queue.stacks[0].ids.size == 2
-  for end in reverse 1..=100 {
-    expect queue.best(id => id >= end) == Best { id: u32(end - 1), cost: 7 }
+  for id in ids { queue.push(7, id) }
+  expect queue.stacks[0].gaps.size == 3 + 4 * 5
+  expect queue.upcoming(9, _ => false) == ids.reversed()
+  for best in reverse ids {
+    expect queue.best(id => id > best) == Best { id: best, cost: 7 }
   }
 
   expect queue.best(_ => true) is none

@@ -1,5 +1,6 @@
 // The search, for a site of one word. There a state has few results, but there may be millions of
 // states, and most of the results have been found before.
+import cpu/simd512
 import ./board { Board, Grid }
 import ./expander { Expander, Layout, Result }
 import ./frontier { Frontier, Turn, costs }
@@ -46,6 +47,7 @@ pub fn attempt<k>(scene: Scene, plane_count: PlaneCount, max_states: Size) -> At
 }
 
 simd fn Search.run<k>(edit self, max_states: Size) -> Verdict {
+  simd512.enable()
   var lookahead = Lookahead<k>.new()
   while @frontier.next_turn() is some(turn) {
     // Only a bare site costs nothing.
@@ -74,7 +76,7 @@ inline fn Search.expand<k>(edit self, turn: Turn) -> Bool {
 }
 
 // How many results ahead to fetch the table's slots.
-const prefetch_distance = 16
+const prefetch_distance = 32
 
 inline fn Search.expand_ready<k>(edit self, turn: Turn, ready: Ready<k>) -> Bool {
   @met_ceiling |= ready.meets_ceiling
