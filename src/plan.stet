@@ -17,8 +17,8 @@ pub type Fault = not_allowed(at: Int) | unfinished
 
 // Replays the steps on a bare site.
 pub fn Plan.checked(scene: Scene, take steps: List<Step>) -> Plan {
-  tested claim succeeds == builds(scene, steps)
-  tested claim if succeeds { result.scene == scene and result.steps == steps }
+  claim succeeds == builds(scene, steps)
+  claim if succeeds { result.scene == scene and result.steps == steps }
 
   var heights = List.filled(scene.target.size, 0), robot: Column = scene.supply, is_loaded = false
   for at, step in steps {
@@ -63,7 +63,7 @@ pub fn Plan.checked(scene: Scene, take steps: List<Step>) -> Plan {
 }
 
 fn is_beside(scene: Scene, robot: Column, other: u16) -> Bool {
-  tested claim result == (other < scene.target.size and are_neighbors(scene, robot, other))
+  claim result == (other < scene.target.size and are_neighbors(scene, robot, other))
 
   // Two columns with consecutive numbers are neighbors unless the later one starts a row of the
   // site.
