@@ -86,15 +86,10 @@ data Piece {
   // The height that this column is built up from. The piece above is built from this one, so this
   // one may first have to be dug down to that piece's base.
   base: u8,
-
-  // The marks of this piece's column and those above it, which rule out most crossings at once.
-  marks: u64,
 }
 
 const no_piece = u16.max_value()
-const no_offer = Piece { column: 0, above: 0, blocks: 0, base: 0, marks: 0 }
-
-inline fn mark(column: u16) -> u64 { u64(1) << Int((column *% 0x9e37) >> 10) }
+const no_offer = Piece { column: 0, above: 0, blocks: 0, base: 0 }
 
 // Each piece offers a next one on each side.
 const offer_order_bits = 5
@@ -110,12 +105,17 @@ pub type Beam<n> {
   pub readonly trial: Trial<n>,
   pieces: List<Piece> = [],  // each level's follow the last level's, best first
   offers: [Piece; max_offers] = [no_offer; max_offers],
-  offer_on: List<u8>,  // for each column, the offer that was last made there
+  offer_on: List<u8>,   // for each column, the offer that was last made there
+  first_on: List<u16>,  // for each column, the first piece that's on it, if any is
   columns: List<u16> = [],
 }
 
 pub fn Beam.new<n>() -> Beam<n> {
-  Beam { trial: Trial<n>.new(), offer_on: List.filled(64 * n, 0) }
+  Beam {
+    trial: Trial<n>.new(),
+    offer_on: List.filled(64 * n, 0),
+    first_on: List.filled(64 * n, no_piece),
+  }
 }
 
 // Returns the blocks in the cheapest ramp, or `to_beat` if there's none with fewer. It leaves its
@@ -131,12 +131,13 @@ pub simd fn Beam.search<n>(
   @trial.evidence.clear()
   @ramp.clear()
   @gained.clear()
+  for piece in @pieces { @first_on[piece.column] = no_piece }
   @pieces.clear()
   for start in starts {
     if start == no_entry { break }
     column = start_column(grid, start)
     (blocks, base) = (u16(start_blocks(start)), ground.heights[column])
-    @pieces.push(Piece { column, above: no_piece, blocks, base, marks: mark(column) })
+    @keep(Piece { column, above: no_piece, blocks, base })
   }
 
   var best_blocks = to_beat, level_start = 0
@@ -155,7 +156,7 @@ pub simd fn Beam.search<n>(
     for offer in ranks[..4 * count] { kept = with_entry(kept, offer) }
     last_rank = min(kept[beam_width - 1], rank(best_blocks, 0, 0, 0, offer_order_bits) - 1)
     for offer in kept {
-      if offer <= last_rank { @pieces.push(@offers[offer % max_offers]) }
+      if offer <= last_rank { @keep(@offers[offer % max_offers]) }
     }
 
     for k in 0..count {
@@ -186,7 +187,7 @@ inline fn Beam.offer_below<n>(
   var has_footing = false
   for side, column in grid.neighbors[piece.column] {
     if not ground.climbable.has(column) { continue }
-    if piece.marks & mark(column) != 0 and @passes_through(index, column) { continue }
+    if @passes_through(index, column) { continue }
     base = min(piece.base, ground.heights[column])
     blocks = piece.blocks + level - base
     if base >= level {
@@ -199,8 +200,7 @@ inline fn Beam.offer_below<n>(
         ranks[rival] = no_entry
       }
 
-      marks = piece.marks | mark(column)
-      @offers[offer] = Piece { column, above: u16(index), blocks: u16(blocks), base, marks }
+      @offers[offer] = Piece { column, above: u16(index), blocks: u16(blocks), base }
       @offer_on[column] = u8(offer)
       ranks[offer] = offer_rank
     }
@@ -243,14 +243,20 @@ inline fn Beam.note_reads<n>(
   }
 }
 
+inline fn Beam.keep<n>(edit self, piece: Piece) {
+  @first_on[piece.column] = min(@first_on[piece.column], u16(@pieces.size))
+  @pieces.push(piece)
+}
+
+// It looks back only as far as the column was first used, which for most columns is not at all.
 inline fn Beam.passes_through<n>(self, lowest: Int, column: u16) -> Bool {
-  var piece = @pieces[lowest]
-  while piece.column != column {
-    if piece.above == no_piece { return false }
-    piece = @pieces[piece.above]
+  var index = lowest
+  while index >= @first_on[column] and index != no_piece {
+    if @pieces[index].column == column { return true }
+    index = @pieces[index].above
   }
 
-  true
+  false
 }
 
 // Makes the ramp that ends in a piece the best one, if it passes its trial.
