@@ -1,5 +1,6 @@
 // Finds a cheap ramp to any of some columns of one height, by a beam search. The ramp is laid out
 // from the top down, a level at a time, and only the best few partial ramps are kept at each.
+import masks
 import ./board { Board, Grid }
 import ./evidence { any_height }
 import ./trial { Ground, Trial }
@@ -95,6 +96,18 @@ const no_offer = Piece { column: 0, above: 0, blocks: 0, base: 0 }
 const offer_order_bits = 5
 const max_offers = 1 << offer_order_bits
 
+// Each offer's place is the number of better ones, so none has to wait for the one before.
+inline fn best_offers(ranks: [u32; max_offers], count: Int) -> Shortlist {
+  var sorted = [no_entry; max_offers]
+  for offer in ranks[..count] {
+    sorted[masks.bitmask_x32(k => ranks[k] < offer).count_ones()] = offer
+  }
+
+  var kept = [no_entry; beam_width]
+  for k in 0..beam_width { kept[k] = sorted[k] }
+  kept
+}
+
 // More blocks than any ramp has.
 pub const no_limit = u16.max_value()
 
@@ -152,8 +165,7 @@ pub simd fn Beam.search<n>(
       count += 1
     }
 
-    var kept = [no_entry; beam_width]
-    for offer in ranks[..4 * count] { kept = with_entry(kept, offer) }
+    kept = best_offers(ranks, 4 * count)
     last_rank = min(kept[beam_width - 1], rank(best_blocks, 0, 0, 0, offer_order_bits) - 1)
     for offer in kept {
       if offer <= last_rank { @keep(@offers[offer % max_offers]) }

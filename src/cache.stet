@@ -3,13 +3,14 @@
 
 const way_count = 4
 const initial_size = 32
+const misses_per_entry = 4
 
 // Points to an entry, unless that has been overwritten since it had this version.
 data Hint { key: u32 = 0, index: u16 = 0, version: u16 = 0 }
 
 pub type Cache<T> {
   max_size: Size,
-  wanted_size: Size = initial_size,
+  missed: Size = 0,  // how often an entry was wanted after it had been overwritten
   entries: List<T> = [],
   versions: List<u16> = [],  // from 1, so that a blank hint points to nothing
   oldest: Size = 0,
@@ -43,13 +44,13 @@ pub inline fn Cache.find<T>(edit self, key: u32, test: fn(T) -> Bool) -> u16? {
     }
   }
 
-  @wanted_size += Int(has_missed)
+  @missed += Int(has_missed)
   none
 }
 
 // Returns the index of an entry with no key, for the caller to fill in. It's an old one or a blank.
 pub inline fn Cache.add<T>(edit self, blank: fn() -> T) -> u16 {
-  if @entries.size < min(@wanted_size, @max_size) {
+  if @entries.size < min(initial_size + @missed / misses_per_entry, @max_size) {
     @entries.push(blank())
     @versions.push(1)
     return u16(@entries.size - 1)

@@ -35,6 +35,6 @@ test "it grows for entries that are wanted again, and for no others" {
   _ = look_up(edit cache, 0, 500)
   expect cache.entries.size == initial_size
 
-  for _ in 0..3 { _ = look_up(edit cache, 500, 600) }
+  for _ in 0..3 * misses_per_entry { _ = look_up(edit cache, 500, 600) }
   expect look_up(edit cache, 500, 600) == 0
 }

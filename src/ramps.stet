@@ -27,8 +27,9 @@ pub fn Sketch.blank<n>(plane_count: PlaneCount) -> Sketch<n> {
   Sketch { envelope: Envelope<n>.new(plane_count) }
 }
 
-const stage_capacity = 4096
-const sketch_capacity = 1024
+// The most that the caches hold, for each word of a board up to 16.
+const stages_per_word = 256
+const sketches_per_word = 64
 
 // The planes have the heights as the sketch has left them so far. The ground gets a copy only when
 // a stage has to be chosen.
@@ -44,8 +45,12 @@ pub type Sketcher<n> { drafter: Drafter<n>, results: Cache<Sketch<n>> }
 pub fn Sketcher.new<n>() -> Sketcher<n> {
   ground = Ground { heights: List.filled(64 * n, u8(0)), climbable: Board<n>.empty() }
   Sketcher {
-    drafter: Drafter { ground, memos: Memos<n>.new(), stages: Cache.new(stage_capacity) },
-    results: Cache.new(sketch_capacity),
+    drafter: Drafter {
+      ground,
+      memos: Memos<n>.new(),
+      stages: Cache.new(stages_per_word * min(n, 16)),
+    },
+    results: Cache.new(sketches_per_word * min(n, 16)),
   }
 }
 
