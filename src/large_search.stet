@@ -1,13 +1,13 @@
 // The search, for a site of more than one word. There a state has many results, and sketching them
 // is most of the work.
-import ./board { Board, Grid }
+import ./board { Grid }
 import ./frontier { Costs, Frontier, Turn, costs }
 import ./queue { StateId }
 import ./ramps { Sketch, Sketcher }
-import ./scene { Column, Scene, max_side }
+import ./scene { Scene, max_side }
 import ./search { Attempt, Verdict }
 import ./site { Site }
-import ./terrain { Job, PlaneCount, Work }
+import ./terrain { Job, PlaneCount }
 import ./tree { Parent, Tree, root }
 
 // The state that was last expanded in one order. The next is usually a job or two away.
@@ -67,7 +67,8 @@ simd fn Search.run<n>(edit self, edit cursors: [Cursor<n>; 2], max_states: Size)
 const prefetch_distance = 16
 
 // Tries the likeliest work first, and stops at a result that's cheaper than the state itself. The
-// state then stays open, so the rest are tried if that result leads nowhere.
+// state then stays open, so the rest are tried if that result leads nowhere. Returns whether it
+// stopped.
 inline fn Search.expand<n>(edit self, edit cursor: Cursor<n>, turn: Turn) -> Bool {
   choices = cursor.site.choices(@grid)
   @met_ceiling |= choices.meets_ceiling

@@ -6,10 +6,8 @@
 import ./board { Board, Grid }
 import ./cache { Cache }
 import ./envelope { Envelope }
-import ./memos { Memos }
-import ./stage { Stage }
+import ./stage { Chooser, Stage }
 import ./terrain { Job, PlaneCount }
-import ./trial { Ground }
 
 pub data Estimate {
   blocks: Int = 0,            // in all of the ramps
@@ -31,25 +29,20 @@ pub fn Sketch.blank<n>(plane_count: PlaneCount) -> Sketch<n> {
 const stages_per_word = 256
 const sketches_per_word = 64
 
-// The planes have the heights as the sketch has left them so far. The ground gets a copy only when
-// a stage has to be chosen.
 type Drafter<n> {
-  planes: List<Board<n>> = [],
-  ground: Ground<n>,
-  memos: Memos<n>,
+  chooser: Chooser<n>,
   stages: Cache<Stage<n>>,
+
+  // The site as the sketch has left it so far.
+  planes: List<Board<n>> = [],
+  climbable: Board<n> = Board<n>.empty(),
 }
 
 pub type Sketcher<n> { drafter: Drafter<n>, results: Cache<Sketch<n>> }
 
 pub fn Sketcher.new<n>() -> Sketcher<n> {
-  ground = Ground { heights: List.filled(64 * n, u8(0)), climbable: Board<n>.empty() }
   Sketcher {
-    drafter: Drafter {
-      ground,
-      memos: Memos<n>.new(),
-      stages: Cache.new(stages_per_word * min(n, 16)),
-    },
+    drafter: Drafter { chooser: Chooser<n>.new(), stages: Cache.new(stages_per_word * min(n, 16)) },
     results: Cache.new(sketches_per_word * min(n, 16)),
   }
 }
@@ -104,12 +97,12 @@ simd fn Drafter.draw<n>(
 ) {
   @planes.clear()
   @planes.extend(planes)
-  @ground.climbable = climbable
+  @climbable = climbable
   sketch.envelope.reset(climbable)
   sketch.estimate = Estimate { out_of_reach: grid.columns.without(climbable).count() }
   sketch.columns = Board.empty()
   var climbable_hash = climbable.hash()
-  while not grid.columns.without(@ground.climbable).is_empty() {
+  while not grid.columns.without(@climbable).is_empty() {
     is_first = sketch.estimate.first_blocks is none
     index = @next_stage(grid, job, climbable_hash, is_first)
 
@@ -121,7 +114,7 @@ simd fn Drafter.draw<n>(
 
     if is_first { sketch.estimate.first_blocks = stage.blocks }
     sketch.columns = sketch.columns.union(stage.columns)
-    (@ground.climbable, climbable_hash) = (stage.climbable, stage.climbable_hash)
+    (@climbable, climbable_hash) = (stage.climbable, stage.climbable_hash)
     for k, edit plane in @planes { plane = stage.columns.choose(stage.heights[k], plane) }
   }
 }
@@ -139,13 +132,13 @@ inline fn Drafter.next_stage<n>(
   for key in keys {
     found = @stages.find(
       key,
-      stage => stage.is_first == is_first and stage.envelope.covers(@planes, @ground.climbable),
+      stage => stage.is_first == is_first and stage.envelope.covers(@planes, @climbable),
     )
     if found is some(index) { return index }
   }
 
   index = @stages.add(() => Stage<n>.blank(@planes.size))
-  @stages.at(index).choose(grid, @planes, edit @ground, edit @memos, is_first)
+  @chooser.choose(grid, @planes, @climbable, is_first, edit @stages.at(index))
   if job is not none { @stages.give_key(index, keys[0]) }
   @stages.give_key(index, keys[1])
   index

@@ -1,6 +1,6 @@
 // Puts back the walking that the search left out.
 import ./plan { Step }
-import ./scene { Column, Neighbors, Scene }
+import ./scene { Neighbors, Scene }
 import ./terrain { Job }
 
 const unfound = u16.max_value()

@@ -1,7 +1,7 @@
 // The search, for a site of one word. There a state has few results, but there may be millions of
 // states, and most of the results have been found before.
 import cpu/simd512
-import ./board { Board, Grid }
+import ./board { Grid }
 import ./expander { Expander, Layout, Result }
 import ./frontier { Frontier, Turn, costs }
 import ./keys { Packer }
@@ -10,7 +10,7 @@ import ./queue { StateId }
 import ./ramps { Sketch, Sketcher }
 import ./scene { Scene }
 import ./search { Attempt, Verdict }
-import ./site { Robot, Site }
+import ./site { Site }
 import ./store { Store }
 import ./terrain { Job, PlaneCount }
 import ./word_site { Shape }
@@ -64,7 +64,7 @@ simd fn Search.run<k>(edit self, max_states: Size) -> Verdict {
 }
 
 // Stops at a result that's cheaper than the state itself. The state then stays open, so the rest
-// are tried if that result leads nowhere.
+// are tried if that result leads nowhere. Returns whether it stopped.
 inline fn Search.expand<k>(edit self, turn: Turn) -> Bool {
   @expander.start(@layout, @states, [turn.id])
   @met_ceiling |= @expander.meets_ceiling(0)

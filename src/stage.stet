@@ -3,7 +3,7 @@ import ./beam { Shortlist, beam_width, no_entry, no_limit, start_blocks }
 import ./board { Board, Grid }
 import ./envelope { Envelope }
 import ./limits { Limits }
-import ./memos { MemoId, Memos, Question }
+import ./memos { Memo, MemoId, Memos, Question }
 import ./terrain { PlaneCount }
 import ./trial { Ground }
 
@@ -28,57 +28,80 @@ pub fn Stage.blank<n>(plane_count: PlaneCount) -> Stage<n> {
   }
 }
 
-// Chooses a ramp to the lowest column in the way that has room for one. The first ramp is the
-// cheapest to any of them instead, which is slower to find, but it only gets cheaper as it's built.
-pub simd fn Stage.choose<n>(
+// What it takes to work a stage out afresh.
+pub type Chooser<n> { ground: Ground<n>, memos: Memos<n>, limits: Limits<n> }
+
+pub fn Chooser.new<n>() -> Chooser<n> {
+  Chooser {
+    ground: Ground { heights: List.filled(64 * n, u8(0)), climbable: Board<n>.empty() },
+    memos: Memos<n>.new(),
+    limits: Limits<n>.new(),
+  }
+}
+
+// Fills in a stage, given the heights as planes.
+pub simd fn Chooser.choose<n>(
   edit self,
   grid: Grid<n>,
   planes: [Board<n>],
-  edit ground: Ground<n>,
-  edit memos: Memos<n>,
+  climbable: Board<n>,
   is_first: Bool,
+  edit stage: Stage<n>,
 ) {
-  memos.make_room()
-  unpack(planes, edit ground.heights)
-  var limits = Limits<n>.new()
-  var in_the_way = grid.around(ground.climbable).without(ground.climbable)
+  @memos.make_room()
+  unpack(planes, edit @ground.heights)
+  (@ground.climbable, @limits) = (climbable, Limits.new())
+  best = @best_ramp(grid, planes, is_first)
+  stage.envelope.set(climbable, @limits, planes)
+  (stage.is_first, stage.has_ramp, stage.blocks) = (is_first, best is not none, 0)
+  if best is some(id) {
+    stage.set_ramp(climbable, @memos, @memos.get(id))
+  } else {
+    grid.columns.without(climbable).each(column => {
+      height = Int(@ground.heights[column])
+      stage.blocks += height * (height - 1) / 2
+    })
+  }
+}
+
+inline fn Stage.set_ramp<n>(edit self, was_climbable: Board<n>, memos: Memos<n>, memo: Memo) {
+  (@blocks, @columns, @climbable) = (memo.blocks, Board.empty(), was_climbable)
+  @heights.fill(Board.empty())
+  for i, column in memos.ramp_of(memo) {
+    @columns.add(column)
+    height = memo.question.top - 1 - i
+    for k, edit plane in @heights { plane.add_if(column, (height >> k) & 1 == 1) }
+  }
+
+  for column in memos.gained_by(memo) { @climbable.add(column) }
+  @climbable_hash = @climbable.hash()
+}
+
+// Returns a ramp to the lowest column in the way that has room for one. The first ramp is the
+// cheapest to any of them instead, which is slower to find, but it only gets cheaper as it's built.
+inline fn Chooser.best_ramp<n>(
+  edit self,
+  grid: Grid<n>,
+  planes: [Board<n>],
+  is_first: Bool,
+) -> MemoId? {
+  var in_the_way = grid.around(@ground.climbable).without(@ground.climbable)
   var best: MemoId? = none
   var to_beat = no_limit
-  room = ground.climbable.count()
+  room = @ground.climbable.count()
   while not in_the_way.is_empty() and (best is none or (is_first and to_beat > 1)) {
     (goals, top) = lowest(in_the_way, planes)
 
     // A ramp, its footing and the way up to that take a climbable column for each level.
     if top > room { break }
-    if cheapest_ramp(edit limits, grid, edit ground, edit memos, goals, top, to_beat) is some(id) {
-      (best, to_beat) = (id, memos.get(id).blocks)
+    if @cheapest_ramp(grid, goals, top, to_beat) is some(id) {
+      (best, to_beat) = (id, @memos.get(id).blocks)
     }
 
     in_the_way = in_the_way.without(goals)
   }
 
-  (@is_first, @has_ramp, @blocks) = (is_first, best is not none, 0)
-  if best is some(id) {
-    memo = memos.get(id)
-    (@blocks, @columns, @climbable) = (memo.blocks, Board.empty(), ground.climbable)
-    @heights.fill(Board.empty())
-    for i, column in memos.ramp_of(memo) {
-      @columns.add(column)
-      for k, edit plane in @heights {
-        plane.add_if(column, ((memo.question.top - 1 - i) >> k) & 1 == 1)
-      }
-    }
-
-    for column in memos.gained_by(memo) { @climbable.add(column) }
-    @climbable_hash = @climbable.hash()
-  } else {
-    grid.columns.without(ground.climbable).each(column => {
-      height = Int(ground.heights[column])
-      @blocks += height * (height - 1) / 2
-    })
-  }
-
-  @envelope.set(ground.climbable, limits, planes)
+  best
 }
 
 inline fn unpack<n>(planes: [Board<n>], edit heights: [u8]) {
@@ -110,72 +133,48 @@ inline fn lowest<n>(columns: Board<n>, planes: [Board<n>]) -> (Board<n>, u8) {
 }
 
 // Returns a ramp of fewer blocks than `to_beat`, to any of some goals that are `top` high.
-inline fn cheapest_ramp<n>(
-  edit limits: Limits<n>,
+inline fn Chooser.cheapest_ramp<n>(
+  edit self,
   grid: Grid<n>,
-  edit ground: Ground<n>,
-  edit memos: Memos<n>,
   goals: Board<n>,
   top: u8,
   to_beat: u16,
 ) -> MemoId? {
-  var beside = grid.around(goals).within(ground.climbable)
+  var beside = grid.around(goals).within(@ground.climbable)
   beside.remove(grid.supply)
-  starts = beam.best_starts(grid, ground.heights, goals, beside, top)
+  starts = beam.best_starts(grid, @ground.heights, goals, beside, top)
 
   // Nothing beats a ramp of one block, so those are asked about singly, which shares more memos.
   var followed = 0
   var found: MemoId? = none
   while found is none and followed < beam_width and start_blocks(starts[followed]) == 1 {
-    found = ask(
-      edit limits,
-      grid,
-      edit ground,
-      edit memos,
-      Question { starts: beam.only(starts[followed]), top, to_beat: 2 },
-      to_beat,
-    )
+    found = @ask(grid, Question { starts: beam.only(starts[followed]), top, to_beat: 2 }, to_beat)
     followed += 1
   }
 
   var passed_over = if found is none { to_beat } else { 1 }
   if max(start_blocks(starts[0]), 2) < passed_over {
-    found = ask(
-      edit limits,
-      grid,
-      edit ground,
-      edit memos,
-      Question { starts, top, to_beat: no_limit },
-      to_beat,
-    )
+    found = @ask(grid, Question { starts, top, to_beat: no_limit }, to_beat)
     followed = starts.count(start => start != no_entry)
     passed_over = no_limit
   }
 
-  rely_on_starts(edit limits, grid, ground.heights, starts, followed, beside, top, passed_over)
+  @rely_on_starts(grid, starts, followed, beside, top, passed_over)
   found
 }
 
-inline fn ask<n>(
-  edit limits: Limits<n>,
-  grid: Grid<n>,
-  edit ground: Ground<n>,
-  edit memos: Memos<n>,
-  question: Question,
-  to_beat: u16,
-) -> MemoId? {
-  id = memos.search(grid, edit ground, question)
-  limits.limit_all(memos.bounds_of(memos.get(id)))
-  if memos.get(id).blocks < min(question.to_beat, to_beat) { id } else { none }
+inline fn Chooser.ask<n>(edit self, grid: Grid<n>, question: Question, to_beat: u16) -> MemoId? {
+  id = @memos.search(grid, edit @ground, question)
+  @limits.limit_all(@memos.bounds_of(@memos.get(id)))
+  if @memos.get(id).blocks < min(question.to_beat, to_beat) { id } else { none }
 }
 
 // The starts that were followed have to stay as they are. The other columns beside the goals may be
 // raised, as long as they'd still come after those, and cost at least `passed_over` if there's room
 // for them in the beam.
-inline fn rely_on_starts<n>(
-  edit limits: Limits<n>,
+inline fn Chooser.rely_on_starts<n>(
+  edit self,
   grid: Grid<n>,
-  heights: [u8],
   starts: Shortlist,
   followed: Int,
   beside: Board<n>,
@@ -194,19 +193,19 @@ inline fn rely_on_starts<n>(
     if height <= cap { break }
     column = beam.start_column(grid, start)
     capped.remove(column)
-    limits.limit(column, if k < followed { u8(height) } else { 0 }, u8(height))
+    @limits.limit(column, if k < followed { u8(height) } else { 0 }, u8(height))
 
     // More may tie with the last start, and have been left out.
     if k == beam_width - 1 {
       others = capped
       others.each(other => {
-        if heights[other] == height {
+        if @ground.heights[other] == height {
           capped.remove(other)
-          limits.limit(other, 0, u8(height))
+          @limits.limit(other, 0, u8(height))
         }
       })
     }
   }
 
-  limits.cap(capped, cap)
+  @limits.cap(capped, cap)
 }
