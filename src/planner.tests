@@ -95,3 +95,12 @@ const castle: [u8] = embed "../examples/castle.txt"
 test "the castle's plan is the plain planner's" {
   compare_with_plain(Scene.parse(castle.utf8_lossy()))
 }
+
+test "the plan is the plain planner's for each size of key, and on either side of one word" {
+  set_time_limit(120s)
+  (width, rows, tower) = each((5, 5, 6), (7, 7, 6), (8, 8, 9), (13, 5, 9), (64, 2, 5))
+  var scene = random_scene(1, width, rows, 3, 8)
+  scene.target[(scene.supply + scene.target.size / 2) % scene.target.size] = u8(tower)
+  expect plain.solve(scene, most_plain_states).verdict is :found(_)
+  compare_with_plain(scene)
+}

@@ -51,3 +51,16 @@ test "a long search of a small site finds as many states as the plain one" {
   drawing = each("S . . .\n. . . .\n. . 16 .\n. . . .", "17 S . . . . . . . .")
   compare_with_plain(Scene.parse(drawing), 5, 2500)
 }
+
+// No ramp can reach this tower, so the same states keep being found by other jobs.
+test "a long search of a large site finds as many states as the plain one" {
+  set_time_limit(120s)
+  var scene = model.flat_scene(13, 5, 30)
+  (scene.target[3], scene.target[40], scene.target[41]) = (100, 2, 3)
+  compare_with_plain(scene, 7, 2500)
+}
+
+test "the memory is charged for each state as NOTES.md says" {
+  expect max_states(model.flat_scene(4, 4), 5, 128) == 3_355_443
+  expect max_states(model.flat_scene(64, 64), 8, 1024) == 260_111
+}

@@ -2,7 +2,7 @@
 # Runs the built program, $PROGRAM, on a batch of training scenes. The checksums of the plans and the
 # numbers of states are those that the program gave before it was tuned.
 set -eu
-. "$(dirname "$0")/../test/scenes.sh"
+. "$(dirname "$0")/scenes.sh"
 
 expect_equal() {
   [ "$1" = "$2" ] || { echo "$scene: expected '$2', but got '$1': $(cat err)"; exit 1; }
