@@ -10,6 +10,9 @@
   search prefers little scaffolding, and doesn't count the walking.
 - **How large can a scene be?** The spec gives no size, and bitboards need one. A scene has at most
   64 rows of 64 columns, each at most 255 blocks high.
+- **Should `--memory` count what the states really take?** They take less than they're charged for,
+  and far less on a large site. Counting that would solve some scenes that the search gives up on,
+  but tuning had to keep every answer, so the charge for a state is what it was.
 
 ## Rules that must always hold
 1. The robot never climbs or drops more than one level in a step, and never leaves the site.
@@ -24,4 +27,6 @@
 - Nothing is ever placed on the supply point, even for a while.
 - Scaffolding may go on any other column, and may be taller than the finished structure.
 - The robot may cut itself off from the supply point for a while. Some scenes need that.
-- The same scene always gets the same plan.
+- The same scene always gets the same plan, on any number of cores.
+- `--memory` charges each state 24 bytes, plus its heights and 13 bits packed into 8-byte words. A
+  height takes as many bits as the tallest column does, or more once taller scaffolding is tried.

@@ -47,14 +47,22 @@ NOTES.md has the robot's rules, and what was decided where SPEC.md is silent.
 ## Time and memory
 | Scene | States | Time | Peak memory |
 |-|-|-|-|
-| 64 by 64, with random heights up to 3 | 12,521 | 3 s | 16 MB |
-| 64 by 64, a staircase of 258,048 blocks | 258,049 | 25 s | 933 MB |
-| 64 by 64, with one tower of 255 | 95,276 | 3 min | 389 MB |
-| 4 by 4, with one tower of 200, which it gives up on | 22,369,621 | 2 min | 937 MB |
+| A town of 32 by 32, with 16 buildings | 46,081 | 0.02 s | 8 MB |
+| A town of 40 by 40, with 25 buildings | 535,633 | 0.15 s | 24 MB |
+| A hall of 32 by 32, with 64 pillars | 123,609 | 0.5 s | 18 MB |
+| A castle of 64 by 64, whose plan has 1.9 million steps | 10,702 | 0.03 s | 13 MB |
+| 4 by 4, with one tower of 16, which it gives up on under `--memory 128` | 3,355,443 | 0.9 s | 61 MB |
+| 64 by 64, a staircase of 258,048 blocks | 258,049 | 0.5 s | 121 MB |
+| 64 by 64, with one tower of 255 | 95,276 | 18 s | 63 MB |
+| 4 by 4, with one tower of 200, which it gives up on | 22,369,621 | 8 s | 345 MB |
+
+The first five are among the 18 scenes in test/load.sh, which take about 2 s in all. Those times are
+from four shared cores with AVX-512. Only a long search of a site of up to 64 columns uses more than
+one core.
 
 The search can only call a scene impossible once it has tried every state. So a tower that's too
-tall for its site usually ends with exit code 3, and that can take many minutes. A smaller
-`--memory` ends it sooner. That limit covers the search's states, and not the finished plan.
+tall for its site usually ends with exit code 3, and that can take minutes. A smaller `--memory`
+ends it sooner. That limit covers the search's states, and not its caches or the finished plan.
 
 ## What's proved, and what's tested
 **Checked on every run.** Each plan is replayed on a bare site before it's printed. If the search
@@ -75,11 +83,25 @@ that no column is ever dug below the ground.
 - Reading the scene, and printing the plan. A plain model of the robot follows printed plans.
 - That the search finds a plan, and says "can't be built" only when there's none. It's compared
   with the model on every target up to 4 high, on sites of 5 by 1, 2 by 2 and 3 by 2.
-- The bitboards, the packed states and the moves between states, each against a plain version.
+- That the caches and the other shortcuts change no answer. Plans, sketches and numbers of states are
+  compared with a plain planner's (src/plain.tests), and the plans for test/load.sh with checksums.
+- The bitboards, the stored states and the moves between states, each against a plain version.
 - That 64 MB has room for two million states of a small scene.
 
 ## How it works
-src/terrain.stet keeps the heights as bit planes, and floods them to find where the robot can walk.
-src/search.stet takes the finished structure down, best first, one placement or removal at a time,
-and src/store.stet packs the states that it finds. src/ramps.stet steers it. src/route.stet puts
-the walking back in, and src/plan.stet checks the result.
+src/search.stet takes the finished structure down, best first, one placement or removal at a time.
+src/frontier.stet says which state is next. src/route.stet puts the walking back in, and
+src/plan.stet checks the result. There are two searches, which take the same path:
+
+- **On a site of more than 64 columns** (src/large_search.stet), src/terrain.stet keeps bitboards of
+  the heights and slopes, and src/site.stet floods them to find where the robot can walk. A state is
+  stored only as the job that leads to it (src/tree.stet).
+- **On a smaller site** (src/small_search.stet), each bitboard is one word (src/word_site.stet), and a
+  state is its packed heights (src/keys.stet, src/store.stet). src/lookahead.stet works out the next
+  states' results on all cores.
+
+src/ramps.stet steers both, by sketching the ramps that a state still needs. Each stage of a sketch
+(src/stage.stet) picks one ramp by a beam search (src/beam.stet), and tries it out (src/trial.stet).
+Those note which heights they relied on, so that the answer can be cached for every terrain in the
+same range (src/memos.stet, src/envelope.stet). A change to how ramps are chosen has to be made in
+that evidence too, and in src/quick_sketch.stet and src/plain.tests.
