@@ -1,7 +1,6 @@
 // A site of up to 64 columns, whose boards are one word each. Such a site has few results for each
 // state, but often millions of states. So nothing is kept from one state to the next: a handful of
 // word operations compares all of the columns with their neighbors at once.
-import arrays
 import ./board { Board, Gates, Grid, of_word }
 import ./site { Robot }
 import ./terrain { Job, PlaneCount }
@@ -21,7 +20,11 @@ pub inline fn Planes.heights(self) -> [u8; 64] {
   heights
 }
 
-pub inline fn Planes.boards(self) -> [Board<1>; 8] { arrays.map(@words, of_word) }
+pub inline fn Planes.boards(self) -> [Board<1>; 8] {
+  var boards = [of_word(0); 8]
+  for k, word in @words { boards[k] = of_word(word) }
+  boards
+}
 
 pub inline fn Planes.block_count(self) -> Int {
   var count = 0
