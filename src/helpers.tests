@@ -22,6 +22,19 @@ pub fn random_scene(seed: u64, width: Int, rows: Int, tallest: Int, percent: Int
   Scene { width, rows, supply, target }
 }
 
+// Puts a scene in a larger site, with its top left at the given column. The other columns are too
+// high to climb or work on, so even the largest site has few enough states to try them all.
+pub fn walled_in(yard: Scene, width: Int, rows: Int, corner: Int) -> Scene {
+  var target = List.filled(width * rows, u8(31)), supply = 0
+  for column, height in yard.target {
+    moved = corner + column / yard.width * width + column % yard.width
+    target[moved] = height
+    if column == yard.supply { supply = moved }
+  }
+
+  Scene { width, rows, supply, target }
+}
+
 pub fn planes_of(heights: [u8], count: PlaneCount) -> Planes {
   var words = [u64(0); 8]
   for column, height in heights {

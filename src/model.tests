@@ -68,3 +68,17 @@ pub fn explore(scene: Scene, start: World, is_followed: fn(World) -> Bool) -> Se
 
   found
 }
+
+pub fn worlds_without_work(scene: Scene, world: World) -> List<World> {
+  explore(scene, world, next => next.heights == world.heights).keys()
+}
+
+// Returns the world that stands for all those that this one can walk to.
+pub fn collapsed(scene: Scene, world: World) -> World {
+  same = worlds_without_work(scene, world)
+  if same.any(other => other.robot == scene.supply) {
+    return World { ..world, robot: scene.supply, is_loaded: false }
+  }
+
+  same.min_by(other => other.robot) else panic("a world can walk to itself")
+}

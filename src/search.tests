@@ -1,4 +1,5 @@
-import ./model
+import ./helpers { random_scene, walled_in }
+import ./model { World }
 import ./plain
 
 fn search(drawing: Str, memory: Megabytes = 16) -> Outcome {
@@ -25,15 +26,72 @@ test "the search stops when its memory is used up" {
   expect outcome.verdict == :out_of_memory and outcome.state_count > 20_000
 }
 
+fn worlds_from_finished(scene: Scene) -> List<World> {
+  finished = World { heights: scene.target, robot: scene.supply, is_loaded: false }
+  model.explore(scene, finished, _ => true).keys()
+}
+
+fn states_in_model(scene: Scene) -> Int {
+  Set.of(worlds_from_finished(scene).map(world => model.collapsed(scene, world))).size
+}
+
+// A site for each size of key and of board, and where its yard begins. Between them, the yards
+// cross from word to word within a row and between rows, and touch each edge.
+const walled_sites: List<(Int, Int, Int)> = [
+  (4, 4, 5),
+  (7, 7, 0),
+  (8, 8, 53),
+  (13, 5, 49),
+  (11, 9, 62),
+  (3, 64, 126),
+  (20, 20, 255),
+  (40, 40, 1023),
+  (64, 64, 4029),
+]
+
+test "a walled yard is refused only after every state that the model has, on each size of site" {
+  set_time_limit(120s)
+  yard = random_scene(u64(each(0..10)), 3, 2, 4, 40)
+  expected = Outcome { verdict: :impossible, state_count: states_in_model(yard) }
+  for (width, rows, corner) in walled_sites {
+    expect find_jobs(walled_in(yard, width, rows, corner), 64) == expected
+  }
+}
+
+test "a large site's refusal can take many states, and the model has as many" {
+  set_time_limit(120s)
+  scene = walled_in(Scene.parse("S . . .\n. . 9 9"), 11, 9, 62)
+  outcome = find_jobs(scene, 64)
+  expect outcome == Outcome { verdict: :impossible, state_count: states_in_model(scene) }
+  expect outcome.state_count > 1500
+}
+
+// A block can be taken off the wall only from a ramp in the yard. Past the wall there's room for
+// any ramp, so the wall can be built if the robot can get over it.
+test "on a large site, a yard's wall is built exactly when the model can get over it" {
+  set_time_limit(120s)
+  var scene = model.flat_scene(13, 5, 64)
+  wall = u8(each(2..=8))
+  wall_columns = [36, 37, 38, 48, 61]
+  for column in wall_columns { scene.target[column] = wall }
+
+  // The model stops short of stepping on the wall, or working on it.
+  finished = World { heights: scene.target, robot: scene.supply, is_loaded: false }
+  inside = model.explore(scene, finished, world => {
+    wall_columns.all(column => column != world.robot and world.heights[column] == wall)
+  })
+
+  can_leave = inside.any(world => model.next_worlds(scene, world).any(next => not inside.has(next)))
+  expect can_leave == (wall <= 6)  // The yard has five columns for a ramp.
+
+  verdict = find_jobs(scene, 64).verdict
+  expect if can_leave { verdict is :found(_) } else { verdict is :impossible }
+}
+
 test "a scene isn't called impossible until scaffolding of every height has been tried" {
   // The scene's heights fit in two planes, but the bare columns have room for a ramp of five.
   scene = Scene.parse("3 S . . . . .")
-  worlds = model.explore(
-    scene,
-    model.World { heights: scene.target, robot: 1, is_loaded: false },
-    _ => true,
-  )
-  terrains = Set.of(worlds.keys().map(world => world.heights))
+  terrains = Set.of(worlds_from_finished(scene).map(world => world.heights))
   outcome = find_jobs(scene, 16)
   expect outcome.verdict == :impossible and outcome.state_count >= terrains.size >= 720
 }

@@ -1,22 +1,8 @@
 import random
 import ./helpers { list, random_scene }
-import ./model { World }
+import ./model { World, collapsed, worlds_without_work }
 import ./plain
 import ./scene { Scene }
-
-fn worlds_without_work(scene: Scene, world: World) -> List<World> {
-  model.explore(scene, world, next => next.heights == world.heights).keys()
-}
-
-// Returns the world that stands for all those that this one can walk to.
-fn collapsed(scene: Scene, world: World) -> World {
-  same = worlds_without_work(scene, world)
-  if same.any(other => other.robot == scene.supply) {
-    return World { ..world, robot: scene.supply, is_loaded: false }
-  }
-
-  same.min_by(other => other.robot) else panic("a world can walk to itself")
-}
 
 type SmallSide = Int where 1 <= it <= 4
 
