@@ -137,7 +137,7 @@ fn try_ramp(scene: Scene, before: Ground, partial: Partial) -> Ramp? {
 
 pub type Verdict = found(List<Step>) | impossible | out_of_memory
 
-pub data Answer { verdict: Verdict, state_count: Int }
+pub data Answer { verdict: Verdict, state_count: Int, met_ceiling: Bool }
 
 data State { world: World, parent: Int, costs: [Int; 2], is_closed: Bool = false }
 
@@ -221,25 +221,31 @@ pub fn solve(scene: Scene, max_states: Int) -> Answer {
   while scene.target.any(height => height > ceiling) { ceiling = 2 * ceiling + 1 }
 
   loop {
-    var search = Search { scene }, order = 0, met_ceiling = false
-    _ = search.add(World { heights: scene.target, robot: scene.supply, is_loaded: false }, 0)
-    while search.best(order) is some(id) {
-      state_count = search.states.size
-      if search.states[id].world.heights.all(height => height == 0) {
-        return Answer { verdict: :found(search.steps_from(id)), state_count }
-      }
-
-      if state_count >= max_states { return Answer { verdict: :out_of_memory, state_count } }
-      if search.expand(id, order, ceiling) { met_ceiling = true }
-      order = 1 - order
-    }
-
-    if not met_ceiling {
-      return Answer { verdict: :impossible, state_count: search.states.size }
-    }
-
+    answer = attempt(scene, ceiling, max_states)
+    if answer.verdict is not :impossible or not answer.met_ceiling { return answer }
     ceiling = 2 * ceiling + 1
   }
+}
+
+// Searches with no column higher than the ceiling.
+pub fn attempt(scene: Scene, ceiling: Int, max_states: Int) -> Answer {
+  var search = Search { scene }, order = 0, met_ceiling = false
+  _ = search.add(World { heights: scene.target, robot: scene.supply, is_loaded: false }, 0)
+  while search.best(order) is some(id) {
+    state_count = search.states.size
+    if search.states[id].world.heights.all(height => height == 0) {
+      return Answer { verdict: :found(search.steps_from(id)), state_count, met_ceiling }
+    }
+
+    if state_count >= max_states {
+      return Answer { verdict: :out_of_memory, state_count, met_ceiling }
+    }
+
+    if search.expand(id, order, ceiling) { met_ceiling = true }
+    order = 1 - order
+  }
+
+  Answer { verdict: :impossible, state_count: search.states.size, met_ceiling }
 }
 
 fn Search.steps_from(self, bare_site: Int) -> List<Step> {

@@ -1,6 +1,7 @@
 import ./helpers { random_scene, walled_in }
 import ./model { World }
 import ./plain
+import ./route
 
 fn search(drawing: Str, memory: Megabytes = 16) -> Outcome {
   find_jobs(Scene.parse(drawing), memory)
@@ -96,18 +97,41 @@ test "a scene isn't called impossible until scaffolding of every height has been
   expect outcome.verdict == :impossible and outcome.state_count >= terrains.size >= 720
 }
 
-fn compare_with_plain(scene: Scene, plane_count: PlaneCount, limit: Size) {
-  expected = plain.solve(scene, limit)
+// Expects the same plan or refusal, after the same number of states.
+fn compared_with_plain(scene: Scene, plane_count: PlaneCount, limit: Size) -> Attempt {
   outcome = attempt(scene, plane_count, limit)
-  expect expected.verdict is :out_of_memory and outcome.verdict is :out_of_memory
-  expect outcome.state_count == expected.state_count
+  verdict: plain.Verdict = match outcome.verdict {
+    :found(jobs) => :found(route.steps_for(scene, jobs))
+    :impossible => :impossible
+    :out_of_memory => :out_of_memory
+  }
+
+  expect plain.attempt(scene, (1 << plane_count) - 1, limit)
+    == plain.Answer { verdict, state_count: outcome.state_count, met_ceiling: outcome.met_ceiling }
+  outcome
 }
 
-// These close state after state, so the results of later ones are worked out ahead.
+// These three close state after state, so the results of later ones are worked out ahead.
 test "a long search of a small site finds as many states as the plain one" {
   set_time_limit(120s)
   drawing = each("S . . .\n. . . .\n. . 16 .\n. . . .", "17 S . . . . . . . .")
-  compare_with_plain(Scene.parse(drawing), 5, 2500)
+  expect compared_with_plain(Scene.parse(drawing), 5, 2500).verdict is :out_of_memory
+}
+
+test "a long search of a small site ends with the plain one's plan" {
+  set_time_limit(120s)
+  drawing = each(". 6 .\n. 1 3\n5 . S", ". . 7 S 4\n7 3 . 1 .", "S . .\n2 3 6\n5 2 .")
+  outcome = compared_with_plain(Scene.parse(drawing), 3, 10_000)
+  expect outcome.verdict is :found(_) and outcome.state_count > 3000
+}
+
+test "a long search of a small site ends with the plain one's refusal" {
+  set_time_limit(120s)
+  (drawing, plane_count) =
+    each(("3 S . . . . .", 3), ("3 S . . . . . .", 2), ("S . . .\n. . 9 9", 4))
+  outcome = compared_with_plain(Scene.parse(drawing), plane_count, 10_000)
+  expect outcome.verdict is :impossible and outcome.state_count > 1000
+  expect outcome.met_ceiling == (plane_count == 2)
 }
 
 // No ramp can reach this tower, so the same states keep being found by other jobs.
@@ -115,7 +139,17 @@ test "a long search of a large site finds as many states as the plain one" {
   set_time_limit(120s)
   var scene = model.flat_scene(13, 5, 30)
   (scene.target[3], scene.target[40], scene.target[41]) = (100, 2, 3)
-  compare_with_plain(scene, 7, 2500)
+  expect compared_with_plain(scene, 7, 2500).verdict is :out_of_memory
+}
+
+// With two columns at the top of the stairs, only the first state has a placement at the ceiling.
+test "a search remembers that it met the ceiling, on each size of site" {
+  (width, rows) = each((8, 8), (13, 5), (20, 20), (40, 40), (64, 64))
+  last = u8(each(2, 3))
+  var scene = model.flat_scene(width, rows)
+  scene.target[..5].copy_from([0, 1, 2, 3, last])
+  outcome = compared_with_plain(scene, 2, 1000)
+  expect outcome.verdict is :found(_) and outcome.met_ceiling == (last == 3)
 }
 
 test "the memory is charged for each state as NOTES.md says" {
