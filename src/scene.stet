@@ -23,17 +23,35 @@ pub data ParseError { line: Int?, problem: Problem }
 
 // Reads a row from each line, and a column from each word. A # begins a comment.
 pub fn Scene.parse(text: Str) -> Scene {
+  claim if succeeds { draws(text.lines(), result) }
+
+  // No text that draws a scene is refused.
+  claim if any scene: Scene { draws(text.lines(), scene) } { succeeds }
+
   var target = List<u8>(), width = 0, rows = 0
   var supply: Column? = none
-  for index, content in text.lines() {
+  lines = text.lines()
+  for index, content in lines {
+    invariant has_read(all_words(lines[..index]), target, supply)
+    invariant have_width(lines[..index], width)
+    invariant target.size == width * rows and (width == 0) == (rows == 0)
+
     line = index + 1
     words = content.cut('#').0.words().list()
+    spec earlier = all_words(lines[..index])
+    prove words == words_of(content)
+    prove all_words(lines[..index + 1]) == earlier + words
+    proof words_so_far(lines, index + 1)
     if words.is_empty() { continue }
     if rows == 0 { width = words.size }
     if words.size != width { fail ParseError { line, problem: :uneven_row } }
     if width > max_side or rows == max_side { fail ParseError { line, problem: :too_large } }
 
-    for word in words {
+    for x, word in words {
+      invariant has_read(earlier + words[..x], target, supply)
+
+      prove all_words(lines).get(target.size) == word
+      prove if supply is some(first) { all_words(lines).get(first) == "S" }
       if word == "S" {
         if supply is not none { fail ParseError { line, problem: :second_supply } }
         supply = target.size
@@ -52,6 +70,39 @@ pub fn Scene.parse(text: Str) -> Scene {
 fn parse_height(word: Str) -> u8? {
   if word == "." or word == "S" { return 0 }
   u8.of(try word.parse_digits(10))
+}
+
+// What a text means.
+
+pub spec fn draws(lines: [Str], scene: Scene) -> Bool {
+  have_width(lines, scene.width) and has_read(all_words(lines), scene.target, scene.supply)
+}
+
+spec fn have_width(lines: [Str], width: Int) -> Bool {
+  every line in lines { words_of(line).size == 0 or words_of(line).size == width }
+}
+
+spec fn has_read(words: [[u8]], heights: [u8], supply: Int?) -> Bool {
+  words.size == heights.size
+    and (supply is none or supply is some(at) and 0 <= at < words.size)
+    and every column, word in words {
+      height_of(word) == Int(heights[column]) and (word == "S") == (supply == column)
+    }
+}
+
+spec fn height_of(word: [u8]) -> Int? {
+  if word == "." or word == "S" { 0 } else { word.parse_digits(10) }
+}
+
+spec fn words_of(line: [u8]) -> [[u8]] { line.cut('#').0.word_list() }
+
+spec fn all_words(lines: [Str]) -> [[u8]] { lines.flat_map(line => words_of(line)) }
+
+proof fn words_so_far(lines: [Str], count: Int) {
+  require 0 <= count <= lines.size
+  claim all_words(lines[..count]).is_prefix_of(all_words(lines))
+
+  prove all_words(lines) == all_words(lines[..count]) + all_words(lines[count..])
 }
 
 pub fn Scene.block_count(self) -> Int { @target.sum(height => Int(height)) }
