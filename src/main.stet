@@ -50,7 +50,7 @@ fn run(options: Options) {
     }
   }
 
-  report.write_listing(solution.plan, piece => io.write_stdout(piece)) catch e {
+  report.print_listing(solution.plan) catch e {
     fail Failure { reason: :output_lost, message: "the plan is incomplete: {e}" }
   }
 

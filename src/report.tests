@@ -1,11 +1,13 @@
+import system { FakeStdout }
 import ./helpers { random_scene }
 import ./model { World }
 import ./planner
 
-fn listing(plan: Plan) -> Text {
-  var bytes = List<u8>()
-  write_listing(plan, piece => bytes.extend(piece))
-  bytes.utf8_lossy()
+with Stdout = FakeStdout.new()
+
+fn output_for(plan: Plan) -> Text {
+  print_listing(plan)
+  Stdout.out.utf8_lossy()
 }
 
 test "a walk is one line, and columns are x,y from the top left" {
@@ -22,17 +24,19 @@ test "a walk is one line, and columns are x,y from the top left" {
     :walk(0),
   ]
   plan = Plan.checked(Scene.parse("S . .\n. . 1"), steps)
-  expect listing(plan)
+  expect output_for(plan)
     == "fetch\nplace 1,0\nremove 1,0\nreturn\nfetch\nwalk 0,1 1,1\nplace 2,1\nwalk 1,0 0,0\n"
   expect summary(plan, 1234) == "checked: blocks 1, scaffolding 1, steps walked 4, states 1,234"
 }
 
-test "a bare site has an empty listing" { expect listing(Plan.checked(Scene.parse("S"), [])) == "" }
+test "a bare site has an empty listing" {
+  expect output_for(Plan.checked(Scene.parse("S"), [])) == ""
+}
 
 test "a walk that spans several pieces is still one line" {
   steps: List<Step> = [:walk(1), :walk(0)]
   plan = Plan.checked(Scene.parse("S ."), steps.repeat(steps_per_piece + 1))
-  expect listing(plan) == "walk{" 1,0 0,0".repeat(steps_per_piece + 1)}\n"
+  expect output_for(plan) == "walk{" 1,0 0,0".repeat(steps_per_piece + 1)}\n"
 }
 
 test "the longest lines fit in a piece" {
@@ -41,7 +45,8 @@ test "the longest lines fit in a piece" {
     model.flat_scene(64, 64, 4095),
     [Step.fetch] + work.repeat(steps_per_piece) + [Step.give_back],
   )
-  expect listing(plan) == "fetch\n{"place 62,63\nremove 62,63\n".repeat(steps_per_piece)}return\n"
+  expect output_for(plan)
+    == "fetch\n{"place 62,63\nremove 62,63\n".repeat(steps_per_piece)}return\n"
 }
 
 // Does what a listing says, and expects each step to be one that the model allows.
@@ -84,7 +89,7 @@ test "a robot that follows the printed plan builds the scene, on each size of bo
 
   bare = World { heights: List.filled(width * rows, u8(0)), robot: scene.supply, is_loaded: false }
 
-  printed = listing(planner.solve(scene, 16).plan)
+  printed = output_for(planner.solve(scene, 16).plan)
   expect printed.contains("remove")
   expect follow(scene, bare, printed) == World { ..bare, heights: scene.target }
 }
