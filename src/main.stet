@@ -6,7 +6,7 @@ import io
 import system
 import ./planner
 import ./report
-import ./scene { Scene }
+import ./scene { Scene, draws }
 import ./search { Megabytes }
 
 // Plans how a robot builds a block structure that it has to climb.
@@ -39,6 +39,19 @@ fn read_scene(file: cli.FileOrDash?) -> Scene {
 }
 
 fn run(options: Options) {
+  // All that's printed is a checked plan for the scene that the input draws.
+  claim if succeeds {
+    any io.Reader.read_all(_, _) returned input {
+      any planner.solve(_, _) returned solution {
+        draws(input.utf8_lossy().lines(), solution.plan.scene)
+          and io.printed() == report.listing(solution.plan.scene.width, solution.plan.steps)
+      }
+    }
+  }
+
+  // Nothing is printed for a scene that has no plan.
+  claim if fails Failure { reason: :impossible | :bad_input | :gave_up, .. } { io.printed() == "" }
+
   scene = read_scene(options.file)
   solution = planner.solve(scene, options.memory) catch e {
     fail match e {
