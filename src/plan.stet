@@ -2,6 +2,8 @@
 // depends on the search or its bitboards.
 import ./scene { Column, Scene }
 
+part proofs/plan
+
 // A step names a column in 16 bits, since a plan can have millions of them.
 pub type Step =
   | walk(u16)
@@ -146,3 +148,29 @@ pub proof fn never_overdraws(plan: Plan, at: Size) {
 }
 
 spec fn altitude(scene: Scene, taken: [Step]) -> Int { height(taken, position(scene, taken)) }
+
+// Whatever can be built can be taken down by the same rules. So a search that can't get from the
+// finished structure to a bare site has shown that there's no plan.
+pub proof fn can_be_taken_down(plan: Plan) {
+  spec there_and_back = plan.steps + backward(plan.scene, plan.steps)
+  claim keeps_rules(plan.scene, there_and_back)
+  claim every column: Int { height(there_and_back, column) == 0 }
+
+  undoes_steps(plan.scene, plan.steps, plan.steps)
+}
+
+spec fn backward(scene: Scene, taken: [Step]) -> [Step] {
+  last = taken.last() else return []
+  earlier = taken[..taken.size - 1]
+  [undoing(scene, earlier, last)] + backward(scene, earlier)
+}
+
+spec fn undoing(scene: Scene, taken: [Step], step: Step) -> Step {
+  match step {
+    :walk(_) => :walk(u16.wrap(position(scene, taken)))
+    :fetch => :give_back
+    :give_back => :fetch
+    :place(on) => :remove(on)
+    :remove(from) => :place(from)
+  }
+}
