@@ -31,22 +31,55 @@ pub type Frontier {
   closed: List<u64> = [],  // a bit for each state, set once all of its results have been stored
   order: Order = :least_work,
 }
+  claim @closed.size == @state_count.ceil_div(64)
+  claim every id: StateId {
+    if id / 64 < @closed.size and is_set(@closed, id) {
+      id < @state_count
+    } else {
+      every queue in @queues { queue.holds(id) == (id < @state_count) }
+    }
+  }
+
+pub spec fn Frontier.is_open(self, id: StateId) -> Bool {
+  id < @state_count and not is_set(@closed, id)
+}
 
 pub fn Frontier.new() -> Frontier { Frontier {} }
 
 // Adds the state with the next id.
 pub inline fn Frontier.open(edit self, state_costs: Costs) {
+  claim @state_count == old @state_count + 1
+  claim every id: StateId {
+    @is_open(id) == (id == old @state_count or (old self).is_open(id))
+  }
+
   if @state_count % 64 == 0 { @closed.push(0) }
   @queues[0].push(state_costs[0], StateId(@state_count))
   @queues[1].push(state_costs[1], StateId(@state_count))
   @state_count += 1
 }
 
-pub inline fn Frontier.close(edit self, id: StateId) { @closed[id / 64] |= u64(1) << (id % 64) }
+pub inline fn Frontier.close(edit self, id: StateId) {
+  proved require id < @state_count
+  claim every other: StateId {
+    @is_open(other) == (other != id and (old self).is_open(other))
+  }
+
+  @closed[id / 64] |= u64(1) << (id % 64)
+}
 
 inline fn is_set(bits: [u64], id: StateId) -> Bool { (bits[id / 64] >> (id % 64)) & 1 == 1 }
 
 pub inline fn Frontier.next_turn(edit self) -> Turn? {
+  // The turns run out only when every state has been closed.
+  claim if result is some(turn) {
+    @is_open(turn.id)
+  } else {
+    every id: StateId { not @is_open(id) }
+  }
+
+  claim every id: StateId { @is_open(id) == (old self).is_open(id) }
+
   order = @order
   best = try @queues[Int(order)].best(id => is_set(@closed, id))
   @order = if order is :least_work { :most_reach } else { :least_work }

@@ -10,7 +10,20 @@ data Stack { cost: Int, top: StateId = 0, gaps: List<u8> = [] }
 
 const wide_gap = u8.max_value()
 
+spec fn Stack.ids(self) -> [Int] { ids_up_to(@gaps, @top) }
+
+spec fn ids_up_to(gaps: [u8], top: Int) -> [Int] {
+  last = gaps.last() else return []
+  if last == wide_gap and gaps.size >= 5 {
+    ids_up_to(gaps[..gaps.size - 5], top - gaps.load_le32(gaps.size - 5)) + [top]
+  } else {
+    ids_up_to(gaps[..gaps.size - 1], top - last) + [top]
+  }
+}
+
 inline fn Stack.push(edit self, id: StateId) {
+  claim @ids() == (old self).ids() + [Int(id)]
+
   gap = id - @top
   if gap >= wide_gap { @gaps.put_le32(gap) }
   @gaps.push(u8(min(gap, wide_gap)))
@@ -27,6 +40,8 @@ inline fn Stack.gap_before(self, end: Size) -> (u32, Size) {
 }
 
 inline fn Stack.pop(edit self) {
+  claim (old self).ids() == @ids() + [Int(old @top)]
+
   (gap, start) = @gap_before(@gaps.size)
   @gaps.truncate(start)
   @top -= gap
@@ -47,11 +62,20 @@ pub type Queue {
   // Saves most lookups in the map.
   recent: [Entry; 1 << recent_bits] = [Entry { cost: -1, stack: 0 }; 1 << recent_bits],
 }
+  claim every index, stack in @stacks {
+    stack.gaps.is_empty() or any entry in @in_use.items() { entry.stack == index }
+  }
+
+pub spec fn Queue.holds(self, id: Int) -> Bool {
+  any stack in @stacks { stack.ids().has(id) }
+}
 
 pub fn Queue.new() -> Queue { Queue {} }
 
 // Each id has to be greater than all those before it.
 pub inline fn Queue.push(edit self, cost: Int, id: StateId) {
+  claim every other: Int { @holds(other) == (other == id or (old self).holds(other)) }
+
   slot = (u64(cost) *% 0x9e37_79b9_7f4a_7c15) >> (64 - recent_bits)
   if @recent[slot].cost != cost { @recent[slot] = @look_up(cost) }
   entry = @recent[slot]
@@ -61,6 +85,8 @@ pub inline fn Queue.push(edit self, cost: Int, id: StateId) {
 }
 
 fn Queue.look_up(edit self, cost: Int) -> Entry {
+  claim every id: Int { @holds(id) == (old self).holds(id) }
+
   stack = @stack_for.get_or_insert(cost, @stacks.size)
   if stack == @stacks.size { @stacks.push(Stack { cost }) }
   Entry { cost, stack }
@@ -70,9 +96,41 @@ pub data Best { id: StateId, cost: Int }
 
 // Returns the newest of the cheapest states that aren't closed. It stays in the queue until it is.
 pub inline fn Queue.best(edit self, is_closed: fn(StateId) -> Bool) -> Best? {
+  // It drops only closed states, and comes back empty only if there are no others.
+  claim every id: StateId {
+    if @holds(id) { (old self).holds(id) }
+  }
+
+  claim every id: StateId {
+    if (old self).holds(id) { @holds(id) or is_closed(id) }
+  }
+
+  claim if result is some(best) {
+    @holds(best.id) and not is_closed(best.id)
+  } else {
+    every id: StateId { not @holds(id) }
+  }
+
   loop {
+    invariant every id: StateId {
+      if @holds(id) { (old self).holds(id) }
+    }
+
+    invariant every id: StateId {
+      if (old self).holds(id) { @holds(id) or is_closed(id) }
+    }
+
     edit stack = @stacks[(try @in_use.peek()).stack]
+    spec ids = stack.ids()
     while not stack.gaps.is_empty() {
+      invariant every other: StateId {
+        if stack.ids().has(other) { ids.has(other) }
+      }
+
+      invariant every other: StateId {
+        if ids.has(other) { stack.ids().has(other) or is_closed(other) }
+      }
+
       id = stack.top
       if not is_closed(id) { return Best { id, cost: stack.cost } }
       stack.pop()
