@@ -60,7 +60,7 @@ pub inline fn Frontier.open(edit self, state_costs: Costs) {
 }
 
 pub inline fn Frontier.close(edit self, id: StateId) {
-  proved require id < @state_count
+  require id < @state_count
   claim every other: StateId {
     @is_open(other) == (other != id and (old self).is_open(other))
   }

@@ -19,8 +19,15 @@ const max_load = 13
 pub type Table {
   buckets: List<Bucket> = List.filled(initial_buckets, empty_bucket),
   id_mask: u32 = initial_buckets * bucket_size - 1,
-  size: Size = 0,
+  pub readonly size: Size = 0,
   final_buckets: Size,  // it stops doubling here, unless it gets more states than were expected
+}
+  claim has_only_known_ids(@buckets, @id_mask, @size)
+
+spec fn has_only_known_ids(buckets: [Bucket], id_mask: u32, size: Int) -> Bool {
+  every bucket in buckets {
+    every entry in bucket { entry & id_mask <= size }
+  }
 }
 
 pub fn Table.new(expected_size: Size) -> Table {
@@ -41,6 +48,8 @@ inline fn Table.matches(self, bucket: Bucket, tag: u32) -> u16 {
 // Returns the id that a hash most likely belongs to if it's here at all, with no branch to
 // mispredict.
 pub inline fn Table.guess(self, hash: u64) -> StateId {
+  claim result < max(@size, 1)
+
   bucket = @buckets[@home(hash)]
   entry = bucket[@matches(bucket, @tag(hash)).trailing_zeros() % bucket_size]
   (entry & @id_mask).saturating_sub(1)
@@ -49,8 +58,20 @@ pub inline fn Table.guess(self, hash: u64) -> StateId {
 // An empty slot, where a state that wasn't found belongs.
 pub type Vacancy { bucket: Size, slot: Size, tag: u32 }
 
+inline fn Vacancy.entry(self, id_plus_one: u32) -> u32 {
+  claim every id_mask: u32 {
+    if @tag & id_mask == 0 { result & id_mask <= id_plus_one }
+  }
+
+  @tag | id_plus_one
+}
+
+pub spec fn Table.accepts(self, vacancy: Vacancy) -> Bool { vacancy.tag & @id_mask == 0 }
+
 // Returns none if one of the states with this hash is a match.
 pub inline fn Table.vacancy(self, hash: u64, is_match: fn(StateId) -> Bool) -> Vacancy? {
+  claim if result is some(found) { @accepts(found) }
+
   tag = @tag(hash)
   var at = @home(hash)
   loop {
@@ -72,14 +93,19 @@ pub inline fn Table.vacancy(self, hash: u64, is_match: fn(StateId) -> Bool) -> V
 
 // Adds the next id. The table is rebuilt from the states' hashes if it then has to grow.
 pub inline fn Table.fill(edit self, vacancy: Vacancy, hash_of: fn(StateId) -> u64) {
+  proved require @accepts(vacancy)
+  claim @size == old @size + 1
+
   @size += 1
-  @buckets[vacancy.bucket][vacancy.slot] = vacancy.tag | u32(@size)
+  @buckets[vacancy.bucket][vacancy.slot] = vacancy.entry(u32(@size))
   if @size > max_load * @buckets.size { @grow(hash_of) }
 }
 
 const prefetch_distance = 32
 
 simd fn Table.grow(edit self, hash_of: fn(StateId) -> u64) {
+  claim @size == old @size
+
   is_last = @buckets.size < @final_buckets < 3 * @buckets.size
   count = if is_last { @final_buckets } else { 2 * @buckets.size }
 
@@ -90,6 +116,8 @@ simd fn Table.grow(edit self, hash_of: fn(StateId) -> u64) {
 
   var hashes = [u64(0); prefetch_distance]
   for start in 0..@size by prefetch_distance {
+    invariant has_only_known_ids(@buckets, @id_mask, @size)
+
     batch_size = min(@size - start, prefetch_distance)
     for k in 0..batch_size {
       hashes[k] = hash_of(StateId(start + k))
@@ -97,8 +125,10 @@ simd fn Table.grow(edit self, hash_of: fn(StateId) -> u64) {
     }
 
     for k in 0..batch_size {
+      invariant has_only_known_ids(@buckets, @id_mask, @size)
+
       vacancy = @vacancy(hashes[k], _ => false) else panic("nothing matches")
-      @buckets[vacancy.bucket][vacancy.slot] = vacancy.tag | u32(start + k + 1)
+      @buckets[vacancy.bucket][vacancy.slot] = vacancy.entry(u32(start + k + 1))
     }
   }
 }
