@@ -1,12 +1,31 @@
 // A site of up to 64 columns, whose boards are one word each. Such a site has few results for each
 // state, but often millions of states. So nothing is kept from one state to the next: a handful of
 // word operations compares all of the columns with their neighbors at once.
+import ./bits { has_bit }
 import ./board { Board, Gates, Grid, of_word }
 import ./site { Robot }
 import ./terrain { Job, PlaneCount }
 
+part proofs/word_site
+
 // Plane k has bit k of each height.
 pub data Planes { count: PlaneCount, words: [u64; 8] }
+
+pub spec fn Planes.fit(self) -> Bool {
+  every plane in @count..8 { @words[plane] == 0 }
+}
+
+pub spec fn Planes.height(self, column: Int) -> Int { height_in(@words, 8, column) }
+
+// Counts only the lowest planes.
+spec fn height_in(words: [u64; 8], count: Int, column: Int) -> Int {
+  require 0 <= count <= 8
+  claim 0 <= result < 1 << count
+
+  if count == 0 { return 0 }
+  height_in(words, count - 1, column)
+    + if has_bit(words[count - 1], column) { 1 << (count - 1) } else { 0 }
+}
 
 pub inline fn Planes.heights(self) -> [u8; 64] {
   var heights = [u8(0); 64]
