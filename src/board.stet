@@ -1,7 +1,11 @@
 // Bitboards: sets of a site's columns, with one bit for each, in n words.
-import ./scene { Column, Neighbors, Scene, Side }
+import ./bits { has_bit, have_bit }
+import ./ground { Floor, floor_of }
+import ./scene { Column, Neighbors, Scene, Side, finds_edges, lists_neighbors }
 
 pub type Board<n> { pub readonly words: [u64; n] }
+
+pub spec fn Board.holds<n>(self, column: Int) -> Bool { have_bit(@words, column) }
 
 pub inline fn Board.empty<n>() -> Board<n> { Board { words: [u64(0); n] } }
 
@@ -26,6 +30,10 @@ pub inline fn Board.has<n>(self, column: Column) -> Bool {
 }
 
 pub inline fn Board.add<n>(edit self, column: Column) {
+  claim every other: Int {
+    @holds(other) == (other == column or (old self).holds(other))
+  }
+
   @words[column / 64] |= u64(1) << (column % 64)
 }
 
@@ -159,16 +167,37 @@ pub type Grid<n> {
   pub readonly distances: List<u8>,  // from the supply point, on a bare site
   entered: [Board<n>; 4],            // the columns that a step in each direction can end on
 }
+  claim @neighbors.size <= 64 * n and lists_neighbors(@floor(), @neighbors)
+  claim every column: Int {
+    @entered[Int(Direction.west)].holds(column) == @floor().has_east(column)
+  }
+  claim every column: Int {
+    @entered[Int(Direction.north)].holds(column) == @floor().has_south(column)
+  }
+
+pub spec fn Grid.floor<n>(self) -> Floor { Floor { width: @width, size: @neighbors.size } }
 
 pub fn Grid.new<n>(scene: Scene) -> Grid<n> {
   require scene.target.size <= 64 * n
+  claim result.floor() == floor_of(scene) and result.supply == scene.supply
 
   var columns = Board<n>.empty()
   var entered = [Board<n>.empty(); 4]
   var distances = List.filled(64 * n, u8(0))
   (supply_x, supply_y) = (scene.supply % scene.width, scene.supply / scene.width)
   for column in 0..scene.target.size {
+    invariant every other: Int {
+      entered[Int(Direction.west)].holds(other)
+        == (other < column and floor_of(scene).has_east(other))
+    }
+
+    invariant every other: Int {
+      entered[Int(Direction.north)].holds(other)
+        == (other < column and floor_of(scene).has_south(other))
+    }
+
     (x, y) = (column % scene.width, column / scene.width)
+    proof finds_edges(scene, x, y)
     columns.add(column)
     distances[column] = u8((x - supply_x).abs() + (y - supply_y).abs())
     if y + 1 < scene.rows { entered[Int(Direction.north)].add(column) }
@@ -185,6 +214,14 @@ pub fn Grid.new<n>(scene: Scene) -> Grid<n> {
     distances,
     entered,
   }
+}
+
+// Returns the columns that have a neighbor to the east, and those that have one to the south.
+pub inline fn Grid.pairs<n>(self) -> (Board<n>, Board<n>) {
+  claim every column: Int { result.0.holds(column) == @floor().has_east(column) }
+  claim every column: Int { result.1.holds(column) == @floor().has_south(column) }
+
+  (@entered[Int(Direction.west)], @entered[Int(Direction.north)])
 }
 
 // Moves each column of a board by one step, and drops those that would leave the site.

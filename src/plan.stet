@@ -1,5 +1,6 @@
 // The robot's rules, and the check that a list of steps has to pass to become a Plan. Nothing here
 // depends on the search or its bitboards.
+import ./ground { floor_of }
 import ./scene { Column, Scene }
 
 part proofs/plan
@@ -157,6 +158,16 @@ pub proof fn can_be_taken_down(plan: Plan) {
   claim every column: Int { height(there_and_back, column) == 0 }
 
   undoes_steps(plan.scene, plan.steps, plan.steps)
+}
+
+// The claims about the search's bitboards mean the same by "neighbor" as the rules do.
+pub proof fn floor_joins_neighbors(scene: Scene, robot: Column, other: u16) {
+  require robot < scene.target.size
+  claim floor_of(scene).joins(robot, other) == can_touch(scene, robot, other)
+
+  prove floor_of(scene).joins(robot, other) == is_beside(scene, robot, other) by {
+    unfold is_beside
+  }
 }
 
 spec fn backward(scene: Scene, taken: [Step]) -> [Step] {

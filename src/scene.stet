@@ -1,4 +1,5 @@
 // A scene: the site, its supply point, and the finished height of each column.
+import ./ground { Floor, floor_of }
 
 pub const max_side = 64
 
@@ -111,10 +112,36 @@ pub fn Scene.block_count(self) -> Int { @target.sum(height => Int(height)) }
 // stands in, so that code which has already visited it needs no other test.
 pub type Neighbors = [u16; 4]
 
+pub spec fn lists_neighbors(floor: Floor, lists: [Neighbors]) -> Bool {
+  every column, list in lists {
+    list[0] == (if floor.has_south(column - floor.width) { column - floor.width } else { column })
+      and list[1] == (if floor.has_east(column - 1) { column - 1 } else { column })
+      and list[2] == (if floor.has_east(column) { column + 1 } else { column })
+      and list[3] == (if floor.has_south(column) { column + floor.width } else { column })
+  }
+}
+
+pub proof fn finds_edges(scene: Scene, x: Int, y: Int) {
+  require 0 <= x < scene.width, 0 <= y < scene.rows
+
+  spec column = y * scene.width + x
+  spec floor = floor_of(scene)
+  claim floor.has_south(column - scene.width) == (y > 0)
+    and floor.has_south(column) == (y + 1 < scene.rows)
+  claim floor.has_east(column - 1) == (x > 0) and floor.has_east(column) == (x + 1 < scene.width)
+}
+
 pub fn Scene.neighbors(self) -> List<Neighbors> {
+  claim result.size == @target.size and lists_neighbors(floor_of(self), result)
+
   var lists = List<Neighbors>()
   for y in 0..@rows {
+    invariant lists.size == y * @width and lists_neighbors(floor_of(self), lists)
+
     for x in 0..@width {
+      invariant lists.size == y * @width + x and lists_neighbors(floor_of(self), lists)
+
+      proof finds_edges(self, x, y)
       column = y * @width + x
       lists.push([
         u16(if y > 0 { column - @width } else { column }),

@@ -3,6 +3,7 @@
 // word operations compares all of the columns with their neighbors at once.
 import ./bits { has_bit }
 import ./board { Board, Gates, Grid, of_word }
+import ./ground { Floor }
 import ./site { Robot }
 import ./terrain { Job, PlaneCount }
 
@@ -129,15 +130,27 @@ inline fn Rises.climbs_after(self, steeper: u64, shallower: u64) -> (u64, u64) {
 }
 
 // The shape of the site. If it's one row of 64, `down` is 0, and no pair is that far apart.
-pub type Shape { supply: Int, down: Int, across_pairs: u64, down_pairs: u64 }
-  where 0 <= supply < 64 and 0 <= down < 64
+pub type Shape {
+  supply: Int,
+  down: Int,
+  across_pairs: u64,
+  down_pairs: u64,
+  floor: ProofOnly<Floor>,
+} where 0 <= supply < 64 and 0 <= down < 64
+  claim @floor.size <= 64 and @down == @floor.width % 64
+  claim every column: Int { has_bit(@across_pairs, column) == @floor.has_east(column) }
+  claim every column: Int { has_bit(@down_pairs, column) == @floor.has_south(column) }
 
 pub fn Shape.new(grid: Grid<1>) -> Shape {
+  claim result.floor == grid.floor() and result.supply == grid.supply
+
+  (across, down) = grid.pairs()
   Shape {
     supply: grid.supply,
     down: grid.width % 64,
-    across_pairs: grid.step(grid.columns, :west).words[0],
-    down_pairs: grid.step(grid.columns, :north).words[0],
+    across_pairs: across.words[0],
+    down_pairs: down.words[0],
+    floor: proof_only(grid.floor()),
   }
 }
 
