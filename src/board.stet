@@ -1,6 +1,6 @@
 // Bitboards: sets of a site's columns, with one bit for each, in n words.
 import ./bits { has_bit, have_bit }
-import ./ground { Floor, floor_of }
+import ./ground { Floor, Ground, floor_of }
 import ./scene { Column, Neighbors, Scene, Side, finds_edges, lists_neighbors }
 
 pub type Board<n> { pub readonly words: [u64; n] }
@@ -246,6 +246,14 @@ pub inline fn Grid.around<n>(self, board: Board<n>) -> Board<n> {
 // The steps that may be taken, for one word of a board. A step between two columns has the bit of
 // the earlier one, whichever way it goes.
 pub data Gates { east: u64, west: u64, south: u64, north: u64 }
+
+// They're open just where the robot can step.
+pub spec fn Gates.are_steps(self, ground: Ground, word: Int) -> Bool {
+  @west == @east and @north == @south and every at in 0..64 {
+    has_bit(@east, at) == ground.can_step_east(64 * word + at)
+      and has_bit(@south, at) == ground.can_step_south(64 * word + at)
+  }
+}
 
 pub type Extent = everywhere | until_supply
 

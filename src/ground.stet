@@ -49,6 +49,14 @@ pub spec fn Ground.can_step(self, from: Int, to: Int) -> Bool {
   @floor.joins(from, to) and -1 <= @rise(from, to) <= 1
 }
 
+pub spec fn Ground.can_step_east(self, from: Int) -> Bool {
+  @floor.has_east(from) and -1 <= @rise(from, from + 1) <= 1
+}
+
+pub spec fn Ground.can_step_south(self, from: Int) -> Bool {
+  @floor.has_south(from) and -1 <= @rise(from, from + @floor.width) <= 1
+}
+
 pub spec fn Ground.is_walk(self, path: [Int]) -> Bool {
   every i in 1..path.size { @can_step(path[i - 1], path[i]) }
 }
@@ -81,7 +89,9 @@ pub spec fn Ground.encloses(self, columns: [u64]) -> Bool {
 pub spec fn Ground.is_region<n>(self, start: Int, columns: [u64; n]) -> Bool {
   have_bit(columns, start) and @encloses(columns) and every other: [u64; n] {
     if have_bit(other, start) and @encloses(other) {
-      every i in 0..n { columns[i] & ~other[i] == 0 }
+      every column in 0..64 * n {
+        if have_bit(columns, column) { have_bit(other, column) }
+      }
     }
   }
 }
@@ -98,4 +108,16 @@ pub proof fn walks_stay_inside(ground: Ground, start: Int, columns: [u64]) {
   } by {
     prove every i in 0..path.size { have_bit(columns, path[i]) }
   }
+}
+
+// The robot can step onto any column that it can work on.
+pub proof fn work_is_inside(ground: Ground, start: Int, columns: [u64]) {
+  require have_bit(columns, start), ground.encloses(columns)
+  claim every column: Int {
+    if ground.can_get_at(start, :place, column) or ground.can_get_at(start, :remove, column) {
+      have_bit(columns, column)
+    }
+  }
+
+  walks_stay_inside(ground, start, columns)
 }
