@@ -7,6 +7,12 @@ pub spec fn have_bit(words: [u64], at: Int) -> Bool {
   0 <= at < 64 * words.size and has_bit(words[at / 64], at % 64)
 }
 
+pub spec fn have_all(words: [u64], part: [u64]) -> Bool {
+  every at in 0..64 * part.size {
+    if have_bit(part, at) { have_bit(words, at) }
+  }
+}
+
 // Drops a word's lowest bits, and fills it up from the next. A word can't be shifted by 64 at once,
 // so that's done in two parts.
 pub inline fn shifted_down(word: u64, next: u64, count: Int) -> u64 {

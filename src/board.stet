@@ -1,7 +1,9 @@
 // Bitboards: sets of a site's columns, with one bit for each, in n words.
-import ./bits { has_bit, have_bit }
+import ./bits { has_bit, have_all, have_bit }
 import ./ground { Floor, Ground, floor_of }
 import ./scene { Column, Neighbors, Scene, Side, finds_edges, lists_neighbors }
+
+part proofs/board
 
 pub type Board<n> { pub readonly words: [u64; n] }
 
@@ -255,7 +257,31 @@ pub spec fn Gates.are_steps(self, ground: Ground, word: Int) -> Bool {
   }
 }
 
+// Whether a step within the word leads to a column. The next row is `down` bits on.
+pub spec fn is_entered(reached: u64, gates: Gates, down: Int, at: Int) -> Bool {
+  (has_bit(reached, at - 1) and has_bit(gates.east, at - 1))
+    or (has_bit(reached, at + 1) and has_bit(gates.west, at))
+    or (has_bit(reached, at - down) and has_bit(gates.south, at - down))
+    or (has_bit(reached, at + down) and has_bit(gates.north, at))
+}
+
+pub spec fn is_settled(gates: Gates, down: Int, reached: u64) -> Bool {
+  every at in 0..64 {
+    if is_entered(reached, gates, down, at) { has_bit(reached, at) }
+  }
+}
+
 pub type Extent = everywhere | until_supply
+
+pub spec fn Grid.has_steps<n>(self, ground: Ground, gates_at: fn(Int) -> Gates) -> Bool {
+  ground.floor == @floor() and every i in 0..n { gates_at(i).are_steps(ground, i) }
+}
+
+pub spec fn adds_only_steps<n>(ground: Ground, before: [u64; n], after: [u64; n]) -> Bool {
+  every other: [u64; n] {
+    if ground.encloses(other) and have_all(other, before) { have_all(other, after) }
+  }
+}
 
 // Adds to a board wherever any number of steps lead from its columns in the given words. It fills
 // one word at a time, and goes on to the next only if something spills over, so a small flood is
@@ -267,29 +293,119 @@ pub inline fn Grid.flood<n>(
   extent: Extent,
   gates_at: fn(Int) -> Gates,
 ) {
+  claim have_all(reached.words, (old reached).words)
+  claim every ground: Ground {
+    if @has_steps(ground, gates_at) and ground.leaks_only_from((old reached).words, from) {
+      ground.encloses(reached.words) or (extent is :until_supply and reached.holds(@supply))
+    }
+  }
+
+  claim every ground: Ground {
+    if @has_steps(ground, gates_at) { adds_only_steps(ground, (old reached).words, reached.words) }
+  }
+
   home = @supply / 64
   var pending = from
   while pending != 0 {
+    invariant have_all(reached.words, (old reached).words)
+    invariant every ground: Ground {
+      if @has_steps(ground, gates_at) and ground.leaks_only_from((old reached).words, from) {
+        ground.leaks_only_from(reached.words, pending)
+      }
+    }
+
+    invariant every ground: Ground {
+      if @has_steps(ground, gates_at) {
+        adds_only_steps(ground, (old reached).words, reached.words)
+      }
+    }
+
+    spec (words_before, pending_before) = (reached.words, pending)
     i = nearest(pending, home)
     pending &= ~(u64(1) << i)
     gates = gates_at(i)
     word = fill(reached.words[i], gates, @width)
     reached.words[i] = word
+    spec filled = reached.words
+    prove have_all(filled, words_before)
+    prove every ground: Ground {
+      if @has_steps(ground, gates_at) { adds_only_steps(ground, words_before, filled) }
+    } by {
+      fills_by_steps(ground, gates, i, words_before, filled)
+    }
+
     if extent is :until_supply and reached.has(@supply) { return }
 
     if i + 1 < n {
-      spilled = ((word & gates.east) >> 63) | ((word & gates.south) >> (64 - @width))
-      pending |= u64(Int(spilled & ~reached.words[i + 1] != 0)) << (i + 1)
-      reached.words[i + 1] |= spilled
+      spill(edit reached.words, edit pending, i + 1, spilled_forward(word, gates, @width))
     }
 
     if i > 0 {
-      before = gates_at(i - 1)
-      spilled = ((word <<% 63) & before.west) | ((word <<% (64 - @width)) & before.north)
-      pending |= u64(Int(spilled & ~reached.words[i - 1] != 0)) << (i - 1)
-      reached.words[i - 1] |= spilled
+      spill(edit reached.words, edit pending, i - 1, spilled_back(word, gates_at(i - 1), @width))
+    }
+
+    proof {
+      (forward, back) =
+        (spilled_forward(word, gates, @width), spilled_back(word, gates_at(max(i - 1, 0)), @width))
+      prove has_spilled(filled, reached.words, i, forward, back)
+      prove have_all(reached.words, filled)
+      prove every j in 0..n {
+        if j != i and (has_bit(pending_before, j) or reached.words[j] != words_before[j]) {
+          has_bit(pending, j)
+        }
+      }
+
+      prove every ground: Ground {
+        if @has_steps(ground, gates_at) {
+          adds_only_steps(ground, filled, reached.words) and is_sealed(ground, reached.words, i)
+        }
+      } by {
+        spills_by_steps(ground, gates, gates_at(max(i - 1, 0)), i, filled, reached.words)
+      }
+
+      prove every ground: Ground {
+        if @has_steps(ground, gates_at) and ground.leaks_only_from(words_before, pending_before) {
+          ground.leaks_only_from(reached.words, pending)
+        }
+      } by {
+        keeps_leaks_pending(ground, i, words_before, pending_before, reached.words, pending)
+      }
     }
   }
+}
+
+// These two return where one step leads from a word's columns, in the next word and in the last.
+inline fn spilled_forward(word: u64, gates: Gates, width: Side) -> u64 {
+  claim every at in 0..64 {
+    has_bit(result, at)
+      == ((at == 0 and has_bit(word, 63) and has_bit(gates.east, 63))
+        or (has_bit(word, at + 64 - width) and has_bit(gates.south, at + 64 - width)))
+  }
+
+  ((word & gates.east) >> 63) | ((word & gates.south) >> (64 - width))
+}
+
+inline fn spilled_back(word: u64, before: Gates, width: Side) -> u64 {
+  claim every at in 0..64 {
+    has_bit(result, at)
+      == ((at == 63 and has_bit(word, 0) and has_bit(before.west, at))
+        or (has_bit(word, at + width - 64) and has_bit(before.north, at)))
+  }
+
+  ((word <<% 63) & before.west) | ((word <<% (64 - width)) & before.north)
+}
+
+inline fn spill<n>(edit words: [u64; n], edit pending: WordSet, i: Int, spilled: u64) {
+  claim every j in 0..n {
+    words[j] == if j == i { (old words)[j] | spilled } else { (old words)[j] }
+  }
+
+  claim every j in 0..n {
+    has_bit(pending, j) == (has_bit(old pending, j) or words[j] != (old words)[j])
+  }
+
+  pending |= u64(Int(spilled & ~words[i] != 0)) << i
+  words[i] |= spilled
 }
 
 // Returns the nearest of the words that are at or after `home`, or else the nearest before it.
@@ -300,22 +416,73 @@ inline fn nearest(words: WordSet, home: Int) -> Int {
 
 // Floods within a word.
 inline fn fill(start: u64, gates: Gates, width: Side) -> u64 {
+  claim is_filled(start, gates, width % 64, result)
+
   // If a row fills the word, a shift of 0 adds nothing, which is right.
   down = width % 64
   var word = start
   loop {
-    // A carry runs east through open gates, and doubling shifts run west.
-    word |= ((word & gates.east) +% gates.east) ^ gates.east
-    if (word >> 1) & gates.west & ~word != 0 {
-      var open = gates.west
-      for power in 0..6 {
-        word |= (word >> (1 << power)) & open
-        open &= open >> (1 << power)
+    invariant start & ~word == 0
+    invariant every other: u64 {
+      if start & ~other == 0 and holds_rows(gates, other) and holds_columns(gates, down, other) {
+        word & ~other == 0
       }
     }
 
-    spread = word | ((word & gates.south) <<% down) | ((word >> down) & gates.north)
-    if spread == word { return word }
+    prove every other: u64 {
+      if word & ~other == 0 and holds_rows(gates, other) { fill_rows(word, gates) & ~other == 0 }
+    } by {
+      rows_stay_within(word, gates, other)
+    }
+
+    word = fill_rows(word, gates)
+    spread = step_along_columns(word, gates, down)
+    if spread == word {
+      prove every other: u64 {
+        is_settled(gates, down, other)
+          == (holds_rows(gates, other) and holds_columns(gates, down, other))
+      } by {
+        settles_both_ways(gates, down, other)
+      }
+
+      return word
+    }
+
     word = spread
   }
+}
+
+// A carry runs east through open gates, and doubling shifts run west.
+inline fn fill_rows(start: u64, gates: Gates) -> u64 {
+  claim start & ~result == 0 and holds_rows(gates, result) by bits
+
+  word = start | (((start & gates.east) +% gates.east) ^ gates.east)
+  if (word >> 1) & gates.west & ~word == 0 { return word }
+  Westward { word, open: gates.west }.leap(1).leap(2).leap(4).leap(8).leap(16).leap(32).word
+}
+
+// A column is open if the next leap can land on it.
+data Westward { word: u64, open: u64 }
+
+inline fn Westward.leap(self, distance: Int) -> Westward {
+  claim every other: u64 {
+    if @stays_within(other, distance) { result.stays_within(other, 2 * distance) }
+  }
+
+  Westward { word: @word | ((@word >> distance) & @open), open: @open & (@open >> distance) }
+}
+
+inline fn step_along_columns(word: u64, gates: Gates, down: Int) -> u64 {
+  claim word & ~result == 0 and (result != word or holds_columns(gates, down, word))
+  claim every other: u64 {
+    if word & ~other == 0 and holds_columns(gates, down, other) { result & ~other == 0 }
+  } by {
+    extra = result & ~other
+    prove extra == 0 or has_bit(extra, extra.trailing_zeros())
+    prove every at: Int {
+      if has_bit(word, at) { has_bit(other, at) }
+    }
+  }
+
+  word | ((word & gates.south) <<% down) | ((word >> down) & gates.north)
 }

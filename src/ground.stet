@@ -1,5 +1,5 @@
 // Where the robot can walk and work, in plain terms, for the claims about bitboards.
-import ./bits { have_bit }
+import ./bits { has_bit, have_all, have_bit }
 import ./scene { Scene, Side }
 import ./terrain { Job, Work }
 
@@ -85,15 +85,27 @@ pub spec fn Ground.encloses(self, columns: [u64]) -> Bool {
   }
 }
 
-// These are all the columns that the robot can walk to from the start, and no others.
-pub spec fn Ground.is_region<n>(self, start: Int, columns: [u64; n]) -> Bool {
-  have_bit(columns, start) and @encloses(columns) and every other: [u64; n] {
-    if have_bit(other, start) and @encloses(other) {
-      every column in 0..64 * n {
-        if have_bit(columns, column) { have_bit(other, column) }
+// Any step that leads out of these columns starts in one of the given words.
+pub spec fn Ground.leaks_only_from(self, columns: [u64], words: u64) -> Bool {
+  every from in 0..@floor.size {
+    every to in 0..@floor.size {
+      if have_bit(columns, from) and @can_step(from, to) {
+        have_bit(columns, to) or has_bit(words, from / 64)
       }
     }
   }
+}
+
+// There's no way to enclose the start without these columns.
+pub spec fn Ground.leads_to<n>(self, start: Int, columns: [u64; n]) -> Bool {
+  every other: [u64; n] {
+    if have_bit(other, start) and @encloses(other) { have_all(other, columns) }
+  }
+}
+
+// These are all the columns that the robot can walk to from the start, and no others.
+pub spec fn Ground.is_region<n>(self, start: Int, columns: [u64; n]) -> Bool {
+  have_bit(columns, start) and @encloses(columns) and @leads_to(start, columns)
 }
 
 // However far the robot walks, it stays within such columns.

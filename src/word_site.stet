@@ -2,7 +2,7 @@
 // state, but often millions of states. So nothing is kept from one state to the next: a handful of
 // word operations compares all of the columns with their neighbors at once.
 import ./bits { has_bit, have_bit }
-import ./board { Board, Gates, Grid, of_word }
+import ./board { Board, Gates, Grid, is_entered, is_settled, of_word }
 import ./ground { Floor, Ground, work_is_inside }
 import ./site { Robot }
 import ./terrain { Job, PlaneCount }

@@ -136,19 +136,6 @@ proof fn tells_rises(planes: Planes, distance: Int, difference: Difference) {
 
 // Flooding.
 
-spec fn is_entered(reached: u64, gates: Gates, down: Int, at: Int) -> Bool {
-  (has_bit(reached, at - 1) and has_bit(gates.east, at - 1))
-    or (has_bit(reached, at + 1) and has_bit(gates.west, at))
-    or (has_bit(reached, at - down) and has_bit(gates.south, at - down))
-    or (has_bit(reached, at + down) and has_bit(gates.north, at))
-}
-
-spec fn is_settled(gates: Gates, down: Int, reached: u64) -> Bool {
-  every at in 0..64 {
-    if is_entered(reached, gates, down, at) { has_bit(reached, at) }
-  }
-}
-
 // It has the start, and nothing that a flood from there could do without.
 spec fn is_flooded(start: Int, gates: Gates, down: Int, reached: u64) -> Bool {
   has_bit(reached, start) and every other: u64 {
