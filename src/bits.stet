@@ -23,3 +23,12 @@ pub inline fn shifted_down(word: u64, next: u64, count: Int) -> u64 {
 
   ((word >> (count - 1)) >> 1) | (next <<% (64 - count))
 }
+
+pub inline fn shifted_up(word: u64, previous: u64, count: Int) -> u64 {
+  require 1 <= count <= 64
+  claim every at in 0..64 {
+    has_bit(result, at) == (has_bit(word, at - count) or has_bit(previous, at - count + 64))
+  }
+
+  ((word <<% (count - 1)) <<% 1) | (previous >> (64 - count))
+}

@@ -9,7 +9,11 @@ pub type Board<n> { pub readonly words: [u64; n] }
 
 pub spec fn Board.holds<n>(self, column: Int) -> Bool { have_bit(@words, column) }
 
-pub inline fn Board.empty<n>() -> Board<n> { Board { words: [u64(0); n] } }
+pub inline fn Board.empty<n>() -> Board<n> {
+  claim every column: Int { not result.holds(column) }
+
+  Board { words: [u64(0); n] }
+}
 
 pub inline fn Board.full<n>() -> Board<n> { Board { words: [u64.max_value(); n] } }
 
@@ -44,22 +48,42 @@ pub inline fn Board.add_if<n>(edit self, column: Column, is_in: Bool) {
 }
 
 pub inline fn Board.remove<n>(edit self, column: Column) {
+  claim every other: Int {
+    @holds(other) == (other != column and (old self).holds(other))
+  }
+
   @words[column / 64] &= ~(u64(1) << (column % 64))
 }
 
 pub inline fn Board.flip<n>(edit self, column: Column) {
+  claim every other: Int {
+    @holds(other) == ((other == column) != (old self).holds(other))
+  }
+
   @words[column / 64] ^= u64(1) << (column % 64)
 }
 
 pub inline fn Board.union<n>(self, other: Board<n>) -> Board<n> {
+  claim every column: Int {
+    result.holds(column) == (@holds(column) or other.holds(column))
+  }
+
   Board.of_words(i => @words[i] | other.words[i])
 }
 
 pub inline fn Board.within<n>(self, other: Board<n>) -> Board<n> {
+  claim every column: Int {
+    result.holds(column) == (@holds(column) and other.holds(column))
+  }
+
   Board.of_words(i => @words[i] & other.words[i])
 }
 
 pub inline fn Board.without<n>(self, other: Board<n>) -> Board<n> {
+  claim every column: Int {
+    result.holds(column) == (@holds(column) and not other.holds(column))
+  }
+
   Board.of_words(i => @words[i] & ~other.words[i])
 }
 
@@ -73,9 +97,20 @@ pub inline fn Board.choose<n>(self, inside: Board<n>, outside: Board<n>) -> Boar
 }
 
 pub inline fn Board.is_empty<n>(self) -> Bool {
-  var bits: u64 = 0
-  for word in @words { bits |= word }
-  bits == 0
+  claim if result {
+    every column: Int { not @holds(column) }
+  }
+
+  var merged: u64 = 0
+  for i, word in @words {
+    invariant if merged == 0 {
+      every j in 0..i { @words[j] == 0 }
+    }
+
+    merged |= word
+  }
+
+  merged == 0
 }
 
 pub inline fn Board.count<n>(self) -> Int { @words.sum(word => word.count_ones()) }
@@ -92,7 +127,11 @@ pub inline fn Board.hash<n>(self) -> u64 {
 // Some of a board's words, with a bit for each.
 pub type WordSet = u64
 
-pub inline fn word_of(column: Column) -> WordSet { u64(1) << (column / 64) }
+pub inline fn word_of(column: Column) -> WordSet {
+  claim every word: Int { has_bit(result, word) == (word == column / 64) }
+
+  u64(1) << (column / 64)
+}
 
 pub inline fn Board.used_words<n>(self) -> WordSet {
   var used: WordSet = 0
@@ -142,20 +181,17 @@ pub inline fn Board.each<n>(self, visit: fn(Column)) {
   })
 }
 
-// These two move every bit to a higher or lower column. A row can fill a word, and a word can't be
-// shifted by 64 at once, so they shift in two parts.
+// These two move every bit to a higher or lower column.
 pub inline fn Board.later<n>(self, distance: Side) -> Board<n> {
-  Board.of_words(i => {
-    carried = if i > 0 { @words[i - 1] >> (64 - distance) } else { 0 }
-    ((@words[i] <<% (distance - 1)) <<% 1) | carried
-  })
+  claim every column in 0..64 * n { result.holds(column) == @holds(column - distance) }
+
+  Board.of_words(i => bits.shifted_up(@words[i], if i > 0 { @words[i - 1] } else { 0 }, distance))
 }
 
 inline fn Board.earlier<n>(self, distance: Side) -> Board<n> {
-  Board.of_words(i => {
-    carried = if i + 1 < n { @words[i + 1] <<% (64 - distance) } else { 0 }
-    ((@words[i] >> (distance - 1)) >> 1) | carried
-  })
+  Board.of_words(
+    i => bits.shifted_down(@words[i], if i + 1 < n { @words[i + 1] } else { 0 }, distance)
+  )
 }
 
 pub type Direction = north | west | east | south

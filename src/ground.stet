@@ -67,12 +67,17 @@ pub spec fn Ground.can_walk(self, from: Int, to: Int) -> Bool {
   }
 }
 
-// Whether the robot can walk to a neighbor that's at the proper height for some work.
+pub spec fn Ground.can_work_from(self, stand: Int, work: Work, column: Int) -> Bool {
+  @floor.joins(stand, column) and @rise(stand, column) == Int(work is :remove)
+}
+
+pub spec fn Ground.has_stand(self, work: Work, column: Int) -> Bool {
+  any stand in 0..@floor.size { @can_work_from(stand, work, column) }
+}
+
 pub spec fn Ground.can_get_at(self, robot: Int, work: Work, column: Int) -> Bool {
   any stand in 0..@floor.size {
-    @can_walk(robot, stand)
-      and @floor.joins(stand, column)
-      and @rise(stand, column) == Int(work is :remove)
+    @can_walk(robot, stand) and @can_work_from(stand, work, column)
   }
 }
 

@@ -42,9 +42,18 @@ pub fn attempt<n>(scene: Scene, plane_count: PlaneCount, max_states: Size) -> At
 }
 
 simd fn Search.run<n>(edit self, edit cursors: [Cursor<n>; 2], max_states: Size) -> Verdict {
+  proved require every cursor in cursors { cursor.site.is_on(@grid) }
+
   while @frontier.next_turn() is some(turn) {
+    invariant every each in cursors { each.site.is_on(@grid) }
+
     edit cursor = cursors[Int(turn.order)]
-    @tree.each_job_between(cursor.id, turn.id, job => cursor.site.apply(@grid, job))
+    @tree.each_job_between(cursor.id, turn.id, job => {
+      invariant cursor.site.is_on(@grid)
+
+      cursor.site.apply(@grid, job)
+    })
+
     cursor.id = turn.id
 
     // On a bare site, the robot can always reach the supply point.
@@ -70,17 +79,26 @@ const prefetch_distance = 16
 // state then stays open, so the rest are tried if that result leads nowhere. Returns whether it
 // stopped.
 inline fn Search.expand<n>(edit self, edit cursor: Cursor<n>, turn: Turn) -> Bool {
+  proved require cursor.site.is_on(@grid) and cursor.site.is_settled()
+  claim cursor.site.is_on(@grid) and @grid.floor() == (old @grid).floor()
+
   choices = cursor.site.choices(@grid)
   @met_ceiling |= choices.meets_ceiling
   parent = @tree.as_parent(turn.id)
   slack = cursor.sketch.envelope.slack(cursor.site.terrain.planes())
   for (work, columns) in choices.in_order(cursor.sketch.columns) {
+    invariant cursor.site.is_on(@grid)
+
     var untried = columns
     in_envelope = if work is :place { slack.up } else { slack.down }
     while not untried.is_empty() {
+      invariant cursor.site.is_on(@grid)
+
       tallest = cursor.site.terrain.tallest(untried)
       untried = untried.without(tallest)
       has_improved = tallest.any(column => {
+        invariant cursor.site.is_on(@grid)
+
         ahead = (column + prefetch_distance) % (max_side * max_side)
         @tree.prefetch(parent, Job { work, column: ahead }, cursor.site.robot)
         @add(edit cursor, parent, Job { work, column }, in_envelope.has(column)) is some(added)
@@ -102,6 +120,9 @@ inline fn Search.add<n>(
   job: Job,
   is_in_envelope: Bool,
 ) -> Costs? {
+  proved require cursor.site.is_on(@grid)
+  claim cursor.site.is_on(@grid)
+
   edit site = cursor.site
   robot = site.robot_after(@grid, job)
   if not @tree.add(parent, job, robot) { return none }

@@ -3,7 +3,9 @@
 //
 // Any walk can be undone, so a state says only which region the robot is in. If that region has the
 // supply point, the robot can fetch or return a block at will, and so its load is left out too.
+import ./bits { has_bit }
 import ./board { Board, Grid, WordSet, word_of }
+import ./ground { work_is_inside }
 import ./scene { Column }
 import ./terrain { Job, PlaneCount, Terrain, Work }
 
@@ -27,8 +29,17 @@ pub type Site<n> {
   has_closed_way: Bool = true,
   opened: WordSet = 0,
 }
+  claim @has_closed_way
+    or (@region.holds(@robot.column) and @terrain.ground().leaks_only_from(@region.words, @opened))
+
+pub spec fn Site.is_on<n>(self, grid: Grid<n>) -> Bool { @terrain.floor == grid.floor() }
+
+pub spec fn Site.is_settled<n>(self) -> Bool { not @has_closed_way and @opened == 0 }
 
 pub fn Site.new<n>(grid: Grid<n>, heights: [u8], plane_count: PlaneCount) -> Site<n> {
+  proved require heights.size == grid.floor().size
+  claim result.is_on(grid)
+
   robot = Robot.at_supply(grid)
   var site = Site { terrain: Terrain.new(grid, heights, plane_count), robot }
   site.settle(grid, robot)
@@ -39,6 +50,13 @@ pub fn Site.new<n>(grid: Grid<n>, heights: [u8], plane_count: PlaneCount) -> Sit
 data Effect { closes_way: Bool, opens_way: Bool }
 
 inline fn Site.effect<n>(self, grid: Grid<n>, job: Job) -> Effect {
+  proved require @is_on(grid)
+  claim result.opens_way or every other: Int {
+    if grid.floor().joins(job.column, other) {
+      @terrain.ground().rise(job.column, other) != 2 * job.work.change
+    }
+  }
+
   height = Int(@terrain.heights[job.column])
   var closes_way = false, opens_way = false
   for other in grid.neighbors[job.column] {
@@ -51,13 +69,25 @@ inline fn Site.effect<n>(self, grid: Grid<n>, job: Job) -> Effect {
 }
 
 inline fn words_around<n>(grid: Grid<n>, column: Column) -> WordSet {
-  var words = word_of(column)
-  for other in grid.neighbors[column] { words |= word_of(other) }
-  words
+  claim every other: Int {
+    if other == column or grid.floor().joins(column, other) { has_bit(result, other / 64) }
+  }
+
+  [north, west, east, south] = grid.neighbors[column]
+  prove every other: Int {
+    if grid.floor().joins(column, other) {
+      other == north or other == west or other == east or other == south
+    }
+  }
+
+  word_of(column) | word_of(north) | word_of(west) | word_of(east) | word_of(south)
 }
 
 // After any number of these, call settle.
 pub inline fn Site.apply<n>(edit self, grid: Grid<n>, job: Job) {
+  proved require @is_on(grid)
+  claim @is_on(grid)
+
   effect = @effect(grid, job)
   @has_closed_way |= effect.closes_way
   if effect.opens_way { @opened |= words_around(grid, job.column) }
@@ -65,6 +95,9 @@ pub inline fn Site.apply<n>(edit self, grid: Grid<n>, job: Job) {
 }
 
 pub fn Site.settle<n>(edit self, grid: Grid<n>, robot: Robot) {
+  proved require @is_on(grid)
+  claim @is_settled() and @robot == robot and identical(@terrain, old @terrain)
+
   if @has_closed_way or robot.column != @robot.column {
     @region = Board.only(robot.column)
     @terrain.walk(grid, edit @region, word_of(robot.column), :everywhere)
@@ -87,6 +120,24 @@ pub fn Site.settle<n>(edit self, grid: Grid<n>, robot: Robot) {
 pub data Choices<n> { placements: Board<n>, removals: Board<n>, meets_ceiling: Bool }
 
 pub inline fn Site.choices<n>(self, grid: Grid<n>) -> Choices<n> {
+  proved require @is_on(grid) and @is_settled()
+
+  // No work that the robot could walk to is missed.
+  claim every column: Int {
+    if not @robot.is_loaded and @terrain.ground().can_get_at(@robot.column, :remove, column) {
+      result.removals.holds(column)
+    }
+  }
+
+  claim every column: Int {
+    if (@robot.is_loaded or @robot.column == grid.supply)
+        and column != grid.supply
+        and @terrain.ground().can_get_at(@robot.column, :place, column) {
+      result.placements.holds(column) or result.meets_ceiling
+    }
+  }
+
+  proof work_is_inside(@terrain.ground(), @robot.column, @region.words)
   can_place = @robot.is_loaded or not @robot.is_cut_off(grid)
   placements = if can_place { @terrain.placements(grid, @region) } else { Board<n>.empty() }
   too_tall = placements.within(@terrain.at_ceiling())
@@ -109,6 +160,9 @@ pub inline fn Choices.in_order<n>(self, sketched: Board<n>) -> [(Work, Board<n>)
 // Returns where one of the choices would leave the robot. Wherever it stands, it can still step
 // onto the column, so there's only one answer.
 pub inline fn Site.robot_after<n>(edit self, grid: Grid<n>, job: Job) -> Robot {
+  proved require @is_on(grid)
+  claim @is_on(grid)
+
   effect = @effect(grid, job)
   if not effect.closes_way {
     if not @robot.is_cut_off(grid) { return @robot }
@@ -121,10 +175,14 @@ pub inline fn Site.robot_after<n>(edit self, grid: Grid<n>, job: Job) -> Robot {
 }
 
 fn Site.flood_for_robot<n>(edit self, grid: Grid<n>, job: Job) -> Robot {
+  proved require @is_on(grid)
+  claim @is_on(grid) and @terrain.heights == old @terrain.heights
+
   var region = Board<n>.only(job.column)
   @terrain.apply(grid, job)
   @terrain.walk(grid, edit region, word_of(job.column), :until_supply)
   @terrain.apply(grid, job.undone())
+  prove @terrain.heights == old @terrain.heights
   if region.has(grid.supply) { return Robot.at_supply(grid) }
   column = region.first() else panic("a region has the column that it was flooded from")
   Robot { column, is_loaded: job.work is :remove }
@@ -132,6 +190,8 @@ fn Site.flood_for_robot<n>(edit self, grid: Grid<n>, job: Job) -> Robot {
 
 // Returns true if one of the choices plainly leaves the climbable columns as they are.
 pub inline fn Site.keeps_climbable<n>(self, grid: Grid<n>, job: Job, robot: Robot) -> Bool {
+  proved require @is_on(grid)
+
   effect = @effect(grid, job)
   if @can_lose_climbable(grid, job, robot, effect) { return false }
   not effect.opens_way
@@ -162,10 +222,14 @@ pub inline fn Site.preview<n, R: Owned>(
   robot: Robot,
   look: fn(Terrain<n>, Board<n>) -> R,
 ) -> R {
+  proved require @is_on(grid)
+  claim @is_on(grid)
+
   effect = @effect(grid, job)
+  can_lose = @can_lose_climbable(grid, job, robot, effect)
   @terrain.apply(grid, job)
   var climbable = copy @climbable
-  if @can_lose_climbable(grid, job, robot, effect) {
+  if can_lose {
     climbable = Board.only(grid.supply)
     @terrain.climb(grid, edit climbable, word_of(grid.supply))
   } else if effect.opens_way {
@@ -174,5 +238,6 @@ pub inline fn Site.preview<n, R: Owned>(
 
   seen = look(@terrain, climbable)
   @terrain.apply(grid, job.undone())
+  prove @terrain.heights == old @terrain.heights
   seen
 }

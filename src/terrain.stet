@@ -1,6 +1,8 @@
 // The height of every column, and bitboards of the heights and of the slopes between them. Placing
 // or removing a block flips only a few of their bits.
-import ./board { Board, Extent, Gates, Grid, WordSet }
+import ./bits { have_all }
+import ./board { Board, Extent, Gates, Grid, WordSet, adds_only_steps }
+import ./ground { Floor, Ground }
 import ./scene { Column }
 
 const max_planes = 8
@@ -40,37 +42,91 @@ pub type Terrain<n> {
   boards: Planes<n> = [Board<n>.empty(); max_planes],
   east: Slopes<n>,
   south: Slopes<n>,
+  pub readonly floor: ProofOnly<Floor>,
+}
+  claim @heights.size == 64 * n and @floor.size <= 64 * n
+  claim every column: Int {
+    sorts(@east, column, @floor.has_east(column), rise_in(@heights, column, 1))
+  }
+  claim every column: Int {
+    sorts(@south, column, @floor.has_south(column), rise_in(@heights, column, @floor.width))
+  }
+
+spec fn sorts<n>(slopes: Slopes<n>, column: Int, is_pair: Bool, rise: Int) -> Bool {
+  slopes[no_cliff_down].holds(column) == (is_pair and rise >= -1)
+    and slopes[not_down].holds(column) == (is_pair and rise >= 0)
+    and slopes[up].holds(column) == (is_pair and rise >= 1)
+    and slopes[no_cliff_up].holds(column) == (is_pair and rise <= 1)
+}
+
+spec fn rise_in(heights: [u8], column: Int, distance: Int) -> Int {
+  Int(heights.get(column + distance) else 0) - Int(heights.get(column) else 0)
+}
+
+pub spec fn Terrain.ground<n>(self) -> Ground {
+  claim result.floor == @floor and result.heights.size == @heights.size
+  claim every column: Int { result.height(column) == (@heights.get(column) else 0) }
+
+  Ground { floor: @floor, heights: @heights.map(height => Int(height)) }
 }
 
 pub fn Terrain.new<n>(grid: Grid<n>, heights: [u8], plane_count: PlaneCount) -> Terrain<n> {
-  var terrain = Terrain<n> {
-    heights: List.filled(64 * n, 0),
-    plane_count,
-    east: [Board<n>.empty(); 5],
-    south: [Board<n>.empty(); 5],
-  }
+  proved require heights.size == grid.floor().size
+  claim result.floor == grid.floor() and result.heights[..heights.size] == heights
 
+  var boards = [Board<n>.empty(); max_planes]
+  var east = [Board<n>.empty(); 5], south = [Board<n>.empty(); 5]
   for column, height in heights {
-    terrain.heights[column] = height
-    terrain.block_count += height
+    invariant every other: Int {
+      sorts(
+        east,
+        other,
+        other < column and grid.floor().has_east(other),
+        rise_in(heights, other, 1),
+      )
+    }
+
+    invariant every other: Int {
+      sorts(
+        south,
+        other,
+        other < column and grid.floor().has_south(other),
+        rise_in(heights, other, grid.width),
+      )
+    }
+
     for k in 0..plane_count {
-      if (height >> k) & 1 == 1 { terrain.boards[k].add(column) }
+      if (height >> k) & 1 == 1 { boards[k].add(column) }
     }
 
-    [_, _, east, south] = grid.neighbors[column]
-    if east != column {
-      add_slope(edit terrain.east, column, Int(heights[east]) - height)
-    }
-
-    if south != column {
-      add_slope(edit terrain.south, column, Int(heights[south]) - height)
+    [_, _, to_east, to_south] = grid.neighbors[column]
+    if to_east != column { add_slope(edit east, column, Int(heights[to_east]) - height) }
+    if to_south != column {
+      add_slope(edit south, column, Int(heights[to_south]) - height)
     }
   }
 
-  terrain
+  var padded = copy heights
+  padded.grow_to(64 * n, 0)
+  Terrain {
+    heights: padded,
+    block_count: heights.sum(height => Int(height)),
+    plane_count,
+    boards,
+    east,
+    south,
+    floor: proof_only(grid.floor()),
+  }
 }
 
 inline fn add_slope<n>(edit slopes: Slopes<n>, earlier: Column, rise: Int) {
+  claim if sorts(old slopes, earlier, false, 0) { sorts(slopes, earlier, true, rise) }
+  claim every k in 0..ignored {
+    every other: Int {
+      other == earlier or slopes[k].holds(other) == (old slopes)[k].holds(other)
+    }
+  }
+
   if rise >= -1 { slopes[no_cliff_down].add(earlier) }
   if rise >= 0 { slopes[not_down].add(earlier) }
   if rise >= 1 { slopes[up].add(earlier) }
@@ -78,6 +134,12 @@ inline fn add_slope<n>(edit slopes: Slopes<n>, earlier: Column, rise: Int) {
 }
 
 pub inline fn Terrain.apply<n>(edit self, grid: Grid<n>, job: Job) {
+  proved require grid.floor() == @floor
+  claim @floor == old @floor and job.column < @floor.size
+  claim every other, height in @heights {
+    height == (old @heights)[other] + if other == job.column { job.work.change } else { 0 }
+  }
+
   column = job.column
   (before, after) = (@heights[column], u8(@heights[column] + job.work.change))
   lower = Int(min(before, after))
@@ -95,6 +157,13 @@ pub inline fn Terrain.apply<n>(edit self, grid: Grid<n>, job: Job) {
 }
 
 inline fn flip_slope<n>(edit slopes: Slopes<n>, earlier: Column, is_on_site: Bool, rise: Int) {
+  claim every k in 0..ignored {
+    every column: Int {
+      (slopes[k].holds(column) != (old slopes)[k].holds(column))
+        == (is_on_site and column == earlier and k == rise + 1)
+    }
+  }
+
   slopes[if is_on_site & (-1 <= rise) & (rise <= 2) { rise + 1 } else { ignored }].flip(earlier)
 }
 
@@ -125,11 +194,41 @@ pub simd fn Terrain.walk<n>(
   from: WordSet,
   extent: Extent,
 ) {
-  grid.flood(edit reached, from, extent, i => {
-    across = @east[no_cliff_up].words[i] & @east[no_cliff_down].words[i]
-    down = @south[no_cliff_up].words[i] & @south[no_cliff_down].words[i]
-    Gates { east: across, west: across, south: down, north: down }
-  })
+  proved require grid.floor() == @floor and @ground().leaks_only_from(reached.words, from)
+  claim have_all(reached.words, (old reached).words)
+  claim adds_only_steps(@ground(), (old reached).words, reached.words)
+  claim @ground().encloses(reached.words)
+    or (extent is :until_supply and reached.holds(grid.supply))
+
+  prove every i in 0..n { @steps_in(i).are_steps(@ground(), i) }
+  grid.flood(edit reached, from, extent, i => @steps_in(i))
+}
+
+inline fn Terrain.steps_in<n>(self, word: Int) -> Gates {
+  require 0 <= word < n
+  claim result.are_steps(@ground(), word)
+
+  across = @east[no_cliff_up].words[word] & @east[no_cliff_down].words[word]
+  down = @south[no_cliff_up].words[word] & @south[no_cliff_down].words[word]
+  prove every at in 0..64 {
+    sorts(
+      @east,
+      64 * word + at,
+      @floor.has_east(64 * word + at),
+      rise_in(@heights, 64 * word + at, 1),
+    )
+  }
+
+  prove every at in 0..64 {
+    sorts(
+      @south,
+      64 * word + at,
+      @floor.has_south(64 * word + at),
+      rise_in(@heights, 64 * word + at, @floor.width),
+    )
+  }
+
+  Gates { east: across, west: across, south: down, north: down }
 }
 
 // Floods to where the robot could get to if it could drop any distance. From the supply point,
@@ -149,6 +248,13 @@ pub simd fn Terrain.climb<n>(self, grid: Grid<n>, edit reached: Board<n>, from: 
 
 // Returns the region's columns that are level with a neighbor, other than the supply point.
 pub inline fn Terrain.placements<n>(self, grid: Grid<n>, region: Board<n>) -> Board<n> {
+  proved require grid.floor() == @floor
+  claim every column: Int {
+    if region.holds(column) and column != grid.supply and @ground().has_stand(:place, column) {
+      result.holds(column)
+    }
+  }
+
   across = @east[not_down].without(@east[up])
   down = @south[not_down].without(@south[up])
   var columns =
@@ -159,6 +265,11 @@ pub inline fn Terrain.placements<n>(self, grid: Grid<n>, region: Board<n>) -> Bo
 
 // Returns the region's columns that are one higher than a neighbor.
 pub inline fn Terrain.removals<n>(self, grid: Grid<n>, region: Board<n>) -> Board<n> {
+  proved require grid.floor() == @floor
+  claim every column: Int {
+    if region.holds(column) and @ground().has_stand(:remove, column) { result.holds(column) }
+  }
+
   @east[no_cliff_down].without(@east[not_down])
     .union(@south[no_cliff_down].without(@south[not_down]))
     .union(@east[up].within(@east[no_cliff_up]).later(1))
