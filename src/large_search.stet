@@ -44,22 +44,23 @@ pub fn attempt<n>(scene: Scene, plane_count: PlaneCount, max_states: Size) -> At
 simd fn Search.run<n>(edit self, edit cursors: [Cursor<n>; 2], max_states: Size) -> Verdict {
   proved require every cursor in cursors { cursor.site.is_on(@grid) }
 
+  var jobs = List<Job>()
   while @frontier.next_turn() is some(turn) {
     invariant every each in cursors { each.site.is_on(@grid) }
 
     edit cursor = cursors[Int(turn.order)]
-    @tree.each_job_between(cursor.id, turn.id, job => {
+    @tree.list_jobs_between(cursor.id, turn.id, edit jobs)
+    for job in jobs {
       invariant cursor.site.is_on(@grid)
 
       cursor.site.apply(@grid, job)
-    })
+    }
 
     cursor.id = turn.id
 
     // On a bare site, the robot can always reach the supply point.
     if cursor.site.terrain.block_count == 0 {
-      var jobs = List<Job>()
-      @tree.each_job_between(turn.id, root, job => jobs.push(job))
+      @tree.list_jobs_between(turn.id, root, edit jobs)
       return :found(jobs)
     }
 

@@ -21,6 +21,10 @@ pub table Work | change: Int {
 // can walk between those across the column.
 pub data Job { work: Work, column: Column }
 
+pub spec fn Job.change_at(self, column: Int) -> Int {
+  if column == @column { @work.change } else { 0 }
+}
+
 pub inline fn Job.undone(self) -> Job {
   Job { work: if @work is :place { :remove } else { :place }, column: @column }
 }

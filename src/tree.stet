@@ -2,17 +2,23 @@
 // to it from its parent, so it takes four bytes on any site, and a slot in the table.
 import ./families { Families }
 import ./queue { StateId }
+import ./scene { max_side }
 import ./site { Robot }
 import ./table { Table, mix }
 import ./terrain { Job }
+
+part proofs/tree
 
 // The first state, which is the only one with no job.
 pub const root: StateId = 0
 
 // Each half is a column and one more bit.
 data Link { job: u16, robot: u16 }
+  where job < 2 * max_side * max_side and robot < 2 * max_side * max_side
 
 inline fn Link.new(job: Job, robot: Robot) -> Link {
+  claim result.unpack_job() == job and result.unpack_robot() == robot
+
   Link {
     job: u16(2 * job.column + Int(job.work is :remove)),
     robot: u16(2 * robot.column + Int(robot.is_loaded)),
@@ -21,6 +27,10 @@ inline fn Link.new(job: Job, robot: Robot) -> Link {
 
 inline fn Link.unpack_job(self) -> Job {
   Job { work: if @job % 2 == 1 { :remove } else { :place }, column: @job / 2 }
+}
+
+inline fn Link.unpack_robot(self) -> Robot {
+  Robot { column: @robot / 2, is_loaded: @robot % 2 == 1 }
 }
 
 // A terrain's hash is a sum with a term for each block, so a job changes it by one addition.
@@ -34,12 +44,53 @@ inline fn Link.state_hash(self, parent_hash: u64) -> u64 {
 }
 
 // A state that's being expanded, with its terrain's hash.
-pub type Parent { id: StateId, hash: u64 }
+pub type Parent { pub readonly id: StateId, hash: u64 }
 
 type Lineage {
   links: List<Link> = [],
   families: Families = Families.new(),
   parent_hashes: List<u64> = [],  // for each family
+}
+  claim @families.parent_of.size == @links.size
+  claim every id in 1..@links.size { @families.parent_of[id] < id }
+
+// How much higher a column is in a state than at the root.
+spec fn rise(links: [Link], parents: [StateId], id: Int, column: Int) -> Int {
+  decreases max(id, 0)
+
+  if not (0 < id < min(links.size, parents.size) and parents[id] < id) { return 0 }
+  rise(links, parents, parents[id], column) + links[id].unpack_job().change_at(column)
+}
+
+spec fn Lineage.rise(self, id: Int, column: Int) -> Int {
+  rise(@links, @families.parent_of, id, column)
+}
+
+// The state is the one that the link leads to from the parent.
+spec fn Lineage.follows(self, id: Int, parent: Int, link: Link) -> Bool {
+  @links.get(id) is some(own) and own.robot == link.robot and every column: Int {
+    @rise(id, column) == @rise(parent, column) + link.unpack_job().change_at(column)
+  }
+}
+
+inline fn Lineage.push(edit self, parent: Parent, link: Link) {
+  proved require parent.id < @links.size or @links.is_empty()
+  claim @links == old @links + [link]
+  claim every id in 0..old @links.size {
+    every column: Int { @rise(id, column) == (old self).rise(id, column) }
+  }
+
+  claim old @links.size == 0 or @follows(old @links.size, parent.id, link)
+
+  @links.push(link)
+  if @families.add(parent.id) { @parent_hashes.push(parent.hash) }
+  prove every id in 0..old @links.size {
+    every column: Int {
+      rise(@links, @families.parent_of, id, column) == (old self).rise(id, column)
+    }
+  } by {
+    keeps_rise(old @links, old @families.parent_of, link, parent.id, id, column)
+  }
 }
 
 inline fn Lineage.state_hash(self, id: StateId) -> u64 {
@@ -48,39 +99,67 @@ inline fn Lineage.state_hash(self, id: StateId) -> u64 {
 
 type Side = a | b
 
-// Visits the jobs from two states up to their last common ancestor, each side's from the bottom.
-inline fn Lineage.walk_up(self, a: StateId, b: StateId, visit: fn(Side, Job)) {
-  var from_a = a, from_b = b
-  while from_a != from_b {
-    // A parent is older than its results.
-    if from_a > from_b {
-      visit(:a, @links[from_a].unpack_job())
-      from_a = @families.parent(from_a)
-    } else {
-      visit(:b, @links[from_b].unpack_job())
-      from_b = @families.parent(from_b)
-    }
+// Takes one of two states a step toward their last common ancestor, and returns which, and its job.
+inline fn Lineage.step_up(self, edit a: StateId, edit b: StateId) -> (Side, Job) {
+  proved require a != b
+  claim every column: Int {
+    @rise(old a, column)
+        == @rise(a, column) + (if result.0 is :a { result.1.change_at(column) } else { 0 })
+      and @rise(old b, column)
+        == @rise(b, column) + (if result.0 is :b { result.1.change_at(column) } else { 0 })
+  }
+
+  // A parent is older than its results.
+  newer = max(a, b)
+  job = @links[newer].unpack_job()
+  if a > b {
+    a = @families.parent(newer)
+    (:a, job)
+  } else {
+    b = @families.parent(newer)
+    (:b, job)
   }
 }
 
-// How two terrains differ. It's all zeros between uses.
+// How two terrains differ.
 type Tally { rises: List<i32>, differing: Int = 0 }
+  claim @differing == @rises.count(each => each != 0)
+
+spec fn Tally.at(self, column: Int) -> Int { @rises.get(column) else 0 }
 
 inline fn Tally.add(edit self, job: Job) {
-  edit rise = @rises[job.column]
-  @differing += Int(rise == 0)
-  rise += i32(job.work.change)
-  @differing -= Int(rise == 0)
+  claim every column: Int { @at(column) == (old self).at(column) + job.change_at(column) }
+
+  edit gap = @rises[job.column]
+  @differing += Int(gap == 0)
+  gap += i32(job.work.change)
+  @differing -= Int(gap == 0)
 }
 
 // Equal hashes nearly always mean equal states, but only the jobs between the two can show it.
 fn Lineage.is_result(self, id: StateId, parent: Parent, link: Link, edit tally: Tally) -> Bool {
+  claim if old tally.differing == 0 {
+    tally.differing == 0 and (not result or @follows(id, parent.id, link))
+  }
+
   if @links[id].robot != link.robot or @state_hash(id) != link.state_hash(parent.hash) {
     return false
   }
 
   tally.add(link.unpack_job())
-  @walk_up(parent.id, id, (side, job) => tally.add(if side is :a { job } else { job.undone() }))
+  var a = parent.id, b = id
+  while a != b {
+    invariant if old tally.differing == 0 {
+      every column: Int {
+        tally.at(column) + @rise(a, column) - @rise(b, column)
+          == link.unpack_job().change_at(column) + @rise(parent.id, column) - @rise(id, column)
+      }
+    }
+
+    (side, job) = @step_up(edit a, edit b)
+    tally.add(if side is :a { job } else { job.undone() })
+  }
+
   if tally.differing == 0 { return true }
   tally.rises.fill(0)
   tally.differing = 0
@@ -88,6 +167,29 @@ fn Lineage.is_result(self, id: StateId, parent: Parent, link: Link, edit tally: 
 }
 
 pub type Tree { lineage: Lineage = Lineage {}, ids: Table, tally: Tally, descent: List<Job> = [] }
+  claim @tally.differing == 0
+
+pub spec fn Tree.size(self) -> Int { @lineage.links.size }
+
+pub spec fn Tree.rise(self, id: Int, column: Int) -> Int { @lineage.rise(id, column) }
+
+pub spec fn Tree.has_robot(self, id: Int, robot: Robot) -> Bool {
+  @lineage.links.get(id) is some(link) and link.unpack_robot() == robot
+}
+
+pub spec fn Tree.has_result(self, parent: Int, job: Job, robot: Robot) -> Bool {
+  any id in 0..@size() {
+    @has_robot(id, robot) and every column: Int {
+      @rise(id, column) == @rise(parent, column) + job.change_at(column)
+    }
+  }
+}
+
+pub spec fn Tree.extends(self, earlier: Tree) -> Bool {
+  earlier.lineage.links.is_prefix_of(@lineage.links) and every id in 0..earlier.size() {
+    every column: Int { @rise(id, column) == earlier.rise(id, column) }
+  }
+}
 
 pub fn Tree.new(column_count: Size, robot: Robot, expected_size: Size) -> Tree {
   var tree = Tree {
@@ -100,10 +202,7 @@ pub fn Tree.new(column_count: Size, robot: Robot, expected_size: Size) -> Tree {
   tree
 }
 
-pub inline fn Tree.robot(self, id: StateId) -> Robot {
-  packed = @lineage.links[id].robot
-  Robot { column: packed / 2, is_loaded: packed % 2 == 1 }
-}
+pub inline fn Tree.robot(self, id: StateId) -> Robot { @lineage.links[id].unpack_robot() }
 
 pub inline fn Tree.as_parent(self, id: StateId) -> Parent {
   parent_hash = @lineage.parent_hashes[@lineage.families.family(id)]
@@ -116,23 +215,58 @@ pub inline fn Tree.prefetch(self, parent: Parent, job: Job, robot: Robot) {
 
 // Adds a job's result with the next id, or returns false if it's already here.
 pub inline fn Tree.add(edit self, parent: Parent, job: Job, robot: Robot) -> Bool {
+  require parent.id < @lineage.links.size or @lineage.links.is_empty()
+
+  // No state is lost or changed, and none is mistaken for another.
+  claim @extends(old self) and @size() == (old self).size() + Int(result)
+  claim if (old self).size() > 0 {
+    @has_result(parent.id, job, robot)
+  } else {
+    result and @has_robot(root, robot)
+  }
+
   link = Link.new(job, robot)
-  vacancy = @ids.vacancy(
-    link.state_hash(parent.hash),
-    id => @lineage.is_result(id, parent, link, edit @tally),
-  ) else return false
-  @lineage.links.push(link)
-  if @lineage.families.add(parent.id) { @lineage.parent_hashes.push(parent.hash) }
+  vacancy = @ids.vacancy(link.state_hash(parent.hash), id => {
+    invariant @tally.differing == 0
+
+    @lineage.is_result(id, parent, link, edit @tally)
+  }) else return false
+
+  @lineage.push(parent, link)
   @ids.fill(vacancy, id => @lineage.state_hash(id))
   true
 }
 
-// Visits, in order, jobs that turn one state's terrain into another's.
-pub inline fn Tree.each_job_between(edit self, from: StateId, to: StateId, visit: fn(Job)) {
-  @descent.clear()
-  @lineage.walk_up(from, to, (side, job) => {
-    if side is :a { visit(job.undone()) } else { @descent.push(job) }
-  })
+// Lists, in order, jobs that turn one state's terrain into another's.
+pub inline fn Tree.list_jobs_between(edit self, from: StateId, to: StateId, edit jobs: List<Job>) {
+  claim every column: Int {
+    @rise(from, column) + change_by(jobs, column) == @rise(to, column)
+  }
 
-  for job in reverse @descent { visit(job) }
+  jobs.clear()
+  @descent.clear()
+  var a = from, b = to
+  while a != b {
+    invariant every column: Int {
+      @lineage.rise(from, column) + change_by(jobs, column) == @lineage.rise(a, column)
+    }
+
+    invariant every column: Int {
+      @lineage.rise(b, column) + change_by(@descent, column) == @lineage.rise(to, column)
+    }
+
+    (side, job) = @lineage.step_up(edit a, edit b)
+    if side is :a { jobs.push(job.undone()) } else { @descent.push(job) }
+  }
+
+  while @descent.pop() is some(job) {
+    invariant every column: Int {
+      @lineage.rise(from, column) + change_by(jobs, column) + change_by(@descent, column)
+        == @lineage.rise(to, column)
+    }
+
+    jobs.push(job)
+  }
 }
+
+pub spec fn change_by(jobs: [Job], column: Int) -> Int { jobs.sum(job => job.change_at(column)) }

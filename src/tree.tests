@@ -17,9 +17,10 @@ test "it holds each state once, and finds the jobs between any two" (
     expected.push_unique((heights, robot))
   }
 
-  var heights = [0, 0, 0], at = root
+  var heights = [0, 0, 0], at = root, jobs = List<Job>()
   for id, state in reverse expected {
-    tree.each_job_between(at, u32(id), job => { heights[job.column] += job.work.change })
+    tree.list_jobs_between(at, u32(id), edit jobs)
+    for job in jobs { heights[job.column] += job.work.change }
     at = u32(id)
     expect (heights, tree.robot(at)) == state
   }
