@@ -44,6 +44,10 @@ pub spec fn Frontier.is_open(self, id: StateId) -> Bool {
   id < @state_count and not is_set(@closed, id)
 }
 
+pub spec fn Frontier.is_exhausted(self) -> Bool {
+  every id: StateId { not @is_open(id) }
+}
+
 pub fn Frontier.new() -> Frontier { Frontier {} }
 
 // Adds the state with the next id.
@@ -61,6 +65,7 @@ pub inline fn Frontier.open(edit self, state_costs: Costs) {
 
 pub inline fn Frontier.close(edit self, id: StateId) {
   require id < @state_count
+  claim @state_count == old @state_count
   claim every other: StateId {
     @is_open(other) == (other != id and (old self).is_open(other))
   }
@@ -71,12 +76,10 @@ pub inline fn Frontier.close(edit self, id: StateId) {
 inline fn is_set(bits: [u64], id: StateId) -> Bool { (bits[id / 64] >> (id % 64)) & 1 == 1 }
 
 pub inline fn Frontier.next_turn(edit self) -> Turn? {
+  claim @state_count == old @state_count
+
   // The turns run out only when every state has been closed.
-  claim if result is some(turn) {
-    @is_open(turn.id)
-  } else {
-    every id: StateId { not @is_open(id) }
-  }
+  claim if result is some(turn) { @is_open(turn.id) } else { @is_exhausted() }
 
   claim every id: StateId { @is_open(id) == (old self).is_open(id) }
 

@@ -21,6 +21,8 @@ type Search<n> {
   met_ceiling: Bool = false,
 }
 
+spec fn Search.has_queued_all<n>(self) -> Bool { @frontier.state_count == @tree.size() }
+
 pub fn attempt<n>(scene: Scene, plane_count: PlaneCount, max_states: Size) -> Attempt {
   grid = Grid<n>.new(scene)
   var start = Cursor {
@@ -43,10 +45,13 @@ pub fn attempt<n>(scene: Scene, plane_count: PlaneCount, max_states: Size) -> At
 
 simd fn Search.run<n>(edit self, edit cursors: [Cursor<n>; 2], max_states: Size) -> Verdict {
   proved require every cursor in cursors { cursor.site.is_on(@grid) }
+  proved require @has_queued_all()
+  claim if result is :impossible { @has_queued_all() and @frontier.is_exhausted() }
 
   var jobs = List<Job>()
   while @frontier.next_turn() is some(turn) {
     invariant every each in cursors { each.site.is_on(@grid) }
+    invariant @has_queued_all()
 
     edit cursor = cursors[Int(turn.order)]
     @tree.list_jobs_between(cursor.id, turn.id, edit jobs)
@@ -80,25 +85,27 @@ const prefetch_distance = 16
 // state then stays open, so the rest are tried if that result leads nowhere. Returns whether it
 // stopped.
 inline fn Search.expand<n>(edit self, edit cursor: Cursor<n>, turn: Turn) -> Bool {
-  proved require cursor.site.is_on(@grid) and cursor.site.is_settled()
+  proved require cursor.site.is_on(@grid) and cursor.site.is_settled() and @has_queued_all()
   claim cursor.site.is_on(@grid) and @grid.floor() == (old @grid).floor()
+  claim @has_queued_all()
+  claim @met_ceiling == (old @met_ceiling or (old cursor).site.choices(old @grid).meets_ceiling)
 
   choices = cursor.site.choices(@grid)
   @met_ceiling |= choices.meets_ceiling
   parent = @tree.as_parent(turn.id)
   slack = cursor.sketch.envelope.slack(cursor.site.terrain.planes())
   for (work, columns) in choices.in_order(cursor.sketch.columns) {
-    invariant cursor.site.is_on(@grid)
+    invariant cursor.site.is_on(@grid) and @has_queued_all()
 
     var untried = columns
     in_envelope = if work is :place { slack.up } else { slack.down }
     while not untried.is_empty() {
-      invariant cursor.site.is_on(@grid)
+      invariant cursor.site.is_on(@grid) and @has_queued_all()
 
       tallest = cursor.site.terrain.tallest(untried)
       untried = untried.without(tallest)
       has_improved = tallest.any(column => {
-        invariant cursor.site.is_on(@grid)
+        invariant cursor.site.is_on(@grid) and @has_queued_all()
 
         ahead = (column + prefetch_distance) % (max_side * max_side)
         @tree.prefetch(parent, Job { work, column: ahead }, cursor.site.robot)
@@ -121,8 +128,8 @@ inline fn Search.add<n>(
   job: Job,
   is_in_envelope: Bool,
 ) -> Costs? {
-  proved require cursor.site.is_on(@grid)
-  claim cursor.site.is_on(@grid)
+  proved require cursor.site.is_on(@grid) and @has_queued_all()
+  claim cursor.site.is_on(@grid) and @has_queued_all()
 
   edit site = cursor.site
   robot = site.robot_after(@grid, job)

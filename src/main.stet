@@ -49,6 +49,14 @@ fn run(options: Options) {
     }
   }
 
+  // A scene is refused only by a search that ran out of states, with no placement left out for
+  // being too high.
+  claim if fails Failure { reason: :impossible, .. } {
+    last search.attempt returned attempt
+      and attempt.verdict is :impossible
+      and not attempt.met_ceiling
+  }
+
   // Nothing is printed for a scene that has no plan.
   claim if fails Failure { reason: :impossible | :bad_input | :gave_up, .. } { io.printed() == "" }
 

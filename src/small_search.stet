@@ -25,6 +25,8 @@ type Search<k> {
   met_ceiling: Bool = false,
 }
 
+spec fn Search.has_queued_all<k>(self) -> Bool { @frontier.state_count == @states.states().size }
+
 pub fn attempt<k>(scene: Scene, plane_count: PlaneCount, max_states: Size) -> Attempt {
   grid = Grid<1>.new(scene)
   var search = Search {
@@ -47,9 +49,14 @@ pub fn attempt<k>(scene: Scene, plane_count: PlaneCount, max_states: Size) -> At
 }
 
 simd fn Search.run<k>(edit self, max_states: Size) -> Verdict {
+  proved require @has_queued_all()
+  claim if result is :impossible { @has_queued_all() and @frontier.is_exhausted() }
+
   simd512.enable()
   var lookahead = Lookahead<k>.new()
   while @frontier.next_turn() is some(turn) {
+    invariant @has_queued_all()
+
     // Only a bare site costs nothing.
     if turn.cost == 0 { return :found(@jobs_from(turn.id)) }
     if @frontier.state_count >= max_states { return :out_of_memory }
@@ -66,6 +73,9 @@ simd fn Search.run<k>(edit self, max_states: Size) -> Verdict {
 // Stops at a result that's cheaper than the state itself. The state then stays open, so the rest
 // are tried if that result leads nowhere. Returns whether it stopped.
 inline fn Search.expand<k>(edit self, turn: Turn) -> Bool {
+  proved require @has_queued_all()
+  claim @has_queued_all() and (@met_ceiling or not old @met_ceiling)
+
   @expander.start(@layout, @states, [turn.id])
   @met_ceiling |= @expander.meets_ceiling(0)
   for rank in 0..@expander.rank_results(@layout, @states, 0) {
@@ -79,6 +89,9 @@ inline fn Search.expand<k>(edit self, turn: Turn) -> Bool {
 const prefetch_distance = 32
 
 inline fn Search.expand_ready<k>(edit self, turn: Turn, ready: Ready<k>) -> Bool {
+  proved require @has_queued_all()
+  claim @has_queued_all() and @met_ceiling == (old @met_ceiling or ready.meets_ceiling)
+
   @met_ceiling |= ready.meets_ceiling
   for i in 0..ready.count {
     if ready.results.get(i + prefetch_distance) is some(later) { @states.prefetch(later.hash) }
@@ -90,6 +103,9 @@ inline fn Search.expand_ready<k>(edit self, turn: Turn, ready: Ready<k>) -> Bool
 
 // Adds a result if it's new, and returns whether it's also cheaper than its parent.
 inline fn Search.improves<k>(edit self, turn: Turn, found: Result<k>) -> Bool {
+  proved require @has_queued_all()
+  claim @has_queued_all()
+
   if not @states.add(found.key, turn.id) { return false }
   @frontier.open(found.costs)
   found.costs[Int(turn.order)] < turn.cost

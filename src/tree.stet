@@ -192,6 +192,8 @@ pub spec fn Tree.extends(self, earlier: Tree) -> Bool {
 }
 
 pub fn Tree.new(column_count: Size, robot: Robot, expected_size: Size) -> Tree {
+  claim result.size() == 1 and result.has_robot(root, robot)
+
   var tree = Tree {
     ids: Table.new(expected_size),
     tally: Tally { rises: List.filled(column_count, 0) },
@@ -239,6 +241,7 @@ pub inline fn Tree.add(edit self, parent: Parent, job: Job, robot: Robot) -> Boo
 
 // Lists, in order, jobs that turn one state's terrain into another's.
 pub inline fn Tree.list_jobs_between(edit self, from: StateId, to: StateId, edit jobs: List<Job>) {
+  claim @extends(old self) and @size() == (old self).size()
   claim every column: Int {
     @rise(from, column) + change_by(jobs, column) == @rise(to, column)
   }
