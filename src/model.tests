@@ -82,3 +82,15 @@ pub fn collapsed(scene: Scene, world: World) -> World {
 
   same.min_by(other => other.robot) else panic("a world can walk to itself")
 }
+
+// Returns the results of any walking and then one piece of work.
+pub fn next_states(scene: Scene, world: World) -> Set<World> {
+  var results = Set<World>()
+  for before in worlds_without_work(scene, world) {
+    for after in next_worlds(scene, before) {
+      if after.heights != world.heights { results.add(collapsed(scene, after)) }
+    }
+  }
+
+  results
+}

@@ -1,6 +1,6 @@
 import random
 import ./helpers { list, random_scene }
-import ./model { World, collapsed, worlds_without_work }
+import ./model { World, collapsed }
 import ./plain
 import ./scene { Scene }
 
@@ -16,12 +16,7 @@ test "a state leads to just what walking and one piece of work do" (
   scene = random_scene(seed, width, rows, 3, 80)
   world =
     collapsed(scene, World { heights: scene.target, robot: Int(start) % (width * rows), is_loaded })
-  var expected = Set<World>()
-  for before in worlds_without_work(scene, world) {
-    for after in model.next_worlds(scene, before) {
-      if after.heights != world.heights { expected.add(collapsed(scene, after)) }
-    }
-  }
+  expected = model.next_states(scene, world)
 
   grid = Grid<1>.new(scene)
   var site = Site.new(grid, world.heights, 3)
