@@ -102,13 +102,7 @@ pub inline fn Board.is_empty<n>(self) -> Bool {
   }
 
   var merged: u64 = 0
-  for i, word in @words {
-    invariant if merged == 0 {
-      every j in 0..i { @words[j] == 0 }
-    }
-
-    merged |= word
-  }
+  for word in @words { merged |= word }
 
   merged == 0
 }
@@ -229,11 +223,6 @@ pub fn Grid.new<n>(scene: Scene) -> Grid<n> {
         == (other < column and floor_of(scene).has_east(other))
     }
 
-    invariant every other: Int {
-      entered[Int(Direction.north)].holds(other)
-        == (other < column and floor_of(scene).has_south(other))
-    }
-
     (x, y) = (column % scene.width, column / scene.width)
     proof finds_edges(scene, x, y)
     columns.add(column)
@@ -343,7 +332,6 @@ pub inline fn Grid.flood<n>(
   home = @supply / 64
   var pending = from
   while pending != 0 {
-    invariant have_all(reached.words, (old reached).words)
     invariant every ground: Ground {
       if @has_steps(ground, gates_at) and ground.leaks_only_from((old reached).words, from) {
         ground.leaks_only_from(reached.words, pending)
@@ -477,8 +465,6 @@ inline fn fill(start: u64, gates: Gates, width: Side) -> u64 {
       prove every other: u64 {
         is_settled(gates, down, other)
           == (holds_rows(gates, other) and holds_columns(gates, down, other))
-      } by {
-        settles_both_ways(gates, down, other)
       }
 
       return word

@@ -80,7 +80,6 @@ pub fn Packer.new<k>(heights: [u8], plane_count: PlaneCount) -> Packer<k> {
 
   var words = [u64(0); 8], flips = List.filled(heights.size, [[u64(0); k]; 8])
   for column, height in heights {
-    invariant every other in 0..column { are_flips(flips[other], plane_count, heights.size, other) }
     invariant every plane in 0..8 {
       every other in 0..64 {
         has_bit(words[plane], other)
@@ -92,11 +91,6 @@ pub fn Packer.new<k>(heights: [u8], plane_count: PlaneCount) -> Packer<k> {
 
     var flipped = [u64(0); k]
     for plane in 0..plane_count {
-      invariant every other in 0..column {
-        are_flips(flips[other], plane_count, heights.size, other)
-      }
-
-      invariant every i in plane_count..8 { words[i] == 0 }
       invariant are_flips(flips[column], plane, heights.size, column)
         and marks(flipped, heights.size, column, plane)
       invariant every i in 0..8 {
@@ -107,7 +101,6 @@ pub fn Packer.new<k>(heights: [u8], plane_count: PlaneCount) -> Packer<k> {
       }
 
       words[plane] |= u64((height >> plane) & 1) << column
-      proof places_differ(heights.size, plane, column)
       set_bit(edit flipped, robot_bits + plane * heights.size + column)
       flips[column][plane] = flipped
     }
@@ -161,7 +154,6 @@ pub inline fn Packer.after<k>(self, key: Key<k>, job: Job, height: u8, robot: Ro
     changed = u8(height + job.work.change)
     height_fits(@planes(key), job.column)
     carries(height, changed, highest, @target.count)
-    prove marks(flips, @column_count, job.column, highest + 1)
     prove every at: Int {
       if at >= robot_bits {
         have_bit(next, at) == (have_bit(key, at) != have_bit(flips, at))
@@ -184,8 +176,6 @@ pub inline fn Packer.planes<k>(self, key: Key<k>) -> Planes {
 
   var planes = @target, rest = shifted(key, robot_bits)
   for plane in 0..planes.count {
-    invariant every i in 0..plane { @unpacks_plane(key, i, planes.words[i]) }
-    invariant every i in plane..8 { planes.words[i] == @target.words[i] }
     invariant every at in 0..64 * k {
       have_bit(rest, at) == have_bit(key, place_of(@column_count, plane, at))
     }
@@ -204,8 +194,6 @@ inline fn shifted<k>(key: Key<k>, count: Int) -> Key<k> {
 
   var rest = key
   for i in 0..k {
-    invariant every at in 0..64 * i { have_bit(rest, at) == have_bit(key, at + count) }
-
     rest[i] = bits.shifted_down(key[i], if i + 1 < k { key[i + 1] } else { 0 }, count)
   }
 

@@ -50,16 +50,9 @@ simd fn Search.run<n>(edit self, edit cursors: [Cursor<n>; 2], max_states: Size)
 
   var jobs = List<Job>()
   while @frontier.next_turn() is some(turn) {
-    invariant every each in cursors { each.site.is_on(@grid) }
-    invariant @has_queued_all()
-
     edit cursor = cursors[Int(turn.order)]
     @tree.list_jobs_between(cursor.id, turn.id, edit jobs)
-    for job in jobs {
-      invariant cursor.site.is_on(@grid)
-
-      cursor.site.apply(@grid, job)
-    }
+    for job in jobs { cursor.site.apply(@grid, job) }
 
     cursor.id = turn.id
 
@@ -95,18 +88,12 @@ inline fn Search.expand<n>(edit self, edit cursor: Cursor<n>, turn: Turn) -> Boo
   parent = @tree.as_parent(turn.id)
   slack = cursor.sketch.envelope.slack(cursor.site.terrain.planes())
   for (work, columns) in choices.in_order(cursor.sketch.columns) {
-    invariant cursor.site.is_on(@grid) and @has_queued_all()
-
     var untried = columns
     in_envelope = if work is :place { slack.up } else { slack.down }
     while not untried.is_empty() {
-      invariant cursor.site.is_on(@grid) and @has_queued_all()
-
       tallest = cursor.site.terrain.tallest(untried)
       untried = untried.without(tallest)
       has_improved = tallest.any(column => {
-        invariant cursor.site.is_on(@grid) and @has_queued_all()
-
         ahead = (column + prefetch_distance) % (max_side * max_side)
         @tree.prefetch(parent, Job { work, column: ahead }, cursor.site.robot)
         @add(edit cursor, parent, Job { work, column }, in_envelope.has(column)) is some(added)

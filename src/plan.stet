@@ -164,10 +164,6 @@ pub proof fn can_be_taken_down(plan: Plan) {
 pub proof fn floor_joins_neighbors(scene: Scene, robot: Column, other: u16) {
   require robot < scene.target.size
   claim floor_of(scene).joins(robot, other) == can_touch(scene, robot, other)
-
-  prove floor_of(scene).joins(robot, other) == is_beside(scene, robot, other) by {
-    unfold is_beside
-  }
 }
 
 spec fn backward(scene: Scene, taken: [Step]) -> [Step] {

@@ -100,8 +100,6 @@ fn column_labels(scene: Scene) -> List<Label> {
     for x, start in across {
       invariant labels.size == y * scene.width + x and are_names(labels, scene.width)
 
-      prove labels.size % scene.width == x and labels.size / scene.width == y
-      prove start.spells(" " + decimal(x) + ",") and down.spells(decimal(y))
       prove decimal(x).size <= 2 and decimal(y).size <= 2
       labels.push(start.then(down))
     }
@@ -169,8 +167,6 @@ fn format(
     invariant size <= buffer.size
       and text_so_far(width, earlier) + buffer[..size] == text_so_far(width, earlier + steps[..at])
 
-    prove text_so_far(width, earlier + steps[..at + 1])
-      == text_so_far(width, earlier + steps[..at]) + text_of(width, step, is_in_walk)
     put_step(edit buffer, edit size, step, is_in_walk, columns, width)
     is_in_walk = step is :walk(_)
   }

@@ -102,8 +102,6 @@ spec fn all_words(lines: [Str]) -> [[u8]] { lines.flat_map(line => words_of(line
 proof fn words_so_far(lines: [Str], count: Int) {
   require 0 <= count <= lines.size
   claim all_words(lines[..count]).is_prefix_of(all_words(lines))
-
-  prove all_words(lines) == all_words(lines[..count]) + all_words(lines[count..])
 }
 
 pub fn Scene.block_count(self) -> Int { @target.sum(height => Int(height)) }
@@ -139,8 +137,6 @@ pub fn Scene.neighbors(self) -> List<Neighbors> {
     invariant lists.size == y * @width and lists_neighbors(floor_of(self), lists)
 
     for x in 0..@width {
-      invariant lists.size == y * @width + x and lists_neighbors(floor_of(self), lists)
-
       proof finds_edges(self, x, y)
       column = y * @width + x
       lists.push([

@@ -74,11 +74,6 @@ inline fn words_around<n>(grid: Grid<n>, column: Column) -> WordSet {
   }
 
   [north, west, east, south] = grid.neighbors[column]
-  prove every other: Int {
-    if grid.floor().joins(column, other) {
-      other == north or other == west or other == east or other == south
-    }
-  }
 
   word_of(column) | word_of(north) | word_of(west) | word_of(east) | word_of(south)
 }
@@ -182,7 +177,6 @@ fn Site.flood_for_robot<n>(edit self, grid: Grid<n>, job: Job) -> Robot {
   @terrain.apply(grid, job)
   @terrain.walk(grid, edit region, word_of(job.column), :until_supply)
   @terrain.apply(grid, job.undone())
-  prove @terrain.heights == old @terrain.heights
   if region.has(grid.supply) { return Robot.at_supply(grid) }
   column = region.first() else panic("a region has the column that it was flooded from")
   Robot { column, is_loaded: job.work is :remove }

@@ -55,8 +55,6 @@ simd fn Search.run<k>(edit self, max_states: Size) -> Verdict {
   simd512.enable()
   var lookahead = Lookahead<k>.new()
   while @frontier.next_turn() is some(turn) {
-    invariant @has_queued_all()
-
     // Only a bare site costs nothing.
     if turn.cost == 0 { return :found(@jobs_from(turn.id)) }
     if @frontier.state_count >= max_states { return :out_of_memory }

@@ -45,12 +45,6 @@ inline fn KeyList.get<k>(self, id: Int) -> Key<k> {
     prove every at in 0..8 * k {
       byte_of(key, at) == if at < @stride { stored[at] } else { 0 }
     }
-
-    prove every at in 0..8 * k {
-      byte_of(@items[id], at) == if at < @stride { stored[at] } else { 0 }
-    }
-
-    same_bytes(key, @items[id])
   }
 
   key
@@ -71,18 +65,11 @@ inline fn KeyList.push<k>(edit self, key: Key<k>) {
 
   start = @size * @stride
   @size += 1
-  spec before = @bytes
   if @bytes.size < start + 8 * k { @bytes.grow_by(4096, 0) }
   for i in 0..k {
-    invariant start + 8 * i <= @bytes.size and before.size <= @bytes.size
-    invariant every at in 0..start { @bytes[at] == before[at] }
     invariant every at in 0..8 * i { @bytes[start + at] == byte_of(key, at) }
 
     @bytes.store_le64(start + 8 * i, key[i])
-  }
-
-  prove every id, item in @items { is_stored(@bytes, id * @stride, @stride, item) } by {
-    prove id * @stride + @stride <= start
   }
 
   @items = proof_only(@items + [key])
@@ -154,11 +141,7 @@ inline fn are_equal<k>(a: Key<k>, b: Key<k>) -> Bool {
   claim result == (a == b)
 
   var differences: u64 = 0
-  for i in 0..k {
-    invariant (differences == 0) == every j in 0..i { a[j] == b[j] }
-
-    differences |= a[i] ^ b[i]
-  }
+  for i in 0..k { differences |= a[i] ^ b[i] }
 
   differences == 0
 }

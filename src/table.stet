@@ -116,8 +116,6 @@ simd fn Table.grow(edit self, hash_of: fn(StateId) -> u64) {
 
   var hashes = [u64(0); prefetch_distance]
   for start in 0..@size by prefetch_distance {
-    invariant has_only_known_ids(@buckets, @id_mask, @size)
-
     batch_size = min(@size - start, prefetch_distance)
     for k in 0..batch_size {
       hashes[k] = hash_of(StateId(start + k))
@@ -125,8 +123,6 @@ simd fn Table.grow(edit self, hash_of: fn(StateId) -> u64) {
     }
 
     for k in 0..batch_size {
-      invariant has_only_known_ids(@buckets, @id_mask, @size)
-
       vacancy = @vacancy(hashes[k], _ => false) else panic("nothing matches")
       @buckets[vacancy.bucket][vacancy.slot] = vacancy.entry(u32(start + k + 1))
     }

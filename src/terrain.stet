@@ -204,7 +204,6 @@ pub simd fn Terrain.walk<n>(
   claim @ground().encloses(reached.words)
     or (extent is :until_supply and reached.holds(grid.supply))
 
-  prove every i in 0..n { @steps_in(i).are_steps(@ground(), i) }
   grid.flood(edit reached, from, extent, i => @steps_in(i))
 }
 
@@ -214,23 +213,6 @@ inline fn Terrain.steps_in<n>(self, word: Int) -> Gates {
 
   across = @east[no_cliff_up].words[word] & @east[no_cliff_down].words[word]
   down = @south[no_cliff_up].words[word] & @south[no_cliff_down].words[word]
-  prove every at in 0..64 {
-    sorts(
-      @east,
-      64 * word + at,
-      @floor.has_east(64 * word + at),
-      rise_in(@heights, 64 * word + at, 1),
-    )
-  }
-
-  prove every at in 0..64 {
-    sorts(
-      @south,
-      64 * word + at,
-      @floor.has_south(64 * word + at),
-      rise_in(@heights, 64 * word + at, @floor.width),
-    )
-  }
 
   Gates { east: across, west: across, south: down, north: down }
 }

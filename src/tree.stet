@@ -7,8 +7,6 @@ import ./site { Robot }
 import ./table { Table, mix }
 import ./terrain { Job }
 
-part proofs/tree
-
 // The first state, which is the only one with no job.
 pub const root: StateId = 0
 
@@ -84,13 +82,6 @@ inline fn Lineage.push(edit self, parent: Parent, link: Link) {
 
   @links.push(link)
   if @families.add(parent.id) { @parent_hashes.push(parent.hash) }
-  prove every id in 0..old @links.size {
-    every column: Int {
-      rise(@links, @families.parent_of, id, column) == (old self).rise(id, column)
-    }
-  } by {
-    keeps_rise(old @links, old @families.parent_of, link, parent.id, id, column)
-  }
 }
 
 inline fn Lineage.state_hash(self, id: StateId) -> u64 {

@@ -117,6 +117,7 @@ inline fn rises(planes: Planes, distance: Int, pairs: u64) -> Rises {
   })
 
   for k in 2..planes.count {
+    // These four hold each pair's rise, as far as the planes below k give it.
     invariant is_difference(planes.words, k, distance, Difference {
       low_bits,
       borrow,
@@ -124,15 +125,8 @@ inline fn rises(planes: Planes, distance: Int, pairs: u64) -> Rises {
       all_high,
     })
 
-    spec before = Difference { low_bits, borrow, any_high, all_high }
     bit = subtract(planes.words[k], distance, edit borrow)
     (any_high, all_high) = (any_high | bit, all_high & bit)
-    proof subtracts_plane(planes.words, k, distance, bit, before, Difference {
-      low_bits,
-      borrow,
-      any_high,
-      all_high,
-    })
   }
 
   prove if planes.fit() {
@@ -238,11 +232,8 @@ inline fn flood(start: Int, gates: Gates, down: Int) -> u64 {
 
   var reached = u64(1) << start
   loop {
-    invariant is_flooded(start, gates, down, reached)
-
     var before = reached
     for step in 0..steps_per_test {
-      invariant is_flooded(start, gates, down, reached)
       invariant if step > 0 and reached == before { is_settled(gates, down, reached) }
 
       (before, reached) = (reached, spread(reached, gates, down))

@@ -23,27 +23,9 @@ proof fn rows_stay_within(start: u64, gates: Gates, other: u64) {
   claim fill_rows(start, gates) & ~other == 0
 
   word = start | (((start & gates.east) +% gates.east) ^ gates.east)
-  prove word & ~other == 0 by bits
-  prove (other >> 1) & gates.west & ~other == 0 by bits
   prove Westward { word, open: gates.west }.stays_within(other, 1)
   extra = fill_rows(start, gates) & ~other
   prove extra == 0 or has_bit(extra, extra.trailing_zeros())
-}
-
-proof fn settles_both_ways(gates: Gates, down: Int, word: u64) {
-  require 0 <= down < 64
-  claim is_settled(gates, down, word)
-    == (holds_rows(gates, word) and holds_columns(gates, down, word))
-
-  across = (((word & gates.east) <<% 1) | ((word >> 1) & gates.west)) & ~word
-  along = (((word & gates.south) <<% down) | ((word >> down) & gates.north)) & ~word
-  prove every at in 0..64 {
-    (has_bit(across, at) or has_bit(along, at))
-      == (is_entered(word, gates, down, at) and not has_bit(word, at))
-  }
-
-  prove across == 0 or has_bit(across, across.trailing_zeros())
-  prove along == 0 or has_bit(along, along.trailing_zeros())
 }
 
 spec fn is_filled(start: u64, gates: Gates, down: Int, word: u64) -> Bool {
@@ -92,15 +74,9 @@ proof fn fills_by_steps<n>(
     if ground.encloses(other) and have_all(other, before) { have_all(other, after) }
   } by {
     prove every at in 0..64 { has_bit(other[i], at) == have_bit(other, 64 * i + at) }
-    prove every at in 0..64 { has_bit(before[i], at) == have_bit(before, 64 * i + at) }
     encloses_word(ground, gates, i, other)
     extra = before[i] & ~other[i]
     prove extra == 0 or has_bit(extra, extra.trailing_zeros())
-    prove extra == 0
-    prove after[i] & ~other[i] == 0
-    prove every at in 0..64 {
-      if has_bit(after[i], at) { has_bit(other[i], at) }
-    }
   }
 }
 

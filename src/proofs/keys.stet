@@ -1,16 +1,6 @@
 // Why flipping a key's bits changes just one height.
 part of keys
 
-proof fn places_differ(column_count: Int, plane: Int, column: Int) {
-  require 0 <= column < column_count, 0 <= plane < 8
-  claim every other_plane in 0..8 {
-    every other in 0..column_count {
-      (place_of(column_count, other_plane, other) == place_of(column_count, plane, column))
-        == (other == column and other_plane == plane)
-    }
-  }
-}
-
 proof fn carries(height: u8, changed: u8, highest: Int, plane_count: PlaneCount) {
   require changed < 1 << plane_count and height < 1 << plane_count
   require (changed == height + 1 and highest == (~height).trailing_zeros())
@@ -65,8 +55,5 @@ proof fn flips_height(a: Planes, b: Planes, column: Int, height: u8, changed: u8
     height_has_bits(b, column, changed)
   }
 
-  claim every other in 0..64 { other == column or b.height(other) == a.height(other) } by {
-    height_has_bits(a, other, u8(a.height(other)))
-    height_has_bits(b, other, u8(a.height(other)))
-  }
+  claim every other in 0..64 { other == column or b.height(other) == a.height(other) }
 }

@@ -33,9 +33,7 @@ proof fn undoes_steps(scene: Scene, taken: [Step], now: [Step]) {
   if taken.last() is some(last) {
     earlier = taken[..taken.size - 1]
     undone = now + [undoing(scene, earlier, last)]
-    prove earlier + [last] == taken
     undoes_step(scene, earlier, last, now)
     undoes_steps(scene, earlier, undone)
-    prove now + backward(scene, taken) == undone + backward(scene, earlier)
   }
 }

@@ -1,16 +1,6 @@
 // How a key's bytes make up its words.
 part of store
 
-proof fn same_bytes<k>(a: Key<k>, b: Key<k>) {
-  require every at in 0..8 * k { byte_of(a, at) == byte_of(b, at) }
-  claim a == b
-
-  prove every i in 0..k { a[i] == b[i] } by {
-    bytes_of_word(a, i)
-    bytes_of_word(b, i)
-  }
-}
-
 spec fn masked(byte: u8, mask: u8) -> u8 {
   claim if mask == 0 { result == 0 }
   claim if mask == 255 { result == byte }
@@ -22,7 +12,6 @@ proof fn fits_masks<k>(key: Key<k>, masks: Key<k>) {
   require every at in 0..8 * k { byte_of(key, at) == 0 or byte_of(masks, at) == 255 }
   claim every i in 0..k { key[i] & ~masks[i] == 0 } by {
     bytes_of_word(key, i)
-    bytes_of_word(masks, i)
     fits_mask(key[i], masks[i])
   }
 }

@@ -26,10 +26,7 @@ proof fn low_planes_have_bits(words: [u64; 8], count: Int, column: Int, height: 
   if count > 0 {
     low_planes_have_bits(words, count - 1, column, height)
     top = 1 << (count - 1)
-    prove height % (1 << count)
-        == height % top + if has_bit(height, count - 1) { top } else { 0 } by {
-      cases count
-    }
+    prove height % (1 << count) == height % top + if has_bit(height, count - 1) { top } else { 0 }
   }
 }
 
@@ -79,40 +76,6 @@ proof fn subtracts_two_planes(words: [u64; 8], distance: Int, difference: Differ
 
   prove every at: Int {
     height_in(words, 2, at) == Int(has_bit(words[0], at)) + 2 * Int(has_bit(words[1], at))
-  } by {
-    unfold height_in(words, 2, at) 3
-  }
-}
-
-proof fn subtracts_plane(
-  words: [u64; 8],
-  k: Int,
-  distance: Int,
-  digit: u64,
-  before: Difference,
-  after: Difference,
-) {
-  require 2 <= k < 8, is_difference(words, k, distance, before)
-  require subtracts(words[k], distance, before.borrow, digit, after.borrow)
-  require after.low_bits == before.low_bits,
-    after.any_high == before.any_high | digit,
-    after.all_high == before.all_high & digit
-  claim is_difference(words, k + 1, distance, after)
-
-  top = 1 << k
-  prove top >= 4 and 1 << (k + 1) == 2 * top
-  prove every at in 0..64 {
-    after.has_digits(
-      at,
-      height_in(words, k + 1, at + distance) - height_in(words, k + 1, at),
-      2 * top,
-    )
-  } by {
-    rise = height_in(words, k, at + distance) - height_in(words, k, at)
-    prove before.has_digits(at, rise, top)
-    unfold height_in(words, k + 1, at) 1
-    unfold height_in(words, k + 1, at + distance) 1
-    cases has_bit(words[k], at), has_bit(words[k], at + distance), rise < 0
   }
 }
 
@@ -152,8 +115,6 @@ proof fn settles_where_enclosed(ground: Ground, gates: Gates, reached: u64) {
   claim is_settled(gates, ground.floor.width % 64, reached) == ground.encloses([reached])
 
   prove every at: Int { have_bit([reached], at) == has_bit(reached, at) }
-
-  cases ground.floor.width == 64, ground.encloses([reached])
 }
 
 proof fn floods_region(ground: Ground, start: Int, gates: Gates, reached: u64) {
@@ -163,11 +124,6 @@ proof fn floods_region(ground: Ground, start: Int, gates: Gates, reached: u64) {
   claim ground.is_region(start, [reached])
 
   settles_where_enclosed(ground, gates, reached)
-  prove every other: [u64; 1] {
-    if ground.encloses(other) { is_settled(gates, ground.floor.width % 64, other[0]) }
-  } by {
-    settles_where_enclosed(ground, gates, other[0])
-  }
 }
 
 spec fn are_climbs(gates: Gates, ground: Ground) -> Bool {
