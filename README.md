@@ -68,7 +68,12 @@ ends it sooner. That limit covers the search's states, and not its caches or the
 **Checked on every run.** Each plan is replayed on a bare site before it's printed. If the search
 ever made a bad one, the program would stop with a panic, and print no plan.
 
-**Proved,** in src/plan.stet. That check accepts a list of steps exactly when:
+**Proved: the plan that you're shown builds the scene that you wrote.** A run that succeeds has
+printed one checked plan and nothing else, for the scene that its input draws. A run that refuses a
+scene or gives up prints no plan (src/main.stet). The reader accepts just the texts that draw a
+scene, and gives each column the height that's written for it (src/scene.stet). The printer writes
+each step in order, with its own verb and x,y (src/report.stet). The check, in src/plan.stet,
+accepts a list of steps exactly when:
 - the robot walks only to a neighboring column on the site, at most one level up or down;
 - it places and removes blocks only on a neighboring column, from the proper height, and places
   none on the supply point;
@@ -79,14 +84,39 @@ ever made a bad one, the program would stop with a panic, and print no plan.
 It's also proved that in such a plan no step of any kind moves the robot by more than a level, and
 that no column is ever dug below the ground.
 
+**Proved in parts: "can't be built".** Each of these is proved, but no proof joins them up. So the
+rule as a whole, that a scene is refused only if it has no plan, is only tested.
+
+| What's proved | Where, in src/ |
+|-|-|
+| Whatever can be built can be taken down by the same rules, so it's enough to search backward. | plan |
+| A flood of the robot's walks finds all the ground that it can walk to, and adds no other. One that's only looking for the supply point may stop there. | word_site, board, terrain |
+| A state's choices have every placement and removal that the robot could walk to, unless they report that a placement was too high for the search. | word_site, site |
+| A small site's key unpacks to the heights and the robot that were packed, so different states have different keys. That supposes that packing is told the column's true height, and that the result fits. | keys |
+| The stores lose and change no state, and turn one away only if they already have it. | store, tree |
+| A search runs out of states only when every one that it stored has been queued, and then closed. | queue, frontier, both searches |
+| A scene is refused only after a search that ran out of states, and reported no placement as too high. | main |
+
+The proofs are about calls that return, so they don't rule out a panic or a search that never ends.
+
 **Only tested.**
-- Reading the scene, and printing the plan. A plain model of the robot follows printed plans.
-- That the search finds a plan, and says "can't be built" only when there's none. It's compared
-  with the model on every target up to 4 high, on sites of 5 by 1, 2 by 2 and 3 by 2.
-- That the caches and the other shortcuts change no answer. Plans, sketches and numbers of states are
-  compared with a plain planner's (src/plain.tests), and the plans for test/load.sh with checksums.
-- The bitboards, the stored states and the moves between states, each against a plain version.
+- That a plan is found when there is one. The planner is compared with a plain model of the robot on
+  every target up to 4 high, on sites of 5 by 1, 2 by 2 and 3 by 2, and on a walled yard in 13 by 5.
+  Walled yards in sites of up to 64 by 64 are refused after just as many states as the model has.
+- What joins the parts above: that a search expands the state that it stored, stores every choice's
+  result before it closes that state, works out where each leaves the robot, reports every placement
+  that was too high, and knows a bare site. Those are compared with the model, and with a plain
+  planner (src/plain.tests), whose long searches end in plans, refusals and giving up.
+- That a search which met its height limit is run again with a higher one. No scene is known that
+  takes a large site that far, so there the tests only see that the search reports the limit.
+- That the caches and the other shortcuts change no answer, and that no state is stored twice. Plans,
+  sketches and numbers of states are compared with the plain planner's, and the plans for
+  test/load.sh with checksums.
+- That the answer is the same with `STET_CORES` at 1, 2, 3, 4 and 8 (test/cores.sh).
+- The exit codes, the messages and the summary, and that the input comes from the file that's named.
 - That 64 MB has room for two million states of a small scene.
+
+src/ground.stet has the terms that the claims about walking use, and src/proofs/ has the lemmas.
 
 ## How it works
 src/search.stet takes the finished structure down, best first, one placement or removal at a time.
