@@ -107,8 +107,8 @@ The proofs are about calls that return, so they don't rule out a panic or a sear
   result before it closes that state, works out where each leaves the robot, reports every placement
   that was too high, and knows a bare site. Those are compared with the model, and with a plain
   planner (src/plain.tests), whose long searches end in plans, refusals and giving up.
-- That a search which met its height limit is run again with a higher one. No scene is known that
-  takes a large site that far, so there the tests only see that the search reports the limit.
+- That a search which met its height limit is run again with a higher one. On sites of up to 64 by
+  64, it then has just as many states as the model.
 - That the caches and the other shortcuts change no answer, and that no state is stored twice. Plans,
   sketches and numbers of states are compared with the plain planner's, and the plans for
   test/load.sh with checksums.

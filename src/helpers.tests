@@ -1,5 +1,6 @@
 import random
 import ./board { Board }
+import ./model
 import ./scene { Scene }
 import ./terrain { PlaneCount }
 import ./word_site { Planes }
@@ -33,6 +34,36 @@ pub fn walled_in(yard: Scene, width: Int, rows: Int, corner: Int) -> Scene {
   }
 
   Scene { width, rows, supply, target }
+}
+
+// Stairs that wind up from a height of 4, and end in three columns that are `top` high. The robot
+// can get onto them only by cutting itself off, and then has nowhere to put a block. So it gets to
+// the top, and yet runs out of states after a few for each stair.
+pub fn dead_end_stairs(top: u8, width: Int, rows: Int) -> Scene {
+  var scene = model.flat_scene(width, rows), is_open = Set.of([0, 1, 2, 3])
+  var x = 2, y = 1, heading = 1
+  for height in 4..=Int(top) + 2 {
+    scene.target[y * width + x] = u8(min(height, top))
+    is_open.add(y * width + x)
+    if y % 2 == 1 {
+      y += 1
+    } else if 0 <= x + heading < width {
+      x += heading
+    } else {
+      (y, heading) = (y + 1, -heading)
+    }
+  }
+
+  // The rest is walls, apart from pits beside the highest stairs.
+  stairs = scene.target
+  for column in 0..stairs.size {
+    if not is_open.has(column)
+        and model.neighbors(scene, column).all(other => stairs[other] < top - 4) {
+      scene.target[column] = top
+    }
+  }
+
+  scene
 }
 
 pub fn planes_of(heights: [u8], count: PlaneCount) -> Planes {

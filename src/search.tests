@@ -1,4 +1,4 @@
-import ./helpers { random_scene, walled_in }
+import ./helpers { dead_end_stairs, random_scene, walled_in }
 import ./model { World }
 import ./plain
 import ./route
@@ -95,6 +95,18 @@ test "a scene isn't called impossible until scaffolding of every height has been
   terrains = Set.of(worlds_from_finished(scene).map(world => world.heights))
   outcome = find_jobs(scene, 16)
   expect outcome.verdict == :impossible and outcome.state_count >= terrains.size >= 720
+}
+
+test "a large site's search is run again with taller scaffolding, and then has the model's states" {
+  set_time_limit(120s)
+  (top, width, rows) = each((15, 17, 4), (31, 20, 20), (15, 40, 40), (15, 64, 64))
+  scene = dead_end_stairs(u8(top), width, rows)
+  first = attempt(scene, top.bit_width(), 100_000)
+  expect first.verdict is :impossible and first.met_ceiling
+
+  outcome = find_jobs(scene, 64)
+  expect outcome == Outcome { verdict: :impossible, state_count: states_in_model(scene) }
+  expect outcome.state_count > first.state_count
 }
 
 // Expects the same plan or refusal, after the same number of states.
