@@ -66,6 +66,16 @@ pub fn dead_end_stairs(top: u8, width: Int, rows: Int) -> Scene {
   scene
 }
 
+pub fn drawing_of(scene: Scene) -> Text {
+  var text = ""
+  for column, height in scene.target {
+    text.add(if column == scene.supply { "S" } else { "{height}" })
+    text.add(if (column + 1) % scene.width == 0 { "\n" } else { " " })
+  }
+
+  text
+}
+
 pub fn planes_of(heights: [u8], count: PlaneCount) -> Planes {
   var words = [u64(0); 8]
   for column, height in heights {

@@ -1,5 +1,6 @@
 // These tests run the real main on a simulated machine.
 import server/scenarios { CommandResult, run_command, start_command }
+import ./helpers { dead_end_stairs, drawing_of }
 
 fn with_tool(commands: fn()) {
   scenarios.run(main, autostart: false, files: [("step.txt", "S . 2\n")], commands)
@@ -57,6 +58,16 @@ test "running out of memory exits with 3, and doesn't call the scene impossible"
     result = run_command("--memory 1", input: "S . . .\n. . . .\n. . . .\n. . . 200")
     expect result.exit_code == 3 and result.stdout == ""
     expect result.stderr.starts_with("climb: gave up after ")
+  })
+}
+
+test "needing to try scaffolding above 255 exits with 3, and not with a panic" with scenarios {
+  with_tool(() => {
+    result = run_command("", input: drawing_of(dead_end_stairs(255, 64, 10)))
+    expect result.exit_code == 3 and result.stdout == ""
+    expect result.stderr.ends_with(
+      " states: there's no plan that keeps every column within 255 blocks\n"
+    )
   })
 }
 
