@@ -2,6 +2,8 @@
 //
 // Every step can be undone, so the search starts from the finished structure and takes it down, and
 // the plan is that path in reverse. A structure that leaves the robot no room then fails at once.
+must only panic explicitly
+
 import ./keys
 import ./large_search
 import ./scene { Scene }
