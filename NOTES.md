@@ -10,6 +10,9 @@
   search prefers little scaffolding, and doesn't count the walking.
 - **How large can a scene be?** The spec gives no size, and bitboards need one. A scene has at most
   64 rows of 64 columns, each at most 255 blocks high.
+- **May scaffolding be more than 255 blocks high?** The rules allow it, but the search can't hold it.
+  If nothing else is left to try, it gives up with exit code 3, and doesn't call the scene
+  impossible. If 255 were a rule for scaffolding too, that would be exit code 1.
 - **Should `--memory` count what the states really take?** They take less than they're charged for,
   and far less on a large site. Counting that would solve some scenes that the search gives up on,
   but tuning had to keep every answer, so the charge for a state is what it was.

@@ -39,7 +39,7 @@ point and put one back. The last line above is a summary, which goes to standard
 | 0 | The plan was printed. |
 | 1 | The scene can't be built. |
 | 2 | The scene or the command line is wrong. |
-| 3 | The search gave up when its states filled `--memory MB`, which is 1024 by default. |
+| 3 | The search gave up when its states filled `--memory MB`, which is 1024 by default, or when only scaffolding above 255 blocks was left to try. |
 | 4 | The plan couldn't be written. |
 
 NOTES.md has the robot's rules, and what was decided where SPEC.md is silent.

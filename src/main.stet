@@ -26,6 +26,10 @@ table Reason  | exit_code: u8 {
 
 data Failure { reason: Reason, message: Text }
 
+fn gave_up(state_count: Int, why: Str) -> Failure {
+  Failure { reason: :gave_up, message: "gave up after {state_count.with_commas()} states: {why}" }
+}
+
 fn read_scene(file: cli.FileOrDash?) -> Scene {
   path = if file is some(named) { named.path() } else { none }
   bytes = io.reader_or_stdin(path).read_all() catch e {
@@ -64,10 +68,10 @@ fn run(options: Options) {
   solution = planner.solve(scene, options.memory) catch e {
     fail match e {
       :impossible => Failure { reason: :impossible, message: "this scene can't be built" }
-      :out_of_memory(state_count) => Failure {
-        reason: :gave_up,
-        message: "gave up after {state_count.with_commas()} states: try more --memory, or more bare ground for ramps",
-      }
+      :out_of_memory(state_count) =>
+        gave_up(state_count, "try more --memory, or more bare ground for ramps")
+      :out_of_height(state_count) =>
+        gave_up(state_count, "there's no plan that keeps every column within 255 blocks")
     }
   }
 

@@ -6,7 +6,7 @@ import ./search { Megabytes }
 
 pub data Solution { plan: Plan, state_count: Int }
 
-pub type NoPlan = impossible | out_of_memory(state_count: Int)
+pub type NoPlan = impossible | out_of_memory(state_count: Int) | out_of_height(state_count: Int)
 
 pub fn solve(scene: Scene, memory: Megabytes) -> Solution {
   claim if succeeds { result.plan.scene == scene }
@@ -16,6 +16,7 @@ pub fn solve(scene: Scene, memory: Megabytes) -> Solution {
     :found(found) => found
     :impossible => fail NoPlan.impossible
     :out_of_memory => fail NoPlan.out_of_memory(outcome.state_count)
+    :out_of_height => fail NoPlan.out_of_height(outcome.state_count)
   }
 
   plan = Plan.checked(scene, route.steps_for(scene, jobs)) catch fault {

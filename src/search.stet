@@ -8,9 +8,13 @@ import ./keys
 import ./large_search
 import ./scene { Scene }
 import ./small_search
-import ./terrain { Job, PlaneCount }
+import ./terrain { Job, PlaneCount, max_planes }
 
-pub type Verdict = found(List<Job>) | impossible | out_of_memory
+pub type Verdict =
+  | found(List<Job>)
+  | impossible
+  | out_of_memory
+  | out_of_height  // any plan would need taller scaffolding than the most planes can hold
 
 pub data Outcome { verdict: Verdict, state_count: Int }
 
@@ -30,6 +34,7 @@ pub fn find_jobs(scene: Scene, memory: Megabytes) -> Outcome {
     if verdict is not :impossible or not met_ceiling { return Outcome { verdict, state_count } }
 
     // Taller scaffolding than the planes can hold might have helped.
+    if plane_count == max_planes { return Outcome { verdict: :out_of_height, state_count } }
     plane_count += 1
   }
 }

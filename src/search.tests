@@ -116,6 +116,7 @@ fn compared_with_plain(scene: Scene, plane_count: PlaneCount, limit: Size) -> At
     :found(jobs) => :found(route.steps_for(scene, jobs))
     :impossible => :impossible
     :out_of_memory => :out_of_memory
+    :out_of_height => panic("only find_jobs knows that there are no more planes")
   }
 
   expect plain.attempt(scene, (1 << plane_count) - 1, limit)

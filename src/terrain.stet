@@ -5,7 +5,7 @@ import ./board { Board, Extent, Gates, Grid, WordSet, adds_only_steps }
 import ./ground { Floor, Ground }
 import ./scene { Column }
 
-const max_planes = 8
+pub const max_planes = 8
 
 pub type PlaneCount = Int where 1 <= it <= max_planes
 
