@@ -1,6 +1,6 @@
 #!/bin/sh
 # Runs the built program, $PROGRAM, on a batch of training scenes. The checksums of the plans and the
-# numbers of states are those that the program gave before it was tuned.
+# numbers of states pin its answers, so that tuning can't change them unnoticed.
 set -eu
 . "$(dirname "$0")/scenes.sh"
 
@@ -27,6 +27,8 @@ expect_plan 'town 40 3002' 1265078967 199,336
 expect_plan 'town 40 4002' 1859819248 105,226
 expect_plan 'town 40 5002' 72967128 70,462
 expect_plan 'town 40 6002' 209894918 105,494
+expect_plan 'town 64 3001' 3602151026 621,416
+expect_plan 'town 64 1001' 1319854597 7,947,514
 expect_plan 'rough 1003' 1744467460 42,545
 expect_plan 'rough 2003' 852292416 118,044
 expect_plan 'rough 3003' 3148457764 30,116
