@@ -24,6 +24,8 @@ type Search<n> {
 spec fn Search.has_queued_all<n>(self) -> Bool { @frontier.state_count == @tree.size() }
 
 pub fn attempt<n>(scene: Scene, plane_count: PlaneCount, max_states: Size) -> Attempt {
+  claim if result.verdict is :out_of_memory { result.state_count >= max_states }
+
   grid = Grid<n>.new(scene)
   var start = Cursor {
     site: Site.new(grid, scene.target, plane_count),
@@ -47,6 +49,7 @@ simd fn Search.run<n>(edit self, edit cursors: [Cursor<n>; 2], max_states: Size)
   proved require every cursor in cursors { cursor.site.is_on(@grid) }
   proved require @has_queued_all()
   claim if result is :impossible { @has_queued_all() and @frontier.is_exhausted() }
+  claim if result is :out_of_memory { @frontier.state_count >= max_states }
 
   var jobs = List<Job>()
   while @frontier.next_turn() is some(turn) {

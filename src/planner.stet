@@ -11,6 +11,9 @@ pub type NoPlan = impossible | out_of_memory(state_count: Int) | out_of_height(s
 pub fn solve(scene: Scene, memory: Megabytes) -> Solution {
   claim if succeeds { result.plan.scene == scene }
 
+  // On any site, the default memory has room for three million states.
+  claim if fails NoPlan.out_of_memory(state_count) { state_count >= 3000 * memory }
+
   outcome = search.find_jobs(scene, memory)
   jobs = match outcome.verdict {
     :found(found) => found

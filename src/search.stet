@@ -25,6 +25,8 @@ pub type Megabytes = Int where 1 <= it <= 65_536
 pub data Attempt { verdict: Verdict, state_count: Int, met_ceiling: Bool }
 
 pub fn find_jobs(scene: Scene, memory: Megabytes) -> Outcome {
+  claim if result.verdict is :out_of_memory { result.state_count >= 3000 * memory }
+
   var plane_count = 1
   for height in scene.target { plane_count = max(plane_count, height.bit_width()) }
 
@@ -47,6 +49,8 @@ fn max_states(scene: Scene, plane_count: PlaneCount, memory: Megabytes) -> Size 
 
 // Each size of board and of key gets its own machine code.
 fn attempt(scene: Scene, plane_count: PlaneCount, limit: Size) -> Attempt {
+  claim if result.verdict is :out_of_memory { result.state_count >= limit }
+
   match scene.target.size.ceil_div(64) {
     1 => match keys.words_needed(scene.target.size, plane_count) {
       1..=2 => small_search.attempt<2>(scene, plane_count, limit)

@@ -28,6 +28,8 @@ type Search<k> {
 spec fn Search.has_queued_all<k>(self) -> Bool { @frontier.state_count == @states.states().size }
 
 pub fn attempt<k>(scene: Scene, plane_count: PlaneCount, max_states: Size) -> Attempt {
+  claim if result.verdict is :out_of_memory { result.state_count >= max_states }
+
   grid = Grid<1>.new(scene)
   var search = Search {
     layout: Layout {
@@ -51,6 +53,7 @@ pub fn attempt<k>(scene: Scene, plane_count: PlaneCount, max_states: Size) -> At
 simd fn Search.run<k>(edit self, max_states: Size) -> Verdict {
   proved require @has_queued_all()
   claim if result is :impossible { @has_queued_all() and @frontier.is_exhausted() }
+  claim if result is :out_of_memory { @frontier.state_count >= max_states }
 
   simd512.enable()
   var lookahead = Lookahead<k>.new()
