@@ -13,9 +13,8 @@
 - **May scaffolding be more than 255 blocks high?** The rules allow it, but the search can't hold it.
   If nothing else is left to try, it gives up with exit code 3, and doesn't call the scene
   impossible. If 255 were a rule for scaffolding too, that would be exit code 1.
-- **Should `--memory` count what the states really take?** They take less than they're charged for,
-  and far less on a large site. Counting that would solve some scenes that the search gives up on,
-  but tuning had to keep every answer, so the charge for a state is what it was.
+- **Should the search also give up after a time?** Only `--memory` ends it, so the same scene always
+  gets the same answer. On a large site that's crowded with towers, that can take hours.
 
 ## Rules that must always hold
 1. The robot never climbs or drops more than one level in a step, and never leaves the site.
@@ -31,5 +30,8 @@
 - Scaffolding may go on any other column, and may be taller than the finished structure.
 - The robot may cut itself off from the supply point for a while. Some scenes need that.
 - The same scene always gets the same plan, on any number of cores.
-- `--memory` charges each state 24 bytes, plus its heights and 13 bits packed into 8-byte words. A
-  height takes as many bits as the tallest column does, or more once taller scaffolding is tried.
+- On a site of up to 64 columns, `--memory` charges each state 24 bytes, plus its heights and 13 bits
+  packed into 8-byte words. A height takes as many bits as the tallest column does, or more once
+  taller scaffolding is tried.
+- On a larger site, it charges 32 bytes for each state, and 128 for each different cost in either of
+  the search's two orders.

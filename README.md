@@ -49,6 +49,7 @@ NOTES.md has the robot's rules, and what was decided where SPEC.md is silent.
 |-|-|-|-|
 | A town of 32 by 32, with 16 buildings | 46,081 | 0.02 s | 8 MB |
 | A town of 40 by 40, with 25 buildings | 535,633 | 0.15 s | 24 MB |
+| A town of 64 by 64, with 64 buildings | 7,947,514 | 2 s | 144 MB |
 | A hall of 32 by 32, with 64 pillars | 123,609 | 0.5 s | 18 MB |
 | A castle of 64 by 64, whose plan has 1.9 million steps | 10,702 | 0.03 s | 13 MB |
 | 4 by 4, with one tower of 16, which it gives up on under `--memory 128` | 3,355,443 | 0.9 s | 61 MB |
@@ -56,13 +57,14 @@ NOTES.md has the robot's rules, and what was decided where SPEC.md is silent.
 | 64 by 64, with one tower of 255 | 95,276 | 18 s | 63 MB |
 | 4 by 4, with one tower of 200, which it gives up on | 22,369,621 | 8 s | 345 MB |
 
-The first five are among the 18 scenes in test/load.sh, which take about 2 s in all. Those times are
+The first six are among the 20 scenes in test/load.sh, which take about 5 s in all. Those times are
 from four shared cores with AVX-512. Only a long search of a site of up to 64 columns uses more than
 one core.
 
 The search can only call a scene impossible once it has tried every state. So a tower that's too
-tall for its site usually ends with exit code 3, and that can take minutes. A smaller `--memory`
-ends it sooner. That limit covers the search's states, and not its caches or the finished plan.
+tall for its site usually ends with exit code 3, and that can take minutes. On a large site that's
+crowded with towers, a state can take milliseconds, so it can take hours. A smaller `--memory` ends
+it sooner. That limit covers the search's states, and not its caches or the finished plan.
 
 ## What's proved, and what's tested
 **Checked on every run.** Each plan is replayed on a bare site before it's printed. If the search
@@ -83,6 +85,10 @@ accepts a list of steps exactly when:
 
 It's also proved that in such a plan no step of any kind moves the robot by more than a level, and
 that no column is ever dug below the ground.
+
+**Proved: the search keeps millions of states.** On any site, it doesn't give up for lack of memory
+until it has at least 3,000 states for each megabyte of `--memory` (src/planner.stet). That they
+really fit in those megabytes is only measured by hand.
 
 **Proved in parts: "can't be built".** Each of these is proved, but no proof joins them up. So the
 rule as a whole, that a scene is refused only if it has no plan, is only tested.

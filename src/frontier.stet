@@ -32,6 +32,7 @@ pub type Frontier {
   order: Order = :least_work,
 }
   claim @closed.size == @state_count.ceil_div(64)
+  claim every queue in @queues { queue.cost_count() <= @state_count }
   claim every id: StateId {
     if id / 64 < @closed.size and is_set(@closed, id) {
       id < @state_count
@@ -49,6 +50,13 @@ pub spec fn Frontier.is_exhausted(self) -> Bool {
 }
 
 pub fn Frontier.new() -> Frontier { Frontier {} }
+
+// Returns how many different costs there have been, in each order together.
+pub inline fn Frontier.cost_count(self) -> Int {
+  claim result <= 2 * @state_count
+
+  @queues[0].cost_count() + @queues[1].cost_count()
+}
 
 // Adds the state with the next id.
 pub inline fn Frontier.open(edit self, state_costs: Costs) {

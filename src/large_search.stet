@@ -23,8 +23,14 @@ type Search<n> {
 
 spec fn Search.has_queued_all<n>(self) -> Bool { @frontier.state_count == @tree.size() }
 
+// Each different cost has a stack in its queue, which is charged as this many states. That matters
+// on a large site, where a million states in a row can each have a new cost in both orders.
+const states_per_cost = 4
+
+pub const max_charge = 1 + 2 * states_per_cost
+
 pub fn attempt<n>(scene: Scene, plane_count: PlaneCount, max_states: Size) -> Attempt {
-  claim if result.verdict is :out_of_memory { result.state_count >= max_states }
+  claim if result.verdict is :out_of_memory { max_charge * result.state_count >= max_states }
 
   grid = Grid<n>.new(scene)
   var start = Cursor {
@@ -49,7 +55,7 @@ simd fn Search.run<n>(edit self, edit cursors: [Cursor<n>; 2], max_states: Size)
   proved require every cursor in cursors { cursor.site.is_on(@grid) }
   proved require @has_queued_all()
   claim if result is :impossible { @has_queued_all() and @frontier.is_exhausted() }
-  claim if result is :out_of_memory { @frontier.state_count >= max_states }
+  claim if result is :out_of_memory { max_charge * @frontier.state_count >= max_states }
 
   var jobs = List<Job>()
   while @frontier.next_turn() is some(turn) {
@@ -65,7 +71,8 @@ simd fn Search.run<n>(edit self, edit cursors: [Cursor<n>; 2], max_states: Size)
       return :found(jobs)
     }
 
-    if @frontier.state_count >= max_states { return :out_of_memory }
+    charge = @frontier.state_count + states_per_cost * @frontier.cost_count()
+    if charge >= max_states { return :out_of_memory }
     cursor.site.settle(@grid, @tree.robot(turn.id))
     @sketcher.update(@grid, edit cursor.sketch, cursor.site.terrain.planes(), cursor.site.climbable)
     if not @expand(edit cursor, turn) { @frontier.close(turn.id) }

@@ -141,7 +141,12 @@ pub data Answer { verdict: Verdict, state_count: Int, met_ceiling: Bool }
 
 data State { world: World, parent: Int, costs: [Int; 2], is_closed: Bool = false }
 
-type Search { scene: Scene, states: List<State> = [], seen: Set<World> = Set() }
+type Search {
+  scene: Scene,
+  states: List<State> = [],
+  seen: Set<World> = Set(),
+  costs_seen: Set<(Int, Int)> = Set(),
+}
 
 fn Search.add(edit self, world: World, parent: Int) -> [Int; 2]? {
   if @seen.has(world) { return none }
@@ -153,6 +158,7 @@ fn Search.add(edit self, world: World, parent: Int) -> [Int; 2]? {
   next = if ramps.out_of_reach == 0 { 0 } else { ramps.first_blocks else (1 << 24) }
   costs = [common + 2 * ramps.blocks, common + 2 * next + (ramps.out_of_reach << 32)]
   @states.push(State { world, parent, costs })
+  for order, cost in costs { @costs_seen.add((order, cost)) }
   costs
 }
 
@@ -237,7 +243,8 @@ pub fn attempt(scene: Scene, ceiling: Int, max_states: Int) -> Answer {
       return Answer { verdict: :found(search.steps_from(id)), state_count, met_ceiling }
     }
 
-    if state_count >= max_states {
+    for_costs = if scene.target.size > 64 { 4 * search.costs_seen.size } else { 0 }
+    if state_count + for_costs >= max_states {
       return Answer { verdict: :out_of_memory, state_count, met_ceiling }
     }
 

@@ -72,9 +72,12 @@ pub spec fn Queue.holds(self, id: Int) -> Bool {
 
 pub fn Queue.new() -> Queue { Queue {} }
 
+pub inline fn Queue.cost_count(self) -> Size { @stacks.size }
+
 // Each id has to be greater than all those before it.
 pub inline fn Queue.push(edit self, cost: Int, id: StateId) {
   claim every other: Int { @holds(other) == (other == id or (old self).holds(other)) }
+  claim @cost_count() <= (old self).cost_count() + 1
 
   slot = (u64(cost) *% 0x9e37_79b9_7f4a_7c15) >> (64 - recent_bits)
   if @recent[slot].cost != cost { @recent[slot] = @look_up(cost) }
@@ -86,6 +89,7 @@ pub inline fn Queue.push(edit self, cost: Int, id: StateId) {
 
 fn Queue.look_up(edit self, cost: Int) -> Entry {
   claim every id: Int { @holds(id) == (old self).holds(id) }
+  claim @cost_count() <= (old self).cost_count() + 1
 
   stack = @stack_for.get_or_insert(cost, @stacks.size)
   if stack == @stacks.size { @stacks.push(Stack { cost }) }
@@ -96,6 +100,8 @@ pub data Best { id: StateId, cost: Int }
 
 // Returns the newest of the cheapest states that aren't closed. It stays in the queue until it is.
 pub inline fn Queue.best(edit self, is_closed: fn(StateId) -> Bool) -> Best? {
+  claim @cost_count() == (old self).cost_count()
+
   // It drops only closed states, and comes back empty only if there are no others.
   claim every id: StateId {
     if @holds(id) { (old self).holds(id) }

@@ -41,15 +41,22 @@ pub fn find_jobs(scene: Scene, memory: Megabytes) -> Outcome {
   }
 }
 
-// A state is charged for its packed heights and robot, and for its share of the table and queues.
-// It really takes less, but this decides when the search gives up.
+// A state is charged for the most that it can take, with its share of the table and queues. Only a
+// small site's state has its heights.
 fn max_states(scene: Scene, plane_count: PlaneCount, memory: Megabytes) -> Size {
-  (memory << 20) / (8 * (plane_count * scene.target.size + 13).ceil_div(64) + 24)
+  claim result >= (if scene.target.size <= 64 { 10_000 } else { 32_000 }) * memory
+
+  size = scene.target.size
+  words = if size <= 64 { (plane_count * size + 13).ceil_div(64) } else { 1 }
+  (memory << 20) / (8 * words + 24)
 }
 
 // Each size of board and of key gets its own machine code.
 fn attempt(scene: Scene, plane_count: PlaneCount, limit: Size) -> Attempt {
-  claim if result.verdict is :out_of_memory { result.state_count >= limit }
+  claim if result.verdict is :out_of_memory {
+    (if scene.target.size <= 64 { 1 } else { large_search.max_charge }) * result.state_count
+      >= limit
+  }
 
   match scene.target.size.ceil_div(64) {
     1 => match keys.words_needed(scene.target.size, plane_count) {

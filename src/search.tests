@@ -167,5 +167,14 @@ test "a search remembers that it met the ceiling, on each size of site" {
 
 test "the memory is charged for each state as NOTES.md says" {
   expect max_states(model.flat_scene(4, 4), 5, 128) == 3_355_443
-  expect max_states(model.flat_scene(64, 64), 8, 1024) == 260_111
+  expect max_states(model.flat_scene(8, 8), 8, 1024) == 11_184_810
+  expect max_states(model.flat_scene(13, 5), 1, 1024) == 33_554_432
+  expect max_states(model.flat_scene(64, 64), 8, 1024) == 33_554_432
+}
+
+test "a large site whose states all have different costs is charged for those too" {
+  var stairs = model.flat_scene(64, 64)
+  for column, edit height in stairs.target { height = u8(column % 64 + column / 64) }
+  expect find_jobs(stairs, 1)
+    == Outcome { verdict: :out_of_memory, state_count: (1 << 20).ceil_div(32 + 2 * 128) }
 }
