@@ -47,6 +47,13 @@ test "bad input exits with 2" with scenarios {
   })
 }
 
+test "rows that end in a carriage return alone aren't run together" with scenarios {
+  with_tool(() => {
+    expect run_command("", input: each("S .\r. 2\r", "S . .\r3 . .\r", "S 1 # front\r1 2 # back\r"))
+      == refusal(2, "line 1: a line has to end with LF or CR LF, and not CR alone")
+  })
+}
+
 test "a scene that can't be built exits with 1" with scenarios {
   with_tool(() => {
     expect run_command("", input: "S . 3") == refusal(1, "this scene can't be built")
