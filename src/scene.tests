@@ -1,3 +1,5 @@
+import ./helpers { drawing_of, random_scene }
+
 test "a scene is read row by row" {
   expect Scene.parse(". 2 0\n12 S 255\n")
     == Scene { width: 3, rows: 2, supply: 4, target: [0, 2, 0, 12, 0, 255] }
@@ -40,4 +42,29 @@ table Piece | text: Str {
 
 test "no text makes the reader panic" (pieces: List<Piece>, ending: Text) {
   _ = Scene.parse(pieces.map(piece => piece.text).join("") + ending) catch _ { return }
+}
+
+table LineEnd | text: Str {
+  lf          | "\n"
+  cr_lf       | "\r\n"
+  cr_cr_lf    | "\r\r\n"
+  lf_cr       | "\n\r"
+  cr          | "\r"
+}
+
+data RowEnd { has_comment: Bool, line_end: LineEnd }
+
+test "however its rows end, a scene is never read as another" (seed: u64, ends: [RowEnd; 3]) {
+  scene = random_scene(seed, 2, ends.size, 255, 50)
+  var text = ""
+  for y, row in drawing_of(scene).lines() {
+    text.add("{row}{if ends[y].has_comment { " # 1" } else { "" }}{ends[y].line_end.text}")
+  }
+
+  parsed = Scene.parse(text) catch _ {
+    expect ends.any(end => end.line_end is :cr)
+    return
+  }
+
+  expect parsed == scene
 }
