@@ -24,7 +24,7 @@ checked: blocks 2, scaffolding 1, steps walked 4, states 5
 ```
 
 A scene has a line for each row, and a word for each column: its finished height, `.` for bare
-ground, or `S` for the supply point. A `#` begins a comment.
+ground, or `S` for the supply point. A `#` begins a comment. Lines end with LF or CR LF.
 
 ```
 $ tmp/main examples/castle.txt > plan.txt

@@ -13,6 +13,7 @@ pub data Scene { width: Side, rows: Side, supply: Column, target: List<u8> }
 
 pub table Problem | message: Str {
   bad_column      | "expected a height from 0 to 255, a period or S"
+  bad_line_end    | "a line has to end with LF or CR LF, and not CR alone"
   uneven_row      | "this row isn't as long as the first"
   too_large       | "a scene can have at most 64 rows of 64 columns"
   second_supply   | "there's already a supply point"
@@ -34,10 +35,11 @@ pub fn Scene.parse(text: Str) -> Scene {
   lines = text.lines()
   for index, content in lines {
     invariant has_read(all_words(lines[..index]), target, supply)
-    invariant have_width(lines[..index], width)
+    invariant have_width(lines[..index], width) and are_single(lines[..index])
     invariant target.size == width * rows and (width == 0) == (rows == 0)
 
     line = index + 1
+    if content.trim().has('\r') { fail ParseError { line, problem: :bad_line_end } }
     words = content.cut('#').0.words().list()
     spec earlier = all_words(lines[..index])
     prove words == words_of(content)
@@ -76,7 +78,14 @@ fn parse_height(word: Str) -> u8? {
 // What a text means.
 
 pub spec fn draws(lines: [Str], scene: Scene) -> Bool {
-  have_width(lines, scene.width) and has_read(all_words(lines), scene.target, scene.supply)
+  are_single(lines)
+    and have_width(lines, scene.width)
+    and has_read(all_words(lines), scene.target, scene.supply)
+}
+
+// A CR with text on both sides was meant to end a line.
+spec fn are_single(lines: [Str]) -> Bool {
+  every line in lines { not line.trim().has('\r') }
 }
 
 spec fn have_width(lines: [Str], width: Int) -> Bool {
