@@ -101,7 +101,7 @@ rule as a whole, that a scene is refused only if it has no plan, is only tested.
 | A small site's key unpacks to the heights and the robot that were packed, so different states have different keys. That supposes that packing is told the column's true height, and that the result fits. | keys |
 | The stores lose and change no state, and turn one away only if they already have it. | store, tree |
 | A search runs out of states only when every one that it stored has been queued, and then closed. | queue, frontier, both searches |
-| A scene is refused only after a search that ran out of states, and reported no placement as too high. | main |
+| A scene is refused only after a search of that scene ran out of states, and reported no placement as too high. | main, search |
 
 The proofs are about calls that return, so they don't rule out a panic or a search that never ends.
 
@@ -109,7 +109,8 @@ The proofs are about calls that return, so they don't rule out a panic or a sear
 - That a plan is found when there is one. The planner is compared with a plain model of the robot on
   every target up to 4 high, on sites of 5 by 1, 2 by 2 and 3 by 2, and on a walled yard in 13 by 5.
   Walled yards in sites of up to 64 by 64 are refused after just as many states as the model has.
-- What joins the parts above: that a search expands the state that it stored, stores every choice's
+- What joins the parts above: that a search starts from the finished structure, expands the state
+  that it stored, stores every choice's
   result before it closes that state, works out where each leaves the robot, reports every placement
   that was too high, and knows a bare site. Those are compared with the model, and with a plain
   planner (src/plain.tests), whose long searches end in plans, refusals and giving up.

@@ -30,6 +30,7 @@ const states_per_cost = 4
 pub const max_charge = 1 + 2 * states_per_cost
 
 pub fn attempt<n>(scene: Scene, plane_count: PlaneCount, max_states: Size) -> Attempt {
+  claim if result.verdict is :impossible { last Search.run returned :impossible }
   claim if result.verdict is :out_of_memory { max_charge * result.state_count >= max_states }
 
   grid = Grid<n>.new(scene)

@@ -53,12 +53,15 @@ fn run(options: Options) {
     }
   }
 
-  // A scene is refused only by a search that ran out of states, with no placement left out for
-  // being too high.
+  // A scene is refused only by a search of it that ran out of states, with no placement left out
+  // for being too high.
   claim if fails Failure { reason: :impossible, .. } {
-    last search.attempt returned attempt
-      and attempt.verdict is :impossible
-      and not attempt.met_ceiling
+    any io.Reader.read_all(_, _) returned input {
+      last search.attempt(searched, _, _) returned attempt
+        and draws(input.utf8_lossy().lines(), searched)
+        and attempt.verdict is :impossible
+        and not attempt.met_ceiling
+    }
   }
 
   // Nothing is printed for a scene that has no plan.

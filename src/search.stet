@@ -53,6 +53,12 @@ fn max_states(scene: Scene, plane_count: PlaneCount, memory: Megabytes) -> Size 
 
 // Each size of board and of key gets its own machine code.
 fn attempt(scene: Scene, plane_count: PlaneCount, limit: Size) -> Attempt {
+  // The answer is always that of a search of this scene.
+  claim (last small_search.attempt(small, _, _) returned own and small == scene and own == result)
+    or (last large_search.attempt(large, _, _) returned other
+      and large == scene
+      and other == result)
+
   claim if result.verdict is :out_of_memory {
     (if scene.target.size <= 64 { 1 } else { large_search.max_charge }) * result.state_count
       >= limit

@@ -28,6 +28,7 @@ type Search<k> {
 spec fn Search.has_queued_all<k>(self) -> Bool { @frontier.state_count == @states.states().size }
 
 pub fn attempt<k>(scene: Scene, plane_count: PlaneCount, max_states: Size) -> Attempt {
+  claim if result.verdict is :impossible { last Search.run returned :impossible }
   claim if result.verdict is :out_of_memory { result.state_count >= max_states }
 
   grid = Grid<1>.new(scene)
