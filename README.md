@@ -70,11 +70,12 @@ it sooner. That limit covers the search's states, and not its caches or the fini
 **Checked on every run.** Each plan is replayed on a bare site before it's printed. If the search
 ever made a bad one, the program would stop with a panic, and print no plan.
 
-**Proved: the plan that you're shown builds the scene that you wrote.** A run that succeeds has
-printed one checked plan and nothing else, for the scene that its input draws. A run that refuses a
-scene or gives up prints no plan (src/main.stet). The reader accepts just the texts that draw a
-scene, and gives each column the height that's written for it (src/scene.stet). The printer writes
-each step in order, with its own verb and x,y (src/report.stet). The check, in src/plan.stet,
+**Proved: the plan that you're shown builds the scene that you wrote.** Given a valid command line
+that doesn't ask for help, a run that exits with 0 has printed one checked plan and nothing else,
+for the scene that its input draws. It exits with 1 just when it refuses the scene. A run that
+refuses a scene or gives up prints no plan (src/main.stet). The reader accepts just the texts that
+draw a scene, and gives each column the height that's written for it (src/scene.stet). The printer
+writes each step in order, with its own verb and x,y (src/report.stet). The check, in src/plan.stet,
 accepts a list of steps exactly when:
 - the robot walks only to a neighboring column on the site, at most one level up or down;
 - it places and removes blocks only on a neighboring column, from the proper height, and places
@@ -110,17 +111,18 @@ The proofs are about calls that return, so they don't rule out a panic or a sear
   every target up to 4 high, on sites of 5 by 1, 2 by 2 and 3 by 2, and on a walled yard in 13 by 5.
   Walled yards in sites of up to 64 by 64 are refused after just as many states as the model has.
 - What joins the parts above: that a search starts from the finished structure, expands the state
-  that it stored, stores every choice's
-  result before it closes that state, works out where each leaves the robot, reports every placement
-  that was too high, and knows a bare site. Those are compared with the model, and with a plain
-  planner (src/plain.tests), whose long searches end in plans, refusals and giving up.
+  that it stored, stores every choice's result before it closes that state, works out where each
+  leaves the robot, reports every placement that was too high, and knows a bare site. Those are
+  compared with the model, and with a plain planner (src/plain.tests), whose long searches end in
+  plans, refusals and giving up.
 - That a search which met its height limit is run again with a higher one. On sites of up to 64 by
   64, it then has just as many states as the model.
 - That the caches and the other shortcuts change no answer, and that no state is stored twice. Plans,
   sketches and numbers of states are compared with the plain planner's, and the plans for
   test/load.sh with checksums.
 - That the answer is the same with `STET_CORES` at 1, 2, 3, 4 and 8 (test/cores.sh).
-- The exit codes, the messages and the summary, and that the input comes from the file that's named.
+- The other exit codes, the messages and the summary, and that the input comes from the file that's
+  named.
 - That 64 MB has room for two million states of a small scene.
 
 src/ground.stet has the terms that the claims about walking use, and src/proofs/ has the lemmas.

@@ -86,6 +86,17 @@ fn run(options: Options) {
 }
 
 fn main() -> u8 {
+  // Once the command line has been read, it exits with 0 only for a plan, and with 1 only for a
+  // scene that can't be built.
+  claim if cli.read returned _ {
+    (result == 0) == (run returned _)
+      and (result == 1) == (run failed Failure { reason: :impossible, .. })
+  }
+
+  // All that it prints is the help, or what one run does.
+  claim run.calls.size <= 1
+  claim never uses Stdout except [cli.read, cli.report, run]
+
   options = cli.read<Options>("climb") catch e { return cli.report(e) }
   run(options) catch failure {
     return io.report(failure.reason.exit_code, "climb: {system.unquoted_line(failure.message)}")
