@@ -7,9 +7,12 @@
   neighbor that's as high as the column it stands on, and removes one from a neighbor that's one
   higher. Neighbors share a side, so there are no diagonals.
 - **Does the plan have to be the shortest?** The spec doesn't say so, and it isn't always. The
-  search prefers little scaffolding, and doesn't count the walking.
+  search prefers little scaffolding, and doesn't count the walking. On a cramped site it can be far
+  from the least: one of 5 by 6, with 83 blocks, gets 74,298 blocks of scaffolding.
 - **How large can a scene be?** The spec gives no size, and bitboards need one. A scene has at most
   64 rows of 64 columns, each at most 255 blocks high.
+- **How large can a scene's file be?** Comments have no limit, so the input is read whole before it's
+  checked. A wrong file can take 17 times its size in memory, and an endless one takes all there is.
 - **May scaffolding be more than 255 blocks high?** The rules allow it, but the search can't hold it.
   If nothing else is left to try, it gives up with exit code 3, and doesn't call the scene
   impossible. If 255 were a rule for scaffolding too, that would be exit code 1.

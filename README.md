@@ -57,7 +57,7 @@ NOTES.md has the robot's rules, and what was decided where SPEC.md is silent.
 | 64 by 64, with one tower of 255 | 95,276 | 18 s | 63 MB |
 | 4 by 4, with one tower of 200, which it gives up on | 22,369,621 | 8 s | 345 MB |
 
-The first six are among the 20 scenes in test/load.sh, which take about 5 s in all. Those times are
+The first six are among the 20 scenes in test/load.sh, which take under 10 s in all. Those times are
 from four shared cores with AVX-512. Only a long search of a site of up to 64 columns uses more than
 one core.
 
