@@ -67,6 +67,8 @@ fn run(options: Options) {
   // Nothing is printed for a scene that has no plan.
   claim if fails Failure { reason: :impossible | :bad_input | :gave_up, .. } { io.printed() == "" }
 
+  claim before planner.solve(_, memory) { memory == options.memory }
+
   scene = read_scene(options.file)
   solution = planner.solve(scene, options.memory) catch e {
     fail match e {

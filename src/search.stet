@@ -41,8 +41,8 @@ pub fn find_jobs(scene: Scene, memory: Megabytes) -> Outcome {
   }
 }
 
-// A state is charged for the most that it can take, with its share of the table and queues. Only a
-// small site's state has its heights.
+// A state is charged for the most that it can take, with its share of the table and queues. A small
+// site's state has its packed heights. A large site's has a job, which needs less than a word.
 fn max_states(scene: Scene, plane_count: PlaneCount, memory: Megabytes) -> Size {
   claim result >= (if scene.target.size <= 64 { 10_000 } else { 32_000 }) * memory
 
