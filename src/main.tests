@@ -1,5 +1,5 @@
 // These tests run the real main on a simulated machine.
-import server/scenarios { CommandResult, run_command, start_command }
+import server/scenarios { CommandResult, run_command, start_command, write_file }
 import ./helpers { dead_end_stairs, drawing_of }
 
 fn with_tool(commands: fn()) {
@@ -51,6 +51,40 @@ test "rows that end in a carriage return alone aren't run together" with scenari
   with_tool(() => {
     expect run_command("", input: each("S .\r. 2\r", "S . .\r3 . .\r", "S 1 # front\r1 2 # back\r"))
       == refusal(2, "line 1: a line has to end with LF or CR LF, and not CR alone")
+  })
+}
+
+// Adds a comment, to make a text of just so many bytes.
+fn padded(text: Str, size: Int) -> Text { "{text}#".pad_end(size, 'x') }
+
+// The scene is given both as a file and on standard input, and has to get the same answer.
+fn run_on(input: [u8]) -> CommandResult {
+  write_file("scene.txt", input)
+  result = run_command("scene.txt")
+  expect run_command("", input: input) == result
+  result
+}
+
+test "a scene may have 1,048,576 bytes, and no more" with scenarios {
+  with_tool(() => {
+    expect run_on(padded("S 1", 1_048_576)) == CommandResult {
+      stdout: "fetch\nplace 1,0\n",
+      stderr: "checked: blocks 1, scaffolding 0, steps walked 0, states 2\n",
+    }
+
+    expect run_on(padded("S 1", 1_048_577)) == refusal(2, "the scene is larger than 1 MB")
+  })
+}
+
+test "an input that's too large is refused for that, whatever it holds" with scenarios {
+  with_tool(() => {
+    input = each(
+      "\n".repeat(1_048_577),
+      padded("S x\n1\n", 1_048_577),
+      padded("S 1 # {"é".repeat(1000)}", 1_048_577 - 1000),  // pad_end counts characters
+      padded("S 1", 1_048_575) + "\n1 1",                    // all but the last row would fit
+    )
+    expect run_on(input) == refusal(2, "the scene is larger than 1 MB")
   })
 }
 

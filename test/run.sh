@@ -26,5 +26,13 @@ expect_text err 'blocks 2, scaffolding 1'
 expect_exit 2 "$PROGRAM" missing
 expect_text err 'no such file or folder'
 
+# An endless input is refused. If it were read on, STET_MEMORY would stop that with another code.
+yes '' | expect_exit 2 env STET_MEMORY=64M "$PROGRAM"
+expect_text err 'climb: the scene is larger than 1 MB'
+yes 'S 1' | expect_exit 2 env STET_MEMORY=64M "$PROGRAM" /dev/stdin
+expect_text err 'climb: the scene is larger than 1 MB'
+expect_exit 2 env STET_MEMORY=64M "$PROGRAM" /dev/zero
+expect_text err 'climb: the scene is larger than 1 MB'
+
 expect_exit 0 "$PROGRAM" --help
 expect_text out usage
