@@ -67,6 +67,12 @@ fn run(options: Options) {
   // Nothing is printed for a scene that has no plan.
   claim if fails Failure { reason: :impossible | :bad_input | :gave_up, .. } { io.printed() == "" }
 
+  // Whatever the input is, it's read once, and only as far as it takes to see that it's over 1 MB.
+  claim before io.Reader.read_all(_, max_bytes) { max_bytes == 1_048_576 }
+  claim io.Reader.read_all.calls.size <= 1
+  claim never uses files except [io.reader_or_stdin, io.Reader.read_all]
+  claim never uses Stdin except [io.reader_or_stdin, io.Reader.read_all]
+
   claim before planner.solve(_, memory) { memory == options.memory }
 
   scene = read_scene(options.file)
