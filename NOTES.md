@@ -11,8 +11,6 @@
   from the least: one of 5 by 6, with 83 blocks, gets 74,298 blocks of scaffolding.
 - **How large can a scene be?** The spec gives no size, and bitboards need one. A scene has at most
   64 rows of 64 columns, each at most 255 blocks high.
-- **How large can a scene's file be?** Comments have no limit, so the input is read whole before it's
-  checked. A wrong file can take 17 times its size in memory, and an endless one takes all there is.
 - **May scaffolding be more than 255 blocks high?** The rules allow it, but the search can't hold it.
   If nothing else is left to try, it gives up with exit code 3, and doesn't call the scene
   impossible. If 255 were a rule for scaffolding too, that would be exit code 1.
@@ -27,8 +25,11 @@
    returned, and the robot is back on the ground.
 5. I'm never shown a plan that hasn't been checked against those rules.
 6. I'm told that my scene can't be built only if it really can't.
+7. I never get a plan for just the first part of my file.
 
 ## Other rules
+- **Decided by the owner:** an input has at most 1,048,576 bytes. A larger one is refused for its
+  size, whatever else is wrong in it, and isn't read to its end.
 - Nothing is ever placed on the supply point, even for a while.
 - Scaffolding may go on any other column, and may be taller than the finished structure.
 - The robot may cut itself off from the supply point for a while. Some scenes need that.

@@ -24,7 +24,8 @@ checked: blocks 2, scaffolding 1, steps walked 4, states 5
 ```
 
 A scene has a line for each row, and a word for each column: its finished height, `.` for bare
-ground, or `S` for the supply point. A `#` begins a comment. Lines end with LF or CR LF.
+ground, or `S` for the supply point. A `#` begins a comment. Lines end with LF or CR LF. The
+whole text can have up to 1 MB, which is 1,048,576 bytes, comments included.
 
 ```
 $ tmp/main examples/castle.txt > plan.txt
@@ -86,6 +87,9 @@ accepts a list of steps exactly when:
 
 It's also proved that in such a plan no step of any kind moves the robot by more than a level, and
 that no column is ever dug below the ground.
+
+**Proved: a wrong file isn't read to its end.** The input is read once, by a library call that stops
+just past 1 MB, and a plan comes only from a call that got all of it (src/main.stet).
 
 **Proved: the search keeps millions of states.** On any site, it doesn't give up for lack of memory
 until it has at least 3,000 states for each megabyte of `--memory` (src/planner.stet). That they

@@ -30,10 +30,13 @@ fn gave_up(state_count: Int, why: Str) -> Failure {
   Failure { reason: :gave_up, message: "gave up after {state_count.with_commas()} states: {why}" }
 }
 
+const max_scene_bytes = 1 << 20
+
 fn read_scene(file: cli.FileOrDash?) -> Scene {
   path = if file is some(named) { named.path() } else { none }
-  bytes = io.reader_or_stdin(path).read_all() catch e {
-    fail Failure { reason: :bad_input, message: "{e}" }
+  bytes = io.reader_or_stdin(path).read_all(max_scene_bytes) catch e {
+    message = if e.reason is :too_large { "the scene is larger than 1 MB" } else { "{e}" }
+    fail Failure { reason: :bad_input, message }
   }
 
   Scene.parse(bytes.utf8_lossy()) catch e {
