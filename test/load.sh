@@ -37,5 +37,5 @@ expect_plan 'castle' 1048292190 10,702
 
 scene=cramped
 code=0
-cramped | "$PROGRAM" --memory 128 > out 2> err || code=$?
+cramped 16 | "$PROGRAM" --memory 128 > out 2> err || code=$?
 expect_equal "$code $(sed 's/.*after \([0-9,]*\) states.*/\1/' err)" "3 3,355,443"

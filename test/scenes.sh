@@ -43,5 +43,9 @@ castle() {
 }
 
 cramped() {
-  draw 4 1 'h[2, 2] = 16'
+  draw 4 1 "h[2, 2] = $1"
+}
+
+pillars() {
+  draw "$1" 1 "for (y = 1; y < side; y += 2) for (x = 1; x < side; x += 2) h[x, y] = $2"
 }

@@ -1,0 +1,24 @@
+#!/bin/sh
+# Runs the built program, $PROGRAM, against the real clock, on scenes that would take far longer
+# than they're given.
+set -eu
+. "$(dirname "$0")/scenes.sh"
+
+now_ms() { echo $(($(date +%s%N) / 1000000)); }
+
+# Takes the seconds to allow, and a command that draws a scene.
+expect_time_out() {
+  $2 > scene.txt
+  start=$(now_ms)
+  code=0
+  timeout $(($1 + 10)) "$PROGRAM" scene.txt --seconds "$1" > out 2> err || code=$?
+  late=$(($(now_ms) - start - 1000 * $1))
+  [ "$code" = 3 ] && [ ! -s out ] || { echo "$2: exit code $code: $(cat err)"; exit 1; }
+  grep -qx 'climb: gave up after [0-9,]* states: time ran out, so try more --seconds, or more bare ground for ramps' err \
+    || { echo "$2: $(cat err)"; exit 1; }
+  [ "$late" -ge 0 ] && [ "$late" -le 2000 ] || { echo "$2: gave up $late ms late"; exit 1; }
+}
+
+expect_time_out 1 'pillars 16 40'
+expect_time_out 2 'pillars 64 30'
+expect_time_out 1 'cramped 15'
