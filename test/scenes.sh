@@ -49,3 +49,17 @@ cramped() {
 pillars() {
   draw "$1" 1 "for (y = 1; y < side; y += 2) for (x = 1; x < side; x += 2) h[x, y] = $2"
 }
+
+# A slope with pillars on it. Takes the side, a seed, and how far a pillar may stand above the slope.
+hillside() {
+  draw "$1" "$2" "for (y = 0; y < side; y++) for (x = 0; x < side; x++) {
+    h[x, y] = x + y + (x % 2 && y % 2 ? between(2, $3) : 0)
+  }"
+}
+
+# A tower on every fifth column or so. Takes the side, a seed, and the greatest height.
+thicket() {
+  draw "$1" "$2" "for (y = 0; y < side; y++) for (x = 0; x < side; x++) {
+    if (x + y > 2 && between(1, 5) == 1) h[x, y] = between(2, $3)
+  }"
+}

@@ -22,3 +22,19 @@ expect_time_out() {
 expect_time_out 1 'pillars 16 40'
 expect_time_out 2 'pillars 64 30'
 expect_time_out 1 'cramped 15'
+
+# Each size of large board, with towers that make its states slow.
+for side in 16 32 44 64; do
+  expect_time_out 1 "thicket $side 2 255"
+done
+
+# Here the ramps of a single state take many seconds to sketch.
+for seed in 1 2 3; do
+  expect_time_out 1 "hillside 64 $seed 35"
+done
+
+# And here one core takes seconds over a single batch of the states that are worked out ahead.
+export STET_CORES=1
+for seed in 1 5 6; do
+  expect_time_out 3 "thicket 8 $seed 45"
+done
