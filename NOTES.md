@@ -7,15 +7,9 @@
   neighbor that's as high as the column it stands on, and removes one from a neighbor that's one
   higher. Neighbors share a side, so there are no diagonals.
 - **Does the plan have to be the shortest?** The spec doesn't say so, and it isn't always. The
-  search prefers little scaffolding, and doesn't count the walking. On a cramped site it can be far
-  from the least: one of 5 by 6, with 83 blocks, gets 74,298 blocks of scaffolding.
+  search prefers little scaffolding, and doesn't count the walking.
 - **How large can a scene be?** The spec gives no size, and bitboards need one. A scene has at most
   64 rows of 64 columns, each at most 255 blocks high.
-- **May scaffolding be more than 255 blocks high?** The rules allow it, but the search can't hold it.
-  If nothing else is left to try, it gives up with exit code 3, and doesn't call the scene
-  impossible. If 255 were a rule for scaffolding too, that would be exit code 1.
-- **Should the search also give up after a time?** Only `--memory` ends it, so the same scene always
-  gets the same answer. On a large site that's crowded with towers, that can take hours.
 
 ## Rules that must always hold
 1. The robot never climbs or drops more than one level in a step, and never leaves the site.
@@ -26,10 +20,22 @@
 5. I'm never shown a plan that hasn't been checked against those rules.
 6. I'm told that my scene can't be built only if it really can't.
 7. I never get a plan for just the first part of my file.
+8. Running out of time is never reported as "can't be built", and never leaves me part of a plan.
+9. The clock decides only whether I get an answer. Any plan that's printed for a scene is the same
+   one, whatever `--seconds` is and however fast the machine.
 
 ## Other rules
 - **Decided by the owner:** an input has at most 1,048,576 bytes. A larger one is refused for its
   size, whatever else is wrong in it, and isn't read to its end.
+- **Decided by the owner:** the search gives up after `--seconds`, no sooner, and within about two
+  seconds more. That's time on the clock from when the scene has been read, for all tries together.
+  A way that has been found is checked and printed whole, however long that takes.
+- **Decided by the owner:** scaffolding has no rule of 255. The search can't hold any taller, so if
+  nothing else is left to try it gives up with exit code 3, and doesn't call the scene impossible.
+- **Decided by the owner:** a very wasteful plan for a rare cramped scene is acceptable for now. One
+  of 5 by 6, with 83 blocks, gets 74,298 blocks of scaffolding.
+- The number of states in a message or a summary is that of the last try, since each try with taller
+  scaffolding starts afresh.
 - Nothing is ever placed on the supply point, even for a while.
 - Scaffolding may go on any other column, and may be taller than the finished structure.
 - The robot may cut itself off from the supply point for a while. Some scenes need that.

@@ -1,6 +1,7 @@
 // The search, for a site of more than one word. There a state has many results, and sketching them
 // is most of the work.
 import ./board { Grid }
+import ./deadline { Deadline, OutOfTime }
 import ./frontier { Costs, Frontier, Turn, costs }
 import ./queue { StateId }
 import ./ramps { Sketch, Sketcher }
@@ -18,6 +19,7 @@ type Search<n> {
   tree: Tree,
   frontier: Frontier = Frontier.new(),
   sketcher: Sketcher<n>,
+  deadline: Deadline,
   met_ceiling: Bool = false,
 }
 
@@ -29,7 +31,12 @@ const states_per_cost = 4
 
 pub const max_charge = 1 + 2 * states_per_cost
 
-pub fn attempt<n>(scene: Scene, plane_count: PlaneCount, max_states: Size) -> Attempt {
+pub fn attempt<n>(
+  scene: Scene,
+  plane_count: PlaneCount,
+  max_states: Size,
+  deadline: Deadline,
+) -> Attempt {
   claim if result.verdict is :impossible { last Search.run returned :impossible }
   claim if result.verdict is :out_of_memory { max_charge * result.state_count >= max_states }
 
@@ -43,20 +50,23 @@ pub fn attempt<n>(scene: Scene, plane_count: PlaneCount, max_states: Size) -> At
     grid,
     tree: Tree.new(scene.target.size, start.site.robot, max_states + 2 * scene.target.size),
     sketcher: Sketcher<n>.new(),
+    deadline,
   }
 
   search.sketcher.update(grid, edit start.sketch, start.site.terrain.planes(), start.site.climbable)
   search.frontier.open(costs(start.site.terrain.block_count, false, start.sketch.estimate))
   var cursors = [start, start]
-  verdict = search.run(edit cursors, max_states)
+  verdict = search.run(edit cursors, max_states) catch OutOfTime(_) { :out_of_time }
   Attempt { verdict, state_count: search.frontier.state_count, met_ceiling: search.met_ceiling }
 }
 
 simd fn Search.run<n>(edit self, edit cursors: [Cursor<n>; 2], max_states: Size) -> Verdict {
   proved require every cursor in cursors { cursor.site.is_on(@grid) }
   proved require @has_queued_all()
-  claim if result is :impossible { @has_queued_all() and @frontier.is_exhausted() }
-  claim if result is :out_of_memory { max_charge * @frontier.state_count >= max_states }
+  claim if succeeds and result is :impossible { @has_queued_all() and @frontier.is_exhausted() }
+  claim if succeeds and result is :out_of_memory {
+    max_charge * @frontier.state_count >= max_states
+  }
 
   var jobs = List<Job>()
   while @frontier.next_turn() is some(turn) {
@@ -74,6 +84,7 @@ simd fn Search.run<n>(edit self, edit cursors: [Cursor<n>; 2], max_states: Size)
 
     charge = @frontier.state_count + states_per_cost * @frontier.cost_count()
     if charge >= max_states { return :out_of_memory }
+    @deadline.check()
     cursor.site.settle(@grid, @tree.robot(turn.id))
     @sketcher.update(@grid, edit cursor.sketch, cursor.site.terrain.planes(), cursor.site.climbable)
     if not @expand(edit cursor, turn) { @frontier.close(turn.id) }
@@ -129,6 +140,7 @@ inline fn Search.add<n>(
   proved require cursor.site.is_on(@grid) and @has_queued_all()
   claim cursor.site.is_on(@grid) and @has_queued_all()
 
+  @deadline.tick()
   edit site = cursor.site
   robot = site.robot_after(@grid, job)
   if not @tree.add(parent, job, robot) { return none }

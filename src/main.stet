@@ -1,9 +1,10 @@
-// climb [SCENE] [--memory MB]
+// climb [SCENE] [--memory MB] [--seconds N]
 //
 // Reads a scene, and prints the steps that build it. A summary goes to standard error.
 import cli
 import io
 import system
+import ./deadline { Seconds }
 import ./planner
 import ./report
 import ./scene { Scene, draws }
@@ -13,9 +14,12 @@ import ./search { Megabytes }
 data Options {
   file: cli.FileOrDash?,     // the scene, which is standard input if it's left out
   memory: Megabytes = 1024,  // give up when the search's states fill this many megabytes
+  seconds: Seconds = 60,     // give up when the search has taken this many seconds
 }
 
-Options is cli.Cli { file as "SCENE", memory as "--memory MB" }
+Options is cli.Cli {
+  file as "SCENE", memory as "--memory MB", seconds as "--seconds N"
+}
 
 table Reason  | exit_code: u8 {
   impossible  | 1
@@ -49,7 +53,7 @@ fn run(options: Options) {
   // All that's printed is a checked plan for the scene that the input draws.
   claim if succeeds {
     any io.Reader.read_all(_, _) returned input {
-      any planner.solve(_, _) returned solution {
+      any planner.solve(_, _, _) returned solution {
         draws(input.utf8_lossy().lines(), solution.plan.scene)
           and io.printed() == report.listing(solution.plan.scene.width, solution.plan.steps)
       }
@@ -60,7 +64,7 @@ fn run(options: Options) {
   // for being too high.
   claim if fails Failure { reason: :impossible, .. } {
     any io.Reader.read_all(_, _) returned input {
-      last search.attempt(searched, _, _) returned attempt
+      last search.attempt(searched, _, _, _) returned attempt
         and draws(input.utf8_lossy().lines(), searched)
         and attempt.verdict is :impossible
         and not attempt.met_ceiling
@@ -76,16 +80,20 @@ fn run(options: Options) {
   claim never uses files except [io.reader_or_stdin, io.Reader.read_all]
   claim never uses Stdin except [io.reader_or_stdin, io.Reader.read_all]
 
-  claim before planner.solve(_, memory) { memory == options.memory }
+  claim before planner.solve(_, memory, seconds) {
+    memory == options.memory and seconds == options.seconds
+  }
 
   scene = read_scene(options.file)
-  solution = planner.solve(scene, options.memory) catch e {
+  solution = planner.solve(scene, options.memory, options.seconds) catch e {
     fail match e {
       :impossible => Failure { reason: :impossible, message: "this scene can't be built" }
       :out_of_memory(state_count) =>
         gave_up(state_count, "try more --memory, or more bare ground for ramps")
       :out_of_height(state_count) =>
         gave_up(state_count, "there's no plan that keeps every column within 255 blocks")
+      :out_of_time(state_count) =>
+        gave_up(state_count, "time ran out, so try more --seconds, or more bare ground for ramps")
     }
   }
 

@@ -118,10 +118,40 @@ test "the memory has to be in range" with scenarios {
   })
 }
 
+test "the seconds have to be a whole number from 1 to 86,400" with scenarios {
+  with_tool(() => {
+    expect run_command("--seconds {each(0, 86_401, -1)}", input: "S 1\n")
+      == refusal(2, "--seconds must be 1 to 86400 (see --help)")
+    expect run_command("--seconds {each("1.5", "1s")}", input: "S 1\n")
+      == refusal(2, "--seconds has to be an integer (see --help)")
+  })
+}
+
+test "a run that finishes in time has the answer that it would with any other limit"
+    with scenarios {
+  with_tool(() => {
+    seconds = each(1, 86_400)
+    expect run_command("--seconds {seconds}", input: "S . 2\n") == run_command("step.txt")
+    expect run_command("--seconds {seconds}", input: "S 2\n")
+      == refusal(1, "this scene can't be built")
+  })
+}
+
+test "if memory runs out before time does, the message is about memory" with scenarios {
+  with_tool(() => {
+    expect run_command("--seconds 8 --memory 1", input: "S . . .\n. . . .\n. . 16 .\n. . . .\n")
+      == refusal(3, "gave up after 26,214 states: try more --memory, or more bare ground for ramps")
+  })
+}
+
 test "a plan that can't be written exits with 4" with scenarios {
   with_tool(() => {
     process = start_command("step.txt")
     process.close_output()
     expect process.wait_for_exit(1m) == 4
   })
+}
+
+test "a search has 60 seconds unless it's told otherwise" {
+  expect Options { file: none }.seconds == 60
 }

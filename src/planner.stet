@@ -1,4 +1,5 @@
 // The search proposes a plan, and the proved check decides.
+import ./deadline { Seconds }
 import ./plan { Plan }
 import ./route
 import ./scene { Scene }
@@ -6,20 +7,25 @@ import ./search { Megabytes }
 
 pub data Solution { plan: Plan, state_count: Int }
 
-pub type NoPlan = impossible | out_of_memory(state_count: Int) | out_of_height(state_count: Int)
+pub type NoPlan =
+  | impossible
+  | out_of_memory(state_count: Int)
+  | out_of_height(state_count: Int)
+  | out_of_time(state_count: Int)
 
-pub fn solve(scene: Scene, memory: Megabytes) -> Solution {
+pub fn solve(scene: Scene, memory: Megabytes, seconds: Seconds) -> Solution {
   claim if succeeds { result.plan.scene == scene }
 
   // On any site, the default memory has room for three million states.
   claim if fails NoPlan.out_of_memory(state_count) { state_count >= 3000 * memory }
 
-  outcome = search.find_jobs(scene, memory)
+  outcome = search.find_jobs(scene, memory, seconds)
   jobs = match outcome.verdict {
     :found(found) => found
     :impossible => fail NoPlan.impossible
     :out_of_memory => fail NoPlan.out_of_memory(outcome.state_count)
     :out_of_height => fail NoPlan.out_of_height(outcome.state_count)
+    :out_of_time => fail NoPlan.out_of_time(outcome.state_count)
   }
 
   plan = Plan.checked(scene, route.steps_for(scene, jobs)) catch fault {

@@ -4,7 +4,7 @@ import ./plain
 
 // A plan has passed the check, so what's left to test is that one is found.
 fn can_build(scene: Scene) -> Bool {
-  _ = solve(scene, 64) catch :impossible { return false }
+  _ = solve(scene, 64, 60) catch :impossible { return false }
   true
 }
 
@@ -49,17 +49,18 @@ test "a lone tower gets the smallest ramp there is" {
   height = each(2..=12)
   var scene = model.flat_scene(8, 8)
   scene.target[36] = u8(height)
-  expect solve(scene, 1).plan.steps.count(step => step is :remove(_)) == height * (height - 1) / 2
+  expect solve(scene, 1, 60).plan.steps.count(step => step is :remove(_))
+    == height * (height - 1) / 2
 }
 
 test "scattered towers, whose ramps get in each other's way, are built in little memory" {
-  _ = solve(random_scene(u64(each(0..8)), 9, 9, 7, 25), 2)
+  _ = solve(random_scene(u64(each(0..8)), 9, 9, 7, 25), 2, 60)
 }
 
 test "a ramp that's longer than the site is wide winds around it" {
   var scene = model.flat_scene(8, 8)
   scene.target[36] = 40
-  _ = solve(scene, 1)
+  _ = solve(scene, 1, 60)
 }
 
 // The plain planner is slow, so scenes that take many states are left to the search's own tests.
@@ -69,10 +70,10 @@ fn compare_with_plain(scene: Scene) {
   expected = plain.solve(scene, most_plain_states)
   match expected.verdict {
     :found(steps) => {
-      solution = solve(scene, 64)
+      solution = solve(scene, 64, 60)
       expect solution.plan.steps == steps and solution.state_count == expected.state_count
     }
-    :impossible => expect solve(scene, 64) fails :impossible
+    :impossible => expect solve(scene, 64, 60) fails :impossible
     :out_of_memory => {}
   }
 }

@@ -89,7 +89,7 @@ test "a robot that follows the printed plan builds the scene, on each size of bo
 
   bare = World { heights: List.filled(width * rows, u8(0)), robot: scene.supply, is_loaded: false }
 
-  printed = output_for(planner.solve(scene, 16).plan)
+  printed = output_for(planner.solve(scene, 16, 60).plan)
   expect printed.contains("remove")
   expect follow(scene, bare, printed) == World { ..bare, heights: scene.target }
 }

@@ -4,6 +4,7 @@
 // the plan is that path in reverse. A structure that leaves the robot no room then fails at once.
 must only panic explicitly
 
+import ./deadline { Deadline, Seconds }
 import ./keys
 import ./large_search
 import ./scene { Scene }
@@ -15,6 +16,7 @@ pub type Verdict =
   | impossible
   | out_of_memory
   | out_of_height  // any plan would need taller scaffolding than the most planes can hold
+  | out_of_time
 
 pub data Outcome { verdict: Verdict, state_count: Int }
 
@@ -24,15 +26,16 @@ pub type Megabytes = Int where 1 <= it <= 65_536
 // A search whose heights have a certain number of bits.
 pub data Attempt { verdict: Verdict, state_count: Int, met_ceiling: Bool }
 
-pub fn find_jobs(scene: Scene, memory: Megabytes) -> Outcome {
+pub fn find_jobs(scene: Scene, memory: Megabytes, seconds: Seconds) -> Outcome {
   claim if result.verdict is :out_of_memory { result.state_count >= 3000 * memory }
 
+  deadline = Deadline.after(seconds)
   var plane_count = 1
   for height in scene.target { plane_count = max(plane_count, height.bit_width()) }
 
   loop {
     Attempt { verdict, state_count, met_ceiling } =
-      attempt(scene, plane_count, max_states(scene, plane_count, memory))
+      attempt(scene, plane_count, max_states(scene, plane_count, memory), deadline)
     if verdict is not :impossible or not met_ceiling { return Outcome { verdict, state_count } }
 
     // Taller scaffolding than the planes can hold might have helped.
@@ -52,10 +55,12 @@ fn max_states(scene: Scene, plane_count: PlaneCount, memory: Megabytes) -> Size 
 }
 
 // Each size of board and of key gets its own machine code.
-fn attempt(scene: Scene, plane_count: PlaneCount, limit: Size) -> Attempt {
+fn attempt(scene: Scene, plane_count: PlaneCount, limit: Size, deadline: Deadline) -> Attempt {
   // The answer is always that of a search of this scene.
-  claim (last small_search.attempt(small, _, _) returned own and small == scene and own == result)
-    or (last large_search.attempt(large, _, _) returned other
+  claim (last small_search.attempt(small, _, _, _) returned own
+      and small == scene
+      and own == result)
+    or (last large_search.attempt(large, _, _, _) returned other
       and large == scene
       and other == result)
 
@@ -66,13 +71,13 @@ fn attempt(scene: Scene, plane_count: PlaneCount, limit: Size) -> Attempt {
 
   match scene.target.size.ceil_div(64) {
     1 => match keys.words_needed(scene.target.size, plane_count) {
-      1..=2 => small_search.attempt<2>(scene, plane_count, limit)
-      3..=4 => small_search.attempt<4>(scene, plane_count, limit)
-      else => small_search.attempt<9>(scene, plane_count, limit)
+      1..=2 => small_search.attempt<2>(scene, plane_count, limit, deadline)
+      3..=4 => small_search.attempt<4>(scene, plane_count, limit, deadline)
+      else => small_search.attempt<9>(scene, plane_count, limit, deadline)
     }
-    2..=4 => large_search.attempt<4>(scene, plane_count, limit)
-    5..=16 => large_search.attempt<16>(scene, plane_count, limit)
-    17..=32 => large_search.attempt<32>(scene, plane_count, limit)
-    else => large_search.attempt<64>(scene, plane_count, limit)
+    2..=4 => large_search.attempt<4>(scene, plane_count, limit, deadline)
+    5..=16 => large_search.attempt<16>(scene, plane_count, limit, deadline)
+    17..=32 => large_search.attempt<32>(scene, plane_count, limit, deadline)
+    else => large_search.attempt<64>(scene, plane_count, limit, deadline)
   }
 }

@@ -4,7 +4,7 @@ import ./plain
 import ./route
 
 fn search(drawing: Str, memory: Megabytes = 16) -> Outcome {
-  find_jobs(Scene.parse(drawing), memory)
+  find_jobs(Scene.parse(drawing), memory, 60)
 }
 
 test "a tower of two needs one block of scaffolding" {
@@ -55,14 +55,14 @@ test "a walled yard is refused only after every state that the model has, on eac
   yard = random_scene(u64(each(0..10)), 3, 2, 4, 40)
   expected = Outcome { verdict: :impossible, state_count: states_in_model(yard) }
   for (width, rows, corner) in walled_sites {
-    expect find_jobs(walled_in(yard, width, rows, corner), 64) == expected
+    expect find_jobs(walled_in(yard, width, rows, corner), 64, 60) == expected
   }
 }
 
 test "a large site's refusal can take many states, and the model has as many" {
   set_time_limit(120s)
   scene = walled_in(Scene.parse("S . . .\n. . 9 9"), 11, 9, 62)
-  outcome = find_jobs(scene, 64)
+  outcome = find_jobs(scene, 64, 60)
   expect outcome == Outcome { verdict: :impossible, state_count: states_in_model(scene) }
   expect outcome.state_count > 1500
 }
@@ -85,7 +85,7 @@ test "on a large site, a yard's wall is built exactly when the model can get ove
   can_leave = inside.any(world => model.next_worlds(scene, world).any(next => not inside.has(next)))
   expect can_leave == (wall <= 6)  // The yard has five columns for a ramp.
 
-  verdict = find_jobs(scene, 64).verdict
+  verdict = find_jobs(scene, 64, 60).verdict
   expect if can_leave { verdict is :found(_) } else { verdict is :impossible }
 }
 
@@ -93,7 +93,7 @@ test "a scene isn't called impossible until scaffolding of every height has been
   // The scene's heights fit in two planes, but the bare columns have room for a ramp of five.
   scene = Scene.parse("3 S . . . . .")
   terrains = Set.of(worlds_from_finished(scene).map(world => world.heights))
-  outcome = find_jobs(scene, 16)
+  outcome = find_jobs(scene, 16, 60)
   expect outcome.verdict == :impossible and outcome.state_count >= terrains.size >= 720
 }
 
@@ -101,22 +101,23 @@ test "a large site's search is run again with taller scaffolding, and then has t
   set_time_limit(120s)
   (top, width, rows) = each((15, 17, 4), (31, 20, 20), (15, 40, 40), (15, 64, 64))
   scene = dead_end_stairs(u8(top), width, rows)
-  first = attempt(scene, top.bit_width(), 100_000)
+  first = attempt(scene, top.bit_width(), 100_000, Deadline.after(60))
   expect first.verdict is :impossible and first.met_ceiling
 
-  outcome = find_jobs(scene, 64)
+  outcome = find_jobs(scene, 64, 60)
   expect outcome == Outcome { verdict: :impossible, state_count: states_in_model(scene) }
   expect outcome.state_count > first.state_count
 }
 
 // Expects the same plan or refusal, after the same number of states.
 fn compared_with_plain(scene: Scene, plane_count: PlaneCount, limit: Size) -> Attempt {
-  outcome = attempt(scene, plane_count, limit)
+  outcome = attempt(scene, plane_count, limit, Deadline.after(60))
   verdict: plain.Verdict = match outcome.verdict {
     :found(jobs) => :found(route.steps_for(scene, jobs))
     :impossible => :impossible
     :out_of_memory => :out_of_memory
     :out_of_height => panic("only find_jobs knows that there are no more planes")
+    :out_of_time => panic("a test's clock stands still while it computes")
   }
 
   expect plain.attempt(scene, (1 << plane_count) - 1, limit)
@@ -175,6 +176,6 @@ test "the memory is charged for each state as NOTES.md says" {
 test "a large site whose states all have different costs is charged for those too" {
   var stairs = model.flat_scene(64, 64)
   for column, edit height in stairs.target { height = u8(column % 64 + column / 64) }
-  expect find_jobs(stairs, 1)
+  expect find_jobs(stairs, 1, 60)
     == Outcome { verdict: :out_of_memory, state_count: (1 << 20).ceil_div(32 + 2 * 128) }
 }

@@ -2,6 +2,7 @@
 // states, and most of the results have been found before.
 import cpu/simd512
 import ./board { Grid }
+import ./deadline { Deadline, OutOfTime }
 import ./expander { Expander, Layout, Result }
 import ./frontier { Frontier, Turn, costs }
 import ./keys { Packer }
@@ -22,12 +23,18 @@ type Search<k> {
   states: Store<k>,
   frontier: Frontier = Frontier.new(),
   expander: Expander<k>,
+  deadline: Deadline,
   met_ceiling: Bool = false,
 }
 
 spec fn Search.has_queued_all<k>(self) -> Bool { @frontier.state_count == @states.states().size }
 
-pub fn attempt<k>(scene: Scene, plane_count: PlaneCount, max_states: Size) -> Attempt {
+pub fn attempt<k>(
+  scene: Scene,
+  plane_count: PlaneCount,
+  max_states: Size,
+  deadline: Deadline,
+) -> Attempt {
   claim if result.verdict is :impossible { last Search.run returned :impossible }
   claim if result.verdict is :out_of_memory { result.state_count >= max_states }
 
@@ -40,6 +47,7 @@ pub fn attempt<k>(scene: Scene, plane_count: PlaneCount, max_states: Size) -> At
     },
     states: Store<k>.new(max_states + 2 * scene.target.size),
     expander: Expander<k>.new(plane_count),
+    deadline,
   }
 
   site = Site.new(grid, scene.target, plane_count)
@@ -47,14 +55,14 @@ pub fn attempt<k>(scene: Scene, plane_count: PlaneCount, max_states: Size) -> At
   sketcher.update(grid, edit sketch, site.terrain.planes(), site.climbable)
   _ = search.states.add(keys.first<k>(site.robot), finished_structure)
   search.frontier.open(costs(site.terrain.block_count, false, sketch.estimate))
-  verdict = search.run(max_states)
+  verdict = search.run(max_states) catch OutOfTime(_) { :out_of_time }
   Attempt { verdict, state_count: search.frontier.state_count, met_ceiling: search.met_ceiling }
 }
 
 simd fn Search.run<k>(edit self, max_states: Size) -> Verdict {
   proved require @has_queued_all()
-  claim if result is :impossible { @has_queued_all() and @frontier.is_exhausted() }
-  claim if result is :out_of_memory { @frontier.state_count >= max_states }
+  claim if succeeds and result is :impossible { @has_queued_all() and @frontier.is_exhausted() }
+  claim if succeeds and result is :out_of_memory { @frontier.state_count >= max_states }
 
   simd512.enable()
   var lookahead = Lookahead<k>.new()
@@ -62,6 +70,7 @@ simd fn Search.run<k>(edit self, max_states: Size) -> Verdict {
     // Only a bare site costs nothing.
     if turn.cost == 0 { return :found(@jobs_from(turn.id)) }
     if @frontier.state_count >= max_states { return :out_of_memory }
+    @deadline.tick()
     ready = lookahead.find(turn.id)
     was_ready = ready is not none
     has_improved = if ready is some(found) { @expand_ready(turn, found) } else { @expand(turn) }

@@ -36,3 +36,4 @@ expect_text err 'climb: the scene is larger than 1 MB'
 
 expect_exit 0 "$PROGRAM" --help
 expect_text out usage
+expect_text out '--seconds N'

@@ -1,0 +1,25 @@
+// The time that a search has left. All that a search can learn from it is that it has to stop, so
+// the clock can't change which plan it finds.
+
+pub type Seconds = Int where 1 <= it <= 86_400
+
+pub data OutOfTime {}
+
+pub type Deadline { end: MonotonicTime, ticks: u64 = 0 }
+
+pub fn Deadline.after(seconds: Seconds) -> Deadline {
+  Deadline { end: Clock.monotonic() + Duration.from_seconds(seconds) }
+}
+
+// The clock's readings are rounded down, so one that equals the end may be a little early.
+pub fn Deadline.check(self) {
+  if Clock.monotonic() > @end { fail OutOfTime {} }
+}
+
+const ticks_per_check = 64
+
+// For steps that take a few milliseconds at most, and often less than reading the clock does.
+pub inline fn Deadline.tick(edit self) {
+  @ticks += 1
+  if @ticks % ticks_per_check == 0 { @check() }
+}

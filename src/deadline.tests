@@ -1,0 +1,77 @@
+import ./helpers { dead_end_stairs, random_scene, walled_in }
+import ./scene { Scene }
+import ./search { Megabytes, Outcome }
+
+// It moves on by `step` at each reading, and not otherwise.
+shared type SteppingClock { elapsed: Duration = 0s, step: Duration = 0s, readings: Int = 0 }
+
+SteppingClock is Clock {
+  forward now, monotonic_micros
+
+  fn monotonic(edit self) -> MonotonicTime {
+    @elapsed += @step
+    @readings += 1
+    MonotonicTime.distant_past() + @elapsed
+  }
+}
+
+with Clock = SteppingClock {}
+
+test "time is up only once the whole limit has passed" {
+  seconds = each(1, 60, 86_400)
+  deadline = Deadline.after(seconds)
+  Clock.elapsed += 1s * seconds
+  expect deadline.check() succeeds
+  Clock.elapsed += 1ms
+  expect deadline.check() fails OutOfTime {}
+}
+
+// Searches on a machine so slow that each look at the clock is a second after the last. Returns the
+// number of looks too, apart from the one that starts the clock.
+fn search_slowly(scene: Scene, memory: Megabytes, seconds: Seconds) -> (Outcome, Int) {
+  Clock.step = 1s
+  Clock.readings = 0
+  outcome = search.find_jobs(scene, memory, seconds)
+  Clock.step = 0s
+  (outcome, Clock.readings - 1)
+}
+
+// Has time run out at looks all through a search, up to its last, and returns its real outcome.
+fn interrupted_all_through(scene: Scene, memory: Megabytes) -> Outcome {
+  expected = search.find_jobs(scene, memory, 1)
+  (slow, look_count) = search_slowly(scene, memory, 86_400)
+  expect slow == expected and look_count > 2
+  expect search_slowly(scene, memory, look_count).0 == expected
+  for early in 1..look_count by look_count.ceil_div(6) {
+    seconds = look_count - early
+    (outcome, looks) = search_slowly(scene, memory, seconds)
+    expect outcome.verdict is :out_of_time and looks == seconds + 1
+  }
+
+  expected
+}
+
+test "a search either runs out of time or finds the same plan" {
+  set_time_limit(120s)
+  scene = each(Scene.parse("S . .\n2 3 6\n5 2 ."), random_scene(0, 9, 9, 7, 25))
+  expect interrupted_all_through(scene, 16).verdict is :found(_)
+}
+
+test "a scene isn't refused when time runs out, however near the end" {
+  set_time_limit(120s)
+  yard = Scene.parse("S . . .\n. . 9 9")
+  scene = each(yard, walled_in(yard, 11, 9, 62))
+  expect interrupted_all_through(scene, 16).verdict is :impossible
+}
+
+test "a further try with taller scaffolding has only the time that's left" {
+  set_time_limit(120s)
+  scene = each(Scene.parse("3 S . . . . ."), dead_end_stairs(15, 17, 4))
+  expect interrupted_all_through(scene, 16).verdict is :impossible
+}
+
+test "memory or height is blamed only if it runs out first" {
+  set_time_limit(120s)
+  expect interrupted_all_through(Scene.parse("3 S . . . . . . . . ."), 1).verdict is :out_of_memory
+  expect interrupted_all_through(dead_end_stairs(255, 64, 10), 16).verdict is :out_of_height
+}
