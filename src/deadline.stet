@@ -23,3 +23,6 @@ pub inline fn Deadline.tick(edit self) {
   @ticks += 1
   if @ticks % ticks_per_check == 0 { @check() }
 }
+
+// Long work takes a `check` to call now and then, which stops it by failing. This one never does.
+pub fn carry_on() {}

@@ -75,3 +75,8 @@ test "memory or height is blamed only if it runs out first" {
   expect interrupted_all_through(Scene.parse("3 S . . . . . . . . ."), 1).verdict is :out_of_memory
   expect interrupted_all_through(dead_end_stairs(255, 64, 10), 16).verdict is :out_of_height
 }
+
+test "time can run out within a large site's first sketch" {
+  (outcome, _) = search_slowly(random_scene(0, 9, 9, 7, 25), 16, 1)
+  expect outcome == Outcome { verdict: :out_of_time, state_count: 0 }
+}

@@ -53,10 +53,15 @@ pub fn attempt<n>(
     deadline,
   }
 
-  search.sketcher.update(grid, edit start.sketch, start.site.terrain.planes(), start.site.climbable)
-  search.frontier.open(costs(start.site.terrain.block_count, false, start.sketch.estimate))
-  var cursors = [start, start]
-  verdict = search.run(edit cursors, max_states) catch OutOfTime(_) { :out_of_time }
+  verdict = {
+    search.update_sketch(edit start)
+    search.frontier.open(costs(start.site.terrain.block_count, false, start.sketch.estimate))
+    var cursors = [start, start]
+    search.run(edit cursors, max_states)
+  } catch OutOfTime(_) {
+    :out_of_time
+  }
+
   Attempt { verdict, state_count: search.frontier.state_count, met_ceiling: search.met_ceiling }
 }
 
@@ -86,11 +91,22 @@ simd fn Search.run<n>(edit self, edit cursors: [Cursor<n>; 2], max_states: Size)
     if charge >= max_states { return :out_of_memory }
     @deadline.check()
     cursor.site.settle(@grid, @tree.robot(turn.id))
-    @sketcher.update(@grid, edit cursor.sketch, cursor.site.terrain.planes(), cursor.site.climbable)
+    @update_sketch(edit cursor)
     if not @expand(edit cursor, turn) { @frontier.close(turn.id) }
   }
 
   :impossible
+}
+
+inline fn Search.update_sketch<n>(edit self, edit cursor: Cursor<n>) {
+  site = cursor.site
+  @sketcher.update(
+    @grid,
+    edit cursor.sketch,
+    site.terrain.planes(),
+    site.climbable,
+    () => @deadline.check(),
+  )
 }
 
 // How many columns ahead to fetch the table's slots.
@@ -148,12 +164,9 @@ inline fn Search.add<n>(
   ramps = if is_in_envelope and site.keeps_climbable(@grid, job, robot) {
     cursor.sketch.estimate
   } else {
-    site.preview(
-      @grid,
-      job,
-      robot,
-      (terrain, climbable) => @sketcher.estimate(@grid, job, terrain.planes(), climbable),
-    )
+    site.preview(@grid, job, robot, (terrain, climbable) => {
+      @sketcher.estimate(@grid, job, terrain.planes(), climbable, () => @deadline.check())
+    })
   }
 
   added = costs(site.terrain.block_count + job.work.change, robot.is_cut_off(@grid), ramps)

@@ -5,6 +5,7 @@
 // sketches, have been worked out before. Each is cached with the envelope in which it holds.
 import ./board { Board, Grid }
 import ./cache { Cache }
+import ./deadline { carry_on }
 import ./envelope { Envelope }
 import ./stage { Chooser, Stage }
 import ./terrain { Job, PlaneCount }
@@ -48,26 +49,31 @@ pub fn Sketcher.new<n>() -> Sketcher<n> {
 }
 
 // Makes a sketch that of a terrain, unless it already is.
-pub simd fn Sketcher.update<n>(
+//
+// A large site's sketch can take seconds, so `check` is called before each stage that isn't cached.
+// If it fails, the sketch is left half drawn, and neither it nor the Sketcher can be used again.
+pub simd fn Sketcher.update<n, E>(
   edit self,
   grid: Grid<n>,
   edit sketch: Sketch<n>,
   planes: [Board<n>],
   climbable: Board<n>,
+  check: fn() fails E = carry_on,
 ) {
   if not sketch.envelope.covers(planes, climbable) {
-    @drafter.draw(grid, edit sketch, none, planes, climbable)
+    @drafter.draw(grid, edit sketch, none, planes, climbable, check)
   }
 }
 
 // Estimates the ramps for a job's result. It's cached under that job, for the next state that's
-// alike.
-pub simd fn Sketcher.estimate<n>(
+// alike. `check` is as above.
+pub simd fn Sketcher.estimate<n, E>(
   edit self,
   grid: Grid<n>,
   job: Job,
   planes: [Board<n>],
   climbable: Board<n>,
+  check: fn() fails E = carry_on,
 ) -> Estimate {
   key = cache_key(climbable.hash(), job, true)
   if @results.find(key, sketch => sketch.envelope.covers(planes, climbable)) is some(index) {
@@ -77,7 +83,7 @@ pub simd fn Sketcher.estimate<n>(
   index = @results.add(() => Sketch<n>.blank(planes.size))
   @results.give_key(index, key)
   edit sketch = @results.at(index)
-  @drafter.draw(grid, edit sketch, job, planes, climbable)
+  @drafter.draw(grid, edit sketch, job, planes, climbable, check)
   sketch.estimate
 }
 
@@ -87,13 +93,14 @@ inline fn cache_key(climbable_hash: u64, job: Job?, is_first: Bool) -> u32 {
 }
 
 // Adds one ramp at a time. Later ones can use the earlier ones, and the columns that those lead to.
-simd fn Drafter.draw<n>(
+simd fn Drafter.draw<n, E>(
   edit self,
   grid: Grid<n>,
   edit sketch: Sketch<n>,
   job: Job?,
   planes: [Board<n>],
   climbable: Board<n>,
+  check: fn() fails E,
 ) {
   @planes.clear()
   @planes.extend(planes)
@@ -104,7 +111,7 @@ simd fn Drafter.draw<n>(
   var climbable_hash = climbable.hash()
   while not grid.columns.without(@climbable).is_empty() {
     is_first = sketch.estimate.first_blocks is none
-    index = @next_stage(grid, job, climbable_hash, is_first)
+    index = @next_stage(grid, job, climbable_hash, is_first, check)
 
     // A stage sees the earlier ramps, and not the heights that were under them.
     stage = @stages.at(index)
@@ -121,12 +128,13 @@ simd fn Drafter.draw<n>(
 
 // Many stages can have the same climbable columns, so each is also kept under the job that needed
 // it.
-inline fn Drafter.next_stage<n>(
+inline fn Drafter.next_stage<n, E>(
   edit self,
   grid: Grid<n>,
   job: Job?,
   climbable_hash: u64,
   is_first: Bool,
+  check: fn() fails E,
 ) -> u16 {
   keys = [cache_key(climbable_hash, job, is_first), cache_key(climbable_hash, none, is_first)]
   for key in keys {
@@ -137,6 +145,7 @@ inline fn Drafter.next_stage<n>(
     if found is some(index) { return index }
   }
 
+  check()
   index = @stages.add(() => Stage<n>.blank(@planes.size))
   @chooser.choose(grid, @planes, @climbable, is_first, edit @stages.at(index))
   if job is not none { @stages.give_key(index, keys[0]) }

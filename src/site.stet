@@ -209,12 +209,12 @@ inline fn Site.can_lose_climbable<n>(
 
 // Calls `look` with the terrain and the climbable columns as they'd be after one of the choices,
 // which leaves the robot as given.
-pub inline fn Site.preview<n, R: Owned>(
+pub inline fn Site.preview<n, R: Owned, E>(
   edit self,
   grid: Grid<n>,
   job: Job,
   robot: Robot,
-  look: fn(Terrain<n>, Board<n>) -> R,
+  look: fn(Terrain<n>, Board<n>) -> R fails E,
 ) -> R {
   proved require @is_on(grid)
   claim @is_on(grid)
@@ -230,7 +230,11 @@ pub inline fn Site.preview<n, R: Owned>(
     @terrain.climb(grid, edit climbable, words_around(grid, job.column))
   }
 
-  seen = look(@terrain, climbable)
+  seen = look(@terrain, climbable) catch e {
+    @terrain.apply(grid, job.undone())
+    fail e
+  }
+
   @terrain.apply(grid, job.undone())
   prove @terrain.heights == old @terrain.heights
   seen
