@@ -1,5 +1,6 @@
 // Works out on all cores the results of the states that a small site's search will probably expand
 // next. The search still adds them itself, in its own order, so a wrong guess costs only time.
+import ./deadline { Deadline }
 import ./expander { Expander, Layout, Result }
 import ./frontier { Frontier }
 import ./queue { StateId }
@@ -25,10 +26,11 @@ type Worker<k> {
   results: List<Result<k>> = [],
 }
 
-simd fn Worker.run<k>(edit self, layout: Layout<k>, states: Store<k>, ids: [StateId]) {
-  @expansions.clear()
-  @results.clear()
-  for group in ids.chunks(group_size) {
+// Goes on from where it last paused.
+simd fn Worker.run<k>(edit self, layout: Layout<k>, states: Store<k>, ids: [StateId], round: Size) {
+  pause_at = @results.size + round
+  for group in ids[@expansions.size..].chunks(group_size) {
+    if @results.size >= pause_at { return }
     @expander.start(layout, states, group)
     for index in 0..group.size {
       start = u32(@results.size)
@@ -50,6 +52,10 @@ pub type Lookahead<k> {
   ids: List<StateId> = [],
   share: Size = 0,  // how many of those each worker has
 
+  // A crowded site's batch can take seconds, and a worker can't read the clock. So it pauses once
+  // it has this many more results.
+  results_per_round: Size = 4096,
+
   // By the low bits of an id, where it may be among them. A state whose slot is taken is left out.
   slots: List<u16> = [],
 
@@ -70,12 +76,13 @@ pub inline fn Lookahead.note_turn<k>(
   frontier: Frontier,
   was_ready: Bool,
   has_closed: Bool,
+  deadline: Deadline,
 ) {
   @turns += 1
   @closings += Int(has_closed)
   @hits += Int(has_closed & was_ready)
   if @turns >= max(@ids.size, min_turns_per_batch) {
-    @run_batch(layout, states, frontier, min(2 * @hits + @closings / 32, max_depth))
+    @run_batch(layout, states, frontier, min(2 * @hits + @closings / 32, max_depth), deadline)
     (@turns, @closings, @hits) = (0, 0, 0)
   }
 }
@@ -86,6 +93,7 @@ fn Lookahead.run_batch<k>(
   states: Store<k>,
   frontier: Frontier,
   depth: Size,
+  deadline: Deadline,
 ) {
   @ids.clear()
   if depth == 0 { return }
@@ -102,10 +110,19 @@ fn Lookahead.run_batch<k>(
   }
 
   @share = max(@ids.size.ceil_div(worker_count), 4 * group_size)
-  (ids, share) = (@ids[..], @share)
-  @workers[..ids.size.ceil_div(share)].parallel_each((i, edit worker) => {
-    worker.run(layout, states, ids[i * share..min((i + 1) * share, ids.size)])
-  })
+  (ids, share, round) = (@ids[..], @share, @results_per_round)
+  edit workers = @workers[..ids.size.ceil_div(share)]
+  for edit worker in workers {
+    worker.expansions.clear()
+    worker.results.clear()
+  }
+
+  while workers.sum(worker => worker.expansions.size) < ids.size {
+    deadline.check()
+    workers.parallel_each((i, edit worker) => {
+      worker.run(layout, states, ids[i * share..min((i + 1) * share, ids.size)], round)
+    })
+  }
 }
 
 // A state's results are the first `count` of these. The rest will probably be wanted next.

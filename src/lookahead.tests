@@ -22,7 +22,8 @@ test "each state in a batch gets just the model's new results, and its own ceili
   grid = Grid<1>.new(scene)
   packer = Packer<2>.new(scene.target, plane_count)
   layout = Layout { grid, shape: Shape.new(grid), packer }
-  var states = Store<2>.new(1000), frontier = Frontier.new(), lookahead = Lookahead<2>.new()
+  var states = Store<2>.new(1000), frontier = Frontier.new()
+  var lookahead = each(Lookahead<2>.new(), Lookahead<2> { results_per_round: 1 })
   var found: List<Key<2>> = [keys.first<2>(Robot.at_supply(grid))], known = Set<World>()
 
   // Each batch has the last one's results, until there are enough for every worker.
@@ -32,7 +33,7 @@ test "each state in a batch gets just the model's new results, and its own ceili
       known.add(world_of(scene, packer, key))
     }
 
-    lookahead.run_batch(layout, states, frontier, 250)
+    lookahead.run_batch(layout, states, frontier, 250, Deadline.after(60))
     expect not lookahead.ids.is_empty()
     for id in lookahead.ids {
       ready = lookahead.find(id) else panic("state {id} was in the batch")

@@ -75,7 +75,7 @@ simd fn Search.run<k>(edit self, max_states: Size) -> Verdict {
     was_ready = ready is not none
     has_improved = if ready is some(found) { @expand_ready(turn, found) } else { @expand(turn) }
     if not has_improved { @frontier.close(turn.id) }
-    lookahead.note_turn(@layout, @states, @frontier, was_ready, not has_improved)
+    lookahead.note_turn(@layout, @states, @frontier, was_ready, not has_improved, @deadline)
   }
 
   :impossible
