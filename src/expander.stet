@@ -36,7 +36,7 @@ const new_lanes = 8
 const max_jobs = 128 + all_lanes
 
 pub type Expander<k> {
-  sketcher: Sketcher<1>,
+  pub readonly sketcher: Sketcher<1>,
   sketch: Sketch<1>,
   parents: List<Parent> = [],
   candidates: List<Candidate<k>> = [],

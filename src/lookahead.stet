@@ -28,9 +28,9 @@ type Worker<k> {
 
 // Goes on from where it last paused.
 simd fn Worker.run<k>(edit self, layout: Layout<k>, states: Store<k>, ids: [StateId], round: Size) {
-  pause_at = @results.size + round
+  pause_at = @expander.sketcher.fresh_stage_count() + round
   for group in ids[@expansions.size..].chunks(group_size) {
-    if @results.size >= pause_at { return }
+    if @expander.sketcher.fresh_stage_count() >= pause_at { return }
     @expander.start(layout, states, group)
     for index in 0..group.size {
       start = u32(@results.size)
@@ -53,8 +53,8 @@ pub type Lookahead<k> {
   share: Size = 0,  // how many of those each worker has
 
   // A crowded site's batch can take seconds, and a worker can't read the clock. So it pauses once
-  // it has this many more results.
-  results_per_round: Size = 4096,
+  // it has worked out this many more stages of sketches, which is where the time goes.
+  stages_per_round: Size = 4096,
 
   // By the low bits of an id, where it may be among them. A state whose slot is taken is left out.
   slots: List<u16> = [],
@@ -110,7 +110,7 @@ fn Lookahead.run_batch<k>(
   }
 
   @share = max(@ids.size.ceil_div(worker_count), 4 * group_size)
-  (ids, share, round) = (@ids[..], @share, @results_per_round)
+  (ids, share, round) = (@ids[..], @share, @stages_per_round)
   edit workers = @workers[..ids.size.ceil_div(share)]
   for edit worker in workers {
     worker.expansions.clear()

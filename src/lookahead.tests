@@ -18,12 +18,14 @@ fn world_of(scene: Scene, packer: Packer<2>, key: Key<2>) -> World {
 // dropped.
 test "each state in a batch gets just the model's new results, and its own ceiling" {
   set_time_limit(120s)
-  scene = Scene.parse(each("S 1 2 3\n. . . 3\n. . . .", ". . . . . S 1 2 3 3"))
+  scene = Scene.parse(
+    each("S 1 2 3\n. . . 3\n. . . .", ". . . . . S 1 2 3 3", "S . . .\n. . 3 .\n. . . 3")
+  )
   grid = Grid<1>.new(scene)
   packer = Packer<2>.new(scene.target, plane_count)
   layout = Layout { grid, shape: Shape.new(grid), packer }
   var states = Store<2>.new(1000), frontier = Frontier.new()
-  var lookahead = each(Lookahead<2>.new(), Lookahead<2> { results_per_round: 1 })
+  var lookahead = each(Lookahead<2>.new(), Lookahead<2> { stages_per_round: 1 })
   var found: List<Key<2>> = [keys.first<2>(Robot.at_supply(grid))], known = Set<World>()
 
   // Each batch has the last one's results, until there are enough for every worker.

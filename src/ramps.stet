@@ -33,6 +33,7 @@ const sketches_per_word = 64
 type Drafter<n> {
   chooser: Chooser<n>,
   stages: Cache<Stage<n>>,
+  fresh_stage_count: Int = 0,
 
   // The site as the sketch has left it so far.
   planes: List<Board<n>> = [],
@@ -47,6 +48,9 @@ pub fn Sketcher.new<n>() -> Sketcher<n> {
     results: Cache.new(sketches_per_word * min(n, 16)),
   }
 }
+
+// Returns how many stages it has had to work out, because they weren't cached.
+pub inline fn Sketcher.fresh_stage_count<n>(self) -> Int { @drafter.fresh_stage_count }
 
 // Makes a sketch that of a terrain, unless it already is.
 //
@@ -146,6 +150,7 @@ inline fn Drafter.next_stage<n, E>(
   }
 
   check()
+  @fresh_stage_count += 1
   index = @stages.add(() => Stage<n>.blank(@planes.size))
   @chooser.choose(grid, @planes, @climbable, is_first, edit @stages.at(index))
   if job is not none { @stages.give_key(index, keys[0]) }
