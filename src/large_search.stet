@@ -118,7 +118,7 @@ const prefetch_distance = 16
 inline fn Search.expand<n>(edit self, edit cursor: Cursor<n>, turn: Turn) -> Bool {
   proved require cursor.site.is_on(@grid) and cursor.site.is_settled() and @has_queued_all()
   claim cursor.site.is_on(@grid) and @grid.floor() == (old @grid).floor()
-  claim @has_queued_all()
+  claim if succeeds { @has_queued_all() }
   claim @met_ceiling == (old @met_ceiling or (old cursor).site.choices(old @grid).meets_ceiling)
 
   choices = cursor.site.choices(@grid)
@@ -154,12 +154,13 @@ inline fn Search.add<n>(
   is_in_envelope: Bool,
 ) -> Costs? {
   proved require cursor.site.is_on(@grid) and @has_queued_all()
-  claim cursor.site.is_on(@grid) and @has_queued_all()
+  claim cursor.site.is_on(@grid)
+  claim if succeeds { @has_queued_all() }
 
   @deadline.tick()
   edit site = cursor.site
   robot = site.robot_after(@grid, job)
-  if not @tree.add(parent, job, robot) { return none }
+  if not @tree.add(parent, job, robot, () => @deadline.tick()) { return none }
 
   ramps = if is_in_envelope and site.keeps_climbable(@grid, job, robot) {
     cursor.sketch.estimate

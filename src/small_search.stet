@@ -85,7 +85,8 @@ simd fn Search.run<k>(edit self, max_states: Size) -> Verdict {
 // are tried if that result leads nowhere. Returns whether it stopped.
 inline fn Search.expand<k>(edit self, turn: Turn) -> Bool {
   proved require @has_queued_all()
-  claim @has_queued_all() and (@met_ceiling or not old @met_ceiling)
+  claim if succeeds { @has_queued_all() }
+  claim @met_ceiling or not old @met_ceiling
 
   @expander.start(@layout, @states, [turn.id])
   @met_ceiling |= @expander.meets_ceiling(0)
@@ -101,7 +102,8 @@ const prefetch_distance = 32
 
 inline fn Search.expand_ready<k>(edit self, turn: Turn, ready: Ready<k>) -> Bool {
   proved require @has_queued_all()
-  claim @has_queued_all() and @met_ceiling == (old @met_ceiling or ready.meets_ceiling)
+  claim if succeeds { @has_queued_all() }
+  claim @met_ceiling == (old @met_ceiling or ready.meets_ceiling)
 
   @met_ceiling |= ready.meets_ceiling
   for i in 0..ready.count {
@@ -115,9 +117,9 @@ inline fn Search.expand_ready<k>(edit self, turn: Turn, ready: Ready<k>) -> Bool
 // Adds a result if it's new, and returns whether it's also cheaper than its parent.
 inline fn Search.improves<k>(edit self, turn: Turn, found: Result<k>) -> Bool {
   proved require @has_queued_all()
-  claim @has_queued_all()
+  claim if succeeds { @has_queued_all() }
 
-  if not @states.add(found.key, turn.id) { return false }
+  if not @states.add(found.key, turn.id, () => @deadline.tick()) { return false }
   @frontier.open(found.costs)
   found.costs[Int(turn.order)] < turn.cost
 }

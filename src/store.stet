@@ -1,4 +1,5 @@
 // Every state that a search of a small site has found, with a hash table to find them again.
+import ./deadline { carry_on }
 import ./families { Families }
 import ./keys { Key }
 import ./queue { StateId }
@@ -50,8 +51,8 @@ inline fn KeyList.get<k>(self, id: Int) -> Key<k> {
   key
 }
 
-inline fn KeyList.push<k>(edit self, key: Key<k>) {
-  claim @items == old @items + [key]
+inline fn KeyList.push<k, E>(edit self, key: Key<k>, check: fn() fails E) {
+  claim if succeeds { @items == old @items + [key] } else { @size == 0 }
 
   var excess: u64 = 0
   for i in 0..k {
@@ -60,7 +61,7 @@ inline fn KeyList.push<k>(edit self, key: Key<k>) {
     excess |= key[i] & ~@masks[i]
   }
 
-  if excess != 0 { @widen(key) }
+  if excess != 0 { @widen(key, check) }
   prove every at in @stride..8 * k { byte_of(key, at) == 0 }
 
   start = @size * @stride
@@ -75,10 +76,13 @@ inline fn KeyList.push<k>(edit self, key: Key<k>) {
   @items = proof_only(@items + [key])
 }
 
-fn KeyList.widen<k>(edit self, key: Key<k>) {
+// Keys that have been only partly moved can't be read, so if `check` fails, they're all dropped.
+fn KeyList.widen<k, E>(edit self, key: Key<k>, check: fn() fails E) {
   proved require any i in 0..k { key[i] & ~@masks[i] != 0 }
-  claim @items == old @items
-  claim every at in @stride..8 * k { byte_of(key, at) == 0 }
+  claim if succeeds { @items == old @items } else { @size == 0 }
+  claim if succeeds {
+    every at in @stride..8 * k { byte_of(key, at) == 0 }
+  }
 
   last = key.find_last_where(word => word != 0) else panic("a key that doesn't fit has a bit set")
   stride = 8 * last + key[last].bit_width().ceil_div(8)
@@ -92,6 +96,11 @@ fn KeyList.widen<k>(edit self, key: Key<k>) {
     invariant @size * stride <= @bytes.size
     invariant every other in 0..id { is_stored(@bytes, other * @stride, @stride, @items[other]) }
     invariant every other in id..@size { is_stored(@bytes, other * stride, stride, @items[other]) }
+
+    check() catch e {
+      self = KeyList<k> {}
+      fail e
+    }
 
     @bytes.copy_items(id * @stride, id * stride, @stride)
     @bytes[id * stride + @stride..(id + 1) * stride].fill(0)
@@ -147,15 +156,30 @@ inline fn are_equal<k>(a: Key<k>, b: Key<k>) -> Bool {
 }
 
 // Adds a state with the next id, or returns false if it's already here.
-pub inline fn Store.add<k>(edit self, key: Key<k>, parent: StateId) -> Bool {
+//
+// Making room can take seconds, so `check` is called meanwhile. If it fails, the store can't be
+// used again.
+pub inline fn Store.add<k, E>(
+  edit self,
+  key: Key<k>,
+  parent: StateId,
+  check: fn() fails E = carry_on,
+) -> Bool {
   // No state is lost or changed, and none is mistaken for another.
-  claim @states() == (old self).states() + if result { [key] } else { [] }
-  claim @states().has(key)
+  claim if succeeds {
+    @states() == (old self).states() + if result { [key] } else { [] }
+  }
+
+  claim if succeeds { @states().has(key) }
 
   vacancy = @ids.vacancy(hash(key), id => are_equal(@keys.get(id), key)) else return false
-  @keys.push(key)
+  @keys.push(key, check) catch e {
+    @ids = Table.new(0)
+    fail e
+  }
+
   _ = @families.add(parent)
-  @ids.fill(vacancy, id => hash(@keys.get(id)))
+  @ids.fill(vacancy, id => hash(@keys.get(id)), check)
   true
 }
 

@@ -1,3 +1,5 @@
+import ./deadline { OutOfTime }
+
 // There are few numbers, so that keys repeat, and they're of many lengths.
 type Digit = Int where 0 <= it < 3
 
@@ -51,4 +53,13 @@ test "a key takes only the bytes that it needs" {
   var store = Store<2>.new(1000)
   _ = store.add([u64(1) << 55, 0], 0)
   expect store.keys.stride == 7
+}
+
+test "a store can be stopped while it moves its keys apart" {
+  var store = Store<2>.new(1000), moved = 0
+  for number in 0..100 { _ = store.add([u64(number), 0], 0) }
+  expect store.add([0, 1], 0, () => {
+    moved += 1
+    if moved == 50 { fail OutOfTime {} }
+  }) fails OutOfTime {}
 }

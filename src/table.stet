@@ -1,5 +1,6 @@
 // A hash table of states' ids, for a store that keeps the states themselves.
 import masks
+import ./deadline { carry_on }
 import ./queue { StateId }
 
 // A bucket's slots are tested all at once, and filled in order. A full one overflows into the next.
@@ -92,18 +93,27 @@ pub inline fn Table.vacancy(self, hash: u64, is_match: fn(StateId) -> Bool) -> V
 }
 
 // Adds the next id. The table is rebuilt from the states' hashes if it then has to grow.
-pub inline fn Table.fill(edit self, vacancy: Vacancy, hash_of: fn(StateId) -> u64) {
+//
+// That takes seconds once there are gigabytes of states, so `check` is called after every few. If
+// it fails, the table is left half built, and can't be used again.
+pub inline fn Table.fill<E>(
+  edit self,
+  vacancy: Vacancy,
+  hash_of: fn(StateId) -> u64,
+  check: fn() fails E = carry_on,
+) {
   proved require @accepts(vacancy)
   claim @size == old @size + 1
 
   @size += 1
   @buckets[vacancy.bucket][vacancy.slot] = vacancy.entry(u32(@size))
-  if @size > max_load * @buckets.size { @grow(hash_of) }
+  if @size > max_load * @buckets.size { @grow(hash_of, check) }
 }
 
 const prefetch_distance = 32
+const buckets_per_check = 1024
 
-simd fn Table.grow(edit self, hash_of: fn(StateId) -> u64) {
+simd fn Table.grow<E>(edit self, hash_of: fn(StateId) -> u64, check: fn() fails E) {
   claim @size == old @size
 
   is_last = @buckets.size < @final_buckets < 3 * @buckets.size
@@ -111,11 +121,17 @@ simd fn Table.grow(edit self, hash_of: fn(StateId) -> u64) {
 
   // The old table is freed before the new one is made.
   @buckets = []
-  @buckets = List.filled(count, empty_bucket)
+  @buckets.reserve(count)
+  while @buckets.size < count {
+    check()
+    @buckets.grow_to(min(@buckets.size + buckets_per_check, count), empty_bucket)
+  }
+
   @id_mask = u32((1 << (max_load * count + 1).bit_width()) - 1)
 
   var hashes = [u64(0); prefetch_distance]
   for start in 0..@size by prefetch_distance {
+    check()
     batch_size = min(@size - start, prefetch_distance)
     for k in 0..batch_size {
       hashes[k] = hash_of(StateId(start + k))

@@ -18,3 +18,14 @@ test "states with the same hash are still told apart, even at the table's end" {
   for key in 0..300 { expect add(edit ids, edit keys, key, _ => hash) }
   for key in 0..300 { expect not add(edit ids, edit keys, key, _ => hash) }
 }
+
+test "a growing table is checked on after every few states" {
+  var ids = Table.new(1_000_000), check_count = 0
+  for key in 0..5000 {
+    vacancy = ids.vacancy(mix(u64(key)), _ => false) else panic("nothing matches")
+    ids.fill(vacancy, id => mix(u64(id)), () => { check_count += 1 })
+  }
+
+  // It last grew at 3,329 states.
+  expect check_count >= 3329 / prefetch_distance
+}

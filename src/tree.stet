@@ -1,5 +1,6 @@
 // Every state that a search of a large site has found. A state is kept only as the job that leads
 // to it from its parent, so it takes four bytes on any site, and a slot in the table.
+import ./deadline { carry_on }
 import ./families { Families }
 import ./queue { StateId }
 import ./scene { max_side }
@@ -206,16 +207,23 @@ pub inline fn Tree.prefetch(self, parent: Parent, job: Job, robot: Robot) {
   @ids.prefetch(Link.new(job, robot).state_hash(parent.hash))
 }
 
-// Adds a job's result with the next id, or returns false if it's already here.
-pub inline fn Tree.add(edit self, parent: Parent, job: Job, robot: Robot) -> Bool {
+// Adds a job's result with the next id, or returns false if it's already here. `check` is for
+// Table.fill.
+pub inline fn Tree.add<E>(
+  edit self,
+  parent: Parent,
+  job: Job,
+  robot: Robot,
+  check: fn() fails E = carry_on,
+) -> Bool {
   require parent.id < @lineage.links.size or @lineage.links.is_empty()
 
   // No state is lost or changed, and none is mistaken for another.
-  claim @extends(old self) and @size() == (old self).size() + Int(result)
+  claim @extends(old self) and @size() == (old self).size() + Int(fails or result)
   claim if (old self).size() > 0 {
     @has_result(parent.id, job, robot)
   } else {
-    result and @has_robot(root, robot)
+    (fails or result) and @has_robot(root, robot)
   }
 
   link = Link.new(job, robot)
@@ -226,7 +234,7 @@ pub inline fn Tree.add(edit self, parent: Parent, job: Job, robot: Robot) -> Boo
   }) else return false
 
   @lineage.push(parent, link)
-  @ids.fill(vacancy, id => @lineage.state_hash(id))
+  @ids.fill(vacancy, id => @lineage.state_hash(id), check)
   true
 }
 
