@@ -5,15 +5,20 @@ pub type Seconds = Int where 1 <= it <= 86_400
 
 pub data OutOfTime {}
 
-pub type Deadline { end: MonotonicTime, ticks: u64 = 0 }
+pub type Deadline { start: MonotonicTime, limit: Duration, ticks: u64 = 0 }
 
 pub fn Deadline.after(seconds: Seconds) -> Deadline {
-  Deadline { end: Clock.monotonic() + Duration.from_seconds(seconds) }
+  claim last Clock.monotonic returned now and result.start == now
+  claim result.limit == 1s * seconds
+
+  Deadline { start: Clock.monotonic(), limit: Duration.from_seconds(seconds) }
 }
 
-// The clock's readings are rounded down, so one that equals the end may be a little early.
+// The clock's readings are rounded down, so one that just reaches the limit may be a little early.
 pub fn Deadline.check(self) {
-  if Clock.monotonic() > @end { fail OutOfTime {} }
+  claim last Clock.monotonic returned now and fails == (now - @start > @limit)
+
+  if Clock.monotonic() - @start > @limit { fail OutOfTime {} }
 }
 
 const ticks_per_check = 64

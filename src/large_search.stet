@@ -38,6 +38,7 @@ pub fn attempt<n>(
   deadline: Deadline,
 ) -> Attempt {
   claim if result.verdict is :impossible { last Search.run returned :impossible }
+  claim (result.verdict is :out_of_time) == (Deadline.check failed _)
   claim if result.verdict is :out_of_memory { max_charge * result.state_count >= max_states }
 
   grid = Grid<n>.new(scene)
@@ -68,6 +69,8 @@ pub fn attempt<n>(
 simd fn Search.run<n>(edit self, edit cursors: [Cursor<n>; 2], max_states: Size) -> Verdict {
   proved require every cursor in cursors { cursor.site.is_on(@grid) }
   proved require @has_queued_all()
+  claim fails == (Deadline.check failed _)
+  claim fails or result is not :out_of_time
   claim if succeeds and result is :impossible { @has_queued_all() and @frontier.is_exhausted() }
   claim if succeeds and result is :out_of_memory {
     max_charge * @frontier.state_count >= max_states
@@ -119,6 +122,7 @@ inline fn Search.expand<n>(edit self, edit cursor: Cursor<n>, turn: Turn) -> Boo
   proved require cursor.site.is_on(@grid) and cursor.site.is_settled() and @has_queued_all()
   claim cursor.site.is_on(@grid) and @grid.floor() == (old @grid).floor()
   claim if succeeds { @has_queued_all() }
+  claim fails == (Deadline.check failed _)
   claim @met_ceiling == (old @met_ceiling or (old cursor).site.choices(old @grid).meets_ceiling)
 
   choices = cursor.site.choices(@grid)
@@ -156,6 +160,7 @@ inline fn Search.add<n>(
   proved require cursor.site.is_on(@grid) and @has_queued_all()
   claim cursor.site.is_on(@grid)
   claim if succeeds { @has_queued_all() }
+  claim fails == (Deadline.check failed _)
 
   @deadline.tick()
   edit site = cursor.site

@@ -4,7 +4,7 @@
 import cli
 import io
 import system
-import ./deadline { Seconds }
+import ./deadline { Deadline, Seconds }
 import ./planner
 import ./report
 import ./scene { Scene, draws }
@@ -83,6 +83,15 @@ fn run(options: Options) {
   claim before planner.solve(_, memory, seconds) {
     memory == options.memory and seconds == options.seconds
   }
+
+  // The clock is started once, when the scene has been read.
+  claim Deadline.after.calls.size <= 1
+  claim before Deadline.after(seconds) { seconds == options.seconds and read_scene returned _ }
+
+  // All that the clock can do is fail a check during the search, and then the run gives up.
+  claim never uses Clock except [Deadline.after, Deadline.check]
+  claim never uses Clock except [search.find_jobs]
+  claim not Deadline.check failed _ or fails Failure { reason: :gave_up, .. }
 
   scene = read_scene(options.file)
   solution = planner.solve(scene, options.memory, options.seconds) catch e {

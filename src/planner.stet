@@ -1,5 +1,5 @@
 // The search proposes a plan, and the proved check decides.
-import ./deadline { Seconds }
+import ./deadline { Deadline, Seconds }
 import ./plan { Plan }
 import ./route
 import ./scene { Scene }
@@ -18,6 +18,12 @@ pub fn solve(scene: Scene, memory: Megabytes, seconds: Seconds) -> Solution {
 
   // On any site, the default memory has room for three million states.
   claim if fails NoPlan.out_of_memory(state_count) { state_count >= 3000 * memory }
+
+  // Time is blamed just when it ran out, and a way that was found is never dropped.
+  claim (fails NoPlan.out_of_time(_)) == (Deadline.check failed _)
+  claim every search.find_jobs(_, _, _) returned searched {
+    succeeds == (searched.verdict is :found(_))
+  }
 
   outcome = search.find_jobs(scene, memory, seconds)
   jobs = match outcome.verdict {

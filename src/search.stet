@@ -28,6 +28,7 @@ pub data Attempt { verdict: Verdict, state_count: Int, met_ceiling: Bool }
 
 pub fn find_jobs(scene: Scene, memory: Megabytes, seconds: Seconds) -> Outcome {
   claim if result.verdict is :out_of_memory { result.state_count >= 3000 * memory }
+  claim (result.verdict is :out_of_time) == (Deadline.check failed _)
 
   deadline = Deadline.after(seconds)
   var plane_count = 1
@@ -64,6 +65,7 @@ fn attempt(scene: Scene, plane_count: PlaneCount, limit: Size, deadline: Deadlin
       and large == scene
       and other == result)
 
+  claim (result.verdict is :out_of_time) == (Deadline.check failed _)
   claim if result.verdict is :out_of_memory {
     (if scene.target.size <= 64 { 1 } else { large_search.max_charge }) * result.state_count
       >= limit

@@ -36,6 +36,7 @@ pub fn attempt<k>(
   deadline: Deadline,
 ) -> Attempt {
   claim if result.verdict is :impossible { last Search.run returned :impossible }
+  claim (result.verdict is :out_of_time) == (Deadline.check failed _)
   claim if result.verdict is :out_of_memory { result.state_count >= max_states }
 
   grid = Grid<1>.new(scene)
@@ -61,6 +62,8 @@ pub fn attempt<k>(
 
 simd fn Search.run<k>(edit self, max_states: Size) -> Verdict {
   proved require @has_queued_all()
+  claim fails == (Deadline.check failed _)
+  claim fails or result is not :out_of_time
   claim if succeeds and result is :impossible { @has_queued_all() and @frontier.is_exhausted() }
   claim if succeeds and result is :out_of_memory { @frontier.state_count >= max_states }
 
@@ -86,6 +89,7 @@ simd fn Search.run<k>(edit self, max_states: Size) -> Verdict {
 inline fn Search.expand<k>(edit self, turn: Turn) -> Bool {
   proved require @has_queued_all()
   claim if succeeds { @has_queued_all() }
+  claim fails == (Deadline.check failed _)
   claim @met_ceiling or not old @met_ceiling
 
   @expander.start(@layout, @states, [turn.id])
@@ -103,6 +107,7 @@ const prefetch_distance = 32
 inline fn Search.expand_ready<k>(edit self, turn: Turn, ready: Ready<k>) -> Bool {
   proved require @has_queued_all()
   claim if succeeds { @has_queued_all() }
+  claim fails == (Deadline.check failed _)
   claim @met_ceiling == (old @met_ceiling or ready.meets_ceiling)
 
   @met_ceiling |= ready.meets_ceiling
@@ -118,6 +123,7 @@ inline fn Search.expand_ready<k>(edit self, turn: Turn, ready: Ready<k>) -> Bool
 inline fn Search.improves<k>(edit self, turn: Turn, found: Result<k>) -> Bool {
   proved require @has_queued_all()
   claim if succeeds { @has_queued_all() }
+  claim fails == (Deadline.check failed _)
 
   if not @states.add(found.key, turn.id, () => @deadline.tick()) { return false }
   @frontier.open(found.costs)

@@ -34,6 +34,12 @@ spec fn is_stored<k>(bytes: [u8], start: Int, stride: Int, key: Key<k>) -> Bool 
   }
 }
 
+fn KeyList.new<k>() -> KeyList<k> {
+  claim result.size == 0
+
+  KeyList<k> {}
+}
+
 inline fn KeyList.get<k>(self, id: Int) -> Key<k> {
   claim if 0 <= id < @size { result == @items[id] }
 
@@ -98,7 +104,7 @@ fn KeyList.widen<k, E>(edit self, key: Key<k>, check: fn() fails E) {
     invariant every other in id..@size { is_stored(@bytes, other * stride, stride, @items[other]) }
 
     check() catch e {
-      self = KeyList<k> {}
+      self = KeyList<k>.new()
       fail e
     }
 
@@ -119,7 +125,7 @@ pub inline fn hash<k>(key: Key<k>) -> u64 {
 }
 
 pub type Store<k> {
-  keys: KeyList<k> = KeyList<k> {},
+  keys: KeyList<k> = KeyList<k>.new(),
   families: Families = Families.new(),
   ids: Table,
 }
