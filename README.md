@@ -40,7 +40,7 @@ point and put one back. The last line above is a summary, which goes to standard
 | 0 | The plan was printed. |
 | 1 | The scene can't be built. |
 | 2 | The scene or the command line is wrong. |
-| 3 | The search gave up when its states filled `--memory MB`, which is 1024 by default, or when only scaffolding above 255 blocks was left to try. |
+| 3 | The search gave up when it had taken `--seconds N`, which is 60 by default, when its states filled `--memory MB`, which is 1024 by default, or when only scaffolding above 255 blocks was left to try. |
 | 4 | The plan couldn't be written. |
 
 NOTES.md has the robot's rules, and what was decided where SPEC.md is silent.
@@ -63,9 +63,11 @@ from four shared cores with AVX-512. Only a long search of a site of up to 64 co
 one core.
 
 The search can only call a scene impossible once it has tried every state. So a tower that's too
-tall for its site usually ends with exit code 3, and that can take minutes. On a large site that's
-crowded with towers, a state can take milliseconds, so it can take hours. A smaller `--memory` ends
-it sooner. That limit covers the search's states, and not its caches or the finished plan.
+tall for its site usually ends with exit code 3, when time or memory runs out.
+
+`--seconds` is from 1 to 86400. It's time on the clock from when the scene has been read, and the
+search gives up within about two seconds after that. It doesn't cover checking and printing a plan
+that has been found. `--memory` covers the search's states, and not its caches or the finished plan.
 
 ## What's proved, and what's tested
 **Checked on every run.** Each plan is replayed on a bare site before it's printed. If the search
@@ -91,6 +93,13 @@ that no column is ever dug below the ground.
 **Proved: a wrong file isn't read to its end.** The input is read once, by a library call that stops
 just past 1 MB, and a plan comes only from a call that got all of it (src/main.stet).
 
+**Proved: the clock can only make a run give up.** It's started once, after the scene has been read,
+and is then read only by the search's checks. A check gives no answer but to fail, and fails just
+when more than `--seconds` have passed (src/deadline.stet). If one fails, the run gives up and prints
+no plan, so it doesn't say that the scene can't be built. Time is blamed only then, and a way that
+the search returns is never dropped (src/main.stet, src/planner.stet). That the checks come often
+enough is only tested.
+
 **Proved: the search keeps millions of states.** On any site, it doesn't give up for lack of memory
 until it has at least 3,000 states for each megabyte of `--memory` (src/planner.stet). That they
 really fit in those megabytes is only measured by hand.
@@ -104,7 +113,7 @@ rule as a whole, that a scene is refused only if it has no plan, is only tested.
 | A flood of the robot's walks finds all the ground that it can walk to, and adds no other. One that's only looking for the supply point may stop there. | word_site, board, terrain |
 | A state's choices have every placement and removal that the robot could walk to, unless they report that a placement was too high for the search. | word_site, site |
 | A small site's key unpacks to the heights and the robot that were packed, so different states have different keys. That supposes that packing is told the column's true height, and that the result fits. | keys |
-| The stores lose and change no state, and turn one away only if they already have it. | store, tree |
+| The stores lose and change no state, and turn one away only if they already have it. A call that runs out of time may lose them, but that ends the search. | store, tree |
 | A search runs out of states only when every one that it stored has been queued, and then closed. | queue, frontier, both searches |
 | A scene is refused only after a search of that scene ran out of states, and reported no placement as too high. | main, search |
 
@@ -125,6 +134,10 @@ The proofs are about calls that return, so they don't rule out a panic or a sear
   sketches and numbers of states are compared with the plain planner's, and the plans for
   test/load.sh with checksums.
 - That the answer is the same with `STET_CORES` at 1, 2, 3, 4 and 8 (test/cores.sh).
+- That the plan is the same however slow the clock says that the machine is, with time running out
+  at points all through a search, and in a further try (src/deadline.tests).
+- That giving up comes within two seconds of the limit, on crowded sites of each size (test/time.sh).
+  With gigabytes of states, that's only measured by hand.
 - The other exit codes, the messages and the summary, and that the input comes from the file that's
   named.
 - That 64 MB has room for two million states of a small scene.
@@ -148,3 +161,7 @@ src/ramps.stet steers both, by sketching the ramps that a state still needs. Eac
 Those note which heights they relied on, so that the answer can be cached for every terrain in the
 same range (src/memos.stet, src/envelope.stet). A change to how ramps are chosen has to be made in
 that evidence too, and in src/quick_sketch.stet and src/plain.tests.
+
+Work that can take more than a few milliseconds has to look at src/deadline.stet as it goes. Both
+searches do between states, and so do a large site's sketches, a small site's batches, and a store
+that's making room.
