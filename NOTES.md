@@ -10,6 +10,8 @@
   search prefers little scaffolding, and doesn't count the walking.
 - **How large can a scene be?** The spec gives no size, and bitboards need one. A scene has at most
   64 rows of 64 columns, each at most 255 blocks high.
+- **Does a start that has no plan always exit with 1?** Only once that's certain. As on a bare site,
+  a search that runs out of time or memory first exits with 3.
 
 ## Rules that must always hold
 1. The robot never climbs or drops more than one level in a step, and never leaves the site.
@@ -18,22 +20,29 @@
 4. When the plan ends, every column is exactly as high as I asked, all scaffolding has been
    returned, and the robot is back on the ground.
 5. I'm never shown a plan that hasn't been checked against those rules.
-6. I'm told that my scene can't be built only if it really can't.
+6. I'm told that my scene can't be built, or can't be from my start, only if it really can't.
 7. I never get a plan for just the first part of my file.
 8. Running out of time is never reported as "can't be built", and never leaves me part of a plan.
 9. The clock decides only whether I get an answer. Any plan that's printed for a scene is the same
    one, whatever `--seconds` is and however fast the machine.
+10. A kept block is never removed, even for a while. That is, no column is ever lower than the lesser
+    of its start and finished heights.
+11. A plan that I'm shown works from exactly my start, and ends with exactly my scene.
 
 ## Other rules
-- **Decided by the owner:** an input has at most 1,048,576 bytes. A larger one is refused for its
-  size, whatever else is wrong in it, and isn't read to its end.
+- **Decided by the owner:** the scene and the start each have at most 1,048,576 bytes. A larger one
+  is refused for its size, whatever else is wrong in it, and isn't read to its end.
 - **Decided by the owner:** the search gives up after `--seconds`, no sooner, and within about two
-  seconds more. That's time on the clock from when the scene has been read, for all tries together.
-  A way that has been found is checked and printed whole, however long that takes.
+  seconds more. That's time on the clock from when the scene and any start have been read, for all
+  tries together. A way that has been found is checked and printed whole, however long that takes.
 - **Decided by the owner:** scaffolding has no rule of 255. The search can't hold any taller, so if
   nothing else is left to try it gives up with exit code 3, and doesn't call the scene impossible.
 - **Decided by the owner:** a very wasteful plan for a rare cramped scene is acceptable for now. One
   of 5 by 6, with 83 blocks, gets 74,298 blocks of scaffolding.
+- A bare start gets the same plan as no `--from`, with the summary and the refusal of `--from`.
+- If the scene and the start would both come from standard input, neither is read. Otherwise the
+  scene's error comes first, then the start's, and then any difference in size or supply point.
+- Every error in reading the start has `start: ` before the words for a scene, even a missing file.
 - The number of states in a message or a summary is that of the last try, since each try with taller
   scaffolding starts afresh.
 - Nothing is ever placed on the supply point, even for a while.
