@@ -11,6 +11,10 @@ pub fn list<n>(board: Board<n>) -> List<Int> {
   columns
 }
 
+pub fn changing(start: Str, finished: Str) -> Scene {
+  Scene.parse(finished).starting_from(Scene.parse(start)) else panic("the sites differ")
+}
+
 // About `percent` of the columns get a height from 1 to `tallest`, and the rest are bare.
 pub fn random_scene(seed: u64, width: Int, rows: Int, tallest: Int, percent: Int) -> Scene {
   var rng = random.new(seed)
@@ -20,7 +24,7 @@ pub fn random_scene(seed: u64, width: Int, rows: Int, tallest: Int, percent: Int
     if column != supply and rng.below(100) < percent { height = u8(1 + rng.below(tallest)) }
   }
 
-  Scene { width, rows, supply, target }
+  Scene { ..model.flat_scene(width, rows, supply), target }
 }
 
 // Puts a scene in a larger site, with its top left at the given column. The other columns are too
@@ -33,7 +37,7 @@ pub fn walled_in(yard: Scene, width: Int, rows: Int, corner: Int) -> Scene {
     if column == yard.supply { supply = moved }
   }
 
-  Scene { width, rows, supply, target }
+  Scene { ..model.flat_scene(width, rows, supply), target }
 }
 
 // Stairs that wind up from a height of 4, and end in three columns that are `top` high. The robot

@@ -3,7 +3,8 @@
 import ./scene { Scene }
 
 pub fn flat_scene(width: Int, rows: Int, supply: Int = 0) -> Scene {
-  Scene { width, rows, supply, target: List.filled(width * rows, u8(0)) }
+  bare = List.filled(width * rows, u8(0))
+  Scene { width, rows, supply, start: bare, target: bare }
 }
 
 pub fn neighbors(scene: Scene, column: Int) -> List<Int> {
@@ -30,6 +31,11 @@ pub fn reachable(scene: Scene, heights: [u8], start: Int, can_step: fn(Int) -> B
 
 pub data World { heights: List<u8>, robot: Int, is_loaded: Bool }
 
+// Whether a column's top block is in both drawings.
+fn is_kept(scene: Scene, world: World, column: Int) -> Bool {
+  world.heights[column] <= scene.start[column] and world.heights[column] <= scene.target[column]
+}
+
 // Returns the result of every single step that the robot may take.
 pub fn next_worlds(scene: Scene, world: World) -> List<World> {
   var results = List<World>()
@@ -45,7 +51,7 @@ pub fn next_worlds(scene: Scene, world: World) -> List<World> {
     if world.is_loaded and rise == 0 and other != scene.supply {
       worked.heights[other] += 1
       results.push(worked)
-    } else if not world.is_loaded and rise == 1 {
+    } else if not world.is_loaded and rise == 1 and not is_kept(scene, world, other) {
       worked.heights[other] -= 1
       results.push(worked)
     }

@@ -273,11 +273,7 @@ fn Search.steps_from(self, bare_site: Int) -> List<Step> {
 // Each change is a column, and 1 to raise it or -1 to lower it.
 pub fn route(scene: Scene, changes: [(Int, Int)]) -> List<Step> {
   var steps = List<Step>()
-  var world = World {
-    heights: List.filled(scene.target.size, u8(0)),
-    robot: scene.supply,
-    is_loaded: false,
-  }
+  var world = World { heights: scene.start, robot: scene.supply, is_loaded: false }
 
   for (column, change) in changes {
     if world.is_loaded != (change > 0) {

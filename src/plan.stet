@@ -18,14 +18,19 @@ pub type Plan { pub readonly scene: Scene, pub readonly steps: List<Step> }
 
 pub type Fault = not_allowed(at: Int) | unfinished
 
-// Replays the steps on a bare site.
+// Replays the steps from the scene's start.
 pub fn Plan.checked(scene: Scene, take steps: List<Step>) -> Plan {
   claim succeeds == builds(scene, steps)
   claim if succeeds { result.scene == scene and result.steps == steps }
 
-  var heights = List.filled(scene.target.size, 0), robot: Column = scene.supply, is_loaded = false
+  var heights = scene.start.map(height => Int(height))
+  var robot: Column = scene.supply
+  var is_loaded = false
   for at, step in steps {
-    invariant every column in 0..heights.size { heights[column] == height(steps[..at], column) }
+    invariant every column in 0..heights.size {
+      heights[column] == height(scene, steps[..at], column)
+    }
+
     invariant robot == position(scene, steps[..at]) and Int(is_loaded) == load(steps[..at])
     invariant keeps_rules(scene, steps[..at])
 
@@ -37,8 +42,10 @@ pub fn Plan.checked(scene: Scene, take steps: List<Step>) -> Plan {
         and on != scene.supply
         and is_beside(scene, robot, on)
         and heights[on] == heights[robot]
-      :remove(from) =>
-        not is_loaded and is_beside(scene, robot, from) and heights[from] == heights[robot] + 1
+      :remove(from) => not is_loaded
+        and is_beside(scene, robot, from)
+        and heights[from] == heights[robot] + 1
+        and heights[from] > scene.kept(from)
     }
 
     if not is_legal { fail Fault.not_allowed(at) }
@@ -81,7 +88,7 @@ spec fn builds(scene: Scene, steps: [Step]) -> Bool {
   keeps_rules(scene, steps)
     and position(scene, steps) == scene.supply
     and load(steps) == 0
-    and every column, wanted in scene.target { height(steps, column) == wanted }
+    and every column, wanted in scene.target { height(scene, steps, column) == wanted }
 }
 
 spec fn keeps_rules(scene: Scene, steps: [Step]) -> Bool {
@@ -90,17 +97,19 @@ spec fn keeps_rules(scene: Scene, steps: [Step]) -> Bool {
 
 spec fn is_allowed(scene: Scene, taken: [Step], step: Step) -> Bool {
   robot = position(scene, taken)
-  level = height(taken, robot)
+  level = height(scene, taken, robot)
   match step {
-    :walk(to) => can_touch(scene, robot, to) and level - 1 <= height(taken, to) <= level + 1
+    :walk(to) => can_touch(scene, robot, to) and level - 1 <= height(scene, taken, to) <= level + 1
     :fetch => robot == scene.supply and load(taken) == 0
     :give_back => robot == scene.supply and load(taken) == 1
     :place(on) => can_touch(scene, robot, on)
       and on != scene.supply
-      and height(taken, on) == level
+      and height(scene, taken, on) == level
       and load(taken) == 1
-    :remove(from) =>
-      can_touch(scene, robot, from) and height(taken, from) == level + 1 and load(taken) == 0
+    :remove(from) => can_touch(scene, robot, from)
+      and height(scene, taken, from) == level + 1
+      and (level >= scene.start[from] or level >= scene.target[from])
+      and load(taken) == 0
   }
 }
 
@@ -119,8 +128,9 @@ spec fn position(scene: Scene, taken: [Step]) -> Int {
   if last is :walk(to) { to } else { position(scene, taken[..taken.size - 1]) }
 }
 
-spec fn height(taken: [Step], column: Int) -> Int {
-  taken.count(step => step is :place(on) and on == column)
+spec fn height(scene: Scene, taken: [Step], column: Int) -> Int {
+  Int(scene.start.get(column) else 0)
+    + taken.count(step => step is :place(on) and on == column)
     - taken.count(step => step is :remove(from) and from == column)
 }
 
@@ -143,19 +153,33 @@ pub proof fn never_falls(plan: Plan, at: Size) {
 pub proof fn never_overdraws(plan: Plan, at: Size) {
   require at <= plan.steps.size
   claim 0 <= load(plan.steps[..at]) <= 1
-  claim every column: Int { height(plan.steps[..at], column) >= 0 }
+  claim every column: Int { height(plan.scene, plan.steps[..at], column) >= 0 }
 
   if at > 0 { never_overdraws(plan, at - 1) }
 }
 
-spec fn altitude(scene: Scene, taken: [Step]) -> Int { height(taken, position(scene, taken)) }
+// No column is ever lower than in both drawings, even for a while.
+pub proof fn never_takes_kept_blocks(plan: Plan, at: Size) {
+  require at <= plan.steps.size
+  claim every column, first in plan.scene.start {
+    height(plan.scene, plan.steps[..at], column) >= min(first, plan.scene.target[column])
+  }
+
+  stays_on_site(plan.scene, plan.steps[..at])
+}
+
+spec fn altitude(scene: Scene, taken: [Step]) -> Int {
+  height(scene, taken, position(scene, taken))
+}
 
 // Whatever can be built can be taken down by the same rules. So a search that can't get from the
-// finished structure to a bare site has shown that there's no plan.
+// finished structure to the start has shown that there's no plan.
 pub proof fn can_be_taken_down(plan: Plan) {
   spec there_and_back = plan.steps + backward(plan.scene, plan.steps)
   claim keeps_rules(plan.scene, there_and_back)
-  claim every column: Int { height(there_and_back, column) == 0 }
+  claim every column: Int {
+    height(plan.scene, there_and_back, column) == (plan.scene.start.get(column) else 0)
+  }
 
   undoes_steps(plan.scene, plan.steps, plan.steps)
 }

@@ -1,3 +1,5 @@
+import ./helpers { changing }
+
 fn check(drawing: Str, steps: [Step]) { _ = Plan.checked(Scene.parse(drawing), steps) }
 
 // Builds "S . 2" with one block of scaffolding on column 1.
@@ -64,4 +66,27 @@ test "the robot carries one block, and gets it only from the supply point or a c
 
 test "nothing is placed on the supply point" {
   expect check("S .", [:fetch, :walk(1), :place(0)]) fails :not_allowed(2)
+}
+
+fn check_from(start: Str, finished: Str, steps: [Step]) {
+  _ = Plan.checked(changing(start, finished), steps)
+}
+
+test "a plan is checked from its own start" {
+  steps: List<Step> = [:fetch, :walk(1), :place(2), :walk(0), :remove(1), :give_back]
+  check_from("S 1 1", "S . 2", steps)
+  expect check_from("S 1 .", "S . 2", steps) fails :not_allowed(2)
+  expect check_from("S 2 2", "S 1 3", steps) fails :not_allowed(1)
+  expect check_from("S 1 1 1", "S . 2 .", steps) fails :unfinished
+}
+
+test "a kept block can't be borrowed" {
+  borrow: List<Step> = [:remove(1), :place(1)]
+  expect check_from("S 1", "S {each(1, 2)}", borrow) fails :not_allowed(0)
+  check_from("S 1", "S .", borrow + [:remove(1), :give_back])
+  check_from("S .", "S 1", [Step.fetch, Step.place(1)] + borrow)
+}
+
+test "scaffolding can stand on kept blocks" {
+  check_from("S 1 1", "S 1 1", [:fetch, :walk(1), :place(2), :remove(2), :walk(0), :give_back])
 }

@@ -88,7 +88,7 @@ fn Robot.new(scene: Scene) -> Robot {
   var from_supply = Paths.new(scene)
   from_supply.restart([supply])
   Robot {
-    site: Site { neighbors: scene.neighbors(), heights: List.filled(scene.target.size, 0) },
+    site: Site { neighbors: scene.neighbors(), heights: scene.start },
     supply,
     at: supply,
     from_supply,

@@ -1,4 +1,4 @@
-// A scene: the site, its supply point, and the finished height of each column.
+// A scene: the site, its supply point, and each column's height at the start and at the finish.
 import ./ground { Floor, floor_of }
 
 pub const max_side = 64
@@ -8,8 +8,12 @@ pub type Side = Int where 1 <= it <= max_side
 // Columns are numbered row by row, so the one at x,y is y * width + x.
 pub type Column = Int where 0 <= it < max_side * max_side
 
-pub data Scene { width: Side, rows: Side, supply: Column, target: List<u8> }
-  where target.size == width * rows and supply < target.size and target[supply] == 0
+pub data Scene { width: Side, rows: Side, supply: Column, start: List<u8>, target: List<u8> }
+  where target.size == width * rows
+    and supply < target.size
+    and target[supply] == 0
+    and start.size == target.size
+    and start[supply] == 0
 
 pub table Problem | message: Str {
   bad_column      | "expected a height from 0 to 255, a period or S"
@@ -25,7 +29,7 @@ pub data ParseError { line: Int?, problem: Problem }
 
 // Reads a row from each line, and a column from each word. A # begins a comment.
 pub fn Scene.parse(text: Str) -> Scene {
-  claim if succeeds { draws(text.lines(), result) }
+  claim if succeeds { draws(text.lines(), result) and result.starts_bare() }
 
   // No text that draws a scene is refused.
   claim if any scene: Scene { draws(text.lines(), scene) } { succeeds }
@@ -67,7 +71,13 @@ pub fn Scene.parse(text: Str) -> Scene {
   }
 
   supply_column = supply else fail ParseError { line: none, problem: :no_supply }
-  Scene { width, rows, supply: supply_column, target }
+  Scene { width, rows, supply: supply_column, start: List.filled(target.size, 0), target }
+}
+
+// Takes the start from another drawing, or returns none if that's of a different site.
+pub fn Scene.starting_from(self, drawing: Scene) -> Scene? {
+  if (drawing.width, drawing.rows, drawing.supply) != (@width, @rows, @supply) { return none }
+  Scene { ..self, start: drawing.target }
 }
 
 fn parse_height(word: Str) -> u8? {
@@ -114,6 +124,11 @@ proof fn words_so_far(lines: [Str], count: Int) {
 }
 
 pub fn Scene.block_count(self) -> Int { @target.sum(height => Int(height)) }
+
+pub fn Scene.starts_bare(self) -> Bool { @start.all(height => height == 0) }
+
+// Returns how many of a column's blocks are in both drawings, and so may never be removed.
+pub inline fn Scene.kept(self, column: Column) -> u8 { min(@start[column], @target[column]) }
 
 // The columns to the north, west, east and south of one. Where the site ends, the column itself
 // stands in, so that code which has already visited it needs no other test.

@@ -1,8 +1,21 @@
 import ./helpers { drawing_of, random_scene }
 
 test "a scene is read row by row" {
-  expect Scene.parse(". 2 0\n12 S 255\n")
-    == Scene { width: 3, rows: 2, supply: 4, target: [0, 2, 0, 12, 0, 255] }
+  expect Scene.parse(". 2 0\n12 S 255\n") == Scene {
+    width: 3,
+    rows: 2,
+    supply: 4,
+    start: [0, 0, 0, 0, 0, 0],
+    target: [0, 2, 0, 12, 0, 255],
+  }
+}
+
+test "a start has to have the same rows, columns and supply point" {
+  scene = Scene.parse("S 1 2\n3 4 5")
+  expect scene.starting_from(Scene.parse("S 9 .\n. . 7"))
+    == Scene { ..scene, start: [0, 9, 0, 0, 0, 7] }
+  other = each("S . .", "S .\n. .", "S .\n. .\n. .", ". S .\n. . .")
+  expect scene.starting_from(Scene.parse(other)) is none
 }
 
 test "comments, blank lines and spacing are ignored" {

@@ -5,13 +5,17 @@ part of plan
 spec fn end_alike(scene: Scene, a: [Step], b: [Step]) -> Bool {
   position(scene, a) == position(scene, b)
     and load(a) == load(b)
-    and every column: Int { height(a, column) == height(b, column) }
+    and every column: Int { height(scene, a, column) == height(scene, b, column) }
 }
 
 proof fn stays_on_site(scene: Scene, taken: [Step]) {
   require keeps_rules(scene, taken)
   claim 0 <= position(scene, taken) < scene.target.size
-  claim height(taken, scene.supply) == 0 and every column: Int { height(taken, column) >= 0 }
+  claim height(scene, taken, scene.supply) == 0
+    and every column: Int { height(scene, taken, column) >= 0 }
+  claim every column, first in scene.start {
+    height(scene, taken, column) >= min(first, scene.target[column])
+  }
 
   if taken.size > 0 { stays_on_site(scene, taken[..taken.size - 1]) }
 }
