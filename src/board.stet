@@ -1,4 +1,5 @@
 // Bitboards: sets of a site's columns, with one bit for each, in n words.
+import masks
 import ./bits { has_bit, have_all, have_bit }
 import ./ground { Floor, Ground, floor_of }
 import ./scene { Column, Neighbors, Scene, Side, finds_edges, lists_neighbors }
@@ -14,8 +15,6 @@ pub inline fn Board.empty<n>() -> Board<n> {
 
   Board { words: [u64(0); n] }
 }
-
-pub inline fn Board.full<n>() -> Board<n> { Board { words: [u64.max_value(); n] } }
 
 pub inline fn Board.only<n>(column: Column) -> Board<n> {
   var board = Board<n>.empty()
@@ -190,7 +189,7 @@ inline fn Board.earlier<n>(self, distance: Side) -> Board<n> {
 
 pub type Direction = north | west | east | south
 
-// The shape of a site.
+// The shape of a site, and the heights that stay the same for a whole search.
 pub type Grid<n> {
   pub readonly width: Side,
   pub readonly supply: Column,
@@ -198,7 +197,11 @@ pub type Grid<n> {
   pub readonly neighbors: List<Neighbors>,
   pub readonly distances: List<u8>,  // from the supply point, on a bare site
   entered: [Board<n>; 4],            // the columns that a step in each direction can end on
+  pub readonly start: List<u8>,
+  pub readonly kept: List<u8>,
+  start_planes: [Board<n>; 8],
 }
+  claim @kept.size == 64 * n
   claim @neighbors.size <= 64 * n and lists_neighbors(@floor(), @neighbors)
   claim every column: Int {
     @entered[Int(Direction.west)].holds(column) == @floor().has_east(column)
@@ -212,6 +215,7 @@ pub spec fn Grid.floor<n>(self) -> Floor { Floor { width: @width, size: @neighbo
 pub fn Grid.new<n>(scene: Scene) -> Grid<n> {
   require scene.target.size <= 64 * n
   claim result.floor() == floor_of(scene) and result.supply == scene.supply
+  claim every column in 0..scene.target.size { result.kept[column] == scene.kept(column) }
 
   var columns = Board<n>.empty()
   var entered = [Board<n>.empty(); 4]
@@ -233,6 +237,11 @@ pub fn Grid.new<n>(scene: Scene) -> Grid<n> {
     if y > 0 { entered[Int(Direction.south)].add(column) }
   }
 
+  var start_planes = [Board<n>.empty(); 8]
+  for column, height in scene.start {
+    for k, edit plane in start_planes { plane.add_if(column, (height >> k) & 1 == 1) }
+  }
+
   Grid {
     width: scene.width,
     supply: scene.supply,
@@ -240,7 +249,47 @@ pub fn Grid.new<n>(scene: Scene) -> Grid<n> {
     neighbors: scene.neighbors(),
     distances,
     entered,
+    start_planes,
+    start: List.filled_by(64 * n, column => scene.start.get(column) else 0),
+    kept: List.filled_by(64 * n, column => if column < scene.target.size {
+      scene.kept(column)
+    } else {
+      0
+    }),
   }
+}
+
+// Returns the columns whose top block may be removed.
+pub inline fn Grid.above_kept<n>(self, heights: [u8]) -> Board<n> {
+  require heights.size == 64 * n
+  claim every column, height in heights { result.holds(column) == (height > @kept[column]) }
+
+  Board.of_words(i => {
+    (row, kept) = (heights[64 * i..64 * i + 64], @kept[64 * i..64 * i + 64])
+    masks.bitmask_x64(k => row[k] > kept[k])
+  })
+}
+
+// Returns the columns that are higher than at the start, given the heights as planes.
+pub inline fn Grid.above_start<n>(self, planes: [Board<n>]) -> Board<n> {
+  var higher = Board<n>.empty()
+  for k, plane in planes { higher = plane.xor(@start_planes[k]).choose(plane, higher) }
+  higher
+}
+
+// Returns how many blocks it would take to turn some heights into those of the start.
+pub inline fn Grid.gap<n>(self, heights: [u8]) -> Int {
+  var gap = 0
+  for column, height in heights {
+    gap += max(height, @start[column]) - min(height, @start[column])
+  }
+
+  gap
+}
+
+// Returns what raising or lowering a column by one does to that gap.
+pub inline fn Grid.gap_change<n>(self, column: Column, height: u8, change: Int) -> Int {
+  if (Int(height) - @start[column]) * change < 0 { -1 } else { 1 }
 }
 
 // Returns the columns that have a neighbor to the east, and those that have one to the south.
@@ -268,6 +317,21 @@ pub inline fn Grid.around<n>(self, board: Board<n>) -> Board<n> {
     .union(@step(board, :west))
     .union(@step(board, :east))
     .union(@step(board, :south))
+}
+
+// Returns the columns of an area that are joined to some of them without leaving it.
+pub inline fn Grid.joined_to<n>(self, columns: Board<n>, area: Board<n>) -> Board<n> {
+  var reached = columns
+  if area.without(columns).is_empty() { return reached }
+  (across, down) = (area.within(@step(area, :west)), area.within(@step(area, :north)))
+  @flood(edit reached, columns.used_words(), :everywhere, i => Gates {
+    east: across.words[i],
+    west: across.words[i],
+    south: down.words[i],
+    north: down.words[i],
+  })
+
+  reached
 }
 
 // The steps that may be taken, for one word of a board. A step between two columns has the bit of

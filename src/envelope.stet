@@ -15,11 +15,11 @@ pub fn Envelope.new<n>(plane_count: PlaneCount) -> Envelope<n> {
   Envelope { climbable: Board<n>.empty(), planes: List.filled(plane_count, blank) }
 }
 
-// Makes it cover every terrain that has these climbable columns.
-pub inline fn Envelope.reset<n>(edit self, climbable: Board<n>) {
+// Makes it cover every terrain that has these climbable columns, and the given heights elsewhere.
+pub inline fn Envelope.reset<n>(edit self, climbable: Board<n>, heights: [Board<n>]) {
   @climbable = climbable
-  for edit plane in @planes {
-    plane = Plane { low: Board<n>.empty(), high: Board<n>.full() }
+  for k, edit plane in @planes {
+    plane = Plane { low: heights[k].without(climbable), high: heights[k].union(climbable) }
   }
 }
 

@@ -44,7 +44,7 @@ pub type Expander<k> {
   // Of the state whose results were last ranked. It's at place 0 itself, and the results that may
   // be new follow it.
   settled: Estimate? = none,  // its estimate, if nothing in the way is low enough for a ramp
-  block_count: Int = 0,
+  gap: Int = 0,
   jobs: [JobCode; max_jobs] = [no_job; max_jobs],
   climbable: [u64; max_jobs] = [0; max_jobs],
   unknown: [u16; max_jobs] = [0; max_jobs],  // the index of each one's candidate
@@ -68,9 +68,10 @@ inline fn Expander.list_candidates<k>(edit self, layout: Layout<k>, states: Stor
   planes = layout.packer.planes(key)
   (site, heights) = (WordSite.new(layout.shape, planes), planes.heights())
   choices = site.choices(planes, robot_of(key))
+  removals = choices.removals & layout.grid.above_kept(heights).words[0]
 
   var jobs = [no_job; max_jobs], count = 0
-  for (work, columns) in [(Work.place, choices.placements), (Work.remove, choices.removals)] {
+  for (work, columns) in [(Work.place, choices.placements), (Work.remove, removals)] {
     var rest = columns
     while rest != 0 {
       jobs[count] = code_of(Job { work, column: rest.trailing_zeros() })
@@ -129,7 +130,7 @@ pub inline fn Expander.rank_results<k>(
     @climbable[place..place + new_lanes].copy_from(flooded)
   }
 
-  @block_count = parent.planes.block_count()
+  @gap = layout.grid.gap(parent.heights)
   quick = quick_sketch(layout.grid, layout.shape, parent.planes, @climbable[0])
   @settled = if quick is some(own) and own.columns == 0 { own.estimate } else { none }
   sketched = quick?.columns else {
@@ -169,10 +170,15 @@ pub inline fn Expander.result<k>(edit self, layout: Layout<k>, index: Int, rank:
   ramps =
     (if is_alike { @settled } else { none }) else @estimate_after(layout, index, job, climbable)
   is_cut_off = robot_of(candidate.key).is_cut_off(layout.grid)
+  height = @parents[index].heights[job.column]
   Result {
     key: candidate.key,
     hash: candidate.hash,
-    costs: costs(@block_count + job.work.change, is_cut_off, ramps),
+    costs: costs(
+      @gap + layout.grid.gap_change(job.column, height, job.work.change),
+      is_cut_off,
+      ramps,
+    ),
   }
 }
 

@@ -15,9 +15,10 @@ const no_room_cost = 1 << 24
 const out_of_reach_cost = 1 << 32
 const cut_off_cost = 1 << 48
 
-// A ramp's block counts twice, as it's both placed and removed.
-pub inline fn costs(block_count: Int, is_cut_off: Bool, ramps: Estimate) -> Costs {
-  common = block_count + if is_cut_off { cut_off_cost } else { 0 }
+// The gap is the blocks that differ from the start. A ramp's block counts twice, as it's both
+// placed and removed.
+pub inline fn costs(gap: Int, is_cut_off: Bool, ramps: Estimate) -> Costs {
+  common = gap + if is_cut_off { cut_off_cost } else { 0 }
   next_ramp = if ramps.out_of_reach == 0 { 0 } else { ramps.first_blocks else no_room_cost }
   [common + 2 * ramps.blocks, common + 2 * next_ramp + ramps.out_of_reach * out_of_reach_cost]
 }

@@ -27,6 +27,17 @@ pub fn random_scene(seed: u64, width: Int, rows: Int, tallest: Int, percent: Int
   Scene { ..model.flat_scene(width, rows, supply), target }
 }
 
+// Gives a scene a start, in which about `percent` of the columns are from 0 to `tallest` high, and
+// the rest are as they end.
+pub fn with_random_start(seed: u64, scene: Scene, tallest: Int, percent: Int) -> Scene {
+  var rng = random.new(~seed), start = copy scene.target
+  for column, edit height in start {
+    if column != scene.supply and rng.below(100) < percent { height = u8(rng.below(tallest + 1)) }
+  }
+
+  Scene { ..scene, start }
+}
+
 // Puts a scene in a larger site, with its top left at the given column. The other columns are too
 // high to climb or work on, so even the largest site has few enough states to try them all.
 pub fn walled_in(yard: Scene, width: Int, rows: Int, corner: Int) -> Scene {
@@ -38,6 +49,12 @@ pub fn walled_in(yard: Scene, width: Int, rows: Int, corner: Int) -> Scene {
   }
 
   Scene { ..model.flat_scene(width, rows, supply), target }
+}
+
+// The same, but the walls are there from the start.
+pub fn among_rocks(yard: Scene, width: Int, rows: Int, corner: Int) -> Scene {
+  start = walled_in(Scene { ..yard, target: yard.start }, width, rows, corner).target
+  Scene { ..walled_in(yard, width, rows, corner), start }
 }
 
 // Stairs that wind up from a height of 4, and end in three columns that are `top` high. The robot

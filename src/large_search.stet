@@ -56,7 +56,7 @@ pub fn attempt<n>(
 
   verdict = {
     search.update_sketch(edit start)
-    search.frontier.open(costs(start.site.terrain.block_count, false, start.sketch.estimate))
+    search.frontier.open(costs(start.site.terrain.gap, false, start.sketch.estimate))
     var cursors = [start, start]
     search.run(edit cursors, max_states)
   } catch OutOfTime(_) {
@@ -84,8 +84,8 @@ simd fn Search.run<n>(edit self, edit cursors: [Cursor<n>; 2], max_states: Size)
 
     cursor.id = turn.id
 
-    // On a bare site, the robot can always reach the supply point.
-    if cursor.site.terrain.block_count == 0 {
+    // Only the start costs nothing, and only if the robot isn't cut off.
+    if turn.cost == 0 {
       @tree.list_jobs_between(turn.id, root, edit jobs)
       return :found(jobs)
     }
@@ -175,7 +175,8 @@ inline fn Search.add<n>(
     })
   }
 
-  added = costs(site.terrain.block_count + job.work.change, robot.is_cut_off(@grid), ramps)
+  gap_change = @grid.gap_change(job.column, site.terrain.heights[job.column], job.work.change)
+  added = costs(site.terrain.gap + gap_change, robot.is_cut_off(@grid), ramps)
   @frontier.open(added)
   added
 }

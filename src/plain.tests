@@ -49,9 +49,16 @@ data Partial { path: List<Int>, blocks: Int, base: Int }
 
 data Ramp { partial: Partial, after: Ground }
 
+// Returns the columns that have to come down, and can't be climbed.
+fn wanted(scene: Scene, ground: Ground) -> List<Int> {
+  columns_where(scene, column => {
+    not ground.is_climbable[column] and ground.heights[column] > scene.start[column]
+  })
+}
+
 pub fn sketch(scene: Scene, heights: [u8]) -> Sketch {
   var ground = ground_of(scene, heights)
-  out_of_reach = ground.is_climbable.count(is_climbable => not is_climbable)
+  out_of_reach = wanted(scene, ground).size
   var sum = Sketch { blocks: 0, columns: [], first_blocks: none, out_of_reach }
   while next_ramp(scene, ground, sum.first_blocks is none) is some(ramp) {
     if sum.first_blocks is none { sum.first_blocks = ramp.partial.blocks }
@@ -60,8 +67,9 @@ pub fn sketch(scene: Scene, heights: [u8]) -> Sketch {
     ground = ramp.after
   }
 
-  for column, height in ground.heights {
-    if not ground.is_climbable[column] { sum.blocks += Int(height) * (Int(height) - 1) / 2 }
+  for column in wanted(scene, ground) {
+    height = Int(ground.heights[column])
+    sum.blocks += height * (height - 1) / 2
   }
 
   sum.columns.sort()
@@ -69,8 +77,17 @@ pub fn sketch(scene: Scene, heights: [u8]) -> Sketch {
 }
 
 fn next_ramp(scene: Scene, ground: Ground, is_first: Bool) -> Ramp? {
+  var joined = Set.of(wanted(scene, ground)), pending = wanted(scene, ground)
+  while pending.pop() is some(column) {
+    for other in neighbors(scene, column) {
+      if other < 0 or ground.is_climbable[other] or joined.has(other) { continue }
+      joined.add(other)
+      pending.push(other)
+    }
+  }
+
   in_the_way = columns_where(scene, column => {
-    not ground.is_climbable[column]
+    joined.has(column)
       and neighbors(scene, column).any(other => other >= 0 and ground.is_climbable[other])
   })
 
@@ -153,8 +170,9 @@ fn Search.add(edit self, world: World, parent: Int) -> [Int; 2]? {
   @seen.add(world)
 
   ramps = sketch(@scene, world.heights)
-  blocks = world.heights.sum(height => Int(height))
-  common = blocks + if world.robot == @scene.supply { 0 } else { 1 << 48 }
+  var gap = 0
+  for column, height in world.heights { gap += (Int(height) - @scene.start[column]).abs() }
+  common = gap + if world.robot == @scene.supply { 0 } else { 1 << 48 }
   next = if ramps.out_of_reach == 0 { 0 } else { ramps.first_blocks else (1 << 24) }
   costs = [common + 2 * ramps.blocks, common + 2 * next + (ramps.out_of_reach << 32)]
   @states.push(State { world, parent, costs })
@@ -180,6 +198,7 @@ fn workable(scene: Scene, world: World, change: Int) -> List<Int> {
   region = reachable(scene, world.heights, world.robot, 1)
   columns = columns_where(scene, column => {
     column != scene.supply
+      and Int(world.heights[column]) + change >= min(scene.start[column], scene.target[column])
       and stands(scene, world.heights, column, change).any(stand => region[stand])
   })
 
@@ -224,7 +243,7 @@ fn Search.expand(edit self, id: Int, order: Int, ceiling: Int) -> Bool {
 // The limit is a number of states, so that a test can give a small one.
 pub fn solve(scene: Scene, max_states: Int) -> Answer {
   var ceiling = 1
-  while scene.target.any(height => height > ceiling) { ceiling = 2 * ceiling + 1 }
+  while (scene.start + scene.target).any(height => height > ceiling) { ceiling = 2 * ceiling + 1 }
 
   loop {
     answer = attempt(scene, ceiling, max_states)
@@ -239,7 +258,8 @@ pub fn attempt(scene: Scene, ceiling: Int, max_states: Int) -> Answer {
   _ = search.add(World { heights: scene.target, robot: scene.supply, is_loaded: false }, 0)
   while search.best(order) is some(id) {
     state_count = search.states.size
-    if search.states[id].world.heights.all(height => height == 0) {
+    if search.states[id].world
+        == World { heights: scene.start, robot: scene.supply, is_loaded: false } {
       return Answer { verdict: :found(search.steps_from(id)), state_count, met_ceiling }
     }
 
@@ -255,8 +275,8 @@ pub fn attempt(scene: Scene, ceiling: Int, max_states: Int) -> Answer {
   Answer { verdict: :impossible, state_count: search.states.size, met_ceiling }
 }
 
-fn Search.steps_from(self, bare_site: Int) -> List<Step> {
-  var changes = List<(Int, Int)>(), id = bare_site
+fn Search.steps_from(self, start: Int) -> List<Step> {
+  var changes = List<(Int, Int)>(), id = start
   while id != 0 {
     before = @states[id].world.heights
     id = @states[id].parent

@@ -1,4 +1,4 @@
-import ./helpers { random_scene }
+import ./helpers { among_rocks, changing, random_scene, with_random_start }
 import ./model { World }
 import ./plain
 
@@ -32,6 +32,39 @@ test "on 2 by 2 columns, a plan is found exactly when one exists" {
 
 test "on 3 by 2 columns, a plan is found exactly when one exists" {
   compare_with_model(3, 2, each(0, 4), 4)
+}
+
+test "from any start on a tiny site, a plan is found exactly when one exists" {
+  set_time_limit(120s)
+  (width, rows, supply) = each((4, 1, 0), (4, 1, 1), (2, 2, 0))
+  drawings = List.filled_by(64, number => {
+    var heights = List.filled_by(3, i => u8((number >> (2 * i)) % 4))
+    heights.insert(supply, 0)
+    heights
+  })
+
+  for start in drawings {
+    for target in drawings {
+      compare_start_with_model(Scene { width, rows, supply, start, target })
+    }
+  }
+}
+
+fn compare_start_with_model(scene: Scene) {
+  start = World { heights: scene.start, robot: scene.supply, is_loaded: false }
+  expect can_build(scene)
+    == model.explore(scene, start, _ => true).has(World { ..start, heights: scene.target })
+}
+
+test "from a start on 3 by 2 columns, a plan is found exactly when one exists" (seed: u64) {
+  set_time_limit(120s)
+  compare_start_with_model(with_random_start(seed, random_scene(seed, 3, 2, 3, 60), 3, 50))
+}
+
+test "the right heights aren't enough, if they leave the robot cut off" {
+  // The top of the wall can be worked on only from behind it.
+  yard = each(changing("S 2 1", "S 1 1"), changing("S 1 1", "S 2 1"))
+  expect not can_build(each(yard, among_rocks(yard, 13, 5, 0)))
 }
 
 test "the robot can cut itself off, when that's the only way" {

@@ -1,4 +1,4 @@
-import ./helpers { list, planes_of, random_scene }
+import ./helpers { list, planes_of, random_scene, with_random_start }
 import ./plain
 import ./scene { Scene }
 
@@ -27,6 +27,7 @@ test "a quick sketch is the plain planner's" (
 ) {
   var scene = random_scene(seed, width, rows, tallest, 70)
   _ = compare_with_plain(scene)
+  _ = compare_with_plain(with_random_start(seed, scene, tallest, 50))
   if scene.supply > 0 { scene.target[0] = tower }
   _ = compare_with_plain(scene)
 }

@@ -1,5 +1,6 @@
-// Sketches the ramps that it would take to climb every column. The sketch only steers the search,
-// so a poor one costs time or scaffolding, but can't make a plan wrong or hide one.
+// Sketches the ramps that it would take to climb every column that's higher than at the start. The
+// sketch only steers the search, so a poor one costs time or scaffolding, but can't make a plan
+// wrong or hide one.
 //
 // A state's results differ from it in one block, so most of their stages, and often their whole
 // sketches, have been worked out before. Each is cached with the envelope in which it holds.
@@ -13,7 +14,7 @@ import ./terrain { Job, PlaneCount }
 pub data Estimate {
   blocks: Int = 0,            // in all of the ramps
   first_blocks: Int? = none,  // in the first ramp, or none if no ramp was sketched
-  out_of_reach: Int = 0,      // the number of columns that can't be climbed without a ramp
+  out_of_reach: Int = 0,      // the number of those columns that can't be climbed without a ramp
 }
 
 pub type Sketch<n> {
@@ -109,11 +110,12 @@ simd fn Drafter.draw<n, E>(
   @planes.clear()
   @planes.extend(planes)
   @climbable = climbable
-  sketch.envelope.reset(climbable)
-  sketch.estimate = Estimate { out_of_reach: grid.columns.without(climbable).count() }
+  sketch.envelope.reset(climbable, planes)
+  wanted = grid.above_start(planes).without(climbable)
+  sketch.estimate = Estimate { out_of_reach: wanted.count() }
   sketch.columns = Board.empty()
   var climbable_hash = climbable.hash()
-  while not grid.columns.without(@climbable).is_empty() {
+  while not wanted.without(@climbable).is_empty() {
     is_first = sketch.estimate.first_blocks is none
     index = @next_stage(grid, job, climbable_hash, is_first, check)
 

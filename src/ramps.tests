@@ -1,5 +1,5 @@
 import random
-import ./helpers { list, random_scene }
+import ./helpers { changing, list, random_scene, with_random_start }
 import ./plain
 import ./scene { Scene }
 import ./site { Site }
@@ -61,9 +61,27 @@ test "a column that's as tall as the room there is still gets a ramp" {
   expect sketched("S . . 4") == (6, [])
 }
 
+test "a kept column gets a ramp only if it leads to work" {
+  beside = sketch_scene<1>(changing("2 . S . . .", "2 . S . . 3"))
+  expect list(beside.columns) == [3, 4] and beside.estimate.out_of_reach == 1
+  expect list(sketch_scene<1>(changing("S . 2 2", "S . 2 3")).columns) == [1]
+}
+
 type TestSide = Int where 1 <= it <= 11
 type Tallest = Int where 1 <= it <= 7
 type Percent = Int where 0 <= it <= 100
+
+fn test_scene(
+  seed: u64,
+  width: Int,
+  rows: Int,
+  tallest: Int,
+  percent: Int,
+  starts_bare: Bool,
+) -> Scene {
+  scene = random_scene(seed, width, rows, tallest, percent)
+  if starts_bare { scene } else { with_random_start(seed, scene, tallest, 30) }
+}
 
 fn expect_plain<n>(scene: Scene, heights: [u8], sketch: Sketch<n>) {
   expect plain.sketch(scene, heights) == plain.Sketch {
@@ -81,9 +99,10 @@ test "the sketch is the plain planner's, whatever was sketched before" (
   rows: TestSide,
   tallest: Tallest,
   percent: Percent,
+  starts_bare: Bool,
 ) {
   set_time_limit(120s)
-  scene = random_scene(seed, width, rows, tallest, percent)
+  scene = test_scene(seed, width, rows, tallest, percent, starts_bare)
   grid = Grid<2>.new(scene)
   var sketcher = Sketcher<2>.new(), heights = copy scene.target, rng = random.new(seed)
   var sketch = Sketch<2>.blank(3)
@@ -111,9 +130,10 @@ test "a terrain anywhere in an envelope has its sketch" (
   rows: TestSide,
   tallest: Tallest,
   percent: Percent,
+  starts_bare: Bool,
 ) {
   set_time_limit(120s)
-  scene = random_scene(seed, width, rows, tallest, percent)
+  scene = test_scene(seed, width, rows, tallest, percent, starts_bare)
   grid = Grid<2>.new(scene)
   var sketcher = Sketcher<2>.new(), heights = copy scene.target, rng = random.new(seed)
   var sketch = Sketch<2>.blank(3)

@@ -1,7 +1,8 @@
 // Finds an order of placements and removals that builds a scene, by best-first search.
 //
-// Every step can be undone, so the search starts from the finished structure and takes it down, and
-// the plan is that path in reverse. A structure that leaves the robot no room then fails at once.
+// Every step can be undone, so the search starts from the finished structure and works back to the
+// start, and the plan is that path in reverse. A structure that leaves the robot no room then fails
+// at once.
 must only panic explicitly
 
 import ./deadline { Deadline, Seconds }
@@ -32,7 +33,7 @@ pub fn find_jobs(scene: Scene, memory: Megabytes, seconds: Seconds) -> Outcome {
 
   deadline = Deadline.after(seconds)
   var plane_count = 1
-  for height in scene.target { plane_count = max(plane_count, height.bit_width()) }
+  for height in scene.start + scene.target { plane_count = max(plane_count, height.bit_width()) }
 
   loop {
     Attempt { verdict, state_count, met_ceiling } =

@@ -1,6 +1,7 @@
-import ./helpers { dead_end_stairs, random_scene, walled_in }
+import ./helpers { among_rocks, dead_end_stairs, random_scene, walled_in, with_random_start }
 import ./model { World }
 import ./plain
+import ./plan { Plan }
 import ./route
 
 fn search(drawing: Str, memory: Megabytes = 16) -> Outcome {
@@ -56,6 +57,24 @@ test "a walled yard is refused only after every state that the model has, on eac
   expected = Outcome { verdict: :impossible, state_count: states_in_model(yard) }
   for (width, rows, corner) in walled_sites {
     expect find_jobs(walled_in(yard, width, rows, corner), 64, 60) == expected
+  }
+}
+
+test "from any start, a search finds a way or else has the model's states, on each size of site" {
+  set_time_limit(120s)
+  seed = u64(each(0..24))
+  yard = with_random_start(seed, random_scene(seed, 3, 2, 3, 50), 3, 40)
+  start = World { heights: yard.start, robot: yard.supply, is_loaded: false }
+  (has_plan, state_count) = (worlds_from_finished(yard).has(start), states_in_model(yard))
+  for (width, rows, corner) in walled_sites {
+    scene = among_rocks(yard, width, rows, corner)
+    outcome = attempt(scene, 5, 100_000, Deadline.after(60))
+    if outcome.verdict is :found(jobs) {
+      expect has_plan and Plan.checked(scene, route.steps_for(scene, jobs)) succeeds
+    } else {
+      expect not has_plan
+      expect outcome == Attempt { verdict: :impossible, state_count, met_ceiling: false }
+    }
   }
 }
 
@@ -123,6 +142,21 @@ fn compared_with_plain(scene: Scene, plane_count: PlaneCount, limit: Size) -> At
   expect plain.attempt(scene, (1 << plane_count) - 1, limit)
     == plain.Answer { verdict, state_count: outcome.state_count, met_ceiling: outcome.met_ceiling }
   outcome
+}
+
+type TestSide = Int where 1 <= it <= 11
+
+test "a search from a start takes the plain one's path" (
+  seed: u64,
+  width: TestSide,
+  rows: TestSide,
+) {
+  set_time_limit(120s)
+  _ = compared_with_plain(
+    with_random_start(seed, random_scene(seed, width, rows, 4, 20), 4, 10),
+    3,
+    300,
+  )
 }
 
 // These three close state after state, so the results of later ones are worked out ahead.

@@ -117,9 +117,11 @@ pub data Choices<n> { placements: Board<n>, removals: Board<n>, meets_ceiling: B
 pub inline fn Site.choices<n>(self, grid: Grid<n>) -> Choices<n> {
   proved require @is_on(grid) and @is_settled()
 
-  // No work that the robot could walk to is missed.
+  // No work that the robot could walk to is missed, unless it would take a kept block.
   claim every column: Int {
-    if not @robot.is_loaded and @terrain.ground().can_get_at(@robot.column, :remove, column) {
+    if not @robot.is_loaded
+        and @terrain.ground().can_get_at(@robot.column, :remove, column)
+        and @terrain.heights[column] > grid.kept[column] {
       result.removals.holds(column)
     }
   }
@@ -136,9 +138,10 @@ pub inline fn Site.choices<n>(self, grid: Grid<n>) -> Choices<n> {
   can_place = @robot.is_loaded or not @robot.is_cut_off(grid)
   placements = if can_place { @terrain.placements(grid, @region) } else { Board<n>.empty() }
   too_tall = placements.within(@terrain.at_ceiling())
+  removals = @terrain.removals(grid, @region).within(grid.above_kept(@terrain.heights))
   Choices {
     placements: placements.without(too_tall),
-    removals: if @robot.is_loaded { Board<n>.empty() } else { @terrain.removals(grid, @region) },
+    removals: if @robot.is_loaded { Board<n>.empty() } else { removals },
     meets_ceiling: not too_tall.is_empty(),
   }
 }

@@ -55,7 +55,7 @@ pub fn attempt<k>(
   var sketcher = Sketcher<1>.new(), sketch = Sketch<1>.blank(plane_count)
   sketcher.update(grid, edit sketch, site.terrain.planes(), site.climbable)
   _ = search.states.add(keys.first<k>(site.robot), finished_structure)
-  search.frontier.open(costs(site.terrain.block_count, false, sketch.estimate))
+  search.frontier.open(costs(site.terrain.gap, false, sketch.estimate))
   verdict = search.run(max_states) catch OutOfTime(_) { :out_of_time }
   Attempt { verdict, state_count: search.frontier.state_count, met_ceiling: search.met_ceiling }
 }
@@ -70,7 +70,7 @@ simd fn Search.run<k>(edit self, max_states: Size) -> Verdict {
   simd512.enable()
   var lookahead = Lookahead<k>.new()
   while @frontier.next_turn() is some(turn) {
-    // Only a bare site costs nothing.
+    // Only the start costs nothing, and only if the robot isn't cut off.
     if turn.cost == 0 { return :found(@jobs_from(turn.id)) }
     if @frontier.state_count >= max_states { return :out_of_memory }
     @deadline.tick()
@@ -131,8 +131,8 @@ inline fn Search.improves<k>(edit self, turn: Turn, found: Result<k>) -> Bool {
 }
 
 // The store keeps no jobs, so this works each one out from the states on either side of it.
-fn Search.jobs_from<k>(self, bare_site: StateId) -> List<Job> {
-  var jobs = List<Job>(), id = bare_site
+fn Search.jobs_from<k>(self, start: StateId) -> List<Job> {
+  var jobs = List<Job>(), id = start
   while id != finished_structure {
     before = @layout.packer.planes(@states.key(id))
     id = @states.parent(id)

@@ -51,13 +51,14 @@ pub simd fn Chooser.choose<n>(
   @memos.make_room()
   unpack(planes, edit @ground.heights)
   (@ground.climbable, @limits) = (climbable, Limits.new())
-  best = @best_ramp(grid, planes, is_first)
+  wanted = grid.above_start(planes).without(climbable)
+  best = @best_ramp(grid, planes, wanted, is_first)
   stage.envelope.set(climbable, @limits, planes)
   (stage.is_first, stage.has_ramp, stage.blocks) = (is_first, best is not none, 0)
   if best is some(id) {
     stage.set_ramp(climbable, @memos, @memos.get(id))
   } else {
-    grid.columns.without(climbable).each(column => {
+    wanted.each(column => {
       height = Int(@ground.heights[column])
       stage.blocks += height * (height - 1) / 2
     })
@@ -83,9 +84,12 @@ inline fn Chooser.best_ramp<n>(
   edit self,
   grid: Grid<n>,
   planes: [Board<n>],
+  wanted: Board<n>,
   is_first: Bool,
 ) -> MemoId? {
-  var in_the_way = grid.around(@ground.climbable).without(@ground.climbable)
+  // A rock or a standing house is in the way only if it may lead to a column that's wanted.
+  var in_the_way = grid.around(@ground.climbable)
+    .within(grid.joined_to(wanted, grid.columns.without(@ground.climbable)))
   var best: MemoId? = none
   var to_beat = no_limit
   room = @ground.climbable.count()

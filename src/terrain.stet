@@ -41,7 +41,7 @@ const ignored = 4        // takes the flips that don't matter, which is quicker 
 
 pub type Terrain<n> {
   pub readonly heights: List<u8>,
-  pub readonly block_count: Int = 0,
+  pub readonly gap: Int,  // in blocks, from the start
   plane_count: PlaneCount,
   boards: Planes<n> = [Board<n>.empty(); max_planes],
   east: Slopes<n>,
@@ -114,7 +114,7 @@ pub fn Terrain.new<n>(grid: Grid<n>, heights: [u8], plane_count: PlaneCount) -> 
   padded.grow_to(64 * n, 0)
   Terrain {
     heights: padded,
-    block_count: heights.sum(height => Int(height)),
+    gap: grid.gap(heights),
     plane_count,
     boards,
     east,
@@ -157,7 +157,7 @@ pub inline fn Terrain.apply<n>(edit self, grid: Grid<n>, job: Job) {
 
   for k in 0..(before ^ after).bit_width() { @boards[k].flip(column) }
   @heights[column] = after
-  @block_count += job.work.change
+  @gap += grid.gap_change(column, before, job.work.change)
 }
 
 inline fn flip_slope<n>(edit slopes: Slopes<n>, earlier: Column, is_on_site: Bool, rise: Int) {

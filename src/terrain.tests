@@ -22,7 +22,7 @@ fn compare_with_model(scene: Scene, heights: [u8], plane_count: PlaneCount, star
 
 fn check<n>(scene: Scene, grid: Grid<n>, terrain: Terrain<n>, heights: [u8], start: Int) {
   expect terrain.heights[..heights.size] == heights
-  expect terrain.block_count == heights.sum(height => Int(height))
+  expect terrain.gap == heights.sum(height => Int(height))
 
   var stands = Board<n>.only(start), climbable = Board<n>.only(scene.supply)
   terrain.walk(grid, edit stands, board.word_of(start), :everywhere)

@@ -46,12 +46,6 @@ pub inline fn Planes.boards(self) -> [Board<1>; 8] {
   boards
 }
 
-pub inline fn Planes.block_count(self) -> Int {
-  var count = 0
-  for word in reverse @words[..@count] { count = 2 * count + word.count_ones() }
-  count
-}
-
 pub inline fn Planes.after(self, job: Job) -> Planes {
   var words = @words, carry = u64(1) << job.column
   stops_at = if job.work is :place { u64.max_value() } else { 0 }
