@@ -1,4 +1,4 @@
-// climb [SCENE] [--memory MB] [--seconds N]
+// climb [SCENE] [--from START] [--memory MB] [--seconds N]
 //
 // Reads a scene, and prints the steps that build it. A summary goes to standard error.
 import cli
@@ -13,12 +13,13 @@ import ./search { Megabytes }
 // Plans how a robot builds a block structure that it has to climb.
 data Options {
   file: cli.FileOrDash?,     // the scene, which is standard input if it's left out
+  from: cli.FileOrDash?,     // the heights when the robot begins, drawn like a scene
   memory: Megabytes = 1024,  // give up when the search's states fill this many megabytes
   seconds: Seconds = 60,     // give up when the search has taken this many seconds
 }
 
 Options is cli.Cli {
-  file as "SCENE", memory as "--memory MB", seconds as "--seconds N"
+  file as "SCENE", from as "--from START", memory as "--memory MB", seconds as "--seconds N"
 }
 
 table Reason  | exit_code: u8 {
@@ -34,19 +35,33 @@ fn gave_up(state_count: Int, why: Str) -> Failure {
   Failure { reason: :gave_up, message: "gave up after {state_count.with_commas()} states: {why}" }
 }
 
+fn bad_input(message: Str) -> Failure { Failure { reason: :bad_input, message } }
+
 const max_scene_bytes = 1 << 20
 
-fn read_scene(file: cli.FileOrDash?) -> Scene {
-  path = if file is some(named) { named.path() } else { none }
+// Reads standard input if there's no path. Each error's message begins with the prefix.
+fn read_drawing(path: Path?, prefix: Str) -> Scene {
   bytes = io.reader_or_stdin(path).read_all(max_scene_bytes) catch e {
     message = if e.reason is :too_large { "the scene is larger than 1 MB" } else { "{e}" }
-    fail Failure { reason: :bad_input, message }
+    fail bad_input("{prefix}{message}")
   }
 
   Scene.parse(bytes.utf8_lossy()) catch e {
     place = if e.line is some(line) { "line {line}: " } else { "" }
-    fail Failure { reason: :bad_input, message: "{place}{e.problem.message}" }
+    fail bad_input("{prefix}{place}{e.problem.message}")
   }
+}
+
+fn read_scene(options: Options) -> Scene {
+  path = if options.file is some(named) { named.path() } else { none }
+  from = options.from else return read_drawing(path, "")
+  if path is none and from.path() is none {
+    fail bad_input("only one of the scene and the start can come from standard input")
+  }
+
+  finished = read_drawing(path, "")
+  finished.starting_from(read_drawing(from.path(), "start: "))
+    else fail bad_input("the start must have the same rows, columns and supply point as the scene")
 }
 
 fn run(options: Options) {
@@ -74,9 +89,9 @@ fn run(options: Options) {
   // Nothing is printed for a scene that has no plan.
   claim if fails Failure { reason: :impossible | :bad_input | :gave_up, .. } { io.printed() == "" }
 
-  // Whatever the input is, it's read once, and only as far as it takes to see that it's over 1 MB.
+  // Whatever an input is, it's read once, and only as far as it takes to see that it's over 1 MB.
   claim before io.Reader.read_all(_, max_bytes) { max_bytes == 1_048_576 }
-  claim io.Reader.read_all.calls.size <= 1
+  claim io.Reader.read_all.calls.size <= 1 + Int(options.from is not none)
   claim never uses files except [io.reader_or_stdin, io.Reader.read_all]
   claim never uses Stdin except [io.reader_or_stdin, io.Reader.read_all]
 
@@ -84,7 +99,7 @@ fn run(options: Options) {
     memory == options.memory and seconds == options.seconds
   }
 
-  // The clock is started once, when the scene has been read.
+  // The clock is started once, when the scene and any start have been read.
   claim Deadline.after.calls.size <= 1
   claim before Deadline.after(seconds) { seconds == options.seconds and read_scene returned _ }
 
@@ -93,10 +108,14 @@ fn run(options: Options) {
   claim never uses Clock except [search.find_jobs]
   claim not Deadline.check failed _ or fails Failure { reason: :gave_up, .. }
 
-  scene = read_scene(options.file)
+  scene = read_scene(options)
+  has_start = options.from is not none
   solution = planner.solve(scene, options.memory, options.seconds) catch e {
     fail match e {
-      :impossible => Failure { reason: :impossible, message: "this scene can't be built" }
+      :impossible => Failure {
+        reason: :impossible,
+        message: "this scene can't be built{if has_start { " from that start" } else { "" }}",
+      }
       :out_of_memory(state_count) =>
         gave_up(state_count, "try more --memory, or more bare ground for ramps")
       :out_of_height(state_count) =>
@@ -110,7 +129,7 @@ fn run(options: Options) {
     fail Failure { reason: :output_lost, message: "the plan is incomplete: {e}" }
   }
 
-  io.print_error(report.summary(solution.plan, solution.state_count))
+  io.print_error(report.summary(solution.plan, solution.state_count, has_start))
 }
 
 fn main() -> u8 {

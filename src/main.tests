@@ -153,5 +153,116 @@ test "a plan that can't be written exits with 4" with scenarios {
 }
 
 test "a search has 60 seconds unless it's told otherwise" {
-  expect Options { file: none }.seconds == 60
+  expect Options { file: none, from: none }.seconds == 60
+}
+
+// Each drawing is given once on standard input, and has to get the same answer as from a file.
+fn run_from(start: [u8], finished: [u8]) -> CommandResult {
+  write_file("start.txt", start)
+  write_file("scene.txt", finished)
+  result = run_command("scene.txt --from start.txt")
+  expect run_command("--from start.txt", input: finished) == result
+  expect run_command("scene.txt --from -", input: start) == result
+  result
+}
+
+test "a block that's to be cleared serves as a ramp first" with scenarios {
+  with_tool(() => {
+    expect run_from("S 1 1\n", "S . 2\n") == CommandResult {
+      stdout: "fetch\nwalk 1,0\nplace 2,0\nwalk 0,0\nremove 1,0\nreturn\n",
+      stderr: "checked: blocks 1, cleared 1, scaffolding 0, steps walked 2, states 3\n",
+    }
+  })
+}
+
+test "a stair is finished beside a rock that can't be climbed" with scenarios {
+  with_tool(() => {
+    expect run_from("# a half-built stair, and a rock\nS 1 2 2 200\n", "S 1 2 3 200\n")
+      == CommandResult {
+        stdout: "fetch\nwalk 1,0 2,0\nplace 3,0\nwalk 1,0 0,0\n",
+        stderr: "checked: blocks 1, cleared 0, scaffolding 0, steps walked 4, states 2\n",
+      }
+  })
+}
+
+test "a structure is taken down" with scenarios {
+  with_tool(() => {
+    result = run_from("S 1 2\n", "S . .\n")
+    expect result.stdout
+      == "walk 1,0\nremove 2,0\nwalk 0,0\nreturn\nremove 1,0\nreturn\nwalk 1,0\nremove 2,0\nwalk 0,0\nreturn\n"
+    expect result.stderr.starts_with(
+      "checked: blocks 0, cleared 3, scaffolding 0, steps walked 4, "
+    )
+  })
+}
+
+test "a spare block goes straight to where it's needed" with scenarios {
+  with_tool(() => {
+    result = run_from(". 2 S\n1 2 1\n", "1 2 S\n. 2 1\n")
+    expect result.stdout
+      == "walk 2,1 1,1 0,1 0,0\nremove 0,1\nwalk 0,1\nplace 0,0\nwalk 0,0 1,0 1,1 2,1 2,0\n"
+    expect result.stderr.starts_with(
+      "checked: blocks 1, cleared 1, scaffolding 0, steps walked 10, "
+    )
+  })
+}
+
+test "drawings that are the same have an empty plan" with scenarios {
+  with_tool(() => {
+    expect run_from("S 9\n7 .\n", "S 9\n7 0\n") == CommandResult {
+      stderr: "checked: blocks 0, cleared 0, scaffolding 0, steps walked 0, states 1\n",
+    }
+  })
+}
+
+test "a scene that needs a kept block out of the way exits with 1" with scenarios {
+  with_tool(() => {
+    expect run_from("S 1 .\n", "S 1 1\n") == refusal(1, "this scene can't be built from that start")
+  })
+}
+
+test "a bare start gets the same plan as none" with scenarios {
+  with_tool(() => {
+    expect run_from("S . .", "S . 2") == CommandResult {
+      stdout: run_command("step.txt").stdout,
+      stderr: "checked: blocks 2, cleared 0, scaffolding 1, steps walked 4, states 5\n",
+    }
+
+    expect run_from("S . .", "S . 3") == refusal(1, "this scene can't be built from that start")
+  })
+}
+
+test "a bad start exits with 2, unless the scene is reported first" with scenarios {
+  with_tool(() => {
+    expect run_from("S .\n1\n", "S .\n1 1\n")
+      == refusal(2, "start: line 2: this row isn't as long as the first")
+    expect run_from("", "S")
+      == refusal(2, "start: the scene has no supply point: mark one column with S")
+    expect run_command("step.txt --from x") == refusal(2, "start: \"x\": no such file or folder")
+    expect run_from("S .\n1\n", "S S") == refusal(2, "line 1: there's already a supply point")
+    expect run_command("y --from x") == refusal(2, "\"y\": no such file or folder")
+  })
+}
+
+test "a start of another site exits with 2" with scenarios {
+  with_tool(() => {
+    expect run_from(each(". S .\n", "S .", "S\n.\n."), "S . 1\n")
+      == refusal(2, "the start must have the same rows, columns and supply point as the scene")
+  })
+}
+
+test "the start has a limit of 1 MB of its own" with scenarios {
+  with_tool(() => {
+    expect run_from(padded("S 1", 1_048_576), padded("S .", 1_048_576)).stdout
+      == "remove 1,0\nreturn\n"
+    expect run_from(padded("S 1", 1_048_577), "S .")
+      == refusal(2, "start: the scene is larger than 1 MB")
+  })
+}
+
+test "only one drawing can come from standard input" with scenarios {
+  with_tool(() => {
+    expect run_command(each("--from -", "- --from -"), input: "S 1")
+      == refusal(2, "only one of the scene and the start can come from standard input")
+  })
 }

@@ -1,7 +1,7 @@
 // A plan as text.
 import io
 import ./plan { Plan, Step }
-import ./scene { Scene, Side }
+import ./scene { Scene, Side, blocks_above }
 
 // What's printed. Each step has a line, except that the steps of a walk share one.
 pub spec fn listing(width: Side, steps: [Step]) -> [u8] {
@@ -205,9 +205,11 @@ inline fn put_step(
   }
 }
 
-pub fn summary(plan: Plan, state_count: Int) -> Text {
-  blocks = plan.scene.block_count().with_commas()
-  scaffolding = plan.steps.count(step => step is :remove(_)).with_commas()
+pub fn summary(plan: Plan, state_count: Int, shows_cleared: Bool = false) -> Text {
+  (start, target) = (plan.scene.start[..], plan.scene.target[..])
+  blocks = blocks_above(target, start)
+  cleared = if shows_cleared { "cleared {blocks_above(start, target).with_commas()}, " } else { "" }
+  scaffolding = (plan.steps.count(step => step is :place(_)) - blocks).with_commas()
   walked = plan.steps.count(step => step is :walk(_)).with_commas()
-  "checked: blocks {blocks}, scaffolding {scaffolding}, steps walked {walked}, states {state_count.with_commas()}"
+  "checked: blocks {blocks.with_commas()}, {cleared}scaffolding {scaffolding}, steps walked {walked}, states {state_count.with_commas()}"
 }

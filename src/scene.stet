@@ -123,7 +123,12 @@ proof fn words_so_far(lines: [Str], count: Int) {
   claim all_words(lines[..count]).is_prefix_of(all_words(lines))
 }
 
-pub fn Scene.block_count(self) -> Int { @target.sum(height => Int(height)) }
+// Returns the total by which some heights are above others.
+pub fn blocks_above(heights: [u8], others: [u8]) -> Int {
+  var total = 0
+  for column, height in heights { total += max(Int(height) - others[column], 0) }
+  total
+}
 
 pub fn Scene.starts_bare(self) -> Bool { @start.all(height => height == 0) }
 

@@ -33,7 +33,14 @@ yes 'S 1' | expect_exit 2 env STET_MEMORY=64M "$PROGRAM" /dev/stdin
 expect_text err 'climb: the scene is larger than 1 MB'
 expect_exit 2 env STET_MEMORY=64M "$PROGRAM" /dev/zero
 expect_text err 'climb: the scene is larger than 1 MB'
+expect_exit 2 env STET_MEMORY=64M "$PROGRAM" step.txt --from /dev/zero
+expect_text err 'climb: start: the scene is larger than 1 MB'
+
+# If both drawings would come from standard input, all of it is left for the next command.
+{ expect_exit 2 "$PROGRAM" --from -; cat > rest; } < step.txt
+expect_text rest 'S . 2'
 
 expect_exit 0 "$PROGRAM" --help
 expect_text out usage
 expect_text out '--seconds N'
+expect_text out '--from START'
