@@ -1,4 +1,5 @@
 import ./helpers { dead_end_stairs, random_scene, walled_in }
+import ./model
 import ./scene { Scene }
 import ./search { Megabytes, Outcome }
 
@@ -54,6 +55,12 @@ fn interrupted_all_through(scene: Scene, memory: Megabytes) -> Outcome {
 test "a search either runs out of time or finds the same plan" {
   set_time_limit(120s)
   scene = each(Scene.parse("S . .\n2 3 6\n5 2 ."), random_scene(0, 9, 9, 7, 25))
+  expect interrupted_all_through(scene, 16).verdict is :found(_)
+}
+
+test "a takedown either runs out of time or finds the same plan" {
+  var scene = model.flat_scene(9, 9)
+  (scene.start[40], scene.target[70]) = (12, 9)
   expect interrupted_all_through(scene, 16).verdict is :found(_)
 }
 

@@ -6,6 +6,7 @@
 must only panic explicitly
 
 import ./deadline { Deadline, Seconds }
+import ./from_start
 import ./keys
 import ./large_search
 import ./scene { Scene }
@@ -32,6 +33,14 @@ pub fn find_jobs(scene: Scene, memory: Megabytes, seconds: Seconds) -> Outcome {
   claim (result.verdict is :out_of_time) == (Deadline.check failed _)
 
   deadline = Deadline.after(seconds)
+  if scene.starts_bare() { return best_first(scene, memory, deadline) }
+  from_start.find_jobs(scene, memory, deadline) catch outcome { outcome }
+}
+
+pub fn best_first(scene: Scene, memory: Megabytes, deadline: Deadline) -> Outcome {
+  claim if result.verdict is :out_of_memory { result.state_count >= 3000 * memory }
+  claim (result.verdict is :out_of_time) == (Deadline.check failed _)
+
   var plane_count = 1
   for height in scene.start + scene.target { plane_count = max(plane_count, height.bit_width()) }
 
@@ -48,7 +57,7 @@ pub fn find_jobs(scene: Scene, memory: Megabytes, seconds: Seconds) -> Outcome {
 
 // A state is charged for the most that it can take, with its share of the table and queues. A small
 // site's state has its packed heights. A large site's has a job, which needs less than a word.
-fn max_states(scene: Scene, plane_count: PlaneCount, memory: Megabytes) -> Size {
+pub fn max_states(scene: Scene, plane_count: PlaneCount, memory: Megabytes) -> Size {
   claim result >= (if scene.target.size <= 64 { 10_000 } else { 32_000 }) * memory
 
   size = scene.target.size
