@@ -1,40 +1,86 @@
 // Finds the jobs for a scene whose start isn't bare.
 //
 // Taking down is far easier to plan than building up, and every job can be undone. So it takes two
-// structures down, and runs one of those backward.
+// structures down, and runs one of those backward. Where that gets stuck, it searches.
 import ./deadline { Deadline }
 import ./scene { Scene, blocks_above }
 import ./search { Megabytes, Outcome }
 import ./takedown
 import ./terrain { Job, max_planes }
 
-// Fails with the outcome if time runs out between searches.
+// A search with this much memory takes a few milliseconds on most sites.
+const brief: Megabytes = 1
+
+// Fails with the outcome if that's settled early, by a refusal or by the clock.
 pub fn find_jobs(scene: Scene, memory: Megabytes, deadline: Deadline) -> Outcome {
-  if by_takedowns(scene, search.max_states(scene, max_planes, memory), deadline) is some(jobs) {
-    return Outcome { verdict: :found(jobs), state_count: jobs.size + 1 }
+  max_jobs = search.max_states(scene, max_planes, memory)
+  var best = by_takedowns(scene, max_jobs, deadline).map(found)
+
+  // Either end may leave the robot so little room that it soon runs out of states. And on a small
+  // site, a search often saves scaffolding by clearing and building in turns.
+  if best is none or scene.target.size <= 64 {
+    for end in End.all {
+      outcome = search_from(end, scene, brief, deadline)
+      if outcome.verdict is :impossible | :out_of_time { fail outcome }
+      if job_count(outcome) < (best.map(job_count) else Int.max_value()) { best = outcome }
+    }
   }
 
-  search.best_first(scene, memory, deadline)
+  if best is some(outcome) { return outcome }
+  if is_mixed(scene) {
+    way = through_kept(scene, part => {
+      takedown.jobs_for(part, max_jobs, deadline) else by_search(part, memory, deadline)
+    })
+
+    if way is some(jobs) { return found(jobs) }
+  }
+
+  is_clearing = blocks_above(scene.start, scene.target) > blocks_above(scene.target, scene.start)
+  search_from(if is_clearing { :start } else { :finish }, scene, memory, deadline)
+}
+
+// A takedown has a state for each job, and the one that it begins with.
+fn found(take jobs: List<Job>) -> Outcome {
+  Outcome { state_count: jobs.size + 1, verdict: :found(jobs) }
+}
+
+fn job_count(outcome: Outcome) -> Int {
+  if outcome.verdict is :found(jobs) { jobs.size } else { Int.max_value() }
+}
+
+type End = finish | start
+
+fn search_from(end: End, scene: Scene, memory: Megabytes, deadline: Deadline) -> Outcome {
+  if end is :finish { return search.best_first(scene, memory, deadline) }
+  outcome = search.best_first(scene.reversed(), memory, deadline)
+  if outcome.verdict is :found(jobs) {
+    Outcome { ..outcome, verdict: :found(backward(jobs)) }
+  } else {
+    outcome
+  }
+}
+
+// Returns what a takedown would. There may be a plan even if there's no way down to the kept
+// blocks.
+fn by_search(part: Scene, memory: Megabytes, deadline: Deadline) -> List<Job>? {
+  outcome = search.best_first(part, memory, deadline)
+  if outcome.verdict is :out_of_time { fail outcome }
+  if outcome.verdict is :found(jobs) { backward(jobs) } else { none }
 }
 
 fn by_takedowns(scene: Scene, max_jobs: Size, deadline: Deadline) -> List<Job>? {
   way = through_kept(scene, part => takedown.jobs_for(part, max_jobs, deadline))
   if not is_mixed(scene) { return way }
-  shorter(way, through_both(scene, way?.size else max_jobs, deadline))
+
+  // Ways between the same drawings differ in length only by their scaffolding.
+  to_beat = way?.size else max_jobs
+  other = through_both(scene, to_beat, deadline)
+  if other is some(jobs) and jobs.size < to_beat { other } else { way }
 }
 
 // Whether there are blocks to clear as well as to build.
 fn is_mixed(scene: Scene) -> Bool {
   blocks_above(scene.start, scene.target) > 0 and blocks_above(scene.target, scene.start) > 0
-}
-
-// Ways between the same drawings differ in length only by their scaffolding.
-fn shorter(take first: List<Job>?, take second: List<Job>?) -> List<Job>? {
-  if second is some(jobs) and jobs.size < (first?.size else Int.max_value()) {
-    second
-  } else {
-    first
-  }
 }
 
 fn backward(jobs: [Job]) -> List<Job> { jobs.reversed().map(job => job.undone()) }
@@ -51,9 +97,6 @@ fn through_kept<E>(scene: Scene, take_down: fn(Scene) -> List<Job>? fails E) -> 
 fn through_both(scene: Scene, max_jobs: Size, deadline: Deadline) -> List<Job>? {
   both = List.filled_by(scene.target.size, column => max(scene.start[column], scene.target[column]))
   building = try takedown.jobs_for(Scene { ..scene, target: both }, max_jobs, deadline)
-  backward(building) + try takedown.jobs_for(
-    Scene { ..scene, start: scene.target, target: both },
-    max_jobs,
-    deadline,
-  )
+  backward(building)
+    + try takedown.jobs_for(Scene { ..scene.reversed(), target: both }, max_jobs, deadline)
 }

@@ -31,3 +31,20 @@ test "on a large site, a house is cleared first if it's in the way of the next" 
   )
   expect scaffolding(on_open_ground(scene, 64)) == 6
 }
+
+test "on a large site, it's refused if either end hems the robot in" {
+  scene = on_open_ground(changing("S . 9\n. . 9\n9 9 9", "S . .\n. . .\n. . ."), 64)
+  expect planner.solve(each(scene, scene.reversed()), 64, 60) fails :impossible
+}
+
+test "what a takedown can't clear is left to a search" {
+  set_time_limit(120s)
+  (tall, other) = ("7 7 . .\n. . 2 9\nS 6 . 1", ". . 8 .\n1 . . .\nS . 3 .")
+  expect takedown.jobs_for(Scene.parse(tall), 100_000, Deadline.after(60)) is none
+  _ = scaffolding(each(Scene.parse(tall).reversed(), changing(tall, other), changing(other, tall)))
+}
+
+test "on a small site, clearing and building take turns if that saves scaffolding" {
+  scene = changing("S 2 2\n1 . .\n. . 1", "S . .\n. 1 1\n1 2 .")
+  expect scaffolding(scene) == 0
+}

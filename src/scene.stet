@@ -130,6 +130,8 @@ pub fn blocks_above(heights: [u8], others: [u8]) -> Int {
   total
 }
 
+pub fn Scene.reversed(self) -> Scene { Scene { ..self, start: @target, target: @start } }
+
 pub fn Scene.starts_bare(self) -> Bool { @start.all(height => height == 0) }
 
 // Returns how many of a column's blocks are in both drawings, and so may never be removed.

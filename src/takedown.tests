@@ -6,7 +6,7 @@ import ./route
 // Returns the blocks of scaffolding that it took, once the way has passed the check.
 fn scaffolding(scene: Scene) -> Int? {
   jobs = try jobs_for(scene, 100_000, Deadline.after(60))
-  down = Scene { ..scene, start: scene.target, target: scene.start }
+  down = scene.reversed()
   _ = Plan.checked(down, route.steps_for(down, jobs))
   jobs.count(job => job.work is :place)
 }
