@@ -1,18 +1,5 @@
-import ./helpers { changing }
-import ./model
+import ./helpers { changing, on_open_ground }
 import ./planner
-
-// Copies a scene into the corner of a larger site, whose other columns are bare.
-fn on_open_ground(yard: Scene, side: Int) -> Scene {
-  var scene =
-    model.flat_scene(side, side, yard.supply / yard.width * side + yard.supply % yard.width)
-  for column, height in yard.target {
-    moved = column / yard.width * side + column % yard.width
-    (scene.start[moved], scene.target[moved]) = (yard.start[column], height)
-  }
-
-  scene
-}
 
 fn scaffolding(scene: Scene) -> Int {
   planner.solve(scene, 64, 60).plan.steps.count(step => step is :place(_))

@@ -57,6 +57,18 @@ pub fn among_rocks(yard: Scene, width: Int, rows: Int, corner: Int) -> Scene {
   Scene { ..walled_in(yard, width, rows, corner), start }
 }
 
+// Copies a scene into the corner of a larger site, whose other columns are bare.
+pub fn on_open_ground(yard: Scene, side: Int) -> Scene {
+  var scene =
+    model.flat_scene(side, side, yard.supply / yard.width * side + yard.supply % yard.width)
+  for column, height in yard.target {
+    moved = column / yard.width * side + column % yard.width
+    (scene.start[moved], scene.target[moved]) = (yard.start[column], height)
+  }
+
+  scene
+}
+
 // Stairs that wind up from a height of 4, and end in three columns that are `top` high. The robot
 // can get onto them only by cutting itself off, and then has nowhere to put a block. So it gets to
 // the top, and yet runs out of states after a few for each stair.

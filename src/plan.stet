@@ -91,7 +91,7 @@ spec fn builds(scene: Scene, steps: [Step]) -> Bool {
     and every column, wanted in scene.target { height(scene, steps, column) == wanted }
 }
 
-spec fn keeps_rules(scene: Scene, steps: [Step]) -> Bool {
+pub spec fn keeps_rules(scene: Scene, steps: [Step]) -> Bool {
   every at, step in steps { is_allowed(scene, steps[..at], step) }
 }
 
@@ -123,12 +123,12 @@ spec fn are_neighbors(scene: Scene, a: Int, b: Int) -> Bool {
   (ay == by and (ax == bx + 1 or bx == ax + 1)) or (ax == bx and (ay == by + 1 or by == ay + 1))
 }
 
-spec fn position(scene: Scene, taken: [Step]) -> Int {
+pub spec fn position(scene: Scene, taken: [Step]) -> Int {
   last = taken.last() else return scene.supply
   if last is :walk(to) { to } else { position(scene, taken[..taken.size - 1]) }
 }
 
-spec fn height(scene: Scene, taken: [Step], column: Int) -> Int {
+pub spec fn height(scene: Scene, taken: [Step], column: Int) -> Int {
   Int(scene.start.get(column) else 0)
     + taken.count(step => step is :place(on) and on == column)
     - taken.count(step => step is :remove(from) and from == column)

@@ -8,7 +8,7 @@ spec fn end_alike(scene: Scene, a: [Step], b: [Step]) -> Bool {
     and every column: Int { height(scene, a, column) == height(scene, b, column) }
 }
 
-proof fn stays_on_site(scene: Scene, taken: [Step]) {
+pub proof fn stays_on_site(scene: Scene, taken: [Step]) {
   require keeps_rules(scene, taken)
   claim 0 <= position(scene, taken) < scene.target.size
   claim height(scene, taken, scene.supply) == 0
