@@ -5,6 +5,7 @@ import cli
 import io
 import system
 import ./deadline { Deadline, Seconds }
+import ./plan { Plan }
 import ./planner
 import ./report
 import ./scene { Scene, draws }
@@ -39,9 +40,18 @@ fn bad_input(message: Str) -> Failure { Failure { reason: :bad_input, message } 
 
 const max_scene_bytes = 1 << 20
 
-// Reads standard input if there's no path. Each error's message begins with the prefix.
-fn read_drawing(path: Path?, prefix: Str) -> Scene {
-  bytes = io.reader_or_stdin(path).read_all(max_scene_bytes) catch e {
+// Returns none for standard input.
+fn path_of(file: cli.FileOrDash?) -> Path? {
+  if file is some(named) { named.path() } else { none }
+}
+
+// Each error's message begins with the prefix.
+fn read_drawing(file: cli.FileOrDash?, prefix: Str) -> Scene {
+  claim if succeeds {
+    last io.Reader.read_all(_, _) returned input and draws(input.utf8_lossy().lines(), result)
+  }
+
+  bytes = io.reader_or_stdin(path_of(file)).read_all(max_scene_bytes) catch e {
     message = if e.reason is :too_large { "the scene is larger than 1 MB" } else { "{e}" }
     fail bad_input("{prefix}{message}")
   }
@@ -53,36 +63,54 @@ fn read_drawing(path: Path?, prefix: Str) -> Scene {
 }
 
 fn read_scene(options: Options) -> Scene {
-  path = if options.file is some(named) { named.path() } else { none }
-  from = options.from else return read_drawing(path, "")
-  if path is none and from.path() is none {
+  if options.from is none { return read_drawing(options.file, "") }
+  if path_of(options.file) is none and path_of(options.from) is none {
     fail bad_input("only one of the scene and the start can come from standard input")
   }
 
-  finished = read_drawing(path, "")
-  finished.starting_from(read_drawing(from.path(), "start: "))
+  finished = read_drawing(options.file, "")
+  finished.starting_from(read_drawing(options.from, "start: "))
     else fail bad_input("the start must have the same rows, columns and supply point as the scene")
 }
 
+// The scene's finished heights are those that were read from this file.
+spec fn is_drawn_in(file: cli.FileOrDash?, scene: Scene) -> Bool {
+  any read_drawing(named, _) returned drawing {
+    named == file
+      and (drawing.width, drawing.rows, drawing.supply) == (scene.width, scene.rows, scene.supply)
+      and drawing.target == scene.target
+  } and any io.Reader.read_all(_, _) returned input { draws(input.utf8_lossy().lines(), scene) }
+}
+
+spec fn is_asked_for(options: Options, scene: Scene) -> Bool {
+  is_drawn_in(options.file, scene)
+    and if options.from is none {
+      scene.starts_bare()
+    } else {
+      is_drawn_in(options.from, scene.reversed())
+    }
+}
+
 fn run(options: Options) {
-  // All that's printed is a checked plan for the scene that the input draws.
+  // All that's printed is a checked plan for the scene and the start that the inputs draw.
   claim if succeeds {
-    any io.Reader.read_all(_, _) returned input {
-      any planner.solve(_, _, _) returned solution {
-        draws(input.utf8_lossy().lines(), solution.plan.scene)
-          and io.printed() == report.listing(solution.plan.scene.width, solution.plan.steps)
-      }
+    any planner.solve(_, _, _) returned solution {
+      is_asked_for(options, solution.plan.scene)
+        and io.printed() == report.listing(solution.plan.scene.width, solution.plan.steps)
     }
   }
 
   // A scene is refused only by a search of it that ran out of states, with no placement left out
-  // for being too high.
+  // for being too high. With a start, that search may be from either end, or else the scene has
+  // been proved to have no plan.
   claim if fails Failure { reason: :impossible, .. } {
-    any io.Reader.read_all(_, _) returned input {
-      last search.attempt(searched, _, _, _) returned attempt
-        and draws(input.utf8_lossy().lines(), searched)
-        and attempt.verdict is :impossible
-        and not attempt.met_ceiling
+    any read_scene(_) returned scene {
+      is_asked_for(options, scene)
+        and ((last search.attempt(searched, _, _, _) returned attempt
+            and (searched == scene or (not scene.starts_bare() and searched == scene.reversed()))
+            and attempt.verdict is :impossible
+            and not attempt.met_ceiling)
+          or (not scene.starts_bare() and every checked: Plan { checked.scene != scene }))
     }
   }
 

@@ -25,6 +25,8 @@ fn is_better(a: Entry, b: Entry) -> Bool {
 // Returns one of the goals, and then the pieces of a ramp to it. Only the first way to each piece
 // is followed, so it may miss a ramp that has to wind.
 pub fn cheapest<n>(survey: Survey<n>, goals: [Column], edit deadline: Deadline) -> List<Piece>? {
+  claim fails == (Deadline.check failed _)
+
   if goals.is_empty() { return none }
   (grid, heights, region) = (survey.grid, survey.site.terrain.heights[..], survey.site.region)
   var partials = List<Partial>(), open = Heap<Entry>()

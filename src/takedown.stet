@@ -29,10 +29,14 @@ type Takedown {
   // The height of the blocks that were last being removed, unless a ramp has been built since.
   layer: u8? = none,
 }
+  claim @site.is_on(@grid) and @site.is_settled()
 
 // Returns the jobs in the order that takes it down, or none if it gets stuck or has too many.
 // If time runs out, it fails with that outcome.
 pub fn jobs_for(scene: Scene, max_jobs: Size, deadline: Deadline) -> List<Job>? {
+  claim fails == (Deadline.check failed _)
+  claim if fails Outcome { verdict, .. } { verdict is :out_of_time }
+
   grid = Grid<words>.new(scene)
   var takedown = Takedown { grid, site: Site.new(grid, scene.target, max_planes), deadline }
   while takedown.site.terrain.gap > 0 {
@@ -50,6 +54,8 @@ fn Takedown.height(self, column: Column) -> u8 { @site.terrain.heights[column] }
 
 // Returns false if it's stuck.
 fn Takedown.advance(edit self) -> Bool {
+  claim fails == (Deadline.check failed _)
+
   removals = @site.choices(@grid).removals
   unfinished = @grid.above_kept(@site.terrain.heights)
   blocked = unfinished.without(removals)
@@ -77,6 +83,8 @@ fn Takedown.rising_above(self, height: u8) -> Columns {
 
 // Removes the tallest block that leaves the robot able to walk to the columns that it's keeping.
 fn Takedown.remove_tallest(edit self, removals: Columns, keeping: Columns) -> Bool {
+  claim fails == (Deadline.check failed _)
+
   var untried = removals
   while @site.terrain.tallest(untried).first() is some(column) {
     if @try_job(Job { work: :remove, column }) {
@@ -92,6 +100,8 @@ fn Takedown.remove_tallest(edit self, removals: Columns, keeping: Columns) -> Bo
 
 // Builds a cheap ramp to any of the goals, and returns whether it found one.
 fn Takedown.build_ramp(edit self, columns: Columns) -> Bool {
+  claim fails == (Deadline.check failed _)
+
   var goals = List<Column>(), caps = List.filled(@site.terrain.heights.size, u8.max_value())
   columns.each(column => {
     if @ramped_at.get(column) is some(height) and height <= @height(column) { return }
@@ -117,6 +127,8 @@ fn Takedown.build_ramp(edit self, columns: Columns) -> Bool {
 
 // Raises a ramp a layer at a time, each from its far end. Returns a column that it couldn't finish.
 fn Takedown.raise(edit self, ramp: [Piece]) -> Column? {
+  claim fails == (Deadline.check failed _)
+
   loop {
     left = ramp
       .filter(piece => @height(piece.column) < piece.level)
@@ -131,6 +143,8 @@ fn Takedown.raise(edit self, ramp: [Piece]) -> Column? {
 
 // Does one of the site's choices, unless it would cut the robot off.
 fn Takedown.try_job(edit self, job: Job) -> Bool {
+  claim fails == (Deadline.check failed _)
+
   @deadline.tick()
   robot = @site.robot_after(@grid, job)
   if robot.is_cut_off(@grid) { return false }
