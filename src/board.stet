@@ -200,6 +200,7 @@ pub type Grid<n> {
   pub readonly start: List<u8>,
   pub readonly kept: List<u8>,
   start_planes: [Board<n>; 8],
+  starts_bare: Bool,
 }
   claim @kept.size == 64 * n
   claim @neighbors.size <= 64 * n and lists_neighbors(@floor(), @neighbors)
@@ -250,6 +251,7 @@ pub fn Grid.new<n>(scene: Scene) -> Grid<n> {
     distances,
     entered,
     start_planes,
+    starts_bare: scene.starts_bare(),
     start: List.filled_by(64 * n, column => scene.start.get(column) else 0),
     kept: List.filled_by(64 * n, column => if column < scene.target.size {
       scene.kept(column)
@@ -270,8 +272,10 @@ pub inline fn Grid.above_kept<n>(self, heights: [u8]) -> Board<n> {
   })
 }
 
-// Returns the columns that are higher than at the start, given the heights as planes.
-pub inline fn Grid.above_start<n>(self, planes: [Board<n>]) -> Board<n> {
+// Returns the columns that the robot has to get to, given the heights as planes. Those are the ones
+// that are higher than at the start, or all of them if that's bare.
+pub inline fn Grid.wanted<n>(self, planes: [Board<n>]) -> Board<n> {
+  if @starts_bare { return @columns }
   var higher = Board<n>.empty()
   for k, plane in planes { higher = plane.xor(@start_planes[k]).choose(plane, higher) }
   higher

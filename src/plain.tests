@@ -49,10 +49,11 @@ data Partial { path: List<Int>, blocks: Int, base: Int }
 
 data Ramp { partial: Partial, after: Ground }
 
-// Returns the columns that have to come down, and can't be climbed.
+// Returns the columns that can't be climbed, and have to come down or are on a site that was bare.
 fn wanted(scene: Scene, ground: Ground) -> List<Int> {
+  was_bare = scene.start.all(height => height == 0)
   columns_where(scene, column => {
-    not ground.is_climbable[column] and ground.heights[column] > scene.start[column]
+    not ground.is_climbable[column] and (was_bare or ground.heights[column] > scene.start[column])
   })
 }
 

@@ -17,7 +17,7 @@ pub inline fn quick_sketch(
 ) -> QuickSketch? {
   var planes = start, climbable = start_climbable, columns: u64 = 0, ramp_count = 0
   var left = grid.columns.words[0] & ~climbable
-  if left & ~grid.above_start(start.boards()[..start.count]).words[0] != 0 { return none }
+  if left & ~grid.wanted(start.boards()[..start.count]).words[0] != 0 { return none }
   out_of_reach = left.count_ones()
   while left != 0 {
     (goals, top) = planes.lowest(shape.around(climbable) & left)

@@ -111,7 +111,7 @@ simd fn Drafter.draw<n, E>(
   @planes.extend(planes)
   @climbable = climbable
   sketch.envelope.reset(climbable, planes)
-  wanted = grid.above_start(planes).without(climbable)
+  wanted = grid.wanted(planes).without(climbable)
   sketch.estimate = Estimate { out_of_reach: wanted.count() }
   sketch.columns = Board.empty()
   var climbable_hash = climbable.hash()

@@ -48,6 +48,10 @@ test "a sketch says how far the next column is from being reached" {
   expect sketch.estimate.first_blocks == 3 and sketch.estimate.out_of_reach == 3
 }
 
+test "on a site that starts bare, the ground behind a wall is out of reach too" {
+  expect sketch_of("S . 2 . .").estimate.out_of_reach == 3
+}
+
 test "a column with no room for a ramp is reached over a taller one" {
   expect sketched("S . . .\n2 3 . .").0 == 3
 }

@@ -51,7 +51,7 @@ pub simd fn Chooser.choose<n>(
   @memos.make_room()
   unpack(planes, edit @ground.heights)
   (@ground.climbable, @limits) = (climbable, Limits.new())
-  wanted = grid.above_start(planes).without(climbable)
+  wanted = grid.wanted(planes).without(climbable)
   best = @best_ramp(grid, planes, wanted, is_first)
   stage.envelope.set(climbable, @limits, planes)
   (stage.is_first, stage.has_ramp, stage.blocks) = (is_first, best is not none, 0)
