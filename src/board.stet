@@ -200,7 +200,7 @@ pub type Grid<n> {
   pub readonly start: List<u8>,
   pub readonly kept: List<u8>,
   start_planes: [Board<n>; 8],
-  starts_bare: Bool,
+  pub readonly starts_bare: Bool,
 }
   claim @kept.size == 64 * n
   claim @neighbors.size <= 64 * n and lists_neighbors(@floor(), @neighbors)
@@ -293,6 +293,7 @@ pub inline fn Grid.gap<n>(self, heights: [u8]) -> Int {
 
 // Returns what raising or lowering a column by one does to that gap.
 pub inline fn Grid.gap_change<n>(self, column: Column, height: u8, change: Int) -> Int {
+  if @starts_bare { return change }
   if (Int(height) - @start[column]) * change < 0 { -1 } else { 1 }
 }
 

@@ -138,7 +138,11 @@ pub inline fn Site.choices<n>(self, grid: Grid<n>) -> Choices<n> {
   can_place = @robot.is_loaded or not @robot.is_cut_off(grid)
   placements = if can_place { @terrain.placements(grid, @region) } else { Board<n>.empty() }
   too_tall = placements.within(@terrain.at_ceiling())
-  removals = @terrain.removals(grid, @region).within(grid.above_kept(@terrain.heights))
+  var removals = @terrain.removals(grid, @region)
+  if not grid.starts_bare {
+    removals = removals.within(grid.above_kept(@terrain.heights))
+  }
+
   Choices {
     placements: placements.without(too_tall),
     removals: if @robot.is_loaded { Board<n>.empty() } else { removals },
