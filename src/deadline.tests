@@ -1,4 +1,4 @@
-import ./helpers { dead_end_stairs, random_scene, walled_in }
+import ./helpers { changing, dead_end_stairs, random_scene, walled_in }
 import ./model
 import ./scene { Scene }
 import ./search { Megabytes, Outcome }
@@ -61,6 +61,15 @@ test "a search either runs out of time or finds the same plan" {
 test "a takedown either runs out of time or finds the same plan" {
   var scene = model.flat_scene(9, 9)
   (scene.start[40], scene.target[70]) = (12, 9)
+  expect interrupted_all_through(scene, 16).verdict is :found(_)
+}
+
+test "from a start, time that runs out in one try doesn't let another give the answer" {
+  set_time_limit(120s)
+  scene = each(
+    changing("S . . .\n4 . . 3\n. 5 1 .", "S . . .\n. . . .\n. . . 1"),
+    changing("7 7 . .\n. . 2 9\nS 6 . 1", ". . 8 .\n1 . . .\nS . 3 ."),
+  )
   expect interrupted_all_through(scene, 16).verdict is :found(_)
 }
 

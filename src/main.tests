@@ -266,3 +266,15 @@ test "only one drawing can come from standard input" with scenarios {
       == refusal(2, "only one of the scene and the start can come from standard input")
   })
 }
+
+test "running out of memory from a start exits with 3" with scenarios {
+  with_tool(() => {
+    write_file("start.txt", "S . . .\n. . . .\n. . . .\n. . . 200")
+    result = run_command(
+      "--from start.txt --memory 1",
+      input: "S . . .\n. . . .\n. . . .\n{each(0, 1)} . . .",
+    )
+    expect result.exit_code == 3 and result.stdout == ""
+    expect result.stderr.ends_with(" states: try more --memory, or more bare ground for ramps\n")
+  })
+}

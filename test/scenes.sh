@@ -63,3 +63,9 @@ thicket() {
     if (x + y > 2 && between(1, 5) == 1) h[x, y] = between(2, $3)
   }"
 }
+
+# Puts the scene on standard input on rolling hills, which are up to 8 high.
+on_hills() {
+  awk 'function wave(at, step) { at = int(at / step) % 8; return at < 4 ? at : 8 - at }
+    { for (x = 1; x <= NF; x++) if ($x != "S") $x += wave(x - 1, 5) + wave(NR - 1, 3); print }'
+}

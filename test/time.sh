@@ -6,12 +6,14 @@ set -eu
 
 now_ms() { echo $(($(date +%s%N) / 1000000)); }
 
-# Takes the seconds to allow, and a command that draws a scene.
+# Takes the seconds to allow, a command that draws a scene, and maybe one that draws its start.
 expect_time_out() {
   $2 > scene.txt
+  ${3:-true} > start.txt
   start=$(now_ms)
   code=0
-  timeout $(($1 + 10)) "$PROGRAM" scene.txt --seconds "$1" > out 2> err || code=$?
+  timeout $(($1 + 10)) "$PROGRAM" scene.txt ${3:+--from start.txt} --seconds "$1" \
+    > out 2> err || code=$?
   late=$(($(now_ms) - start - 1000 * $1))
   [ "$code" = 3 ] && [ ! -s out ] || { echo "$2: exit code $code: $(cat err)"; exit 1; }
   grep -qx 'climb: gave up after [0-9,]* states: time ran out, so try more --seconds, or more bare ground for ramps' err \
@@ -32,6 +34,11 @@ done
 for seed in 1 2 3; do
   expect_time_out 1 "hillside 64 $seed 35"
 done
+
+# From a start, the time goes on takedowns and their ramps as well as on searches.
+expect_time_out 1 'pillars 64 0' 'pillars 64 100'
+expect_time_out 1 'pillars 64 0' 'thicket 64 2 255'
+expect_time_out 1 'cramped 0' 'cramped 200'
 
 # And here one core takes seconds over a single batch of the states that are worked out ahead.
 export STET_CORES=1
