@@ -11,7 +11,8 @@
 - **How large can a scene be?** The spec gives no size, and bitboards need one. A scene has at most
   64 rows of 64 columns, each at most 255 blocks high.
 - **Does a start that has no plan always exit with 1?** Only once that's certain. As on a bare site,
-  a search that runs out of time or memory first exits with 3.
+  a search that runs out of time or memory first exits with 3. That's usual if all that's wrong is
+  too little room for a ramp.
 
 ## Rules that must always hold
 1. The robot never climbs or drops more than one level in a step, and never leaves the site.
@@ -48,7 +49,10 @@
 - Nothing is ever placed on the supply point, even for a while.
 - Scaffolding may go on any other column, and may be taller than the finished structure.
 - The robot may cut itself off from the supply point for a while. Some scenes need that.
-- The same scene always gets the same plan, on any number of cores.
+- The same scene always gets the same plan, on any number of cores. From a start that isn't bare, a
+  different `--memory` may give a different plan, if it ends one try and a later one succeeds.
+- From a start, a plan that's put together from takedowns counts a state for each placement or
+  removal, and one more. A takedown may have as many of those as `--memory` has room for states.
 - On a site of up to 64 columns, `--memory` charges each state 24 bytes, plus its heights and 13 bits
   packed into 8-byte words. A height takes as many bits as the tallest column does, or more once
   taller scaffolding is tried.

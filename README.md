@@ -35,11 +35,31 @@ checked: blocks 72, scaffolding 31, steps walked 1,440, states 340
 In a plan, `x,y` counts from 0 at the top left. `fetch` and `return` take a block from the supply
 point and put one back. The last line above is a summary, which goes to standard error.
 
+`--from START` begins on a site that isn't bare. START is drawn like a scene, with the same rows,
+columns and supply point, and has its own limit of 1 MB. It may be `-` for standard input, if the
+scene is in a file. What's in both drawings is *kept*: no column is ever lower than the lesser of its
+two heights. The robot may walk on kept blocks, and put scaffolding on them.
+
+```
+$ echo 'S 1 1' > start.txt
+$ echo 'S . 2' | tmp/main --from start.txt
+fetch
+walk 1,0
+place 2,0
+walk 0,0
+remove 1,0
+return
+checked: blocks 1, cleared 1, scaffolding 0, steps walked 2, states 3
+```
+
+Blocks is the total by which columns end higher, cleared is the total by which they end lower, and
+scaffolding is the number of placements beyond blocks.
+
 | Exit code | Meaning |
 |-|-|
 | 0 | The plan was printed. |
-| 1 | The scene can't be built. |
-| 2 | The scene or the command line is wrong. |
+| 1 | The scene can't be built, or can't be from that start. |
+| 2 | The scene, the start or the command line is wrong. |
 | 3 | The search gave up when it had taken `--seconds N`, which is 60 by default, when its states filled `--memory MB`, which is 1024 by default, or when only scaffolding above 255 blocks was left to try. |
 | 4 | The plan couldn't be written. |
 
@@ -57,65 +77,78 @@ NOTES.md has the robot's rules, and what was decided where SPEC.md is silent.
 | 64 by 64, a staircase of 258,048 blocks | 258,049 | 0.5 s | 121 MB |
 | 64 by 64, with one tower of 255 | 95,276 | 18 s | 63 MB |
 | 4 by 4, with one tower of 200, which it gives up on | 22,369,621 | 8 s | 345 MB |
+| 64 by 64, that castle put up on rolling hills, or taken down again | 6,095 | 0.02 s | 6 MB |
+| 64 by 64, that castle from half way through its plan | 3,092 | 0.02 s | 7 MB |
+| 64 by 64, a town with rocks, where three buildings change | 742 | 0.01 s | 3 MB |
+| 64 by 64, that staircase taken down | 258,049 | 0.4 s | 118 MB |
 
-The first six are among the 20 scenes in test/load.sh, which take under 10 s in all. Those times are
-from four shared cores with AVX-512. Only a long search of a site of up to 64 columns uses more than
-one core.
+The first six are among the 20 scenes in test/load.sh, which take under 10 s in all, and the last
+four are in test/from.sh. Those times are from four shared cores with AVX-512. Only a long search of
+a site of up to 64 columns uses more than one core.
 
 The search can only call a scene impossible once it has tried every state. So a tower that's too
-tall for its site usually ends with exit code 3, when time or memory runs out.
+tall for its site usually ends with exit code 3, when time or memory runs out. From a start, a
+scene is refused at once if kept blocks leave the robot no way to get at some column, such as one in
+a walled yard or the last in a hollow.
 
-`--seconds` is from 1 to 86400. It's time on the clock from when the scene has been read, and the
-search gives up within about two seconds after that. It doesn't cover checking and printing a plan
-that has been found. `--memory` covers the search's states, and not its caches or the finished plan.
+`--seconds` is from 1 to 86400. It's time on the clock from when the scene and any start have been
+read, and the search gives up within about two seconds after that. It doesn't cover checking and
+printing a plan that has been found. `--memory` covers the search's states, and not its caches or
+the finished plan.
 
 ## What's proved, and what's tested
-**Checked on every run.** Each plan is replayed on a bare site before it's printed. If the search
+**Checked on every run.** Each plan is replayed from its start before it's printed. If the search
 ever made a bad one, the program would stop with a panic, and print no plan.
 
 **Proved: the plan that you're shown builds the scene that you wrote.** Given a valid command line
 that doesn't ask for help, a run that exits with 0 has printed one checked plan and nothing else,
-for the scene that its input draws. It exits with 1 just when it refuses the scene. A run that
-refuses a scene or gives up prints no plan (src/main.stet). The reader accepts just the texts that
-draw a scene, and gives each column the height that's written for it (src/scene.stet). The printer
-writes each step in order, with its own verb and x,y (src/report.stet). The check, in src/plan.stet,
-accepts a list of steps exactly when:
+for the scene that its input draws, and from the start that `--from` draws, or else from bare
+ground. It exits with 1 just when it refuses the scene. A run that refuses a scene or gives up
+prints no plan (src/main.stet). The reader accepts just the texts that draw a scene, and gives each
+column the height that's written for it (src/scene.stet). The printer writes each step in order,
+with its own verb and x,y (src/report.stet). The check, in src/plan.stet, accepts a list of steps
+exactly when:
 - the robot walks only to a neighboring column on the site, at most one level up or down;
 - it places and removes blocks only on a neighboring column, from the proper height, and places
   none on the supply point;
+- it removes no kept block;
 - it carries one block at a time, and fetches and returns blocks only at the supply point;
 - at the end, every column is as high as the scene says, and the robot is on the supply point with
   empty hands.
 
 It's also proved that in such a plan no step of any kind moves the robot by more than a level, and
-that no column is ever dug below the ground.
+that no column is ever dug below the ground, or below the lesser of its start and finished heights.
 
-**Proved: a wrong file isn't read to its end.** The input is read once, by a library call that stops
-just past 1 MB, and a plan comes only from a call that got all of it (src/main.stet).
+**Proved: a wrong file isn't read to its end.** There's at most one read, or two with `--from`, by a
+library call that stops just past 1 MB. A plan comes only from calls that got all of their input
+(src/main.stet).
 
-**Proved: the clock can only make a run give up.** It's started once, after the scene has been read,
-and is then read only by the search's checks. A check gives no answer but to fail, and fails just
-when more than `--seconds` have passed (src/deadline.stet). If one fails, the run gives up and prints
-no plan, so it doesn't say that the scene can't be built. Time is blamed only then, and a way that
-the search returns is never dropped (src/main.stet, src/planner.stet). That the checks come often
-enough is only tested.
+**Proved: the clock can only make a run give up.** It's started once, after the scene and any start
+have been read, and is then read only by the search's checks. A check gives no answer but to fail,
+and fails just when more than `--seconds` have passed (src/deadline.stet). If one fails, the run
+gives up and prints no plan, so it doesn't say that the scene can't be built. Time is blamed only
+then, and a way that the search returns is never dropped (src/main.stet, src/planner.stet). That the
+checks come often enough is only tested.
 
 **Proved: the search keeps millions of states.** On any site, it doesn't give up for lack of memory
 until it has at least 3,000 states for each megabyte of `--memory` (src/planner.stet). That they
 really fit in those megabytes is only measured by hand.
 
-**Proved in parts: "can't be built".** Each of these is proved, but no proof joins them up. So the
+**Proved: a scene that kept blocks rule out has no plan.** That's the refusal that takes no search
+(src/reach.stet). Which scenes it catches is only tested.
+
+**Proved in parts: any other "can't be built".** Each of these is proved, but no proof joins them up. So the
 rule as a whole, that a scene is refused only if it has no plan, is only tested.
 
 | What's proved | Where, in src/ |
 |-|-|
-| Whatever can be built can be taken down by the same rules, so it's enough to search backward. | plan |
+| Whatever can be built can be taken back to its start by the same rules, so it's enough to search backward. | plan |
 | A flood of the robot's walks finds all the ground that it can walk to, and adds no other. One that's only looking for the supply point may stop there. | word_site, board, terrain |
-| A state's choices have every placement and removal that the robot could walk to, unless they report that a placement was too high for the search. | word_site, site |
+| A state's choices have every placement and removal that the robot could walk to, unless they report that a placement was too high for the search. Only removals of kept blocks are then left out. | word_site, site, board |
 | A small site's key unpacks to the heights and the robot that were packed, so different states have different keys. That supposes that packing is told the column's true height, and that the result fits. | keys |
 | The stores lose and change no state, and turn one away only if they already have it. A call that runs out of time may lose them, but that ends the search. | store, tree |
 | A search runs out of states only when every one that it stored has been queued, and then closed. | queue, frontier, both searches |
-| A scene is refused only after a search of that scene ran out of states, and reported no placement as too high. | main, search |
+| A scene that isn't ruled out as above is refused only after a search of that scene ran out of states, and reported no placement as too high. From a start that isn't bare, the search may begin at either end. | main, search |
 
 The proofs are about calls that return, so they don't rule out a panic or a search that never ends.
 
@@ -123,9 +156,13 @@ The proofs are about calls that return, so they don't rule out a panic or a sear
 - That a plan is found when there is one. The planner is compared with a plain model of the robot on
   every target up to 4 high, on sites of 5 by 1, 2 by 2 and 3 by 2, and on a walled yard in 13 by 5.
   Walled yards in sites of up to 64 by 64 are refused after just as many states as the model has.
+  From a start, it's compared on every pair of drawings up to 3 high on 4 by 1 and 2 by 2, and on
+  drawn pairs on 3 by 2, also among rocks in larger sites.
+- That a takedown finds a way, how little scaffolding it takes, and that the full-size starts in
+  test/from.sh take under five seconds.
 - What joins the parts above: that a search starts from the finished structure, expands the state
   that it stored, stores every choice's result before it closes that state, works out where each
-  leaves the robot, reports every placement that was too high, and knows a bare site. Those are
+  leaves the robot, reports every placement that was too high, and knows the start. Those are
   compared with the model, and with a plain planner (src/plain.tests), whose long searches end in
   plans, refusals and giving up.
 - That a search which met its height limit is run again with a higher one. On sites of up to 64 by
@@ -138,7 +175,7 @@ The proofs are about calls that return, so they don't rule out a panic or a sear
   at points all through a search, and in a further try (src/deadline.tests).
 - That giving up comes within two seconds of the limit, on crowded sites of each size (test/time.sh).
   With gigabytes of states, that's only measured by hand.
-- The other exit codes, the messages and the summary, and that the input comes from the file that's
+- The other exit codes, the messages and the summary, and that each input comes from the file that's
   named.
 - That 64 MB has room for two million states of a small scene.
 
@@ -162,6 +199,16 @@ Those note which heights they relied on, so that the answer can be cached for ev
 same range (src/memos.stet, src/envelope.stet). A change to how ramps are chosen has to be made in
 that evidence too, and in src/quick_sketch.stet and src/plain.tests.
 
+From a start that isn't bare, src/from_start.stet tries these in turn:
+
+1. src/reach.stet bounds the heights that each column could ever have, which may rule the scene out.
+2. src/takedown.stet takes a structure down in one pass, with ramps from src/ramp_path.stet. Two
+   takedowns make a plan: from each drawing down to the kept blocks, or from both together down to
+   each. The one with less scaffolding is used.
+3. If they get stuck, or the site is small, it searches briefly from each end.
+4. If there's still no way, it searches for one down to the kept blocks, and last of all for one
+   between the drawings.
+
 Work that can take more than a few milliseconds has to look at src/deadline.stet as it goes. Both
-searches do between states, and so do a large site's sketches, a small site's batches, and a store
-that's making room.
+searches do between states, and so do a large site's sketches, a small site's batches, a store that's
+making room, and the first two steps above.
