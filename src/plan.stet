@@ -164,8 +164,6 @@ pub proof fn never_takes_kept_blocks(plan: Plan, at: Size) {
   claim every column, first in plan.scene.start {
     height(plan.scene, plan.steps[..at], column) >= min(first, plan.scene.target[column])
   }
-
-  stays_on_site(plan.scene, plan.steps[..at])
 }
 
 spec fn altitude(scene: Scene, taken: [Step]) -> Int {

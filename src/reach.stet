@@ -77,7 +77,6 @@ fn widen_all(scene: Scene, neighbors: [Neighbors], edit ranges: [Range]) -> Bool
 
     var range = ranges[column]
     for side, stand in stands {
-      invariant range.includes(ranges[column])
       invariant range != ranges[column] or every earlier in 0..side {
         stands[earlier] == column or allows_work(scene, column, range, ranges[stands[earlier]])
       }
