@@ -51,6 +51,8 @@
 - The robot may cut itself off from the supply point for a while. Some scenes need that.
 - The same scene always gets the same plan, on any number of cores. From a start that isn't bare, a
   different `--memory` may give a different plan, if it ends one try and a later one succeeds.
+- From a start, a way counts as found only once it has been compared with the other quick tries. If
+  time runs out before that, the run gives up, so that the clock can't choose the plan.
 - From a start, a plan that's put together from takedowns counts a state for each placement or
   removal, and one more. A takedown may have as many of those as `--memory` has room for states.
 - On a site of up to 64 columns, `--memory` charges each state 24 bytes, plus its heights and 13 bits

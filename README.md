@@ -37,8 +37,8 @@ point and put one back. The last line above is a summary, which goes to standard
 
 `--from START` begins on a site that isn't bare. START is drawn like a scene, with the same rows,
 columns and supply point, and has its own limit of 1 MB. It may be `-` for standard input, if the
-scene is in a file. What's in both drawings is *kept*: no column is ever lower than the lesser of its
-two heights. The robot may walk on kept blocks, and put scaffolding on them.
+scene is in a file. What's in both drawings is *kept*: no column is ever lower than the lesser of
+its two heights. The robot may walk on kept blocks, and put scaffolding on them.
 
 ```
 $ echo 'S 1 1' > start.txt
@@ -87,9 +87,9 @@ four are in test/from.sh. Those times are from four shared cores with AVX-512. O
 a site of up to 64 columns uses more than one core.
 
 The search can only call a scene impossible once it has tried every state. So a tower that's too
-tall for its site usually ends with exit code 3, when time or memory runs out. From a start, a
-scene is refused at once if kept blocks leave the robot no way to get at some column, such as one in
-a walled yard or the last in a hollow.
+tall for its site usually ends with exit code 3, when time or memory runs out. From a start, a scene
+is usually refused at once if kept blocks leave the robot no way to get at some column, such as one
+in a walled yard or the last in a hollow.
 
 `--seconds` is from 1 to 86400. It's time on the clock from when the scene and any start have been
 read, and the search gives up within about two seconds after that. It doesn't cover checking and
@@ -137,8 +137,8 @@ really fit in those megabytes is only measured by hand.
 **Proved: a scene that kept blocks rule out has no plan.** That's the refusal that takes no search
 (src/reach.stet). Which scenes it catches is only tested.
 
-**Proved in parts: any other "can't be built".** Each of these is proved, but no proof joins them up. So the
-rule as a whole, that a scene is refused only if it has no plan, is only tested.
+**Proved in parts: any other "can't be built".** Each of these is proved, but no proof joins them
+up. So the rule as a whole, that a scene is refused only if it has no plan, is only tested.
 
 | What's proved | Where, in src/ |
 |-|-|
@@ -210,5 +210,5 @@ From a start that isn't bare, src/from_start.stet tries these in turn:
    between the drawings.
 
 Work that can take more than a few milliseconds has to look at src/deadline.stet as it goes. Both
-searches do between states, and so do a large site's sketches, a small site's batches, a store that's
-making room, and the first two steps above.
+searches do between states, and so do a large site's sketches, a small site's batches, a store
+that's making room, and the first two steps above.
