@@ -1,6 +1,11 @@
 # Notes
 
 ## Open questions
+- **With `--anyhow`, should running out of time itself bring the rougher plan?** The ticket says so,
+  but then the clock would choose between two plans, against rule 9. So the search gets a fixed
+  amount of work, about half a second's, and then gives way to a rougher plan if there is one. A
+  scene that the search would have answered in a few seconds gets the rougher plan too. And if time
+  runs out before that work is done and the rougher plan is found, the run still exits with 3.
 - **Is "back on the ground" anywhere at height 0, or the supply point?** The robot starts and ends
   on the supply point with empty hands, so it's never left walled into a courtyard.
 - **What is "the proper height"?** The robot works at the level of its feet. It places a block on a
@@ -49,12 +54,20 @@
 - Nothing is ever placed on the supply point, even for a while.
 - Scaffolding may go on any other column, and may be taller than the finished structure.
 - The robot may cut itself off from the supply point for a while. Some scenes need that.
-- The same scene always gets the same plan, on any number of cores. From a start that isn't bare, a
-  different `--memory` may give a different plan, if it ends one try and a later one succeeds.
+- The same scene and options always get the same plan, on any number of cores. With `--anyhow`, or
+  from a start that isn't bare, a different `--memory` may give a different plan, if it ends one try
+  and a later one succeeds.
+- With `--anyhow` on a bare site, what the search answers within its fixed amount of work stands. If
+  that work or `--memory` runs out first, I get a rougher plan, which is a way down to bare ground
+  run backward. So whatever `--from` takes down at once, `--anyhow` puts up with the same `--memory`.
+- If there's no rougher plan, the answer is that of the whole search, in the time that's left. Looking
+  for one never refuses a scene. If the search has already filled `--memory`, the message says so,
+  even if time then runs out too.
 - From a start, a way counts as found only once it has been compared with the other quick tries. If
   time runs out before that, the run gives up, so that the clock can't choose the plan.
-- From a start, a plan that's put together from takedowns counts a state for each placement or
-  removal, and one more. A takedown may have as many of those as `--memory` has room for states.
+- From a start or with `--anyhow`, a plan that's put together from takedowns counts a state for each
+  placement or removal, and one more. A takedown may have as many of those as `--memory` has room for
+  states.
 - On a site of up to 64 columns, `--memory` charges each state 24 bytes, plus its heights and 13 bits
   packed into 8-byte words. A height takes as many bits as the tallest column does, or more once
   taller scaffolding is tried.
