@@ -2,6 +2,7 @@
 // from the top down, a level at a time, and only the best few partial ramps are kept at each.
 import masks
 import ./board { Board, Grid }
+import ./budget { Effort }
 import ./evidence { any_height }
 import ./trial { Ground, Trial }
 
@@ -116,7 +117,8 @@ pub type Beam<n> {
   pub readonly ramp: List<u16> = [],    // the last one that was found, from the top down
   pub readonly gained: List<u16> = [],  // the columns that it makes climbable
   pub readonly trial: Trial<n>,
-  pieces: List<Piece> = [],  // each level's follow the last level's, best first
+  pub readonly piece_count: Int = 0,  // in all of its searches
+  pieces: List<Piece> = [],           // each level's follow the last level's, best first
   offers: [Piece; max_offers] = [no_offer; max_offers],
   offer_on: List<u8>,   // for each column, the offer that was last made there
   first_on: List<u16>,  // for each column, the first piece that's on it, if any is
@@ -130,6 +132,8 @@ pub fn Beam.new<n>() -> Beam<n> {
     first_on: List.filled(64 * n, no_piece),
   }
 }
+
+pub inline fn Beam.effort<n>(self) -> Effort { 55 * @piece_count + 22 * @trial.visit_count }
 
 // Returns the blocks in the cheapest ramp, or `to_beat` if there's none with fewer. It leaves its
 // evidence in the trial, apart from how the starts were chosen.
@@ -180,6 +184,7 @@ pub simd fn Beam.search<n>(
     level_start = level_end
   }
 
+  @piece_count += @pieces.size
   best_blocks
 }
 

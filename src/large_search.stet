@@ -1,6 +1,7 @@
 // The search, for a site of more than one word. There a state has many results, and sketching them
 // is most of the work.
 import ./board { Grid }
+import ./budget { Budget, Effort, OverBudget }
 import ./deadline { Deadline, OutOfTime }
 import ./frontier { Costs, Frontier, Turn, costs }
 import ./queue { StateId }
@@ -20,6 +21,8 @@ type Search<n> {
   frontier: Frontier = Frontier.new(),
   sketcher: Sketcher<n>,
   deadline: Deadline,
+  budget: Budget,
+  effort: Effort = 0,  // apart from the sketcher's
   met_ceiling: Bool = false,
 }
 
@@ -31,11 +34,15 @@ const states_per_cost = 4
 
 pub const max_charge = 1 + 2 * states_per_cost
 
+const effort_per_result = 90
+const effort_per_turn_and_word = 10
+
 pub fn attempt<n>(
   scene: Scene,
   plane_count: PlaneCount,
   max_states: Size,
   deadline: Deadline,
+  budget: Budget,
 ) -> Attempt {
   claim if result.verdict is :impossible { last Search.run returned :impossible }
   claim (result.verdict is :out_of_time) == (Deadline.check failed _)
@@ -52,6 +59,7 @@ pub fn attempt<n>(
     tree: Tree.new(scene.target.size, start.site.robot, max_states + 2 * scene.target.size),
     sketcher: Sketcher<n>.new(),
     deadline,
+    budget,
   }
 
   verdict = {
@@ -59,8 +67,11 @@ pub fn attempt<n>(
     search.frontier.open(costs(start.site.terrain.gap, false, start.sketch.estimate))
     var cursors = [start, start]
     search.run(edit cursors, max_states)
-  } catch OutOfTime(_) {
-    :out_of_time
+  } catch e {
+    match e {
+      OutOfTime(_) => :out_of_time
+      OverBudget(_) => :over_budget
+    }
   }
 
   Attempt { verdict, state_count: search.frontier.state_count, met_ceiling: search.met_ceiling }
@@ -69,7 +80,7 @@ pub fn attempt<n>(
 simd fn Search.run<n>(edit self, edit cursors: [Cursor<n>; 2], max_states: Size) -> Verdict {
   proved require every cursor in cursors { cursor.site.is_on(@grid) }
   proved require @has_queued_all()
-  claim fails == (Deadline.check failed _)
+  claim (fails OutOfTime) == (Deadline.check failed _)
   claim fails or result is not :out_of_time
   claim if succeeds and result is :impossible { @has_queued_all() and @frontier.is_exhausted() }
   claim if succeeds and result is :out_of_memory {
@@ -92,7 +103,8 @@ simd fn Search.run<n>(edit self, edit cursors: [Cursor<n>; 2], max_states: Size)
 
     charge = @frontier.state_count + states_per_cost * @frontier.cost_count()
     if charge >= max_states { return :out_of_memory }
-    @deadline.check()
+    @effort += effort_per_turn_and_word * n
+    check(@deadline, @budget, @effort + @sketcher.effort())
     cursor.site.settle(@grid, @tree.robot(turn.id))
     @update_sketch(edit cursor)
     if not @expand(edit cursor, turn) { @frontier.close(turn.id) }
@@ -108,8 +120,13 @@ inline fn Search.update_sketch<n>(edit self, edit cursor: Cursor<n>) {
     edit cursor.sketch,
     site.terrain.planes(),
     site.climbable,
-    () => @deadline.check(),
+    sketching => check(@deadline, @budget, @effort + sketching),
   )
+}
+
+inline fn check(deadline: Deadline, budget: Budget, spent: Effort) {
+  deadline.check()
+  budget.check(spent)
 }
 
 // How many columns ahead to fetch the table's slots.
@@ -122,7 +139,7 @@ inline fn Search.expand<n>(edit self, edit cursor: Cursor<n>, turn: Turn) -> Boo
   proved require cursor.site.is_on(@grid) and cursor.site.is_settled() and @has_queued_all()
   claim cursor.site.is_on(@grid) and @grid.floor() == (old @grid).floor()
   claim if succeeds { @has_queued_all() }
-  claim fails == (Deadline.check failed _)
+  claim (fails OutOfTime) == (Deadline.check failed _)
   claim @met_ceiling == (old @met_ceiling or (old cursor).site.choices(old @grid).meets_ceiling)
 
   choices = cursor.site.choices(@grid)
@@ -160,9 +177,10 @@ inline fn Search.add<n>(
   proved require cursor.site.is_on(@grid) and @has_queued_all()
   claim cursor.site.is_on(@grid)
   claim if succeeds { @has_queued_all() }
-  claim fails == (Deadline.check failed _)
+  claim (fails OutOfTime) == (Deadline.check failed _)
 
   @deadline.tick()
+  @effort += effort_per_result
   edit site = cursor.site
   robot = site.robot_after(@grid, job)
   if not @tree.add(parent, job, robot, () => @deadline.tick()) { return none }
@@ -171,7 +189,13 @@ inline fn Search.add<n>(
     cursor.sketch.estimate
   } else {
     site.preview(@grid, job, robot, (terrain, climbable) => {
-      @sketcher.estimate(@grid, job, terrain.planes(), climbable, () => @deadline.check())
+      @sketcher.estimate(
+        @grid,
+        job,
+        terrain.planes(),
+        climbable,
+        sketching => check(@deadline, @budget, @effort + sketching),
+      )
     })
   }
 

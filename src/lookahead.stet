@@ -1,5 +1,6 @@
 // Works out on all cores the results of the states that a small site's search will probably expand
 // next. The search still adds them itself, in its own order, so a wrong guess costs only time.
+import ./budget { Effort, spend_freely }
 import ./deadline { Deadline }
 import ./expander { Expander, Layout, Result }
 import ./frontier { Frontier }
@@ -48,6 +49,7 @@ simd fn Worker.run<k>(edit self, layout: Layout<k>, states: Store<k>, ids: [Stat
 }
 
 pub type Lookahead<k> {
+  pub readonly effort: Effort = 0,  // half of what the workers' sketches took, since they overlap
   workers: List<Worker<k>> = [],
   ids: List<StateId> = [],
   share: Size = 0,  // how many of those each worker has
@@ -69,7 +71,8 @@ pub fn Lookahead.new<k>() -> Lookahead<k> { Lookahead {} }
 
 // A search that keeps finding cheaper states can't be predicted, and wouldn't use most of their
 // results. So batches start only once it's closing states, and grow only while they're used.
-pub inline fn Lookahead.note_turn<k>(
+// `check` is given the effort so far before each round.
+pub inline fn Lookahead.note_turn<k, E>(
   edit self,
   layout: Layout<k>,
   states: Store<k>,
@@ -77,23 +80,26 @@ pub inline fn Lookahead.note_turn<k>(
   was_ready: Bool,
   has_closed: Bool,
   deadline: Deadline,
+  check: fn(Effort) fails E,
 ) {
   @turns += 1
   @closings += Int(has_closed)
   @hits += Int(has_closed & was_ready)
   if @turns >= max(@ids.size, min_turns_per_batch) {
-    @run_batch(layout, states, frontier, min(2 * @hits + @closings / 32, max_depth), deadline)
+    depth = min(2 * @hits + @closings / 32, max_depth)
+    @run_batch(layout, states, frontier, depth, deadline, check)
     (@turns, @closings, @hits) = (0, 0, 0)
   }
 }
 
-fn Lookahead.run_batch<k>(
+fn Lookahead.run_batch<k, E>(
   edit self,
   layout: Layout<k>,
   states: Store<k>,
   frontier: Frontier,
   depth: Size,
   deadline: Deadline,
+  check: fn(Effort) fails E = spend_freely,
 ) {
   @ids.clear()
   if depth == 0 { return }
@@ -119,10 +125,18 @@ fn Lookahead.run_batch<k>(
 
   while workers.sum(worker => worker.expansions.size) < ids.size {
     deadline.check()
+    check(@effort)
+    before = effort_of(workers)
     workers.parallel_each((i, edit worker) => {
       worker.run(layout, states, ids[i * share..min((i + 1) * share, ids.size)], round)
     })
+
+    @effort += (effort_of(workers) - before) / 2
   }
+}
+
+fn effort_of<k>(workers: [Worker<k>]) -> Effort {
+  workers.sum(worker => worker.expander.sketcher.effort())
 }
 
 // A state's results are the first `count` of these. The rest will probably be wanted next.

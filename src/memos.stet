@@ -2,6 +2,7 @@
 // a few columns, so nearly every search has been done before.
 import ./beam { Beam, Shortlist }
 import ./board { Grid }
+import ./budget { Effort }
 import ./evidence { Bound }
 import ./trial { Ground }
 
@@ -59,6 +60,8 @@ pub type Memos<n> {
 pub fn Memos.new<n>() -> Memos<n> {
   Memos { beam: Beam<n>.new(), buckets: List.filled(1 << bucket_bits, no_memo) }
 }
+
+pub inline fn Memos.effort<n>(self) -> Effort { @beam.effort() }
 
 pub inline fn Memos.get<n>(self, id: MemoId) -> read Memo { @memos[id] }
 

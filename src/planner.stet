@@ -32,6 +32,7 @@ pub fn solve(scene: Scene, memory: Megabytes, seconds: Seconds) -> Solution {
     :out_of_memory => fail NoPlan.out_of_memory(outcome.state_count)
     :out_of_height => fail NoPlan.out_of_height(outcome.state_count)
     :out_of_time => fail NoPlan.out_of_time(outcome.state_count)
+    :over_budget => panic("a search with a budget never has the last word")
   }
 
   plan = Plan.checked(scene, route.steps_for(scene, jobs)) catch fault {

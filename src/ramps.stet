@@ -5,8 +5,8 @@
 // A state's results differ from it in one block, so most of their stages, and often their whole
 // sketches, have been worked out before. Each is cached with the envelope in which it holds.
 import ./board { Board, Grid }
+import ./budget { Effort, spend_freely }
 import ./cache { Cache }
-import ./deadline { carry_on }
 import ./envelope { Envelope }
 import ./stage { Chooser, Stage }
 import ./terrain { Job, PlaneCount }
@@ -34,6 +34,7 @@ const sketches_per_word = 64
 type Drafter<n> {
   chooser: Chooser<n>,
   stages: Cache<Stage<n>>,
+  stage_count: Int = 0,
   fresh_stage_count: Int = 0,
 
   // The site as the sketch has left it so far.
@@ -53,17 +54,25 @@ pub fn Sketcher.new<n>() -> Sketcher<n> {
 // Returns how many stages it has had to work out, because they weren't cached.
 pub inline fn Sketcher.fresh_stage_count<n>(self) -> Int { @drafter.fresh_stage_count }
 
+// Returns what all of its sketches have taken so far.
+pub inline fn Sketcher.effort<n>(self) -> Effort { @drafter.effort() }
+
+inline fn Drafter.effort<n>(self) -> Effort {
+  (60 + 4 * n) * @stage_count + 40 * n * @fresh_stage_count + @chooser.effort()
+}
+
 // Makes a sketch that of a terrain, unless it already is.
 //
-// A large site's sketch can take seconds, so `check` is called before each stage that isn't cached.
-// If it fails, the sketch is left half drawn, and neither it nor the Sketcher can be used again.
+// A large site's sketch can take seconds, so `check` is given the effort so far before each stage
+// that isn't cached. If it fails, the sketch is left half drawn, and neither it nor the Sketcher
+// can be used again.
 pub simd fn Sketcher.update<n, E>(
   edit self,
   grid: Grid<n>,
   edit sketch: Sketch<n>,
   planes: [Board<n>],
   climbable: Board<n>,
-  check: fn() fails E = carry_on,
+  check: fn(Effort) fails E = spend_freely,
 ) {
   if not sketch.envelope.covers(planes, climbable) {
     @drafter.draw(grid, edit sketch, none, planes, climbable, check)
@@ -78,7 +87,7 @@ pub simd fn Sketcher.estimate<n, E>(
   job: Job,
   planes: [Board<n>],
   climbable: Board<n>,
-  check: fn() fails E = carry_on,
+  check: fn(Effort) fails E = spend_freely,
 ) -> Estimate {
   key = cache_key(climbable.hash(), job, true)
   if @results.find(key, sketch => sketch.envelope.covers(planes, climbable)) is some(index) {
@@ -105,7 +114,7 @@ simd fn Drafter.draw<n, E>(
   job: Job?,
   planes: [Board<n>],
   climbable: Board<n>,
-  check: fn() fails E,
+  check: fn(Effort) fails E,
 ) {
   @planes.clear()
   @planes.extend(planes)
@@ -140,8 +149,9 @@ inline fn Drafter.next_stage<n, E>(
   job: Job?,
   climbable_hash: u64,
   is_first: Bool,
-  check: fn() fails E,
+  check: fn(Effort) fails E,
 ) -> u16 {
+  @stage_count += 1
   keys = [cache_key(climbable_hash, job, is_first), cache_key(climbable_hash, none, is_first)]
   for key in keys {
     found = @stages.find(
@@ -151,7 +161,7 @@ inline fn Drafter.next_stage<n, E>(
     if found is some(index) { return index }
   }
 
-  check()
+  check(@effort())
   @fresh_stage_count += 1
   index = @stages.add(() => Stage<n>.blank(@planes.size))
   @chooser.choose(grid, @planes, @climbable, is_first, edit @stages.at(index))

@@ -5,6 +5,7 @@
 // at once.
 must only panic explicitly
 
+import ./budget { Budget, unlimited }
 import ./deadline { Deadline, Seconds }
 import ./from_start
 import ./keys
@@ -19,6 +20,7 @@ pub type Verdict =
   | out_of_memory
   | out_of_height  // any plan would need taller scaffolding than the most planes can hold
   | out_of_time
+  | over_budget
 
 pub data Outcome { verdict: Verdict, state_count: Int }
 
@@ -37,7 +39,13 @@ pub fn find_jobs(scene: Scene, memory: Megabytes, seconds: Seconds) -> Outcome {
   from_start.find_jobs(scene, memory, deadline) catch outcome { outcome }
 }
 
-pub fn best_first(scene: Scene, memory: Megabytes, deadline: Deadline) -> Outcome {
+// Each try with taller scaffolding has the whole budget.
+pub fn best_first(
+  scene: Scene,
+  memory: Megabytes,
+  deadline: Deadline,
+  budget: Budget = unlimited,
+) -> Outcome {
   claim if result.verdict is :out_of_memory { result.state_count >= 3000 * memory }
   claim (result.verdict is :out_of_time) == (Deadline.check failed _)
 
@@ -46,7 +54,7 @@ pub fn best_first(scene: Scene, memory: Megabytes, deadline: Deadline) -> Outcom
 
   loop {
     Attempt { verdict, state_count, met_ceiling } =
-      attempt(scene, plane_count, max_states(scene, plane_count, memory), deadline)
+      attempt(scene, plane_count, max_states(scene, plane_count, memory), deadline, budget)
     if verdict is not :impossible or not met_ceiling { return Outcome { verdict, state_count } }
 
     // Taller scaffolding than the planes can hold might have helped.
@@ -66,7 +74,13 @@ pub fn max_states(scene: Scene, plane_count: PlaneCount, memory: Megabytes) -> S
 }
 
 // Each size of board and of key gets its own machine code.
-fn attempt(scene: Scene, plane_count: PlaneCount, limit: Size, deadline: Deadline) -> Attempt {
+fn attempt(
+  scene: Scene,
+  plane_count: PlaneCount,
+  limit: Size,
+  deadline: Deadline,
+  budget: Budget = unlimited,
+) -> Attempt {
   // The answer is always that of a search of this scene.
   claim (last small_search.attempt(small, _, _, _) returned own
       and small == scene
@@ -83,13 +97,13 @@ fn attempt(scene: Scene, plane_count: PlaneCount, limit: Size, deadline: Deadlin
 
   match scene.target.size.ceil_div(64) {
     1 => match keys.words_needed(scene.target.size, plane_count) {
-      1..=2 => small_search.attempt<2>(scene, plane_count, limit, deadline)
-      3..=4 => small_search.attempt<4>(scene, plane_count, limit, deadline)
-      else => small_search.attempt<9>(scene, plane_count, limit, deadline)
+      1..=2 => small_search.attempt<2>(scene, plane_count, limit, deadline, budget)
+      3..=4 => small_search.attempt<4>(scene, plane_count, limit, deadline, budget)
+      else => small_search.attempt<9>(scene, plane_count, limit, deadline, budget)
     }
-    2..=4 => large_search.attempt<4>(scene, plane_count, limit, deadline)
-    5..=16 => large_search.attempt<16>(scene, plane_count, limit, deadline)
-    17..=32 => large_search.attempt<32>(scene, plane_count, limit, deadline)
-    else => large_search.attempt<64>(scene, plane_count, limit, deadline)
+    2..=4 => large_search.attempt<4>(scene, plane_count, limit, deadline, budget)
+    5..=16 => large_search.attempt<16>(scene, plane_count, limit, deadline, budget)
+    17..=32 => large_search.attempt<32>(scene, plane_count, limit, deadline, budget)
+    else => large_search.attempt<64>(scene, plane_count, limit, deadline, budget)
   }
 }

@@ -137,6 +137,7 @@ fn compared_with_plain(scene: Scene, plane_count: PlaneCount, limit: Size) -> At
     :out_of_memory => :out_of_memory
     :out_of_height => panic("only find_jobs knows that there are no more planes")
     :out_of_time => panic("a test's clock stands still while it computes")
+    :over_budget => panic("the search has no budget")
   }
 
   expect plain.attempt(scene, (1 << plane_count) - 1, limit)
@@ -212,4 +213,31 @@ test "a large site whose states all have different costs is charged for those to
   for column, edit height in stairs.target { height = u8(column % 64 + column / 64) }
   expect find_jobs(stairs, 1, 60)
     == Outcome { verdict: :out_of_memory, state_count: (1 << 20).ceil_div(32 + 2 * 128) }
+}
+
+fn within_budget(scene: Scene, limit: Int) -> Outcome {
+  best_first(scene, 16, Deadline.after(60), Budget { limit })
+}
+
+test "a budget either stops a search or changes nothing, and a larger one gets further" {
+  set_time_limit(120s)
+  yard = Scene.parse("S . . .\n. . 9 9")
+  scene = each(
+    Scene.parse("S . .\n2 3 6\n5 2 ."),
+    random_scene(0, 9, 9, 7, 25),
+    yard,
+    walled_in(yard, 11, 9, 62),
+  )
+  var limit = 1, state_count = 0
+  while within_budget(scene, limit) is Outcome { verdict: :over_budget, state_count: reached } {
+    expect reached >= state_count
+    (limit, state_count) = (4 * limit, reached)
+  }
+
+  expect state_count > 1 and within_budget(scene, limit) == find_jobs(scene, 16, 60)
+}
+
+test "a budget can run out within a large site's first sketch" {
+  expect within_budget(random_scene(0, 9, 9, 7, 25), 1)
+    == Outcome { verdict: :over_budget, state_count: 0 }
 }

@@ -2,6 +2,7 @@
 // states, and most of the results have been found before.
 import cpu/simd512
 import ./board { Grid }
+import ./budget { Budget, Effort, OverBudget }
 import ./deadline { Deadline, OutOfTime }
 import ./expander { Expander, Layout, Result }
 import ./frontier { Frontier, Turn, costs }
@@ -34,6 +35,7 @@ pub fn attempt<k>(
   plane_count: PlaneCount,
   max_states: Size,
   deadline: Deadline,
+  budget: Budget,
 ) -> Attempt {
   claim if result.verdict is :impossible { last Search.run returned :impossible }
   claim (result.verdict is :out_of_time) == (Deadline.check failed _)
@@ -56,29 +58,51 @@ pub fn attempt<k>(
   sketcher.update(grid, edit sketch, site.terrain.planes(), site.climbable)
   _ = search.states.add(keys.first<k>(site.robot), finished_structure)
   search.frontier.open(costs(site.terrain.gap, false, sketch.estimate))
-  verdict = search.run(max_states) catch OutOfTime(_) { :out_of_time }
+  verdict = search.run(max_states, budget) catch e {
+    match e {
+      OutOfTime(_) => :out_of_time
+      OverBudget(_) => :over_budget
+    }
+  }
+
   Attempt { verdict, state_count: search.frontier.state_count, met_ceiling: search.met_ceiling }
 }
 
-simd fn Search.run<k>(edit self, max_states: Size) -> Verdict {
+const effort_per_state: Effort = 180
+const effort_per_turn: Effort = 200
+
+simd fn Search.run<k>(edit self, max_states: Size, budget: Budget) -> Verdict {
   proved require @has_queued_all()
-  claim fails == (Deadline.check failed _)
+  claim (fails OutOfTime) == (Deadline.check failed _)
   claim fails or result is not :out_of_time
   claim if succeeds and result is :impossible { @has_queued_all() and @frontier.is_exhausted() }
   claim if succeeds and result is :out_of_memory { @frontier.state_count >= max_states }
 
   simd512.enable()
-  var lookahead = Lookahead<k>.new()
+  var lookahead = Lookahead<k>.new(), turn_count = 0
   while @frontier.next_turn() is some(turn) {
     // Only the start costs nothing, and only if the robot isn't cut off.
     if turn.cost == 0 { return :found(@jobs_from(turn.id)) }
     if @frontier.state_count >= max_states { return :out_of_memory }
     @deadline.tick()
+    turn_count += 1
+    spent = effort_per_state * @frontier.state_count
+      + effort_per_turn * turn_count
+      + @expander.sketcher.effort()
+    budget.check(spent + lookahead.effort)
     ready = lookahead.find(turn.id)
     was_ready = ready is not none
     has_improved = if ready is some(found) { @expand_ready(turn, found) } else { @expand(turn) }
     if not has_improved { @frontier.close(turn.id) }
-    lookahead.note_turn(@layout, @states, @frontier, was_ready, not has_improved, @deadline)
+    lookahead.note_turn(
+      @layout,
+      @states,
+      @frontier,
+      was_ready,
+      not has_improved,
+      @deadline,
+      ahead => budget.check(spent + ahead),
+    )
   }
 
   :impossible

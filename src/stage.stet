@@ -1,6 +1,7 @@
 // One stage of a sketch: the choice of its next ramp, and the terrains that would get the same one.
 import ./beam { Shortlist, beam_width, no_entry, no_limit, start_blocks }
 import ./board { Board, Grid }
+import ./budget { Effort }
 import ./envelope { Envelope }
 import ./limits { Limits }
 import ./memos { Memo, MemoId, Memos, Question }
@@ -38,6 +39,8 @@ pub fn Chooser.new<n>() -> Chooser<n> {
     limits: Limits<n>.new(),
   }
 }
+
+pub inline fn Chooser.effort<n>(self) -> Effort { @memos.effort() }
 
 // Fills in a stage, given the heights as planes.
 pub simd fn Chooser.choose<n>(

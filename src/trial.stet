@@ -11,6 +11,7 @@ pub data Ground<n> { heights: List<u8>, climbable: Board<n> }
 pub type Trial<n> {
   pub evidence: Evidence<n>,
   pub readonly gained: List<u16> = [],  // the columns that the last ramp made climbable
+  pub readonly visit_count: Int = 0,    // of columns, in all of its searches for a way
   on_ramp: Board<n> = Board<n>.empty(),
   old_heights: List<u8> = [],  // of the ramp's columns
   pending: List<u16> = [],
@@ -119,6 +120,7 @@ fn Trial.has_way_to<n>(
   @drops.clear()
   @pending.push(end)
   while @pending.pop() is some(column) {
+    @visit_count += 1
     if @has_known_way(grid, heights, column) {
       @rely_on_way(grid, heights, column, end)
       return true

@@ -1,0 +1,18 @@
+// How much work a search may do. That's counted and not timed, so a search stops at the same state
+// on any machine and any number of cores.
+
+// Each kind of work is charged about the nanoseconds that it takes on the machine in README.md.
+pub type Effort = Int
+
+pub data OverBudget {}
+
+pub data Budget { limit: Effort? }
+
+pub const unlimited = Budget { limit: none }
+
+pub inline fn Budget.check(self, spent: Effort) {
+  if @limit is some(limit) and spent > limit { fail OverBudget {} }
+}
+
+// A `check` that's told the effort so far, and never stops the work.
+pub fn spend_freely(_spent: Effort) {}
