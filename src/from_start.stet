@@ -10,7 +10,7 @@ import ./takedown
 import ./terrain { Job, max_planes }
 
 // A search with this much memory takes a few milliseconds on most sites.
-const brief: Megabytes = 1
+pub const brief: Megabytes = 1
 
 // Fails with the outcome if that's settled early, by a refusal or by the clock.
 pub fn find_jobs(scene: Scene, memory: Megabytes, deadline: Deadline) -> Outcome {
@@ -46,7 +46,7 @@ pub fn find_jobs(scene: Scene, memory: Megabytes, deadline: Deadline) -> Outcome
 }
 
 // A takedown has a state for each job, and the one that it begins with.
-fn found(take jobs: List<Job>) -> Outcome {
+pub fn found(take jobs: List<Job>) -> Outcome {
   Outcome { state_count: jobs.size + 1, verdict: :found(jobs) }
 }
 
@@ -89,7 +89,7 @@ fn is_mixed(scene: Scene) -> Bool {
   blocks_above(scene.start, scene.target) > 0 and blocks_above(scene.target, scene.start) > 0
 }
 
-fn backward(jobs: [Job]) -> List<Job> { jobs.reversed().map(job => job.undone()) }
+pub fn backward(jobs: [Job]) -> List<Job> { jobs.reversed().map(job => job.undone()) }
 
 // Clears everything first, and then builds, which leaves the most room.
 fn through_kept<E>(scene: Scene, take_down: fn(Scene) -> List<Job>? fails E) -> List<Job>? {

@@ -1,4 +1,4 @@
-// climb [SCENE] [--from START] [--memory MB] [--seconds N]
+// climb [SCENE] [--from START] [--memory MB] [--seconds N] [--anyhow]
 //
 // Reads a scene, and prints the steps that build it. A summary goes to standard error.
 import cli
@@ -17,10 +17,15 @@ data Options {
   from: cli.FileOrDash?,     // the heights when the robot begins, drawn like a scene
   memory: Megabytes = 1024,  // give up when the search's states fill this many megabytes
   seconds: Seconds = 60,     // give up when the search has taken this many seconds
+  anyhow: Bool = false,      // on a bare site, settle for a rougher plan if the search isn't quick
 }
 
 Options is cli.Cli {
-  file as "SCENE", from as "--from START", memory as "--memory MB", seconds as "--seconds N"
+  file as "SCENE",
+  from as "--from START",
+  memory as "--memory MB",
+  seconds as "--seconds N",
+  anyhow as "--anyhow"
 }
 
 table Reason  | exit_code: u8 {
@@ -138,7 +143,7 @@ fn run(options: Options) {
 
   scene = read_scene(options)
   has_start = options.from is not none
-  solution = planner.solve(scene, options.memory, options.seconds) catch e {
+  solution = planner.solve(scene, options.memory, options.seconds, options.anyhow) catch e {
     fail match e {
       :impossible => Failure {
         reason: :impossible,

@@ -278,3 +278,52 @@ test "running out of memory from a start exits with 3" with scenarios {
     expect result.stderr.ends_with(" states: try more --memory, or more bare ground for ramps\n")
   })
 }
+
+test "--anyhow changes no answer that comes at once" with scenarios {
+  with_tool(() => {
+    expect run_command("--anyhow", input: "S . 2\n") == run_command("step.txt")
+    expect run_command("--anyhow", input: "S 2\n") == refusal(1, "this scene can't be built")
+    expect run_command("--anyhow", input: "S .\n. .\n")
+      == CommandResult { stderr: "checked: blocks 0, scaffolding 0, steps walked 0, states 1\n" }
+  })
+}
+
+test "--anyhow gives a rougher plan when memory runs out, from any bare start" with scenarios {
+  set_time_limit(120s)
+  with_tool(() => {
+    write_file("scene.txt", ". 12 . 1\n1 2 . .\nS . 10 .\n. 7 . 2\n")
+    expect run_command("scene.txt --memory 1").exit_code == 3
+    rough = run_command("scene.txt --memory 1 --anyhow")
+    expect rough.exit_code == 0
+    expect rough.stderr == "checked: blocks 35, scaffolding 120, steps walked 2,642, states 276\n"
+
+    bare = ". . . .\n. . . .\nS . . .\n. . . .\n"
+    expect run_command("scene.txt --memory 1 --anyhow --from -", input: bare)
+      == CommandResult { ..rough, stderr: rough.stderr.replace(" scaff", " cleared 0, scaff") }
+  })
+}
+
+test "with no rougher plan, --anyhow gives up in the same words" with scenarios {
+  set_time_limit(120s)
+  with_tool(() => {
+    tower = "S . . .\n. . . .\n. . 16 .\n. . . .\n"
+    expect run_command("--anyhow --seconds 8 --memory 1", input: tower)
+      == refusal(3, "gave up after 26,214 states: try more --memory, or more bare ground for ramps")
+  })
+}
+
+test "--anyhow goes with --from" with scenarios {
+  with_tool(() => {
+    write_file("start.txt", "S 1 1\n")
+    expect run_command("--anyhow --from start.txt", input: "S . 2\n") == CommandResult {
+      stdout: "fetch\nwalk 1,0\nplace 2,0\nwalk 0,0\nremove 1,0\nreturn\n",
+      stderr: "checked: blocks 1, cleared 1, scaffolding 0, steps walked 2, states 3\n",
+    }
+
+    write_file("scene.txt", "S\n.\n1\n")
+    expect run_command("scene.txt --from - --anyhow", input: "S\n.\n.\n") == CommandResult {
+      stdout: "fetch\nwalk 0,1\nplace 0,2\nwalk 0,0\n",
+      stderr: "checked: blocks 1, cleared 0, scaffolding 0, steps walked 2, states 2\n",
+    }
+  })
+}

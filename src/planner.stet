@@ -13,7 +13,12 @@ pub type NoPlan =
   | out_of_height(state_count: Int)
   | out_of_time(state_count: Int)
 
-pub fn solve(scene: Scene, memory: Megabytes, seconds: Seconds) -> Solution {
+pub fn solve(
+  scene: Scene,
+  memory: Megabytes,
+  seconds: Seconds,
+  may_be_rough: Bool = false,
+) -> Solution {
   claim if succeeds { result.plan.scene == scene }
 
   // On any site, the default memory has room for three million states.
@@ -25,7 +30,7 @@ pub fn solve(scene: Scene, memory: Megabytes, seconds: Seconds) -> Solution {
     succeeds == (searched.verdict is :found(_))
   }
 
-  outcome = search.find_jobs(scene, memory, seconds)
+  outcome = search.find_jobs(scene, memory, seconds, may_be_rough)
   jobs = match outcome.verdict {
     :found(found) => found
     :impossible => fail NoPlan.impossible

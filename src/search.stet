@@ -5,6 +5,7 @@
 // at once.
 must only panic explicitly
 
+import ./anyhow
 import ./budget { Budget, unlimited }
 import ./deadline { Deadline, Seconds }
 import ./from_start
@@ -30,13 +31,23 @@ pub type Megabytes = Int where 1 <= it <= 65_536
 // A search whose heights have a certain number of bits.
 pub data Attempt { verdict: Verdict, state_count: Int, met_ceiling: Bool }
 
-pub fn find_jobs(scene: Scene, memory: Megabytes, seconds: Seconds) -> Outcome {
+pub fn find_jobs(
+  scene: Scene,
+  memory: Megabytes,
+  seconds: Seconds,
+  may_be_rough: Bool = false,
+) -> Outcome {
   claim if result.verdict is :out_of_memory { result.state_count >= 3000 * memory }
   claim (result.verdict is :out_of_time) == (Deadline.check failed _)
 
   deadline = Deadline.after(seconds)
-  if scene.starts_bare() { return best_first(scene, memory, deadline) }
-  from_start.find_jobs(scene, memory, deadline) catch outcome { outcome }
+  if not scene.starts_bare() {
+    from_start.find_jobs(scene, memory, deadline) catch outcome { outcome }
+  } else if may_be_rough {
+    anyhow.find_jobs(scene, memory, deadline, anyhow.at_once)
+  } else {
+    best_first(scene, memory, deadline)
+  }
 }
 
 // Each try with taller scaffolding has the whole budget.

@@ -44,3 +44,4 @@ expect_exit 0 "$PROGRAM" --help
 expect_text out usage
 expect_text out '--seconds N'
 expect_text out '--from START'
+expect_text out '--anyhow'

@@ -1,0 +1,40 @@
+// Finds the jobs for a bare site, and settles for a rougher plan if the search isn't quick.
+//
+// The search gives way after a fixed amount of work. If it gave way when time ran out, the clock
+// would choose between its plan and the rougher one.
+import ./budget { Budget }
+import ./deadline { Deadline }
+import ./from_start { backward, brief, found }
+import ./scene { Scene }
+import ./search { Megabytes, Outcome }
+import ./takedown
+import ./terrain { max_planes }
+
+// About half a second, which leaves time for a takedown even with `--seconds 1`.
+pub const at_once = Budget { limit: 450_000_000 }
+
+pub fn find_jobs(scene: Scene, memory: Megabytes, deadline: Deadline, budget: Budget) -> Outcome {
+  first = search.best_first(scene, memory, deadline, budget)
+  match first.verdict {
+    :over_budget => {
+      rough = rough_plan(scene, memory, deadline, budget) catch timed_out { return timed_out }
+      rough else search.best_first(scene, memory, deadline)
+    }
+
+    // Memory ran out first, so it gets the blame even if time then does.
+    :out_of_memory => (rough_plan(scene, memory, deadline, budget) catch _ { none }) else first
+    :found(_) | :impossible | :out_of_height | :out_of_time => first
+  }
+}
+
+// Makes the quick tries that `--from` would to take the structure down, apart from the search that
+// has just given way. If time runs out, it fails with that outcome.
+fn rough_plan(scene: Scene, memory: Megabytes, deadline: Deadline, budget: Budget) -> Outcome? {
+  max_jobs = search.max_states(scene, max_planes, memory)
+  if takedown.jobs_for(scene, max_jobs, deadline) is some(jobs) { return found(backward(jobs)) }
+
+  upward = search.best_first(scene.reversed(), brief, deadline, budget)
+  if upward.verdict is :out_of_time { fail upward }
+  :found(jobs) = upward.verdict else return none
+  Outcome { ..upward, verdict: :found(backward(jobs)) }
+}

@@ -1,0 +1,60 @@
+import ./budget { unlimited }
+import ./helpers { random_scene }
+import ./plan { Plan }
+import ./planner
+import ./route
+
+// It stops a search at its first state.
+const no_budget = Budget { limit: 0 }
+
+fn outcome_of(scene: Scene, budget: Budget) -> Outcome {
+  find_jobs(scene, 1, Deadline.after(60), budget)
+}
+
+fn is_checked_way(scene: Scene, outcome: Outcome?) -> Bool {
+  :found(jobs) = outcome?.verdict else return false
+  _ = Plan.checked(scene, route.steps_for(scene, jobs))
+  true
+}
+
+test "the search's plan stands if it's within the budget, and otherwise a takedown's does" {
+  scene = random_scene(0, 9, 9, 7, 25)
+  (quick, rough) = (outcome_of(scene, at_once), outcome_of(scene, no_budget))
+  expect quick == search.find_jobs(scene, 1, 60) and rough != quick
+  expect is_checked_way(scene, rough)
+  expect rough.verdict is :found(jobs) and rough.state_count == jobs.size + 1
+}
+
+test "with no rougher plan, the answer is the whole search's" {
+  set_time_limit(120s)
+  scene = Scene.parse(each("S . .\n. 3 4", "S . . .\n. . 9 9", "3 S . . . . . . . . ."))
+  expect outcome_of(scene, no_budget) == search.find_jobs(scene, 1, 60)
+}
+
+test "where a takedown gets stuck, a brief search from bare ground may find a way" {
+  scene = Scene.parse("S . .\n. 3 4")
+  expect takedown.jobs_for(scene, 100_000, Deadline.after(60)) is none
+  expect is_checked_way(scene, rough_plan(scene, 1, Deadline.after(60), unlimited))
+}
+
+test "looking for a rougher plan never refuses a scene" {
+  set_time_limit(120s)
+  scene = Scene.parse("3 S . . 3 . . 3 .")
+  expect planner.solve(scene.reversed(), 1, 60) fails :impossible
+  outcome = outcome_of(scene, at_once)
+  expect outcome.verdict is :out_of_memory and outcome == search.find_jobs(scene, 1, 60)
+}
+
+type TestSide = Int where 1 <= it <= 9
+
+test "whatever a takedown clears is put up, however small the budget" (
+  seed: u64,
+  width: TestSide,
+  rows: TestSide,
+  limit: u16,
+) {
+  set_time_limit(120s)
+  scene = random_scene(seed, width, rows, 5, 30)
+  if takedown.jobs_for(scene, 10_000, Deadline.after(60)) is none { return }
+  expect is_checked_way(scene, outcome_of(scene, Budget { limit }))
+}
