@@ -1,3 +1,5 @@
+import ./anyhow
+import ./budget { Budget }
 import ./helpers { changing, dead_end_stairs, random_scene, walled_in }
 import ./model
 import ./scene { Scene }
@@ -27,25 +29,36 @@ test "time is up only once the whole limit has passed" {
   expect deadline.check() fails OutOfTime {}
 }
 
+// With a budget, it searches as for --anyhow.
+fn outcome_of(scene: Scene, memory: Megabytes, seconds: Seconds, budget: Budget?) -> Outcome {
+  first_try = budget else return search.find_jobs(scene, memory, seconds)
+  anyhow.find_jobs(scene, memory, Deadline.after(seconds), first_try)
+}
+
 // Searches on a machine so slow that each look at the clock is a second after the last. Returns the
 // number of looks too, apart from the one that starts the clock.
-fn search_slowly(scene: Scene, memory: Megabytes, seconds: Seconds) -> (Outcome, Int) {
+fn search_slowly(
+  scene: Scene,
+  memory: Megabytes,
+  seconds: Seconds,
+  budget: Budget? = none,
+) -> (Outcome, Int) {
   Clock.step = 1s
   Clock.readings = 0
-  outcome = search.find_jobs(scene, memory, seconds)
+  outcome = outcome_of(scene, memory, seconds, budget)
   Clock.step = 0s
   (outcome, Clock.readings - 1)
 }
 
 // Has time run out at looks all through a search, up to its last, and returns its real outcome.
-fn interrupted_all_through(scene: Scene, memory: Megabytes) -> Outcome {
-  expected = search.find_jobs(scene, memory, 1)
-  (slow, look_count) = search_slowly(scene, memory, 86_400)
+fn interrupted_all_through(scene: Scene, memory: Megabytes, budget: Budget? = none) -> Outcome {
+  expected = outcome_of(scene, memory, 1, budget)
+  (slow, look_count) = search_slowly(scene, memory, 86_400, budget)
   expect slow == expected and look_count > 2
-  expect search_slowly(scene, memory, look_count).0 == expected
+  expect search_slowly(scene, memory, look_count, budget).0 == expected
   for early in 1..look_count by look_count.ceil_div(6) {
     seconds = look_count - early
-    (outcome, looks) = search_slowly(scene, memory, seconds)
+    (outcome, looks) = search_slowly(scene, memory, seconds, budget)
     expect outcome.verdict is :out_of_time and looks == seconds + 1
   }
 
@@ -95,4 +108,30 @@ test "memory or height is blamed only if it runs out first" {
 test "time can run out within a large site's first sketch" {
   (outcome, _) = search_slowly(random_scene(0, 9, 9, 7, 25), 16, 1)
   expect outcome == Outcome { verdict: :out_of_time, state_count: 0 }
+}
+
+const small_budget = Budget { limit: 100_000 }
+
+test "the clock doesn't choose between the search's plan and a rougher one" {
+  set_time_limit(120s)
+  scene = random_scene(0, 9, 9, 7, 25)
+  own = interrupted_all_through(scene, 16, anyhow.at_once)
+  rough = interrupted_all_through(scene, 16, small_budget)
+  expect own.verdict is :found(_) and rough.verdict is :found(_) and rough != own
+}
+
+test "with no rougher plan, the whole search has only the time that's left" {
+  set_time_limit(120s)
+  scene = Scene.parse(each("S . .\n2 3 6\n5 2 .", "S . . .\n. . 9 9"))
+  expect interrupted_all_through(scene, 16, small_budget) == search.find_jobs(scene, 16, 1)
+}
+
+test "if time runs out during a takedown, memory that ran out before it is still blamed" {
+  set_time_limit(120s)
+  scene = Scene.parse(". 12 . 1\n1 2 . .\nS . 10 .\n. 7 . 2")
+  (full, look_count) = search_slowly(scene, 1, 86_400)
+  expect full.verdict is :out_of_memory
+  expect search_slowly(scene, 1, look_count - 1, anyhow.at_once).0.verdict is :out_of_time
+  expect search_slowly(scene, 1, look_count, anyhow.at_once) == (full, look_count + 1)
+  expect search_slowly(scene, 1, 86_400, anyhow.at_once).0.verdict is :found(_)
 }

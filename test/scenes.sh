@@ -28,12 +28,16 @@ town() {
   }'
 }
 
+# Takes a seed, and maybe the side.
 rough() {
-  draw 30 "$1" 'for (y = 1; y < 29; y++) for (x = 1; x < 29; x++) h[x, y] = between(0, 6)'
+  draw "${2:-30}" "$1" 'for (y = 1; y < side - 1; y++) for (x = 1; x < side - 1; x++) {
+    h[x, y] = between(0, 6)
+  }'
 }
 
+# May take the side, and the pillars' height.
 hall() {
-  draw 32 1 'for (y = 2; y < 32; y += 4) for (x = 2; x < 32; x += 4) h[x, y] = 6'
+  draw "${1:-32}" 1 "for (y = 2; y < side; y += 4) for (x = 2; x < side; x += 4) h[x, y] = ${2:-6}"
 }
 
 castle() {

@@ -4,6 +4,8 @@
 set -eu
 . "$(dirname "$0")/scenes.sh"
 
+options=
+
 now_ms() { echo $(($(date +%s%N) / 1000000)); }
 
 # Takes the seconds to allow, a command that draws a scene, and maybe one that draws its start.
@@ -12,7 +14,7 @@ expect_time_out() {
   ${3:-true} > start.txt
   start=$(now_ms)
   code=0
-  timeout $(($1 + 10)) "$PROGRAM" scene.txt ${3:+--from start.txt} --seconds "$1" \
+  timeout $(($1 + 10)) "$PROGRAM" scene.txt ${3:+--from start.txt} --seconds "$1" $options \
     > out 2> err || code=$?
   late=$(($(now_ms) - start - 1000 * $1))
   [ "$code" = 3 ] && [ ! -s out ] || { echo "$2: exit code $code: $(cat err)"; exit 1; }
@@ -39,6 +41,12 @@ done
 expect_time_out 1 'pillars 64 0' 'pillars 64 100'
 expect_time_out 1 'pillars 64 0' 'thicket 64 2 255'
 expect_time_out 1 'cramped 0' 'cramped 200'
+
+# With --anyhow, the tries share the time. The first has no rougher plan, and the second's is slow.
+options=--anyhow
+expect_time_out 1 'cramped 15'
+expect_time_out 2 'pillars 64 100'
+options=
 
 # And here one core takes seconds over a single batch of the states that are worked out ahead.
 export STET_CORES=1
