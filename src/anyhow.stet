@@ -14,6 +14,22 @@ import ./terrain { max_planes }
 pub const at_once = Budget { limit: 450_000_000 }
 
 pub fn find_jobs(scene: Scene, memory: Megabytes, deadline: Deadline, budget: Budget) -> Outcome {
+  claim if result.verdict is :out_of_memory { result.state_count >= 3000 * memory }
+  claim search.blames_time_rightly(result, true)
+
+  // A rougher plan is sought only once the search of this scene has given way.
+  claim before rough_plan(_) {
+    last search.best_first(searched, _, _, _) returned outcome
+      and searched == scene
+      and outcome.verdict is :over_budget | :out_of_memory
+  }
+
+  // With no plan, and time to spare, the answer is that of a search of this scene.
+  claim result.verdict is :found(_) | :out_of_time
+    or any search.best_first(searched, allowed, _, _) returned outcome {
+      searched == scene and allowed == memory and outcome == result
+    }
+
   first = search.best_first(scene, memory, deadline, budget)
   match first.verdict {
     :over_budget => {
@@ -30,6 +46,10 @@ pub fn find_jobs(scene: Scene, memory: Megabytes, deadline: Deadline, budget: Bu
 // Makes the quick tries that `--from` would to take the structure down, apart from the search that
 // has just given way. If time runs out, it fails with that outcome.
 fn rough_plan(scene: Scene, memory: Megabytes, deadline: Deadline, budget: Budget) -> Outcome? {
+  claim fails == (Deadline.check failed _)
+  claim if fails Outcome { verdict, .. } { verdict is :out_of_time }
+  claim if succeeds and result is some(outcome) { outcome.verdict is :found(_) }
+
   max_jobs = search.max_states(scene, max_planes, memory)
   if takedown.jobs_for(scene, max_jobs, deadline) is some(jobs) { return found(backward(jobs)) }
 

@@ -4,6 +4,7 @@
 import cli
 import io
 import system
+import ./anyhow
 import ./deadline { Deadline, Seconds }
 import ./plan { Plan }
 import ./planner
@@ -128,9 +129,13 @@ fn run(options: Options) {
   claim never uses files except [io.reader_or_stdin, io.Reader.read_all]
   claim never uses Stdin except [io.reader_or_stdin, io.Reader.read_all]
 
-  claim before planner.solve(_, memory, seconds) {
-    memory == options.memory and seconds == options.seconds
+  claim before planner.solve(_, memory, seconds, may_be_rough) {
+    memory == options.memory and seconds == options.seconds and may_be_rough == options.anyhow
   }
+
+  // Only --anyhow gives a search a budget, and a rougher plan is sought only on a bare site.
+  claim before anyhow.find_jobs(site) { options.anyhow and site.starts_bare() }
+  claim before search.best_first(budget: given) { given.limit is none or options.anyhow }
 
   // The clock is started once, when the scene and any start have been read.
   claim Deadline.after.calls.size <= 1

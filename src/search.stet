@@ -31,6 +31,12 @@ pub type Megabytes = Int where 1 <= it <= 65_536
 // A search whose heights have a certain number of bits.
 pub data Attempt { verdict: Verdict, state_count: Int, met_ceiling: Bool }
 
+// Time is blamed just when it ran out, unless memory did first and a rougher plan was then sought.
+pub spec fn blames_time_rightly(outcome: Outcome, may_be_rough: Bool) -> Bool {
+  (may_be_rough and outcome.verdict is :out_of_memory)
+    or (outcome.verdict is :out_of_time) == (Deadline.check failed _)
+}
+
 pub fn find_jobs(
   scene: Scene,
   memory: Megabytes,
@@ -38,7 +44,7 @@ pub fn find_jobs(
   may_be_rough: Bool = false,
 ) -> Outcome {
   claim if result.verdict is :out_of_memory { result.state_count >= 3000 * memory }
-  claim (result.verdict is :out_of_time) == (Deadline.check failed _)
+  claim blames_time_rightly(result, may_be_rough and scene.starts_bare())
 
   deadline = Deadline.after(seconds)
   if not scene.starts_bare() {
