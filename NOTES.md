@@ -60,9 +60,9 @@
 - With `--anyhow` on a bare site, what the search answers within its fixed amount of work stands. If
   that work or `--memory` runs out first, I get a rougher plan, which is a way down to bare ground
   run backward. So whatever `--from` takes down at once, `--anyhow` puts up with the same `--memory`.
-- If there's no rougher plan, the answer is that of the whole search, in the time that's left. Looking
-  for one never refuses a scene. If the search has already filled `--memory`, the message says so,
-  even if time then runs out too.
+- If there's no rougher plan, the answer is that of the whole search, which starts again in the time
+  that's left. Looking for one never refuses a scene. If the search has already filled `--memory`,
+  the message says so, even if time then runs out too.
 - From a start, a way counts as found only once it has been compared with the other quick tries. If
   time runs out before that, the run gives up, so that the clock can't choose the plan.
 - From a start or with `--anyhow`, a plan that's put together from takedowns counts a state for each

@@ -55,6 +55,15 @@ checked: blocks 1, cleared 1, scaffolding 0, steps walked 2, states 3
 Blocks is the total by which columns end higher, cleared is the total by which they end lower, and
 scaffolding is the number of placements beyond blocks.
 
+`--anyhow` settles for a rougher plan, which usually has more scaffolding, if the search of a bare
+site isn't quick. The search gets a fixed amount of work, about half a second's. If it hasn't
+answered by then, or fills `--memory` first, the structure is taken down as `--from` would, and the
+plan is that in reverse. If that gets stuck, the search starts again with the time that's left, and
+ends as it would without the option. With a start that isn't bare, the option changes nothing.
+
+The work is counted and not timed, so more `--seconds` never brings a different plan. To get the
+search's own plan for a slow scene, leave `--anyhow` out.
+
 | Exit code | Meaning |
 |-|-|
 | 0 | The plan was printed. |
@@ -81,10 +90,12 @@ NOTES.md has the robot's rules, and what was decided where SPEC.md is silent.
 | 64 by 64, that castle from half way through its plan | 3,092 | 0.02 s | 7 MB |
 | 64 by 64, a town with rocks, where three buildings change | 742 | 0.01 s | 3 MB |
 | 64 by 64, that staircase taken down | 258,049 | 0.4 s | 118 MB |
+| A hall of 64 by 64, with 256 pillars, under `--anyhow` | 9,217 | 0.5 s | 25 MB |
+| Rough ground of 64 by 64, under `--anyhow` | 13,236 | 0.5 s | 31 MB |
 
-The first six are among the 20 scenes in test/load.sh, which take under 10 s in all, and the last
-four are in test/from.sh. Those times are from four shared cores with AVX-512. Only a long search of
-a site of up to 64 columns uses more than one core.
+The first six are among the 20 scenes in test/load.sh, which take under 10 s in all. The four from a
+start are in test/from.sh, and the last two are in test/anyhow.sh. Those times are from four shared
+cores with AVX-512. Only a long search of a site of up to 64 columns uses more than one core.
 
 The search can only call a scene impossible once it has tried every state. So a tower that's too
 tall for its site usually ends with exit code 3, when time or memory runs out. From a start, a scene
@@ -94,7 +105,7 @@ in a walled yard or the last in a hollow.
 `--seconds` is from 1 to 86400. It's time on the clock from when the scene and any start have been
 read, and the search gives up within about two seconds after that. It doesn't cover checking and
 printing a plan that has been found. `--memory` covers the search's states, and not its caches or
-the finished plan.
+the finished plan. With `--anyhow` they limit the rougher plan too, so a run can still exit with 3.
 
 ## What's proved, and what's tested
 **Checked on every run.** Each plan is replayed from its start before it's printed. If the search
@@ -130,6 +141,11 @@ gives up and prints no plan, so it doesn't say that the scene can't be built. Ti
 then, and a way that the search returns is never dropped (src/main.stet, src/planner.stet). That the
 checks come often enough is only tested.
 
+**Proved: a rougher plan is only a fallback.** It's sought only with `--anyhow`, on a bare site, and
+after a search of that scene has used up its work or its memory. If the run then has no plan and
+doesn't blame time, its answer is that of a search of the scene with all of `--memory`
+(src/main.stet, src/anyhow.stet). All that's said above of a plan holds for a rougher one.
+
 **Proved: the search keeps millions of states.** On any site, it doesn't give up for lack of memory
 until it has at least 3,000 states for each megabyte of `--memory` (src/planner.stet). That they
 really fit in those megabytes is only measured by hand.
@@ -160,6 +176,10 @@ The proofs are about calls that return, so they don't rule out a panic or a sear
   drawn pairs on 3 by 2, also among rocks in larger sites.
 - That a takedown finds a way, how little scaffolding it takes, and that the full-size starts in
   test/from.sh take under five seconds.
+- That `--anyhow` finds a rougher plan where a takedown clears the scene, and that quick scenes keep
+  their answers (test/anyhow.sh). How long the fixed work takes is only measured by hand: on 560
+  drawn scenes, it was mostly 0.3 to 0.9 s, and 1.3 s at worst. Each scene that the search answers
+  within a third of a second kept its answer.
 - What joins the parts above: that a search starts from the finished structure, expands the state
   that it stored, stores every choice's result before it closes that state, works out where each
   leaves the robot, reports every placement that was too high, and knows the start. Those are
@@ -208,6 +228,11 @@ From a start that isn't bare, src/from_start.stet tries these in turn:
 3. If they get stuck, or the site is small, it searches briefly from each end.
 4. If there's still no way, it searches for one down to the kept blocks, and last of all for one
    between the drawings.
+
+With `--anyhow`, src/anyhow.stet gives the search a budget (src/budget.stet), and then tries a
+takedown, a brief search from bare ground, and the whole search. The budget is charged for states,
+turns and the parts of each sketch, at rates that were fitted to their times. A change to those rates,
+or to the caches, can move a scene from one plan to the other.
 
 Work that can take more than a few milliseconds has to look at src/deadline.stet as it goes. Both
 searches do between states, and so do a large site's sketches, a small site's batches, a store
