@@ -177,9 +177,9 @@ The proofs are about calls that return, so they don't rule out a panic or a sear
 - That a takedown finds a way, how little scaffolding it takes, and that the full-size starts in
   test/from.sh take under five seconds.
 - That `--anyhow` finds a rougher plan where a takedown clears the scene, and that quick scenes keep
-  their answers (test/anyhow.sh). How long the fixed work takes is only measured by hand: on 560
-  drawn scenes, it was mostly 0.3 to 0.9 s, and 1.3 s at worst. Each scene that the search answers
-  within a third of a second kept its answer.
+  their answers (test/anyhow.sh). How long the fixed work takes is only measured by hand. Of 556
+  drawn scenes, 153 got a rougher plan, and for those it was mostly 0.3 to 0.9 s, and 1.3 s at worst.
+  Those that the search answers within a third of a second all kept their answers.
 - What joins the parts above: that a search starts from the finished structure, expands the state
   that it stored, stores every choice's result before it closes that state, works out where each
   leaves the robot, reports every placement that was too high, and knows the start. Those are
