@@ -130,28 +130,29 @@ exactly when:
 It's also proved that in such a plan no step of any kind moves the robot by more than a level, and
 that no column is ever dug below the ground, or below the lesser of its start and finished heights.
 
-**Proved: a wrong file isn't read to its end.** There's at most one read, or two with `--from`, by a
-library call that stops just past 1 MB. A plan comes only from calls that got all of their input
+**Proved: a file that's too large isn't read to its end.** There's at most one read, or two with
+`--from`, and each stops just past 1 MB. You never get a plan for just the first part of a file
 (src/main.stet).
 
-**Proved: the clock can only make a run give up.** It's started once, after the scene and any start
-have been read, and is then read only by the search's checks. A check gives no answer but to fail,
-and fails just when more than `--seconds` have passed (src/deadline.stet). If one fails, the run
-gives up and prints no plan, so it doesn't say that the scene can't be built. Time is blamed only
-then, and a way that the search returns is never dropped (src/main.stet, src/planner.stet). That the
-checks come often enough is only tested.
+**Proved: the clock can only make a run give up.** It starts once the scene and any start have been
+read. The search looks at it now and then, and learns only whether more than `--seconds` have passed
+(src/deadline.stet). If so, the run gives up: it prints no plan, and doesn't say that the scene can't
+be built. Time is blamed only then. Once the search has settled on a way, time no longer counts
+(src/main.stet, src/planner.stet). But from a start, time can still run out while ways that it has
+found are being compared. That it looks at the clock often enough is only tested.
 
 **Proved: a rougher plan is only a fallback.** It's sought only with `--anyhow`, on a bare site, and
-after a search of that scene has used up its work or its memory. If the run then has no plan and
-doesn't blame time, its answer is that of a search of the scene with all of `--memory`
-(src/main.stet, src/anyhow.stet). All that's said above of a plan holds for a rougher one.
+after the usual search has stopped for lack of work or memory. If there's no rougher plan, and time
+doesn't run out, you get the usual search's answer (src/main.stet, src/anyhow.stet). That the search
+gets its full share of work and memory is only tested. All that's said above of a plan holds for a
+rougher one.
 
 **Proved: the search keeps millions of states.** On any site, it doesn't give up for lack of memory
-until it has at least 3,000 states for each megabyte of `--memory` (src/planner.stet). That they
-really fit in those megabytes is only measured by hand.
+until it has at least 3,000 states for each megabyte of `--memory`, or three million by default
+(src/planner.stet). That they really fit in those megabytes is only measured by hand.
 
-**Proved: a scene that kept blocks rule out has no plan.** That's the refusal that takes no search
-(src/reach.stet). Which scenes it catches is only tested.
+**Proved: a scene that's refused without a search has no plan.** That happens only from a start,
+when kept blocks rule the scene out (src/reach.stet). Which scenes it catches is only tested.
 
 **Proved in parts: any other "can't be built".** Each of these is proved, but no proof joins them
 up. So the rule as a whole, that a scene is refused only if it has no plan, is only tested.
@@ -166,11 +167,13 @@ up. So the rule as a whole, that a scene is refused only if it has no plan, is o
 | A search runs out of states only when every one that it stored has been queued, and then closed. | queue, frontier, both searches |
 | A scene that isn't ruled out as above is refused only after a search of that scene ran out of states, and reported no placement as too high. From a start that isn't bare, the search may begin at either end. | main, search |
 
-The proofs are about calls that return, so they don't rule out a panic or a search that never ends.
+**Not proved: that you get a plan.** The search may give up on a scene that can be built, even one
+with a single tower (REVIEWS.md). Nor do the proofs rule out a panic, or a search that never ends.
 
 **Only tested.**
-- That a plan is found when there is one. The planner is compared with a plain model of the robot on
-  every target up to 4 high, on sites of 5 by 1, 2 by 2 and 3 by 2, and on a walled yard in 13 by 5.
+- That a small scene gets a plan if it has one. The planner is compared with a plain model of the
+  robot on every target up to 4 high, on sites of 5 by 1, 2 by 2 and 3 by 2, and on a walled yard in
+  13 by 5.
   Walled yards in sites of up to 64 by 64 are refused after just as many states as the model has.
   From a start, it's compared on every pair of drawings up to 3 high on 4 by 1 and 2 by 2, and on
   drawn pairs on 3 by 2, also among rocks in larger sites.
@@ -195,8 +198,9 @@ The proofs are about calls that return, so they don't rule out a panic or a sear
   at points all through a search, and in a further try (src/deadline.tests).
 - That giving up comes within two seconds of the limit, on crowded sites of each size (test/time.sh).
   With gigabytes of states, that's only measured by hand.
-- The other exit codes, the messages and the summary, and that each input comes from the file that's
-  named.
+- The other exit codes, the summary, and the messages, including the one that says no plan keeps
+  every column within 255 blocks.
+- That each input comes from the file that's named.
 - That 64 MB has room for two million states of a small scene.
 
 src/ground.stet has the terms that the claims about walking use, and src/proofs/ has the lemmas.
