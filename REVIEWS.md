@@ -58,3 +58,88 @@ Every plan and summary in the first four was replayed by a checker of my own.
 - The time limit with gigabytes of states, and while ways from a start are being compared.
 - Odd text and files: a byte order mark, tabs, lone CRs, bad UTF-8, signs and huge numbers, 1 MB and a
   byte more, a link, a folder, the same file twice, a plan as input, and a full or closed output.
+
+## 2027-01-09, again, of commit 91e85b5
+The code is the same as in the review above, so its bug and its two questions still stand.
+
+### Bug: from a start, more bare ground can turn a quick plan into giving up
+The start, and then the scene, which differ by one block:
+
+```
+S . . . . . . . . . .
+1 3 3 . . . . . . . .
+```
+```
+S . . . . . . . . . .
+1 2 3 . . . . . . . .
+```
+
+**The right answer** is a plan, in a moment. With both drawings cut down to their first three
+columns, the program prints one at once, after 12 states, with 3 blocks of scaffolding. That plan
+never touches the other columns, and a separate checker accepted it, unchanged, for the drawings
+above.
+
+**What it did.** It exits with 3 after 13 s: `gave up after 33,554,434 states: try more --memory, or
+more bare ground for ramps`. So does `--anyhow`, and so does swapping the two drawings. With
+`--memory 8192 --seconds 120` it runs out of time after 189 million states. Each bare column that's
+added on the right makes it worse:
+
+| Width | 3 | 4 | 5 | 6 | 7 | 8 | 11 |
+|-|-|-|-|-|-|-|-|
+| States | 12 | 223 | 4,239 | 38,514 | 593,761 | 9,441,838 | gives up |
+
+Exit code 3 is allowed, and no rule of the robot's is broken. I count it because it's minutes of
+work, with no plan, for one block on a site that's at most 3 high. It's rare: of 6,766 small drawn
+cases with a plan, 16 lost it under `--seconds 1` when 8 rows or columns of bare ground were added on
+one side. All 16 were from a start.
+
+Here are two more, where `4>0` is a column that starts at 4 and ends at 0. Each is planned within
+0.1 s as it's drawn here. With the ground added, the checker accepts that plan, moved to match, but
+the program exits with 3 at its default limits, in both directions.
+
+- With 4 bare columns added on the left:
+  ```
+  . 4 4>0 .
+  . . .   S
+  ```
+- At the bottom right of a bare site of 20 by 20:
+  ```
+  3 . 2 1>2
+  3 3 S 1
+  2 . 3 2>3
+  2 1 2 1
+  ```
+
+### For the owner to decide
+3. **May `--anyhow` lose an answer that the same run gets without it?** The ticket says that with no
+   rougher plan, the exit code and the message are as today. NOTES.md says that the search starts
+   again in the time that's left. With `--seconds 2`, this scene is refused in 1.3 s, with exit code
+   1, in six runs of six. With `--anyhow` as well, it needs 2.1 s, and exited with 3 in five of six.
+   I saw this only where the search already takes most of `--seconds`.
+   ```
+   .  .  14 22 .  .  .  .
+   15 .  17 13 .  21 .  12
+   13 24 .  13 24 14 16 25
+   .  .  .  .  13 15 22 .
+   S  .  16 .  .  13 .  13
+   ```
+
+### What I tried, and found nothing wrong with
+Every plan and summary in the first five was replayed by a checker of my own. Refusals were compared
+only with the program's other answers, and not with a model.
+
+- 16,000 small scenes with a plan from a bare site, some with the supply point in a walled yard. Each
+  kept a plan when bare ground was added on any side.
+- 800 houses, walls, courtyards, mazes, terraces and the like, each put up, taken down, and put up
+  with `--anyhow`. `--anyhow` put up all that `--from` took down.
+- 4,800 changes to such buildings, such as a new door or storey. Both directions always had the same
+  exit code. 58 ran out of their one second both ways, and I don't know how many of those have a plan.
+- 900 slopes, staircases and mazes up to 255 high, under `--seconds 1`. None panicked, and all that
+  gave up did so within 2 s. The longest plan had 356 million steps.
+- 1,800 scenes, with `--anyhow` too where the search took from 0.05 to 2 s. No quick answer changed,
+  and no rougher plan had over twice the search's scaffolding.
+- 1,500 scenes and starts without `--anyhow`, against a build of 151e70e, from before the ticket.
+  Apart from 29 that ran out of time, the output and exit codes were the same, and the total time was
+  within 1%.
+- A scene or a start that comes slowly through a pipe, /dev/stdin, /dev/zero, repeated options, the
+  largest limits, a closed standard input, and a closed or full standard error.
