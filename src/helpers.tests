@@ -69,6 +69,31 @@ pub fn on_open_ground(yard: Scene, side: Int) -> Scene {
   scene
 }
 
+// Returns a scene in each of its four quarter turns, and the mirror image of each.
+pub fn every_way_round(scene: Scene) -> List<Scene> {
+  var ways = List<Scene>(), way = scene
+  for _ in 0..4 {
+    ways.push(way)
+    way = redrawn(way, way.rows, way.width, (x, y) => (y, x))
+    ways.push(way)
+    way = redrawn(way, way.width, way.rows, (x, y) => (x, way.rows - 1 - y))
+  }
+
+  ways
+}
+
+// Moves each column to another x,y on a bare site.
+fn redrawn(scene: Scene, width: Int, rows: Int, move: fn(Int, Int) -> (Int, Int)) -> Scene {
+  var start = List.filled(width * rows, u8(0)), target = start, supply = 0
+  for column, height in scene.target {
+    (x, y) = move(column % scene.width, column / scene.width)
+    (start[y * width + x], target[y * width + x]) = (scene.start[column], height)
+    if column == scene.supply { supply = y * width + x }
+  }
+
+  Scene { width, rows, supply, start, target }
+}
+
 // Stairs that wind up from a height of 4, and end in three columns that are `top` high. The robot
 // can get onto them only by cutting itself off, and then has nowhere to put a block. So it gets to
 // the top, and yet runs out of states after a few for each stair.

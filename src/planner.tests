@@ -1,4 +1,5 @@
-import ./helpers { among_rocks, changing, random_scene, with_random_start }
+import random
+import ./helpers { among_rocks, changing, every_way_round, random_scene, with_random_start }
 import ./model { World }
 import ./plain
 
@@ -94,6 +95,29 @@ test "a ramp that's longer than the site is wide winds around it" {
   var scene = model.flat_scene(8, 8)
   scene.target[36] = 40
   _ = solve(scene, 1, 60)
+}
+
+// A site of 24 columns, with a tower whose ramp has to wind over most of them.
+fn tight_tower(seed: u64) -> Scene {
+  var rng = random.new(seed)
+  rows = 2 + rng.below(3)
+  var scene = model.flat_scene(24 / rows, rows, rng.below(24))
+  scene.target[(scene.supply + 1 + rng.below(23)) % 24] = u8(17 + rng.below(4))
+  scene
+}
+
+// In 1 MB, a search that has lost its way soon gives up.
+fn is_planned(scene: Scene, may_be_rough: Bool = false) -> Bool {
+  _ = solve(scene, 1, 60, may_be_rough) catch _ { return false }
+  true
+}
+
+test "a scene gets a plan every way round, or none" {
+  set_time_limit(120s)
+  tower = tight_tower(u64(each(0..24)))
+  (scene, may_be_rough) = each((tower, false), (tower, true), (tower.reversed(), false))
+  answers = every_way_round(scene).map(way => is_planned(way, may_be_rough))
+  expect answers == List.filled(8, answers[0])
 }
 
 // The plain planner is slow, so scenes that take many states are left to the search's own tests.
