@@ -1,5 +1,5 @@
 import ./budget { unlimited }
-import ./helpers { random_scene }
+import ./helpers { random_scene, taken_down }
 import ./plan { Plan }
 import ./planner
 import ./route
@@ -8,7 +8,8 @@ import ./route
 const no_budget = Budget { limit: 0 }
 
 fn outcome_of(scene: Scene, budget: Budget) -> Outcome {
-  find_jobs(scene, 1, Deadline.after(60), budget)
+  var meter = Meter.unlimited()
+  find_jobs(scene, 1, Deadline.after(60), edit meter, budget)
 }
 
 fn is_checked_way(scene: Scene, outcome: Outcome?) -> Bool {
@@ -33,8 +34,9 @@ test "with no rougher plan, the answer is the whole search's" {
 
 test "where a takedown gets stuck, a brief search from bare ground may find a way" {
   scene = Scene.parse("S . .\n. 3 4")
-  expect takedown.jobs_for(scene, 100_000, Deadline.after(60)) is none
-  expect is_checked_way(scene, rough_plan(scene, 1, Deadline.after(60), unlimited))
+  expect taken_down(scene) is none
+  var meter = Meter.unlimited()
+  expect is_checked_way(scene, rough_plan(scene, 1, Deadline.after(60), edit meter, unlimited))
 }
 
 test "looking for a rougher plan never refuses a scene" {
@@ -55,6 +57,6 @@ test "whatever a takedown clears is put up, however small the budget" (
 ) {
   set_time_limit(120s)
   scene = random_scene(seed, width, rows, 5, 30)
-  if takedown.jobs_for(scene, 10_000, Deadline.after(60)) is none { return }
+  if taken_down(scene, 10_000) is none { return }
   expect is_checked_way(scene, outcome_of(scene, Budget { limit }))
 }

@@ -1,6 +1,7 @@
 import ./anyhow
 import ./budget { Budget }
 import ./helpers { changing, dead_end_stairs, random_scene, walled_in }
+import ./meter { Meter }
 import ./model
 import ./scene { Scene }
 import ./search { Megabytes, Outcome }
@@ -32,7 +33,8 @@ test "time is up only once the whole limit has passed" {
 // With a budget, it searches as for --anyhow.
 fn outcome_of(scene: Scene, memory: Megabytes, seconds: Seconds, budget: Budget?) -> Outcome {
   first_try = budget else return search.find_jobs(scene, memory, seconds)
-  anyhow.find_jobs(scene, memory, Deadline.after(seconds), first_try)
+  var meter = Meter.unlimited()
+  anyhow.find_jobs(scene, memory, Deadline.after(seconds), edit meter, first_try)
 }
 
 // Searches on a machine so slow that each look at the clock is a second after the last. Returns the

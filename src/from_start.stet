@@ -3,6 +3,7 @@
 // Taking down is far easier to plan than building up, and every job can be undone. So it takes two
 // structures down, and runs one of those backward. Where that gets stuck, it searches.
 import ./deadline { Deadline, OutOfTime }
+import ./meter { Meter }
 import ./reach
 import ./scene { Scene, blocks_above }
 import ./search { Megabytes, Outcome }
@@ -13,20 +14,25 @@ import ./terrain { Job, max_planes }
 pub const brief: Megabytes = 1
 
 // Fails with the outcome if that's settled early, by a refusal or by the clock.
-pub fn find_jobs(scene: Scene, memory: Megabytes, deadline: Deadline) -> Outcome {
+pub fn find_jobs(
+  scene: Scene,
+  memory: Megabytes,
+  deadline: Deadline,
+  edit meter: Meter,
+) -> Outcome {
   is_ruled_out = reach.rules_out(scene, deadline) catch OutOfTime(_) {
     fail Outcome { verdict: :out_of_time, state_count: 0 }
   }
 
   if is_ruled_out { fail Outcome { verdict: :impossible, state_count: 0 } }
   max_jobs = search.max_states(scene, max_planes, memory)
-  var best = by_takedowns(scene, max_jobs, deadline).map(found)
+  var best = by_takedowns(scene, max_jobs, deadline, edit meter).map(found)
 
   // Either end may leave the robot so little room that it soon runs out of states. And on a small
   // site, a search often saves scaffolding by clearing and building in turns.
   if best is none or scene.target.size <= 64 {
     for end in End.all {
-      outcome = search_from(end, scene, brief, deadline)
+      outcome = search_from(end, scene, brief, deadline, edit meter)
       if outcome.verdict is :impossible | :out_of_time { fail outcome }
       if job_count(outcome) < (best.map(job_count) else Int.max_value()) { best = outcome }
     }
@@ -35,14 +41,15 @@ pub fn find_jobs(scene: Scene, memory: Megabytes, deadline: Deadline) -> Outcome
   if best is some(outcome) { return outcome }
   if is_mixed(scene) {
     way = through_kept(scene, part => {
-      takedown.jobs_for(part, max_jobs, deadline) else by_search(part, memory, deadline)
+      takedown.jobs_for(part, max_jobs, deadline, edit meter)
+        else by_search(part, memory, deadline, edit meter)
     })
 
     if way is some(jobs) { return found(jobs) }
   }
 
   is_clearing = blocks_above(scene.start, scene.target) > blocks_above(scene.target, scene.start)
-  search_from(if is_clearing { :start } else { :finish }, scene, memory, deadline)
+  search_from(if is_clearing { :start } else { :finish }, scene, memory, deadline, edit meter)
 }
 
 // A takedown has a state for each job, and the one that it begins with.
@@ -56,9 +63,18 @@ fn job_count(outcome: Outcome) -> Int {
 
 type End = finish | start
 
-fn search_from(end: End, scene: Scene, memory: Megabytes, deadline: Deadline) -> Outcome {
-  if end is :finish { return search.best_first(scene, memory, deadline) }
-  outcome = search.best_first(scene.reversed(), memory, deadline)
+fn search_from(
+  end: End,
+  scene: Scene,
+  memory: Megabytes,
+  deadline: Deadline,
+  edit meter: Meter,
+) -> Outcome {
+  if end is :finish {
+    return search.best_first(scene, memory, deadline, edit meter)
+  }
+
+  outcome = search.best_first(scene.reversed(), memory, deadline, edit meter)
   if outcome.verdict is :found(jobs) {
     Outcome { ..outcome, verdict: :found(backward(jobs)) }
   } else {
@@ -68,19 +84,19 @@ fn search_from(end: End, scene: Scene, memory: Megabytes, deadline: Deadline) ->
 
 // Returns what a takedown would. There may be a plan even if there's no way down to the kept
 // blocks.
-fn by_search(part: Scene, memory: Megabytes, deadline: Deadline) -> List<Job>? {
-  outcome = search.best_first(part, memory, deadline)
+fn by_search(part: Scene, memory: Megabytes, deadline: Deadline, edit meter: Meter) -> List<Job>? {
+  outcome = search.best_first(part, memory, deadline, edit meter)
   if outcome.verdict is :out_of_time { fail outcome }
   if outcome.verdict is :found(jobs) { backward(jobs) } else { none }
 }
 
-fn by_takedowns(scene: Scene, max_jobs: Size, deadline: Deadline) -> List<Job>? {
-  way = through_kept(scene, part => takedown.jobs_for(part, max_jobs, deadline))
+fn by_takedowns(scene: Scene, max_jobs: Size, deadline: Deadline, edit meter: Meter) -> List<Job>? {
+  way = through_kept(scene, part => takedown.jobs_for(part, max_jobs, deadline, edit meter))
   if not is_mixed(scene) { return way }
 
   // Ways between the same drawings differ in length only by their scaffolding.
   to_beat = way?.size else max_jobs
-  other = through_both(scene, to_beat, deadline)
+  other = through_both(scene, to_beat, deadline, edit meter)
   if other is some(jobs) and jobs.size < to_beat { other } else { way }
 }
 
@@ -100,9 +116,13 @@ fn through_kept<E>(scene: Scene, take_down: fn(Scene) -> List<Job>? fails E) -> 
 
 // Builds everything first, and then clears, so the old blocks and the new serve each other as
 // ramps.
-fn through_both(scene: Scene, max_jobs: Size, deadline: Deadline) -> List<Job>? {
+fn through_both(scene: Scene, max_jobs: Size, deadline: Deadline, edit meter: Meter) -> List<Job>? {
   both = List.filled_by(scene.target.size, column => max(scene.start[column], scene.target[column]))
-  building = try takedown.jobs_for(Scene { ..scene, target: both }, max_jobs, deadline)
-  backward(building)
-    + try takedown.jobs_for(Scene { ..scene.reversed(), target: both }, max_jobs, deadline)
+  building = try takedown.jobs_for(Scene { ..scene, target: both }, max_jobs, deadline, edit meter)
+  backward(building) + try takedown.jobs_for(
+    Scene { ..scene.reversed(), target: both },
+    max_jobs,
+    deadline,
+    edit meter,
+  )
 }

@@ -1,4 +1,4 @@
-import ./helpers { changing, on_open_ground }
+import ./helpers { changing, on_open_ground, taken_down }
 import ./planner
 
 fn scaffolding(scene: Scene) -> Int {
@@ -27,7 +27,7 @@ test "on a large site, it's refused if either end hems the robot in" {
 test "what a takedown can't clear is left to a search" {
   set_time_limit(120s)
   (tall, other) = ("7 7 . .\n. . 2 9\nS 6 . 1", ". . 8 .\n1 . . .\nS . 3 .")
-  expect takedown.jobs_for(Scene.parse(tall), 100_000, Deadline.after(60)) is none
+  expect taken_down(Scene.parse(tall)) is none
   _ = scaffolding(each(Scene.parse(tall).reversed(), changing(tall, other), changing(other, tall)))
 }
 

@@ -1,8 +1,11 @@
 import random
 import ./board { Board }
+import ./deadline { Deadline }
+import ./meter { Meter }
 import ./model
 import ./scene { Scene }
-import ./terrain { PlaneCount }
+import ./takedown
+import ./terrain { Job, PlaneCount }
 import ./word_site { Planes }
 
 pub fn list<n>(board: Board<n>) -> List<Int> {
@@ -122,6 +125,11 @@ pub fn dead_end_stairs(top: u8, width: Int, rows: Int) -> Scene {
   }
 
   scene
+}
+
+pub fn taken_down(scene: Scene, max_jobs: Size = 100_000) -> List<Job>? {
+  var meter = Meter.unlimited()
+  takedown.jobs_for(scene, max_jobs, Deadline.after(60), edit meter)
 }
 
 pub fn drawing_of(scene: Scene) -> Text {

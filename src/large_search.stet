@@ -4,6 +4,7 @@ import ./board { Grid }
 import ./budget { Budget, Effort, OverBudget }
 import ./deadline { Deadline, OutOfTime }
 import ./frontier { Costs, Frontier, Turn, costs }
+import ./meter { Meter, Stopped }
 import ./queue { StateId }
 import ./ramps { Sketch, Sketcher }
 import ./scene { Scene, max_side }
@@ -21,6 +22,7 @@ type Search<n> {
   frontier: Frontier = Frontier.new(),
   sketcher: Sketcher<n>,
   deadline: Deadline,
+  meter: Meter,
   budget: Budget,
   effort: Effort = 0,  // apart from the sketcher's
   met_ceiling: Bool = false,
@@ -42,12 +44,16 @@ pub fn attempt<n>(
   plane_count: PlaneCount,
   max_states: Size,
   deadline: Deadline,
+  edit meter: Meter,
   budget: Budget,
 ) -> Attempt {
-  claim if result.verdict is :impossible { last Search.run returned :impossible }
-  claim (result.verdict is :out_of_time) == (Deadline.check failed _)
-  claim if result.verdict is :out_of_memory { max_charge * result.state_count >= max_states }
+  claim if succeeds and result.verdict is :impossible { last Search.run returned :impossible }
+  claim (succeeds and result.verdict is :out_of_time) == (Deadline.check failed _)
+  claim if succeeds and result.verdict is :out_of_memory {
+    max_charge * result.state_count >= max_states
+  }
 
+  meter.begin_step()
   grid = Grid<n>.new(scene)
   var start = Cursor {
     site: Site.new(grid, scene.target, plane_count),
@@ -59,6 +65,7 @@ pub fn attempt<n>(
     tree: Tree.new(scene.target.size, start.site.robot, max_states + 2 * scene.target.size),
     sketcher: Sketcher<n>.new(),
     deadline,
+    meter,
     budget,
   }
 
@@ -71,9 +78,11 @@ pub fn attempt<n>(
     match e {
       OutOfTime(_) => :out_of_time
       OverBudget(_) => :over_budget
+      Stopped(stopped) => fail stopped
     }
   }
 
+  meter = search.meter
   Attempt { verdict, state_count: search.frontier.state_count, met_ceiling: search.met_ceiling }
 }
 
@@ -104,7 +113,7 @@ simd fn Search.run<n>(edit self, edit cursors: [Cursor<n>; 2], max_states: Size)
     charge = @frontier.state_count + states_per_cost * @frontier.cost_count()
     if charge >= max_states { return :out_of_memory }
     @effort += effort_per_turn_and_word * n
-    check(@deadline, @budget, @effort + @sketcher.effort())
+    check(@deadline, edit @meter, @budget, @effort + @sketcher.effort())
     cursor.site.settle(@grid, @tree.robot(turn.id))
     @update_sketch(edit cursor)
     if not @expand(edit cursor, turn) { @frontier.close(turn.id) }
@@ -120,12 +129,13 @@ inline fn Search.update_sketch<n>(edit self, edit cursor: Cursor<n>) {
     edit cursor.sketch,
     site.terrain.planes(),
     site.climbable,
-    sketching => check(@deadline, @budget, @effort + sketching),
+    sketching => check(@deadline, edit @meter, @budget, @effort + sketching),
   )
 }
 
-inline fn check(deadline: Deadline, budget: Budget, spent: Effort) {
+inline fn check(deadline: Deadline, edit meter: Meter, budget: Budget, spent: Effort) {
   deadline.check()
+  meter.note(spent)
   budget.check(spent)
 }
 
@@ -194,7 +204,7 @@ inline fn Search.add<n>(
         job,
         terrain.planes(),
         climbable,
-        sketching => check(@deadline, @budget, @effort + sketching),
+        sketching => check(@deadline, edit @meter, @budget, @effort + sketching),
       )
     })
   }

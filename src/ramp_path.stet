@@ -1,7 +1,8 @@
 // Lays out a ramp from the top down, cheapest first, until it meets ground that the robot can walk
 // to. It only adds blocks, and may cross higher ground that it has to climb on the way.
 import ./board { Board, Grid }
-import ./deadline { Deadline }
+import ./deadline { Deadline, OutOfTime }
+import ./meter { Meter }
 import ./scene { Column }
 import ./site { Site }
 
@@ -24,11 +25,16 @@ fn is_better(a: Entry, b: Entry) -> Bool {
 
 // Returns one of the goals, and then the pieces of a ramp to it. Only the first way to each piece
 // is followed, so it may miss a ramp that has to wind.
-pub fn cheapest<n>(survey: Survey<n>, goals: [Column], edit deadline: Deadline) -> List<Piece>? {
-  claim fails == (Deadline.check failed _)
+pub fn cheapest<n>(
+  survey: Survey<n>,
+  goals: [Column],
+  edit deadline: Deadline,
+  edit meter: Meter,
+) -> List<Piece>? {
+  claim (fails OutOfTime) == (Deadline.check failed _)
 
-  if goals.is_empty() { return none }
   (grid, heights, region) = (survey.grid, survey.site.terrain.heights[..], survey.site.region)
+  top = try goals.map(column => heights[column]).max()
   var partials = List<Partial>(), open = Heap<Entry>()
   var found_at = List.filled(256, Board<n>.empty())  // for each level
   for column in goals {
@@ -36,8 +42,11 @@ pub fn cheapest<n>(survey: Survey<n>, goals: [Column], edit deadline: Deadline) 
     partials.push(Partial { piece: Piece { column, level: heights[column] }, above: none })
   }
 
+  // Each piece looks back along its ramp, so a tall one's take longer.
+  effort_per_piece = 120 + 2 * Int(top)
   while open.pop(is_better) is some(entry) {
     deadline.tick()
+    meter.add(effort_per_piece)
     Partial { piece, above } = partials[entry.index]
     base = heights[piece.column]
     is_ready = piece.level == base

@@ -11,6 +11,7 @@ import ./deadline { Deadline, Seconds }
 import ./from_start
 import ./keys
 import ./large_search
+import ./meter { Meter, Stopped }
 import ./scene { Scene }
 import ./small_search
 import ./terrain { Job, PlaneCount, max_planes }
@@ -47,12 +48,17 @@ pub fn find_jobs(
   claim blames_time_rightly(result, may_be_rough and scene.starts_bare())
 
   deadline = Deadline.after(seconds)
-  if not scene.starts_bare() {
-    from_start.find_jobs(scene, memory, deadline) catch outcome { outcome }
-  } else if may_be_rough {
-    anyhow.find_jobs(scene, memory, deadline, anyhow.at_once)
-  } else {
-    best_first(scene, memory, deadline)
+  var meter = Meter.unlimited()
+  {
+    if not scene.starts_bare() {
+      from_start.find_jobs(scene, memory, deadline, edit meter) catch Outcome(outcome) { outcome }
+    } else if may_be_rough {
+      anyhow.find_jobs(scene, memory, deadline, edit meter, anyhow.at_once)
+    } else {
+      best_first(scene, memory, deadline, edit meter)
+    }
+  } catch Stopped(_) {
+    panic("the meter has no limit")
   }
 }
 
@@ -61,17 +67,24 @@ pub fn best_first(
   scene: Scene,
   memory: Megabytes,
   deadline: Deadline,
+  edit meter: Meter,
   budget: Budget = unlimited,
 ) -> Outcome {
-  claim if result.verdict is :out_of_memory { result.state_count >= 3000 * memory }
-  claim (result.verdict is :out_of_time) == (Deadline.check failed _)
+  claim if succeeds and result.verdict is :out_of_memory { result.state_count >= 3000 * memory }
+  claim (succeeds and result.verdict is :out_of_time) == (Deadline.check failed _)
 
   var plane_count = 1
   for height in scene.start + scene.target { plane_count = max(plane_count, height.bit_width()) }
 
   loop {
-    Attempt { verdict, state_count, met_ceiling } =
-      attempt(scene, plane_count, max_states(scene, plane_count, memory), deadline, budget)
+    Attempt { verdict, state_count, met_ceiling } = attempt(
+      scene,
+      plane_count,
+      max_states(scene, plane_count, memory),
+      deadline,
+      edit meter,
+      budget,
+    )
     if verdict is not :impossible or not met_ceiling { return Outcome { verdict, state_count } }
 
     // Taller scaffolding than the planes can hold might have helped.
@@ -96,31 +109,31 @@ fn attempt(
   plane_count: PlaneCount,
   limit: Size,
   deadline: Deadline,
+  edit meter: Meter,
   budget: Budget = unlimited,
 ) -> Attempt {
   // The answer is always that of a search of this scene.
-  claim (last small_search.attempt(small, _, _, _) returned own
-      and small == scene
-      and own == result)
+  claim fails
+    or (last small_search.attempt(small, _, _, _) returned own and small == scene and own == result)
     or (last large_search.attempt(large, _, _, _) returned other
       and large == scene
       and other == result)
 
-  claim (result.verdict is :out_of_time) == (Deadline.check failed _)
-  claim if result.verdict is :out_of_memory {
+  claim (succeeds and result.verdict is :out_of_time) == (Deadline.check failed _)
+  claim if succeeds and result.verdict is :out_of_memory {
     (if scene.target.size <= 64 { 1 } else { large_search.max_charge }) * result.state_count
       >= limit
   }
 
   match scene.target.size.ceil_div(64) {
     1 => match keys.words_needed(scene.target.size, plane_count) {
-      1..=2 => small_search.attempt<2>(scene, plane_count, limit, deadline, budget)
-      3..=4 => small_search.attempt<4>(scene, plane_count, limit, deadline, budget)
-      else => small_search.attempt<9>(scene, plane_count, limit, deadline, budget)
+      1..=2 => small_search.attempt<2>(scene, plane_count, limit, deadline, edit meter, budget)
+      3..=4 => small_search.attempt<4>(scene, plane_count, limit, deadline, edit meter, budget)
+      else => small_search.attempt<9>(scene, plane_count, limit, deadline, edit meter, budget)
     }
-    2..=4 => large_search.attempt<4>(scene, plane_count, limit, deadline, budget)
-    5..=16 => large_search.attempt<16>(scene, plane_count, limit, deadline, budget)
-    17..=32 => large_search.attempt<32>(scene, plane_count, limit, deadline, budget)
-    else => large_search.attempt<64>(scene, plane_count, limit, deadline, budget)
+    2..=4 => large_search.attempt<4>(scene, plane_count, limit, deadline, edit meter, budget)
+    5..=16 => large_search.attempt<16>(scene, plane_count, limit, deadline, edit meter, budget)
+    17..=32 => large_search.attempt<32>(scene, plane_count, limit, deadline, edit meter, budget)
+    else => large_search.attempt<64>(scene, plane_count, limit, deadline, edit meter, budget)
   }
 }

@@ -8,6 +8,11 @@ fn search(drawing: Str, memory: Megabytes = 16) -> Outcome {
   find_jobs(Scene.parse(drawing), memory, 60)
 }
 
+fn attempted(scene: Scene, plane_count: PlaneCount, limit: Size) -> Attempt {
+  var meter = Meter.unlimited()
+  attempt(scene, plane_count, limit, Deadline.after(60), edit meter)
+}
+
 test "a tower of two needs one block of scaffolding" {
   expect search("S . 2").verdict == :found([
     Job { work: :place, column: 2 },
@@ -68,7 +73,7 @@ test "from any start, a search finds a way or else has the model's states, on ea
   (has_plan, state_count) = (worlds_from_finished(yard).has(start), states_in_model(yard))
   for (width, rows, corner) in walled_sites {
     scene = among_rocks(yard, width, rows, corner)
-    outcome = attempt(scene, 5, 100_000, Deadline.after(60))
+    outcome = attempted(scene, 5, 100_000)
     if outcome.verdict is :found(jobs) {
       expect has_plan and Plan.checked(scene, route.steps_for(scene, jobs)) succeeds
     } else {
@@ -120,7 +125,7 @@ test "a large site's search is run again with taller scaffolding, and then has t
   set_time_limit(120s)
   (top, width, rows) = each((15, 17, 4), (31, 20, 20), (15, 40, 40), (15, 64, 64))
   scene = dead_end_stairs(u8(top), width, rows)
-  first = attempt(scene, top.bit_width(), 100_000, Deadline.after(60))
+  first = attempted(scene, top.bit_width(), 100_000)
   expect first.verdict is :impossible and first.met_ceiling
 
   outcome = find_jobs(scene, 64, 60)
@@ -130,7 +135,7 @@ test "a large site's search is run again with taller scaffolding, and then has t
 
 // Expects the same plan or refusal, after the same number of states.
 fn compared_with_plain(scene: Scene, plane_count: PlaneCount, limit: Size) -> Attempt {
-  outcome = attempt(scene, plane_count, limit, Deadline.after(60))
+  outcome = attempted(scene, plane_count, limit)
   verdict: plain.Verdict = match outcome.verdict {
     :found(jobs) => :found(route.steps_for(scene, jobs))
     :impossible => :impossible
@@ -216,7 +221,8 @@ test "a large site whose states all have different costs is charged for those to
 }
 
 fn within_budget(scene: Scene, limit: Int) -> Outcome {
-  best_first(scene, 16, Deadline.after(60), Budget { limit })
+  var meter = Meter.unlimited()
+  best_first(scene, 16, Deadline.after(60), edit meter, Budget { limit })
 }
 
 test "a budget either stops a search or changes nothing, and a larger one gets further" {

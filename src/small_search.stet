@@ -8,6 +8,7 @@ import ./expander { Expander, Layout, Result }
 import ./frontier { Frontier, Turn, costs }
 import ./keys { Packer }
 import ./lookahead { Lookahead, Ready }
+import ./meter { Meter, Stopped }
 import ./queue { StateId }
 import ./ramps { Sketch, Sketcher }
 import ./scene { Scene }
@@ -35,12 +36,14 @@ pub fn attempt<k>(
   plane_count: PlaneCount,
   max_states: Size,
   deadline: Deadline,
+  edit meter: Meter,
   budget: Budget,
 ) -> Attempt {
-  claim if result.verdict is :impossible { last Search.run returned :impossible }
-  claim (result.verdict is :out_of_time) == (Deadline.check failed _)
-  claim if result.verdict is :out_of_memory { result.state_count >= max_states }
+  claim if succeeds and result.verdict is :impossible { last Search.run returned :impossible }
+  claim (succeeds and result.verdict is :out_of_time) == (Deadline.check failed _)
+  claim if succeeds and result.verdict is :out_of_memory { result.state_count >= max_states }
 
+  meter.begin_step()
   grid = Grid<1>.new(scene)
   var search = Search {
     layout: Layout {
@@ -58,10 +61,11 @@ pub fn attempt<k>(
   sketcher.update(grid, edit sketch, site.terrain.planes(), site.climbable)
   _ = search.states.add(keys.first<k>(site.robot), finished_structure)
   search.frontier.open(costs(site.terrain.gap, false, sketch.estimate))
-  verdict = search.run(max_states, budget) catch e {
+  verdict = search.run(max_states, edit meter, budget) catch e {
     match e {
       OutOfTime(_) => :out_of_time
       OverBudget(_) => :over_budget
+      Stopped(stopped) => fail stopped
     }
   }
 
@@ -71,7 +75,7 @@ pub fn attempt<k>(
 const effort_per_state: Effort = 180
 const effort_per_turn: Effort = 200
 
-simd fn Search.run<k>(edit self, max_states: Size, budget: Budget) -> Verdict {
+simd fn Search.run<k>(edit self, max_states: Size, edit meter: Meter, budget: Budget) -> Verdict {
   proved require @has_queued_all()
   claim (fails OutOfTime) == (Deadline.check failed _)
   claim fails or result is not :out_of_time
@@ -89,7 +93,7 @@ simd fn Search.run<k>(edit self, max_states: Size, budget: Budget) -> Verdict {
     spent = effort_per_state * @frontier.state_count
       + effort_per_turn * turn_count
       + @expander.sketcher.effort()
-    budget.check(spent + lookahead.effort)
+    check(edit meter, budget, spent + lookahead.effort)
     ready = lookahead.find(turn.id)
     was_ready = ready is not none
     has_improved = if ready is some(found) { @expand_ready(turn, found) } else { @expand(turn) }
@@ -101,11 +105,16 @@ simd fn Search.run<k>(edit self, max_states: Size, budget: Budget) -> Verdict {
       was_ready,
       not has_improved,
       @deadline,
-      ahead => budget.check(spent + ahead),
+      ahead => check(edit meter, budget, spent + ahead),
     )
   }
 
   :impossible
+}
+
+inline fn check(edit meter: Meter, budget: Budget, spent: Effort) {
+  meter.note(spent)
+  budget.check(spent)
 }
 
 // Stops at a result that's cheaper than the state itself. The state then stays open, so the rest

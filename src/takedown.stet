@@ -5,7 +5,9 @@
 // The search's sketch supposes that whatever can be climbed can be taken down. Among kept blocks
 // that's often false, and on a large site each such mistake costs the search millions of states.
 import ./board { Board, Grid }
+import ./budget { Effort }
 import ./deadline { Deadline, OutOfTime }
+import ./meter { Meter }
 import ./ramp_path { Piece, Survey }
 import ./scene { Column, Scene }
 import ./search { Outcome }
@@ -15,12 +17,15 @@ import ./terrain { Job, max_planes }
 // It's quick enough to treat every site as the largest.
 const words = 64
 
+const effort_per_job: Effort = 800
+
 type Columns = Board<words>
 
 type Takedown {
   grid: Grid<words>,
   site: Site<words>,
   deadline: Deadline,
+  meter: Meter,
   jobs: List<Job> = [],
 
   // A column gets another ramp only once it's lower than at its last, so the work has an end.
@@ -33,17 +38,19 @@ type Takedown {
 
 // Returns the jobs in the order that takes it down, or none if it gets stuck or has too many.
 // If time runs out, it fails with that outcome.
-pub fn jobs_for(scene: Scene, max_jobs: Size, deadline: Deadline) -> List<Job>? {
-  claim fails == (Deadline.check failed _)
+pub fn jobs_for(scene: Scene, max_jobs: Size, deadline: Deadline, edit meter: Meter) -> List<Job>? {
+  claim (fails Outcome) == (Deadline.check failed _)
   claim if fails Outcome { verdict, .. } { verdict is :out_of_time }
 
+  meter.begin_step()
   grid = Grid<words>.new(scene)
-  var takedown = Takedown { grid, site: Site.new(grid, scene.target, max_planes), deadline }
+  var takedown = Takedown { grid, site: Site.new(grid, scene.target, max_planes), deadline, meter }
   while takedown.site.terrain.gap > 0 {
     has_advanced = takedown.advance() catch OutOfTime(_) {
       fail Outcome { verdict: :out_of_time, state_count: takedown.jobs.size + 1 }
     }
 
+    meter = takedown.meter
     if not has_advanced or takedown.jobs.size > max_jobs { return none }
   }
 
@@ -54,7 +61,7 @@ fn Takedown.height(self, column: Column) -> u8 { @site.terrain.heights[column] }
 
 // Returns false if it's stuck.
 fn Takedown.advance(edit self) -> Bool {
-  claim fails == (Deadline.check failed _)
+  claim (fails OutOfTime) == (Deadline.check failed _)
 
   removals = @site.choices(@grid).removals
   unfinished = @grid.above_kept(@site.terrain.heights)
@@ -83,7 +90,7 @@ fn Takedown.rising_above(self, height: u8) -> Columns {
 
 // Removes the tallest block that leaves the robot able to walk to the columns that it's keeping.
 fn Takedown.remove_tallest(edit self, removals: Columns, keeping: Columns) -> Bool {
-  claim fails == (Deadline.check failed _)
+  claim (fails OutOfTime) == (Deadline.check failed _)
 
   var untried = removals
   while @site.terrain.tallest(untried).first() is some(column) {
@@ -100,7 +107,7 @@ fn Takedown.remove_tallest(edit self, removals: Columns, keeping: Columns) -> Bo
 
 // Builds a cheap ramp to any of the goals, and returns whether it found one.
 fn Takedown.build_ramp(edit self, columns: Columns) -> Bool {
-  claim fails == (Deadline.check failed _)
+  claim (fails OutOfTime) == (Deadline.check failed _)
 
   var goals = List<Column>(), caps = List.filled(@site.terrain.heights.size, u8.max_value())
   columns.each(column => {
@@ -109,8 +116,12 @@ fn Takedown.build_ramp(edit self, columns: Columns) -> Bool {
   })
 
   job_count = @jobs.size
-  while ramp_path.cheapest(Survey { grid: @grid, site: @site, caps }, goals, edit @deadline)
-      is some(ramp) {
+  while ramp_path.cheapest(
+    Survey { grid: @grid, site: @site, caps },
+    goals,
+    edit @deadline,
+    edit @meter,
+  ) is some(ramp) {
     stuck = @raise(ramp) else {
       @ramped_at[ramp[0].column] = ramp[0].level
       @layer = none
@@ -127,7 +138,7 @@ fn Takedown.build_ramp(edit self, columns: Columns) -> Bool {
 
 // Raises a ramp a layer at a time, each from its far end. Returns a column that it couldn't finish.
 fn Takedown.raise(edit self, ramp: [Piece]) -> Column? {
-  claim fails == (Deadline.check failed _)
+  claim (fails OutOfTime) == (Deadline.check failed _)
 
   loop {
     left = ramp
@@ -143,9 +154,10 @@ fn Takedown.raise(edit self, ramp: [Piece]) -> Column? {
 
 // Does one of the site's choices, unless it would cut the robot off.
 fn Takedown.try_job(edit self, job: Job) -> Bool {
-  claim fails == (Deadline.check failed _)
+  claim (fails OutOfTime) == (Deadline.check failed _)
 
   @deadline.tick()
+  @meter.add(effort_per_job)
   robot = @site.robot_after(@grid, job)
   if robot.is_cut_off(@grid) { return false }
   @site.apply(@grid, job)

@@ -1,11 +1,11 @@
-import ./helpers { changing, random_scene, with_random_start }
+import ./helpers { changing, random_scene, taken_down, with_random_start }
 import ./model
 import ./plan { Plan }
 import ./route
 
 // Returns the blocks of scaffolding that it took, once the way has passed the check.
 fn scaffolding(scene: Scene) -> Int? {
-  jobs = try jobs_for(scene, 100_000, Deadline.after(60))
+  jobs = try taken_down(scene)
   down = scene.reversed()
   _ = Plan.checked(down, route.steps_for(down, jobs))
   jobs.count(job => job.work is :place)
@@ -51,8 +51,8 @@ test "a ramp stays until the work that it leads to is done" {
 
 test "it stops when it has too many jobs" {
   scene = Scene.parse("S . 2")
-  expect jobs_for(scene, 3, Deadline.after(60)) is none
-  expect jobs_for(scene, 4, Deadline.after(60)) is not none
+  expect taken_down(scene, 3) is none
+  expect taken_down(scene, 4) is not none
 }
 
 type TestSide = Int where 1 <= it <= 9
