@@ -2,18 +2,19 @@
 //
 // The search gives way after a fixed amount of work. If it gave way when time ran out, the clock
 // would choose between its plan and the rougher one.
-import ./budget { Budget }
+import ./budget { Budget, Effort }
 import ./deadline { Deadline }
 import ./from_start { backward, brief, found }
-import ./meter { Meter }
+import ./meter { Meter, Stopped }
 import ./scene { Scene }
 import ./search { Megabytes, Outcome }
 import ./takedown
 import ./terrain { max_planes }
 
 // About half a second, which leaves time for a takedown even with `--seconds 1`.
-pub const at_once = Budget { limit: 450_000_000 }
+pub const at_once: Effort = 450_000_000
 
+// If memory runs out and then time does too, it fails with the first of those outcomes.
 pub fn find_jobs(
   scene: Scene,
   memory: Megabytes,
@@ -21,18 +22,21 @@ pub fn find_jobs(
   edit meter: Meter,
   budget: Budget,
 ) -> Outcome {
+  proved require scene.starts_bare() and budget.limit is not none
   claim if succeeds and result.verdict is :out_of_memory { result.state_count >= 3000 * memory }
-  claim if succeeds {
-    search.blames_time_rightly(result, true)
-  } else {
-    Deadline.check never failed _
+  claim if succeeds and result.verdict is :impossible { search.was_exhausted(scene) }
+  claim if fails Outcome { verdict, state_count } {
+    verdict is :out_of_memory and state_count >= 3000 * memory
   }
 
-  // A rougher plan is sought only once the search of this scene has given way.
-  claim before rough_plan(_) {
-    last search.best_first(searched, _, _, _) returned outcome
-      and searched == scene
-      and outcome.verdict is :over_budget | :out_of_memory
+  claim (fails Outcome or (succeeds and result.verdict is :out_of_time))
+    == (Deadline.check failed _)
+
+  // The search of this scene has the last word, unless it gives way.
+  claim fails Stopped or any search.best_first(searched, _, _, _, given) returned first {
+    searched == scene
+      and given == budget
+      and (first.verdict is :over_budget | :out_of_memory or (succeeds and result == first))
   }
 
   // With no plan, and time to spare, the answer is that of a search of this scene.
@@ -52,9 +56,14 @@ pub fn find_jobs(
       rough else search.best_first(scene, memory, deadline, edit meter)
     }
 
-    // Memory ran out first, so it gets the blame even if time then does.
-    :out_of_memory =>
-      (rough_plan(scene, memory, deadline, edit meter, budget) catch Outcome(_) { none }) else first
+    :out_of_memory => {
+      rough = rough_plan(scene, memory, deadline, edit meter, budget) catch Outcome(_) {
+        fail first
+      }
+
+      rough else first
+    }
+
     :found(_) | :impossible | :out_of_height | :out_of_time => first
   }
 }

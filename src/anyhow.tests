@@ -5,7 +5,7 @@ import ./planner
 import ./route
 
 // It stops a search at its first state.
-const no_budget = Budget { limit: 0 }
+const no_budget = Budget.of(0)
 
 fn outcome_of(scene: Scene, budget: Budget) -> Outcome {
   var meter = Meter.unlimited()
@@ -20,7 +20,7 @@ fn is_checked_way(scene: Scene, outcome: Outcome?) -> Bool {
 
 test "the search's plan stands if it's within the budget, and otherwise a takedown's does" {
   scene = random_scene(0, 9, 9, 7, 25)
-  (quick, rough) = (outcome_of(scene, at_once), outcome_of(scene, no_budget))
+  (quick, rough) = (outcome_of(scene, Budget.of(at_once)), outcome_of(scene, no_budget))
   expect quick == search.find_jobs(scene, 1, 60) and rough != quick
   expect is_checked_way(scene, rough)
   expect rough.verdict is :found(jobs) and rough.state_count == jobs.size + 1
@@ -43,7 +43,7 @@ test "looking for a rougher plan never refuses a scene" {
   set_time_limit(120s)
   scene = Scene.parse("3 S . . 3 . . 3 .")
   expect planner.solve(scene.reversed(), 1, 60) fails :impossible
-  outcome = outcome_of(scene, at_once)
+  outcome = outcome_of(scene, Budget.of(at_once))
   expect outcome.verdict is :out_of_memory and outcome == search.find_jobs(scene, 1, 60)
 }
 
@@ -58,5 +58,5 @@ test "whatever a takedown clears is put up, however small the budget" (
   set_time_limit(120s)
   scene = random_scene(seed, width, rows, 5, 30)
   if taken_down(scene, 10_000) is none { return }
-  expect is_checked_way(scene, outcome_of(scene, Budget { limit }))
+  expect is_checked_way(scene, outcome_of(scene, Budget.of(limit)))
 }

@@ -6,7 +6,10 @@ pub type Effort = Int
 
 pub data OverBudget {}
 
-pub data Budget { limit: Effort? }
+pub type Budget { pub readonly limit: Effort? }
+
+// This is the only way to get a limit.
+pub fn Budget.of(limit: Effort) -> Budget { Budget { limit } }
 
 pub const unlimited = Budget { limit: none }
 

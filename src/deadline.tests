@@ -1,5 +1,6 @@
 import ./anyhow
-import ./budget { Budget }
+import ./budget { Budget, Effort }
+import ./detour
 import ./helpers { changing, dead_end_stairs, random_scene, walled_in }
 import ./meter { Meter }
 import ./model
@@ -30,11 +31,28 @@ test "time is up only once the whole limit has passed" {
   expect deadline.check() fails OutOfTime {}
 }
 
-// With a budget, it searches as for --anyhow.
-fn outcome_of(scene: Scene, memory: Megabytes, seconds: Seconds, budget: Budget?) -> Outcome {
-  first_try = budget else return search.find_jobs(scene, memory, seconds)
+type Mode =
+  | usual
+  | as_drawn         // the search of a bare site, with no detour
+  | rough(Budget)    // the same, as for --anyhow
+  | pausing(Effort)  // with the detour after this much work
+
+fn outcome_of(scene: Scene, memory: Megabytes, seconds: Seconds, mode: Mode) -> Outcome {
   var meter = Meter.unlimited()
-  anyhow.find_jobs(scene, memory, Deadline.after(seconds), edit meter, first_try)
+  match mode {
+    :usual => search.find_jobs(scene, memory, seconds)
+    :as_drawn => search.best_first(scene, memory, Deadline.after(seconds), edit meter)
+    :rough(budget) => anyhow.find_jobs(
+      scene,
+      memory,
+      Deadline.after(seconds),
+      edit meter,
+      budget,
+    ) catch Outcome(settled) {
+      settled
+    }
+    :pausing(after) => detour.find_jobs(scene, memory, Deadline.after(seconds), false, after)
+  }
 }
 
 // Searches on a machine so slow that each look at the clock is a second after the last. Returns the
@@ -43,24 +61,24 @@ fn search_slowly(
   scene: Scene,
   memory: Megabytes,
   seconds: Seconds,
-  budget: Budget? = none,
+  mode: Mode = :usual,
 ) -> (Outcome, Int) {
   Clock.step = 1s
   Clock.readings = 0
-  outcome = outcome_of(scene, memory, seconds, budget)
+  outcome = outcome_of(scene, memory, seconds, mode)
   Clock.step = 0s
   (outcome, Clock.readings - 1)
 }
 
 // Has time run out at looks all through a search, up to its last, and returns its real outcome.
-fn interrupted_all_through(scene: Scene, memory: Megabytes, budget: Budget? = none) -> Outcome {
-  expected = outcome_of(scene, memory, 1, budget)
-  (slow, look_count) = search_slowly(scene, memory, 86_400, budget)
+fn interrupted_all_through(scene: Scene, memory: Megabytes, mode: Mode = :usual) -> Outcome {
+  expected = outcome_of(scene, memory, 1, mode)
+  (slow, look_count) = search_slowly(scene, memory, 86_400, mode)
   expect slow == expected and look_count > 2
-  expect search_slowly(scene, memory, look_count, budget).0 == expected
+  expect search_slowly(scene, memory, look_count, mode).0 == expected
   for early in 1..look_count by look_count.ceil_div(6) {
     seconds = look_count - early
-    (outcome, looks) = search_slowly(scene, memory, seconds, budget)
+    (outcome, looks) = search_slowly(scene, memory, seconds, mode)
     expect outcome.verdict is :out_of_time and looks == seconds + 1
   }
 
@@ -103,7 +121,8 @@ test "a further try with taller scaffolding has only the time that's left" {
 
 test "memory or height is blamed only if it runs out first" {
   set_time_limit(120s)
-  expect interrupted_all_through(Scene.parse("3 S . . . . . . . . ."), 1).verdict is :out_of_memory
+  corridor = Scene.parse("3 S . . . . . . . . .")
+  expect interrupted_all_through(corridor, 1, :as_drawn).verdict is :out_of_memory
   expect interrupted_all_through(dead_end_stairs(255, 64, 10), 16).verdict is :out_of_height
 }
 
@@ -112,12 +131,13 @@ test "time can run out within a large site's first sketch" {
   expect outcome == Outcome { verdict: :out_of_time, state_count: 0 }
 }
 
-const small_budget = Budget { limit: 100_000 }
+const at_once = Mode.rough(Budget.of(anyhow.at_once))
+const small_budget = Mode.rough(Budget.of(100_000))
 
 test "the clock doesn't choose between the search's plan and a rougher one" {
   set_time_limit(120s)
   scene = random_scene(0, 9, 9, 7, 25)
-  own = interrupted_all_through(scene, 16, anyhow.at_once)
+  own = interrupted_all_through(scene, 16, at_once)
   rough = interrupted_all_through(scene, 16, small_budget)
   expect own.verdict is :found(_) and rough.verdict is :found(_) and rough != own
 }
@@ -131,9 +151,35 @@ test "with no rougher plan, the whole search has only the time that's left" {
 test "if time runs out during a takedown, memory that ran out before it is still blamed" {
   set_time_limit(120s)
   scene = Scene.parse(". 12 . 1\n1 2 . .\nS . 10 .\n. 7 . 2")
-  (full, look_count) = search_slowly(scene, 1, 86_400)
+  (full, look_count) = search_slowly(scene, 1, 86_400, :as_drawn)
   expect full.verdict is :out_of_memory
-  expect search_slowly(scene, 1, look_count - 1, anyhow.at_once).0.verdict is :out_of_time
-  expect search_slowly(scene, 1, look_count, anyhow.at_once) == (full, look_count + 1)
-  expect search_slowly(scene, 1, 86_400, anyhow.at_once).0.verdict is :found(_)
+  expect search_slowly(scene, 1, look_count - 1, at_once).0.verdict is :out_of_time
+  expect search_slowly(scene, 1, look_count, at_once) == (full, look_count + 1)
+  expect search_slowly(scene, 1, 86_400, at_once).0.verdict is :found(_)
+}
+
+test "the clock doesn't choose between the drawing's plan and a view's" {
+  set_time_limit(120s)
+  scene = each(
+    random_scene(0, 9, 9, 7, 25),
+    changing("S . . .\n4 . . 3\n. 5 1 .", "S . . .\n. . . .\n. . . 1"),
+  )
+  turned = interrupted_all_through(scene, 16, :pausing(0))
+  expect turned.verdict is :found(_) and turned != search.find_jobs(scene, 16, 1)
+}
+
+test "after a detour that finds no way, the search has only the time that's left" {
+  set_time_limit(120s)
+  scene = Scene.parse("S . . .\n. . 9 9")
+  expect interrupted_all_through(scene, 16, :pausing(100_000)).verdict is :impossible
+}
+
+test "if time runs out during a detour, memory that ran out before it is still blamed" {
+  set_time_limit(120s)
+  scene = Scene.parse(". 12 . 1\n1 2 . .\nS . 10 .\n. 7 . 2")
+  (full, look_count) = search_slowly(scene, 1, 86_400, :as_drawn)
+  expect full.verdict is :out_of_memory
+  expect search_slowly(scene, 1, look_count - 1).0.verdict is :out_of_time
+  expect search_slowly(scene, 1, look_count) == (full, look_count + 1)
+  expect search_slowly(scene, 1, 86_400).0.verdict is :found(_)
 }

@@ -2,9 +2,8 @@
 //
 // Taking down is far easier to plan than building up, and every job can be undone. So it takes two
 // structures down, and runs one of those backward. Where that gets stuck, it searches.
-import ./deadline { Deadline, OutOfTime }
+import ./deadline { Deadline }
 import ./meter { Meter }
-import ./reach
 import ./scene { Scene, blocks_above }
 import ./search { Megabytes, Outcome }
 import ./takedown
@@ -20,11 +19,6 @@ pub fn find_jobs(
   deadline: Deadline,
   edit meter: Meter,
 ) -> Outcome {
-  is_ruled_out = reach.rules_out(scene, deadline) catch OutOfTime(_) {
-    fail Outcome { verdict: :out_of_time, state_count: 0 }
-  }
-
-  if is_ruled_out { fail Outcome { verdict: :impossible, state_count: 0 } }
   max_jobs = search.max_states(scene, max_planes, memory)
   var best = by_takedowns(scene, max_jobs, deadline, edit meter).map(found)
 

@@ -22,7 +22,6 @@ type Search<n> {
   frontier: Frontier = Frontier.new(),
   sketcher: Sketcher<n>,
   deadline: Deadline,
-  meter: Meter,
   budget: Budget,
   effort: Effort = 0,  // apart from the sketcher's
   met_ceiling: Bool = false,
@@ -36,6 +35,10 @@ const states_per_cost = 4
 
 pub const max_charge = 1 + 2 * states_per_cost
 
+inline fn Search.charge<n>(self) -> Int {
+  @frontier.state_count + states_per_cost * @frontier.cost_count()
+}
+
 const effort_per_result = 90
 const effort_per_turn_and_word = 10
 
@@ -47,13 +50,17 @@ pub fn attempt<n>(
   edit meter: Meter,
   budget: Budget,
 ) -> Attempt {
-  claim if succeeds and result.verdict is :impossible { last Search.run returned :impossible }
+  claim if succeeds and result.verdict is :impossible {
+    any Search<n>.run(ended) returned :impossible {
+      ended.frontier.state_count == result.state_count and ended.met_ceiling == result.met_ceiling
+    }
+  }
+
   claim (succeeds and result.verdict is :out_of_time) == (Deadline.check failed _)
   claim if succeeds and result.verdict is :out_of_memory {
     max_charge * result.state_count >= max_states
   }
 
-  meter.begin_step()
   grid = Grid<n>.new(scene)
   var start = Cursor {
     site: Site.new(grid, scene.target, plane_count),
@@ -65,15 +72,14 @@ pub fn attempt<n>(
     tree: Tree.new(scene.target.size, start.site.robot, max_states + 2 * scene.target.size),
     sketcher: Sketcher<n>.new(),
     deadline,
-    meter,
     budget,
   }
 
   verdict = {
-    search.update_sketch(edit start)
+    search.update_sketch(edit start, edit meter)
     search.frontier.open(costs(start.site.terrain.gap, false, start.sketch.estimate))
     var cursors = [start, start]
-    search.run(edit cursors, max_states)
+    search.run(edit cursors, max_states, edit meter)
   } catch e {
     match e {
       OutOfTime(_) => :out_of_time
@@ -82,11 +88,15 @@ pub fn attempt<n>(
     }
   }
 
-  meter = search.meter
   Attempt { verdict, state_count: search.frontier.state_count, met_ceiling: search.met_ceiling }
 }
 
-simd fn Search.run<n>(edit self, edit cursors: [Cursor<n>; 2], max_states: Size) -> Verdict {
+simd fn Search.run<n>(
+  edit self,
+  edit cursors: [Cursor<n>; 2],
+  max_states: Size,
+  edit meter: Meter,
+) -> Verdict {
   proved require every cursor in cursors { cursor.site.is_on(@grid) }
   proved require @has_queued_all()
   claim (fails OutOfTime) == (Deadline.check failed _)
@@ -110,26 +120,25 @@ simd fn Search.run<n>(edit self, edit cursors: [Cursor<n>; 2], max_states: Size)
       return :found(jobs)
     }
 
-    charge = @frontier.state_count + states_per_cost * @frontier.cost_count()
-    if charge >= max_states { return :out_of_memory }
+    if @charge() >= max_states { return :out_of_memory }
     @effort += effort_per_turn_and_word * n
-    check(@deadline, edit @meter, @budget, @effort + @sketcher.effort())
+    check(@deadline, edit meter, @budget, @effort + @sketcher.effort())
     cursor.site.settle(@grid, @tree.robot(turn.id))
-    @update_sketch(edit cursor)
-    if not @expand(edit cursor, turn) { @frontier.close(turn.id) }
+    @update_sketch(edit cursor, edit meter)
+    if not @expand(edit cursor, turn, edit meter) { @frontier.close(turn.id) }
   }
 
   :impossible
 }
 
-inline fn Search.update_sketch<n>(edit self, edit cursor: Cursor<n>) {
+inline fn Search.update_sketch<n>(edit self, edit cursor: Cursor<n>, edit meter: Meter) {
   site = cursor.site
   @sketcher.update(
     @grid,
     edit cursor.sketch,
     site.terrain.planes(),
     site.climbable,
-    sketching => check(@deadline, edit @meter, @budget, @effort + sketching),
+    sketching => check(@deadline, edit meter, @budget, @effort + sketching),
   )
 }
 
@@ -145,7 +154,12 @@ const prefetch_distance = 16
 // Tries the likeliest work first, and stops at a result that's cheaper than the state itself. The
 // state then stays open, so the rest are tried if that result leads nowhere. Returns whether it
 // stopped.
-inline fn Search.expand<n>(edit self, edit cursor: Cursor<n>, turn: Turn) -> Bool {
+inline fn Search.expand<n>(
+  edit self,
+  edit cursor: Cursor<n>,
+  turn: Turn,
+  edit meter: Meter,
+) -> Bool {
   proved require cursor.site.is_on(@grid) and cursor.site.is_settled() and @has_queued_all()
   claim cursor.site.is_on(@grid) and @grid.floor() == (old @grid).floor()
   claim if succeeds { @has_queued_all() }
@@ -160,12 +174,14 @@ inline fn Search.expand<n>(edit self, edit cursor: Cursor<n>, turn: Turn) -> Boo
     var untried = columns
     in_envelope = if work is :place { slack.up } else { slack.down }
     while not untried.is_empty() {
+      meter.pause_if_due(@charge())
       tallest = cursor.site.terrain.tallest(untried)
       untried = untried.without(tallest)
       has_improved = tallest.any(column => {
         ahead = (column + prefetch_distance) % (max_side * max_side)
         @tree.prefetch(parent, Job { work, column: ahead }, cursor.site.robot)
-        @add(edit cursor, parent, Job { work, column }, in_envelope.has(column)) is some(added)
+        @add(edit cursor, parent, Job { work, column }, in_envelope.has(column), edit meter)
+            is some(added)
           and added[Int(turn.order)] < turn.cost
       })
 
@@ -183,6 +199,7 @@ inline fn Search.add<n>(
   parent: Parent,
   job: Job,
   is_in_envelope: Bool,
+  edit meter: Meter,
 ) -> Costs? {
   proved require cursor.site.is_on(@grid) and @has_queued_all()
   claim cursor.site.is_on(@grid)
@@ -204,7 +221,7 @@ inline fn Search.add<n>(
         job,
         terrain.planes(),
         climbable,
-        sketching => check(@deadline, edit @meter, @budget, @effort + sketching),
+        sketching => check(@deadline, edit meter, @budget, @effort + sketching),
       )
     })
   }

@@ -4,7 +4,7 @@
 import cli
 import io
 import system
-import ./anyhow
+import ./budget { Budget }
 import ./deadline { Deadline, Seconds }
 import ./plan { Plan }
 import ./planner
@@ -112,10 +112,7 @@ fn run(options: Options) {
   claim if fails Failure { reason: :impossible, .. } {
     any read_scene(_) returned scene {
       is_asked_for(options, scene)
-        and ((last search.attempt(searched, _, _, _) returned attempt
-            and (searched == scene or (not scene.starts_bare() and searched == scene.reversed()))
-            and attempt.verdict is :impossible
-            and not attempt.met_ceiling)
+        and (search.was_refuted(scene)
           or (not scene.starts_bare() and every checked: Plan { checked.scene != scene }))
     }
   }
@@ -133,9 +130,8 @@ fn run(options: Options) {
     memory == options.memory and seconds == options.seconds and may_be_rough == options.anyhow
   }
 
-  // Only --anyhow gives a search a budget, and a rougher plan is sought only on a bare site.
-  claim before anyhow.find_jobs(site) { options.anyhow and site.starts_bare() }
-  claim before search.best_first(budget: given) { given.limit is none or options.anyhow }
+  // Only --anyhow gives a search a budget, and no rougher plan is sought without one.
+  claim before Budget.of(_) { options.anyhow }
 
   // The clock is started once, when the scene and any start have been read.
   claim Deadline.after.calls.size <= 1

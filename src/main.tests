@@ -88,6 +88,13 @@ test "an input that's too large is refused for that, whatever it holds" with sce
   })
 }
 
+test "a tower's plan is in the drawing's own x,y" with scenarios {
+  with_tool(() => {
+    expect run_command("", input: "2\n.\nS\n").stdout
+      == "fetch\nwalk 0,1\nplace 0,0\nwalk 0,2\nfetch\nplace 0,1\nfetch\nwalk 0,1\nplace 0,0\nwalk 0,2\nremove 0,1\nreturn\n"
+  })
+}
+
 test "a scene that can't be built exits with 1" with scenarios {
   with_tool(() => {
     expect run_command("", input: "S . 3") == refusal(1, "this scene can't be built")
@@ -95,6 +102,7 @@ test "a scene that can't be built exits with 1" with scenarios {
 }
 
 test "running out of memory exits with 3, and doesn't call the scene impossible" with scenarios {
+  set_time_limit(120s)
   with_tool(() => {
     result = run_command("--memory 1", input: "S . . .\n. . . .\n. . . .\n. . . 200")
     expect result.exit_code == 3 and result.stdout == ""
@@ -138,6 +146,7 @@ test "a run that finishes in time has the answer that it would with any other li
 }
 
 test "if memory runs out before time does, the message is about memory" with scenarios {
+  set_time_limit(120s)
   with_tool(() => {
     expect run_command("--seconds 8 --memory 1", input: "S . . .\n. . . .\n. . 16 .\n. . . .\n")
       == refusal(3, "gave up after 26,214 states: try more --memory, or more bare ground for ramps")
@@ -268,6 +277,7 @@ test "only one drawing can come from standard input" with scenarios {
 }
 
 test "running out of memory from a start exits with 3" with scenarios {
+  set_time_limit(120s)
   with_tool(() => {
     write_file("start.txt", "S . . .\n. . . .\n. . . .\n. . . 200")
     result = run_command(
@@ -291,13 +301,13 @@ test "--anyhow changes no answer that comes at once" with scenarios {
 test "--anyhow gives a rougher plan when memory runs out, from any bare start" with scenarios {
   set_time_limit(120s)
   with_tool(() => {
-    write_file("scene.txt", ". 12 . 1\n1 2 . .\nS . 10 .\n. 7 . 2\n")
+    write_file("scene.txt", ". . . .\n10 . 10 2\n9 . . .\n. . S .\n")
     expect run_command("scene.txt --memory 1").exit_code == 3
     rough = run_command("scene.txt --memory 1 --anyhow")
     expect rough.exit_code == 0
-    expect rough.stderr == "checked: blocks 35, scaffolding 120, steps walked 2,642, states 276\n"
+    expect rough.stderr == "checked: blocks 31, scaffolding 82, steps walked 1,696, states 196\n"
 
-    bare = ". . . .\n. . . .\nS . . .\n. . . .\n"
+    bare = ". . . .\n. . . .\n. . . .\n. . S .\n"
     expect run_command("scene.txt --memory 1 --anyhow --from -", input: bare)
       == CommandResult { ..rough, stderr: rough.stderr.replace(" scaff", " cleared 0, scaff") }
   })

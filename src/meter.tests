@@ -8,9 +8,9 @@ test "the limit is on all of the steps together" {
   var meter = Meter.stopping_at(10)
   meter.note(3)
   meter.note(6)
-  meter.begin_step()
+  meter.begin_step(32)
   expect meter.add(4) succeeds
-  expect meter.add(1) fails Stopped {}
+  expect meter.add(1) fails Stopped.at_limit
 }
 
 fn within_limit(scene: Scene, limit: Effort) -> Outcome? {

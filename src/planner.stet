@@ -24,10 +24,8 @@ pub fn solve(
   // On any site, the default memory has room for three million states.
   claim if fails NoPlan.out_of_memory(state_count) { state_count >= 3000 * memory }
 
-  // Time is blamed just when it ran out, unless memory did first and a rougher plan was then
-  // sought.
-  claim (may_be_rough and scene.starts_bare() and fails NoPlan.out_of_memory(_))
-    or (fails NoPlan.out_of_time(_)) == (Deadline.check failed _)
+  // Time is blamed just when it ran out, unless memory did first and another way was then sought.
+  claim fails NoPlan.out_of_memory(_) or (fails NoPlan.out_of_time(_)) == (Deadline.check failed _)
 
   // A way that was found is never dropped.
   claim every search.find_jobs(_, _, _) returned searched {

@@ -5,13 +5,13 @@
 // at once.
 must only panic explicitly
 
-import ./anyhow
 import ./budget { Budget, unlimited }
-import ./deadline { Deadline, Seconds }
-import ./from_start
+import ./deadline { Deadline, OutOfTime, Seconds }
+import ./detour
 import ./keys
 import ./large_search
-import ./meter { Meter, Stopped }
+import ./meter { Meter }
+import ./reach
 import ./scene { Scene }
 import ./small_search
 import ./terrain { Job, PlaneCount, max_planes }
@@ -32,10 +32,22 @@ pub type Megabytes = Int where 1 <= it <= 65_536
 // A search whose heights have a certain number of bits.
 pub data Attempt { verdict: Verdict, state_count: Int, met_ceiling: Bool }
 
-// Time is blamed just when it ran out, unless memory did first and a rougher plan was then sought.
-pub spec fn blames_time_rightly(outcome: Outcome, may_be_rough: Bool) -> Bool {
-  (may_be_rough and outcome.verdict is :out_of_memory)
+// Time is blamed just when it ran out, unless memory did first and another way was then sought.
+pub spec fn blames_time_rightly(outcome: Outcome) -> Bool {
+  outcome.verdict is :out_of_memory
     or (outcome.verdict is :out_of_time) == (Deadline.check failed _)
+}
+
+// A search of this scene ran out of states, with no placement left out for being too high.
+pub spec fn was_exhausted(scene: Scene) -> Bool {
+  any attempt(searched) returned ended {
+    searched == scene and ended.verdict is :impossible and not ended.met_ceiling
+  }
+}
+
+// From a start that isn't bare, the search may be from either end.
+pub spec fn was_refuted(scene: Scene) -> Bool {
+  was_exhausted(scene) or (not scene.starts_bare() and was_exhausted(scene.reversed()))
 }
 
 pub fn find_jobs(
@@ -45,21 +57,18 @@ pub fn find_jobs(
   may_be_rough: Bool = false,
 ) -> Outcome {
   claim if result.verdict is :out_of_memory { result.state_count >= 3000 * memory }
-  claim blames_time_rightly(result, may_be_rough and scene.starts_bare())
+  claim blames_time_rightly(result)
 
   deadline = Deadline.after(seconds)
-  var meter = Meter.unlimited()
-  {
-    if not scene.starts_bare() {
-      from_start.find_jobs(scene, memory, deadline, edit meter) catch Outcome(outcome) { outcome }
-    } else if may_be_rough {
-      anyhow.find_jobs(scene, memory, deadline, edit meter, anyhow.at_once)
-    } else {
-      best_first(scene, memory, deadline, edit meter)
+  if not scene.starts_bare() {
+    is_ruled_out = reach.rules_out(scene, deadline) catch OutOfTime(_) {
+      return Outcome { verdict: :out_of_time, state_count: 0 }
     }
-  } catch Stopped(_) {
-    panic("the meter has no limit")
+
+    if is_ruled_out { return Outcome { verdict: :impossible, state_count: 0 } }
   }
+
+  detour.find_jobs(scene, memory, deadline, may_be_rough, detour.patience(scene, may_be_rough))
 }
 
 // Each try with taller scaffolding has the whole budget.
@@ -71,12 +80,14 @@ pub fn best_first(
   budget: Budget = unlimited,
 ) -> Outcome {
   claim if succeeds and result.verdict is :out_of_memory { result.state_count >= 3000 * memory }
+  claim if succeeds and result.verdict is :impossible { was_exhausted(scene) }
   claim (succeeds and result.verdict is :out_of_time) == (Deadline.check failed _)
 
   var plane_count = 1
   for height in scene.start + scene.target { plane_count = max(plane_count, height.bit_width()) }
 
   loop {
+    meter.begin_step(bytes_per_state(scene, plane_count))
     Attempt { verdict, state_count, met_ceiling } = attempt(
       scene,
       plane_count,
@@ -93,14 +104,18 @@ pub fn best_first(
   }
 }
 
-// A state is charged for the most that it can take, with its share of the table and queues. A small
-// site's state has its packed heights. A large site's has a job, which needs less than a word.
 pub fn max_states(scene: Scene, plane_count: PlaneCount, memory: Megabytes) -> Size {
   claim result >= (if scene.target.size <= 64 { 10_000 } else { 32_000 }) * memory
 
+  (memory << 20) / bytes_per_state(scene, plane_count)
+}
+
+// A state is charged for the most that it can take, with its share of the table and queues. A small
+// site's state has its packed heights. A large site's has a job, which needs less than a word.
+pub fn bytes_per_state(scene: Scene, plane_count: PlaneCount) -> Int {
   size = scene.target.size
   words = if size <= 64 { (plane_count * size + 13).ceil_div(64) } else { 1 }
-  (memory << 20) / (8 * words + 24)
+  8 * words + 24
 }
 
 // Each size of board and of key gets its own machine code.
@@ -114,10 +129,8 @@ fn attempt(
 ) -> Attempt {
   // The answer is always that of a search of this scene.
   claim fails
-    or (last small_search.attempt(small, _, _, _) returned own and small == scene and own == result)
-    or (last large_search.attempt(large, _, _, _) returned other
-      and large == scene
-      and other == result)
+    or any small_search.attempt(searched) returned own { searched == scene and own == result }
+    or any large_search.attempt(searched) returned own { searched == scene and own == result }
 
   claim (succeeds and result.verdict is :out_of_time) == (Deadline.check failed _)
   claim if succeeds and result.verdict is :out_of_memory {

@@ -222,7 +222,7 @@ test "a large site whose states all have different costs is charged for those to
 
 fn within_budget(scene: Scene, limit: Int) -> Outcome {
   var meter = Meter.unlimited()
-  best_first(scene, 16, Deadline.after(60), edit meter, Budget { limit })
+  best_first(scene, 16, Deadline.after(60), edit meter, Budget.of(limit))
 }
 
 test "a budget either stops a search or changes nothing, and a larger one gets further" {

@@ -39,11 +39,15 @@ pub fn attempt<k>(
   edit meter: Meter,
   budget: Budget,
 ) -> Attempt {
-  claim if succeeds and result.verdict is :impossible { last Search.run returned :impossible }
+  claim if succeeds and result.verdict is :impossible {
+    any Search<k>.run(ended) returned :impossible {
+      ended.frontier.state_count == result.state_count and ended.met_ceiling == result.met_ceiling
+    }
+  }
+
   claim (succeeds and result.verdict is :out_of_time) == (Deadline.check failed _)
   claim if succeeds and result.verdict is :out_of_memory { result.state_count >= max_states }
 
-  meter.begin_step()
   grid = Grid<1>.new(scene)
   var search = Search {
     layout: Layout {
@@ -88,6 +92,7 @@ simd fn Search.run<k>(edit self, max_states: Size, edit meter: Meter, budget: Bu
     // Only the start costs nothing, and only if the robot isn't cut off.
     if turn.cost == 0 { return :found(@jobs_from(turn.id)) }
     if @frontier.state_count >= max_states { return :out_of_memory }
+    meter.pause_if_due(@frontier.state_count)
     @deadline.tick()
     turn_count += 1
     spent = effort_per_state * @frontier.state_count

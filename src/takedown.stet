@@ -25,7 +25,6 @@ type Takedown {
   grid: Grid<words>,
   site: Site<words>,
   deadline: Deadline,
-  meter: Meter,
   jobs: List<Job> = [],
 
   // A column gets another ramp only once it's lower than at its last, so the work has an end.
@@ -42,15 +41,14 @@ pub fn jobs_for(scene: Scene, max_jobs: Size, deadline: Deadline, edit meter: Me
   claim (fails Outcome) == (Deadline.check failed _)
   claim if fails Outcome { verdict, .. } { verdict is :out_of_time }
 
-  meter.begin_step()
+  meter.begin_step(search.bytes_per_state(scene, max_planes))
   grid = Grid<words>.new(scene)
-  var takedown = Takedown { grid, site: Site.new(grid, scene.target, max_planes), deadline, meter }
+  var takedown = Takedown { grid, site: Site.new(grid, scene.target, max_planes), deadline }
   while takedown.site.terrain.gap > 0 {
-    has_advanced = takedown.advance() catch OutOfTime(_) {
+    has_advanced = takedown.advance(edit meter) catch OutOfTime(_) {
       fail Outcome { verdict: :out_of_time, state_count: takedown.jobs.size + 1 }
     }
 
-    meter = takedown.meter
     if not has_advanced or takedown.jobs.size > max_jobs { return none }
   }
 
@@ -60,9 +58,10 @@ pub fn jobs_for(scene: Scene, max_jobs: Size, deadline: Deadline, edit meter: Me
 fn Takedown.height(self, column: Column) -> u8 { @site.terrain.heights[column] }
 
 // Returns false if it's stuck.
-fn Takedown.advance(edit self) -> Bool {
+fn Takedown.advance(edit self, edit meter: Meter) -> Bool {
   claim (fails OutOfTime) == (Deadline.check failed _)
 
+  meter.pause_if_due(@jobs.size)
   removals = @site.choices(@grid).removals
   unfinished = @grid.above_kept(@site.terrain.heights)
   blocked = unfinished.without(removals)
@@ -70,13 +69,13 @@ fn Takedown.advance(edit self) -> Bool {
   // Before a layer goes, it's the best base for a ramp to whatever rises above it.
   if @site.terrain.tallest(removals).first() is some(next) and @layer != @height(next) {
     @layer = @height(next)
-    if @build_ramp(@rising_above(@height(next)).within(blocked)) { return true }
+    if @build_ramp(@rising_above(@height(next)).within(blocked), edit meter) { return true }
   }
 
   // The way to an unfinished column is given up only as a last resort.
-  @remove_tallest(removals, keeping: unfinished.within(@site.region))
-    or @build_ramp(blocked)
-    or @remove_tallest(removals, keeping: Board.empty())
+  @remove_tallest(removals, edit meter, keeping: unfinished.within(@site.region))
+    or @build_ramp(blocked, edit meter)
+    or @remove_tallest(removals, edit meter, keeping: Board.empty())
 }
 
 // Returns the columns above a height that are beside one where the robot can stand at least that
@@ -89,12 +88,17 @@ fn Takedown.rising_above(self, height: u8) -> Columns {
 }
 
 // Removes the tallest block that leaves the robot able to walk to the columns that it's keeping.
-fn Takedown.remove_tallest(edit self, removals: Columns, keeping: Columns) -> Bool {
+fn Takedown.remove_tallest(
+  edit self,
+  removals: Columns,
+  edit meter: Meter,
+  keeping: Columns,
+) -> Bool {
   claim (fails OutOfTime) == (Deadline.check failed _)
 
   var untried = removals
   while @site.terrain.tallest(untried).first() is some(column) {
-    if @try_job(Job { work: :remove, column }) {
+    if @try_job(Job { work: :remove, column }, edit meter) {
       if keeping.without(@site.region).is_empty() { return true }
       @undo_to(@jobs.size - 1)
     }
@@ -106,7 +110,7 @@ fn Takedown.remove_tallest(edit self, removals: Columns, keeping: Columns) -> Bo
 }
 
 // Builds a cheap ramp to any of the goals, and returns whether it found one.
-fn Takedown.build_ramp(edit self, columns: Columns) -> Bool {
+fn Takedown.build_ramp(edit self, columns: Columns, edit meter: Meter) -> Bool {
   claim (fails OutOfTime) == (Deadline.check failed _)
 
   var goals = List<Column>(), caps = List.filled(@site.terrain.heights.size, u8.max_value())
@@ -120,9 +124,9 @@ fn Takedown.build_ramp(edit self, columns: Columns) -> Bool {
     Survey { grid: @grid, site: @site, caps },
     goals,
     edit @deadline,
-    edit @meter,
+    edit meter,
   ) is some(ramp) {
-    stuck = @raise(ramp) else {
+    stuck = @raise(ramp, edit meter) else {
       @ramped_at[ramp[0].column] = ramp[0].level
       @layer = none
       return true
@@ -131,13 +135,14 @@ fn Takedown.build_ramp(edit self, columns: Columns) -> Bool {
     // The ramp has walled off its own foot, so the next has to stay lower there.
     caps[stuck] = @height(stuck)
     @undo_to(job_count)
+    meter.pause_if_due(job_count)
   }
 
   false
 }
 
 // Raises a ramp a layer at a time, each from its far end. Returns a column that it couldn't finish.
-fn Takedown.raise(edit self, ramp: [Piece]) -> Column? {
+fn Takedown.raise(edit self, ramp: [Piece], edit meter: Meter) -> Column? {
   claim (fails OutOfTime) == (Deadline.check failed _)
 
   loop {
@@ -146,18 +151,20 @@ fn Takedown.raise(edit self, ramp: [Piece]) -> Column? {
       .map(piece => piece.column)
       .sorted_by(column => @height(column))
     placements = @site.choices(@grid).placements
-    if not left.any(column => placements.has(column) and @try_job(Job { work: :place, column })) {
+    if not left.any(
+      column => placements.has(column) and @try_job(Job { work: :place, column }, edit meter)
+    ) {
       return left.first()
     }
   }
 }
 
 // Does one of the site's choices, unless it would cut the robot off.
-fn Takedown.try_job(edit self, job: Job) -> Bool {
+fn Takedown.try_job(edit self, job: Job, edit meter: Meter) -> Bool {
   claim (fails OutOfTime) == (Deadline.check failed _)
 
   @deadline.tick()
-  @meter.add(effort_per_job)
+  meter.add(effort_per_job)
   robot = @site.robot_after(@grid, job)
   if robot.is_cut_off(@grid) { return false }
   @site.apply(@grid, job)

@@ -47,3 +47,8 @@ expect_up_and_down 64 2 60,1 56 37,1
 expect_up_and_down 20 3 17,2 35 16,2
 expect_up_and_down 5 7 0,0 31 1,1
 expect_up_and_down 12 3 10,2 18 3,0 10,0
+
+# Neither the cores nor the clock choose the view.
+towers 20 2 0,1 23 3,1 > scene.txt
+expect_plan scene.txt
+STET_CORES=1 "$PROGRAM" scene.txt --seconds 86400 2> /dev/null | cmp - plan
