@@ -52,3 +52,32 @@ expect_up_and_down 12 3 10,2 18 3,0 10,0
 towers 20 2 0,1 23 3,1 > scene.txt
 expect_plan scene.txt
 STET_CORES=1 "$PROGRAM" scene.txt --seconds 86400 2> /dev/null | cmp - plan
+
+# Takes the bare columns to add on the left, the rows above, the columns on the right and the rows
+# below, and a drawing with a slash between rows. In that, 3>2 starts at 3 and ends at 2.
+expect_both_ways() {
+  for end in 1 2; do
+    echo "$5" | awk -v left="$1" -v above="$2" -v right="$3" -v below="$4" -v end="$end" '{
+      rows = split($0, row, "/")
+      width = split(row[1], word, " ")
+      for (y = 1 - above; y <= rows + below; y++) {
+        split(row[y], word, " ")
+        for (x = 1 - left; x <= width + right; x++) {
+          count = split(word[x], heights, ">")
+          printf "%s ", (count == 0 ? "." : heights[count == 2 ? end : 1])
+        }
+        print ""
+      }
+    }' > "end_$end"
+  done
+
+  expect_plan end_2 --from end_1
+  expect_plan end_1 --from end_2
+}
+
+# Each of these is planned at once without the bare ground.
+expect_both_ways 0 0 8 0 'S . . / 1 3>2 3'
+expect_both_ways 4 0 0 0 '. 4 4>0 . / . . . S'
+expect_both_ways 16 16 0 0 '3 . 2 1>2 / 3 3 S 1 / 2 . 3 2>3 / 2 1 2 1'
+expect_both_ways 60 60 0 0 '3 . 2 1>2 / 3 3 S 1 / 2 . 3 2>3 / 2 1 2 1'
+expect_both_ways 0 8 0 0 '. 5 . . / 2>0 3>4 4 . / . S 4 .'
