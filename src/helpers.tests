@@ -85,6 +85,11 @@ pub fn every_way_round(scene: Scene) -> List<Scene> {
   ways
 }
 
+pub fn with_bare_ground(scene: Scene, left: Int, above: Int, right: Int, below: Int) -> Scene {
+  (width, rows) = (left + scene.width + right, above + scene.rows + below)
+  redrawn(scene, width, rows, (x, y) => (left + x, above + y))
+}
+
 // Moves each column to another x,y on a bare site.
 fn redrawn(scene: Scene, width: Int, rows: Int, move: fn(Int, Int) -> (Int, Int)) -> Scene {
   var start = List.filled(width * rows, u8(0)), target = start, supply = 0

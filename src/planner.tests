@@ -1,5 +1,7 @@
 import random
-import ./helpers { among_rocks, changing, every_way_round, random_scene, with_random_start }
+import ./helpers {
+  among_rocks, changing, every_way_round, random_scene, with_bare_ground, with_random_start,
+}
 import ./model { World }
 import ./plain
 
@@ -118,6 +120,16 @@ test "a scene gets a plan every way round, or none" {
   (scene, may_be_rough) = each((tower, false), (tower, true), (tower.reversed(), false))
   answers = every_way_round(scene).map(way => is_planned(way, may_be_rough))
   expect answers == List.filled(8, answers[0])
+}
+
+test "a change that's planned on a crowded site is planned with bare ground on any side" {
+  set_time_limit(120s)
+  seed = u64(each(0..400))
+  change = with_random_start(seed, random_scene(seed, 3, 3, 3, 85), 3, 15)
+  if not is_planned(change) { return }
+  (left, above, right, below) = each((8, 0, 0, 0), (0, 8, 0, 0), (0, 0, 8, 8), (5, 5, 5, 5))
+  wider = with_bare_ground(change, left, above, right, below)
+  expect is_planned(wider) and is_planned(wider.reversed())
 }
 
 // The plain planner is slow, so scenes that take many states are left to the search's own tests.
