@@ -35,6 +35,12 @@ test "a search goes on from where it paused, if no view has a way" {
   expect unpaused.verdict is :impossible and pausing(scene, each(0, 100_000)) == unpaused
 }
 
+test "a scene isn't refused because it can't be built without its bare ground" {
+  scene = each(changing("S 1 .\n. . .", "S 1 1\n. . ."), Scene.parse("S 3 .\n. . .\n. . ."))
+  expect search.find_jobs(view.others(scene)[0].scene, 16, 60).verdict is :impossible
+  expect is_checked_way(scene, pausing(scene, 0))
+}
+
 test "an answer that comes before the pause is the drawing's own" {
   scene = random_scene(0, 9, 9, 7, 25)
   expect pausing(scene, patience(scene, false)) == pausing(scene, Int.max_value())

@@ -230,6 +230,47 @@ test "a scene that needs a kept block out of the way exits with 1" with scenario
   })
 }
 
+test "a change with no bare ground to spare is planned as it's drawn" with scenarios {
+  with_tool(() => {
+    expect run_from("S . .\n1 3 3\n", "S . .\n1 2 3\n").stdout == """
+      fetch
+      walk 1,0
+      place 2,0
+      walk 0,0
+      fetch
+      place 1,0
+      fetch
+      walk 1,0 2,0
+      place 1,0
+      walk 1,0
+      remove 1,1
+      walk 1,1 0,1 0,0
+      return
+      walk 0,1 1,1 1,0 2,0
+      remove 1,0
+      walk 1,0 0,0
+      return
+      remove 1,0
+      return
+      walk 1,0
+      remove 2,0
+      walk 0,0
+      return
+
+      """
+    expect run_from("S 1 .\n. . .\n", "S 1 1\n. . .\n").stdout
+      == "fetch\nwalk 1,0 2,0 2,1\nplace 2,0\nwalk 2,0 1,0 0,0\n"
+  })
+}
+
+test "spare ground behind a kept wall doesn't put off a refusal" with scenarios {
+  with_tool(() => {
+    wall = "S 3 . . . . . . . . .\n3 . . . . . . . . ."
+    expect run_from("{wall} .\n", "{wall} 1\n")
+      == refusal(1, "this scene can't be built from that start")
+  })
+}
+
 test "a bare start gets the same plan as none" with scenarios {
   with_tool(() => {
     expect run_from("S . .", "S . 2") == CommandResult {

@@ -1,6 +1,5 @@
-// Other ways to draw a scene. The robot's rules are the same in each, so a way to build one is a
-// way to build the scene. But ramps that cost the same are chosen by where they're drawn, so a
-// search that loses its way in one view may go straight through another.
+// Other ways to draw a scene, in which any way to build it is a way to build the scene. A search
+// that loses its way in one may go straight through another.
 import ./scene { Column, Scene }
 import ./terrain { Job }
 
@@ -30,7 +29,7 @@ pub fn View.as_drawn(self, jobs: [Job]) -> List<Job> {
 // Returns the views to try, in order. None looks just like the scene, or like an earlier one.
 pub fn others(scene: Scene) -> List<View> {
   var views = List<View>()
-  for view in turns(scene) {
+  for view in [trimmed(scene, 0), trimmed(scene, 1)] + turns(scene) {
     if view.scene != scene and views.all(earlier => earlier.scene != view.scene) {
       views.push(view)
     }
@@ -39,7 +38,25 @@ pub fn others(scene: Scene) -> List<View> {
   views
 }
 
-// The scene in each of its eight orientations.
+// The smallest rectangle with the supply point and every block of both drawings, and a margin round
+// that where the site has one. The search cuts the robot off only when it has tried every other use
+// of the ground, so spare ground can hide a plan that needs that.
+fn trimmed(scene: Scene, margin: Int) -> View {
+  var left = scene.width, top = scene.rows, right = 0, bottom = 0
+  for column, height in scene.target {
+    if height == 0 and scene.start[column] == 0 and column != scene.supply { continue }
+    (x, y) = (column % scene.width, column / scene.width)
+    (left, right) = (min(left, x - margin), max(right, x + 1 + margin))
+    (top, bottom) = (min(top, y - margin), max(bottom, y + 1 + margin))
+  }
+
+  (left, top) = (max(left, 0), max(top, 0))
+  (width, rows) = (min(right, scene.width) - left, min(bottom, scene.rows) - top)
+  View.new(scene, width, rows, (x, y) => (left + x, top + y))
+}
+
+// The scene in each of its eight orientations. Of ramps that cost the same, the search takes the
+// first in reading order, and on a tight site that one may lead nowhere.
 fn turns(scene: Scene) -> List<View> {
   var views = List<View>()
   for is_transposed in [false, true] {
