@@ -99,12 +99,14 @@ pub inline fn Frontier.next_turn(edit self) -> Turn? {
 }
 
 // Visits the states that would have the next turns if no more were found, up to `depth` in each
-// order. A state may come up in both.
-pub inline fn Frontier.each_upcoming(self, depth: Size, visit: fn(StateId)) {
-  first = @queues[0].upcoming(depth, id => is_set(@closed, id))
-  second = @queues[1].upcoming(depth, id => is_set(@closed, id))
+// order. A state may come up in both. Returns how many bytes of the queues it read.
+pub inline fn Frontier.each_upcoming(self, depth: Size, visit: fn(StateId)) -> Int {
+  (first, in_first) = @queues[0].upcoming(depth, id => is_set(@closed, id))
+  (second, in_second) = @queues[1].upcoming(depth, id => is_set(@closed, id))
   for i in 0..max(first.size, second.size) {
     if first.get(i) is some(id) { visit(id) }
     if second.get(i) is some(id) { visit(id) }
   }
+
+  in_first + in_second
 }

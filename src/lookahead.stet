@@ -50,6 +50,7 @@ simd fn Worker.run<k>(edit self, layout: Layout<k>, states: Store<k>, ids: [Stat
 
 pub type Lookahead<k> {
   pub readonly effort: Effort = 0,  // half of what the workers' sketches took, since they overlap
+  pub readonly bytes_scanned: Int = 0,  // in the queues, to choose the batches
   workers: List<Worker<k>> = [],
   ids: List<StateId> = [],
   share: Size = 0,  // how many of those each worker has
@@ -104,7 +105,7 @@ fn Lookahead.run_batch<k, E>(
   @ids.clear()
   if depth == 0 { return }
   @slots.grow_to(slot_count, 0)
-  frontier.each_upcoming(depth, id => {
+  @bytes_scanned += frontier.each_upcoming(depth, id => {
     edit slot = @slots[id % slot_count]
     if @ids.get(slot) is some(holder) and holder % slot_count == id % slot_count { return }
     slot = u16(@ids.size)

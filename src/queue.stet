@@ -147,10 +147,15 @@ pub inline fn Queue.best(edit self, is_closed: fn(StateId) -> Bool) -> Best? {
   }
 }
 
-// Returns up to `count` of the cheapest states that aren't closed, from the best on.
-pub inline fn Queue.upcoming(self, count: Size, is_closed: fn(StateId) -> Bool) -> List<StateId> {
+// Returns up to `count` of the cheapest states that aren't closed, from the best on, and how many
+// bytes of the stack it read to find them.
+pub inline fn Queue.upcoming(
+  self,
+  count: Size,
+  is_closed: fn(StateId) -> Bool,
+) -> (List<StateId>, Int) {
   var found = List<StateId>()
-  stack = @stacks[(@in_use.peek() else return found).stack]
+  stack = @stacks[(@in_use.peek() else return (found, 0)).stack]
   var id = stack.top, end = stack.gaps.size
   while end > 0 and found.size < count {
     if not is_closed(id) { found.push(id) }
@@ -158,5 +163,5 @@ pub inline fn Queue.upcoming(self, count: Size, is_closed: fn(StateId) -> Bool) 
     (id, end) = (id - gap, start)
   }
 
-  found
+  (found, stack.gaps.size - end)
 }

@@ -17,7 +17,7 @@ test "the best state is the newest of the cheapest open ones" (actions: List<Act
     expect queue.best(id => is_closed[id]).map(best => Int(best.id))
       == open.min_by(id => (costs[id], -id))
     cheapest = open.filter(id => costs[id] == open.map(other => costs[other]).min())
-    expect queue.upcoming(3, id => is_closed[id]).map(id => Int(id))
+    expect queue.upcoming(3, id => is_closed[id]).0.map(id => Int(id))
       == cheapest.reversed().first_items(3)
   }
 }
@@ -27,10 +27,17 @@ test "ids come back whatever the gaps between them, and a narrow gap takes one b
   var queue = Queue.new()
   for id in ids { queue.push(7, id) }
   expect queue.stacks[0].gaps.size == 3 + 4 * 5
-  expect queue.upcoming(9, _ => false) == ids.reversed()
+  expect queue.upcoming(9, _ => false).0 == ids.reversed()
   for best in reverse ids {
     expect queue.best(id => id > best) == Best { id: best, cost: 7 }
   }
 
   expect queue.best(_ => true) is none
+}
+
+test "looking for upcoming states counts the closed ones that it passes over" {
+  var queue = Queue.new()
+  for id in 0..100 { queue.push(7, u32(id)) }
+  expect queue.upcoming(2, _ => false).1 == 2
+  expect queue.upcoming(2, id => id != 99).1 == 100
 }

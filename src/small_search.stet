@@ -79,6 +79,10 @@ pub fn attempt<k>(
 const effort_per_state: Effort = 180
 const effort_per_turn: Effort = 200
 
+// Passing over closed states can be most of a long search's time. A budget isn't charged for it,
+// since that would change plans under --anyhow.
+const effort_per_byte_scanned: Effort = 1
+
 simd fn Search.run<k>(edit self, max_states: Size, edit meter: Meter, budget: Budget) -> Verdict {
   proved require @has_queued_all()
   claim (fails OutOfTime) == (Deadline.check failed _)
@@ -98,7 +102,9 @@ simd fn Search.run<k>(edit self, max_states: Size, edit meter: Meter, budget: Bu
     spent = effort_per_state * @frontier.state_count
       + effort_per_turn * turn_count
       + @expander.sketcher.effort()
-    check(edit meter, budget, spent + lookahead.effort)
+    budget.check(spent + lookahead.effort)
+    scanning = effort_per_byte_scanned * lookahead.bytes_scanned
+    meter.note(spent + lookahead.effort + scanning)
     ready = lookahead.find(turn.id)
     was_ready = ready is not none
     has_improved = if ready is some(found) { @expand_ready(turn, found) } else { @expand(turn) }
@@ -110,16 +116,14 @@ simd fn Search.run<k>(edit self, max_states: Size, edit meter: Meter, budget: Bu
       was_ready,
       not has_improved,
       @deadline,
-      ahead => check(edit meter, budget, spent + ahead),
+      ahead => {
+        budget.check(spent + ahead)
+        meter.note(spent + ahead + scanning)
+      },
     )
   }
 
   :impossible
-}
-
-inline fn check(edit meter: Meter, budget: Budget, spent: Effort) {
-  meter.note(spent)
-  budget.check(spent)
 }
 
 // Stops at a result that's cheaper than the state itself. The state then stays open, so the rest
