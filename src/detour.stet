@@ -88,6 +88,8 @@ fn try_scene(
 // Returns what a paused step leaves for the views. If that's less than half, it's none, and they
 // wait until the step has ended.
 pub fn Detour.memory_beside(self, held_bytes: Int) -> Megabytes? {
+  claim if result is some(spare) { held_bytes + spare * 1_048_576 <= @memory * 1_048_576 }
+
   spare = @memory - held_bytes.ceil_div(1 << 20)
   if 2 * spare >= @memory { spare } else { none }
 }
