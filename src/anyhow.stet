@@ -26,7 +26,11 @@ pub fn find_jobs(
   claim if succeeds and result.verdict is :out_of_memory { result.state_count >= 3000 * memory }
   claim if succeeds and result.verdict is :impossible { search.was_exhausted(scene) }
   claim if fails Outcome { verdict, state_count } {
-    verdict is :out_of_memory and state_count >= 3000 * memory
+    verdict is :out_of_memory
+      and state_count >= 3000 * memory
+      and any search.best_first(searched, allowed) returned first {
+        searched == scene and allowed == memory and first == Outcome { verdict, state_count }
+      }
   }
 
   claim (fails Outcome or (succeeds and result.verdict is :out_of_time))
