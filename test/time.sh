@@ -37,6 +37,10 @@ for seed in 1 2 3; do
   expect_time_out 1 "hillside 64 $seed 35"
 done
 
+# These run out of time at about the point where they're tried other ways round.
+expect_time_out 2 'pillars 16 40'
+expect_time_out 3 'thicket 16 2 255'
+
 # From a start, the time goes on takedowns and their ramps as well as on searches.
 expect_time_out 1 'pillars 64 0' 'pillars 64 100'
 expect_time_out 1 'pillars 64 0' 'thicket 64 2 255'
