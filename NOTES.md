@@ -1,11 +1,9 @@
 # Notes
 
 ## Open questions
-- **With `--anyhow`, should running out of time itself bring the rougher plan?** The ticket says so,
-  but then the clock would choose between two plans, against rule 9. So the search gets a fixed
-  amount of work, about half a second's, and then gives way to a rougher plan if there is one. A
-  scene that the search would have answered in a few seconds gets the rougher plan too. And if time
-  runs out before that work is done and the rougher plan is found, the run still exits with 3.
+- **Is giving up for lack of memory an "answer" that has to stay as quick?** I took it that it
+  isn't, since the scene may have a quick plan another way round. So the other views are tried first,
+  however soon `--memory` fills. If none has a plan, the message is the same.
 - **Is "back on the ground" anywhere at height 0, or the supply point?** The robot starts and ends
   on the supply point with empty hands, so it's never left walled into a courtyard.
 - **What is "the proper height"?** The robot works at the level of its feet. It places a block on a
@@ -25,12 +23,13 @@
 3. The robot carries one block at a time, and blocks come and go only at the supply point.
 4. When the plan ends, every column is exactly as high as I asked, all scaffolding has been
    returned, and the robot is back on the ground.
-5. I'm never shown a plan that hasn't been checked against those rules.
-6. I'm told that my scene can't be built, or can't be from my start, only if it really can't.
+5. I'm never shown a plan that hasn't been checked against those rules, on my own scene and start.
+6. I'm told that my scene can't be built, or can't be from my start, only if it really can't on my
+   whole site.
 7. I never get a plan for just the first part of my file.
 8. Running out of time is never reported as "can't be built", and never leaves me part of a plan.
 9. The clock decides only whether I get an answer. Any plan that's printed for a scene is the same
-   one, whatever `--seconds` is and however fast the machine.
+   one, whatever `--seconds` is and however fast the machine, on any number of cores.
 10. A kept block is never removed, even for a while. That is, no column is ever lower than the lesser
     of its start and finished heights.
 11. A plan that I'm shown works from exactly my start, and ends with exactly my scene.
@@ -45,24 +44,32 @@
   nothing else is left to try it gives up with exit code 3, and doesn't call the scene impossible.
 - **Decided by the owner:** a very wasteful plan for a rare cramped scene is acceptable for now. One
   of 5 by 6, with 83 blocks, gets 74,298 blocks of scaffolding.
+- **Decided by the owner:** `--anyhow` gives way after a fixed amount of work, and not when time runs
+  out. If time is up before a rougher plan is found, it exits with 3.
+- **Decided by the owner:** `--memory` doesn't cover the finished plan.
+- **Decided by the owner:** with no rougher plan, `--anyhow` takes longer than a run without it, so
+  near the limit it can run out of time.
 - A bare start gets the same plan as no `--from`, with the summary and the refusal of `--from`.
 - If the scene and the start would both come from standard input, neither is read. Otherwise the
   scene's error comes first, then the start's, and then any difference in size or supply point.
 - Every error in reading the start has `start: ` before the words for a scene, even a missing file.
 - The number of states in a message or a summary is that of the last try, since each try with taller
-  scaffolding starts afresh.
+  scaffolding starts afresh. A plan from another view has that view's number, but a message always
+  has that of the scene as it's drawn.
 - Nothing is ever placed on the supply point, even for a while.
 - Scaffolding may go on any other column, and may be taller than the finished structure.
 - The robot may cut itself off from the supply point for a while. Some scenes need that.
-- The same scene and options always get the same plan, on any number of cores. With `--anyhow`, or
-  from a start that isn't bare, a different `--memory` may give a different plan, if it ends one try
-  and a later one succeeds.
+- The same scene and options always get the same plan. A different `--memory` may give a different
+  plan, if it ends one try and a later one succeeds.
+- The other views are tried once, in a fixed order, and the first with a plan wins, even if a later
+  one would need less scaffolding. Trimmed views come first, on a bare site too, and aren't also
+  turned. If memory has run out and time then does during the views, the message is about memory.
 - With `--anyhow` on a bare site, what the search answers within its fixed amount of work stands. If
   that work or `--memory` runs out first, I get a rougher plan, which is a way down to bare ground
   run backward. So whatever `--from` takes down at once, `--anyhow` puts up with the same `--memory`.
-- If there's no rougher plan, the answer is that of the whole search, which starts again in the time
-  that's left. Looking for one never refuses a scene. If the search has already filled `--memory`,
-  the message says so, even if time then runs out too.
+- If there's no rougher plan, the whole search starts again in the time that's left. The other views
+  may then give a rougher plan of their own. Looking for one never refuses a scene. If the search has
+  already filled `--memory`, the message says so, even if time then runs out too.
 - From a start, a way counts as found only once it has been compared with the other quick tries. If
   time runs out before that, the run gives up, so that the clock can't choose the plan.
 - From a start or with `--anyhow`, a plan that's put together from takedowns counts a state for each

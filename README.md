@@ -58,11 +58,16 @@ scaffolding is the number of placements beyond blocks.
 `--anyhow` settles for a rougher plan, which usually has more scaffolding, if the search of a bare
 site isn't quick. The search gets a fixed amount of work, about half a second's. If it hasn't
 answered by then, or fills `--memory` first, the structure is taken down as `--from` would, and the
-plan is that in reverse. If that gets stuck, the search starts again with the time that's left, and
-ends as it would without the option. With a start that isn't bare, the option changes nothing.
+plan is that in reverse. If that gets stuck, the search starts again with the time that's left.
+With a start that isn't bare, the option changes nothing.
 
 The work is counted and not timed, so more `--seconds` never brings a different plan. To get the
-search's own plan for a slow scene, leave `--anyhow` out.
+search's own plan for a slow scene, leave `--anyhow` out. The option has two limits:
+
+- Running out of time doesn't bring the rougher plan. If time is up before that's found, the run
+  exits with 3.
+- With no rougher plan, a run takes about half a second to a second longer than without the option.
+  So near the limit of `--seconds`, it can lose an answer that it would otherwise get.
 
 | Exit code | Meaning |
 |-|-|
@@ -74,6 +79,37 @@ search's own plan for a slow scene, leave `--anyhow` out.
 
 NOTES.md has the robot's rules, and what was decided where SPEC.md is silent.
 
+## Mirror images and spare ground
+A search can lose its way in a scene that's easy when it's drawn differently. So a scene that isn't
+quick is also tried in these *views*, each for about a tenth of a second's work:
+
+1. **Trimmed** to the smallest rectangle that has the supply point and every block of the scene and
+   the start.
+2. Trimmed to that rectangle and one more row or column on each side, where the site has one.
+3. The whole site, **turned or mirrored** in each of the seven other ways.
+
+The first view with a plan supplies it, in the x,y of your drawing, and it's checked against your own
+scene and start. No view can refuse a scene. If none has a plan, the search goes on where it was.
+
+So a scene that's planned in about a tenth of a second one way round gets a plan every way round,
+usually in one to three seconds. That goes for `--anyhow` and `--from` too.
+
+**The limit of trimming** is that only those two rectangles are tried. If either is planned in about a
+tenth of a second, you get a plan however much ground is beyond it. Spare ground can still lose a plan
+if it's inside the rectangle, as when the supply point or a rock is far away, or if the plan needs a
+different margin. For example, this is planned at once when the 1 grows to 4, but not with 8 bare
+columns on its left. It needs the row below, and is slow with a column on the left as well.
+
+```
+4 4 1 S
+. . . .
+```
+
+The views come after about a second's work, or two with `--anyhow` or on the largest sites, so quick
+answers and most large towns never meet them. If `--memory` fills sooner, they come then. When none
+has a plan, they add about a second, or two with very tall towers. On one core, a site of up to 64
+columns takes about twice as long over all of this.
+
 ## Time and memory
 | Scene | States | Time | Peak memory |
 |-|-|-|-|
@@ -82,20 +118,22 @@ NOTES.md has the robot's rules, and what was decided where SPEC.md is silent.
 | A town of 64 by 64, with 64 buildings | 7,947,514 | 2 s | 144 MB |
 | A hall of 32 by 32, with 64 pillars | 123,609 | 0.5 s | 18 MB |
 | A castle of 64 by 64, whose plan has 1.9 million steps | 10,702 | 0.03 s | 13 MB |
-| 4 by 4, with one tower of 16, which it gives up on under `--memory 128` | 3,355,443 | 0.9 s | 61 MB |
+| 4 by 4, with one tower of 16, which it gives up on under `--memory 128` | 3,355,443 | 1.4 s | 61 MB |
 | 64 by 64, a staircase of 258,048 blocks | 258,049 | 0.5 s | 121 MB |
-| 64 by 64, with one tower of 255 | 95,276 | 18 s | 63 MB |
-| 4 by 4, with one tower of 200, which it gives up on | 22,369,621 | 8 s | 345 MB |
+| 64 by 64, with one tower of 255 | 95,276 | 19 s | 63 MB |
+| 4 by 4, with one tower of 200, which it gives up on | 22,369,621 | 9 s | 345 MB |
 | 64 by 64, that castle put up on rolling hills, or taken down again | 6,095 | 0.02 s | 6 MB |
 | 64 by 64, that castle from half way through its plan | 3,092 | 0.02 s | 7 MB |
 | 64 by 64, a town with rocks, where three buildings change | 742 | 0.01 s | 3 MB |
 | 64 by 64, that staircase taken down | 258,049 | 0.4 s | 118 MB |
 | A hall of 64 by 64, with 256 pillars, under `--anyhow` | 9,217 | 0.5 s | 25 MB |
 | Rough ground of 64 by 64, under `--anyhow` | 13,236 | 0.5 s | 31 MB |
+| 20 by 2, with a tower of 23 that's planned upside down | 692 | 1.2 s | 98 MB |
 
 The first six are among the 20 scenes in test/load.sh, which take under 10 s in all. The four from a
-start are in test/from.sh, and the last two are in test/anyhow.sh. Those times are from four shared
-cores with AVX-512. Only a long search of a site of up to 64 columns uses more than one core.
+start are in test/from.sh, the next two are in test/anyhow.sh, and the last is in test/views.sh. Those
+times are from four shared cores with AVX-512. Only a long search of a site of up to 64 columns uses
+more than one core.
 
 The search can only call a scene impossible once it has tried every state. So a tower that's too
 tall for its site usually ends with exit code 3, when time or memory runs out. From a start, a scene
@@ -104,8 +142,14 @@ in a walled yard or the last in a hollow.
 
 `--seconds` is from 1 to 86400. It's time on the clock from when the scene and any start have been
 read, and the search gives up within about two seconds after that. It doesn't cover checking and
-printing a plan that has been found. `--memory` covers the search's states, and not its caches or
-the finished plan. With `--anyhow` they limit the rougher plan too, so a run can still exit with 3.
+printing a plan that has been found.
+
+`--memory` covers the search's states, and not its caches or the finished plan. The plan takes about
+3 bytes for each step walked, so one of 260 million steps needs about 780 MB more, whatever `--memory`
+is.
+
+Both limits are on the whole run, with any rougher plan and the views. The views get the memory that
+the waiting search leaves. If that's less than half, they wait until that search has ended.
 
 ## What's proved, and what's tested
 **Checked on every run.** Each plan is replayed from its start before it's printed. If the search
@@ -142,10 +186,11 @@ be built. Time is blamed only then. Once the search has settled on a way, time n
 found are being compared. That it looks at the clock often enough is only tested.
 
 **Proved: a rougher plan is only a fallback.** It's sought only with `--anyhow`, on a bare site, and
-after the usual search has stopped for lack of work or memory. If there's no rougher plan, and time
-doesn't run out, you get the usual search's answer (src/main.stet, src/anyhow.stet). That the search
-gets its full share of work and memory is only tested. All that's said above of a plan holds for a
-rougher one.
+the usual search's answer stands unless that stopped for lack of work or memory. If there's no rougher
+plan, and time doesn't run out, you get the usual search's answer (src/main.stet, src/anyhow.stet).
+Either way, a view's plan may come first. That the search gets its full share of work and memory, and
+that the views come only after theirs, is only tested. All that's said above of a plan holds for a
+rougher one, and for one from a view.
 
 **Proved: the search keeps millions of states.** On any site, it doesn't give up for lack of memory
 until it has at least 3,000 states for each megabyte of `--memory`, or three million by default
@@ -165,10 +210,10 @@ up. So the rule as a whole, that a scene is refused only if it has no plan, is o
 | A small site's key unpacks to the heights and the robot that were packed, so different states have different keys. That supposes that packing is told the column's true height, and that the result fits. | keys |
 | The stores lose and change no state, and turn one away only if they already have it. A call that runs out of time may lose them, but that ends the search. | store, tree |
 | A search runs out of states only when every one that it stored has been queued, and then closed. | queue, frontier, both searches |
-| A scene that isn't ruled out as above is refused only after a search of that scene ran out of states, and reported no placement as too high. From a start that isn't bare, the search may begin at either end. | main, search |
+| A scene that isn't ruled out as above is refused only after a search of that scene, on its whole site, ran out of states, and reported no placement as too high. From a start that isn't bare, the search may begin at either end. | main, search, detour |
 
-**Not proved: that you get a plan.** The search may give up on a scene that can be built, even one
-with a single tower (REVIEWS.md). Nor do the proofs rule out a panic, or a search that never ends.
+**Not proved: that you get a plan.** The search may give up on a scene that can be built, such as the
+one under the limit of trimming. Nor do the proofs rule out a panic, or a search that never ends.
 
 **Only tested.**
 - That a small scene gets a plan if it has one. The planner is compared with a plain model of the
@@ -183,6 +228,10 @@ with a single tower (REVIEWS.md). Nor do the proofs rule out a panic, or a searc
   their answers (test/anyhow.sh). How long the fixed work takes is only measured by hand. Of 556
   drawn scenes, 153 got a rougher plan, and for those it was mostly 0.3 to 0.9 s, and 1.3 s at worst.
   Those that the search answers within a third of a second all kept their answers.
+- That turning, mirroring or spare ground doesn't lose a plan. Drawn towers on tight sites are planned
+  in all eight orientations, and drawn changes with ground on each side (src/planner.tests). The scenes
+  in test/views.sh take under five seconds. That a view's way fits your drawing is checked on every
+  run. How long the views take, and that they keep within `--memory`, is only measured by hand.
 - What joins the parts above: that a search starts from the finished structure, expands the state
   that it stored, stores every choice's result before it closes that state, works out where each
   leaves the robot, reports every placement that was too high, and knows the start. Those are
@@ -195,7 +244,7 @@ with a single tower (REVIEWS.md). Nor do the proofs rule out a panic, or a searc
   test/load.sh with checksums.
 - That the answer is the same with `STET_CORES` at 1, 2, 3, 4 and 8 (test/cores.sh).
 - That the plan is the same however slow the clock says that the machine is, with time running out
-  at points all through a search, and in a further try (src/deadline.tests).
+  at points all through a search, in a further try, and in the views (src/deadline.tests).
 - That giving up comes within two seconds of the limit, on crowded sites of each size (test/time.sh).
   With gigabytes of states, that's only measured by hand.
 - The other exit codes, the summary, and the messages, including the one that says no plan keeps
@@ -223,7 +272,7 @@ Those note which heights they relied on, so that the answer can be cached for ev
 same range (src/memos.stet, src/envelope.stet). A change to how ramps are chosen has to be made in
 that evidence too, and in src/quick_sketch.stet and src/plain.tests.
 
-From a start that isn't bare, src/from_start.stet tries these in turn:
+From a start that isn't bare, it tries these in turn. All but the first are in src/from_start.stet.
 
 1. src/reach.stet bounds the heights that each column could ever have, which may rule the scene out.
 2. src/takedown.stet takes a structure down in one pass, with ramps from src/ramp_path.stet. Two
@@ -237,6 +286,10 @@ With `--anyhow`, src/anyhow.stet gives the search a budget (src/budget.stet), an
 takedown, a brief search from bare ground, and the whole search. The budget is charged for states,
 turns and the parts of each sketch, at rates that were fitted to their times. A change to those rates,
 or to the caches, can move a scene from one plan to the other.
+
+src/meter.stet adds up the work of all those steps. At a fixed total, the step that's running calls
+src/detour.stet from where it is, and that tries each of src/view.stet's views by the same steps, with
+a meter that stops them. So a search may run inside another, and the outer one loses no work.
 
 Work that can take more than a few milliseconds has to look at src/deadline.stet as it goes. Both
 searches do between states, and so do a large site's sketches, a small site's batches, a store

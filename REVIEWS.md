@@ -1,5 +1,8 @@
 # Reviews
 
+Both bugs below have been fixed. The owner has decided that all three questions stay as they are.
+NOTES.md records that, and README.md gives each limit.
+
 ## 2027-01-09, of commit 8b19480
 
 ### Bug: it gives up on a lone tower whose mirror image it plans at once
