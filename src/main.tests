@@ -47,6 +47,24 @@ test "bad input exits with 2" with scenarios {
   })
 }
 
+test "a drawing may have comments, blank lines, tabs and CR LF" with scenarios {
+  with_tool(() => {
+    expect run_on("# a step\r\n\r\n  S\t1 # its end\r\n0   .") == CommandResult {
+      stdout: "fetch\nplace 1,0\n",
+      stderr: "checked: blocks 1, scaffolding 0, steps walked 0, states 2\n",
+    }
+  })
+}
+
+test "a column that's too high, or a row that's too long, exits with 2" with scenarios {
+  with_tool(() => {
+    expect run_on("S .\n\n. 256\n")
+      == refusal(2, "line 3: expected a height from 0 to 255, a period or S")
+    expect run_on("S{" .".repeat(64)}\n")
+      == refusal(2, "line 1: a scene can have at most 64 rows of 64 columns")
+  })
+}
+
 test "rows that end in a carriage return alone aren't run together" with scenarios {
   with_tool(() => {
     expect run_command("", input: each("S .\r. 2\r", "S . .\r3 . .\r", "S 1 # front\r1 2 # back\r"))
@@ -327,6 +345,51 @@ test "running out of memory from a start exits with 3" with scenarios {
     )
     expect result.exit_code == 3 and result.stdout == ""
     expect result.stderr.ends_with(" states: try more --memory, or more bare ground for ramps\n")
+  })
+}
+
+test "a tower that can't be taken down in the memory exits with 3" with scenarios {
+  set_time_limit(120s)
+  with_tool(() => {
+    write_file("start.txt", "S . . .\n. . . .\n. . 16 .\n. . . .\n")
+    expect run_command("--from start.txt --memory 1", input: "S . . .\n. . . .\n. . . .\n. . . .\n")
+      == refusal(3, "gave up after 26,214 states: try more --memory, or more bare ground for ramps")
+  })
+}
+
+test "the views are tried however soon memory fills" with scenarios {
+  set_time_limit(120s)
+  with_tool(() => {
+    top_row = ". . . . . . . . . . S\n"
+    write_file("start.txt", "{top_row}. . . . . . . . 3 3 1\n")
+    result = run_command("--from start.txt --memory 1", input: "{top_row}. . . . . . . . 3 2 1\n")
+    expect result.exit_code == 0 and result.stderr.starts_with("checked: blocks 0, cleared 1, ")
+    expect result.stdout == """
+      fetch
+      walk 9,0
+      place 8,0
+      walk 10,0
+      fetch
+      place 9,0
+      fetch
+      walk 9,0 8,0
+      place 9,0
+      walk 9,0
+      remove 9,1
+      walk 9,1 10,1 10,0
+      return
+      walk 10,1 9,1 9,0 8,0
+      remove 9,0
+      walk 9,0 10,0
+      return
+      remove 9,0
+      return
+      walk 9,0
+      remove 8,0
+      walk 10,0
+      return
+
+      """
   })
 }
 
