@@ -4,7 +4,7 @@ import masks
 import ./board { Board, Grid }
 import ./budget { Effort }
 import ./evidence { any_height }
-import ./trial { Ground, Trial }
+import ./trial { Draft, Trial }
 
 pub const beam_width = 8
 
@@ -140,7 +140,7 @@ pub inline fn Beam.effort<n>(self) -> Effort { 55 * @piece_count + 22 * @trial.v
 pub simd fn Beam.search<n>(
   edit self,
   grid: Grid<n>,
-  edit ground: Ground<n>,
+  edit draft: Draft<n>,
   starts: Shortlist,
   top: Int,
   to_beat: u16,
@@ -153,7 +153,7 @@ pub simd fn Beam.search<n>(
   for start in starts {
     if start == no_entry { break }
     column = start_column(grid, start)
-    (blocks, base) = (u16(start_blocks(start)), ground.heights[column])
+    (blocks, base) = (u16(start_blocks(start)), draft.heights[column])
     @keep(Piece { column, above: no_piece, blocks, base })
   }
 
@@ -163,8 +163,8 @@ pub simd fn Beam.search<n>(
     var ranks = [no_entry; max_offers], count = 0, has_passed = false
     while level_start + count < level_end and @pieces[level_start + count].blocks < best_blocks {
       index = level_start + count
-      has_footing = @offer_below(grid, ground, index, level, best_blocks, edit ranks, 4 * count)
-      has_passed = has_footing and @try_ramp(grid, edit ground, index, top)
+      has_footing = @offer_below(grid, draft, index, level, best_blocks, edit ranks, 4 * count)
+      has_passed = has_footing and @try_ramp(grid, edit draft, index, top)
       if has_passed { best_blocks = @pieces[index].blocks }
       count += 1
     }
@@ -177,7 +177,7 @@ pub simd fn Beam.search<n>(
 
     for k in 0..count {
       piece = @pieces[level_start + k]
-      @note_reads(grid, ground, piece, level, last_rank, 4 * k, has_passed and k == count - 1)
+      @note_reads(grid, draft, piece, level, last_rank, 4 * k, has_passed and k == count - 1)
     }
 
     if @pieces.size == level_end { break }
@@ -193,7 +193,7 @@ pub simd fn Beam.search<n>(
 inline fn Beam.offer_below<n>(
   edit self,
   grid: Grid<n>,
-  ground: Ground<n>,
+  draft: Draft<n>,
   index: Int,
   level: Int,
   to_beat: Int,
@@ -203,9 +203,9 @@ inline fn Beam.offer_below<n>(
   piece = @pieces[index]
   var has_footing = false
   for side, column in grid.neighbors[piece.column] {
-    if not ground.climbable.has(column) { continue }
+    if not draft.climbable.has(column) { continue }
     if @passes_through(index, column) { continue }
-    base = min(piece.base, ground.heights[column])
+    base = min(piece.base, draft.heights[column])
     blocks = piece.blocks + level - base
     if base >= level {
       has_footing = true
@@ -232,7 +232,7 @@ inline fn Beam.offer_below<n>(
 inline fn Beam.note_reads<n>(
   edit self,
   grid: Grid<n>,
-  ground: Ground<n>,
+  draft: Draft<n>,
   piece: Piece,
   level: Int,
   last_rank: u32,
@@ -245,9 +245,9 @@ inline fn Beam.note_reads<n>(
     best_rank = rank(piece.blocks + level - piece.base, distance, level, offer, offer_order_bits)
     if piece.base < level and best_rank > last_rank { continue }
 
-    base = min(piece.base, ground.heights[column])
+    base = min(piece.base, draft.heights[column])
     actual_rank = rank(piece.blocks + level - base, distance, level, offer, offer_order_bits)
-    if not ground.climbable.has(column) {
+    if not draft.climbable.has(column) {
       if not has_passed { evidence.ask(column) }
     } else if base >= level or actual_rank <= last_rank {
       evidence.ask(column)
@@ -277,13 +277,7 @@ inline fn Beam.passes_through<n>(self, lowest: Int, column: u16) -> Bool {
 }
 
 // Makes the ramp that ends in a piece the best one, if it passes its trial.
-fn Beam.try_ramp<n>(
-  edit self,
-  grid: Grid<n>,
-  edit ground: Ground<n>,
-  lowest: Int,
-  top: Int,
-) -> Bool {
+fn Beam.try_ramp<n>(edit self, grid: Grid<n>, edit draft: Draft<n>, lowest: Int, top: Int) -> Bool {
   @columns.clear()
   var index = lowest
   while index != no_piece {
@@ -292,7 +286,7 @@ fn Beam.try_ramp<n>(
   }
 
   @columns.reverse()
-  if not @trial.passes(grid, edit ground, @columns, top) { return false }
+  if not @trial.passes(grid, edit draft, @columns, top) { return false }
   swap(edit @ramp, edit @columns)
   @gained.clear()
   @gained.extend(@trial.gained)

@@ -2,7 +2,7 @@
 // The limits are bit planes, like the heights, so a few word operations for each plane compare them
 // all.
 import ./board { Board }
-import ./limits { Limits, plane_of }
+import ./height_limits { HeightLimits, plane_of }
 import ./terrain { PlaneCount }
 
 data Plane<n> { low: Board<n>, high: Board<n> }
@@ -27,7 +27,7 @@ pub inline fn Envelope.reset<n>(edit self, climbable: Board<n>, heights: [Board<
 pub inline fn Envelope.set<n>(
   edit self,
   climbable: Board<n>,
-  limits: Limits<n>,
+  limits: HeightLimits<n>,
   heights: [Board<n>],
 ) {
   @climbable = climbable

@@ -12,7 +12,7 @@ fn planes_of(heights: [Height; 3]) -> List<Board<1>> {
 const climbable = board.of_word(0b011)
 
 fn envelope_of(low: Height, high: u8, fixed: Height) -> Envelope<1> {
-  var limits = Limits<1>.new(), envelope = Envelope<1>.new(3)
+  var limits = HeightLimits<1>.new(), envelope = Envelope<1>.new(3)
   limits.limit(1, u8(low), high)
   envelope.set(climbable, limits, planes_of([0, 0, fixed]))
   envelope

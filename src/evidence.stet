@@ -1,5 +1,5 @@
-// What a search for a ramp has relied on. It would go the same way on any ground that meets all of
-// it, so code that reads the ground has to note here whatever could have changed its course.
+// What a search for a ramp has relied on. It would go the same way on any draft that meets all of
+// it, so code that reads the draft has to note here whatever could have changed its course.
 import ./board { Board }
 
 // A column's height has to be in this range.

@@ -5,16 +5,16 @@ import ./budget { Budget, Effort, OverBudget }
 import ./deadline { Deadline, OutOfTime }
 import ./frontier { Costs, Frontier, Turn, costs }
 import ./meter { Meter, Stopped }
-import ./queue { StateId }
+import ./queue { StateId, finished_structure }
 import ./ramps { Sketch, Sketcher }
 import ./scene { Scene, max_side }
 import ./search { Attempt, Verdict }
 import ./site { Site }
 import ./terrain { Job, PlaneCount }
-import ./tree { Parent, Tree, root }
+import ./tree { Parent, Tree }
 
 // The state that was last expanded in one order. The next is usually a job or two away.
-data Cursor<n> { id: StateId = root, site: Site<n>, sketch: Sketch<n> }
+data Cursor<n> { id: StateId = finished_structure, site: Site<n>, sketch: Sketch<n> }
 
 type Search<n> {
   grid: Grid<n>,
@@ -116,7 +116,7 @@ simd fn Search.run<n>(
 
     // Only the start costs nothing, and only if the robot isn't cut off.
     if turn.cost == 0 {
-      @tree.list_jobs_between(turn.id, root, edit jobs)
+      @tree.list_jobs_between(turn.id, finished_structure, edit jobs)
       return :found(jobs)
     }
 

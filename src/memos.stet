@@ -4,7 +4,7 @@ import ./beam { Beam, Shortlist }
 import ./board { Grid }
 import ./budget { Effort }
 import ./evidence { Bound }
-import ./trial { Ground }
+import ./trial { Draft }
 
 const bucket_bits = 12
 
@@ -97,7 +97,7 @@ pub fn Memos.make_room<n>(edit self) {
 pub inline fn Memos.search<n>(
   edit self,
   grid: Grid<n>,
-  edit ground: Ground<n>,
+  edit draft: Draft<n>,
   question: Question,
 ) -> MemoId {
   var code = u32(question.top)
@@ -106,7 +106,7 @@ pub inline fn Memos.search<n>(
   var id = @buckets[bucket], previous = no_memo
   for _ in 0..max_probes {
     if id == no_memo { break }
-    if @applies(@memos[id], ground, question) {
+    if @applies(@memos[id], draft, question) {
       if previous != no_memo {
         @memos[previous].next = @memos[id].next
         @memos[id].next = replace(edit @buckets[bucket], id)
@@ -119,33 +119,33 @@ pub inline fn Memos.search<n>(
   }
 
   id = MemoId(@memos.size)
-  memo = @search_afresh(grid, edit ground, question, @buckets[bucket])
+  memo = @search_afresh(grid, edit draft, question, @buckets[bucket])
   @memos.push(memo)
   @buckets[bucket] = id
   id
 }
 
-inline fn Memos.applies<n>(self, memo: Memo, ground: Ground<n>, question: Question) -> Bool {
+inline fn Memos.applies<n>(self, memo: Memo, draft: Draft<n>, question: Question) -> Bool {
   memo.question == question
     and @answers[memo.answers.start..memo.answers.end].all(
-      answers => ground.climbable.words[answers.word] & answers.asked == answers.climbable
+      answers => draft.climbable.words[answers.word] & answers.asked == answers.climbable
     )
     and @bounds_of(memo)
-      .all(bound => ground.heights[bound.column] -% bound.low <= bound.high -% bound.low)
+      .all(bound => draft.heights[bound.column] -% bound.low <= bound.high -% bound.low)
 }
 
 fn Memos.search_afresh<n>(
   edit self,
   grid: Grid<n>,
-  edit ground: Ground<n>,
+  edit draft: Draft<n>,
   question: Question,
   next: MemoId,
 ) -> Memo {
-  blocks = @beam.search(grid, edit ground, question.starts, question.top, question.to_beat)
+  blocks = @beam.search(grid, edit draft, question.starts, question.top, question.to_beat)
   evidence = @beam.trial.evidence
   first_answers = u32(@answers.size)
   for word, asked in evidence.asked.words {
-    climbable = ground.climbable.words[word] & asked
+    climbable = draft.climbable.words[word] & asked
     if asked != 0 { @answers.push(Answers { word, asked, climbable }) }
   }
 

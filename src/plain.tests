@@ -38,38 +38,38 @@ fn columns_where(scene: Scene, test: fn(Int) -> Bool) -> List<Int> {
 
 pub data Sketch { blocks: Int, columns: List<Int>, first_blocks: Int?, out_of_reach: Int }
 
-data Ground { heights: List<u8>, is_climbable: List<Bool> }
+data Draft { heights: List<u8>, is_climbable: List<Bool> }
 
-fn ground_of(scene: Scene, heights: [u8]) -> Ground {
-  Ground { heights: copy heights, is_climbable: reachable(scene, heights, scene.supply, 255) }
+fn draft_of(scene: Scene, heights: [u8]) -> Draft {
+  Draft { heights: copy heights, is_climbable: reachable(scene, heights, scene.supply, 255) }
 }
 
 // A path runs from the column that a ramp leads to, down to the ramp's lowest column so far.
 data Partial { path: List<Int>, blocks: Int, base: Int }
 
-data Ramp { partial: Partial, after: Ground }
+data Ramp { partial: Partial, after: Draft }
 
 // Returns the columns that can't be climbed, and have to come down or are on a site that was bare.
-fn wanted(scene: Scene, ground: Ground) -> List<Int> {
+fn wanted(scene: Scene, draft: Draft) -> List<Int> {
   was_bare = scene.start.all(height => height == 0)
   columns_where(scene, column => {
-    not ground.is_climbable[column] and (was_bare or ground.heights[column] > scene.start[column])
+    not draft.is_climbable[column] and (was_bare or draft.heights[column] > scene.start[column])
   })
 }
 
 pub fn sketch(scene: Scene, heights: [u8]) -> Sketch {
-  var ground = ground_of(scene, heights)
-  out_of_reach = wanted(scene, ground).size
+  var draft = draft_of(scene, heights)
+  out_of_reach = wanted(scene, draft).size
   var sum = Sketch { blocks: 0, columns: [], first_blocks: none, out_of_reach }
-  while next_ramp(scene, ground, sum.first_blocks is none) is some(ramp) {
+  while next_ramp(scene, draft, sum.first_blocks is none) is some(ramp) {
     if sum.first_blocks is none { sum.first_blocks = ramp.partial.blocks }
     sum.blocks += ramp.partial.blocks
     for column in ramp.partial.path[1..] { sum.columns.push_unique(column) }
-    ground = ramp.after
+    draft = ramp.after
   }
 
-  for column in wanted(scene, ground) {
-    height = Int(ground.heights[column])
+  for column in wanted(scene, draft) {
+    height = Int(draft.heights[column])
     sum.blocks += height * (height - 1) / 2
   }
 
@@ -77,11 +77,11 @@ pub fn sketch(scene: Scene, heights: [u8]) -> Sketch {
   sum
 }
 
-fn next_ramp(scene: Scene, ground: Ground, is_first: Bool) -> Ramp? {
-  var joined = Set.of(wanted(scene, ground)), pending = wanted(scene, ground)
+fn next_ramp(scene: Scene, draft: Draft, is_first: Bool) -> Ramp? {
+  var joined = Set.of(wanted(scene, draft)), pending = wanted(scene, draft)
   while pending.pop() is some(column) {
     for other in neighbors(scene, column) {
-      if other < 0 or ground.is_climbable[other] or joined.has(other) { continue }
+      if other < 0 or draft.is_climbable[other] or joined.has(other) { continue }
       joined.add(other)
       pending.push(other)
     }
@@ -89,14 +89,14 @@ fn next_ramp(scene: Scene, ground: Ground, is_first: Bool) -> Ramp? {
 
   in_the_way = columns_where(scene, column => {
     joined.has(column)
-      and neighbors(scene, column).any(other => other >= 0 and ground.is_climbable[other])
+      and neighbors(scene, column).any(other => other >= 0 and draft.is_climbable[other])
   })
 
   var best: Ramp? = none
-  for top in Set.of(in_the_way.map(column => ground.heights[column])).keys().sorted() {
+  for top in Set.of(in_the_way.map(column => draft.heights[column])).keys().sorted() {
     if best is not none and not is_first { break }
     var beam = in_the_way
-      .filter(column => ground.heights[column] == top)
+      .filter(column => draft.heights[column] == top)
       .map(goal => Partial { path: [goal], blocks: 0, base: top })
     for level in reverse 0..Int(top) {
       var offers = List<Partial>()
@@ -106,8 +106,8 @@ fn next_ramp(scene: Scene, ground: Ground, is_first: Bool) -> Ramp? {
 
         var has_footing = false
         for column in neighbors(scene, end_of(partial)) {
-          if column < 0 or not ground.is_climbable[column] or partial.path.has(column) { continue }
-          base = min(partial.base, ground.heights[column])
+          if column < 0 or not draft.is_climbable[column] or partial.path.has(column) { continue }
+          base = min(partial.base, draft.heights[column])
           blocks = partial.blocks + level - base
           if base >= level {
             has_footing = true
@@ -116,7 +116,7 @@ fn next_ramp(scene: Scene, ground: Ground, is_first: Bool) -> Ramp? {
           }
         }
 
-        if has_footing and try_ramp(scene, ground, partial) is some(ramp) { best = ramp }
+        if has_footing and try_ramp(scene, draft, partial) is some(ramp) { best = ramp }
       }
 
       offers.sort_by(offer => (offer.blocks, (distance(scene, end_of(offer)) - level).abs()))
@@ -139,11 +139,11 @@ fn distance(scene: Scene, column: Int) -> Int {
     + (column / scene.width - scene.supply / scene.width).abs()
 }
 
-fn try_ramp(scene: Scene, before: Ground, partial: Partial) -> Ramp? {
+fn try_ramp(scene: Scene, before: Draft, partial: Partial) -> Ramp? {
   goal = partial.path[0]
   var heights = copy before.heights
   for down, column in partial.path { heights[column] = u8(Int(before.heights[goal]) - down) }
-  after = ground_of(scene, heights)
+  after = draft_of(scene, heights)
   for column, is_climbable in after.is_climbable {
     if not is_climbable and (column == goal or before.is_climbable[column]) { return none }
   }

@@ -4,6 +4,9 @@
 // States are numbered from 0, in the order that they were found.
 pub type StateId = u32
 
+// Every search begins at this state, so it's the only one with no parent.
+pub const finished_structure: StateId = 0
+
 // Each id is kept as its gap from the one below it, or from 0. A wide gap is written as four bytes,
 // and then `wide_gap`.
 data Stack { cost: Int, top: StateId = 0, gaps: List<u8> = [] }

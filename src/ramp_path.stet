@@ -17,10 +17,10 @@ data Partial { piece: Piece, above: u32? }
 
 // Of two that need as many blocks, the better is as far from the supply point as it has levels to
 // go. So a ramp heads for the supply point, but a long one uses up the far ground first.
-data Entry { blocks: Int, detour: Int, index: u32 }
+data Entry { blocks: Int, misfit: Int, index: u32 }
 
 fn is_better(a: Entry, b: Entry) -> Bool {
-  (a.blocks, a.detour, a.index) < (b.blocks, b.detour, b.index)
+  (a.blocks, a.misfit, a.index) < (b.blocks, b.misfit, b.index)
 }
 
 // Returns one of the goals, and then the pieces of a ramp to it. Only the first way to each piece
@@ -38,7 +38,7 @@ pub fn cheapest<n>(
   var partials = List<Partial>(), open = Heap<Entry>()
   var found_at = List.filled(256, Board<n>.empty())  // for each level
   for column in goals {
-    open.push(Entry { blocks: 0, detour: 0, index: u32(partials.size) }, is_better)
+    open.push(Entry { blocks: 0, misfit: 0, index: u32(partials.size) }, is_better)
     partials.push(Partial { piece: Piece { column, level: heights[column] }, above: none })
   }
 
@@ -75,9 +75,9 @@ pub fn cheapest<n>(
 
       if not fits or passes_through(partials, entry.index, column) { continue }
       found_at[level].add(column)
-      (blocks, detour) =
+      (blocks, misfit) =
         (entry.blocks + level - height, (Int(grid.distances[column]) - level).abs())
-      open.push(Entry { blocks, detour, index: u32(partials.size) }, is_better)
+      open.push(Entry { blocks, misfit, index: u32(partials.size) }, is_better)
       partials.push(Partial { piece: Piece { column, level }, above: entry.index })
     }
   }

@@ -32,12 +32,12 @@ inline fn Paths.add(edit self, column: u16, previous: u16, distance: u16) {
 }
 
 // Searches on until the column is found, and returns how far it is from the nearest goal.
-fn Paths.distance(edit self, site: Site, wanted: u16) -> Int {
+fn Paths.distance(edit self, map: HeightMap, wanted: u16) -> Int {
   while @waypoints[wanted].order == unfound {
     column = @found.get(@done) else panic("the search only gives jobs that the robot can walk to")
-    (height, distance) = (site.heights[column], @waypoints[column].distance + 1)
-    for other in site.neighbors[column] {
-      if (@waypoints[other].order == unfound) & can_step(height, site.heights[other]) {
+    (height, distance) = (map.heights[column], @waypoints[column].distance + 1)
+    for other in map.neighbors[column] {
+      if (@waypoints[other].order == unfound) & can_step(height, map.heights[other]) {
         @add(other, column, distance)
       }
     }
@@ -68,12 +68,12 @@ inline fn Paths.was_found_before(self, column: u16, order: u16) -> Bool {
     or (waypoint.order != unfound and @waypoints[waypoint.previous].order < order)
 }
 
-data Site { neighbors: List<Neighbors>, heights: List<u8> }
+data HeightMap { neighbors: List<Neighbors>, heights: List<u8> }
 
 inline fn can_step(from: u8, to: u8) -> Bool { (Int(to) - from).abs() <= 1 }
 
-type Robot {
-  site: Site,
+type Walker {
+  map: HeightMap,
   supply: u16,
   at: u16,
   is_loaded: Bool = false,
@@ -83,12 +83,12 @@ type Robot {
   steps: List<Step> = [],
 }
 
-fn Robot.new(scene: Scene) -> Robot {
+fn Walker.new(scene: Scene) -> Walker {
   supply = u16(scene.supply)
   var from_supply = Paths.new(scene)
   from_supply.restart([supply])
-  Robot {
-    site: Site { neighbors: scene.neighbors(), heights: scene.start },
+  Walker {
+    map: HeightMap { neighbors: scene.neighbors(), heights: scene.start },
     supply,
     at: supply,
     from_supply,
@@ -99,69 +99,69 @@ fn Robot.new(scene: Scene) -> Robot {
 // The robot visits the supply point only when its load is wrong for the next job, so a block that
 // it has just removed goes straight to the next placement.
 pub fn steps_for(scene: Scene, jobs: [Job]) -> List<Step> {
-  var robot = Robot.new(scene)
+  var walker = Walker.new(scene)
   for job in jobs {
-    robot.set_load(job.work is :place)
-    robot.walk_to(job)
-    robot.work(job)
+    walker.set_load(job.work is :place)
+    walker.walk_to(job)
+    walker.work(job)
   }
 
-  robot.set_load(false)
-  robot.walk_home()
-  robot.steps
+  walker.set_load(false)
+  walker.walk_home()
+  walker.steps
 }
 
-fn Robot.set_load(edit self, is_loaded: Bool) {
+fn Walker.set_load(edit self, is_loaded: Bool) {
   if @is_loaded == is_loaded { return }
   @walk_home()
   @steps.push(if is_loaded { :fetch } else { :give_back })
   @is_loaded = is_loaded
 }
 
-fn Robot.work(edit self, job: Job) {
+fn Walker.work(edit self, job: Job) {
   column = u16(job.column)
-  before = @site.heights[column]
+  before = @map.heights[column]
   after = if job.work is :place { before + 1 } else { before - 1 }
-  for other in @site.neighbors[column] {
-    height = @site.heights[other]
+  for other in @map.neighbors[column] {
+    height = @map.heights[other]
     if can_step(before, height) != can_step(after, height) {
       @from_supply.note_change(column, other)
     }
   }
 
-  @site.heights[column] = after
+  @map.heights[column] = after
   @steps.push(if job.work is :place { :place(column) } else { :remove(column) })
   @is_loaded = job.work is :remove
 }
 
-fn Robot.walk_home(edit self) {
-  follow(edit @from_supply, @site, @at, edit @steps)
+fn Walker.walk_home(edit self) {
+  follow(edit @from_supply, @map, @at, edit @steps)
   @at = @supply
 }
 
 // Walks to the nearest column that the job can be done from.
-fn Robot.walk_to(edit self, job: Job) {
-  level = Int(@site.heights[job.column]) - Int(job.work is :remove)
+fn Walker.walk_to(edit self, job: Job) {
+  level = Int(@map.heights[job.column]) - Int(job.work is :remove)
   @stands.clear()
-  for other in @site.neighbors[job.column] {
-    if other != job.column and @site.heights[other] == level { @stands.push(other) }
+  for other in @map.neighbors[job.column] {
+    if other != job.column and @map.heights[other] == level { @stands.push(other) }
   }
 
   if @at == @supply {
     @walk_out()
   } else {
     @from_stands.restart(@stands)
-    follow(edit @from_stands, @site, @at, edit @steps)
+    follow(edit @from_stands, @map, @at, edit @steps)
     if @steps.last() is some(:walk(stand)) { @at = stand }
   }
 }
 
 // Of the shortest walks, a search from the stands would find the one that takes the earliest stand
 // and then the earliest neighbor each time. So the same walk can be traced back with no search.
-fn Robot.walk_out(edit self) {
+fn Walker.walk_out(edit self) {
   var length = Int.max_value()
   for stand in @stands {
-    distance = @from_supply.distance(@site, stand)
+    distance = @from_supply.distance(@map, stand)
     if distance < length { (length, @at) = (distance, stand) }
   }
 
@@ -170,14 +170,14 @@ fn Robot.walk_out(edit self) {
   var column = @at
   for distance, edit step in reverse @steps[start..] {
     step = :walk(column)
-    column = step_back(@from_supply, @site, column, distance)
+    column = step_back(@from_supply, @map, column, distance)
   }
 }
 
-inline fn step_back(paths: Paths, site: Site, column: u16, distance: Int) -> u16 {
-  for other in site.neighbors[column] {
+inline fn step_back(paths: Paths, map: HeightMap, column: u16, distance: Int) -> u16 {
+  for other in map.neighbors[column] {
     if paths.waypoints[other].distance == distance
-        and can_step(site.heights[column], site.heights[other]) {
+        and can_step(map.heights[column], map.heights[other]) {
       return other
     }
   }
@@ -186,9 +186,9 @@ inline fn step_back(paths: Paths, site: Site, column: u16, distance: Int) -> u16
 }
 
 // Walks to the nearest of the goals.
-fn follow(edit paths: Paths, site: Site, start: u16, edit steps: List<Step>) {
+fn follow(edit paths: Paths, map: HeightMap, start: u16, edit steps: List<Step>) {
   var column = start
-  for _ in 0..paths.distance(site, start) {
+  for _ in 0..paths.distance(map, start) {
     column = paths.waypoints[column].previous
     steps.push(:walk(column))
   }

@@ -17,11 +17,11 @@ test "a removed block is placed again without a trip to the supply point" {
 }
 
 test "a walk goes around a column that's too high" {
-  var robot = Robot.new(Scene.parse(". 3 S\n1 1 1"))
-  robot.site.heights = [0, 3, 0, 1, 1, 1]
-  robot.at = 0
-  robot.walk_home()
-  expect robot.steps == [:walk(3), :walk(4), :walk(5), :walk(2)]
+  var walker = Walker.new(Scene.parse(". 3 S\n1 1 1"))
+  walker.map.heights = [0, 3, 0, 1, 1, 1]
+  walker.at = 0
+  walker.walk_home()
+  expect walker.steps == [:walk(3), :walk(4), :walk(5), :walk(2)]
 }
 
 type TestSide = Int where 2 <= it <= 7

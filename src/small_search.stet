@@ -9,7 +9,7 @@ import ./frontier { Frontier, Turn, costs }
 import ./keys { Packer }
 import ./lookahead { Lookahead, Ready }
 import ./meter { Meter, Stopped }
-import ./queue { StateId }
+import ./queue { StateId, finished_structure }
 import ./ramps { Sketch, Sketcher }
 import ./scene { Scene }
 import ./search { Attempt, Verdict }
@@ -17,8 +17,6 @@ import ./site { Site }
 import ./store { Store }
 import ./terrain { Job, PlaneCount }
 import ./word_site { Shape }
-
-const finished_structure: StateId = 0
 
 type Search<k> {
   layout: Layout<k>,

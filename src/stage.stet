@@ -3,10 +3,10 @@ import ./beam { Shortlist, beam_width, no_entry, no_limit, start_blocks }
 import ./board { Board, Grid }
 import ./budget { Effort }
 import ./envelope { Envelope }
-import ./limits { Limits }
+import ./height_limits { HeightLimits }
 import ./memos { Memo, MemoId, Memos, Question }
 import ./terrain { PlaneCount }
-import ./trial { Ground }
+import ./trial { Draft }
 
 pub type Stage<n> {
   pub readonly envelope: Envelope<n>,
@@ -30,13 +30,13 @@ pub fn Stage.blank<n>(plane_count: PlaneCount) -> Stage<n> {
 }
 
 // What it takes to work a stage out afresh.
-pub type Chooser<n> { ground: Ground<n>, memos: Memos<n>, limits: Limits<n> }
+pub type Chooser<n> { draft: Draft<n>, memos: Memos<n>, limits: HeightLimits<n> }
 
 pub fn Chooser.new<n>() -> Chooser<n> {
   Chooser {
-    ground: Ground { heights: List.filled(64 * n, u8(0)), climbable: Board<n>.empty() },
+    draft: Draft { heights: List.filled(64 * n, u8(0)), climbable: Board<n>.empty() },
     memos: Memos<n>.new(),
-    limits: Limits<n>.new(),
+    limits: HeightLimits<n>.new(),
   }
 }
 
@@ -52,8 +52,8 @@ pub simd fn Chooser.choose<n>(
   edit stage: Stage<n>,
 ) {
   @memos.make_room()
-  unpack(planes, edit @ground.heights)
-  (@ground.climbable, @limits) = (climbable, Limits.new())
+  unpack(planes, edit @draft.heights)
+  (@draft.climbable, @limits) = (climbable, HeightLimits.new())
   wanted = grid.wanted(planes).without(climbable)
   best = @best_ramp(grid, planes, wanted, is_first)
   stage.envelope.set(climbable, @limits, planes)
@@ -62,7 +62,7 @@ pub simd fn Chooser.choose<n>(
     stage.set_ramp(climbable, @memos, @memos.get(id))
   } else {
     wanted.each(column => {
-      height = Int(@ground.heights[column])
+      height = Int(@draft.heights[column])
       stage.blocks += height * (height - 1) / 2
     })
   }
@@ -91,11 +91,11 @@ inline fn Chooser.best_ramp<n>(
   is_first: Bool,
 ) -> MemoId? {
   // A rock or a standing house is in the way only if it may lead to a column that's wanted.
-  var in_the_way = grid.around(@ground.climbable)
-    .within(grid.joined_to(wanted, grid.columns.without(@ground.climbable)))
+  var in_the_way = grid.around(@draft.climbable)
+    .within(grid.joined_to(wanted, grid.columns.without(@draft.climbable)))
   var best: MemoId? = none
   var to_beat = no_limit
-  room = @ground.climbable.count()
+  room = @draft.climbable.count()
   while not in_the_way.is_empty() and (best is none or (is_first and to_beat > 1)) {
     (goals, top) = lowest(in_the_way, planes)
 
@@ -147,9 +147,9 @@ inline fn Chooser.cheapest_ramp<n>(
   top: u8,
   to_beat: u16,
 ) -> MemoId? {
-  var beside = grid.around(goals).within(@ground.climbable)
+  var beside = grid.around(goals).within(@draft.climbable)
   beside.remove(grid.supply)
-  starts = beam.best_starts(grid, @ground.heights, goals, beside, top)
+  starts = beam.best_starts(grid, @draft.heights, goals, beside, top)
 
   // Nothing beats a ramp of one block, so those are asked about singly, which shares more memos.
   var followed = 0
@@ -171,7 +171,7 @@ inline fn Chooser.cheapest_ramp<n>(
 }
 
 inline fn Chooser.ask<n>(edit self, grid: Grid<n>, question: Question, to_beat: u16) -> MemoId? {
-  id = @memos.search(grid, edit @ground, question)
+  id = @memos.search(grid, edit @draft, question)
   @limits.limit_all(@memos.bounds_of(@memos.get(id)))
   if @memos.get(id).blocks < min(question.to_beat, to_beat) { id } else { none }
 }
@@ -206,7 +206,7 @@ inline fn Chooser.rely_on_starts<n>(
     if k == beam_width - 1 {
       others = capped
       others.each(other => {
-        if @ground.heights[other] == height {
+        if @draft.heights[other] == height {
           capped.remove(other)
           @limits.limit(other, 0, u8(height))
         }

@@ -2,14 +2,11 @@
 // to it from its parent, so it takes four bytes on any site, and a slot in the table.
 import ./deadline { carry_on }
 import ./families { Families }
-import ./queue { StateId }
+import ./queue { StateId, finished_structure }
 import ./scene { max_side }
 import ./site { Robot }
 import ./table { Table, mix }
 import ./terrain { Job }
-
-// The first state, which is the only one with no job.
-pub const root: StateId = 0
 
 // Each half is a column and one more bit.
 data Link { job: u16, robot: u16 }
@@ -53,7 +50,7 @@ type Lineage {
   claim @families.parent_of.size == @links.size
   claim every id in 1..@links.size { @families.parent_of[id] < id }
 
-// How much higher a column is in a state than at the root.
+// How much higher a column is in a state than in the finished structure.
 spec fn rise(links: [Link], parents: [StateId], id: Int, column: Int) -> Int {
   decreases max(id, 0)
 
@@ -89,10 +86,10 @@ inline fn Lineage.state_hash(self, id: StateId) -> u64 {
   @links[id].state_hash(@parent_hashes[@families.family(id)])
 }
 
-type Side = a | b
+type Branch = a | b
 
 // Takes one of two states a step toward their last common ancestor, and returns which, and its job.
-inline fn Lineage.step_up(self, edit a: StateId, edit b: StateId) -> (Side, Job) {
+inline fn Lineage.step_up(self, edit a: StateId, edit b: StateId) -> (Branch, Job) {
   proved require a != b
   claim every column: Int {
     @rise(old a, column)
@@ -148,8 +145,8 @@ fn Lineage.is_result(self, id: StateId, parent: Parent, link: Link, edit tally: 
       }
     }
 
-    (side, job) = @step_up(edit a, edit b)
-    tally.add(if side is :a { job } else { job.undone() })
+    (branch, job) = @step_up(edit a, edit b)
+    tally.add(if branch is :a { job } else { job.undone() })
   }
 
   if tally.differing == 0 { return true }
@@ -184,14 +181,15 @@ pub spec fn Tree.extends(self, earlier: Tree) -> Bool {
 }
 
 pub fn Tree.new(column_count: Size, robot: Robot, expected_size: Size) -> Tree {
-  claim result.size() == 1 and result.has_robot(root, robot)
+  claim result.size() == 1 and result.has_robot(finished_structure, robot)
 
   var tree = Tree {
     ids: Table.new(expected_size),
     tally: Tally { rises: List.filled(column_count, 0) },
   }
 
-  // The root's job only gives it a hash. It needs a family of its own, so it names no real parent.
+  // The finished structure's job only gives it a hash. It needs a family of its own, so it names no
+  // real parent.
   _ = tree.add(Parent { id: StateId.max_value(), hash: 0 }, Job { work: :place, column: 0 }, robot)
   tree
 }
@@ -223,7 +221,7 @@ pub inline fn Tree.add<E>(
   claim if (old self).size() > 0 {
     @has_result(parent.id, job, robot)
   } else {
-    (fails or result) and @has_robot(root, robot)
+    (fails or result) and @has_robot(finished_structure, robot)
   }
 
   link = Link.new(job, robot)
@@ -257,8 +255,8 @@ pub inline fn Tree.list_jobs_between(edit self, from: StateId, to: StateId, edit
       @lineage.rise(b, column) + change_by(@descent, column) == @lineage.rise(to, column)
     }
 
-    (side, job) = @lineage.step_up(edit a, edit b)
-    if side is :a { jobs.push(job.undone()) } else { @descent.push(job) }
+    (branch, job) = @lineage.step_up(edit a, edit b)
+    if branch is :a { jobs.push(job.undone()) } else { @descent.push(job) }
   }
 
   while @descent.pop() is some(job) {

@@ -17,7 +17,7 @@ test "it holds each state once, and finds the jobs between any two" (
     expected.push_unique((heights, robot))
   }
 
-  var heights = [0, 0, 0], at = root, jobs = List<Job>()
+  var heights = [0, 0, 0], at = finished_structure, jobs = List<Job>()
   for id, state in reverse expected {
     tree.list_jobs_between(at, u32(id), edit jobs)
     for job in jobs { heights[job.column] += job.work.change }
@@ -30,11 +30,11 @@ test "two terrains with the same hash are still told apart" {
   robot = Robot { column: 4095, is_loaded: true }
   (first, second) = (Job { work: :place, column: 1 }, Job { work: :place, column: 4095 })
   var tree = Tree.new(4096, robot, 1000)
-  parent = tree.as_parent(root)
+  parent = tree.as_parent(finished_structure)
   expect tree.add(parent, first, robot)
 
   forged = Parent {
-    id: root,
+    id: finished_structure,
     hash: terrain_hash(terrain_hash(parent.hash, first), second.undone()),
   }
 

@@ -5,7 +5,7 @@ import ./board { Board, Grid }
 import ./evidence { Evidence, any_height }
 
 // The site as a sketch has left it so far.
-pub data Ground<n> { heights: List<u8>, climbable: Board<n> }
+pub data Draft<n> { heights: List<u8>, climbable: Board<n> }
 
 // The lists are kept between trials to save allocating them.
 pub type Trial<n> {
@@ -15,7 +15,7 @@ pub type Trial<n> {
   on_ramp: Board<n> = Board<n>.empty(),
   old_heights: List<u8> = [],  // of the ramp's columns
   pending: List<u16> = [],
-  detours: List<u16> = [],
+  sidesteps: List<u16> = [],
   drops: List<u16> = [],
   next_on_way: List<u16>,
 
@@ -32,48 +32,48 @@ pub fn Trial.new<n>() -> Trial<n> {
 }
 
 // The ramp's columns are given from the top down, and lead to a column that's `top` high. The
-// ground is left as it was.
+// draft is left as it was.
 pub fn Trial.passes<n>(
   edit self,
   grid: Grid<n>,
-  edit ground: Ground<n>,
+  edit draft: Draft<n>,
   ramp: [u16],
   top: Int,
 ) -> Bool {
   @old_heights.clear()
   for i, column in ramp {
-    @old_heights.push(replace(edit ground.heights[column], u8(top - 1 - i)))
+    @old_heights.push(replace(edit draft.heights[column], u8(top - 1 - i)))
     @on_ramp.add(column)
   }
 
-  passed = @keeps_every_way(grid, ground, ramp)
+  passed = @keeps_every_way(grid, draft, ramp)
   for i, column in ramp {
-    ground.heights[column] = @old_heights[i]
+    draft.heights[column] = @old_heights[i]
     @on_ramp.remove(column)
   }
 
   passed
 }
 
-// The ramp's own heights don't depend on the ground.
+// The ramp's own heights don't depend on the draft.
 inline fn Trial.rely_on<n>(edit self, column: u16, low: u8, high: u8) {
   if not @on_ramp.has(column) { @evidence.limit(column, low, high) }
 }
 
-fn Trial.keeps_every_way<n>(edit self, grid: Grid<n>, ground: Ground<n>, ramp: [u16]) -> Bool {
-  if not @has_way_to(grid, ground.heights, ground.climbable, ramp[ramp.size - 1]) { return false }
-  climbable = @climb_from(grid, ground, ramp)
+fn Trial.keeps_every_way<n>(edit self, grid: Grid<n>, draft: Draft<n>, ramp: [u16]) -> Bool {
+  if not @has_way_to(grid, draft.heights, draft.climbable, ramp[ramp.size - 1]) { return false }
+  climbable = @climb_from(grid, draft, ramp)
 
   // A way that crossed the ramp can now come up it, unless the ramp is lower than what was there.
   for i, column in ramp {
-    (was, height) = (@old_heights[i], ground.heights[column])
+    (was, height) = (@old_heights[i], draft.heights[column])
     @evidence.limit(column, if was > height { was } else { 0 }, max(was, height))
     if was <= height { continue }
     for other in grid.neighbors[column] {
-      beside = ground.heights[other]
+      beside = draft.heights[other]
       @rely_on(other, beside, beside)
       is_stranded = Int(height) + 1 < beside <= Int(was) + 1
-      if is_stranded and not @has_way_to(grid, ground.heights, climbable, other) { return false }
+      if is_stranded and not @has_way_to(grid, draft.heights, climbable, other) { return false }
     }
   }
 
@@ -81,8 +81,8 @@ fn Trial.keeps_every_way<n>(edit self, grid: Grid<n>, ground: Ground<n>, ramp: [
 }
 
 // Returns what can be climbed once the ramp can.
-fn Trial.climb_from<n>(edit self, grid: Grid<n>, ground: Ground<n>, ramp: [u16]) -> Board<n> {
-  var climbable = ground.climbable
+fn Trial.climb_from<n>(edit self, grid: Grid<n>, draft: Draft<n>, ramp: [u16]) -> Board<n> {
+  var climbable = draft.climbable
   @gained.clear()
   @pending.clear()
   @pending.extend(ramp)
@@ -90,9 +90,9 @@ fn Trial.climb_from<n>(edit self, grid: Grid<n>, ground: Ground<n>, ramp: [u16])
     for other in grid.neighbors[column] {
       @evidence.ask(other)
       if climbable.has(other) { continue }
-      height = ground.heights[other]
+      height = draft.heights[other]
       @evidence.limit(other, height, height)
-      if height <= Int(ground.heights[column]) + 1 {
+      if height <= Int(draft.heights[column]) + 1 {
         climbable.add(other)
         @gained.push(other)
         @pending.push(other)
@@ -104,7 +104,7 @@ fn Trial.climb_from<n>(edit self, grid: Grid<n>, ground: Ground<n>, ramp: [u16])
 }
 
 // Searches backward from a column, for a way up from the supply point through the allowed columns.
-// It goes straight for the supply point, and takes detours only when that leads nowhere. It goes
+// It goes straight for the supply point, and steps aside only when that leads nowhere. It goes
 // over higher columns last of all, since those are the likeliest to change.
 fn Trial.has_way_to<n>(
   edit self,
@@ -116,7 +116,7 @@ fn Trial.has_way_to<n>(
   var unvisited = allowed
   unvisited.remove(end)
   @pending.clear()
-  @detours.clear()
+  @sidesteps.clear()
   @drops.clear()
   @pending.push(end)
   while @pending.pop() is some(column) {
@@ -136,11 +136,11 @@ fn Trial.has_way_to<n>(
           and grid.distances[other] < grid.distances[column] {
         @pending.push(other)
       } else {
-        @detours.push(other)
+        @sidesteps.push(other)
       }
     }
 
-    if @pending.is_empty() { swap(edit @pending, edit @detours) }
+    if @pending.is_empty() { swap(edit @pending, edit @sidesteps) }
     if @pending.is_empty() { swap(edit @pending, edit @drops) }
   }
 

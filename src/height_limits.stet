@@ -7,23 +7,23 @@ import ./scene { Column }
 // The bytes for one word of a board.
 pub type Row = [u8; 64]
 
-pub type Limits<n> { pub readonly low: [Row; n], pub readonly high: [Row; n] }
+pub type HeightLimits<n> { pub readonly low: [Row; n], pub readonly high: [Row; n] }
 
-pub inline fn Limits.new<n>() -> Limits<n> {
-  Limits { low: [[u8(0); 64]; n], high: [[any_height; 64]; n] }
+pub inline fn HeightLimits.new<n>() -> HeightLimits<n> {
+  HeightLimits { low: [[u8(0); 64]; n], high: [[any_height; 64]; n] }
 }
 
-pub inline fn Limits.limit<n>(edit self, column: Column, low: u8, high: u8) {
+pub inline fn HeightLimits.limit<n>(edit self, column: Column, low: u8, high: u8) {
   (i, k) = (column / 64, column % 64)
   (@low[i][k], @high[i][k]) = (max(@low[i][k], low), min(@high[i][k], high))
 }
 
-pub inline fn Limits.limit_all<n>(edit self, bounds: [Bound]) {
+pub inline fn HeightLimits.limit_all<n>(edit self, bounds: [Bound]) {
   for bound in bounds { @limit(bound.column, bound.low, bound.high) }
 }
 
 // Gives many columns the same upper limit.
-pub inline fn Limits.cap<n>(edit self, columns: Board<n>, high: u8) {
+pub inline fn HeightLimits.cap<n>(edit self, columns: Board<n>, high: u8) {
   columns.each_word((i, word) => {
     edit highs = @high[i]
     for k in 0..64 {
