@@ -1,8 +1,6 @@
 import ./budget { unlimited }
-import ./helpers { random_scene, taken_down }
-import ./plan { Plan }
+import ./helpers { hopeless_yard, is_checked_way, random_scene, scattered_towers, taken_down }
 import ./planner
-import ./route
 
 // It stops a search at its first state.
 const no_budget = Budget.of(0)
@@ -12,14 +10,8 @@ fn outcome_of(scene: Scene, budget: Budget) -> Outcome {
   find_jobs(scene, 1, Deadline.after(60), edit meter, budget)
 }
 
-fn is_checked_way(scene: Scene, outcome: Outcome?) -> Bool {
-  :found(jobs) = outcome?.verdict else return false
-  _ = Plan.checked(scene, route.steps_for(scene, jobs))
-  true
-}
-
 test "the search's plan stands if it's within the budget, and otherwise a takedown's does" {
-  scene = random_scene(0, 9, 9, 7, 25)
+  scene = scattered_towers()
   (quick, rough) = (outcome_of(scene, Budget.of(at_once)), outcome_of(scene, no_budget))
   expect quick == search.find_jobs(scene, 1, 60) and rough != quick
   expect is_checked_way(scene, rough)
@@ -28,7 +20,7 @@ test "the search's plan stands if it's within the budget, and otherwise a takedo
 
 test "with no rougher plan, the answer is the whole search's" {
   set_time_limit(120s)
-  scene = Scene.parse(each("S . .\n. 3 4", "S . . .\n. . 9 9", "3 S . . . . . . . . ."))
+  scene = each(Scene.parse("S . .\n. 3 4"), hopeless_yard(), Scene.parse("3 S . . . . . . . . ."))
   expect outcome_of(scene, no_budget) == search.find_jobs(scene, 1, 60)
 }
 

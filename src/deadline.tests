@@ -1,7 +1,9 @@
 import ./anyhow
 import ./budget { Budget, Effort }
 import ./detour
-import ./helpers { changing, dead_end_stairs, random_scene, walled_in }
+import ./helpers {
+  changing, crowded_yard, dead_end_stairs, hopeless_yard, large_hopeless_yard, scattered_towers,
+}
 import ./meter { Meter }
 import ./model
 import ./scene { Scene }
@@ -87,7 +89,7 @@ fn interrupted_all_through(scene: Scene, memory: Megabytes, mode: Mode = :usual)
 
 test "a search either runs out of time or finds the same plan" {
   set_time_limit(120s)
-  scene = each(Scene.parse("S . .\n2 3 6\n5 2 ."), random_scene(0, 9, 9, 7, 25))
+  scene = each(crowded_yard(), scattered_towers())
   expect interrupted_all_through(scene, 16).verdict is :found(_)
 }
 
@@ -108,8 +110,7 @@ test "from a start, time that runs out in one try doesn't let another give the a
 
 test "a scene isn't refused when time runs out, however near the end" {
   set_time_limit(120s)
-  yard = Scene.parse("S . . .\n. . 9 9")
-  scene = each(yard, walled_in(yard, 11, 9, 62))
+  scene = each(hopeless_yard(), large_hopeless_yard())
   expect interrupted_all_through(scene, 16).verdict is :impossible
 }
 
@@ -127,7 +128,7 @@ test "memory or height is blamed only if it runs out first" {
 }
 
 test "time can run out within a large site's first sketch" {
-  (outcome, _) = search_slowly(random_scene(0, 9, 9, 7, 25), 16, 1)
+  (outcome, _) = search_slowly(scattered_towers(), 16, 1)
   expect outcome == Outcome { verdict: :out_of_time, state_count: 0 }
 }
 
@@ -136,7 +137,7 @@ const small_budget = Mode.rough(Budget.of(100_000))
 
 test "the clock doesn't choose between the search's plan and a rougher one" {
   set_time_limit(120s)
-  scene = random_scene(0, 9, 9, 7, 25)
+  scene = scattered_towers()
   own = interrupted_all_through(scene, 16, at_once)
   rough = interrupted_all_through(scene, 16, small_budget)
   expect own.verdict is :found(_) and rough.verdict is :found(_) and rough != own
@@ -144,13 +145,16 @@ test "the clock doesn't choose between the search's plan and a rougher one" {
 
 test "with no rougher plan, the whole search has only the time that's left" {
   set_time_limit(120s)
-  scene = Scene.parse(each("S . .\n2 3 6\n5 2 .", "S . . .\n. . 9 9"))
+  scene = each(crowded_yard(), hopeless_yard())
   expect interrupted_all_through(scene, 16, small_budget) == search.find_jobs(scene, 16, 1)
 }
 
+// Its search fills 1 MB, but a takedown has a way, and so does one of its views.
+fn memory_filler() -> Scene { Scene.parse(". 12 . 1\n1 2 . .\nS . 10 .\n. 7 . 2") }
+
 test "if time runs out during a takedown, memory that ran out before it is still blamed" {
   set_time_limit(120s)
-  scene = Scene.parse(". 12 . 1\n1 2 . .\nS . 10 .\n. 7 . 2")
+  scene = memory_filler()
   (full, look_count) = search_slowly(scene, 1, 86_400, :as_drawn)
   expect full.verdict is :out_of_memory
   expect search_slowly(scene, 1, look_count - 1, at_once).0.verdict is :out_of_time
@@ -160,23 +164,21 @@ test "if time runs out during a takedown, memory that ran out before it is still
 
 test "the clock doesn't choose between the drawing's plan and a view's" {
   set_time_limit(120s)
-  scene = each(
-    random_scene(0, 9, 9, 7, 25),
-    changing("S . . .\n4 . . 3\n. 5 1 .", "S . . .\n. . . .\n. . . 1"),
-  )
+  scene =
+    each(scattered_towers(), changing("S . . .\n4 . . 3\n. 5 1 .", "S . . .\n. . . .\n. . . 1"))
   turned = interrupted_all_through(scene, 16, :pausing(0))
   expect turned.verdict is :found(_) and turned != search.find_jobs(scene, 16, 1)
 }
 
 test "after a detour that finds no way, the search has only the time that's left" {
   set_time_limit(120s)
-  scene = Scene.parse("S . . .\n. . 9 9")
+  scene = hopeless_yard()
   expect interrupted_all_through(scene, 16, :pausing(100_000)).verdict is :impossible
 }
 
 test "if time runs out during a detour, memory that ran out before it is still blamed" {
   set_time_limit(120s)
-  scene = Scene.parse(". 12 . 1\n1 2 . .\nS . 10 .\n. 7 . 2")
+  scene = memory_filler()
   (full, look_count) = search_slowly(scene, 1, 86_400, :as_drawn)
   expect full.verdict is :out_of_memory
   expect search_slowly(scene, 1, look_count - 1).0.verdict is :out_of_time

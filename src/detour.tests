@@ -1,6 +1,4 @@
-import ./helpers { changing, random_scene, walled_in }
-import ./plan { Plan }
-import ./route
+import ./helpers { changing, hopeless_yard, is_checked_way, large_hopeless_yard, scattered_towers }
 
 fn pausing(
   scene: Scene,
@@ -9,12 +7,6 @@ fn pausing(
   may_be_rough: Bool = false,
 ) -> Outcome {
   find_jobs(scene, memory, Deadline.after(60), may_be_rough, after)
-}
-
-fn is_checked_way(scene: Scene, outcome: Outcome) -> Bool {
-  :found(jobs) = outcome.verdict else return false
-  _ = Plan.checked(scene, route.steps_for(scene, jobs))
-  true
 }
 
 // Its search loses its way, and its mirror image's doesn't.
@@ -29,8 +21,7 @@ test "a view's way ends a search that's lost, long before it fills its memory" {
 
 test "a search goes on from where it paused, if no view has a way" {
   set_time_limit(120s)
-  yard = Scene.parse("S . . .\n. . 9 9")
-  scene = each(yard, walled_in(yard, 11, 9, 62), changing("S 2 1", "S 1 1"))
+  scene = each(hopeless_yard(), large_hopeless_yard(), changing("S 2 1", "S 1 1"))
   unpaused = pausing(scene, Int.max_value())
   expect unpaused.verdict is :impossible and pausing(scene, each(0, 100_000)) == unpaused
 }
@@ -42,7 +33,7 @@ test "a scene isn't refused because it can't be built without its bare ground" {
 }
 
 test "an answer that comes before the pause is the drawing's own" {
-  scene = random_scene(0, 9, 9, 7, 25)
+  scene = scattered_towers()
   expect pausing(scene, patience(scene, false)) == pausing(scene, Int.max_value())
   expect pausing(scene, 0) != pausing(scene, Int.max_value())
 }

@@ -3,7 +3,10 @@ import ./board { Board }
 import ./deadline { Deadline }
 import ./meter { Meter }
 import ./model
+import ./plan { Plan }
+import ./route
 import ./scene { Scene }
+import ./search { Outcome }
 import ./takedown
 import ./terrain { Job, PlaneCount }
 import ./word_site { Planes }
@@ -60,18 +63,6 @@ pub fn among_rocks(yard: Scene, width: Int, rows: Int, corner: Int) -> Scene {
   Scene { ..walled_in(yard, width, rows, corner), start }
 }
 
-// Copies a scene into the corner of a larger site, whose other columns are bare.
-pub fn on_open_ground(yard: Scene, side: Int) -> Scene {
-  var scene =
-    model.flat_scene(side, side, yard.supply / yard.width * side + yard.supply % yard.width)
-  for column, height in yard.target {
-    moved = column / yard.width * side + column % yard.width
-    (scene.start[moved], scene.target[moved]) = (yard.start[column], height)
-  }
-
-  scene
-}
-
 // Returns a scene in each of its four quarter turns, and the mirror image of each.
 pub fn every_way_round(scene: Scene) -> List<Scene> {
   var ways = List<Scene>(), way = scene
@@ -90,6 +81,11 @@ pub fn with_bare_ground(scene: Scene, left: Int, above: Int, right: Int, below: 
   redrawn(scene, width, rows, (x, y) => (left + x, above + y))
 }
 
+// Adds just enough on the right and below to make a square site.
+pub fn on_open_ground(yard: Scene, side: Int) -> Scene {
+  with_bare_ground(yard, 0, 0, side - yard.width, side - yard.rows)
+}
+
 // Moves each column to another x,y on a bare site.
 fn redrawn(scene: Scene, width: Int, rows: Int, move: fn(Int, Int) -> (Int, Int)) -> Scene {
   var start = List.filled(width * rows, u8(0)), target = start, supply = 0
@@ -101,6 +97,20 @@ fn redrawn(scene: Scene, width: Int, rows: Int, move: fn(Int, Int) -> (Int, Int)
 
   Scene { width, rows, supply, start, target }
 }
+
+// A large site that's quick to plan, though it needs ramps from its first state on. Its search, its
+// takedown and its first view each find a different way, so a test can tell which one answered.
+pub fn scattered_towers() -> Scene { random_scene(0, 9, 9, 7, 25) }
+
+// A small site whose plan takes thousands of states, so its search gets as far as working ahead.
+pub fn crowded_yard() -> Scene { Scene.parse("S . .\n2 3 6\n5 2 .") }
+
+// It has no room for a ramp to its towers, in any view. Refusing it takes over 1,500 states, which
+// is enough to interrupt a search in many places, and few enough to compare with the model.
+pub fn hopeless_yard() -> Scene { Scene.parse("S . . .\n. . 9 9") }
+
+// The same states on a large site, where the yard crosses from one word of a board to the next.
+pub fn large_hopeless_yard() -> Scene { walled_in(hopeless_yard(), 11, 9, 62) }
 
 // Stairs that wind up from a height of 4, and end in three columns that are `top` high. The robot
 // can get onto them only by cutting itself off, and then has nowhere to put a block. So it gets to
@@ -135,6 +145,12 @@ pub fn dead_end_stairs(top: u8, width: Int, rows: Int) -> Scene {
 pub fn taken_down(scene: Scene, max_jobs: Size = 100_000) -> List<Job>? {
   var meter = Meter.unlimited()
   takedown.jobs_for(scene, max_jobs, Deadline.after(60), edit meter)
+}
+
+pub fn is_checked_way(scene: Scene, outcome: Outcome?) -> Bool {
+  :found(jobs) = outcome?.verdict else return false
+  _ = Plan.checked(scene, route.steps_for(scene, jobs))
+  true
 }
 
 pub fn drawing_of(scene: Scene) -> Text {

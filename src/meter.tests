@@ -1,6 +1,6 @@
 import ./deadline { Deadline }
 import ./from_start
-import ./helpers { changing, on_open_ground, random_scene }
+import ./helpers { changing, crowded_yard, on_open_ground, scattered_towers }
 import ./scene { Scene }
 import ./search { Outcome }
 
@@ -28,11 +28,7 @@ fn within_limit(scene: Scene, limit: Effort) -> Outcome? {
 
 test "a limit either stops a search or a takedown, or changes nothing" {
   set_time_limit(120s)
-  scene = each(
-    Scene.parse("S . .\n2 3 6\n5 2 ."),
-    random_scene(0, 9, 9, 7, 25),
-    on_open_ground(changing("S . 6", "S 2 ."), 20),
-  )
+  scene = each(crowded_yard(), scattered_towers(), on_open_ground(changing("S . 6", "S 2 ."), 20))
   var limit = 1
   while within_limit(scene, limit) is none { limit *= 4 }
   expect limit > 1 and within_limit(scene, limit) == search.find_jobs(scene, 16, 60)

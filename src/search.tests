@@ -1,4 +1,7 @@
-import ./helpers { among_rocks, dead_end_stairs, random_scene, walled_in, with_random_start }
+import ./helpers {
+  among_rocks, crowded_yard, dead_end_stairs, hopeless_yard, large_hopeless_yard, random_scene,
+  scattered_towers, walled_in, with_random_start,
+}
 import ./model { World }
 import ./plain
 import ./plan { Plan }
@@ -85,7 +88,7 @@ test "from any start, a search finds a way or else has the model's states, on ea
 
 test "a large site's refusal can take many states, and the model has as many" {
   set_time_limit(120s)
-  scene = walled_in(Scene.parse("S . . .\n. . 9 9"), 11, 9, 62)
+  scene = large_hopeless_yard()
   outcome = find_jobs(scene, 64, 60)
   expect outcome == Outcome { verdict: :impossible, state_count: states_in_model(scene) }
   expect outcome.state_count > 1500
@@ -140,7 +143,7 @@ fn compared_with_plain(scene: Scene, plane_count: PlaneCount, limit: Size) -> At
     :found(jobs) => :found(route.steps_for(scene, jobs))
     :impossible => :impossible
     :out_of_memory => :out_of_memory
-    :out_of_height => panic("only find_jobs knows that there are no more planes")
+    :out_of_height => panic("only best_first knows that there are no more planes")
     :out_of_time => panic("a test's clock stands still while it computes")
     :over_budget => panic("the search has no budget")
   }
@@ -174,16 +177,20 @@ test "a long search of a small site finds as many states as the plain one" {
 
 test "a long search of a small site ends with the plain one's plan" {
   set_time_limit(120s)
-  drawing = each(". 6 .\n. 1 3\n5 . S", ". . 7 S 4\n7 3 . 1 .", "S . .\n2 3 6\n5 2 .")
-  outcome = compared_with_plain(Scene.parse(drawing), 3, 10_000)
+  scene =
+    each(Scene.parse(". 6 .\n. 1 3\n5 . S"), Scene.parse(". . 7 S 4\n7 3 . 1 ."), crowded_yard())
+  outcome = compared_with_plain(scene, 3, 10_000)
   expect outcome.verdict is :found(_) and outcome.state_count > 3000
 }
 
 test "a long search of a small site ends with the plain one's refusal" {
   set_time_limit(120s)
-  (drawing, plane_count) =
-    each(("3 S . . . . .", 3), ("3 S . . . . . .", 2), ("S . . .\n. . 9 9", 4))
-  outcome = compared_with_plain(Scene.parse(drawing), plane_count, 10_000)
+  (scene, plane_count) = each(
+    (Scene.parse("3 S . . . . ."), 3),
+    (Scene.parse("3 S . . . . . ."), 2),
+    (hopeless_yard(), 4),
+  )
+  outcome = compared_with_plain(scene, plane_count, 10_000)
   expect outcome.verdict is :impossible and outcome.state_count > 1000
   expect outcome.met_ceiling == (plane_count == 2)
 }
@@ -227,13 +234,7 @@ fn within_budget(scene: Scene, limit: Int) -> Outcome {
 
 test "a budget either stops a search or changes nothing, and a larger one gets further" {
   set_time_limit(120s)
-  yard = Scene.parse("S . . .\n. . 9 9")
-  scene = each(
-    Scene.parse("S . .\n2 3 6\n5 2 ."),
-    random_scene(0, 9, 9, 7, 25),
-    yard,
-    walled_in(yard, 11, 9, 62),
-  )
+  scene = each(crowded_yard(), scattered_towers(), hopeless_yard(), large_hopeless_yard())
   var limit = 1, state_count = 0
   while within_budget(scene, limit) is Outcome { verdict: :over_budget, state_count: reached } {
     expect reached >= state_count
@@ -244,6 +245,5 @@ test "a budget either stops a search or changes nothing, and a larger one gets f
 }
 
 test "a budget can run out within a large site's first sketch" {
-  expect within_budget(random_scene(0, 9, 9, 7, 25), 1)
-    == Outcome { verdict: :over_budget, state_count: 0 }
+  expect within_budget(scattered_towers(), 1) == Outcome { verdict: :over_budget, state_count: 0 }
 }
