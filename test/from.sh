@@ -4,7 +4,7 @@ set -eu
 . "$(dirname "$0")/scenes.sh"
 
 # Takes the start, the scene, and how the summary should begin.
-expect_plan() {
+expect_summary() {
   "$PROGRAM" "$2" --from "$1" --seconds 5 > plan 2> err && grep -q "^checked: $3, steps" err \
     || { echo "$1 to $2: expected '$3', but got: $(cat err)"; exit 1; }
 }
@@ -24,17 +24,17 @@ castle > castle
 on_hills < bare > hills
 on_hills < castle > hill_castle
 
-expect_plan hill_castle hills 'blocks 0, cleared 5,864, scaffolding 115'
-expect_plan hills hill_castle 'blocks 5,864, cleared 0, scaffolding 115'
+expect_summary hill_castle hills 'blocks 0, cleared 5,864, scaffolding 115'
+expect_summary hills hill_castle 'blocks 5,864, cleared 0, scaffolding 115'
 half_way hills > half_hill_castle
-expect_plan half_hill_castle hill_castle 'blocks 2,891, cleared 74, scaffolding 41'
+expect_summary half_hill_castle hill_castle 'blocks 2,891, cleared 74, scaffolding 41'
 
 # From bare ground, the castle takes 159 blocks of scaffolding. Half way, some of that is standing.
 "$PROGRAM" castle > plain_plan 2> err
-expect_plan bare castle 'blocks 5,864, cleared 0, scaffolding 159'
+expect_summary bare castle 'blocks 5,864, cleared 0, scaffolding 159'
 cmp plan plain_plan
 half_way bare > half_castle
-expect_plan half_castle castle 'blocks 2,841, cleared 68, scaffolding 91'
+expect_summary half_castle castle 'blocks 2,841, cleared 68, scaffolding 91'
 
 # Takes the heights of three of a town's lots, and puts rocks at some of its crossroads.
 rocky_town() {
@@ -51,7 +51,7 @@ rocky_town() {
 
 rocky_town 0 5 9 > old_town
 rocky_town 7 12 0 > new_town
-expect_plan old_town new_town 'blocks 315, cleared 180, scaffolding 123'
+expect_summary old_town new_town 'blocks 315, cleared 180, scaffolding 123'
 
 # A staircase that covers the whole site is cleared with no ramp.
 draw 64 1 'for (y = 0; y < side; y++) for (x = 0; x < side; x++) h[x, y] = x + y' > stairs

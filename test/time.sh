@@ -2,25 +2,22 @@
 # Runs the built program, $PROGRAM, against the real clock, on scenes that would take far longer
 # than they're given.
 set -eu
+. "$(dirname "$0")/checks.sh"
 . "$(dirname "$0")/scenes.sh"
 
-options=
-
-now_ms() { echo $(($(date +%s%N) / 1000000)); }
-
-# Takes the seconds to allow, a command that draws a scene, and maybe one that draws its start.
+# Takes the seconds to allow, a command that draws a scene, and maybe options.
 expect_time_out() {
-  $2 > scene.txt
-  ${3:-true} > start.txt
-  start=$(now_ms)
+  seconds=$1 scene=$2
+  shift 2
+  $scene > scene.txt
+  began=$(now_ms)
   code=0
-  timeout $(($1 + 10)) "$PROGRAM" scene.txt ${3:+--from start.txt} --seconds "$1" $options \
-    > out 2> err || code=$?
-  late=$(($(now_ms) - start - 1000 * $1))
-  [ "$code" = 3 ] && [ ! -s out ] || { echo "$2: exit code $code: $(cat err)"; exit 1; }
+  timeout $((seconds + 10)) "$PROGRAM" scene.txt --seconds "$seconds" "$@" > out 2> err || code=$?
+  late=$(($(now_ms) - began - 1000 * seconds))
+  [ "$code" = 3 ] && [ ! -s out ] || { echo "$scene $*: exit code $code: $(cat err)"; exit 1; }
   grep -qx 'climb: gave up after [0-9,]* states: time ran out, so try more --seconds, or more bare ground for ramps' err \
-    || { echo "$2: $(cat err)"; exit 1; }
-  [ "$late" -ge 0 ] && [ "$late" -le 2000 ] || { echo "$2: gave up $late ms late"; exit 1; }
+    || { echo "$scene $*: $(cat err)"; exit 1; }
+  [ "$late" -ge 0 ] && [ "$late" -le 2000 ] || { echo "$scene $*: gave up $late ms late"; exit 1; }
 }
 
 expect_time_out 1 'pillars 16 40'
@@ -42,15 +39,16 @@ expect_time_out 2 'pillars 16 40'
 expect_time_out 3 'thicket 16 2 255'
 
 # From a start, the time goes on takedowns and their ramps as well as on searches.
-expect_time_out 1 'pillars 64 0' 'pillars 64 100'
-expect_time_out 1 'pillars 64 0' 'thicket 64 2 255'
-expect_time_out 1 'cramped 0' 'cramped 200'
+pillars 64 100 > start.txt
+expect_time_out 1 'pillars 64 0' --from start.txt
+thicket 64 2 255 > start.txt
+expect_time_out 1 'pillars 64 0' --from start.txt
+cramped 200 > start.txt
+expect_time_out 1 'cramped 0' --from start.txt
 
 # With --anyhow, the tries share the time. The first has no rougher plan, and the second's is slow.
-options=--anyhow
-expect_time_out 1 'cramped 15'
-expect_time_out 2 'pillars 64 100'
-options=
+expect_time_out 1 'cramped 15' --anyhow
+expect_time_out 2 'pillars 64 100' --anyhow
 
 # And here one core takes seconds over a single batch of the states that are worked out ahead.
 export STET_CORES=1

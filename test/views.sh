@@ -1,9 +1,8 @@
 #!/bin/sh
 # Runs the built program, $PROGRAM, on scenes that it can't plan just as they're drawn.
 set -eu
+. "$(dirname "$0")/checks.sh"
 . "$(dirname "$0")/scenes.sh"
-
-now_ms() { echo $(($(date +%s%N) / 1000000)); }
 
 # Each has five seconds. This town takes a fifth of one, unless the machine is busy or the build isn't
 # optimized, and then they get as much longer.
