@@ -1,0 +1,72 @@
+// Counted work chooses between plans, so these pin the counts. A change that moves one of them may
+// give some scene a different plan.
+import ./anyhow
+import ./budget { Budget, Effort }
+import ./deadline { Deadline }
+import ./from_start
+import ./helpers {
+  changing, crowded_yard, hopeless_yard, large_hopeless_yard, on_open_ground, scattered_towers,
+}
+import ./meter { Meter, Stopped }
+import ./scene { Scene }
+import ./search
+
+fn expect_least(least: Effort, is_enough: fn(Effort) -> Bool) {
+  expect is_enough(least) and not is_enough(least - 1)
+}
+
+fn fits_budget(scene: Scene, limit: Effort) -> Bool {
+  var meter = Meter.unlimited()
+  search.best_first(scene, 16, Deadline.after(60), edit meter, Budget.of(limit)).verdict
+    is not :over_budget
+}
+
+fn fits_limit(scene: Scene, limit: Effort, budget: Budget? = none) -> Bool {
+  var meter = Meter.stopping_at(limit)
+  _ = {
+    if budget is some(given) {
+      anyhow.find_jobs(scene, 16, Deadline.after(60), edit meter, given)
+    } else if scene.starts_bare() {
+      search.best_first(scene, 16, Deadline.after(60), edit meter)
+    } else {
+      from_start.find_jobs(scene, 16, Deadline.after(60), edit meter)
+    }
+  } catch Stopped(_) {
+    return false
+  }
+
+  true
+}
+
+test "a search needs just so much of a budget, and of its try's limit" {
+  set_time_limit(120s)
+  (scene, budget, total) = each(
+    (crowded_yard(), 3_707_247, 3_712_780),
+    (hopeless_yard(), 1_007_479, 1_008_212),
+    (Scene.parse("3 S . . . . ."), 798_777, 1_248_310),  // it's run again with taller scaffolding
+    (scattered_towers(), 2_109_216, 2_109_216),
+    (large_hopeless_yard(), 1_412_518, 1_412_518),
+  )
+  expect_least(budget, limit => fits_budget(scene, limit))
+  expect_least(total, limit => fits_limit(scene, limit))
+}
+
+test "searches that go over their budget count toward their try's limit" {
+  set_time_limit(120s)
+  (scene, total) = each(
+    (crowded_yard(), 5_710_817),
+    (hopeless_yard(), 3_010_623),
+    (scattered_towers(), 1_302_556),
+    (large_hopeless_yard(), 3_438_677),
+  )
+  expect_least(total, limit => fits_limit(scene, limit, Budget.of(1_000_000)))
+}
+
+test "a try from a start counts its takedowns and its searches" {
+  set_time_limit(120s)
+  (scene, total) = each(
+    (on_open_ground(changing("S . 6", "S 2 ."), 20), 70_364),
+    (changing("S . . .\n4 . . 3\n. 5 1 .", "S . . .\n. . . .\n. . . 1"), 9_436_317),
+  )
+  expect_least(total, limit => fits_limit(scene, limit))
+}
