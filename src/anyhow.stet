@@ -23,11 +23,14 @@ pub fn find_jobs(
   budget: Budget,
 ) -> Outcome {
   proved require scene.starts_bare() and budget.limit is not none
-  claim if succeeds and result.verdict is :out_of_memory { result.state_count >= 3000 * memory }
+  claim if succeeds and result.verdict is :out_of_memory {
+    result.state_count >= search.promised_states(memory)
+  }
+
   claim if succeeds and result.verdict is :impossible { search.was_exhausted(scene) }
   claim if fails Outcome { verdict, state_count } {
     verdict is :out_of_memory
-      and state_count >= 3000 * memory
+      and state_count >= search.promised_states(memory)
       and any search.best_first(searched, allowed) returned first {
         searched == scene and allowed == memory and first == Outcome { verdict, state_count }
       }

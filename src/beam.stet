@@ -133,7 +133,13 @@ pub fn Beam.new<n>() -> Beam<n> {
   }
 }
 
-pub inline fn Beam.effort<n>(self) -> Effort { 55 * @piece_count + 22 * @trial.visit_count }
+// Changing a rate can change plans (see Effort).
+const effort_per_piece: Effort = 55  // that's kept in the beam
+const effort_per_visit: Effort = 22  // to a column, when a trial looks for a way
+
+pub inline fn Beam.effort<n>(self) -> Effort {
+  effort_per_piece * @piece_count + effort_per_visit * @trial.visit_count
+}
 
 // Returns the blocks in the cheapest ramp, or `to_beat` if there's none with fewer. It leaves its
 // evidence in the trial, apart from how the starts were chosen.

@@ -2,6 +2,9 @@
 // on any machine and any number of cores.
 
 // Each kind of work is charged about the nanoseconds that it takes on the machine in README.md.
+//
+// These counts decide when a search gives way and when the views are tried. So a change to any rate
+// or amount of Effort, or to how much the caches keep, can change which plan a scene gets.
 pub type Effort = Int
 
 pub data OverBudget {}

@@ -11,16 +11,29 @@ import ./search { Megabytes, Outcome }
 import ./terrain { Job }
 import ./view
 
-// A little over a tenth of a second.
+// Changing any of these amounts can change plans (see Effort).
+
+// What each view gets, which is a little over a tenth of a second.
 const quick: Effort = 110_000_000
 
 // With --anyhow, a view whose search has given way gets this much more for a takedown.
 const for_rough_plan: Effort = 15_000_000
 
-// The work that comes before the detour. It's enough for any answer that takes a third of a second,
-// or a second with --anyhow, and on the largest sites for most towns.
+// Enough for any answer that takes a third of a second.
+const usual_patience: Effort = 800_000_000
+
+// Enough for any answer that takes a second with --anyhow.
+const rough_patience: Effort = 1_400_000_000
+
+// On the largest sites this comes to more than either, and is enough for most towns.
+const patience_per_column: Effort = 350_000
+
+// Returns the work that comes before the detour.
 pub fn patience(scene: Scene, may_be_rough: Bool) -> Effort {
-  max(if may_be_rough { 1_400_000_000 } else { 800_000_000 }, 350_000 * scene.target.size)
+  max(
+    if may_be_rough { rough_patience } else { usual_patience },
+    patience_per_column * scene.target.size,
+  )
 }
 
 // The budget is for each view's search, before it settles for a rougher plan.
@@ -41,7 +54,7 @@ pub fn find_jobs(
   may_be_rough: Bool,
   after: Effort,
 ) -> Outcome {
-  claim if result.verdict is :out_of_memory { result.state_count >= 3000 * memory }
+  claim if result.verdict is :out_of_memory { result.state_count >= search.promised_states(memory) }
   claim if result.verdict is :impossible { search.was_refuted(scene) }
   claim search.blames_time_rightly(result)
 

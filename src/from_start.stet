@@ -24,7 +24,7 @@ pub fn find_jobs(
 
   // Either end may leave the robot so little room that it soon runs out of states. And on a small
   // site, a search often saves scaffolding by clearing and building in turns.
-  if best is none or scene.target.size <= 64 {
+  if best is none or scene.is_small() {
     for end in End.all {
       outcome = search_from(end, scene, brief, deadline, edit meter)
       if outcome.verdict is :impossible | :out_of_time { fail outcome }

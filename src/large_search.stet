@@ -39,8 +39,9 @@ inline fn Search.charge<n>(self) -> Int {
   @frontier.state_count + states_per_cost * @frontier.cost_count()
 }
 
-const effort_per_result = 90
-const effort_per_turn_and_word = 10
+// Changing a rate can change plans (see Effort).
+const effort_per_result: Effort = 90
+const effort_per_turn_and_word: Effort = 10
 
 pub fn attempt<n>(
   scene: Scene,

@@ -12,7 +12,14 @@ const bucket_bits = 12
 const max_probes = 16
 
 // Everything is forgotten once it takes about this much for each word of a board, up to 16 words.
+// A search that's done again is counted as work, so changing any of these can change plans.
 const max_bytes_per_word = 1 << 17
+
+// About what an item takes in each of the lists in Memos.
+const bytes_per_memo = 80
+const bytes_per_bound = 4
+const bytes_per_answers = 24
+const bytes_per_column = 2
 
 const factors: Shortlist = [
   0x9e37_79b1, 0x85eb_ca77, 0xc2b2_ae3d, 0x27d4_eb2f, 0x1656_67b1, 0xcc9e_2d51, 0x1b87_3593,
@@ -81,10 +88,11 @@ pub inline fn Memos.gained_by<n>(self, memo: Memo) -> [u16] {
 
 // No MemoId lasts past this call.
 pub fn Memos.make_room<n>(edit self) {
-  if 80 * @memos.size + 4 * @bounds.size + 24 * @answers.size + 2 * @columns.size
-      < max_bytes_per_word * min(n, 16) {
-    return
-  }
+  bytes = bytes_per_memo * @memos.size
+    + bytes_per_bound * @bounds.size
+    + bytes_per_answers * @answers.size
+    + bytes_per_column * @columns.size
+  if bytes < max_bytes_per_word * min(n, 16) { return }
 
   @buckets.fill(no_memo)
   @memos.clear()

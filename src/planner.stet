@@ -21,8 +21,7 @@ pub fn solve(
 ) -> Solution {
   claim if succeeds { result.plan.scene == scene }
 
-  // On any site, the default memory has room for three million states.
-  claim if fails NoPlan.out_of_memory(state_count) { state_count >= 3000 * memory }
+  claim if fails NoPlan.out_of_memory(state_count) { state_count >= search.promised_states(memory) }
 
   // Time is blamed just when it ran out, unless memory did first and another way was then sought.
   claim fails NoPlan.out_of_memory(_) or (fails NoPlan.out_of_time(_)) == (Deadline.check failed _)

@@ -1,6 +1,7 @@
 // Lays out a ramp from the top down, cheapest first, until it meets ground that the robot can walk
 // to. It only adds blocks, and may cross higher ground that it has to climb on the way.
 import ./board { Board, Grid }
+import ./budget { Effort }
 import ./deadline { Deadline, OutOfTime }
 import ./meter { Meter }
 import ./scene { Column }
@@ -23,6 +24,11 @@ fn is_better(a: Entry, b: Entry) -> Bool {
   (a.blocks, a.misfit, a.index) < (b.blocks, b.misfit, b.index)
 }
 
+// Each piece looks back along its ramp, so it also pays for each level of the tallest goal.
+// Changing a rate can change plans (see Effort).
+const effort_per_piece: Effort = 120
+const effort_per_piece_and_level: Effort = 2
+
 // Returns one of the goals, and then the pieces of a ramp to it. Only the first way to each piece
 // is followed, so it may miss a ramp that has to wind.
 pub fn cheapest<n>(
@@ -42,11 +48,10 @@ pub fn cheapest<n>(
     partials.push(Partial { piece: Piece { column, level: heights[column] }, above: none })
   }
 
-  // Each piece looks back along its ramp, so a tall one's take longer.
-  effort_per_piece = 120 + 2 * Int(top)
+  piece_effort = effort_per_piece + effort_per_piece_and_level * top
   while open.pop(is_better) is some(entry) {
     deadline.tick()
-    meter.add(effort_per_piece)
+    meter.add(piece_effort)
     Partial { piece, above } = partials[entry.index]
     base = heights[piece.column]
     is_ready = piece.level == base

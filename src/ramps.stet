@@ -27,7 +27,8 @@ pub fn Sketch.blank<n>(plane_count: PlaneCount) -> Sketch<n> {
   Sketch { envelope: Envelope<n>.new(plane_count) }
 }
 
-// The most that the caches hold, for each word of a board up to 16.
+// The most that the caches hold, for each word of a board up to 16. What they miss is counted as
+// work, so changing these can change plans.
 const stages_per_word = 256
 const sketches_per_word = 64
 
@@ -57,8 +58,16 @@ pub inline fn Sketcher.fresh_stage_count<n>(self) -> Int { @drafter.fresh_stage_
 // Returns what all of its sketches have taken so far.
 pub inline fn Sketcher.effort<n>(self) -> Effort { @drafter.effort() }
 
+// Every stage is looked up and added to its sketch, and a fresh one is also worked out, which takes
+// several passes over the board. Changing a rate can change plans (see Effort).
+const effort_per_stage: Effort = 60
+const effort_per_stage_and_word: Effort = 4
+const effort_per_fresh_stage_and_word: Effort = 40
+
 inline fn Drafter.effort<n>(self) -> Effort {
-  (60 + 4 * n) * @stage_count + 40 * n * @fresh_stage_count + @chooser.effort()
+  (effort_per_stage + effort_per_stage_and_word * n) * @stage_count
+    + effort_per_fresh_stage_and_word * n * @fresh_stage_count
+    + @chooser.effort()
 }
 
 // Makes a sketch that of a terrain, unless it already is.

@@ -132,6 +132,9 @@ pub fn blocks_above(heights: [u8], others: [u8]) -> Int {
 
 pub fn Scene.reversed(self) -> Scene { Scene { ..self, start: @target, target: @start } }
 
+// A small site has few enough columns that each of its bitboards is one word.
+pub fn Scene.is_small(self) -> Bool { @target.size <= 64 }
+
 pub fn Scene.starts_bare(self) -> Bool { @start.all(height => height == 0) }
 
 // Returns how many of a column's blocks are in both drawings, and so may never be removed.

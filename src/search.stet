@@ -29,6 +29,11 @@ pub data Outcome { verdict: Verdict, state_count: Int }
 // The upper limit keeps the number of states within a StateId.
 pub type Megabytes = Int where 1 <= it <= 65_536
 
+// No search gives up for lack of memory with fewer states, which is three million by default. It's
+// a round number below the worst case: a large site whose states all bring new costs has room for
+// 3,640 in a megabyte.
+pub spec fn promised_states(memory: Megabytes) -> Int { 3000 * memory }
+
 // A search whose heights have a certain number of bits.
 pub data Attempt { verdict: Verdict, state_count: Int, met_ceiling: Bool }
 
@@ -56,7 +61,7 @@ pub fn find_jobs(
   seconds: Seconds,
   may_be_rough: Bool = false,
 ) -> Outcome {
-  claim if result.verdict is :out_of_memory { result.state_count >= 3000 * memory }
+  claim if result.verdict is :out_of_memory { result.state_count >= promised_states(memory) }
   claim blames_time_rightly(result)
 
   deadline = Deadline.after(seconds)
@@ -79,7 +84,10 @@ pub fn best_first(
   edit meter: Meter,
   budget: Budget = unlimited,
 ) -> Outcome {
-  claim if succeeds and result.verdict is :out_of_memory { result.state_count >= 3000 * memory }
+  claim if succeeds and result.verdict is :out_of_memory {
+    result.state_count >= promised_states(memory)
+  }
+
   claim if succeeds and result.verdict is :impossible { was_exhausted(scene) }
   claim (succeeds and result.verdict is :out_of_time) == (Deadline.check failed _)
 
@@ -105,17 +113,28 @@ pub fn best_first(
 }
 
 pub fn max_states(scene: Scene, plane_count: PlaneCount, memory: Megabytes) -> Size {
-  claim result >= (if scene.target.size <= 64 { 10_000 } else { 32_000 }) * memory
+  // These are round numbers below what a megabyte holds of the longest keys, and of jobs.
+  claim result >= (if scene.is_small() { 10_000 } else { 32_000 }) * memory
 
   (memory << 20) / bytes_per_state(scene, plane_count)
 }
 
-// A state is charged for the most that it can take, with its share of the table and queues. A small
-// site's state has its packed heights. A large site's has a job, which needs less than a word.
+// A state is charged for the most that it can take. These charges decide when a search gives up, so
+// changing one changes messages, and can change plans.
+
+// For its parent, and its share of the table and the queues.
+const bookkeeping_bytes = 24
+
+// A small site's key has only 7 bits for the robot. This is what a load and a column of the largest
+// site took when all sites had keys, and it stays so that searches give up where they always have.
+const charged_robot_bits = 13
+
+// A small site's state has its packed heights. A large site's has a job, which needs less than a
+// word.
 pub fn bytes_per_state(scene: Scene, plane_count: PlaneCount) -> Int {
-  size = scene.target.size
-  words = if size <= 64 { (plane_count * size + 13).ceil_div(64) } else { 1 }
-  8 * words + 24
+  key_bits = plane_count * scene.target.size + charged_robot_bits
+  words = if scene.is_small() { key_bits.ceil_div(64) } else { 1 }
+  8 * words + bookkeeping_bytes
 }
 
 // Each size of board and of key gets its own machine code.
@@ -134,8 +153,7 @@ fn attempt(
 
   claim (succeeds and result.verdict is :out_of_time) == (Deadline.check failed _)
   claim if succeeds and result.verdict is :out_of_memory {
-    (if scene.target.size <= 64 { 1 } else { large_search.max_charge }) * result.state_count
-      >= limit
+    (if scene.is_small() { 1 } else { large_search.max_charge }) * result.state_count >= limit
   }
 
   match scene.target.size.ceil_div(64) {

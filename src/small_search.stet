@@ -74,6 +74,7 @@ pub fn attempt<k>(
   Attempt { verdict, state_count: search.frontier.state_count, met_ceiling: search.met_ceiling }
 }
 
+// Changing a rate can change plans (see Effort).
 const effort_per_state: Effort = 180
 const effort_per_turn: Effort = 200
 

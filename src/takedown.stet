@@ -17,6 +17,7 @@ import ./terrain { Job, max_planes }
 // It's quick enough to treat every site as the largest.
 const words = 64
 
+// Changing a rate can change plans (see Effort).
 const effort_per_job: Effort = 800
 
 type Columns = Board<words>
