@@ -2,10 +2,11 @@
 //
 // The search gives way after a fixed amount of work. If it gave way when time ran out, the clock
 // would choose between its plan and the rougher one.
-import ./budget { Budget, Effort }
 import ./deadline { Deadline }
+import ./detour { Overtaken }
 import ./from_start { backward, brief, found }
-import ./meter { Meter, Stopped }
+import ./meter { AtLimit, Budget, Effort }
+import ./monitor { Monitor }
 import ./scene { Scene }
 import ./search { Megabytes, Outcome }
 import ./takedown
@@ -18,11 +19,10 @@ pub const at_once: Effort = 450_000_000
 pub fn find_jobs(
   scene: Scene,
   memory: Megabytes,
-  deadline: Deadline,
-  edit meter: Meter,
+  edit monitor: Monitor,
   budget: Budget,
 ) -> Outcome {
-  proved require scene.starts_bare() and budget.limit is not none
+  proved require scene.starts_bare()
   claim if succeeds and result.verdict is :out_of_memory {
     result.state_count >= search.promised_states(memory)
   }
@@ -40,11 +40,13 @@ pub fn find_jobs(
     == (Deadline.check failed _)
 
   // The search of this scene has the last word, unless it gives way.
-  claim fails Stopped or any search.best_first(searched, _, _, _, given) returned first {
-    searched == scene
-      and given == budget
-      and (first.verdict is :over_budget | :out_of_memory or (succeeds and result == first))
-  }
+  claim fails AtLimit
+    or fails Overtaken
+    or any search.best_first(searched, _, _, given) returned first {
+      searched == scene
+        and given == budget
+        and (first.verdict is :over_budget | :out_of_memory or (succeeds and result == first))
+    }
 
   // With no plan, and time to spare, the answer is that of a search of this scene.
   claim fails
@@ -53,20 +55,18 @@ pub fn find_jobs(
       searched == scene and allowed == memory and outcome == result
     }
 
-  first = search.best_first(scene, memory, deadline, edit meter, budget)
+  first = search.best_first(scene, memory, edit monitor, budget)
   match first.verdict {
     :over_budget => {
-      rough = rough_plan(scene, memory, deadline, edit meter, budget) catch Outcome(timed_out) {
+      rough = rough_plan(scene, memory, edit monitor, budget) catch Outcome(timed_out) {
         return timed_out
       }
 
-      rough else search.best_first(scene, memory, deadline, edit meter)
+      rough else search.best_first(scene, memory, edit monitor)
     }
 
     :out_of_memory => {
-      rough = rough_plan(scene, memory, deadline, edit meter, budget) catch Outcome(_) {
-        fail first
-      }
+      rough = rough_plan(scene, memory, edit monitor, budget) catch Outcome(_) { fail first }
 
       rough else first
     }
@@ -77,23 +77,15 @@ pub fn find_jobs(
 
 // Makes the quick tries that `--from` would to take the structure down, apart from the search that
 // has just given way. If time runs out, it fails with that outcome.
-fn rough_plan(
-  scene: Scene,
-  memory: Megabytes,
-  deadline: Deadline,
-  edit meter: Meter,
-  budget: Budget,
-) -> Outcome? {
+fn rough_plan(scene: Scene, memory: Megabytes, edit monitor: Monitor, budget: Budget?) -> Outcome? {
   claim (fails Outcome) == (Deadline.check failed _)
   claim if fails Outcome { verdict, .. } { verdict is :out_of_time }
   claim if succeeds and result is some(outcome) { outcome.verdict is :found(_) }
 
   max_jobs = search.max_states(scene, max_planes, memory)
-  if takedown.jobs_for(scene, max_jobs, deadline, edit meter) is some(jobs) {
-    return found(backward(jobs))
-  }
+  if takedown.jobs_for(scene, max_jobs, edit monitor) is some(jobs) { return found(backward(jobs)) }
 
-  upward = search.best_first(scene.reversed(), brief, deadline, edit meter, budget)
+  upward = search.best_first(scene.reversed(), brief, edit monitor, budget)
   if upward.verdict is :out_of_time { fail upward }
   :found(jobs) = upward.verdict else return none
   Outcome { ..upward, verdict: :found(backward(jobs)) }

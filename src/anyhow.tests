@@ -1,13 +1,13 @@
-import ./budget { unlimited }
-import ./helpers { hopeless_yard, is_checked_way, random_scene, scattered_towers, taken_down }
+import ./helpers {
+  hopeless_yard, is_checked_way, monitored, random_scene, scattered_towers, taken_down,
+}
 import ./planner
 
 // It stops a search at its first state.
 const no_budget = Budget.of(0)
 
 fn outcome_of(scene: Scene, budget: Budget) -> Outcome {
-  var meter = Meter.unlimited()
-  find_jobs(scene, 1, Deadline.after(60), edit meter, budget)
+  monitored((edit monitor) => find_jobs(scene, 1, edit monitor, budget))
 }
 
 test "the search's plan stands if it's within the budget, and otherwise a takedown's does" {
@@ -27,8 +27,10 @@ test "with no rougher plan, the answer is the whole search's" {
 test "where a takedown gets stuck, a brief search from bare ground may find a way" {
   scene = Scene.parse("S . .\n. 3 4")
   expect taken_down(scene) is none
-  var meter = Meter.unlimited()
-  expect is_checked_way(scene, rough_plan(scene, 1, Deadline.after(60), edit meter, unlimited))
+  expect is_checked_way(
+    scene,
+    monitored((edit monitor) => rough_plan(scene, 1, edit monitor, none)),
+  )
 }
 
 test "looking for a rougher plan never refuses a scene" {

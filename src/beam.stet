@@ -2,7 +2,7 @@
 // from the top down, a level at a time, and only the best few partial ramps are kept at each.
 import masks
 import ./board { Board, Grid }
-import ./budget { Effort }
+import ./meter { Effort }
 import ./evidence { any_height }
 import ./trial { Draft, Trial }
 

@@ -1,13 +1,12 @@
 // Counted work chooses between plans, so these pin the counts. A change that moves one of them may
 // give some scene a different plan.
 import ./anyhow
-import ./budget { Budget, Effort }
-import ./deadline { Deadline }
 import ./from_start
 import ./helpers {
-  changing, crowded_yard, hopeless_yard, large_hopeless_yard, on_open_ground, scattered_towers,
+  changing, crowded_yard, hopeless_yard, large_hopeless_yard, monitored, on_open_ground,
+  scattered_towers,
 }
-import ./meter { Meter, Stopped }
+import ./meter { AtLimit, Budget, Effort }
 import ./scene { Scene }
 import ./search
 
@@ -16,22 +15,20 @@ fn expect_least(least: Effort, is_enough: fn(Effort) -> Bool) {
 }
 
 fn fits_budget(scene: Scene, limit: Effort) -> Bool {
-  var meter = Meter.unlimited()
-  search.best_first(scene, 16, Deadline.after(60), edit meter, Budget.of(limit)).verdict
+  monitored((edit monitor) => search.best_first(scene, 16, edit monitor, Budget.of(limit))).verdict
     is not :over_budget
 }
 
 fn fits_limit(scene: Scene, limit: Effort, budget: Budget? = none) -> Bool {
-  var meter = Meter.stopping_at(limit)
-  _ = {
+  _ = monitored((edit monitor) => {
     if budget is some(given) {
-      anyhow.find_jobs(scene, 16, Deadline.after(60), edit meter, given)
+      anyhow.find_jobs(scene, 16, edit monitor, given)
     } else if scene.starts_bare() {
-      search.best_first(scene, 16, Deadline.after(60), edit meter)
+      search.best_first(scene, 16, edit monitor)
     } else {
-      from_start.find_jobs(scene, 16, Deadline.after(60), edit meter)
+      from_start.find_jobs(scene, 16, edit monitor)
     }
-  } catch Stopped(_) {
+  }, limit) catch AtLimit(_) {
     return false
   }
 

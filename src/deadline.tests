@@ -1,10 +1,10 @@
 import ./anyhow
-import ./budget { Budget, Effort }
 import ./detour
 import ./helpers {
-  changing, crowded_yard, dead_end_stairs, hopeless_yard, large_hopeless_yard, scattered_towers,
+  changing, crowded_yard, dead_end_stairs, hopeless_yard, large_hopeless_yard, monitored,
+  scattered_towers,
 }
-import ./meter { Meter }
+import ./meter { Budget, Effort }
 import ./model
 import ./scene { Scene }
 import ./search { Megabytes, Outcome }
@@ -40,16 +40,13 @@ type Mode =
   | pausing(Effort)  // with the detour after this much work
 
 fn outcome_of(scene: Scene, memory: Megabytes, seconds: Seconds, mode: Mode) -> Outcome {
-  var meter = Meter.unlimited()
   match mode {
     :usual => search.find_jobs(scene, memory, seconds)
-    :as_drawn => search.best_first(scene, memory, Deadline.after(seconds), edit meter)
-    :rough(budget) => anyhow.find_jobs(
-      scene,
-      memory,
-      Deadline.after(seconds),
-      edit meter,
-      budget,
+    :as_drawn =>
+      monitored((edit monitor) => search.best_first(scene, memory, edit monitor), seconds: seconds)
+    :rough(budget) => monitored(
+      (edit monitor) => anyhow.find_jobs(scene, memory, edit monitor, budget),
+      seconds: seconds,
     ) catch Outcome(settled) {
       settled
     }

@@ -2,10 +2,10 @@
 //
 // A view can only supply a way. Every other answer is that of the scene as it's drawn.
 import ./anyhow
-import ./budget { Budget, Effort, unlimited }
 import ./deadline { Deadline, OutOfTime }
 import ./from_start
-import ./meter { Meter, Stopped }
+import ./meter { AtLimit, Budget, Effort, OverBudget }
+import ./monitor { Monitor }
 import ./scene { Scene }
 import ./search { Megabytes, Outcome }
 import ./terrain { Job }
@@ -36,13 +36,15 @@ pub fn patience(scene: Scene, may_be_rough: Bool) -> Effort {
   )
 }
 
-// The budget is for each view's search, before it settles for a rougher plan.
-pub type Detour { scene: Scene, memory: Megabytes, deadline: Deadline, budget: Budget }
+// With --anyhow, a search of a bare site has a budget, and then gives way to a rougher plan.
+pub type Quality = usual | may_be_rough(Budget)
 
-// The jobs are in the user's drawing.
-pub data Way { jobs: List<Job>, state_count: Int }
+pub type Detour { scene: Scene, memory: Megabytes, quality: Quality }
 
-fn Way.outcome(self) -> Outcome {
+// A view has found a way, which ends the try as drawn. The jobs are in the user's drawing.
+pub data Overtaken { jobs: List<Job>, state_count: Int }
+
+fn Overtaken.outcome(self) -> Outcome {
   Outcome { verdict: :found(@jobs), state_count: @state_count }
 }
 
@@ -58,43 +60,37 @@ pub fn find_jobs(
   claim if result.verdict is :impossible { search.was_refuted(scene) }
   claim search.blames_time_rightly(result)
 
-  (budget, view_budget) = if may_be_rough {
-    (Budget.of(anyhow.at_once), Budget.of(quick))
+  (quality, for_views) = if may_be_rough {
+    (Quality.may_be_rough(Budget.of(anyhow.at_once)), Quality.may_be_rough(Budget.of(quick)))
   } else {
-    (unlimited, unlimited)
+    (Quality.usual, Quality.usual)
   }
 
-  detour = Detour { scene, memory, deadline, budget: view_budget }
-  var meter = Meter.pausing(after, detour)
-  outcome = try_scene(scene, memory, deadline, edit meter, budget) catch e {
-    return match e {
+  var monitor = Monitor.pausing(deadline, after, Detour { scene, memory, quality: for_views })
+  {
+    outcome = try_scene(scene, memory, edit monitor, quality)
+
+    // If memory ran out first, it gets the blame even if time then does.
+    if outcome.verdict is :out_of_memory {
+      monitor.take_detour() catch OutOfTime(_) {}
+    }
+
+    outcome
+  } catch e {
+    match e {
       Outcome(settled) => settled
-      Stopped(:overtaken(way)) => way.outcome()
-      Stopped(:at_limit) => panic("a meter that pauses has no limit")
+      Overtaken(way) => way.outcome()
+      AtLimit(_) | OverBudget(_) => panic("a monitor that pauses has no limit")
     }
   }
-
-  if outcome.verdict is not :out_of_memory or not meter.is_yet_to_pause() { return outcome }
-
-  // Memory ran out first, so it gets the blame even if time then does.
-  way = (detour.find_way(memory) catch OutOfTime(_) { none }) else return outcome
-  way.outcome()
 }
 
 // Fails with the outcome if that's settled early, by a refusal or by the clock.
-fn try_scene(
-  scene: Scene,
-  memory: Megabytes,
-  deadline: Deadline,
-  edit meter: Meter,
-  budget: Budget,
-) -> Outcome {
-  if not scene.starts_bare() {
-    from_start.find_jobs(scene, memory, deadline, edit meter)
-  } else if budget.limit is none {
-    search.best_first(scene, memory, deadline, edit meter)
-  } else {
-    anyhow.find_jobs(scene, memory, deadline, edit meter, budget)
+fn try_scene(scene: Scene, memory: Megabytes, edit monitor: Monitor, quality: Quality) -> Outcome {
+  if not scene.starts_bare() { return from_start.find_jobs(scene, memory, edit monitor) }
+  match quality {
+    :usual => search.best_first(scene, memory, edit monitor)
+    :may_be_rough(budget) => anyhow.find_jobs(scene, memory, edit monitor, budget)
   }
 }
 
@@ -107,24 +103,24 @@ pub fn Detour.memory_beside(self, held_bytes: Int) -> Megabytes? {
   if 2 * spare >= @memory { spare } else { none }
 }
 
-pub fn Detour.find_way(self, memory: Megabytes) -> Way? {
-  claim fails == (Deadline.check failed _)
+// Returns only if no view has a way.
+pub fn Detour.try_views(self, memory: Megabytes, deadline: Deadline) {
+  claim (fails OutOfTime) == (Deadline.check failed _)
 
+  limit = if @quality is :may_be_rough(_) { quick + for_rough_plan } else { quick }
   for other in view.others(@scene) {
-    var meter =
-      Meter.stopping_at(if @budget.limit is none { quick } else { quick + for_rough_plan })
-    outcome = try_scene(other.scene, memory, @deadline, edit meter, @budget) catch e {
+    var monitor = Monitor.new(deadline, limit)
+    outcome = try_scene(other.scene, memory, edit monitor, @quality) catch e {
       match e {
-        Stopped(_) | Outcome(Outcome { verdict: :impossible, .. }) => continue
+        OverBudget(_) | AtLimit(_) | Overtaken(_) | Outcome(Outcome { verdict: :impossible, .. }) =>
+          continue
         Outcome(_) => fail OutOfTime {}
       }
     }
 
     if outcome.verdict is :out_of_time { fail OutOfTime {} }
     if outcome.verdict is :found(jobs) {
-      return Way { jobs: other.as_drawn(jobs), state_count: outcome.state_count }
+      fail Overtaken { jobs: other.as_drawn(jobs), state_count: outcome.state_count }
     }
   }
-
-  none
 }

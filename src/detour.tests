@@ -39,13 +39,7 @@ test "an answer that comes before the pause is the drawing's own" {
 }
 
 test "the views have the memory that a paused step leaves, if that's half" {
-  detour = Detour {
-    scene: lost_tower(),
-    memory: 8,
-    deadline: Deadline.after(60),
-    budget: unlimited,
-  }
-
+  detour = Detour { scene: lost_tower(), memory: 8, quality: :usual }
   expect [0, 1, 4 << 20, (4 << 20) + 1].map(held => detour.memory_beside(held) else 0)
     == [8, 7, 4, 0]
 }

@@ -2,8 +2,7 @@
 //
 // Taking down is far easier to plan than building up, and every job can be undone. So it takes two
 // structures down, and runs one of those backward. Where that gets stuck, it searches.
-import ./deadline { Deadline }
-import ./meter { Meter }
+import ./monitor { Monitor }
 import ./scene { Scene, blocks_above }
 import ./search { Megabytes, Outcome }
 import ./takedown
@@ -13,20 +12,15 @@ import ./terrain { Job, max_planes }
 pub const brief: Megabytes = 1
 
 // Fails with the outcome if that's settled early, by a refusal or by the clock.
-pub fn find_jobs(
-  scene: Scene,
-  memory: Megabytes,
-  deadline: Deadline,
-  edit meter: Meter,
-) -> Outcome {
+pub fn find_jobs(scene: Scene, memory: Megabytes, edit monitor: Monitor) -> Outcome {
   max_jobs = search.max_states(scene, max_planes, memory)
-  var best = by_takedowns(scene, max_jobs, deadline, edit meter).map(found)
+  var best = by_takedowns(scene, max_jobs, edit monitor).map(found)
 
   // Either end may leave the robot so little room that it soon runs out of states. And on a small
   // site, a search often saves scaffolding by clearing and building in turns.
   if best is none or scene.is_small() {
     for end in End.all {
-      outcome = search_from(end, scene, brief, deadline, edit meter)
+      outcome = search_from(end, scene, brief, edit monitor)
       if outcome.verdict is :impossible | :out_of_time { fail outcome }
       if job_count(outcome) < (best.map(job_count) else Int.max_value()) { best = outcome }
     }
@@ -35,15 +29,14 @@ pub fn find_jobs(
   if best is some(outcome) { return outcome }
   if is_mixed(scene) {
     way = through_kept(scene, part => {
-      takedown.jobs_for(part, max_jobs, deadline, edit meter)
-        else by_search(part, memory, deadline, edit meter)
+      takedown.jobs_for(part, max_jobs, edit monitor) else by_search(part, memory, edit monitor)
     })
 
     if way is some(jobs) { return found(jobs) }
   }
 
   is_clearing = blocks_above(scene.start, scene.target) > blocks_above(scene.target, scene.start)
-  search_from(if is_clearing { :start } else { :finish }, scene, memory, deadline, edit meter)
+  search_from(if is_clearing { :start } else { :finish }, scene, memory, edit monitor)
 }
 
 // A takedown has a state for each job, and the one that it begins with.
@@ -57,18 +50,10 @@ fn job_count(outcome: Outcome) -> Int {
 
 type End = finish | start
 
-fn search_from(
-  end: End,
-  scene: Scene,
-  memory: Megabytes,
-  deadline: Deadline,
-  edit meter: Meter,
-) -> Outcome {
-  if end is :finish {
-    return search.best_first(scene, memory, deadline, edit meter)
-  }
+fn search_from(end: End, scene: Scene, memory: Megabytes, edit monitor: Monitor) -> Outcome {
+  if end is :finish { return search.best_first(scene, memory, edit monitor) }
 
-  outcome = search.best_first(scene.reversed(), memory, deadline, edit meter)
+  outcome = search.best_first(scene.reversed(), memory, edit monitor)
   if outcome.verdict is :found(jobs) {
     Outcome { ..outcome, verdict: :found(backward(jobs)) }
   } else {
@@ -78,19 +63,19 @@ fn search_from(
 
 // Returns what a takedown would. There may be a plan even if there's no way down to the kept
 // blocks.
-fn by_search(part: Scene, memory: Megabytes, deadline: Deadline, edit meter: Meter) -> List<Job>? {
-  outcome = search.best_first(part, memory, deadline, edit meter)
+fn by_search(part: Scene, memory: Megabytes, edit monitor: Monitor) -> List<Job>? {
+  outcome = search.best_first(part, memory, edit monitor)
   if outcome.verdict is :out_of_time { fail outcome }
   if outcome.verdict is :found(jobs) { backward(jobs) } else { none }
 }
 
-fn by_takedowns(scene: Scene, max_jobs: Size, deadline: Deadline, edit meter: Meter) -> List<Job>? {
-  way = through_kept(scene, part => takedown.jobs_for(part, max_jobs, deadline, edit meter))
+fn by_takedowns(scene: Scene, max_jobs: Size, edit monitor: Monitor) -> List<Job>? {
+  way = through_kept(scene, part => takedown.jobs_for(part, max_jobs, edit monitor))
   if not is_mixed(scene) { return way }
 
   // Ways between the same drawings differ in length only by their scaffolding.
   to_beat = way?.size else max_jobs
-  other = through_both(scene, to_beat, deadline, edit meter)
+  other = through_both(scene, to_beat, edit monitor)
   if other is some(jobs) and jobs.size < to_beat { other } else { way }
 }
 
@@ -110,13 +95,9 @@ fn through_kept<E>(scene: Scene, take_down: fn(Scene) -> List<Job>? fails E) -> 
 
 // Builds everything first, and then clears, so the old blocks and the new serve each other as
 // ramps.
-fn through_both(scene: Scene, max_jobs: Size, deadline: Deadline, edit meter: Meter) -> List<Job>? {
+fn through_both(scene: Scene, max_jobs: Size, edit monitor: Monitor) -> List<Job>? {
   both = List.filled_by(scene.target.size, column => max(scene.start[column], scene.target[column]))
-  building = try takedown.jobs_for(Scene { ..scene, target: both }, max_jobs, deadline, edit meter)
-  backward(building) + try takedown.jobs_for(
-    Scene { ..scene.reversed(), target: both },
-    max_jobs,
-    deadline,
-    edit meter,
-  )
+  building = try takedown.jobs_for(Scene { ..scene, target: both }, max_jobs, edit monitor)
+  backward(building)
+    + try takedown.jobs_for(Scene { ..scene.reversed(), target: both }, max_jobs, edit monitor)
 }

@@ -1,8 +1,9 @@
 import random
 import ./board { Board }
-import ./deadline { Deadline }
-import ./meter { Meter }
+import ./deadline { Deadline, Seconds }
+import ./meter { Effort }
 import ./model
+import ./monitor { Monitor }
 import ./plan { Plan }
 import ./route
 import ./scene { Scene }
@@ -142,9 +143,18 @@ pub fn dead_end_stairs(top: u8, width: Int, rows: Int) -> Scene {
   scene
 }
 
+// Runs some part of a try by itself, with no detour.
+pub fn monitored<T, E>(
+  work: fn(edit Monitor) -> T fails E,
+  limit: Effort? = none,
+  seconds: Seconds = 60,
+) -> T {
+  var monitor = Monitor.new(Deadline.after(seconds), limit)
+  work(edit monitor)
+}
+
 pub fn taken_down(scene: Scene, max_jobs: Size = 100_000) -> List<Job>? {
-  var meter = Meter.unlimited()
-  takedown.jobs_for(scene, max_jobs, Deadline.after(60), edit meter)
+  monitored((edit monitor) => takedown.jobs_for(scene, max_jobs, edit monitor))
 }
 
 pub fn is_checked_way(scene: Scene, outcome: Outcome?) -> Bool {

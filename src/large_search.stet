@@ -1,14 +1,14 @@
 // The search, for a site of more than one word. There a state has many results, and sketching them
 // is most of the work.
 import ./board { Grid }
-import ./budget { Budget, Effort, OverBudget }
 import ./deadline { Deadline, OutOfTime }
 import ./frontier { Costs, Frontier, Turn, costs }
-import ./meter { Meter, Stopped }
+import ./meter { Budget, Effort, OverBudget }
+import ./monitor { Monitor }
 import ./queue { StateId, finished_structure }
 import ./ramps { Sketch, Sketcher }
 import ./scene { Scene, max_side }
-import ./search { Attempt, Verdict }
+import ./search { Attempt, Verdict, bytes_per_state }
 import ./site { Site }
 import ./terrain { Job, PlaneCount }
 import ./tree { Parent, Tree }
@@ -21,8 +21,7 @@ type Search<n> {
   tree: Tree,
   frontier: Frontier = Frontier.new(),
   sketcher: Sketcher<n>,
-  deadline: Deadline,
-  budget: Budget,
+  monitor: Monitor,
   effort: Effort = 0,  // apart from the sketcher's
   met_ceiling: Bool = false,
 }
@@ -47,9 +46,8 @@ pub fn attempt<n>(
   scene: Scene,
   plane_count: PlaneCount,
   max_states: Size,
-  deadline: Deadline,
-  edit meter: Meter,
-  budget: Budget,
+  edit monitor: Monitor,
+  budget: Budget?,
 ) -> Attempt {
   claim if succeeds and result.verdict is :impossible {
     any Search<n>.run(ended) returned :impossible {
@@ -72,32 +70,27 @@ pub fn attempt<n>(
     grid,
     tree: Tree.new(scene.target.size, start.site.robot, max_states + 2 * scene.target.size),
     sketcher: Sketcher<n>.new(),
-    deadline,
-    budget,
+    monitor: monitor.for_step(bytes_per_state(scene, plane_count), budget),
   }
 
   verdict = {
-    search.update_sketch(edit start, edit meter)
-    search.frontier.open(costs(start.site.terrain.gap, false, start.sketch.estimate))
-    var cursors = [start, start]
-    search.run(edit cursors, max_states, edit meter)
-  } catch e {
-    match e {
-      OutOfTime(_) => :out_of_time
-      OverBudget(_) => :over_budget
-      Stopped(stopped) => fail stopped
+    {
+      search.update_sketch(edit start)
+      search.frontier.open(costs(start.site.terrain.gap, false, start.sketch.estimate))
+      var cursors = [start, start]
+      search.run(edit cursors, max_states)
+    } catch OutOfTime(_) {
+      :out_of_time
     }
+  } catch OverBudget(_) {
+    :over_budget
   }
 
+  monitor.end_step(search.monitor)
   Attempt { verdict, state_count: search.frontier.state_count, met_ceiling: search.met_ceiling }
 }
 
-simd fn Search.run<n>(
-  edit self,
-  edit cursors: [Cursor<n>; 2],
-  max_states: Size,
-  edit meter: Meter,
-) -> Verdict {
+simd fn Search.run<n>(edit self, edit cursors: [Cursor<n>; 2], max_states: Size) -> Verdict {
   proved require every cursor in cursors { cursor.site.is_on(@grid) }
   proved require @has_queued_all()
   claim (fails OutOfTime) == (Deadline.check failed _)
@@ -123,30 +116,29 @@ simd fn Search.run<n>(
 
     if @charge() >= max_states { return :out_of_memory }
     @effort += effort_per_turn_and_word * n
-    check(@deadline, edit meter, @budget, @effort + @sketcher.effort())
+    check(edit @monitor, @effort + @sketcher.effort())
     cursor.site.settle(@grid, @tree.robot(turn.id))
-    @update_sketch(edit cursor, edit meter)
-    if not @expand(edit cursor, turn, edit meter) { @frontier.close(turn.id) }
+    @update_sketch(edit cursor)
+    if not @expand(edit cursor, turn) { @frontier.close(turn.id) }
   }
 
   :impossible
 }
 
-inline fn Search.update_sketch<n>(edit self, edit cursor: Cursor<n>, edit meter: Meter) {
+inline fn Search.update_sketch<n>(edit self, edit cursor: Cursor<n>) {
   site = cursor.site
   @sketcher.update(
     @grid,
     edit cursor.sketch,
     site.terrain.planes(),
     site.climbable,
-    sketching => check(@deadline, edit meter, @budget, @effort + sketching),
+    sketching => check(edit @monitor, @effort + sketching),
   )
 }
 
-inline fn check(deadline: Deadline, edit meter: Meter, budget: Budget, spent: Effort) {
-  deadline.check()
-  meter.note(spent)
-  budget.check(spent)
+inline fn check(edit monitor: Monitor, spent: Effort) {
+  monitor.deadline.check()
+  monitor.meter.note_in_full(spent)
 }
 
 // How many columns ahead to fetch the table's slots.
@@ -155,12 +147,7 @@ const prefetch_distance = 16
 // Tries the likeliest work first, and stops at a result that's cheaper than the state itself. The
 // state then stays open, so the rest are tried if that result leads nowhere. Returns whether it
 // stopped.
-inline fn Search.expand<n>(
-  edit self,
-  edit cursor: Cursor<n>,
-  turn: Turn,
-  edit meter: Meter,
-) -> Bool {
+inline fn Search.expand<n>(edit self, edit cursor: Cursor<n>, turn: Turn) -> Bool {
   proved require cursor.site.is_on(@grid) and cursor.site.is_settled() and @has_queued_all()
   claim cursor.site.is_on(@grid) and @grid.floor() == (old @grid).floor()
   claim if succeeds { @has_queued_all() }
@@ -175,14 +162,13 @@ inline fn Search.expand<n>(
     var untried = columns
     in_envelope = if work is :place { slack.up } else { slack.down }
     while not untried.is_empty() {
-      meter.pause_if_due(@charge())
+      @monitor.pause_if_due(@charge())
       tallest = cursor.site.terrain.tallest(untried)
       untried = untried.without(tallest)
       has_improved = tallest.any(column => {
         ahead = (column + prefetch_distance) % (max_side * max_side)
         @tree.prefetch(parent, Job { work, column: ahead }, cursor.site.robot)
-        @add(edit cursor, parent, Job { work, column }, in_envelope.has(column), edit meter)
-            is some(added)
+        @add(edit cursor, parent, Job { work, column }, in_envelope.has(column)) is some(added)
           and added[Int(turn.order)] < turn.cost
       })
 
@@ -200,18 +186,17 @@ inline fn Search.add<n>(
   parent: Parent,
   job: Job,
   is_in_envelope: Bool,
-  edit meter: Meter,
 ) -> Costs? {
   proved require cursor.site.is_on(@grid) and @has_queued_all()
   claim cursor.site.is_on(@grid)
   claim if succeeds { @has_queued_all() }
   claim (fails OutOfTime) == (Deadline.check failed _)
 
-  @deadline.tick()
+  @monitor.deadline.tick()
   @effort += effort_per_result
   edit site = cursor.site
   robot = site.robot_after(@grid, job)
-  if not @tree.add(parent, job, robot, () => @deadline.tick()) { return none }
+  if not @tree.add(parent, job, robot, () => @monitor.deadline.tick()) { return none }
 
   ramps = if is_in_envelope and site.keeps_climbable(@grid, job, robot) {
     cursor.sketch.estimate
@@ -222,7 +207,7 @@ inline fn Search.add<n>(
         job,
         terrain.planes(),
         climbable,
-        sketching => check(@deadline, edit meter, @budget, @effort + sketching),
+        sketching => check(edit @monitor, @effort + sketching),
       )
     })
   }

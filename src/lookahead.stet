@@ -1,9 +1,9 @@
 // Works out on all cores the results of the states that a small site's search will probably expand
 // next. The search still adds them itself, in its own order, so a wrong guess costs only time.
-import ./budget { Effort, spend_freely }
-import ./deadline { Deadline }
 import ./expander { Expander, Layout, Result }
 import ./frontier { Frontier }
+import ./meter { Effort }
+import ./monitor { Monitor }
 import ./queue { StateId }
 import ./store { Store }
 
@@ -72,35 +72,32 @@ pub fn Lookahead.new<k>() -> Lookahead<k> { Lookahead {} }
 
 // A search that keeps finding cheaper states can't be predicted, and wouldn't use most of their
 // results. So batches start only once it's closing states, and grow only while they're used.
-// `check` is given the effort so far before each round.
-pub inline fn Lookahead.note_turn<k, E>(
+pub inline fn Lookahead.note_turn<k>(
   edit self,
   layout: Layout<k>,
   states: Store<k>,
   frontier: Frontier,
   was_ready: Bool,
   has_closed: Bool,
-  deadline: Deadline,
-  check: fn(Effort) fails E,
+  edit monitor: Monitor,
 ) {
   @turns += 1
   @closings += Int(has_closed)
   @hits += Int(has_closed & was_ready)
   if @turns >= max(@ids.size, min_turns_per_batch) {
     depth = min(2 * @hits + @closings / 32, max_depth)
-    @run_batch(layout, states, frontier, depth, deadline, check)
+    @run_batch(layout, states, frontier, depth, edit monitor)
     (@turns, @closings, @hits) = (0, 0, 0)
   }
 }
 
-fn Lookahead.run_batch<k, E>(
+fn Lookahead.run_batch<k>(
   edit self,
   layout: Layout<k>,
   states: Store<k>,
   frontier: Frontier,
   depth: Size,
-  deadline: Deadline,
-  check: fn(Effort) fails E = spend_freely,
+  edit monitor: Monitor,
 ) {
   @ids.clear()
   if depth == 0 { return }
@@ -124,15 +121,18 @@ fn Lookahead.run_batch<k, E>(
     worker.results.clear()
   }
 
+  // Each round is charged before the next, and the last at the search's next turn.
+  var last_round = 0
   while workers.sum(worker => worker.expansions.size) < ids.size {
-    deadline.check()
-    check(@effort)
+    monitor.deadline.check()
+    monitor.meter.add(last_round)
     before = effort_of(workers)
     workers.parallel_each((i, edit worker) => {
       worker.run(layout, states, ids[i * share..min((i + 1) * share, ids.size)], round)
     })
 
-    @effort += (effort_of(workers) - before) / 2
+    last_round = (effort_of(workers) - before) / 2
+    @effort += last_round
   }
 }
 

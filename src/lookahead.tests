@@ -1,4 +1,5 @@
 import ./board { Grid }
+import ./helpers { monitored }
 import ./keys { Key, Packer }
 import ./model { World }
 import ./scene { Scene }
@@ -35,7 +36,7 @@ test "each state in a batch gets just the model's new results, and its own ceili
       known.add(world_of(scene, packer, key))
     }
 
-    lookahead.run_batch(layout, states, frontier, 250, Deadline.after(60))
+    monitored((edit monitor) => lookahead.run_batch(layout, states, frontier, 250, edit monitor))
     expect not lookahead.ids.is_empty()
     for id in lookahead.ids {
       ready = lookahead.find(id) else panic("state {id} was in the batch")

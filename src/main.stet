@@ -4,8 +4,8 @@
 import cli
 import io
 import system
-import ./budget { Budget }
 import ./deadline { Deadline, Seconds }
+import ./meter { Budget }
 import ./plan { Plan }
 import ./planner
 import ./report

@@ -2,7 +2,7 @@
 // a few columns, so nearly every search has been done before.
 import ./beam { Beam, Shortlist }
 import ./board { Grid }
-import ./budget { Effort }
+import ./meter { Effort }
 import ./evidence { Bound }
 import ./trial { Draft }
 

@@ -1,62 +1,55 @@
-// Counts the work of one try at a scene, over all of its searches and takedowns. As with a budget,
-// that's the same on any machine and any number of cores.
-import ./budget { Effort }
-import ./deadline { Deadline, OutOfTime }
-import ./detour { Detour, Way }
+// Counts the work of one try at a scene, and stops it when it has done too much. The work is
+// counted and not timed, so it stops at the same state on any machine and any number of cores.
 
-// It ends the whole try, so no search or takedown catches it.
-pub type Stopped = at_limit | overtaken(Way)
+// Each kind of work is charged about the nanoseconds that it takes on the machine in README.md.
+//
+// These counts decide when a search gives way and when the views are tried. So a change to any rate
+// or amount of Effort, or to how much the caches keep, can change which plan a scene gets.
+pub type Effort = Int
 
-data Pause { after: Effort, detour: Detour }
+// The most that one step may spend, where a step is a search or a takedown.
+pub type Budget { limit: Effort }
+
+// This is the only way to get one, so that main's claim can say who does.
+pub fn Budget.of(limit: Effort) -> Budget { Budget { limit } }
+
+pub data OverBudget {}
+pub data AtLimit {}
 
 pub type Meter {
-  limit: Effort? = none,
-  pause: Pause? = none,
+  limit: Effort?,          // for all of the steps together
+  budget: Budget? = none,  // for this one
   earlier_steps: Effort = 0,
   this_step: Effort = 0,
-  bytes_per_state: Int = 0,
+  off_budget: Effort = 0,  // what this step has spent besides, which counts only toward the total
 }
 
-pub fn Meter.unlimited() -> Meter { Meter {} }
+pub fn Meter.new(limit: Effort?) -> Meter { Meter { limit } }
 
-pub fn Meter.stopping_at(limit: Effort) -> Meter { Meter { limit } }
+pub inline fn Meter.total(self) -> Effort { @earlier_steps + @this_step + @off_budget }
 
-// The try will wait where it is while the detour is taken. If that finds no way, the try goes on,
-// and has lost none of its work.
-pub fn Meter.pausing(after: Effort, detour: Detour) -> Meter {
-  Meter { pause: Pause { after, detour } }
+// Returns a meter for the next step, which counts on from this one's total.
+pub fn Meter.for_step(self, budget: Budget?) -> Meter {
+  Meter { limit: @limit, budget, earlier_steps: @total() }
 }
 
-pub fn Meter.is_yet_to_pause(self) -> Bool { @pause is not none }
+pub fn Meter.end_step(edit self, step: Meter) { @earlier_steps = step.total() }
 
-// A step is one search or takedown.
-pub fn Meter.begin_step(edit self, bytes_per_state: Int) {
-  @earlier_steps += @this_step
-  (@this_step, @bytes_per_state) = (0, bytes_per_state)
+// Takes all that this step has spent so far. An amount that's over the budget isn't counted.
+pub inline fn Meter.note(edit self, spent: Effort, off_budget: Effort = 0) {
+  if @budget is some(budget) and spent > budget.limit { fail OverBudget {} }
+  (@this_step, @off_budget) = (spent, off_budget)
+  if @limit is some(limit) and @total() > limit { fail AtLimit {} }
 }
 
-inline fn Meter.spent(self) -> Effort { @earlier_steps + @this_step }
-
-// Takes all that this step has spent so far.
-pub inline fn Meter.note(edit self, spent: Effort) {
+// The same, but the amount is counted even if it's over the budget. A large site's search is
+// charged this way, and a small site's isn't. Making them alike would change plans.
+pub inline fn Meter.note_in_full(edit self, spent: Effort) {
   @this_step = spent
-  if @limit is some(limit) and @spent() > limit { fail Stopped.at_limit }
+  @note(spent)
 }
 
-pub inline fn Meter.add(edit self, effort: Effort) { @note(@this_step + effort) }
+pub inline fn Meter.add(edit self, effort: Effort) { @note(@this_step + effort, @off_budget) }
 
-// Takes how many states this step holds, since the detour has to fit in memory beside them.
-pub inline fn Meter.pause_if_due(edit self, state_count: Int) {
-  claim (fails OutOfTime) == (Deadline.check failed _)
-
-  if @pause is some(pause) and @spent() > pause.after { @take_detour(state_count) }
-}
-
-fn Meter.take_detour(edit self, state_count: Int) {
-  claim (fails OutOfTime) == (Deadline.check failed _)
-
-  pause = @pause else return
-  memory = pause.detour.memory_beside(state_count * @bytes_per_state) else return
-  if pause.detour.find_way(memory) is some(way) { fail Stopped.overtaken(way) }
-  @pause = none
-}
+// A `check` that's told the effort so far, and never stops the work.
+pub fn spend_freely(_spent: Effort) {}

@@ -1,27 +1,26 @@
-import ./deadline { Deadline }
 import ./from_start
-import ./helpers { changing, crowded_yard, on_open_ground, scattered_towers }
+import ./helpers { changing, crowded_yard, monitored, on_open_ground, scattered_towers }
 import ./scene { Scene }
 import ./search { Outcome }
 
 test "the limit is on all of the steps together" {
-  var meter = Meter.stopping_at(10)
-  meter.note(3)
-  meter.note(6)
-  meter.begin_step(32)
-  expect meter.add(4) succeeds
-  expect meter.add(1) fails Stopped.at_limit
+  var meter = Meter.new(10), first = meter.for_step(none)
+  first.note(3)
+  first.note(6)
+  meter.end_step(first)
+  var second = meter.for_step(none)
+  expect second.add(4) succeeds
+  expect second.add(1) fails AtLimit {}
 }
 
 fn within_limit(scene: Scene, limit: Effort) -> Outcome? {
-  var meter = Meter.stopping_at(limit)
-  {
+  monitored((edit monitor) => {
     if scene.starts_bare() {
-      search.best_first(scene, 16, Deadline.after(60), edit meter)
+      search.best_first(scene, 16, edit monitor)
     } else {
-      from_start.find_jobs(scene, 16, Deadline.after(60), edit meter)
+      from_start.find_jobs(scene, 16, edit monitor)
     }
-  } catch Stopped(_) {
+  }, limit) catch AtLimit(_) {
     none
   }
 }

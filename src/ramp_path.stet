@@ -1,9 +1,9 @@
 // Lays out a ramp from the top down, cheapest first, until it meets ground that the robot can walk
 // to. It only adds blocks, and may cross higher ground that it has to climb on the way.
 import ./board { Board, Grid }
-import ./budget { Effort }
 import ./deadline { Deadline, OutOfTime }
-import ./meter { Meter }
+import ./meter { Effort }
+import ./monitor { Monitor }
 import ./scene { Column }
 import ./site { Site }
 
@@ -31,12 +31,7 @@ const effort_per_piece_and_level: Effort = 2
 
 // Returns one of the goals, and then the pieces of a ramp to it. Only the first way to each piece
 // is followed, so it may miss a ramp that has to wind.
-pub fn cheapest<n>(
-  survey: Survey<n>,
-  goals: [Column],
-  edit deadline: Deadline,
-  edit meter: Meter,
-) -> List<Piece>? {
+pub fn cheapest<n>(survey: Survey<n>, goals: [Column], edit monitor: Monitor) -> List<Piece>? {
   claim (fails OutOfTime) == (Deadline.check failed _)
 
   (grid, heights, region) = (survey.grid, survey.site.terrain.heights[..], survey.site.region)
@@ -50,8 +45,8 @@ pub fn cheapest<n>(
 
   piece_effort = effort_per_piece + effort_per_piece_and_level * top
   while open.pop(is_better) is some(entry) {
-    deadline.tick()
-    meter.add(piece_effort)
+    monitor.deadline.tick()
+    monitor.meter.add(piece_effort)
     Partial { piece, above } = partials[entry.index]
     base = heights[piece.column]
     is_ready = piece.level == base

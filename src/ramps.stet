@@ -5,7 +5,7 @@
 // A state's results differ from it in one block, so most of their stages, and often their whole
 // sketches, have been worked out before. Each is cached with the envelope in which it holds.
 import ./board { Board, Grid }
-import ./budget { Effort, spend_freely }
+import ./meter { Effort, spend_freely }
 import ./cache { Cache }
 import ./envelope { Envelope }
 import ./stage { Chooser, Stage }

@@ -5,12 +5,12 @@
 // at once.
 must only panic explicitly
 
-import ./budget { Budget, unlimited }
 import ./deadline { Deadline, OutOfTime, Seconds }
 import ./detour
 import ./keys
 import ./large_search
-import ./meter { Meter }
+import ./meter { Budget }
+import ./monitor { Monitor }
 import ./reach
 import ./scene { Scene }
 import ./small_search
@@ -80,9 +80,8 @@ pub fn find_jobs(
 pub fn best_first(
   scene: Scene,
   memory: Megabytes,
-  deadline: Deadline,
-  edit meter: Meter,
-  budget: Budget = unlimited,
+  edit monitor: Monitor,
+  budget: Budget? = none,
 ) -> Outcome {
   claim if succeeds and result.verdict is :out_of_memory {
     result.state_count >= promised_states(memory)
@@ -95,15 +94,8 @@ pub fn best_first(
   for height in scene.start + scene.target { plane_count = max(plane_count, height.bit_width()) }
 
   loop {
-    meter.begin_step(bytes_per_state(scene, plane_count))
-    Attempt { verdict, state_count, met_ceiling } = attempt(
-      scene,
-      plane_count,
-      max_states(scene, plane_count, memory),
-      deadline,
-      edit meter,
-      budget,
-    )
+    Attempt { verdict, state_count, met_ceiling } =
+      attempt(scene, plane_count, max_states(scene, plane_count, memory), edit monitor, budget)
     if verdict is not :impossible or not met_ceiling { return Outcome { verdict, state_count } }
 
     // Taller scaffolding than the planes can hold might have helped.
@@ -142,9 +134,8 @@ fn attempt(
   scene: Scene,
   plane_count: PlaneCount,
   limit: Size,
-  deadline: Deadline,
-  edit meter: Meter,
-  budget: Budget = unlimited,
+  edit monitor: Monitor,
+  budget: Budget? = none,
 ) -> Attempt {
   // The answer is always that of a search of this scene.
   claim fails
@@ -158,13 +149,13 @@ fn attempt(
 
   match scene.target.size.ceil_div(64) {
     1 => match keys.words_needed(scene.target.size, plane_count) {
-      1..=2 => small_search.attempt<2>(scene, plane_count, limit, deadline, edit meter, budget)
-      3..=4 => small_search.attempt<4>(scene, plane_count, limit, deadline, edit meter, budget)
-      else => small_search.attempt<9>(scene, plane_count, limit, deadline, edit meter, budget)
+      1..=2 => small_search.attempt<2>(scene, plane_count, limit, edit monitor, budget)
+      3..=4 => small_search.attempt<4>(scene, plane_count, limit, edit monitor, budget)
+      else => small_search.attempt<9>(scene, plane_count, limit, edit monitor, budget)
     }
-    2..=4 => large_search.attempt<4>(scene, plane_count, limit, deadline, edit meter, budget)
-    5..=16 => large_search.attempt<16>(scene, plane_count, limit, deadline, edit meter, budget)
-    17..=32 => large_search.attempt<32>(scene, plane_count, limit, deadline, edit meter, budget)
-    else => large_search.attempt<64>(scene, plane_count, limit, deadline, edit meter, budget)
+    2..=4 => large_search.attempt<4>(scene, plane_count, limit, edit monitor, budget)
+    5..=16 => large_search.attempt<16>(scene, plane_count, limit, edit monitor, budget)
+    17..=32 => large_search.attempt<32>(scene, plane_count, limit, edit monitor, budget)
+    else => large_search.attempt<64>(scene, plane_count, limit, edit monitor, budget)
   }
 }

@@ -1,6 +1,6 @@
 import ./helpers {
-  among_rocks, crowded_yard, dead_end_stairs, hopeless_yard, large_hopeless_yard, random_scene,
-  scattered_towers, walled_in, with_random_start,
+  among_rocks, crowded_yard, dead_end_stairs, hopeless_yard, large_hopeless_yard, monitored,
+  random_scene, scattered_towers, walled_in, with_random_start,
 }
 import ./model { World }
 import ./plain
@@ -12,8 +12,7 @@ fn search(drawing: Str, memory: Megabytes = 16) -> Outcome {
 }
 
 fn attempted(scene: Scene, plane_count: PlaneCount, limit: Size) -> Attempt {
-  var meter = Meter.unlimited()
-  attempt(scene, plane_count, limit, Deadline.after(60), edit meter)
+  monitored((edit monitor) => attempt(scene, plane_count, limit, edit monitor))
 }
 
 test "a tower of two needs one block of scaffolding" {
@@ -228,8 +227,7 @@ test "a large site whose states all have different costs is charged for those to
 }
 
 fn within_budget(scene: Scene, limit: Int) -> Outcome {
-  var meter = Meter.unlimited()
-  best_first(scene, 16, Deadline.after(60), edit meter, Budget.of(limit))
+  monitored((edit monitor) => best_first(scene, 16, edit monitor, Budget.of(limit)))
 }
 
 test "a budget either stops a search or changes nothing, and a larger one gets further" {

@@ -2,17 +2,17 @@
 // states, and most of the results have been found before.
 import cpu/simd512
 import ./board { Grid }
-import ./budget { Budget, Effort, OverBudget }
 import ./deadline { Deadline, OutOfTime }
 import ./expander { Expander, Layout, Result }
 import ./frontier { Frontier, Turn, costs }
 import ./keys { Packer }
 import ./lookahead { Lookahead, Ready }
-import ./meter { Meter, Stopped }
+import ./meter { Budget, Effort, OverBudget }
+import ./monitor { Monitor }
 import ./queue { StateId, finished_structure }
 import ./ramps { Sketch, Sketcher }
 import ./scene { Scene }
-import ./search { Attempt, Verdict }
+import ./search { Attempt, Verdict, bytes_per_state }
 import ./site { Site }
 import ./store { Store }
 import ./terrain { Job, PlaneCount }
@@ -23,7 +23,7 @@ type Search<k> {
   states: Store<k>,
   frontier: Frontier = Frontier.new(),
   expander: Expander<k>,
-  deadline: Deadline,
+  monitor: Monitor,
   met_ceiling: Bool = false,
 }
 
@@ -33,9 +33,8 @@ pub fn attempt<k>(
   scene: Scene,
   plane_count: PlaneCount,
   max_states: Size,
-  deadline: Deadline,
-  edit meter: Meter,
-  budget: Budget,
+  edit monitor: Monitor,
+  budget: Budget?,
 ) -> Attempt {
   claim if succeeds and result.verdict is :impossible {
     any Search<k>.run(ended) returned :impossible {
@@ -55,7 +54,7 @@ pub fn attempt<k>(
     },
     states: Store<k>.new(max_states + 2 * scene.target.size),
     expander: Expander<k>.new(plane_count),
-    deadline,
+    monitor: monitor.for_step(bytes_per_state(scene, plane_count), budget),
   }
 
   site = Site.new(grid, scene.target, plane_count)
@@ -63,14 +62,13 @@ pub fn attempt<k>(
   sketcher.update(grid, edit sketch, site.terrain.planes(), site.climbable)
   _ = search.states.add(keys.first<k>(site.robot), finished_structure)
   search.frontier.open(costs(site.terrain.gap, false, sketch.estimate))
-  verdict = search.run(max_states, edit meter, budget) catch e {
-    match e {
-      OutOfTime(_) => :out_of_time
-      OverBudget(_) => :over_budget
-      Stopped(stopped) => fail stopped
-    }
+  verdict = {
+    search.run(max_states) catch OutOfTime(_) { :out_of_time }
+  } catch OverBudget(_) {
+    :over_budget
   }
 
+  monitor.end_step(search.monitor)
   Attempt { verdict, state_count: search.frontier.state_count, met_ceiling: search.met_ceiling }
 }
 
@@ -82,7 +80,7 @@ const effort_per_turn: Effort = 200
 // since that would change plans under --anyhow.
 const effort_per_byte_scanned: Effort = 1
 
-simd fn Search.run<k>(edit self, max_states: Size, edit meter: Meter, budget: Budget) -> Verdict {
+simd fn Search.run<k>(edit self, max_states: Size) -> Verdict {
   proved require @has_queued_all()
   claim (fails OutOfTime) == (Deadline.check failed _)
   claim fails or result is not :out_of_time
@@ -95,31 +93,21 @@ simd fn Search.run<k>(edit self, max_states: Size, edit meter: Meter, budget: Bu
     // Only the start costs nothing, and only if the robot isn't cut off.
     if turn.cost == 0 { return :found(@jobs_from(turn.id)) }
     if @frontier.state_count >= max_states { return :out_of_memory }
-    meter.pause_if_due(@frontier.state_count)
-    @deadline.tick()
+    @monitor.pause_if_due(@frontier.state_count)
+    @monitor.deadline.tick()
     turn_count += 1
-    spent = effort_per_state * @frontier.state_count
-      + effort_per_turn * turn_count
-      + @expander.sketcher.effort()
-    budget.check(spent + lookahead.effort)
-    scanning = effort_per_byte_scanned * lookahead.bytes_scanned
-    meter.note(spent + lookahead.effort + scanning)
+    @monitor.meter.note(
+      effort_per_state * @frontier.state_count
+        + effort_per_turn * turn_count
+        + @expander.sketcher.effort()
+        + lookahead.effort,
+      off_budget: effort_per_byte_scanned * lookahead.bytes_scanned,
+    )
     ready = lookahead.find(turn.id)
     was_ready = ready is not none
     has_improved = if ready is some(found) { @expand_ready(turn, found) } else { @expand(turn) }
     if not has_improved { @frontier.close(turn.id) }
-    lookahead.note_turn(
-      @layout,
-      @states,
-      @frontier,
-      was_ready,
-      not has_improved,
-      @deadline,
-      ahead => {
-        budget.check(spent + ahead)
-        meter.note(spent + ahead + scanning)
-      },
-    )
+    lookahead.note_turn(@layout, @states, @frontier, was_ready, not has_improved, edit @monitor)
   }
 
   :impossible
@@ -166,7 +154,7 @@ inline fn Search.improves<k>(edit self, turn: Turn, found: Result<k>) -> Bool {
   claim if succeeds { @has_queued_all() }
   claim fails == (Deadline.check failed _)
 
-  if not @states.add(found.key, turn.id, () => @deadline.tick()) { return false }
+  if not @states.add(found.key, turn.id, () => @monitor.deadline.tick()) { return false }
   @frontier.open(found.costs)
   found.costs[Int(turn.order)] < turn.cost
 }

@@ -1,7 +1,7 @@
 // One stage of a sketch: the choice of its next ramp, and the terrains that would get the same one.
 import ./beam { Shortlist, beam_width, no_entry, no_limit, start_blocks }
 import ./board { Board, Grid }
-import ./budget { Effort }
+import ./meter { Effort }
 import ./envelope { Envelope }
 import ./height_limits { HeightLimits }
 import ./memos { Memo, MemoId, Memos, Question }

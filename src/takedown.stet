@@ -5,9 +5,9 @@
 // The search's sketch supposes that whatever can be climbed can be taken down. Among kept blocks
 // that's often false, and on a large site each such mistake costs the search millions of states.
 import ./board { Board, Grid }
-import ./budget { Effort }
 import ./deadline { Deadline, OutOfTime }
-import ./meter { Meter }
+import ./meter { Effort }
+import ./monitor { Monitor }
 import ./ramp_path { Piece, Survey }
 import ./scene { Column, Scene }
 import ./search { Outcome }
@@ -25,7 +25,7 @@ type Columns = Board<words>
 type Takedown {
   grid: Grid<words>,
   site: Site<words>,
-  deadline: Deadline,
+  monitor: Monitor,
   jobs: List<Job> = [],
 
   // A column gets another ramp only once it's lower than at its last, so the work has an end.
@@ -38,31 +38,42 @@ type Takedown {
 
 // Returns the jobs in the order that takes it down, or none if it gets stuck or has too many.
 // If time runs out, it fails with that outcome.
-pub fn jobs_for(scene: Scene, max_jobs: Size, deadline: Deadline, edit meter: Meter) -> List<Job>? {
+pub fn jobs_for(scene: Scene, max_jobs: Size, edit monitor: Monitor) -> List<Job>? {
   claim (fails Outcome) == (Deadline.check failed _)
   claim if fails Outcome { verdict, .. } { verdict is :out_of_time }
 
-  meter.begin_step(search.bytes_per_state(scene, max_planes))
   grid = Grid<words>.new(scene)
-  var takedown = Takedown { grid, site: Site.new(grid, scene.target, max_planes), deadline }
-  while takedown.site.terrain.gap > 0 {
-    has_advanced = takedown.advance(edit meter) catch OutOfTime(_) {
-      fail Outcome { verdict: :out_of_time, state_count: takedown.jobs.size + 1 }
-    }
-
-    if not has_advanced or takedown.jobs.size > max_jobs { return none }
+  var takedown = Takedown {
+    grid,
+    site: Site.new(grid, scene.target, max_planes),
+    monitor: monitor.for_step(search.bytes_per_state(scene, max_planes)),
   }
 
-  takedown.jobs
+  is_down = takedown.run(max_jobs) catch OutOfTime(_) {
+    fail Outcome { verdict: :out_of_time, state_count: takedown.jobs.size + 1 }
+  }
+
+  monitor.end_step(takedown.monitor)
+  if is_down { takedown.jobs } else { none }
+}
+
+fn Takedown.run(edit self, max_jobs: Size) -> Bool {
+  claim (fails OutOfTime) == (Deadline.check failed _)
+
+  while @site.terrain.gap > 0 {
+    if not @advance() or @jobs.size > max_jobs { return false }
+  }
+
+  true
 }
 
 fn Takedown.height(self, column: Column) -> u8 { @site.terrain.heights[column] }
 
 // Returns false if it's stuck.
-fn Takedown.advance(edit self, edit meter: Meter) -> Bool {
+fn Takedown.advance(edit self) -> Bool {
   claim (fails OutOfTime) == (Deadline.check failed _)
 
-  meter.pause_if_due(@jobs.size)
+  @monitor.pause_if_due(@jobs.size)
   removals = @site.choices(@grid).removals
   unfinished = @grid.above_kept(@site.terrain.heights)
   blocked = unfinished.without(removals)
@@ -70,13 +81,13 @@ fn Takedown.advance(edit self, edit meter: Meter) -> Bool {
   // Before a layer goes, it's the best base for a ramp to whatever rises above it.
   if @site.terrain.tallest(removals).first() is some(next) and @layer != @height(next) {
     @layer = @height(next)
-    if @build_ramp(@rising_above(@height(next)).within(blocked), edit meter) { return true }
+    if @build_ramp(@rising_above(@height(next)).within(blocked)) { return true }
   }
 
   // The way to an unfinished column is given up only as a last resort.
-  @remove_tallest(removals, edit meter, keeping: unfinished.within(@site.region))
-    or @build_ramp(blocked, edit meter)
-    or @remove_tallest(removals, edit meter, keeping: Board.empty())
+  @remove_tallest(removals, keeping: unfinished.within(@site.region))
+    or @build_ramp(blocked)
+    or @remove_tallest(removals, keeping: Board.empty())
 }
 
 // Returns the columns above a height that are beside one where the robot can stand at least that
@@ -89,17 +100,12 @@ fn Takedown.rising_above(self, height: u8) -> Columns {
 }
 
 // Removes the tallest block that leaves the robot able to walk to the columns that it's keeping.
-fn Takedown.remove_tallest(
-  edit self,
-  removals: Columns,
-  edit meter: Meter,
-  keeping: Columns,
-) -> Bool {
+fn Takedown.remove_tallest(edit self, removals: Columns, keeping: Columns) -> Bool {
   claim (fails OutOfTime) == (Deadline.check failed _)
 
   var untried = removals
   while @site.terrain.tallest(untried).first() is some(column) {
-    if @try_job(Job { work: :remove, column }, edit meter) {
+    if @try_job(Job { work: :remove, column }) {
       if keeping.without(@site.region).is_empty() { return true }
       @undo_to(@jobs.size - 1)
     }
@@ -111,7 +117,7 @@ fn Takedown.remove_tallest(
 }
 
 // Builds a cheap ramp to any of the goals, and returns whether it found one.
-fn Takedown.build_ramp(edit self, columns: Columns, edit meter: Meter) -> Bool {
+fn Takedown.build_ramp(edit self, columns: Columns) -> Bool {
   claim (fails OutOfTime) == (Deadline.check failed _)
 
   var goals = List<Column>(), caps = List.filled(@site.terrain.heights.size, u8.max_value())
@@ -121,13 +127,9 @@ fn Takedown.build_ramp(edit self, columns: Columns, edit meter: Meter) -> Bool {
   })
 
   job_count = @jobs.size
-  while ramp_path.cheapest(
-    Survey { grid: @grid, site: @site, caps },
-    goals,
-    edit @deadline,
-    edit meter,
-  ) is some(ramp) {
-    stuck = @raise(ramp, edit meter) else {
+  while ramp_path.cheapest(Survey { grid: @grid, site: @site, caps }, goals, edit @monitor)
+      is some(ramp) {
+    stuck = @raise(ramp) else {
       @ramped_at[ramp[0].column] = ramp[0].level
       @layer = none
       return true
@@ -136,14 +138,14 @@ fn Takedown.build_ramp(edit self, columns: Columns, edit meter: Meter) -> Bool {
     // The ramp has walled off its own foot, so the next has to stay lower there.
     caps[stuck] = @height(stuck)
     @undo_to(job_count)
-    meter.pause_if_due(job_count)
+    @monitor.pause_if_due(job_count)
   }
 
   false
 }
 
 // Raises a ramp a layer at a time, each from its far end. Returns a column that it couldn't finish.
-fn Takedown.raise(edit self, ramp: [Piece], edit meter: Meter) -> Column? {
+fn Takedown.raise(edit self, ramp: [Piece]) -> Column? {
   claim (fails OutOfTime) == (Deadline.check failed _)
 
   loop {
@@ -152,20 +154,18 @@ fn Takedown.raise(edit self, ramp: [Piece], edit meter: Meter) -> Column? {
       .map(piece => piece.column)
       .sorted_by(column => @height(column))
     placements = @site.choices(@grid).placements
-    if not left.any(
-      column => placements.has(column) and @try_job(Job { work: :place, column }, edit meter)
-    ) {
+    if not left.any(column => placements.has(column) and @try_job(Job { work: :place, column })) {
       return left.first()
     }
   }
 }
 
 // Does one of the site's choices, unless it would cut the robot off.
-fn Takedown.try_job(edit self, job: Job, edit meter: Meter) -> Bool {
+fn Takedown.try_job(edit self, job: Job) -> Bool {
   claim (fails OutOfTime) == (Deadline.check failed _)
 
-  @deadline.tick()
-  meter.add(effort_per_job)
+  @monitor.deadline.tick()
+  @monitor.meter.add(effort_per_job)
   robot = @site.robot_after(@grid, job)
   if robot.is_cut_off(@grid) { return false }
   @site.apply(@grid, job)
