@@ -1,37 +1,30 @@
 // Counted work chooses between plans, so these pin the counts. A change that moves one of them may
 // give some scene a different plan.
-import ./anyhow
-import ./from_start
 import ./helpers {
   changing, crowded_yard, hopeless_yard, large_hopeless_yard, monitored, on_open_ground,
-  scattered_towers,
+  scattered_towers, tried,
 }
-import ./meter { AtLimit, Budget, Effort }
+import ./meter { Budget, Effort, OutOfWork }
 import ./scene { Scene }
 import ./search
+import ./tries { Quality }
 
 fn expect_least(least: Effort, is_enough: fn(Effort) -> Bool) {
   expect is_enough(least) and not is_enough(least - 1)
 }
 
 fn fits_budget(scene: Scene, limit: Effort) -> Bool {
-  monitored((edit monitor) => search.best_first(scene, 16, edit monitor, Budget.of(limit))).verdict
-    is not :over_budget
-}
-
-fn fits_limit(scene: Scene, limit: Effort, budget: Budget? = none) -> Bool {
-  _ = monitored((edit monitor) => {
-    if budget is some(given) {
-      anyhow.find_jobs(scene, 16, edit monitor, given)
-    } else if scene.starts_bare() {
-      search.best_first(scene, 16, edit monitor)
-    } else {
-      from_start.find_jobs(scene, 16, edit monitor)
-    }
-  }, limit) catch AtLimit(_) {
+  _ = monitored(
+    (edit monitor) => search.best_first(scene, 16, edit monitor, Budget.of(limit))
+  ) catch OutOfWork(_) {
     return false
   }
 
+  true
+}
+
+fn fits_limit(scene: Scene, limit: Effort, quality: Quality = :usual) -> Bool {
+  _ = tried(scene, 16, quality, limit) catch OutOfWork(_) { return false }
   true
 }
 
@@ -56,7 +49,7 @@ test "searches that go over their budget count toward their try's limit" {
     (scattered_towers(), 1_302_556),
     (large_hopeless_yard(), 3_438_677),
   )
-  expect_least(total, limit => fits_limit(scene, limit, Budget.of(1_000_000)))
+  expect_least(total, limit => fits_limit(scene, limit, :may_be_rough(Budget.of(1_000_000))))
 }
 
 test "a try from a start counts its takedowns and its searches" {

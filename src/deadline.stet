@@ -3,7 +3,8 @@
 
 pub type Seconds = Int where 1 <= it <= 86_400
 
-pub data OutOfTime {}
+// By the time that it has ended a try, it has the states of the step that it interrupted.
+pub data OutOfTime { state_count: Int = 0 }
 
 pub type Deadline { start: MonotonicTime, limit: Duration, ticks: u64 = 0 }
 

@@ -1,13 +1,12 @@
-import ./anyhow
-import ./detour
 import ./helpers {
-  changing, crowded_yard, dead_end_stairs, hopeless_yard, large_hopeless_yard, monitored,
-  scattered_towers,
+  changing, crowded_yard, dead_end_stairs, hopeless_yard, large_hopeless_yard, scattered_towers,
+  tried,
 }
 import ./meter { Budget, Effort }
 import ./model
 import ./scene { Scene }
 import ./search { Megabytes, Outcome }
+import ./tries { Quality }
 
 // It moves on by `step` at each reading, and not otherwise.
 shared type SteppingClock { elapsed: Duration = 0s, step: Duration = 0s, readings: Int = 0 }
@@ -30,41 +29,36 @@ test "time is up only once the whole limit has passed" {
   Clock.elapsed += 1s * seconds
   expect deadline.check() succeeds
   Clock.elapsed += 1ms
-  expect deadline.check() fails OutOfTime {}
+  expect deadline.check() fails OutOfTime { state_count: 0 }
 }
 
 type Mode =
   | usual
-  | as_drawn         // the search of a bare site, with no detour
-  | rough(Budget)    // the same, as for --anyhow
-  | pausing(Effort)  // with the detour after this much work
+  | anyhow
+  | as_drawn(Quality)  // one try, with no detour
+  | pausing(Effort)    // with the detour after this much work
 
 fn outcome_of(scene: Scene, memory: Megabytes, seconds: Seconds, mode: Mode) -> Outcome {
   match mode {
-    :usual => search.find_jobs(scene, memory, seconds)
-    :as_drawn =>
-      monitored((edit monitor) => search.best_first(scene, memory, edit monitor), seconds: seconds)
-    :rough(budget) => monitored(
-      (edit monitor) => anyhow.find_jobs(scene, memory, edit monitor, budget),
-      seconds: seconds,
-    ) catch Outcome(settled) {
-      settled
-    }
-    :pausing(after) => detour.find_jobs(scene, memory, Deadline.after(seconds), false, after)
+    :usual => tries.find_jobs(scene, memory, seconds)
+    :anyhow => tries.find_jobs(scene, memory, seconds, may_be_rough: true)
+    :as_drawn(quality) => tried(scene, memory, quality, seconds: seconds)
+    :pausing(after) => tries.try_as_drawn(scene, memory, Deadline.after(seconds), false, after)
   }
 }
 
 // Searches on a machine so slow that each look at the clock is a second after the last. Returns the
-// number of looks too, apart from the one that starts the clock.
+// outcome, or none if time got the blame, and the number of looks after the one that starts the
+// clock.
 fn search_slowly(
   scene: Scene,
   memory: Megabytes,
   seconds: Seconds,
   mode: Mode = :usual,
-) -> (Outcome, Int) {
+) -> (Outcome?, Int) {
   Clock.step = 1s
   Clock.readings = 0
-  outcome = outcome_of(scene, memory, seconds, mode)
+  outcome: Outcome? = outcome_of(scene, memory, seconds, mode) catch OutOfTime(_) { none }
   Clock.step = 0s
   (outcome, Clock.readings - 1)
 }
@@ -78,7 +72,7 @@ fn interrupted_all_through(scene: Scene, memory: Megabytes, mode: Mode = :usual)
   for early in 1..look_count by look_count.ceil_div(6) {
     seconds = look_count - early
     (outcome, looks) = search_slowly(scene, memory, seconds, mode)
-    expect outcome.verdict is :out_of_time and looks == seconds + 1
+    expect outcome is none and looks == seconds + 1
   }
 
   expected
@@ -120,22 +114,30 @@ test "a further try with taller scaffolding has only the time that's left" {
 test "memory or height is blamed only if it runs out first" {
   set_time_limit(120s)
   corridor = Scene.parse("3 S . . . . . . . . .")
-  expect interrupted_all_through(corridor, 1, :as_drawn).verdict is :out_of_memory
+  expect interrupted_all_through(corridor, 1, :as_drawn(:usual)).verdict is :out_of_memory
   expect interrupted_all_through(dead_end_stairs(255, 64, 10), 16).verdict is :out_of_height
 }
 
 test "time can run out within a large site's first sketch" {
-  (outcome, _) = search_slowly(scattered_towers(), 16, 1)
-  expect outcome == Outcome { verdict: :out_of_time, state_count: 0 }
+  Clock.step = 1s
+  expect tries.find_jobs(scattered_towers(), 16, 1) fails OutOfTime { state_count: 0 }
 }
 
-const at_once = Mode.rough(Budget.of(anyhow.at_once))
-const small_budget = Mode.rough(Budget.of(100_000))
+test "the states in a message about time are those of the search or takedown that it stopped" {
+  var tower = model.flat_scene(9, 9)
+  tower.start[40] = 12
+  (scene, seconds, state_count) =
+    each((crowded_yard(), 9, 570), (scattered_towers(), 40, 11), (tower, 9, 124))
+  Clock.step = 1s
+  expect tries.find_jobs(scene, 16, seconds) fails OutOfTime { state_count }
+}
+
+const small_budget = Mode.as_drawn(:may_be_rough(Budget.of(100_000)))
 
 test "the clock doesn't choose between the search's plan and a rougher one" {
   set_time_limit(120s)
   scene = scattered_towers()
-  own = interrupted_all_through(scene, 16, at_once)
+  own = interrupted_all_through(scene, 16, :anyhow)
   rough = interrupted_all_through(scene, 16, small_budget)
   expect own.verdict is :found(_) and rough.verdict is :found(_) and rough != own
 }
@@ -143,7 +145,7 @@ test "the clock doesn't choose between the search's plan and a rougher one" {
 test "with no rougher plan, the whole search has only the time that's left" {
   set_time_limit(120s)
   scene = each(crowded_yard(), hopeless_yard())
-  expect interrupted_all_through(scene, 16, small_budget) == search.find_jobs(scene, 16, 1)
+  expect interrupted_all_through(scene, 16, small_budget) == tries.find_jobs(scene, 16, 1)
 }
 
 // Its search fills 1 MB, but a takedown has a way, and so does one of its views.
@@ -152,11 +154,11 @@ fn memory_filler() -> Scene { Scene.parse(". 12 . 1\n1 2 . .\nS . 10 .\n. 7 . 2"
 test "if time runs out during a takedown, memory that ran out before it is still blamed" {
   set_time_limit(120s)
   scene = memory_filler()
-  (full, look_count) = search_slowly(scene, 1, 86_400, :as_drawn)
-  expect full.verdict is :out_of_memory
-  expect search_slowly(scene, 1, look_count - 1, at_once).0.verdict is :out_of_time
-  expect search_slowly(scene, 1, look_count, at_once) == (full, look_count + 1)
-  expect search_slowly(scene, 1, 86_400, at_once).0.verdict is :found(_)
+  (full, look_count) = search_slowly(scene, 1, 86_400, :as_drawn(:usual))
+  expect full?.verdict == :out_of_memory
+  expect search_slowly(scene, 1, look_count - 1, :anyhow).0 is none
+  expect search_slowly(scene, 1, look_count, :anyhow) == (full, look_count + 1)
+  expect search_slowly(scene, 1, 86_400, :anyhow).0?.verdict is some(:found(_))
 }
 
 test "the clock doesn't choose between the drawing's plan and a view's" {
@@ -164,7 +166,7 @@ test "the clock doesn't choose between the drawing's plan and a view's" {
   scene =
     each(scattered_towers(), changing("S . . .\n4 . . 3\n. 5 1 .", "S . . .\n. . . .\n. . . 1"))
   turned = interrupted_all_through(scene, 16, :pausing(0))
-  expect turned.verdict is :found(_) and turned != search.find_jobs(scene, 16, 1)
+  expect turned.verdict is :found(_) and turned != tries.find_jobs(scene, 16, 1)
 }
 
 test "after a detour that finds no way, the search has only the time that's left" {
@@ -176,9 +178,9 @@ test "after a detour that finds no way, the search has only the time that's left
 test "if time runs out during a detour, memory that ran out before it is still blamed" {
   set_time_limit(120s)
   scene = memory_filler()
-  (full, look_count) = search_slowly(scene, 1, 86_400, :as_drawn)
-  expect full.verdict is :out_of_memory
-  expect search_slowly(scene, 1, look_count - 1).0.verdict is :out_of_time
+  (full, look_count) = search_slowly(scene, 1, 86_400, :as_drawn(:usual))
+  expect full?.verdict == :out_of_memory
+  expect search_slowly(scene, 1, look_count - 1).0 is none
   expect search_slowly(scene, 1, look_count) == (full, look_count + 1)
-  expect search_slowly(scene, 1, 86_400).0.verdict is :found(_)
+  expect search_slowly(scene, 1, 86_400).0?.verdict is some(:found(_))
 }

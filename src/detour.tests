@@ -1,12 +1,13 @@
 import ./helpers { changing, hopeless_yard, is_checked_way, large_hopeless_yard, scattered_towers }
+import ./search { Outcome }
 
 fn pausing(
   scene: Scene,
   after: Effort,
   memory: Megabytes = 16,
   may_be_rough: Bool = false,
-) -> Outcome {
-  find_jobs(scene, memory, Deadline.after(60), may_be_rough, after)
+) -> search.Outcome {
+  tries.try_as_drawn(scene, memory, Deadline.after(60), may_be_rough, after)
 }
 
 // Its search loses its way, and its mirror image's doesn't.
@@ -28,7 +29,7 @@ test "a search goes on from where it paused, if no view has a way" {
 
 test "a scene isn't refused because it can't be built without its bare ground" {
   scene = each(changing("S 1 .\n. . .", "S 1 1\n. . ."), Scene.parse("S 3 .\n. . .\n. . ."))
-  expect search.find_jobs(view.others(scene)[0].scene, 16, 60).verdict is :impossible
+  expect tries.find_jobs(view.others(scene)[0].scene, 16, 60).verdict is :impossible
   expect is_checked_way(scene, pausing(scene, 0))
 }
 

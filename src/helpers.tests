@@ -7,9 +7,10 @@ import ./monitor { Monitor }
 import ./plan { Plan }
 import ./route
 import ./scene { Scene }
-import ./search { Outcome }
+import ./search { Megabytes, Outcome }
 import ./takedown
 import ./terrain { Job, PlaneCount }
+import ./tries { Quality, Try }
 import ./word_site { Planes }
 
 pub fn list<n>(board: Board<n>) -> List<Int> {
@@ -143,14 +144,22 @@ pub fn dead_end_stairs(top: u8, width: Int, rows: Int) -> Scene {
   scene
 }
 
-// Runs some part of a try by itself, with no detour.
-pub fn monitored<T, E>(
-  work: fn(edit Monitor) -> T fails E,
+// Runs a search or a takedown by itself.
+pub fn monitored<T, E>(work: fn(edit Monitor) -> T fails E) -> T {
+  var monitor = Monitor(Deadline.after(60))
+  work(edit monitor)
+}
+
+// Runs one try, with no detour.
+pub fn tried(
+  scene: Scene,
+  memory: Megabytes,
+  quality: Quality = :usual,
   limit: Effort? = none,
   seconds: Seconds = 60,
-) -> T {
-  var monitor = Monitor.new(Deadline.after(seconds), limit)
-  work(edit monitor)
+) -> Outcome {
+  var alone = Try(scene, memory, quality, Monitor(Deadline.after(seconds), limit))
+  alone.run()
 }
 
 pub fn taken_down(scene: Scene, max_jobs: Size = 100_000) -> List<Job>? {

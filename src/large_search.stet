@@ -3,7 +3,7 @@
 import ./board { Grid }
 import ./deadline { Deadline, OutOfTime }
 import ./frontier { Costs, Frontier, Turn, costs }
-import ./meter { Budget, Effort, OverBudget }
+import ./meter { Budget, Effort }
 import ./monitor { Monitor }
 import ./queue { StateId, finished_structure }
 import ./ramps { Sketch, Sketcher }
@@ -55,7 +55,7 @@ pub fn attempt<n>(
     }
   }
 
-  claim (succeeds and result.verdict is :out_of_time) == (Deadline.check failed _)
+  claim (fails OutOfTime) == (Deadline.check failed _)
   claim if succeeds and result.verdict is :out_of_memory {
     max_charge * result.state_count >= max_states
   }
@@ -74,19 +74,16 @@ pub fn attempt<n>(
   }
 
   verdict = {
-    {
-      search.update_sketch(edit start)
-      search.frontier.open(costs(start.site.terrain.gap, false, start.sketch.estimate))
-      var cursors = [start, start]
-      search.run(edit cursors, max_states)
-    } catch OutOfTime(_) {
-      :out_of_time
-    }
-  } catch OverBudget(_) {
-    :over_budget
+    search.update_sketch(edit start)
+    search.frontier.open(costs(start.site.terrain.gap, false, start.sketch.estimate))
+    var cursors = [start, start]
+    search.run(edit cursors, max_states)
+  } catch e {
+    monitor.end_step(search.monitor, search.frontier.state_count)
+    fail e
   }
 
-  monitor.end_step(search.monitor)
+  monitor.end_step(search.monitor, search.frontier.state_count)
   Attempt { verdict, state_count: search.frontier.state_count, met_ceiling: search.met_ceiling }
 }
 
@@ -94,7 +91,6 @@ simd fn Search.run<n>(edit self, edit cursors: [Cursor<n>; 2], max_states: Size)
   proved require every cursor in cursors { cursor.site.is_on(@grid) }
   proved require @has_queued_all()
   claim (fails OutOfTime) == (Deadline.check failed _)
-  claim fails or result is not :out_of_time
   claim if succeeds and result is :impossible { @has_queued_all() and @frontier.is_exhausted() }
   claim if succeeds and result is :out_of_memory {
     max_charge * @frontier.state_count >= max_states

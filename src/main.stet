@@ -11,6 +11,7 @@ import ./planner
 import ./report
 import ./scene { Scene, draws }
 import ./search { Megabytes }
+import ./tries
 
 // Plans how a robot builds a block structure that it has to climb.
 data Options {
@@ -139,7 +140,7 @@ fn run(options: Options) {
 
   // All that the clock can do is fail a check during the search, and then the run gives up.
   claim never uses Clock except [Deadline.after, Deadline.check]
-  claim never uses Clock except [search.find_jobs]
+  claim never uses Clock except [tries.find_jobs]
   claim not Deadline.check failed _ or fails Failure { reason: :gave_up, .. }
 
   scene = read_scene(options)

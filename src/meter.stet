@@ -13,8 +13,9 @@ pub type Budget { limit: Effort }
 // This is the only way to get one, so that main's claim can say who does.
 pub fn Budget.of(limit: Effort) -> Budget { Budget { limit } }
 
-pub data OverBudget {}
-pub data AtLimit {}
+// A step has gone over its budget, or the try over its limit. In that case the total stays over, so
+// if the try goes on, its next step is stopped at once.
+pub data OutOfWork {}
 
 pub type Meter {
   limit: Effort?,          // for all of the steps together
@@ -37,9 +38,9 @@ pub fn Meter.end_step(edit self, step: Meter) { @earlier_steps = step.total() }
 
 // Takes all that this step has spent so far. An amount that's over the budget isn't counted.
 pub inline fn Meter.note(edit self, spent: Effort, off_budget: Effort = 0) {
-  if @budget is some(budget) and spent > budget.limit { fail OverBudget {} }
+  if @budget is some(budget) and spent > budget.limit { fail OutOfWork {} }
   (@this_step, @off_budget) = (spent, off_budget)
-  if @limit is some(limit) and @total() > limit { fail AtLimit {} }
+  if @limit is some(limit) and @total() > limit { fail OutOfWork {} }
 }
 
 // The same, but the amount is counted even if it's over the budget. A large site's search is

@@ -11,6 +11,7 @@ pub type Monitor {
   pub meter: Meter,
   pause: Pause? = none,  // until the detour has been taken
   bytes_per_state: Int = 0,
+  pub readonly state_count: Int = 0,  // of the last step to end
 }
 
 // With a limit, the try is stopped once it has done more work than that.
@@ -28,9 +29,10 @@ pub fn Monitor.for_step(self, bytes_per_state: Int, budget: Budget? = none) -> M
   Monitor { ..self, meter: @meter.for_step(budget), bytes_per_state }
 }
 
-pub fn Monitor.end_step(edit self, step: Monitor) {
+// A step has to call this however it ends.
+pub fn Monitor.end_step(edit self, step: Monitor, state_count: Int) {
   @meter.end_step(step.meter)
-  @pause = step.pause
+  (@pause, @state_count) = (step.pause, state_count)
 }
 
 // Takes how many states this step holds, since the detour has to fit in memory beside them.

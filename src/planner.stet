@@ -1,9 +1,10 @@
 // The search proposes a plan, and the proved check decides.
-import ./deadline { Deadline, Seconds }
+import ./deadline { Deadline, OutOfTime, Seconds }
 import ./plan { Plan }
 import ./route
 import ./scene { Scene }
 import ./search { Megabytes }
+import ./tries
 
 pub data Solution { plan: Plan, state_count: Int }
 
@@ -21,24 +22,27 @@ pub fn solve(
 ) -> Solution {
   claim if succeeds { result.plan.scene == scene }
 
-  claim if fails NoPlan.out_of_memory(state_count) { state_count >= search.promised_states(memory) }
-
-  // Time is blamed just when it ran out, unless memory did first and another way was then sought.
-  claim fails NoPlan.out_of_memory(_) or (fails NoPlan.out_of_time(_)) == (Deadline.check failed _)
+  // Time is blamed just when it ran out, unless this scene's search had filled its memory first.
+  claim if fails NoPlan.out_of_memory(state_count) {
+    search.filled_memory(scene, memory, state_count)
+  } else {
+    (fails NoPlan.out_of_time(_)) == (Deadline.check failed _)
+  }
 
   // A way that was found is never dropped.
-  claim every search.find_jobs(_, _, _) returned searched {
+  claim every tries.find_jobs(_, _, _) returned searched {
     succeeds == (searched.verdict is :found(_))
   }
 
-  outcome = search.find_jobs(scene, memory, seconds, may_be_rough)
+  outcome = tries.find_jobs(scene, memory, seconds, may_be_rough) catch OutOfTime(late) {
+    fail NoPlan.out_of_time(late.state_count)
+  }
+
   jobs = match outcome.verdict {
     :found(found) => found
     :impossible => fail NoPlan.impossible
     :out_of_memory => fail NoPlan.out_of_memory(outcome.state_count)
     :out_of_height => fail NoPlan.out_of_height(outcome.state_count)
-    :out_of_time => fail NoPlan.out_of_time(outcome.state_count)
-    :over_budget => panic("a search with a budget never has the last word")
   }
 
   plan = Plan.checked(scene, route.steps_for(scene, jobs)) catch fault {

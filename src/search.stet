@@ -5,13 +5,11 @@
 // at once.
 must only panic explicitly
 
-import ./deadline { Deadline, OutOfTime, Seconds }
-import ./detour
+import ./deadline { Deadline, OutOfTime }
 import ./keys
 import ./large_search
 import ./meter { Budget }
 import ./monitor { Monitor }
-import ./reach
 import ./scene { Scene }
 import ./small_search
 import ./terrain { Job, PlaneCount, max_planes }
@@ -21,8 +19,6 @@ pub type Verdict =
   | impossible
   | out_of_memory
   | out_of_height  // any plan would need taller scaffolding than the most planes can hold
-  | out_of_time
-  | over_budget
 
 pub data Outcome { verdict: Verdict, state_count: Int }
 
@@ -37,12 +33,6 @@ pub spec fn promised_states(memory: Megabytes) -> Int { 3000 * memory }
 // A search whose heights have a certain number of bits.
 pub data Attempt { verdict: Verdict, state_count: Int, met_ceiling: Bool }
 
-// Time is blamed just when it ran out, unless memory did first and another way was then sought.
-pub spec fn blames_time_rightly(outcome: Outcome) -> Bool {
-  outcome.verdict is :out_of_memory
-    or (outcome.verdict is :out_of_time) == (Deadline.check failed _)
-}
-
 // A search of this scene ran out of states, with no placement left out for being too high.
 pub spec fn was_exhausted(scene: Scene) -> Bool {
   any attempt(searched) returned ended {
@@ -55,28 +45,17 @@ pub spec fn was_refuted(scene: Scene) -> Bool {
   was_exhausted(scene) or (not scene.starts_bare() and was_exhausted(scene.reversed()))
 }
 
-pub fn find_jobs(
-  scene: Scene,
-  memory: Megabytes,
-  seconds: Seconds,
-  may_be_rough: Bool = false,
-) -> Outcome {
-  claim if result.verdict is :out_of_memory { result.state_count >= promised_states(memory) }
-  claim blames_time_rightly(result)
-
-  deadline = Deadline.after(seconds)
-  if not scene.starts_bare() {
-    is_ruled_out = reach.rules_out(scene, deadline) catch OutOfTime(_) {
-      return Outcome { verdict: :out_of_time, state_count: 0 }
-    }
-
-    if is_ruled_out { return Outcome { verdict: :impossible, state_count: 0 } }
+// A search of this scene, from either end as above, had all of the memory and filled it with so
+// many states.
+pub spec fn filled_memory(scene: Scene, memory: Megabytes, state_count: Int) -> Bool {
+  state_count >= promised_states(memory) and any best_first(searched, allowed) returned ended {
+    (searched == scene or (not scene.starts_bare() and searched == scene.reversed()))
+      and allowed == memory
+      and ended == Outcome { verdict: :out_of_memory, state_count }
   }
-
-  detour.find_jobs(scene, memory, deadline, may_be_rough, detour.patience(scene, may_be_rough))
 }
 
-// Each try with taller scaffolding has the whole budget.
+// Each attempt with taller scaffolding has the whole budget.
 pub fn best_first(
   scene: Scene,
   memory: Megabytes,
@@ -88,7 +67,7 @@ pub fn best_first(
   }
 
   claim if succeeds and result.verdict is :impossible { was_exhausted(scene) }
-  claim (succeeds and result.verdict is :out_of_time) == (Deadline.check failed _)
+  claim (fails OutOfTime) == (Deadline.check failed _)
 
   var plane_count = 1
   for height in scene.start + scene.target { plane_count = max(plane_count, height.bit_width()) }
@@ -142,7 +121,7 @@ fn attempt(
     or any small_search.attempt(searched) returned own { searched == scene and own == result }
     or any large_search.attempt(searched) returned own { searched == scene and own == result }
 
-  claim (succeeds and result.verdict is :out_of_time) == (Deadline.check failed _)
+  claim (fails OutOfTime) == (Deadline.check failed _)
   claim if succeeds and result.verdict is :out_of_memory {
     (if scene.is_small() { 1 } else { large_search.max_charge }) * result.state_count >= limit
   }

@@ -2,10 +2,12 @@ import ./helpers {
   among_rocks, crowded_yard, dead_end_stairs, hopeless_yard, large_hopeless_yard, monitored,
   random_scene, scattered_towers, walled_in, with_random_start,
 }
+import ./meter { OutOfWork }
 import ./model { World }
 import ./plain
 import ./plan { Plan }
 import ./route
+import ./tries { find_jobs }
 
 fn search(drawing: Str, memory: Megabytes = 16) -> Outcome {
   find_jobs(Scene.parse(drawing), memory, 60)
@@ -143,8 +145,6 @@ fn compared_with_plain(scene: Scene, plane_count: PlaneCount, limit: Size) -> At
     :impossible => :impossible
     :out_of_memory => :out_of_memory
     :out_of_height => panic("only best_first knows that there are no more planes")
-    :out_of_time => panic("a test's clock stands still while it computes")
-    :over_budget => panic("the search has no budget")
   }
 
   expect plain.attempt(scene, (1 << plane_count) - 1, limit)
@@ -226,22 +226,30 @@ test "a large site whose states all have different costs is charged for those to
     == Outcome { verdict: :out_of_memory, state_count: (1 << 20).ceil_div(32 + 2 * 128) }
 }
 
-fn within_budget(scene: Scene, limit: Int) -> Outcome {
-  monitored((edit monitor) => best_first(scene, 16, edit monitor, Budget.of(limit)))
+type Budgeted = ended(Outcome) | stopped(state_count: Int)
+
+fn within_budget(scene: Scene, limit: Int) -> Budgeted {
+  monitored((edit monitor) => {
+    outcome = best_first(scene, 16, edit monitor, Budget.of(limit)) catch OutOfWork(_) {
+      return Budgeted.stopped(monitor.state_count)
+    }
+
+    Budgeted.ended(outcome)
+  })
 }
 
 test "a budget either stops a search or changes nothing, and a larger one gets further" {
   set_time_limit(120s)
   scene = each(crowded_yard(), scattered_towers(), hopeless_yard(), large_hopeless_yard())
   var limit = 1, state_count = 0
-  while within_budget(scene, limit) is Outcome { verdict: :over_budget, state_count: reached } {
+  while within_budget(scene, limit) is :stopped(reached) {
     expect reached >= state_count
     (limit, state_count) = (4 * limit, reached)
   }
 
-  expect state_count > 1 and within_budget(scene, limit) == find_jobs(scene, 16, 60)
+  expect state_count > 1 and within_budget(scene, limit) == :ended(find_jobs(scene, 16, 60))
 }
 
 test "a budget can run out within a large site's first sketch" {
-  expect within_budget(scattered_towers(), 1) == Outcome { verdict: :over_budget, state_count: 0 }
+  expect within_budget(scattered_towers(), 1) == :stopped(0)
 }

@@ -7,7 +7,7 @@ import ./expander { Expander, Layout, Result }
 import ./frontier { Frontier, Turn, costs }
 import ./keys { Packer }
 import ./lookahead { Lookahead, Ready }
-import ./meter { Budget, Effort, OverBudget }
+import ./meter { Budget, Effort }
 import ./monitor { Monitor }
 import ./queue { StateId, finished_structure }
 import ./ramps { Sketch, Sketcher }
@@ -42,7 +42,7 @@ pub fn attempt<k>(
     }
   }
 
-  claim (succeeds and result.verdict is :out_of_time) == (Deadline.check failed _)
+  claim (fails OutOfTime) == (Deadline.check failed _)
   claim if succeeds and result.verdict is :out_of_memory { result.state_count >= max_states }
 
   grid = Grid<1>.new(scene)
@@ -62,13 +62,12 @@ pub fn attempt<k>(
   sketcher.update(grid, edit sketch, site.terrain.planes(), site.climbable)
   _ = search.states.add(keys.first<k>(site.robot), finished_structure)
   search.frontier.open(costs(site.terrain.gap, false, sketch.estimate))
-  verdict = {
-    search.run(max_states) catch OutOfTime(_) { :out_of_time }
-  } catch OverBudget(_) {
-    :over_budget
+  verdict = search.run(max_states) catch e {
+    monitor.end_step(search.monitor, search.frontier.state_count)
+    fail e
   }
 
-  monitor.end_step(search.monitor)
+  monitor.end_step(search.monitor, search.frontier.state_count)
   Attempt { verdict, state_count: search.frontier.state_count, met_ceiling: search.met_ceiling }
 }
 
@@ -83,7 +82,6 @@ const effort_per_byte_scanned: Effort = 1
 simd fn Search.run<k>(edit self, max_states: Size) -> Verdict {
   proved require @has_queued_all()
   claim (fails OutOfTime) == (Deadline.check failed _)
-  claim fails or result is not :out_of_time
   claim if succeeds and result is :impossible { @has_queued_all() and @frontier.is_exhausted() }
   claim if succeeds and result is :out_of_memory { @frontier.state_count >= max_states }
 

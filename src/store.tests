@@ -61,5 +61,5 @@ test "a store can be stopped while it moves its keys apart" {
   expect store.add([0, 1], 0, () => {
     moved += 1
     if moved == 50 { fail OutOfTime {} }
-  }) fails OutOfTime {}
+  }) fails OutOfTime { .. }
 }

@@ -10,7 +10,7 @@ import ./meter { Effort }
 import ./monitor { Monitor }
 import ./ramp_path { Piece, Survey }
 import ./scene { Column, Scene }
-import ./search { Outcome }
+import ./search
 import ./site { Site }
 import ./terrain { Job, max_planes }
 
@@ -37,10 +37,8 @@ type Takedown {
   claim @site.is_on(@grid) and @site.is_settled()
 
 // Returns the jobs in the order that takes it down, or none if it gets stuck or has too many.
-// If time runs out, it fails with that outcome.
 pub fn jobs_for(scene: Scene, max_jobs: Size, edit monitor: Monitor) -> List<Job>? {
-  claim (fails Outcome) == (Deadline.check failed _)
-  claim if fails Outcome { verdict, .. } { verdict is :out_of_time }
+  claim (fails OutOfTime) == (Deadline.check failed _)
 
   grid = Grid<words>.new(scene)
   var takedown = Takedown {
@@ -49,11 +47,12 @@ pub fn jobs_for(scene: Scene, max_jobs: Size, edit monitor: Monitor) -> List<Job
     monitor: monitor.for_step(search.bytes_per_state(scene, max_planes)),
   }
 
-  is_down = takedown.run(max_jobs) catch OutOfTime(_) {
-    fail Outcome { verdict: :out_of_time, state_count: takedown.jobs.size + 1 }
+  is_down = takedown.run(max_jobs) catch e {
+    monitor.end_step(takedown.monitor, takedown.jobs.size + 1)
+    fail e
   }
 
-  monitor.end_step(takedown.monitor)
+  monitor.end_step(takedown.monitor, takedown.jobs.size + 1)
   if is_down { takedown.jobs } else { none }
 }
 

@@ -1,7 +1,7 @@
 import ./helpers { changing, every_way_round, random_scene, with_bare_ground, with_random_start }
 import ./plan { Plan }
 import ./route
-import ./search
+import ./tries
 
 type TestSide = Int where 1 <= it <= 6
 
@@ -36,7 +36,7 @@ test "a way that's found in a view passes the check for the scene" (
   set_time_limit(120s)
   scene = random_change(seed, width, rows)
   for view in others(scene) {
-    if search.find_jobs(view.scene, 1, 60).verdict is :found(jobs) {
+    if tries.find_jobs(view.scene, 1, 60).verdict is :found(jobs) {
       expect Plan.checked(scene, route.steps_for(scene, view.as_drawn(jobs))) succeeds
     }
   }
