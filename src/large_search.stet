@@ -3,13 +3,13 @@
 import ./board { Grid }
 import ./deadline { Deadline, OutOfTime }
 import ./frontier { Costs, Frontier, Turn, costs }
-import ./meter { Budget, Effort }
+import ./meter { Budget, Effort, OutOfWork }
 import ./monitor { Monitor }
 import ./queue { StateId, finished_structure }
-import ./ramps { Sketch, Sketcher }
+import ./ramps { Estimate, Sketch, Sketcher }
 import ./scene { Scene, max_side }
 import ./search { Attempt, Verdict, bytes_per_state }
-import ./site { Site }
+import ./site { Robot, Site }
 import ./terrain { Job, PlaneCount }
 import ./tree { Parent, Tree }
 
@@ -56,6 +56,7 @@ pub fn attempt<n>(
   }
 
   claim (fails OutOfTime) == (Deadline.check failed _)
+  claim if fails OutOfWork(_) { budget is not none or (old monitor).meter.can_run_out() }
   claim if succeeds and result.verdict is :out_of_memory {
     max_charge * result.state_count >= max_states
   }
@@ -91,6 +92,7 @@ simd fn Search.run<n>(edit self, edit cursors: [Cursor<n>; 2], max_states: Size)
   proved require every cursor in cursors { cursor.site.is_on(@grid) }
   proved require @has_queued_all()
   claim (fails OutOfTime) == (Deadline.check failed _)
+  claim if fails OutOfWork(_) { (old self).monitor.meter.can_run_out() }
   claim if succeeds and result is :impossible { @has_queued_all() and @frontier.is_exhausted() }
   claim if succeeds and result is :out_of_memory {
     max_charge * @frontier.state_count >= max_states
@@ -122,6 +124,10 @@ simd fn Search.run<n>(edit self, edit cursors: [Cursor<n>; 2], max_states: Size)
 }
 
 inline fn Search.update_sketch<n>(edit self, edit cursor: Cursor<n>) {
+  claim (fails OutOfTime) == (Deadline.check failed _)
+  claim if fails OutOfWork(_) { (old self).monitor.meter.can_run_out() }
+  claim @monitor.meter.can_run_out() == (old self).monitor.meter.can_run_out()
+
   site = cursor.site
   @sketcher.update(
     @grid,
@@ -130,6 +136,29 @@ inline fn Search.update_sketch<n>(edit self, edit cursor: Cursor<n>) {
     site.climbable,
     sketching => check(edit @monitor, @effort + sketching),
   )
+}
+
+inline fn Search.estimate_after<n>(
+  edit self,
+  edit site: Site<n>,
+  job: Job,
+  robot: Robot,
+) -> Estimate {
+  proved require site.is_on(@grid)
+  claim site.is_on(@grid)
+  claim (fails OutOfTime) == (Deadline.check failed _)
+  claim if fails OutOfWork(_) { (old self).monitor.meter.can_run_out() }
+  claim @monitor.meter.can_run_out() == (old self).monitor.meter.can_run_out()
+
+  site.preview(@grid, job, robot, (terrain, climbable) => {
+    @sketcher.estimate(
+      @grid,
+      job,
+      terrain.planes(),
+      climbable,
+      sketching => check(edit @monitor, @effort + sketching),
+    )
+  })
 }
 
 inline fn check(edit monitor: Monitor, spent: Effort) {
@@ -148,6 +177,8 @@ inline fn Search.expand<n>(edit self, edit cursor: Cursor<n>, turn: Turn) -> Boo
   claim cursor.site.is_on(@grid) and @grid.floor() == (old @grid).floor()
   claim if succeeds { @has_queued_all() }
   claim (fails OutOfTime) == (Deadline.check failed _)
+  claim if fails OutOfWork(_) { (old self).monitor.meter.can_run_out() }
+  claim @monitor.meter.can_run_out() == (old self).monitor.meter.can_run_out()
   claim @met_ceiling == (old @met_ceiling or (old cursor).site.choices(old @grid).meets_ceiling)
 
   choices = cursor.site.choices(@grid)
@@ -155,13 +186,19 @@ inline fn Search.expand<n>(edit self, edit cursor: Cursor<n>, turn: Turn) -> Boo
   parent = @tree.as_parent(turn.id)
   slack = cursor.sketch.envelope.slack(cursor.site.terrain.planes())
   for (work, columns) in choices.in_order(cursor.sketch.columns) {
+    invariant cursor.site.is_on(@grid) and @has_queued_all()
+
     var untried = columns
     in_envelope = if work is :place { slack.up } else { slack.down }
     while not untried.is_empty() {
+      invariant cursor.site.is_on(@grid) and @has_queued_all()
+
       @monitor.pause_if_due(@charge())
       tallest = cursor.site.terrain.tallest(untried)
       untried = untried.without(tallest)
       has_improved = tallest.any(column => {
+        invariant cursor.site.is_on(@grid) and @has_queued_all()
+
         ahead = (column + prefetch_distance) % (max_side * max_side)
         @tree.prefetch(parent, Job { work, column: ahead }, cursor.site.robot)
         @add(edit cursor, parent, Job { work, column }, in_envelope.has(column)) is some(added)
@@ -187,6 +224,8 @@ inline fn Search.add<n>(
   claim cursor.site.is_on(@grid)
   claim if succeeds { @has_queued_all() }
   claim (fails OutOfTime) == (Deadline.check failed _)
+  claim if fails OutOfWork(_) { (old self).monitor.meter.can_run_out() }
+  claim @monitor.meter.can_run_out() == (old self).monitor.meter.can_run_out()
 
   @monitor.deadline.tick()
   @effort += effort_per_result
@@ -197,15 +236,7 @@ inline fn Search.add<n>(
   ramps = if is_in_envelope and site.keeps_climbable(@grid, job, robot) {
     cursor.sketch.estimate
   } else {
-    site.preview(@grid, job, robot, (terrain, climbable) => {
-      @sketcher.estimate(
-        @grid,
-        job,
-        terrain.planes(),
-        climbable,
-        sketching => check(edit @monitor, @effort + sketching),
-      )
-    })
+    @estimate_after(edit site, job, robot)
   }
 
   gap_change = @grid.gap_change(job.column, site.terrain.heights[job.column], job.work.change)

@@ -18,14 +18,17 @@ pub fn Budget.of(limit: Effort) -> Budget { Budget { limit } }
 pub data OutOfWork {}
 
 pub type Meter {
-  limit: Effort?,          // for all of the steps together
-  budget: Budget? = none,  // for this one
+  pub readonly limit: Effort?,  // for all of the steps together
+  budget: Budget? = none,       // for this one
   earlier_steps: Effort = 0,
   this_step: Effort = 0,
   off_budget: Effort = 0,  // what this step has spent besides, which counts only toward the total
 }
 
 pub fn Meter.new(limit: Effort?) -> Meter { Meter { limit } }
+
+// For the claims that show that OutOfWork never ends the try as drawn.
+pub spec fn Meter.can_run_out(self) -> Bool { @limit is not none or @budget is not none }
 
 pub inline fn Meter.total(self) -> Effort { @earlier_steps + @this_step + @off_budget }
 

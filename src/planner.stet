@@ -29,6 +29,9 @@ pub fn solve(
     (fails NoPlan.out_of_time(_)) == (Deadline.check failed _)
   }
 
+  // It did so first, since no search begins once time has run out.
+  claim before search.best_first(_) { not Deadline.check failed _ }
+
   // A way that was found is never dropped.
   claim every tries.find_jobs(_, _, _) returned searched {
     succeeds == (searched.verdict is :found(_))

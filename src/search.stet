@@ -8,7 +8,7 @@ must only panic explicitly
 import ./deadline { Deadline, OutOfTime }
 import ./keys
 import ./large_search
-import ./meter { Budget }
+import ./meter { Budget, OutOfWork }
 import ./monitor { Monitor }
 import ./scene { Scene }
 import ./small_search
@@ -68,6 +68,7 @@ pub fn best_first(
 
   claim if succeeds and result.verdict is :impossible { was_exhausted(scene) }
   claim (fails OutOfTime) == (Deadline.check failed _)
+  claim if fails OutOfWork(_) { budget is not none or (old monitor).meter.can_run_out() }
 
   var plane_count = 1
   for height in scene.start + scene.target { plane_count = max(plane_count, height.bit_width()) }
@@ -122,6 +123,7 @@ fn attempt(
     or any large_search.attempt(searched) returned own { searched == scene and own == result }
 
   claim (fails OutOfTime) == (Deadline.check failed _)
+  claim if fails OutOfWork(_) { budget is not none or (old monitor).meter.can_run_out() }
   claim if succeeds and result.verdict is :out_of_memory {
     (if scene.is_small() { 1 } else { large_search.max_charge }) * result.state_count >= limit
   }

@@ -7,7 +7,7 @@ import ./expander { Expander, Layout, Result }
 import ./frontier { Frontier, Turn, costs }
 import ./keys { Packer }
 import ./lookahead { Lookahead, Ready }
-import ./meter { Budget, Effort }
+import ./meter { Budget, Effort, OutOfWork }
 import ./monitor { Monitor }
 import ./queue { StateId, finished_structure }
 import ./ramps { Sketch, Sketcher }
@@ -43,6 +43,7 @@ pub fn attempt<k>(
   }
 
   claim (fails OutOfTime) == (Deadline.check failed _)
+  claim if fails OutOfWork(_) { budget is not none or (old monitor).meter.can_run_out() }
   claim if succeeds and result.verdict is :out_of_memory { result.state_count >= max_states }
 
   grid = Grid<1>.new(scene)
@@ -82,6 +83,7 @@ const effort_per_byte_scanned: Effort = 1
 simd fn Search.run<k>(edit self, max_states: Size) -> Verdict {
   proved require @has_queued_all()
   claim (fails OutOfTime) == (Deadline.check failed _)
+  claim if fails OutOfWork(_) { (old self).monitor.meter.can_run_out() }
   claim if succeeds and result is :impossible { @has_queued_all() and @frontier.is_exhausted() }
   claim if succeeds and result is :out_of_memory { @frontier.state_count >= max_states }
 

@@ -6,7 +6,7 @@
 // that's often false, and on a large site each such mistake costs the search millions of states.
 import ./board { Board, Grid }
 import ./deadline { Deadline, OutOfTime }
-import ./meter { Effort }
+import ./meter { Effort, OutOfWork }
 import ./monitor { Monitor }
 import ./ramp_path { Piece, Survey }
 import ./scene { Column, Scene }
@@ -39,6 +39,7 @@ type Takedown {
 // Returns the jobs in the order that takes it down, or none if it gets stuck or has too many.
 pub fn jobs_for(scene: Scene, max_jobs: Size, edit monitor: Monitor) -> List<Job>? {
   claim (fails OutOfTime) == (Deadline.check failed _)
+  claim if fails OutOfWork(_) { (old monitor).meter.can_run_out() }
 
   grid = Grid<words>.new(scene)
   var takedown = Takedown {
@@ -58,6 +59,7 @@ pub fn jobs_for(scene: Scene, max_jobs: Size, edit monitor: Monitor) -> List<Job
 
 fn Takedown.run(edit self, max_jobs: Size) -> Bool {
   claim (fails OutOfTime) == (Deadline.check failed _)
+  claim if fails OutOfWork(_) { (old self).monitor.meter.can_run_out() }
 
   while @site.terrain.gap > 0 {
     if not @advance() or @jobs.size > max_jobs { return false }

@@ -7,7 +7,7 @@
 //
 // A try that gets to its end returns an Outcome. Otherwise its monitor interrupts it, by a failure:
 //
-// - OutOfTime ends the whole run. It's caught only in try_as_drawn, which says what gets the blame.
+// - OutOfTime ends the whole run. It goes straight up to try_as_drawn, which assigns the blame.
 // - Overtaken ends the try as drawn, because a view has found a way.
 // - OutOfWork ends a search that has a budget, which then gives way, or else a view's try.
 must only panic explicitly
@@ -92,12 +92,13 @@ pub fn try_as_drawn(
   }
 }
 
+// One try at one drawing of a scene. Its steps share its monitor, so their work adds up.
 pub type Try {
   scene: Scene,
   memory: Megabytes,
   quality: Quality,
   monitor: Monitor,
-  filled: Outcome? = none,  // that of the full search, once it has run out of memory
+  pub readonly filled: Outcome? = none,  // that of the full search, once it has run out of memory
 }
 
 pub fn Try.new(scene: Scene, memory: Megabytes, quality: Quality, monitor: Monitor) -> Try {
@@ -105,6 +106,8 @@ pub fn Try.new(scene: Scene, memory: Megabytes, quality: Quality, monitor: Monit
 }
 
 pub fn Try.run(edit self) -> Outcome {
+  proved require @filled is none
+
   if not @scene.starts_bare() { return @from_start() }
   match @quality {
     :usual => @search_fully(:finish)
@@ -115,9 +118,16 @@ pub fn Try.run(edit self) -> Outcome {
 // Searches within the budget, then looks for a rougher plan, and last of all searches with no
 // budget.
 fn Try.anyhow(edit self, budget: Budget) -> Outcome {
-  proved require @scene.starts_bare()
+  proved require @scene.starts_bare() and @filled is none
   claim if succeeds and result.verdict is :impossible { was_exhausted(@scene) }
   claim (fails OutOfTime) == (Deadline.check failed _)
+  claim if fails OutOfWork(_) { (old self).monitor.meter.can_run_out() }
+
+  // Memory is blamed, now or when time runs out, only if the search of this scene filled it.
+  claim if succeeds and result.verdict is :out_of_memory { @filled == result }
+  claim if @filled is some(full) {
+    full.verdict is :out_of_memory and filled_memory(@scene, @memory, full.state_count)
+  }
 
   // The search of this scene has the last word, unless it gives way.
   claim any search.best_first(searched, _, _, given) returned first {
@@ -145,8 +155,9 @@ fn Try.anyhow(edit self, budget: Budget) -> Outcome {
 
 // Makes the quick tries that `--from` would to take the structure down, apart from the search that
 // has just given way.
-fn Try.rough_plan(edit self, budget: Budget?) -> Outcome? {
+fn Try.rough_plan(edit self, budget: Budget) -> Outcome? {
   claim (fails OutOfTime) == (Deadline.check failed _)
+  claim if fails OutOfWork(_) { (old self).monitor.meter.can_run_out() }
   claim if succeeds and result is some(outcome) { outcome.verdict is :found(_) }
 
   if @take_down(@scene, @max_jobs()) is some(jobs) { return found(backward(jobs)) }

@@ -33,7 +33,7 @@ test "where a takedown gets stuck, a brief search from bare ground may find a wa
   scene = scene.Scene.parse("S . .\n. 3 4")
   expect taken_down(scene) is none
   var alone = Try(scene, 1, :usual, Monitor(Deadline.after(60)))
-  expect is_checked_way(scene, alone.rough_plan(none))
+  expect is_checked_way(scene, alone.rough_plan(Budget.of(at_once)))
 }
 
 test "looking for a rougher plan never refuses a scene" {
