@@ -20,17 +20,10 @@ None.
    on any number of cores.
 
 ## Other rules
-### The robot and its plans
-- The robot starts and ends on the supply point with empty hands, and places nothing there.
-- It places a block on a neighbor that's as high as the column it stands on, and removes one from a
-  neighbor that's one higher. Neighbors share a side.
-- Scaffolding may go on any other column, and may be taller than the finished structure. It has no
-  rule of 255, so a scene that might need taller is given up on, and not refused.
+### The robot
+- Scaffolding may go on any column but the supply point, and may be taller than the finished
+  structure.
 - The robot may cut itself off from the supply point for a while. Some scenes need that.
-- A plan needn't be the shortest. The search prefers little scaffolding, and doesn't count the
-  walking. A rare cramped scene may get a very wasteful plan: one of 5 by 6, with 83 blocks, gets
-  74,298 blocks of scaffolding.
-- A scene has at most 64 rows of 64 columns, each at most 255 blocks high.
 
 ### Reading the input
 - A drawing that's over 1 MB is refused for its size, whatever else is wrong in it.
@@ -47,8 +40,6 @@ None.
 - Whatever `--from` takes down at once, `--anyhow` puts up with the same `--memory`.
 - With `--anyhow`, a view may give a rougher plan of its own. Looking for a rougher plan never
   refuses a scene.
-- If the search has filled `--memory`, and time then runs out while a rougher plan or the views are
-  being tried, the message is about memory.
 
 ### Counting states
 - The number of states in a message or a summary is that of the last search or takedown, since each
@@ -56,8 +47,8 @@ None.
   message always has that of the scene as it's drawn.
 - A plan that's put together from takedowns counts a state for each placement or removal, and one
   more. A takedown may have as many of those as `--memory` has room for states.
-- On a site of up to 64 columns, `--memory` charges each state 24 bytes, plus its heights and 13 bits
-  packed into 8-byte words. A height takes as many bits as the tallest column does, or more once
-  taller scaffolding is tried.
+- On a site of up to 64 columns, `--memory` charges each state 24 bytes, plus its heights and 13
+  bits packed into 8-byte words. A height takes as many bits as the tallest column does, or more
+  once taller scaffolding is tried.
 - On a larger site, it charges 32 bytes for each state, and 128 for each different cost in either of
   the search's two orders.
