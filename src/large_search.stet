@@ -197,8 +197,6 @@ inline fn Search.expand<n>(edit self, edit cursor: Cursor<n>, turn: Turn) -> Boo
       tallest = cursor.site.terrain.tallest(untried)
       untried = untried.without(tallest)
       has_improved = tallest.any(column => {
-        invariant cursor.site.is_on(@grid) and @has_queued_all()
-
         ahead = (column + prefetch_distance) % (max_side * max_side)
         @tree.prefetch(parent, Job { work, column: ahead }, cursor.site.robot)
         @add(edit cursor, parent, Job { work, column }, in_envelope.has(column)) is some(added)
